@@ -1,0 +1,37 @@
+# Notes
+
+## Open questions
+The brief doesn't settle these. Each says what the app does for now.
+
+- **Who has the child on a handover day?** A day has one adult. "Pack boots" and "pickup is at five" may be meant for different homes, so a teacher who needs the night before has to post for that date.
+- **May a member of staff be a guardian too?** Yes, with one account. For their own child they see only their own replies, even after they're taken off that child. They still read other families' replies as part of their job, and one who works in the office can change their own child's schedule.
+- **Can a note be acknowledged after its day?** Yes, by the adult who had the child that day. A note posted at five is often read the next morning.
+- **What if the office passes a note on by phone?** They record that, and it leaves their list. It's never shown as the guardian's acknowledgment.
+
+## Rules that always hold
+
+### Who may see and do what
+- **A guardian** sees the notes that are theirs, their own replies with the school's answers, and which days they have each child. They acknowledge and reply. They aren't told who has the child on other days, or why a day was swapped.
+- **A teacher** sees the children, who has them, and every note. They post notes, and they edit, withdraw and answer replies to their own.
+- **The office** does that for every note. It also keeps each child's guardians, pattern and swaps, invites guardians, and sets the school's name and time zone.
+- **An admin** does what the office does, and gives out roles.
+- **Anyone else** sees nothing. Nobody joins without an invitation.
+
+### Notes
+1. A note for today or later is with the adult who has the child that day. A swap comes before the pattern.
+2. If nobody has the child, or that adult can't open the note, it's flagged to the office.
+3. When a swap or a new pattern changes who has the child, the notes for that day move in the same step.
+4. A note that moves, or whose words or date change, needs a fresh acknowledgment. That holds even if it moves back.
+5. Only the adult who has a note can acknowledge it, and only as it is now. Nobody can from an old screen.
+6. Once a day has passed, its notes stay with whoever had them.
+7. Only staff post notes, in their own name. Only its author or the office changes a note, and none is ever deleted.
+
+### Replies
+8. Guardians never see each other's replies, or the school's answers to them, and can't tell that there are any.
+9. A reply stays with its writer when the note moves, and is never changed or deleted.
+
+### Schedules
+10. Only the office changes a child, their guardians or their schedule.
+11. A schedule names only that child's guardians.
+
+## Other rules
