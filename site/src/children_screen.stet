@@ -1,0 +1,42 @@
+// The staff's list of children.
+import icons { Icon }
+import extra/data_table { DataTable, column }
+import ../../src/account
+import ../../src/children
+import ./layout { Shell }
+import ./parts { Field, FormButtons, Modal }
+
+view ChildrenScreen() at "/children" in Shell {
+  live me = await Server.account.me()
+  live listed = await Server.children.list()
+  live columns = [column("name", "Child"), column("group", "Group", filter: true)]
+  live table = data_table.table(@listed, row => row.id, @columns, default_sort: "name")
+  var is_adding = false
+
+  <title>"Children"</title>
+  <header>
+    <h1>"Children"</h1>
+    if @me.is_office {
+      <button class="primary" on.click={@is_adding = true}>
+        <Icon name={icons.plus}/>"Add a child"
+      </button>
+    }
+  </header>
+  <DataTable table={@table} label="Children" empty="No children have been added yet."/>
+  if @is_adding { <NewChild on.close={@is_adding = false}/> }
+}
+
+view NewChild(on.close) {
+  <Modal title="New child" on.close={on.close()}>
+    <form
+      on.submit={
+        _ = await Server.children.add(form)
+        on.close()
+      }
+    >
+      <Field label="Child's name" name="name" required autocomplete="off"/>
+      <Field label="Group or class (optional)" name="group"/>
+      <FormButtons submit="Add" on.cancel={on.close()}/>
+    </form>
+  </Modal>
+}
