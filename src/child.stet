@@ -1,10 +1,85 @@
-// A child, as the office records them.
+// A child, their guardians, and the schedule that says which of those has them on each day.
+import time { Date }
+import ../share/fortnight
 
 pub type ChildName = Text
   where not it.is_blank() and it.char_count() <= 100, "Enter a name of up to 100 characters."
 
-pub type GroupName = Text where it.char_count() <= 40, "Keep the group to 40 characters."
+pub type Label = Text where it.char_count() <= 40, "Keep this to 40 characters."
+pub type Reason = Text where it.char_count() <= 200, "Keep this to 200 characters."
 
-pub data Profile { name: ChildName, group: GroupName = "" }
+pub data Profile { name: ChildName, group: Label = "" }
 
-pub data Child { profile: Profile }
+// What an adult is to a child, such as "Grandma", and how the office can reach them.
+pub data Contact { relation: Label = "", phone: Label = "" }
+
+// Someone who is taken off a child is remembered, so that the family's replies stay hidden from
+// them even if they work at the school.
+pub data Guardian { contact: Contact = Contact {}, is_current: Bool = true }
+
+// The guardian's id for each of a fortnight's slots, or none where nobody has the child.
+pub type Pattern = List<Text?> where it.size == fortnight.days, "A pattern has 14 days."
+
+// A day that departs from the pattern. With no guardian, nobody has the child that day.
+pub data Swap { guardian_id: Text?, reason: Reason = "" }
+
+pub data Child {
+  profile: Profile,
+  guardians: Map<Text, Guardian> = Map(),  // by account id
+  pattern: Pattern = List.filled(fortnight.days, none),
+  swaps: Map<Date, Swap> = Map(),
+}
+
+pub fn Child.has_guardian(self, id: Str) -> Bool {
+  @guardians.get(id) is some(guardian) and guardian.is_current
+}
+
+pub fn Child.has_ever_had_guardian(self, id: Str) -> Bool { @guardians.has(id) }
+
+// Returns the id of the adult who has the child on `date`, or none if nobody does.
+pub fn Child.guardian_on(self, date: Date) -> Text? {
+  // A child is never with a stranger, or with someone who has been taken off their record.
+  claim if result is some(id) { @has_guardian(id) }
+
+  // On a swapped day they're with the swap's guardian or nobody, whatever the pattern says.
+  claim if @swaps.get(date) is some(swap) {
+    if swap.guardian_id is some(id) and @has_guardian(id) { result == id } else { result is none }
+  }
+
+  claim if not @swaps.has(date) {
+    if @pattern[fortnight.slot(date)] is some(id) and @has_guardian(id) {
+      result == id
+    } else {
+      result is none
+    }
+  }
+
+  match @swaps.get(date) {
+    some(swap) => @if_current(swap.guardian_id)
+    none => @usual_guardian_on(date)
+  }
+}
+
+// Who would have the child on `date` if it weren't swapped.
+pub fn Child.usual_guardian_on(self, date: Date) -> Text? {
+  @if_current(@pattern[fortnight.slot(date)])
+}
+
+fn Child.if_current(self, guardian_id: Text?) -> Text? {
+  if guardian_id is some(id) and @has_guardian(id) { id } else { none }
+}
+
+// Their days go to nobody, and not to another adult, since that's for the office to decide. They
+// don't get those days back if they're added again.
+pub fn Child.remove_guardian(edit self, id: Str) {
+  claim not @has_guardian(id)
+
+  if edit @guardians.get(id) is some(guardian) { guardian.is_current = false }
+  for slot in 0..fortnight.days {
+    if @pattern[slot] == id { @pattern[slot] = none }
+  }
+
+  for _, edit swap in @swaps {
+    if swap.guardian_id == id { swap.guardian_id = none }
+  }
+}

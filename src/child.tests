@@ -1,0 +1,42 @@
+// March 1, 2027 is a Monday, and is the day on which every scene starts.
+pub fn march(day: Int) -> Date { Date.of(2027, 3, day) else panic("March has no such day") }
+
+// `first` has the week of March 1, and `second` has the week after.
+pub fn alternate_weeks(first: Str, second: Str) -> Pattern {
+  first_week = fortnight.slot(march(1)) / 7
+  List.filled_by(14, slot => some(Text(if slot / 7 == first_week { first } else { second })))
+}
+
+pub fn maya() -> Child {
+  var child = Child { profile: Profile { name: "Maya" }, pattern: alternate_weeks("dana", "sam") }
+  for id in ["dana", "sam"] { child.guardians[id] = Guardian {} }
+  child
+}
+
+test "the weeks alternate, and change over on Monday" {
+  expect maya().guardian_on(march(each(1, 7, 15, 21, 29))) == "dana"
+  expect maya().guardian_on(march(each(8, 14, 22, 28))) == "sam"
+}
+
+test "the weeks keep alternating through a year that has 53" {
+  week_53 = Date { year: 2026, month: 12, day: 31 }
+  week_1 = Date { year: 2027, month: 1, day: 7 }
+  expect maya().guardian_on(week_53) == "sam" and maya().guardian_on(week_1) == "dana"
+}
+
+test "a swap changes one day, and doesn't repeat" {
+  var child = maya()
+  child.swaps[march(4)] = Swap { guardian_id: "sam" }
+  expect child.guardian_on(march(4)) == "sam"
+  expect child.guardian_on(march(each(3, 5, 18))) == "dana"
+}
+
+test "a removed guardian's days go to nobody, even once they're added again" {
+  var child = maya()
+  child.swaps[march(4)] = Swap { guardian_id: "sam" }
+  child.remove_guardian("sam")
+  expect child.has_ever_had_guardian("sam") and not child.has_guardian("sam")
+  child.guardians["sam"] = Guardian {}
+  expect child.guardian_on(march(each(4, 8))) is none
+  expect child.guardian_on(march(5)) == "dana"
+}
