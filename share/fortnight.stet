@@ -15,7 +15,10 @@ pub fn slot(date: Date) -> Slot {
 
 // Each day takes the slot after the day before's, so a pattern repeats every two weeks for ever.
 pub proof fn slots_follow_the_calendar(earlier: Date, later: Date) {
-  claim if later.day_number() == earlier.day_number() + 1 { slot(later) == (slot(earlier) + 1) % 14 }
+  claim if later.day_number() == earlier.day_number() + 1 {
+    slot(later) == (slot(earlier) + 1) % 14
+  }
+
   claim if later.day_number() == earlier.day_number() + 14 { slot(later) == slot(earlier) }
   claim slot(earlier) % 7 + 1 == earlier.weekday()
 }

@@ -5,14 +5,12 @@ import ./state { database, State }
 
 pub type UserName = state.UserName
 
-pub fn name_of(db: State, user_id: Str) -> Text { db.names.get(user_id) else "" }
-
 // Who is signed in, and so which screens and buttons to offer them.
 pub data Me { name: Text, is_staff: Bool, is_office: Bool, is_admin: Bool }
 
 export query me(user: User, db: State) -> Me {
   Me {
-    name: name_of(db, user.id),
+    name: db.name_of(user.id),
     is_staff: roles.is_staff(user.role),
     is_office: roles.is_office(user.role),
     is_admin: roles.is_admin(user.role),

@@ -7,12 +7,11 @@
 import server/backend { After, Staff, Tx }
 import server/members
 import server/password_reset
-import ./account
 import ./account { UserName }
 import ./account_mail
 import ./roles
 import ./roles { Role }
-import ./state { database, State }
+import ./state { database, Person, State }
 
 // If the role went to whoever joined first, a stranger could take over a new server. If no admin
 // can sign in, a new ADMIN_EMAIL adds another, who can then disable the old ones.
@@ -22,11 +21,13 @@ pub fn add_first_admin() {
     "ADMIN_PASSWORD",
     database,
     Role.admin.rank,
-    (draft, admin) => { draft.state.names.insert(admin.id, "Admin") },
+    (draft, _) => {
+      draft.state.people.put(draft.tx.user_id, Person { name: "Admin", has_joined: true })
+    },
   )
 }
 
-pub data Person {
+pub data Account {
   key id: Text,
   name: Text,
   email: Text,
@@ -36,10 +37,10 @@ pub data Person {
   may_change: Bool,
 }
 
-export query list(staff: Staff) -> List<Person> {
-  database.members().list().items.map(member => Person {
+export query list(staff: Staff) -> List<Account> {
+  database.members().list().items.map(member => Account {
     id: member.id,
-    name: account.name_of(database.state(), member.id),
+    name: database.state().name_of(member.id),
     email: member.name,
     role: roles.with_rank(member.role),
     is_invited: member.invited,
@@ -49,10 +50,15 @@ export query list(staff: Staff) -> List<Person> {
   })
 }
 
-// Adds a member, and mails them a link. Until they've used it, inviting them again sends a new one.
-// Checking the mail settings needs a port, which a transaction can't use. So this returns `After`,
-// and Invitation's `save` is the transaction.
-export mutation invite(_: Staff, name: UserName, email: Text, role: Role) -> After<Invitation, ()> {
+// Adds an account, mails its owner a link, and returns its id. Until they've used it, inviting them
+// again sends a new one. Checking the mail settings needs a port, which a transaction can't use. So
+// this returns `After`, and Invitation's `save` is the transaction.
+export mutation invite(
+  _: Staff,
+  name: UserName,
+  email: Text,
+  role: Role,
+) -> After<Invitation, Text> {
   account_mail.check_can_send()
   After(Invitation { name, email, role })
 }
@@ -60,18 +66,20 @@ export mutation invite(_: Staff, name: UserName, email: Text, role: Role) -> Aft
 data Invitation { name: UserName, email: Text, role: Role }
 
 Invitation is backend.Change {
-  fn save(self, staff: Staff, edit db: State, edit tx: Tx) {
+  fn save(self, staff: Staff, edit db: State, edit tx: Tx) -> Text {
     if @role is not :guardian { roles.check_admin(staff.role) }
     member = password_reset.invite(edit tx, @email, members.as_staff(staff), database)
     members.set_role(edit tx, member.id, @role.rank, members.as_staff(staff), database)
-    db.names.put(member.id, @name)
+    db.people.put(member.id, Person { name: @name })
+    member.id
   }
 }
 
-// Removes someone who hasn't accepted, which ends their link and frees their address.
+// Removes someone who hasn't accepted, which ends their link and frees their address. Their name
+// stays, since a child or a note may refer to them.
 export mutation withdraw(staff: Staff, edit db: State, edit tx: Tx, id: Text) {
   members.withdraw_invitation(edit tx, id, members.as_staff(staff), database)
-  db.names.remove(id)
+  _ = db.people.update(id, person => { person.is_disabled = true })
 }
 
 export mutation set_role(staff: Staff, edit _db: State, edit tx: Tx, id: Text, role: Role) {
@@ -82,11 +90,12 @@ export mutation set_role(staff: Staff, edit _db: State, edit tx: Tx, id: Text, r
 // For someone who has left. They're signed out and can't sign in, and their rows stay.
 export mutation set_disabled(
   staff: Staff,
-  edit _db: State,
+  edit db: State,
   edit tx: Tx,
   id: Text,
   is_disabled: Bool,
 ) {
+  _ = db.people.update(id, person => { person.is_disabled = is_disabled })
   if is_disabled {
     members.disable(edit tx, id, members.as_staff(staff), database)
   } else {

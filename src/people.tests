@@ -9,9 +9,9 @@ import ./roles { Role }
 // Returns someone whom the admin has invited, and their account's id.
 pub fn invited(name: Str, role: Role = :guardian) -> (TestClient, Text) {
   (admin, since) = (signed_in("admin"), checkpoint())
-  admin.send(Server.people.invite(name, "{name}@example.com", role))
+  id = admin.send(Server.people.invite(name, "{name}@example.com", role))
   anonymous().send(Server.reset.set_password(mailed_code(name, since), "a-password"))
-  (signed_in(name), id_of(admin, name))
+  (signed_in(name), id)
 }
 
 fn id_of(staff: TestClient, name: Str) -> Text {
@@ -24,6 +24,7 @@ test "an admin invites someone to the office, demotes them, and disables them"
   play(() => {
     (office, since) = (signed_in("admin").open_tab("/account"), checkpoint())
     office.click("People")
+    office.click("Invite someone")
     office.type("Their name", "ann")
     office.type("Their email", "ann@example.com")
     office.type("Their role", "office")
@@ -32,9 +33,11 @@ test "an admin invites someone to the office, demotes them, and disables them"
 
     ann = signed_in("ann")
     expect ann.send(Server.people.list()).size == 2
-    office.click("Make ann@example.com guardian")
+    office.click("Change ann@example.com")
+    office.click("Change role to guardian")
     expect ann.send(Server.people.list()) fails e and e.kind is :forbidden
-    office.click("Disable ann@example.com")
+    office.click("Change ann@example.com")
+    office.click("Disable")
     expect ann.send(Server.people.list()) fails e and e.kind is :signed_out
   })
 }

@@ -10,13 +10,22 @@ import ./roles { Role }
 pub type UserName = Text
   where not it.is_blank() and it.char_count() <= 100, "Enter a name of up to 100 characters."
 
+// The accounts themselves are the library's. This has what the app needs to know about each, and
+// is saved in the same change as the account.
+pub data Person { name: UserName, has_joined: Bool = false, is_disabled: Bool = false }
+
 pub type State {
-  // By user id. Show these to others, and not email addresses.
-  pub names: store.Table<Text, UserName> = store.Table(),
+  pub people: store.Table<Text, Person> = store.Table(),   // by account id
   pub children: store.Table<Text, Child> = store.Table(),  // by id
 }
 
 pub State is store.Tables
+
+pub fn State.name_of(self, person_id: Str) -> Text { @people.get(person_id)?.name else "" }
+
+pub fn State.can_sign_in(self, person_id: Str) -> Bool {
+  @people.get(person_id) is some(person) and person.has_joined and not person.is_disabled
+}
 
 pub const database = saved_state.Database<State>.new()
 
@@ -38,11 +47,14 @@ pub State is saved_state.Stored {
   // This runs after every change, whichever mutation or job made it. If a rule is broken, nothing
   // is saved. Each `proved require` has the prover show that no change can break it.
   fn rules(before: State, after: State, edit tx: saved_state.Tx) {
-    State { names, children } = after
+    State { people, children } = after
     is_office = roles.is_office(tx.role)
 
-    office_only = names.all_changes(before.names, (_, _, _) => is_office)
-      and children.all_changes(before.children, (_, _, _) => is_office)
+    own_account = people.all_changes(before.people, (id, _, _) => is_office or id == tx.user_id)
+    kept_own_account = tx.keeps_rule("only the office changes another's account", own_account)
+    proved require kept_own_account
+
+    office_only = children.all_changes(before.children, (_, _, _) => is_office)
     kept_office_only = tx.keeps_rule("only the office changes the records", office_only)
     proved require kept_office_only
   }

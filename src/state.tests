@@ -15,5 +15,11 @@ test "only the office changes the records" {
   is_office = role is :office | :admin
   leo = Child { profile: Profile { name: "Leo" } }
   expect is_allowed("someone", role, db => db.children.put("leo", leo)) == is_office
-  expect is_allowed("someone", role, db => db.names.put("ann", "Ann")) == is_office
+}
+
+test "only the office changes another's account" {
+  ann = Person { name: "Ann" }
+  expect is_allowed("ann", :guardian, db => db.people.put("ann", ann))
+  expect is_allowed("olive", :office, db => db.people.put("ann", ann))
+  expect not is_allowed("bo", each(:guardian, :teacher), db => db.people.put("ann", ann))
 }

@@ -1,77 +1,133 @@
-// The staff's list of accounts. For anyone else the query is refused, and they get the error page.
+// The office's list of accounts.
+import fields
+import icons { Icon }
+import extra/data_table { DataTable, column }
+import widgets/menus
+import widgets/toasts
 import ../../src/account
-import ../../src/people { Person }
+import ../../src/people { Account }
 import ../../src/roles { Role }
 import ./layout { Shell }
-import ./parts { Field }
+import ./parts { Field, FormButtons, Modal }
+
+data PersonRow { name: Text, email: Text, role: Text, standing: Text, id: Text }
+
+PersonRow is fields.Fields
+
+fn PersonRow.new(person: Account) -> PersonRow {
+  standing = if person.is_disabled {
+    "Disabled"
+  } else if person.is_invited {
+    "Invited"
+  } else {
+    "Active"
+  }
+
+  PersonRow {
+    id: person.id,
+    name: person.name,
+    email: person.email,
+    role: person.role.title,
+    standing,
+  }
+}
 
 view PeopleScreen() at "/people" in Shell {
   live everyone = await Server.people.list()
   live me = await Server.account.me()
+  live columns = [
+    column("name", "Name"),
+    column("email", "Email"),
+    column("role", "Role", filter: true),
+    column("standing", "Account", filter: true),
+    data_table.actions_column("Actions"),
+  ]
+  live rows = @everyone.map(person => PersonRow(person))
+  live table = data_table.table(@rows, row => row.id, @columns, default_sort: "name")
+  var is_inviting = false
 
   <title>"People"</title>
-  <h1>"People"</h1>
-  <ul class="list">
-    for person in @everyone { <PersonRow person={person} is_admin={@me.is_admin}/> }
-  </ul>
-  <h2>"Invite someone"</h2>
-  <form
-    class="card"
-    on.submit={
-      await Server.people.invite(form)
-      form.reset()
-    }
-  >
-    <Field label="Their name" name="name" required autocomplete="off"/>
-    <Field label="Their email" name="email" type="email" required autocomplete="off"/>
-    <label>
-      "Their role"
-      <select name="role">
-        for role in Role.all.filter(it => @me.is_admin or it is :guardian) key role {
-          <option value={role}>{role.name}</option>
+  <header>
+    <hgroup>
+      <h1>"People"</h1>
+      <p>
+        "Guardians and staff. Everyone chooses their own password, by a link that we email them."
+      </p>
+    </hgroup>
+    <button class="primary" on.click={@is_inviting = true}>
+      <Icon name={icons.user_plus}/>"Invite someone"
+    </button>
+  </header>
+  <DataTable table={@table} label="People">
+    view cell(row, field) {
+      match field {
+        "standing" => <span class="status" class.success={row.standing == "Active"}>
+          {row.standing}
+        </span>
+        "actions" => if @everyone.first_where(it => it.id == row.id) is some(person)
+            and person.may_change {
+          <PersonMenu person={person} is_admin={@me.is_admin}/>
         }
-      </select>
-    </label>
-    if @me.is_admin {
-      <p class="muted">"An admin can demote or disable any other admin, including you."</p>
+        else => "{@table.cell_text(row, field)}"
+      }
     }
-    <button class="primary">"Invite"</button>
-  </form>
+  </DataTable>
+  if @is_inviting {
+    <Invitation is_admin={@me.is_admin} on.close={@is_inviting = false}/>
+  }
 }
 
-view PersonRow(person: Person, is_admin: Bool) {
-  <li tabindex="-1">
-    <div>
-      "{person.name} ({person.email})"
-      <small>
-        {person.role.name}
-        if person.is_invited { ", invited" }
-      </small>
-    </div>
-    if person.may_change {
-      for role in Role.all.filter(it => is_admin and it != person.role) key role {
-        <button
-          aria-label="Make {person.email} {role.name}"
-          on.click={await Server.people.set_role(person.id, role)}
-        >
-          "Make {role.name}"
-        </button>
-      }
-      verb = if person.is_disabled { "Enable" } else { "Disable" }
-      <button
-        aria-label="{verb} {person.email}"
-        on.click={await Server.people.set_disabled(person.id, not person.is_disabled)}
-      >
-        {verb}
-      </button>
-      if person.is_invited {
-        <button
-          aria-label="Delete {person.email}"
-          on.click={await Server.people.withdraw(person.id)}
-        >
-          "Delete"
-        </button>
-      }
+view PersonMenu(person: Account, is_admin: Bool) {
+  <menus.Menu class="ghost icon small" aria-label="Change {person.email}">
+    view label() { <Icon name={icons.ellipsis}/> }
+    for role in Role.all.filter(it => is_admin and it != person.role) key role {
+      <menus.MenuItem on.click={await Server.people.set_role(person.id, role)}>
+        "Change role to {role.name}"
+      </menus.MenuItem>
     }
-  </li>
+    if person.is_invited {
+      <menus.MenuItem on.click={await invite(person.name, person.email, person.role)}>
+        "Send a new link"
+      </menus.MenuItem>
+      <menus.MenuItem on.click={await Server.people.withdraw(person.id)}>
+        "Withdraw the invitation"
+      </menus.MenuItem>
+    }
+    <menus.MenuItem on.click={await Server.people.set_disabled(person.id, not person.is_disabled)}>
+      if person.is_disabled { "Enable" } else { "Disable" }
+    </menus.MenuItem>
+  </menus.Menu>
+}
+
+fn invite(name: account.UserName, email: Text, role: Role) {
+  _ = await Server.people.invite(name, email, role)
+  toasts.show("An invitation is on its way to {email}.", kind: :success)
+}
+
+view Invitation(is_admin: Bool, on.close) {
+  <Modal title="New invitation" on.close={on.close()}>
+    <form
+      on.submit={
+        await invite(form)
+        on.close()
+      }
+    >
+      <Field label="Their name" name="name" required autocomplete="off"/>
+      <Field label="Their email" name="email" type="email" required autocomplete="off"/>
+      <label>
+        "Their role"
+        <select name="role">
+          for role in Role.all.filter(it => is_admin or it is :guardian) key role {
+            <option value={role}>{role.title}</option>
+          }
+        </select>
+      </label>
+      if is_admin {
+        <small class="muted">
+          "An admin can demote or disable any other admin, including you."
+        </small>
+      }
+      <FormButtons submit="Invite" on.cancel={on.close()}/>
+    </form>
+  </Modal>
 }
