@@ -1,16 +1,28 @@
 // Signing in, and a user's own account. Nobody joins by themselves: people.stet invites them.
-import server/backend { Password, Session, User }
+import time { Date }
+import server/backend { Now, Password, Session, User }
 import ./roles
 import ./state { database, State }
 
 pub type UserName = state.UserName
 
 // Who is signed in, and so which screens and buttons to offer them.
-pub data Me { name: Text, is_staff: Bool, is_office: Bool, is_admin: Bool }
+pub data Me {
+  name: Text,
+  school: Text,
+  today: Date,
+  should_set_zone: Bool,
+  is_staff: Bool,
+  is_office: Bool,
+  is_admin: Bool,
+}
 
-export query me(user: User, db: State) -> Me {
+export query me(user: User, db: State, now: Now) -> Me {
   Me {
     name: db.name_of(user.id),
+    school: db.school.name,
+    today: db.today(now),
+    should_set_zone: roles.is_office(user.role) and db.school.zone is none,
     is_staff: roles.is_staff(user.role),
     is_office: roles.is_office(user.role),
     is_admin: roles.is_admin(user.role),

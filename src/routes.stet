@@ -6,6 +6,7 @@ import ./account_mail
 import ./children
 import ./people
 import ./reset
+import ./school
 import ./state { database }
 
 pub fn config() -> http.Config {
@@ -20,6 +21,7 @@ pub fn add(edit router: backend.Router) {
   children.add_routes(edit router)
   people.add_routes(edit router)
   reset.add_routes(edit router)
+  school.add_routes(edit router)
   backend.add_sign_out(edit router, database)
   router.background(() => account_mail.send_links(database))
 }

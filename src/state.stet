@@ -1,5 +1,7 @@
 // What the server saves, and the rules that it follows. Rows are held in memory, and each change is
 // synced to a log on disk before the reply is sent.
+import time { Date }
+import tzdata
 import server/members
 import server/saved_state
 import server/store
@@ -14,12 +16,22 @@ pub type UserName = Text
 // is saved in the same change as the account.
 pub data Person { name: UserName, has_joined: Bool = false, is_disabled: Bool = false }
 
+// Until the office has chosen a `zone`, days go by UTC.
+pub data School { name: UserName = "Today's Grown-Up", zone: Text? = none }
+
+pub fn School.date_at(self, now: Moment) -> Date {
+  tzdata.load(@zone else "UTC")?.to_local(now).date else time.date(now)
+}
+
 pub type State {
+  pub school: School = School {},
   pub people: store.Table<Text, Person> = store.Table(),   // by account id
   pub children: store.Table<Text, Child> = store.Table(),  // by id
 }
 
 pub State is store.Tables
+
+pub fn State.today(self, now: Moment) -> Date { @school.date_at(now) }
 
 pub fn State.name_of(self, person_id: Str) -> Text { @people.get(person_id)?.name else "" }
 
@@ -47,7 +59,7 @@ pub State is saved_state.Stored {
   // This runs after every change, whichever mutation or job made it. If a rule is broken, nothing
   // is saved. Each `proved require` has the prover show that no change can break it.
   fn rules(before: State, after: State, edit tx: saved_state.Tx) {
-    State { people, children } = after
+    State { school, people, children } = after
     is_office = roles.is_office(tx.role)
 
     own_account = people.all_changes(before.people, (id, _, _) => is_office or id == tx.user_id)
@@ -55,6 +67,7 @@ pub State is saved_state.Stored {
     proved require kept_own_account
 
     office_only = children.all_changes(before.children, (_, _, _) => is_office)
+      and (is_office or school == before.school)
     kept_office_only = tx.keeps_rule("only the office changes the records", office_only)
     proved require kept_office_only
   }

@@ -8,6 +8,7 @@ import ./account_screen
 import ./children_screen
 import ./people_screen
 import ./reset_screens
+import ./school_screen
 import ./sign_in { SignInForm }
 
 const config = site.Config {}

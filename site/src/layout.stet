@@ -34,13 +34,31 @@ pub view Shell(children: view()) in Layout {
 
   task live { await Server.follow_changes() }
 
+  // Nothing is saved at midnight, so a screen that's left open wouldn't hear that the day changed.
+  task follow_the_date {
+    loop {
+      await sleep(5m)
+      Server.refresh()
+    }
+  }
+
   <div class="shell">
     <header>
-      <a class="brand" href="/"><Icon name={icons.backpack}/>"Today's Grown-Up"</a>
+      <a class="brand" href="/"><Icon name={icons.backpack}/>{@me.school}</a>
       if @me.is_staff { <StaffLinks me={@me}/> }
       <AccountMenu me={@me}/>
     </header>
-    <main class="flow">children()</main>
+    <main class="flow">
+      if @me.should_set_zone {
+        <p class="alert warning">
+          <span>
+            "Days go by UTC until you say where the school is. "
+            <a href="/school">"Set the time zone"</a>
+          </span>
+        </p>
+      }
+      children()
+    </main>
   </div>
   <dialog.ConfirmDialog/>
   <toasts.ToastList/>
@@ -68,6 +86,9 @@ view AccountMenu(me: account.Me) {
         <span class="wide-only">{me.name}</span>
       }
       <menus.MenuLink href="/account">"Your account"</menus.MenuLink>
+      if me.is_office {
+        <menus.MenuLink href="/school">"School settings"</menus.MenuLink>
+      }
       <menus.MenuItem on.click={Server.sign_out("/")}>"Sign out"</menus.MenuItem>
     </menus.Menu>
   </div>
