@@ -16,3 +16,13 @@
 .sign-in-again[open] { display: grid; gap: 1rem }
 .sign-in-again > .row { order: -1 }
 .sign-in-again::backdrop { background: var(--background) }
+
+/* Each of a child's guardians has a color, and a day with nobody is red. */
+.adult-0 { --adult: var(--destructive) }
+.adult-1 { --adult: #2a9d8f }
+.adult-2 { --adult: #7c6fd6 }
+.adult-3 { --adult: #dba021 }
+.adult-4 { --adult: #3b8fd9 }
+.adult-5 { --adult: #7fa832 }
+.adult-6 { --adult: #c964b4 }
+[class*="adult-"] { --adult-tint: color-mix(in srgb, var(--adult) 15%, var(--card)) }

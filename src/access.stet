@@ -20,3 +20,8 @@ pub fn children(db: State, user: User) -> List<(Text, Child)> {
   check_staff(user)
   db.children.all().to_list()
 }
+
+pub fn child_for_office(db: State, user: User, id: Str) -> Child {
+  check_office(user)
+  db.children.get(id) else fail calls.not_found("There's no such child.")
+}

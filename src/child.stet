@@ -8,14 +8,9 @@ pub type ChildName = Text
 pub type Label = Text where it.char_count() <= 40, "Keep this to 40 characters."
 pub type Reason = Text where it.char_count() <= 200, "Keep this to 200 characters."
 
-pub data Profile { name: ChildName, group: Label = "" }
-
-// What an adult is to a child, such as "Grandma", and how the office can reach them.
-pub data Contact { relation: Label = "", phone: Label = "" }
-
 // Someone who is taken off a child is remembered, so that the family's replies stay hidden from
 // them even if they work at the school.
-pub data Guardian { contact: Contact = Contact {}, is_current: Bool = true }
+pub data Guardian { relation: Label = "", phone: Label = "", is_current: Bool = true }
 
 // The guardian's id for each of a fortnight's slots, or none where nobody has the child.
 pub type Pattern = List<Text?> where it.size == fortnight.days, "A pattern has 14 days."
@@ -24,7 +19,9 @@ pub type Pattern = List<Text?> where it.size == fortnight.days, "A pattern has 1
 pub data Swap { guardian_id: Text?, reason: Reason = "" }
 
 pub data Child {
-  profile: Profile,
+  name: ChildName,
+  group: Label = "",
+  has_left: Bool = false,
   guardians: Map<Text, Guardian> = Map(),  // by account id
   pattern: Pattern = List.filled(fortnight.days, none),
   swaps: Map<Date, Swap> = Map(),

@@ -8,7 +8,7 @@ pub fn alternate_weeks(first: Str, second: Str) -> Pattern {
 }
 
 pub fn maya() -> Child {
-  var child = Child { profile: Profile { name: "Maya" }, pattern: alternate_weeks("dana", "sam") }
+  var child = Child { name: "Maya", pattern: alternate_weeks("dana", "sam") }
   for id in ["dana", "sam"] { child.guardians[id] = Guardian {} }
   child
 }

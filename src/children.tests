@@ -14,6 +14,7 @@ test "the office adds children, who are listed by name" with scenarios, test_tab
       tab.click("Add")
     }
 
+    tab.click("Children")
     expect tab.texts(css("tbody td:first-child")) == ["Leo", "Maya"]
   })
 }
@@ -21,7 +22,7 @@ test "the office adds children, who are listed by name" with scenarios, test_tab
 test "a teacher can list children but not add one, and a guardian can do neither" with scenarios {
   play(() => {
     ((teacher, _), (guardian, _)) = (invited("Tess", :teacher), invited("Dana"))
-    adding = Server.children.add(Profile { name: "Maya" })
+    adding = Server.children.add("Maya", "")
     expect teacher.send(adding) fails e and e.message == "That's only for the office."
     expect teacher.send(Server.children.list()).is_empty()
     expect guardian.send(adding) fails e and e.kind is :forbidden

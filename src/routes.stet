@@ -4,6 +4,7 @@ import server/http
 import ./account
 import ./account_mail
 import ./children
+import ./guardians
 import ./people
 import ./reset
 import ./school
@@ -19,6 +20,7 @@ pub fn config() -> http.Config {
 pub fn add(edit router: backend.Router) {
   account.add_routes(edit router)
   children.add_routes(edit router)
+  guardians.add_routes(edit router)
   people.add_routes(edit router)
   reset.add_routes(edit router)
   school.add_routes(edit router)

@@ -1,6 +1,5 @@
 // These tests break each rule in `State.rules` on purpose. The mutations never do, so nothing else
 // would notice if a rule were weakened or removed.
-import ./child { Profile }
 
 fn is_allowed(user_id: Str, role: Role, make_edit: fn(edit State)) -> Bool {
   before = State {}
@@ -13,7 +12,7 @@ fn is_allowed(user_id: Str, role: Role, make_edit: fn(edit State)) -> Bool {
 test "only the office changes the records" {
   role = each(Role.all)
   is_office = role is :office | :admin
-  leo = Child { profile: Profile { name: "Leo" } }
+  leo = Child { name: "Leo" }
   expect is_allowed("someone", role, db => db.children.put("leo", leo)) == is_office
 }
 

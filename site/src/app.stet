@@ -5,6 +5,7 @@ import site
 import ../../src/account
 import ./layout { Porch, Shell }
 import ./account_screen
+import ./child_screen
 import ./children_screen
 import ./people_screen
 import ./reset_screens

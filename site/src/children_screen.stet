@@ -1,5 +1,6 @@
 // The staff's list of children.
 import icons { Icon }
+import router
 import extra/data_table { DataTable, column }
 import ../../src/account
 import ../../src/children
@@ -22,7 +23,14 @@ view ChildrenScreen() at "/children" in Shell {
       </button>
     }
   </header>
-  <DataTable table={@table} label="Children" empty="No children have been added yet."/>
+  <DataTable table={@table} label="Children" empty="No children have been added yet.">
+    view cell(row, field) {
+      match field {
+        "name" if @me.is_office => <a class="row-link" href="/children/{row.id}">{row.name}</a>
+        else => "{@table.cell_text(row, field)}"
+      }
+    }
+  </DataTable>
   if @is_adding { <NewChild on.close={@is_adding = false}/> }
 }
 
@@ -30,8 +38,8 @@ view NewChild(on.close) {
   <Modal title="New child" on.close={on.close()}>
     <form
       on.submit={
-        _ = await Server.children.add(form)
-        on.close()
+        id = await Server.children.add(form)
+        router.push("/children/{id}")
       }
     >
       <Field label="Child's name" name="name" required autocomplete="off"/>
