@@ -1,8 +1,11 @@
 // The people in most scenes. Olive runs the office, Tess teaches, and Dana and Sam look after Maya.
+import calls { Edit }
 import server/scenarios { TestClient }
+import ./child { Pattern, alternate_weeks }
 import ./children
 import ./guardians { Contact }
 import ./people { invited }
+import ./schedule
 
 pub data Cast {
   office: TestClient,
@@ -15,11 +18,20 @@ pub data Cast {
   maya: Text,
 }
 
+// Dana has Maya in the week of March 1, and Sam in the week after.
 pub fn Cast.new() -> Cast {
   ((office, _), (teacher, teacher_id)) = (invited("Olive", :office), invited("Tess", :teacher))
   ((dana, dana_id), (sam, sam_id)) = (invited("Dana"), invited("Sam"))
   maya = office.send(Server.children.add("Maya", "Owls"))
   office.send(Server.guardians.add(maya, dana_id, Contact { relation: "Mom", phone: "555-0101" }))
   office.send(Server.guardians.add(maya, sam_id, Contact { relation: "Dad", phone: "555-0102" }))
-  Cast { office, teacher, dana, sam, teacher_id, dana_id, sam_id, maya }
+  the = Cast { office, teacher, dana, sam, teacher_id, dana_id, sam_id, maya }
+  the.set_pattern(alternate_weeks(the.dana_id, the.sam_id))
+  the
+}
+
+pub fn Cast.pattern(self) -> Pattern { @office.send(Server.schedule.pattern(@maya)) }
+
+pub fn Cast.set_pattern(self, pattern: Pattern) {
+  _ = @office.send(Server.schedule.set_pattern(@maya, Edit.of(@pattern(), pattern)))
 }

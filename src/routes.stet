@@ -7,6 +7,7 @@ import ./children
 import ./guardians
 import ./people
 import ./reset
+import ./schedule
 import ./school
 import ./state { database }
 
@@ -23,6 +24,7 @@ pub fn add(edit router: backend.Router) {
   guardians.add_routes(edit router)
   people.add_routes(edit router)
   reset.add_routes(edit router)
+  schedule.add_routes(edit router)
   school.add_routes(edit router)
   backend.add_sign_out(edit router, database)
   router.background(() => account_mail.send_links(database))

@@ -1,15 +1,20 @@
 // One child's guardians and schedule, for the office.
 import editing { Draft }
 import icons { Icon }
+import ../../src/account
 import ../../src/children { Profile }
 import ../../src/guardians
+import ../../src/schedule
 import ./guardian_list { GuardianList }
 import ./layout { Shell }
 import ./parts { Field, FormButtons, Modal }
+import ./pattern_editor { PatternEditor }
 
 view ChildScreen(id: Text) at "/children/{id}" in Shell {
+  live me = await Server.account.me()
   live profile = await Server.children.get(id)
   live adults = await Server.guardians.list(id)
+  live pattern = await Server.schedule.pattern(id)
   var is_editing = false
 
   <title>{@profile.name}</title>
@@ -25,6 +30,9 @@ view ChildScreen(id: Text) at "/children/{id}" in Shell {
     </button>
   </header>
   <GuardianList child_id={id} adults={@adults}/>
+  if not @adults.is_empty() {
+    <PatternEditor child_id={id} pattern={@pattern} adults={@adults} today={@me.today}/>
+  }
   if @is_editing {
     <ProfileEditor id={id} profile={@profile} on.close={@is_editing = false}/>
   }
