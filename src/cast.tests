@@ -1,11 +1,12 @@
 // The people in most scenes. Olive runs the office, Tess teaches, and Dana and Sam look after Maya.
-import calls { Edit }
+import calls { Edit, ExportCall, Seen }
+import time { Date }
 import server/scenarios { TestClient }
 import ./child { Pattern, alternate_weeks }
 import ./children
 import ./guardians { Contact }
 import ./people { invited }
-import ./schedule
+import ./schedule { Span }
 
 pub data Cast {
   office: TestClient,
@@ -35,3 +36,13 @@ pub fn Cast.pattern(self) -> Pattern { @office.send(Server.schedule.pattern(@may
 pub fn Cast.set_pattern(self, pattern: Pattern) {
   _ = @office.send(Server.schedule.set_pattern(@maya, Edit.of(@pattern(), pattern)))
 }
+
+pub fn Cast.seen_calendar(self) -> Seen<Int> {
+  Seen.of(@office.send(Server.schedule.calendar(@maya, none)).revision)
+}
+
+pub fn Cast.swapping(self, date: Date, to: Text?) -> ExportCall<()> {
+  Server.schedule.swap(@maya, @seen_calendar(), Span { first: date, last: date }, to, "")
+}
+
+pub fn Cast.swap(self, date: Date, to: Text?) { @office.send(@swapping(date, to)) }

@@ -25,6 +25,7 @@ pub data Child {
   guardians: Map<Text, Guardian> = Map(),  // by account id
   pattern: Pattern = List.filled(fortnight.days, none),
   swaps: Map<Date, Swap> = Map(),
+  revision: Int = 0,  // This goes up with each change, so that an old screen can be told apart.
 }
 
 pub fn Child.has_guardian(self, id: Str) -> Bool {

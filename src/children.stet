@@ -41,7 +41,7 @@ export mutation add(
 export mutation update(user: User, edit db: State, id: Text, change: Edit<Profile>) -> Profile {
   saved = access.child_for_office(db, user, id)
   typed = change.over(Profile(saved))
-  db.children.put(id, Child {
+  db.save_child(id, Child {
     ..saved,
     name: typed.name,
     group: typed.group,

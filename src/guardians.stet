@@ -43,7 +43,7 @@ export mutation add(user: User, edit db: State, child_id: Text, person_id: Text,
   }
 
   saved.guardians[person_id] = Guardian { relation: contact.relation, phone: contact.phone }
-  db.children.put(child_id, saved)
+  db.save_child(child_id, saved)
 }
 
 export mutation update(
@@ -56,14 +56,14 @@ export mutation update(
   var saved = access.child_for_office(db, user, child_id)
   contact = change.over(Contact(current(saved, person_id)))
   saved.guardians[person_id] = Guardian { relation: contact.relation, phone: contact.phone }
-  db.children.put(child_id, saved)
+  db.save_child(child_id, saved)
   contact
 }
 
 export mutation remove(user: User, edit db: State, child_id: Text, person_id: Text) {
   var saved = access.child_for_office(db, user, child_id)
   saved.remove_guardian(person_id)
-  db.children.put(child_id, saved)
+  db.save_child(child_id, saved)
 }
 
 // Refuses an adult who isn't the child's guardian, as when someone has just removed them.

@@ -1,8 +1,10 @@
 // Each child's pattern and swapped days, which the office keeps.
-import calls { Edit }
-import server/backend { User }
+import calls { Edit, Seen }
+import time { Date }
+import server/backend { Now, Tx, User }
+import ../share/fortnight
 import ./access
-import ./child { Pattern }
+import ./child { Pattern, Reason, Swap }
 import ./guardians
 import ./state { State }
 
@@ -23,6 +25,88 @@ export mutation set_pattern(
   }
 
   saved.pattern = typed
-  db.children.put(child_id, saved)
+  db.save_child(child_id, saved)
   typed
+}
+
+// ## Swapped days
+
+pub data Day {
+  key date: Date,
+  guardian_id: Text?,
+  usual_guardian_id: Text?,
+  is_swapped: Bool,
+  reason: Text,
+}
+
+pub data Calendar { days: List<Day>, revision: Int }
+
+// Gives four weeks, from the Monday of `from` or of today. Days that have passed are left out,
+// since the pattern may have been different then.
+export query calendar(user: User, db: State, now: Now, child_id: Text, from: Date?) -> Calendar {
+  saved = access.child_for_office(db, user, child_id)
+  today = db.today(now)
+  dates = fortnight.dates_from((from else today).monday(), 2 * fortnight.days)
+  days = dates.filter(date => date >= today).map(date => Day {
+    date,
+    guardian_id: saved.guardian_on(date),
+    usual_guardian_id: saved.usual_guardian_on(date),
+    is_swapped: saved.swaps.has(date),
+    reason: saved.swaps.get(date)?.reason else "",
+  })
+
+  Calendar { days, revision: saved.revision }
+}
+
+// A run of days, including both ends.
+pub data Span { first: Date, last: Date }
+
+// That's enough for a summer, and stops a mistyped year from swapping every day until then.
+const max_swapped_days = 100
+
+fn Span.dates(self, today: Date) -> List<Date> {
+  if @first < today { fail calls.invalid("That day has already passed.") }
+  if @last < @first {
+    fail calls.invalid("The last day can't be before the first.")
+  }
+
+  if time.days_between(@first, @last) >= max_swapped_days {
+    fail calls.invalid("Swap up to {max_swapped_days} days at a time.")
+  }
+
+  @first.through(@last)
+}
+
+const changed_meanwhile = "Someone has just changed this child's schedule. Check it, and try again."
+
+// `seen` is the revision of the calendar that the office was looking at.
+export mutation swap(
+  user: User,
+  edit db: State,
+  edit tx: Tx,
+  child_id: Text,
+  seen: Seen<Int>,
+  span: Span,
+  guardian_id: Text?,
+  reason: Reason,
+) {
+  var saved = access.child_for_office(db, user, child_id)
+  seen.check_unchanged(saved.revision, message: changed_meanwhile)
+  if guardian_id is some(id) { _ = guardians.current(saved, id) }
+  for date in span.dates(db.today(tx.now)) { saved.swaps[date] = Swap { guardian_id, reason } }
+  db.save_child(child_id, saved)
+}
+
+export mutation undo_swap(
+  user: User,
+  edit db: State,
+  edit tx: Tx,
+  child_id: Text,
+  seen: Seen<Int>,
+  span: Span,
+) {
+  var saved = access.child_for_office(db, user, child_id)
+  seen.check_unchanged(saved.revision, message: changed_meanwhile)
+  for date in span.dates(db.today(tx.now)) { _ = saved.swaps.swap_remove(date) }
+  db.save_child(child_id, saved)
 }

@@ -1,7 +1,8 @@
-import test_tabs
+import tasks
+import test_tabs { BrowserTab, css }
 import server/scenarios
 import ./cast { Cast }
-import ./child { alternate_weeks }
+import ./child { alternate_weeks, march }
 import ./main { play }
 
 with scenarios
@@ -42,6 +43,79 @@ test "only the office sets a pattern, and only with the child's own guardians" {
     for other in [the.teacher, the.dana] {
       expect other.send(Server.schedule.set_pattern(the.maya, change)) fails e
         and e.kind is :forbidden
+    }
+  })
+}
+
+// ## Swapped days
+
+// Spells out the calendar, with the first letter of whoever has each day.
+fn initials(tab: BrowserTab) -> Text {
+  tab.texts(css(".day strong")).map(name => Text(name.first_bytes(1))).join("")
+}
+
+test "the office swaps three days, and then gives one back" with test_tabs {
+  play(() => {
+    the = Cast()
+    tab = the.office.open_tab("/children/{the.maya}")
+    expect initials(tab) == "DDDDDDDSSSSSSSDDDDDDDSSSSSSS"
+
+    tab.click(css(".day small", text: "Mar 4"))
+    tab.type("Last day of the swap", "2027-03-06")
+    tab.type("Reason (only the office sees this)", "Work trip")
+    tab.click("Swap")
+    expect initials(tab) == "DDDSSSDSSSSSSSDDDDDDDSSSSSSS"
+
+    tab.click(css(".day small", text: "Mar 5"))
+    expect tab.is_visible("Sam has this day, in place of Dana. Work trip")
+    tab.click("Back to the pattern")
+    expect initials(tab) == "DDDSDSDSSSSSSSDDDDDDDSSSSSSS"
+
+    the.swap(march(30), none)
+    tab.click("Later weeks")
+    expect initials(tab) == "DNDDDDDSSSSSSSDDDDDDDSSSSSSS"
+  })
+}
+
+test "a swap is refused if it's in the past, backwards, too long or to a stranger" {
+  play(() => {
+    the = Cast()
+    yesterday = Date { year: 2027, month: 2, day: 28 }
+    next_year = Date { year: 2028, month: 3, day: 4 }
+    for (span, refusal) in [
+      (Span { first: yesterday, last: march(2) }, "That day has already passed."),
+      (Span { first: march(4), last: march(3) }, "The last day can't be before the first."),
+      (Span { first: march(4), last: next_year }, "Swap up to 100 days at a time."),
+    ] {
+      swapping = Server.schedule.swap(the.maya, the.seen_calendar(), span, the.sam_id, "")
+      expect the.office.send(swapping) fails e and e.message == refusal
+    }
+
+    expect the.swap(march(4), the.teacher_id) fails e and e.kind is :invalid
+  })
+}
+
+test "of two swaps made from the same calendar at once, one is saved and one is refused" {
+  play(() => {
+    the = Cast()
+    swaps = [the.swapping(march(4), the.sam_id), the.swapping(march(4), none)]
+    replies = tasks.map_index(2, i => the.office.post_call(swaps[i]))
+    expect replies.count(reply => reply.status() == 200) == 1
+    expect replies.count(reply => reply.contains("Someone has just changed")) == 1
+  })
+}
+
+test "only the office swaps days" {
+  play(() => {
+    the = Cast()
+    undoing = Server.schedule.undo_swap(the.maya, the.seen_calendar(), Span {
+      first: march(4),
+      last: march(4),
+    })
+
+    for other in [the.teacher, the.sam] {
+      expect other.send(the.swapping(march(4), the.sam_id)) fails e and e.kind is :forbidden
+      expect other.send(undoing) fails e and e.kind is :forbidden
     }
   })
 }

@@ -39,6 +39,10 @@ pub fn State.can_sign_in(self, person_id: Str) -> Bool {
   @people.get(person_id) is some(person) and person.has_joined and not person.is_disabled
 }
 
+pub fn State.save_child(edit self, id: Str, changed: Child) {
+  @children.put(id, Child { ..changed, revision: changed.revision + 1 })
+}
+
 pub const database = saved_state.Database<State>.new()
 
 // Users sign in with an email address that they've shown is theirs. Their session is in a cookie.

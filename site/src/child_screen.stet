@@ -1,6 +1,7 @@
 // One child's guardians and schedule, for the office.
 import editing { Draft }
 import icons { Icon }
+import time { Date }
 import ../../src/account
 import ../../src/children { Profile }
 import ../../src/guardians
@@ -9,12 +10,14 @@ import ./guardian_list { GuardianList }
 import ./layout { Shell }
 import ./parts { Field, FormButtons, Modal }
 import ./pattern_editor { PatternEditor }
+import ./swap_calendar { SwapCalendar }
 
-view ChildScreen(id: Text) at "/children/{id}" in Shell {
+view ChildScreen(id: Text, edit from: Date? = none) at "/children/{id}" in Shell {
   live me = await Server.account.me()
   live profile = await Server.children.get(id)
   live adults = await Server.guardians.list(id)
   live pattern = await Server.schedule.pattern(id)
+  live calendar = await Server.schedule.calendar(id, @from)
   var is_editing = false
 
   <title>{@profile.name}</title>
@@ -31,6 +34,13 @@ view ChildScreen(id: Text) at "/children/{id}" in Shell {
   </header>
   <GuardianList child_id={id} adults={@adults}/>
   if not @adults.is_empty() {
+    <SwapCalendar
+      child_id={id}
+      calendar={@calendar}
+      adults={@adults}
+      today={@me.today}
+      from={edit @from}
+    />
     <PatternEditor child_id={id} pattern={@pattern} adults={@adults} today={@me.today}/>
   }
   if @is_editing {

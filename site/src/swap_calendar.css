@@ -1,0 +1,13 @@
+.calendar { display: grid; grid-template-columns: repeat(7, minmax(0, 1fr)); gap: 0.4rem }
+.calendar > small { padding-inline: 0.6rem }
+.day { display: flex; flex-direction: column; align-items: stretch; justify-content: start; gap: 0; min-height: 5rem; padding: 0.45rem 0.6rem; border-radius: var(--radius); background: var(--adult-tint); text-align: start }
+.day:hover, .day.today { box-shadow: inset 0 0 0 2px var(--adult) }
+.day strong { overflow: hidden; text-overflow: ellipsis; white-space: nowrap }
+.mark { display: flex; align-items: center; gap: 0.25rem }
+
+@media (max-width: 50rem) {
+  .calendar { gap: 0.15rem; font-size: 0.72rem }
+  .calendar small { font-size: 0.68rem; white-space: nowrap }
+  .day { min-height: 4rem; padding: 0.3rem 0.25rem; border-radius: 0.4rem; font-size: inherit }
+  .day strong { text-overflow: clip; word-spacing: 3rem }
+}
