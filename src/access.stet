@@ -21,7 +21,12 @@ pub fn children(db: State, user: User) -> List<(Text, Child)> {
   db.children.all().to_list()
 }
 
+pub fn child_for_staff(db: State, user: User, id: Str) -> Child {
+  check_staff(user)
+  db.children.get(id) else fail calls.not_found("There's no such child.")
+}
+
 pub fn child_for_office(db: State, user: User, id: Str) -> Child {
   check_office(user)
-  db.children.get(id) else fail calls.not_found("There's no such child.")
+  child_for_staff(db, user, id)
 }

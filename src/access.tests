@@ -44,8 +44,8 @@ fn set_up_users(name: Str) -> Customer {
     people: [user],
     staff: [copy admin, copy clerk],  // They may see every user's data.
     staff_only: [
-      "/_calls/people/*", "/_calls/children/*", "/_calls/guardians/*", "/_calls/schedule/*",
-      "/_calls/school/*",
+      "/_calls/people/*", "/_calls/children/*", "/_calls/guardians/*", "/_calls/notes/*",
+      "/_calls/schedule/*", "/_calls/school/*",
     ],
     refused: [(signed_out, "/_calls/account/me"), (clerk, only_for_admins)],
     leavers: [(leaver, admin.new_call(Server.people.set_disabled(leaver_id, true)))],

@@ -4,6 +4,7 @@ import fields
 import server/backend { Tx, User }
 import ./access
 import ./child { Child, ChildName, Label }
+import ./routing
 import ./state { State }
 
 pub data Profile { name: ChildName, group: Label, has_left: Bool }
@@ -34,19 +35,25 @@ export mutation add(
 ) -> Text {
   access.check_office(user)
   id = tx.new_id()
-  db.children.insert(id, Child { name, group })
+  routing.save_child(edit db, id, Child { name, group }, tx.now)
   id
 }
 
-export mutation update(user: User, edit db: State, id: Text, change: Edit<Profile>) -> Profile {
+export mutation update(
+  user: User,
+  edit db: State,
+  edit tx: Tx,
+  id: Text,
+  change: Edit<Profile>,
+) -> Profile {
   saved = access.child_for_office(db, user, id)
   typed = change.over(Profile(saved))
-  db.save_child(id, Child {
-    ..saved,
-    name: typed.name,
-    group: typed.group,
-    has_left: typed.has_left,
-  })
+  routing.save_child(
+    edit db,
+    id,
+    Child { ..saved, name: typed.name, group: typed.group, has_left: typed.has_left },
+    tx.now,
+  )
 
   typed
 }

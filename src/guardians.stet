@@ -1,8 +1,9 @@
 // The adults who look after each child, as the office records them.
 import calls { Edit }
-import server/backend { User }
+import server/backend { Tx, User }
 import ./access
 import ./child { Child, Guardian, Label }
+import ./routing
 import ./state { State }
 
 pub data Contact { relation: Label = "", phone: Label = "" }
@@ -35,7 +36,14 @@ export query list(user: User, db: State, child_id: Text) -> List<ListedGuardian>
   listed
 }
 
-export mutation add(user: User, edit db: State, child_id: Text, person_id: Text, contact: Contact) {
+export mutation add(
+  user: User,
+  edit db: State,
+  edit tx: Tx,
+  child_id: Text,
+  person_id: Text,
+  contact: Contact,
+) {
   var saved = access.child_for_office(db, user, child_id)
   person = db.people.get(person_id) else fail calls.invalid("That person has no account.")
   if saved.has_guardian(person_id) {
@@ -43,12 +51,13 @@ export mutation add(user: User, edit db: State, child_id: Text, person_id: Text,
   }
 
   saved.guardians[person_id] = Guardian { relation: contact.relation, phone: contact.phone }
-  db.save_child(child_id, saved)
+  routing.save_child(edit db, child_id, saved, tx.now)
 }
 
 export mutation update(
   user: User,
   edit db: State,
+  edit tx: Tx,
   child_id: Text,
   person_id: Text,
   change: Edit<Contact>,
@@ -56,14 +65,14 @@ export mutation update(
   var saved = access.child_for_office(db, user, child_id)
   contact = change.over(Contact(current(saved, person_id)))
   saved.guardians[person_id] = Guardian { relation: contact.relation, phone: contact.phone }
-  db.save_child(child_id, saved)
+  routing.save_child(edit db, child_id, saved, tx.now)
   contact
 }
 
-export mutation remove(user: User, edit db: State, child_id: Text, person_id: Text) {
+export mutation remove(user: User, edit db: State, edit tx: Tx, child_id: Text, person_id: Text) {
   var saved = access.child_for_office(db, user, child_id)
   saved.remove_guardian(person_id)
-  db.save_child(child_id, saved)
+  routing.save_child(edit db, child_id, saved, tx.now)
 }
 
 // Refuses an adult who isn't the child's guardian, as when someone has just removed them.

@@ -5,6 +5,7 @@ import ./account
 import ./account_mail
 import ./children
 import ./guardians
+import ./notes
 import ./people
 import ./reset
 import ./schedule
@@ -22,6 +23,7 @@ pub fn add(edit router: backend.Router) {
   account.add_routes(edit router)
   children.add_routes(edit router)
   guardians.add_routes(edit router)
+  notes.add_routes(edit router)
   people.add_routes(edit router)
   reset.add_routes(edit router)
   schedule.add_routes(edit router)

@@ -6,6 +6,7 @@ import ../share/fortnight
 import ./access
 import ./child { Pattern, Reason, Swap }
 import ./guardians
+import ./routing
 import ./state { State }
 
 export query pattern(user: User, db: State, child_id: Text) -> Pattern {
@@ -15,6 +16,7 @@ export query pattern(user: User, db: State, child_id: Text) -> Pattern {
 export mutation set_pattern(
   user: User,
   edit db: State,
+  edit tx: Tx,
   child_id: Text,
   change: Edit<Pattern>,
 ) -> Pattern {
@@ -25,7 +27,7 @@ export mutation set_pattern(
   }
 
   saved.pattern = typed
-  db.save_child(child_id, saved)
+  routing.save_child(edit db, child_id, saved, tx.now)
   typed
 }
 
@@ -94,7 +96,7 @@ export mutation swap(
   seen.check_unchanged(saved.revision, message: changed_meanwhile)
   if guardian_id is some(id) { _ = guardians.current(saved, id) }
   for date in span.dates(db.today(tx.now)) { saved.swaps[date] = Swap { guardian_id, reason } }
-  db.save_child(child_id, saved)
+  routing.save_child(edit db, child_id, saved, tx.now)
 }
 
 export mutation undo_swap(
@@ -108,5 +110,5 @@ export mutation undo_swap(
   var saved = access.child_for_office(db, user, child_id)
   seen.check_unchanged(saved.revision, message: changed_meanwhile)
   for date in span.dates(db.today(tx.now)) { _ = saved.swaps.swap_remove(date) }
-  db.save_child(child_id, saved)
+  routing.save_child(edit db, child_id, saved, tx.now)
 }

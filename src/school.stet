@@ -2,8 +2,9 @@
 import calls { Edit }
 import text_search
 import tzdata
-import server/backend { User }
+import server/backend { Tx, User }
 import ./access
+import ./routing
 import ./state { School, State }
 
 pub data Settings { name: state.UserName, zone: Text? }
@@ -23,13 +24,18 @@ export query find_zones(user: User, words: Text) -> List<Text> {
   found
 }
 
-export mutation update(user: User, edit db: State, change: Edit<Settings>) -> Settings {
+export mutation update(
+  user: User,
+  edit db: State,
+  edit tx: Tx,
+  change: Edit<Settings>,
+) -> Settings {
   access.check_office(user)
   typed = change.over(Settings(db.school))
   if tzdata.load(typed.zone else "") is none {
     fail calls.invalid("Choose the school's time zone from the list.")
   }
 
-  db.school = School { name: typed.name, zone: typed.zone }
+  routing.save_school(edit db, School { name: typed.name, zone: typed.zone }, tx.now)
   typed
 }

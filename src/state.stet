@@ -6,7 +6,9 @@ import server/members
 import server/saved_state
 import server/store
 import ./child { Child }
+import ./note { Note }
 import ./roles { Role }
+import ./rules
 
 // A form shows the message that follows each `where`.
 pub type UserName = Text
@@ -23,10 +25,18 @@ pub fn School.date_at(self, now: Moment) -> Date {
   tzdata.load(@zone else "UTC")?.to_local(now).date else time.date(now)
 }
 
+// `day` has the dates as numbers, since the prover can follow a walk in the order of those.
+pub data NoteIndexes { day: store.Index<Int> }
+
+pub NoteIndexes is store.Indexes<Text, Note> {
+  fn add_keys(edit self, _id: Text, saved: Note) { @day.add(saved.date.day_number()) }
+}
+
 pub type State {
   pub school: School = School {},
-  pub people: store.Table<Text, Person> = store.Table(),   // by account id
-  pub children: store.Table<Text, Child> = store.Table(),  // by id
+  pub people: store.Table<Text, Person> = store.Table(),                            // by account id
+  pub children: store.Table<Text, Child> = store.Table(),                           // by id
+  pub notes: store.Table<Text, Note, store.InMemory, NoteIndexes> = store.Table(),  // by id
 }
 
 pub State is store.Tables
@@ -39,8 +49,12 @@ pub fn State.can_sign_in(self, person_id: Str) -> Bool {
   @people.get(person_id) is some(person) and person.has_joined and not person.is_disabled
 }
 
-pub fn State.save_child(edit self, id: Str, changed: Child) {
-  @children.put(id, Child { ..changed, revision: changed.revision + 1 })
+pub fn State.guardian_on(self, child_id: Str, date: Date) -> Text? {
+  (try @children.get(child_id)).guardian_on(date)
+}
+
+pub fn State.is_with_right_adult(self, saved: Note) -> Bool {
+  saved.recipient_id == @guardian_on(saved.child_id, saved.date)
 }
 
 pub const database = saved_state.Database<State>.new()
@@ -63,7 +77,8 @@ pub State is saved_state.Stored {
   // This runs after every change, whichever mutation or job made it. If a rule is broken, nothing
   // is saved. Each `proved require` has the prover show that no change can break it.
   fn rules(before: State, after: State, edit tx: saved_state.Tx) {
-    State { school, people, children } = after
+    State { school, people, children, notes } = after
+    today = after.today(tx.now)
     is_office = roles.is_office(tx.role)
 
     own_account = people.all_changes(before.people, (id, _, _) => is_office or id == tx.user_id)
@@ -74,5 +89,29 @@ pub State is saved_state.Stored {
       and (is_office or school == before.school)
     kept_office_only = tx.keeps_rule("only the office changes the records", office_only)
     proved require kept_office_only
+
+    routed = rules.notes_go_to_the_right_adult(before, after)
+    kept_routed = tx.keeps_rule("a note goes to the adult who has the child that day", routed)
+    proved require kept_routed
+
+    moved = rules.notes_follow_the_schedule(before, after, today)
+    kept_moved = tx.keeps_rule("notes move when the schedule changes", moved)
+    proved require kept_moved
+
+    past_fixed = rules.past_notes_stay_put(before, after, today)
+    kept_past_fixed = tx.keeps_rule("a past day's notes stay as they were", past_fixed)
+    proved require kept_past_fixed
+
+    afresh = rules.changed_notes_start_afresh(before, after)
+    kept_afresh = tx.keeps_rule("a note that moves or changes needs a fresh acknowledgment", afresh)
+    proved require kept_afresh
+
+    by_staff = rules.only_staff_post(before, after, tx.user_id, roles.is_staff(tx.role))
+    kept_by_staff = tx.keeps_rule("only staff post notes, in their own name", by_staff)
+    proved require kept_by_staff
+
+    undeleted = notes.all_changes(before.notes, (_, _, saved) => saved is not none)
+    kept_undeleted = tx.keeps_rule("no note is deleted", undeleted)
+    proved require kept_undeleted
   }
 }

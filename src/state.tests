@@ -1,24 +1,108 @@
 // These tests break each rule in `State.rules` on purpose. The mutations never do, so nothing else
 // would notice if a rule were weakened or removed.
+import ./child { Swap, march, maya }
+import ./routing
 
-fn is_allowed(user_id: Str, role: Role, make_edit: fn(edit State)) -> Bool {
-  before = State {}
-  var after = copy before, tx = saved_state.fake_tx(user_id, Moment.epoch(), role.rank)
-  make_edit(edit after)
-  saved_state.run_rules(before, after, edit tx)
-  tx.broken_rule is none
+pub fn on_march(day: Int) -> Moment { march(day).start_of_day() + 9h }
+
+pub fn boots() -> Note {
+  Note { child_id: "maya", author_id: "tess", date: march(4), kind: :bring, text: "Pack boots" }
 }
 
-test "only the office changes the records" {
-  role = each(Role.all)
-  is_office = role is :office | :admin
-  leo = Child { name: "Leo" }
-  expect is_allowed("someone", role, db => db.children.put("leo", leo)) == is_office
+// Dana has Maya on March 4, and has Tess's note for that day.
+pub fn sample_state() -> State {
+  var db = State {}
+  for id in ["dana", "sam", "tess"] { db.people.put(id, Person { name: id, has_joined: true }) }
+  db.children.put("maya", maya())
+  routing.send(edit db, "boots", boots(), on_march(1))
+  db
+}
+
+// Returns the name of the first rule that this edit breaks, if any.
+fn broken_by(user_id: Str, role: Role, day: Int = 1, make_edit: fn(edit State)) -> Text? {
+  before = sample_state()
+  var after = copy before, tx = saved_state.fake_tx(user_id, on_march(day), role.rank)
+  make_edit(edit after)
+  saved_state.run_rules(before, after, edit tx)
+  tx.broken_rule.map(rule => "{rule.text()}")
+}
+
+fn change_boots(edit db: State, change: fn(Note) -> Note) {
+  db.notes.put("boots", change(db.notes.get("boots") else panic("it's in the sample")))
+}
+
+fn swapped_to_sam() -> Child {
+  var swapped = maya()
+  swapped.swaps[march(4)] = Swap { guardian_id: "sam" }
+  swapped
 }
 
 test "only the office changes another's account" {
   ann = Person { name: "Ann" }
-  expect is_allowed("ann", :guardian, db => db.people.put("ann", ann))
-  expect is_allowed("olive", :office, db => db.people.put("ann", ann))
-  expect not is_allowed("bo", each(:guardian, :teacher), db => db.people.put("ann", ann))
+  expect broken_by("ann", :guardian, db => db.people.put("ann", ann)) is none
+  expect broken_by("olive", :office, db => db.people.put("ann", ann)) is none
+  expect broken_by("bo", each(:guardian, :teacher), db => db.people.put("ann", ann))
+    == "only the office changes another's account"
+}
+
+test "only the office changes the records" {
+  role = each(Role.all)
+  expected: Text? = if role is :office | :admin {
+    none
+  } else {
+    "only the office changes the records"
+  }
+
+  expect broken_by("ann", role, db => db.children.put("leo", Child { name: "Leo" })) == expected
+  expect broken_by("ann", role, db => { db.school.zone = "Asia/Tokyo" }) == expected
+}
+
+test "a note goes to the adult who has the child that day" {
+  astray = boots().sent_to(each(some(Text("sam")), none), on_march(1))
+  expect broken_by("tess", :teacher, db => db.notes.put("new", astray))
+    == "a note goes to the adult who has the child that day"
+}
+
+test "notes move when the schedule changes" {
+  expect broken_by("olive", :office, db => db.children.put("maya", swapped_to_sam()))
+    == "notes move when the schedule changes"
+  expect broken_by(
+    "olive",
+    :office,
+    db => routing.save_child(edit db, "maya", swapped_to_sam(), on_march(1)),
+  ) is none
+}
+
+test "a past day's notes stay as they were" {
+  (id, day) = (each("boots", "new"), each(4, 5))
+  broken = broken_by("tess", :teacher, day: day, db => {
+    routing.send_again(edit db, id, Note { ..boots(), text: "Pack a hat", round: 1 }, on_march(day))
+  })
+
+  expect broken == if day == 5 { some(Text("a past day's notes stay as they were")) } else { none }
+}
+
+test "a note that moves or changes needs a fresh acknowledgment" {
+  rule = "a note that moves or changes needs a fresh acknowledgment"
+  expect broken_by("tess", :teacher, db => change_boots(edit db, it => Note { ..it, text: "Hat" }))
+    == rule
+  expect broken_by("olive", :office, db => {
+    db.children.put("maya", swapped_to_sam())
+    change_boots(edit db, it => Note {
+      ..it,
+      recipient_id: "sam",
+      round: 2,
+      acknowledged_by: "sam",
+    })
+  }) == rule
+}
+
+test "only staff post notes, in their own name" {
+  rule = "only staff post notes, in their own name"
+  (user_id, role) = each(("tess", Role.guardian), ("olive", Role.office))
+  expect broken_by(user_id, role, db => routing.send(edit db, "new", boots(), on_march(1))) == rule
+}
+
+test "no note is deleted" {
+  expect broken_by("tess", :admin, db => db.notes.remove("boots")) == "no note is deleted"
 }

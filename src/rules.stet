@@ -1,0 +1,67 @@
+// The rules about notes that `State.rules` holds every change to. Each compares the data `before`
+// and `after` the change.
+import time { Date }
+import ./note { Note }
+import ./state { State }
+
+pub fn notes_go_to_the_right_adult(before: State, after: State) -> Bool {
+  after.notes.all_new_values(
+    before.notes,
+    saved => (saved.child_id, saved.date, saved.recipient_id),
+    ((child_id, date, recipient_id)) => recipient_id == after.guardian_on(child_id, date),
+  )
+}
+
+pub fn notes_follow_the_schedule(before: State, after: State, today: Date) -> Bool {
+  is_unchanged = after.school == before.school
+    and after.children.all_changes(before.children, (_, _, _) => false)
+
+  is_unchanged or coming_notes_are_right(after, today)
+}
+
+fn coming_notes_are_right(db: State, today: Date) -> Bool {
+  claim result == is_routed_from(db, today)
+
+  coming = db.notes.all_by(it => it.day).from(today.day_number()).keys()
+  coming.all(id => db.notes.get(id) is some(saved) and db.is_with_right_adult(saved))
+}
+
+// Every note for `today` or later is with the adult who has the child that day.
+pub spec fn is_routed_from(db: State, today: Date) -> Bool {
+  every id: Text {
+    if db.notes.row(id) is some(saved) and saved.date >= today { db.is_with_right_adult(saved) }
+  }
+}
+
+pub fn past_notes_stay_put(before: State, after: State, today: Date) -> Bool {
+  after.notes.all_changes(before.notes, (_, old_note, new_note) => match (old_note, new_note) {
+    (some(was), some(now)) => asks_the_same(was, now) or (was.date >= today and now.date >= today)
+    (none, some(now)) => now.date >= today
+    (_, none) => true
+  })
+}
+
+pub fn changed_notes_start_afresh(before: State, after: State) -> Bool {
+  after.notes.all_changes(before.notes, (_, old_note, new_note) => {
+    (some(was), some(now)) = (old_note, new_note) else return true
+    if now.round == was.round { return asks_the_same(was, now) }
+    now.round > was.round and now.acknowledged_by is none
+  })
+}
+
+pub fn only_staff_post(before: State, after: State, user_id: Str, is_staff: Bool) -> Bool {
+  after.notes.all_new_values(
+    before.notes,
+    saved => saved.author_id,
+    id => is_staff and id == user_id,
+  )
+}
+
+// Whether two versions of a note ask the same thing of the same adult.
+fn asks_the_same(a: Note, b: Note) -> Bool {
+  says_the_same(a, b) and a.recipient_id == b.recipient_id
+}
+
+fn says_the_same(a: Note, b: Note) -> Bool {
+  a.child_id == b.child_id and a.date == b.date and a.kind == b.kind and a.text == b.text
+}
