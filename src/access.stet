@@ -1,8 +1,10 @@
 // Who may see and do what. Queries and mutations get their rows from these functions, and don't
 // test the user themselves.
 import calls
+import time { Date }
 import server/backend { User }
 import ./child { Child }
+import ./note { Note }
 import ./roles
 import ./state { State }
 
@@ -29,4 +31,20 @@ pub fn child_for_staff(db: State, user: User, id: Str) -> Child {
 pub fn child_for_office(db: State, user: User, id: Str) -> Child {
   check_office(user)
   child_for_staff(db, user, id)
+}
+
+// ## Notes, for staff
+
+pub fn notes_for_staff(db: State, user: User, from: Date) -> List<(Text, Note)> {
+  check_staff(user)
+  db.notes.all_by(it => it.day).from(from.day_number()).to_list()
+}
+
+// ## Notes, for guardians
+
+// Someone who is taken off a child loses the notes for past days too, though those don't move.
+pub fn has_note(db: State, person_id: Str, saved: Note) -> Bool {
+  saved.recipient_id == person_id
+    and db.children.get(saved.child_id) is some(about)
+    and about.has_guardian(person_id)
 }

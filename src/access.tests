@@ -2,8 +2,13 @@ import server/access_test { Customer }
 import server/scenarios { anonymous }
 import server/two_worlds
 import ./account { signed_in }
+import ./child { alternate_weeks, march }
+import ./guardians { Contact }
 import ./main { play }
 import ./people { invited }
+import ./children
+import ./schedule
+import ./notes
 
 // This fails if a user can see or change what's another's, or use what's only for staff. It finds
 // each export by itself.
@@ -27,27 +32,45 @@ test "only the office can tell what a guardian's email address is" with scenario
   })
 }
 
+const staff_files = ["board", "children", "guardians", "notes", "people", "schedule", "school"]
+
 // List what a lower role may use after `except`, so that a route that's added later is refused too.
 const only_for_admins = """
   /_calls/people/* except /_calls/people/list /_calls/people/invite /_calls/people/withdraw
   /_calls/people/set_disabled
   """
 
-// This is called for each of two users, on one server. If the test can't make an export work, it
-// prints a line to add here, and a release waits for that.
+const not_for_teachers = """
+  /_calls/people/* /_calls/guardians/* /_calls/schedule/* /_calls/school/*
+  /_calls/children/* except /_calls/children/list
+  """
+
+// This is called for each of two families, at one school.
 fn set_up_users(name: Str) -> Customer {
-  (user, signed_out, admin) = (invited(name).0, invited("old-{name}").0, signed_in("admin"))
+  ((guardian, guardian_id), (signed_out, _)) = (invited(name), invited("old-{name}"))
   expect signed_out.post("/_calls/sign_out", "").status() == 204
-  ((clerk, _), (leaver, leaver_id)) =
-    (invited("clerk-{name}", :office), invited("left-{name}", :office))
+  ((office, _), (teacher, _)) = (invited("clerk-{name}", :office), invited("ms-{name}", :teacher))
+  (admin, (leaver, leaver_id)) = (signed_in("admin"), invited("left-{name}", :office))
+
+  child_id = office.send(Server.children.add("little {name}", ""))
+  office.send(Server.guardians.add(child_id, guardian_id, Contact {}))
+  every_day = calls.Edit.of(
+    office.send(Server.schedule.pattern(child_id)),
+    alternate_weeks(guardian_id, guardian_id),
+  )
+  _ = office.send(Server.schedule.set_pattern(child_id, every_day))
+  content = notes.Content { date: march(4), kind: :bring, text: "Boots for {name}" }
+  _ = teacher.send(Server.notes.post([child_id], content))
+
   Customer {
-    people: [user],
-    staff: [copy admin, copy clerk],  // They may see every user's data.
-    staff_only: [
-      "/_calls/people/*", "/_calls/children/*", "/_calls/guardians/*", "/_calls/notes/*",
-      "/_calls/schedule/*", "/_calls/school/*",
+    people: [guardian],
+    staff: [copy admin, copy office, copy teacher],
+    staff_only: staff_files.map(file => "/_calls/{file}/*"),
+    refused: [
+      (signed_out, "/_calls/account/me"),
+      (office, only_for_admins),
+      (teacher, not_for_teachers),
     ],
-    refused: [(signed_out, "/_calls/account/me"), (clerk, only_for_admins)],
     leavers: [(leaver, admin.new_call(Server.people.set_disabled(leaver_id, true)))],
   }
 }

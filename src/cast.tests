@@ -2,9 +2,11 @@
 import calls { Edit, ExportCall, Seen }
 import time { Date }
 import server/scenarios { TestClient }
+import ./board { Summary }
 import ./child { Pattern, alternate_weeks }
 import ./children
 import ./guardians { Contact }
+import ./notes { Content }
 import ./people { invited }
 import ./schedule { Span }
 
@@ -46,3 +48,10 @@ pub fn Cast.swapping(self, date: Date, to: Text?) -> ExportCall<()> {
 }
 
 pub fn Cast.swap(self, date: Date, to: Text?) { @office.send(@swapping(date, to)) }
+
+// Has Tess post a note about Maya, and returns its id.
+pub fn Cast.post(self, date: Date, text: Str) -> Text {
+  @teacher.send(Server.notes.post([@maya], Content { date, kind: :bring, text }))[0]
+}
+
+pub fn Cast.board(self) -> List<Summary> { @office.send(Server.board.list(none)) }

@@ -1,7 +1,9 @@
 // The list of children, which staff read and the office keeps.
 import calls { Edit }
 import fields
-import server/backend { Tx, User }
+import time { Date }
+import server/backend { Now, Tx, User }
+import ../share/fortnight
 import ./access
 import ./child { Child, ChildName, Label }
 import ./routing
@@ -13,13 +15,36 @@ fn Profile.new(saved: Child) -> Profile {
   Profile { name: saved.name, group: saved.group, has_left: saved.has_left }
 }
 
-pub data ListedChild { key id: Text, name: Text, group: Text }
+pub data ListedChild {
+  key id: Text,
+  name: Text,
+  group: Text,
+  has_left: Bool,
+  adult: Text?,  // The name of whoever has them on the day that was asked for.
+  is_reachable: Bool,
+  uncovered_days: Int,  // How many days have nobody, in the two weeks from then.
+}
 
 pub ListedChild is fields.Fields
 
-export query list(user: User, db: State) -> List<ListedChild> {
-  access.children(db, user)
-    .map(((id, saved)) => ListedChild { id, name: saved.name, group: saved.group })
+// Lists the children by name, with who has each one on a day, which is today unless it's given.
+export query list(user: User, db: State, now: Now, day: Date?) -> List<ListedChild> {
+  date = day else db.today(now)
+  coming_days = fortnight.dates_from(date, fortnight.days)
+  listed = access.children(db, user).map(((id, saved)) => {
+    adult_id = saved.guardian_on(date)
+    ListedChild {
+      id,
+      name: saved.name,
+      group: saved.group,
+      has_left: saved.has_left,
+      adult: adult_id.map(it => db.name_of(it)),
+      is_reachable: adult_id is some(person_id) and db.can_sign_in(person_id),
+      uncovered_days: coming_days.count(it => saved.guardian_on(it) is none),
+    }
+  })
+
+  listed.sorted_by(it => it.name[..])
 }
 
 export query get(user: User, db: State, id: Text) -> Profile {

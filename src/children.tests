@@ -1,5 +1,7 @@
 import test_tabs { css }
 import server/scenarios
+import ./cast { Cast }
+import ./child { march }
 import ./main { play }
 import ./people { invited }
 
@@ -24,8 +26,19 @@ test "a teacher can list children but not add one, and a guardian can do neither
     ((teacher, _), (guardian, _)) = (invited("Tess", :teacher), invited("Dana"))
     adding = Server.children.add("Maya", "")
     expect teacher.send(adding) fails e and e.message == "That's only for the office."
-    expect teacher.send(Server.children.list()).is_empty()
+    expect teacher.send(Server.children.list(none)).is_empty()
     expect guardian.send(adding) fails e and e.kind is :forbidden
-    expect guardian.send(Server.children.list()) fails e and e.kind is :forbidden
+    expect guardian.send(Server.children.list(none)) fails e and e.kind is :forbidden
+  })
+}
+
+test "the list says who has each child today, and counts the days with nobody"
+    with scenarios, test_tabs {
+  play(() => {
+    the = Cast()
+    the.swap(march(1), the.sam_id)
+    for day in [3, 14, 15] { the.swap(march(day), none) }
+    tab = the.teacher.open_tab("/children")
+    expect tab.texts(css("tbody td")) == ["Maya", "Owls", "Sam", "2 days with nobody"]
   })
 }

@@ -13,12 +13,10 @@ pub data Content { date: Date, kind: Kind, text: Words }
 const max_days_ahead = 366
 
 fn check_date(date: Date, today: Date) {
-  if date < today {
-    fail calls.invalid("That day has already passed.", field: "date")
-  }
+  if date < today { fail calls.invalid("That day has already passed.") }
 
   if time.days_between(today, date) > max_days_ahead {
-    fail calls.invalid("Choose a day within the next year.", field: "date")
+    fail calls.invalid("Choose a day within the next year.")
   }
 }
 

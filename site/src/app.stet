@@ -5,8 +5,10 @@ import site
 import ../../src/account
 import ./layout { Porch, Shell }
 import ./account_screen
+import ./board_screen
 import ./child_screen
 import ./children_screen
+import ./new_note_screen
 import ./people_screen
 import ./reset_screens
 import ./school_screen

@@ -1,0 +1,56 @@
+// How a note's kind, status and day are shown, wherever they appear.
+import icons { Icon }
+import locale
+import time { Date }
+import ../../src/note { Kind }
+import ../../src/status { Status }
+
+pub table kind_label(kind: Kind) -> Str {
+  :bring     => "Please bring"
+  :pickup    => "Pickup"
+  :health    => "Health"
+  :reminder  => "Reminder"
+  :good_news => "Good news"
+}
+
+table kind_icon(kind: Kind) -> icons.Drawing {
+  :bring     => icons.backpack
+  :pickup    => icons.clock
+  :health    => icons.heart_pulse
+  :reminder  => icons.bell
+  :good_news => icons.star
+}
+
+pub view KindMark(kind: Kind) {
+  <span class="kind kind-{kind.name}"><Icon name={kind_icon(kind)}/></span>
+}
+
+pub table status_label(status: Status) -> Str {
+  :nobody       => "Nobody to go to"
+  :unreachable  => "Can't open it"
+  :waiting      => "Not acknowledged"
+  :acknowledged => "Acknowledged"
+}
+
+table status_tone(status: Status) -> Literal {
+  :nobody or :unreachable => "danger"
+  :waiting                => "warning"
+  :acknowledged           => "success"
+}
+
+pub view StatusBadge(status: Status) {
+  <span class="badge {status_tone(status)}">{status_label(status)}</span>
+}
+
+pub fn weekday_and_date(date: Date) -> Text {
+  "{locale.date(date, :weekday)}, {locale.date(date, :month_and_day)}"
+}
+
+pub fn day_name(date: Date, today: Date) -> Text {
+  match time.days_between(today, date) {
+    -1 => "Yesterday"
+    0 => "Today"
+    1 => "Tomorrow"
+    else => weekday_and_date(date)
+  }
+}
