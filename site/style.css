@@ -6,6 +6,10 @@
 
 .short { max-width: 34rem }
 
+/* What someone wrote keeps its line breaks. */
+.words { white-space: pre-wrap; overflow-wrap: anywhere }
+.note-text { font-size: 1.15rem }
+
 /* Signing in */
 .porch { max-width: 28rem; padding-top: 10vh }
 .wordmark { display: grid; justify-items: center; gap: 0.5rem; color: var(--primary-text); font-size: 1.25rem; font-weight: 650 }

@@ -33,6 +33,10 @@ pub fn child_for_office(db: State, user: User, id: Str) -> Child {
   child_for_staff(db, user, id)
 }
 
+pub fn own_children(db: State, user: User) -> List<Child> {
+  db.children.all().values().filter(saved => saved.has_guardian(user.id))
+}
+
 // ## Notes, for staff
 
 pub fn notes_for_staff(db: State, user: User, from: Date) -> List<(Text, Note)> {
@@ -47,4 +51,14 @@ pub fn has_note(db: State, person_id: Str, saved: Note) -> Bool {
   saved.recipient_id == person_id
     and db.children.get(saved.child_id) is some(about)
     and about.has_guardian(person_id)
+}
+
+pub fn own_notes(db: State, user: User) -> List<(Text, Note)> {
+  addressed = db.notes.all_with_key(it => it.recipient, user.id).to_list()
+  addressed.filter(((_, saved)) => has_note(db, user.id, saved))
+}
+
+pub fn own_note(db: State, user: User, id: Str) -> Note {
+  if db.notes.get(id) is some(saved) and has_note(db, user.id, saved) { return saved }
+  fail calls.not_found("There's no such note.")
 }

@@ -1,6 +1,7 @@
 // Signing in, and a user's own account. Nobody joins by themselves: people.stet invites them.
 import time { Date }
 import server/backend { Now, Password, Session, User }
+import ./access
 import ./roles
 import ./state { database, State }
 
@@ -12,6 +13,7 @@ pub data Me {
   school: Text,
   today: Date,
   should_set_zone: Bool,
+  has_children: Bool,
   is_staff: Bool,
   is_office: Bool,
   is_admin: Bool,
@@ -23,6 +25,7 @@ export query me(user: User, db: State, now: Now) -> Me {
     school: db.school.name,
     today: db.today(now),
     should_set_zone: roles.is_office(user.role) and db.school.zone is none,
+    has_children: not access.own_children(db, user).is_empty(),
     is_staff: roles.is_staff(user.role),
     is_office: roles.is_office(user.role),
     is_admin: roles.is_admin(user.role),

@@ -5,6 +5,7 @@ import server/scenarios { TestClient }
 import ./board { Summary }
 import ./child { Pattern, alternate_weeks }
 import ./children
+import ./daily { MyNote }
 import ./guardians { Contact }
 import ./notes { Content }
 import ./people { invited }
@@ -55,3 +56,12 @@ pub fn Cast.post(self, date: Date, text: Str) -> Text {
 }
 
 pub fn Cast.board(self) -> List<Summary> { @office.send(Server.board.list(none)) }
+
+pub fn notes_of(guardian: TestClient) -> List<MyNote> {
+  guardian.send(Server.daily.list(true)).notes
+}
+
+// The call that the first note's button would make, on the guardian's screen as it is now.
+pub fn acknowledging(guardian: TestClient) -> ExportCall<()> {
+  Server.daily.acknowledge(Seen.of(notes_of(guardian)[0].delivery))
+}

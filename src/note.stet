@@ -33,6 +33,18 @@ pub fn Note.sent_to(self, recipient_id: Text?, now: Moment) -> Note {
     recipient_id,
     round: @round + 1,
     acknowledged_by: none,
-    history: @history + [Entry { at: now, event: :sent(recipient_id) }],
+    history: @history_with(:sent(recipient_id), now),
   }
+}
+
+pub fn Note.acknowledged(self, guardian_id: Str, now: Moment) -> Note {
+  Note {
+    ..self,
+    acknowledged_by: Text(guardian_id),
+    history: @history_with(:acknowledged(guardian_id), now),
+  }
+}
+
+fn Note.history_with(self, event: Event, now: Moment) -> List<Entry> {
+  @history + [Entry { at: now, event }]
 }

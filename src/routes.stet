@@ -5,6 +5,7 @@ import ./account
 import ./account_mail
 import ./board
 import ./children
+import ./daily
 import ./guardians
 import ./notes
 import ./people
@@ -24,6 +25,7 @@ pub fn add(edit router: backend.Router) {
   account.add_routes(edit router)
   board.add_routes(edit router)
   children.add_routes(edit router)
+  daily.add_routes(edit router)
   guardians.add_routes(edit router)
   notes.add_routes(edit router)
   people.add_routes(edit router)

@@ -49,6 +49,16 @@ pub fn changed_notes_start_afresh(before: State, after: State) -> Bool {
   })
 }
 
+pub fn only_the_recipient_acknowledges(before: State, after: State, user_id: Str) -> Bool {
+  after.notes.all_changes(before.notes, (_, old_note, new_note) => {
+    now = new_note else return true
+    if now.acknowledged_by is none { return true }
+    was = old_note else return false
+    now.acknowledged_by == was.acknowledged_by
+      or (now.acknowledged_by == user_id and was.recipient_id == user_id)
+  })
+}
+
 pub fn only_staff_post(before: State, after: State, user_id: Str, is_staff: Bool) -> Bool {
   after.notes.all_new_values(
     before.notes,

@@ -26,10 +26,13 @@ pub fn School.date_at(self, now: Moment) -> Date {
 }
 
 // `day` has the dates as numbers, since the prover can follow a walk in the order of those.
-pub data NoteIndexes { day: store.Index<Int> }
+pub data NoteIndexes { day: store.Index<Int>, recipient: store.Index<Text> }
 
 pub NoteIndexes is store.Indexes<Text, Note> {
-  fn add_keys(edit self, _id: Text, saved: Note) { @day.add(saved.date.day_number()) }
+  fn add_keys(edit self, _id: Text, saved: Note) {
+    @day.add(saved.date.day_number())
+    if saved.recipient_id is some(id) { @recipient.add(id) }
+  }
 }
 
 pub type State {
@@ -44,6 +47,8 @@ pub State is store.Tables
 pub fn State.today(self, now: Moment) -> Date { @school.date_at(now) }
 
 pub fn State.name_of(self, person_id: Str) -> Text { @people.get(person_id)?.name else "" }
+
+pub fn State.child_name(self, child_id: Str) -> Text { @children.get(child_id)?.name else "" }
 
 pub fn State.can_sign_in(self, person_id: Str) -> Bool {
   @people.get(person_id) is some(person) and person.has_joined and not person.is_disabled
@@ -105,6 +110,10 @@ pub State is saved_state.Stored {
     afresh = rules.changed_notes_start_afresh(before, after)
     kept_afresh = tx.keeps_rule("a note that moves or changes needs a fresh acknowledgment", afresh)
     proved require kept_afresh
+
+    by_recipient = rules.only_the_recipient_acknowledges(before, after, tx.user_id)
+    kept_by_recipient = tx.keeps_rule("only the adult who has a note acknowledges it", by_recipient)
+    proved require kept_by_recipient
 
     by_staff = rules.only_staff_post(before, after, tx.user_id, roles.is_staff(tx.role))
     kept_by_staff = tx.keeps_rule("only staff post notes, in their own name", by_staff)

@@ -97,6 +97,16 @@ test "a note that moves or changes needs a fresh acknowledgment" {
   }) == rule
 }
 
+test "only the adult who has a note acknowledges it" {
+  user_id = each("dana", "sam", "olive")
+  broken = broken_by(
+    user_id,
+    :admin,
+    db => change_boots(edit db, it => it.acknowledged("dana", on_march(1))),
+  )
+  expect (broken == "only the adult who has a note acknowledges it") == (user_id != "dana")
+}
+
 test "only staff post notes, in their own name" {
   rule = "only staff post notes, in their own name"
   (user_id, role) = each(("tess", Role.guardian), ("olive", Role.office))

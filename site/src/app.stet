@@ -8,6 +8,7 @@ import ./account_screen
 import ./board_screen
 import ./child_screen
 import ./children_screen
+import ./daily_screen
 import ./new_note_screen
 import ./people_screen
 import ./reset_screens
@@ -21,7 +22,7 @@ view Home() at "/" in Shell {
   live me = await Server.account.me()
 
   task go_on {
-    if @me.is_staff { router.replace("/children") }
+    if @me.is_staff { router.replace("/notes") } else { router.replace("/today") }
   }
 }
 

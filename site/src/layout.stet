@@ -5,6 +5,7 @@ import router
 import widgets/dialog
 import widgets/menus
 import widgets/toasts
+import widgets/tooltips
 import ../../src/account
 import ./sign_in { SignInAgain }
 
@@ -62,6 +63,7 @@ pub view Shell(children: view()) in Layout {
   </div>
   <dialog.ConfirmDialog/>
   <toasts.ToastList/>
+  <tooltips.Tooltips/>
 }
 
 view StaffLinks(me: account.Me) {
@@ -69,6 +71,7 @@ view StaffLinks(me: account.Me) {
     <NavLink to="notes" icon={icons.sticky_note} label="Notes"/>
     <NavLink to="children" icon={icons.calendar_days} label="Children"/>
     if me.is_office { <NavLink to="people" icon={icons.users} label="People"/> }
+    if me.has_children { <NavLink to="today" icon={icons.house} label="My family"/> }
   </nav>
 }
 

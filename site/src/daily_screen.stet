@@ -1,0 +1,95 @@
+// A guardian's notes, day by day.
+import icons { Icon }
+import locale
+import time { Date }
+import ../../src/daily { DailyList, MyDay, MyNote }
+import ./layout { Shell }
+import ./my_note { NoteCard, needs_acknowledging }
+import ./note_parts { day_name, weekday_and_date }
+
+view DailyScreen(edit older: Bool = false) at "/today" in Shell {
+  live list = await Server.daily.list(@older)
+  live dates = Set.of(@list.notes.map(note => note.date)).keys()
+  live past_dates = @dates.filter(date => date < @list.today).reversed()
+  live coming_dates = @dates.filter(date => date >= @list.today)
+
+  <title>"Your notes"</title>
+  <div class="daily">
+    <Greeting list={@list}/>
+    <ol class="days" aria-label="Your next two weeks">
+      for day in @list.days {
+        <DayChip day={day} notes={@list.notes.filter(note => note.date == day.date)}/>
+      }
+    </ol>
+    if @coming_dates.is_empty() {
+      <p class="empty">
+        "Nothing is coming up. Notes from school appear here for the days that are yours."
+      </p>
+    }
+    for date in @coming_dates key date { <NotesOn date={date} list={@list}/> }
+    if not @past_dates.is_empty() { <p id="earlier" class="divider">"Earlier days"</p> }
+    for date in @past_dates key date { <NotesOn date={date} list={@list}/> }
+    if @list.has_older_notes {
+      <button class="ghost" on.click={@older = true}>"Show older notes"</button>
+    }
+  </div>
+}
+
+view Greeting(list: DailyList) {
+  live with_me = list.days.first()?.children else []
+  live waiting = list.notes.filter(needs_acknowledging)
+  live missed = @waiting.count(note => note.date < list.today)
+
+  <div class="greeting">
+    <p class="muted">{weekday_and_date(list.today)}</p>
+    <h1>
+      if @with_me.is_empty() {
+        "Today isn't one of your days"
+      } else {
+        "You have {locale.list(@with_me)} today"
+      }
+    </h1>
+    <p role="status">
+      if @waiting.is_empty() {
+        <Icon name={icons.circle_check}/>
+        "You're all caught up."
+      } else {
+        <Icon name={icons.bell_ring}/>
+        <span>
+          "{@waiting.size.with_noun("note", "notes")} to acknowledge"
+          if @missed > 0 {
+            ", including " <a href="#earlier">"{@missed} from before today"</a>
+          }
+          "."
+        </span>
+      }
+    </p>
+  </div>
+}
+
+view DayChip(day: MyDay, notes: List<MyNote>) {
+  live waiting = notes.count(needs_acknowledging)
+  live company = if day.children.is_empty() {
+    "Not your day"
+  } else {
+    "With {locale.list(day.children)}"
+  }
+
+  <li class.mine={not day.children.is_empty()} data-tip={@company}>
+    <small>{locale.date(day.date, :short_weekday)}</small>
+    <b>"{day.date.day}"</b>
+    <span class="sr-only">{@company}</span>
+    if @waiting > 0 {
+      <span class="count" role="img" aria-label="{@waiting} to acknowledge">"{@waiting}"</span>
+    }
+  </li>
+}
+
+view NotesOn(date: Date, list: DailyList) {
+  <div class="stack">
+    <h2>{day_name(date, list.today)}</h2>
+    for note in list.notes.filter(it => it.date == date) key note.delivery.note_id {
+      <NoteCard note={note}/>
+    }
+  </div>
+}

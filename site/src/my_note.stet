@@ -1,0 +1,38 @@
+// One note on a guardian's list.
+import calls
+import icons { Icon }
+import ../../src/daily { MyNote }
+import ./note_parts { KindMark, kind_label }
+
+pub fn needs_acknowledging(note: MyNote) -> Bool { not note.is_acknowledged }
+
+pub view NoteCard(note: MyNote) {
+  live decision = calls.deciding_on(note.delivery)
+
+  <article class="card stack" class.waiting={needs_acknowledging(note)} tabindex="-1">
+    <div class="heading">
+      <KindMark kind={note.kind}/>
+      <div>
+        <h3>{note.child}</h3>
+        <small class="muted">"{kind_label(note.kind)} · from {note.author}"</small>
+      </div>
+    </div>
+    <p class="words note-text">{note.text}</p>
+    <div class="row">
+      if note.is_acknowledged {
+        <span class="done success">
+          <Icon name={icons.circle_check}/>"You've acknowledged this"
+        </span>
+      } else {
+        <button
+          class="primary"
+          aria-label="Got it: {note.text}"
+          on.click={await Server.daily.acknowledge(@decision.seen)}
+        >
+          <Icon name={icons.check}/>
+          "Got it"
+        </button>
+      }
+    </div>
+  </article>
+}

@@ -1,0 +1,83 @@
+// A guardian's daily list. Nothing here names another guardian, or says what one has done.
+import calls { Seen }
+import time { Date }
+import server/backend { Now, Tx, User }
+import ../share/fortnight
+import ./access
+import ./note { Kind, Note }
+import ./state { State }
+
+// One round of a note, which is what a guardian acknowledges.
+pub data Delivery { note_id: Text, round: Int }
+
+pub data MyNote {
+  delivery: Delivery,
+  child: Text,
+  date: Date,
+  kind: Kind,
+  text: Text,
+  author: Text,
+  is_acknowledged: Bool,
+}
+
+// `children` are the names of those who are with the guardian that day.
+pub data MyDay { key date: Date, children: List<Text> }
+
+pub data DailyList { today: Date, days: List<MyDay>, notes: List<MyNote>, has_older_notes: Bool }
+
+const days_kept_in_view = 7
+
+// Unless `with_older` is set, a note drops off the list a week after its day, once it's dealt with.
+export query list(user: User, db: State, now: Now, with_older: Bool) -> DailyList {
+  today = db.today(now)
+  own = access.own_notes(db, user)
+  shown = own.filter(((_, saved)) => {
+    with_older
+      or saved.acknowledged_by is none
+      or time.days_between(saved.date, today) <= days_kept_in_view
+  })
+
+  DailyList {
+    today,
+    days: coming_days(db, user, today),
+    notes: shown.map(((id, saved)) => describe(db, id, saved)).sorted_by(it => it.date),
+    has_older_notes: shown.size < own.size,
+  }
+}
+
+fn coming_days(db: State, user: User, today: Date) -> List<MyDay> {
+  enrolled = access.own_children(db, user).filter(it => not it.has_left)
+  fortnight.dates_from(today, fortnight.days).map(date => MyDay {
+    date,
+    children: enrolled.filter(it => it.guardian_on(date) == user.id).map(it => it.name),
+  })
+}
+
+fn describe(db: State, id: Str, saved: Note) -> MyNote {
+  MyNote {
+    delivery: Delivery { note_id: id, round: saved.round },
+    child: db.child_name(saved.child_id),
+    date: saved.date,
+    kind: saved.kind,
+    text: saved.text,
+    author: db.name_of(saved.author_id),
+    is_acknowledged: saved.acknowledged_by is not none,
+  }
+}
+
+export mutation acknowledge(user: User, edit db: State, edit tx: Tx, seen: Seen<Delivery>) {
+  // An old screen can't acknowledge a note, even one that has come back to the same guardian.
+  claim if succeeds {
+    (old db).notes.row(seen.value.note_id) is some(was)
+      and was.recipient_id == user.id
+      and was.round == seen.value.round
+  }
+
+  id = seen.value.note_id
+  saved = access.own_note(db, user, id)
+  if saved.round != seen.value.round {
+    fail calls.invalid("This note has changed or moved since you saw it. Please read it again.")
+  }
+
+  if saved.acknowledged_by is none { db.notes.put(id, saved.acknowledged(user.id, tx.now)) }
+}

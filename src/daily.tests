@@ -1,0 +1,74 @@
+import test_tabs { css }
+import server/scenarios { anonymous, kill, move_clock, start, wait }
+import ./cast { Cast }
+import ./child { march }
+import ./main { play }
+import ./people { invited }
+
+with scenarios
+
+test "each guardian gets the notes for their own days, in order" with test_tabs {
+  play(() => {
+    the = Cast()
+    for (day, text) in [(4, "Pack boots"), (8, "Library book"), (1, "Grazed knee"), (4, "Hat")] {
+      _ = the.post(march(day), text)
+    }
+
+    (dana, sam) = (the.dana.open_tab("/"), the.sam.open_tab("/"))
+    expect dana.is_visible("You have Maya today") and dana.is_visible("3 notes to acknowledge.")
+    expect dana.texts(css("h2")) == ["Today", "Thursday, Mar 4"]
+    expect dana.texts(css(".note-text")) == ["Grazed knee", "Pack boots", "Hat"]
+    expect dana.texts(css(".mine b")).join(" ") == "1 2 3 4 5 6 7"
+    expect dana.texts(css(".count")) == ["1", "2"]
+
+    expect sam.is_visible("Today isn't one of your days")
+    expect sam.texts(css(".note-text")) == ["Library book"]
+    expect sam.texts(css(".mine b")).join(" ") == "8 9 10 11 12 13 14"
+  })
+}
+
+test "an acknowledgment reaches the school through a lost reply and a restart" with test_tabs {
+  play(() => {
+    the = Cast()
+    _ = the.post(march(4), "Pack boots")
+    tab = the.dana.open_tab("/")
+    tab.set_network(:lost_reply(1))
+    tab.click("Got it: Pack boots")
+    kill()
+    start([])
+    wait(45s)
+    expect tab.is_visible("You're all caught up.") and tab.count(css(".count")) == 0
+    expect the.board()[0].status is :acknowledged
+  })
+}
+
+test "nobody else can acknowledge a note, not even the office" {
+  play(() => {
+    the = Cast()
+    _ = the.post(march(4), "Pack boots")
+    acknowledging = cast.acknowledging(the.dana)
+    for other in [copy the.sam, copy the.teacher, copy the.office, invited("Mal").0] {
+      expect other.send(acknowledging) fails e and e.kind is :not_found
+    }
+
+    expect anonymous().send(acknowledging) fails e and e.kind is :signed_out
+    expect the.board()[0].status is :waiting
+  })
+}
+
+test "a missed note stays in view until it's acknowledged, on a screen that's left open"
+    with test_tabs {
+  play(() => {
+    the = Cast()
+    _ = the.post(march(1), "Grazed knee")
+    tab = the.dana.open_tab("/")
+    move_clock(24h * 8)
+    wait(6m)
+    expect tab.is_visible("Tuesday, Mar 9")
+    expect tab.is_visible("1 note to acknowledge, including 1 from before today.")
+    tab.click("Got it: Grazed knee")
+    expect tab.count(css(".note-text")) == 0
+    tab.click("Show older notes")
+    expect tab.texts(css(".note-text")) == ["Grazed knee"]
+  })
+}
