@@ -59,6 +59,26 @@ pub fn own_notes(db: State, user: User) -> List<(Text, Note)> {
 }
 
 pub fn own_note(db: State, user: User, id: Str) -> Note {
-  if db.notes.get(id) is some(saved) and has_note(db, user.id, saved) { return saved }
-  fail calls.not_found("There's no such note.")
+  saved = db.notes.get(id) else fail no_such_note()
+  if has_note(db, user.id, saved) { return saved }
+  if not saved.was_ever_sent_to(user.id) { fail no_such_note() }
+  fail calls.forbidden("The plan for that day has changed, so this note is no longer yours.")
+}
+
+fn no_such_note() -> calls.CallError { calls.not_found("There's no such note.") }
+
+// All that a guardian may know of a note that has left them, since it may have been reworded.
+pub data MovedAway { child: Text, date: Date }
+
+pub fn moved_away(db: State, user: User, today: Date) -> List<MovedAway> {
+  var moved = List<MovedAway>()
+  for row in db.notes.all_by(it => it.day).from(today.day_number()) {
+    saved = row.value()
+    if saved.recipient_id == user.id or not saved.was_ever_sent_to(user.id) { continue }
+    about = db.children.get(saved.child_id) else continue
+    notice = MovedAway { child: about.name, date: saved.date }
+    if about.has_guardian(user.id) and not moved.has(notice) { moved.push(notice) }
+  }
+
+  moved
 }

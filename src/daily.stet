@@ -10,6 +10,9 @@ import ./state { State }
 // One round of a note, which is what a guardian acknowledges.
 pub data Delivery { note_id: Text, round: Int }
 
+// How a note came to its guardian, which tells them why it needs acknowledging.
+pub type Arrival = posted | moved | updated
+
 pub data MyNote {
   delivery: Delivery,
   child: Text,
@@ -17,13 +20,20 @@ pub data MyNote {
   kind: Kind,
   text: Text,
   author: Text,
+  arrival: Arrival,
   is_acknowledged: Bool,
 }
 
 // `children` are the names of those who are with the guardian that day.
 pub data MyDay { key date: Date, children: List<Text> }
 
-pub data DailyList { today: Date, days: List<MyDay>, notes: List<MyNote>, has_older_notes: Bool }
+pub data DailyList {
+  today: Date,
+  days: List<MyDay>,
+  notes: List<MyNote>,
+  moved_away: List<access.MovedAway>,
+  has_older_notes: Bool,
+}
 
 const days_kept_in_view = 7
 
@@ -41,6 +51,7 @@ export query list(user: User, db: State, now: Now, with_older: Bool) -> DailyLis
     today,
     days: coming_days(db, user, today),
     notes: shown.map(((id, saved)) => describe(db, id, saved)).sorted_by(it => it.date),
+    moved_away: access.moved_away(db, user, today),
     has_older_notes: shown.size < own.size,
   }
 }
@@ -61,7 +72,15 @@ fn describe(db: State, id: Str, saved: Note) -> MyNote {
     kind: saved.kind,
     text: saved.text,
     author: db.name_of(saved.author_id),
+    arrival: arrival_of(saved),
     is_acknowledged: saved.acknowledged_by is not none,
+  }
+}
+
+fn arrival_of(saved: Note) -> Arrival {
+  match saved.recipients().reversed() {
+    [latest, previous, ..] => if latest == previous { :updated } else { :moved }
+    else => :posted
   }
 }
 

@@ -45,6 +45,20 @@ pub fn Note.acknowledged(self, guardian_id: Str, now: Moment) -> Note {
   }
 }
 
+// Whom the note went to in each round, oldest first.
+pub fn Note.recipients(self) -> List<Text?> {
+  var found = List<Text?>()
+  for entry in @history {
+    if entry.event is :sent(to) { found.push(to) }
+  }
+
+  found
+}
+
+pub fn Note.was_ever_sent_to(self, person_id: Str) -> Bool {
+  @recipients().any(to => to == person_id)
+}
+
 fn Note.history_with(self, event: Event, now: Moment) -> List<Entry> {
   @history + [Entry { at: now, event }]
 }

@@ -7,6 +7,7 @@
 .days li.mine { border-color: transparent; background: var(--primary); color: var(--primary-foreground) }
 .days small { color: inherit }
 .count { position: absolute; top: -0.5rem; inset-inline-end: -0.2rem; min-width: 1.2rem; border-radius: 1rem; background: #f6c453; color: #3b2a00; font-size: 0.75rem; font-weight: 700; line-height: 1.2rem; text-align: center }
+.moved { display: flex; align-items: center; gap: 0.75rem; max-width: none; padding: 0.75rem 1rem; border: 1px dashed var(--border); border-radius: var(--radius); color: var(--muted-foreground) }
 .divider { max-width: none; padding-top: 1rem; border-top: 1px solid var(--border); color: var(--muted-foreground) }
 
 @media (max-width: 40rem) {

@@ -9,7 +9,8 @@ import ./note_parts { day_name, weekday_and_date }
 
 view DailyScreen(edit older: Bool = false) at "/today" in Shell {
   live list = await Server.daily.list(@older)
-  live dates = Set.of(@list.notes.map(note => note.date)).keys()
+  live dates =
+    Set.of(@list.notes.map(it => it.date) + @list.moved_away.map(it => it.date)).keys().sorted()
   live past_dates = @dates.filter(date => date < @list.today).reversed()
   live coming_dates = @dates.filter(date => date >= @list.today)
 
@@ -90,6 +91,12 @@ view NotesOn(date: Date, list: DailyList) {
     <h2>{day_name(date, list.today)}</h2>
     for note in list.notes.filter(it => it.date == date) key note.delivery.note_id {
       <NoteCard note={note}/>
+    }
+    for moved in list.moved_away.filter(it => it.date == date) key moved.child {
+      <p class="moved">
+        <Icon name={icons.arrow_left_right}/>
+        "A note about {moved.child} is no longer yours, since this isn't your day."
+      </p>
     }
   </div>
 }

@@ -16,6 +16,11 @@ pub view NoteCard(note: MyNote) {
         <h3>{note.child}</h3>
         <small class="muted">"{kind_label(note.kind)} · from {note.author}"</small>
       </div>
+      if needs_acknowledging(note) and note.arrival is not :posted {
+        <span class="badge warning">
+          if note.arrival is :moved { "Moved to you" } else { "Updated" }
+        </span>
+      }
     </div>
     <p class="words note-text">{note.text}</p>
     <div class="row">
