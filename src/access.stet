@@ -44,6 +44,25 @@ pub fn notes_for_staff(db: State, user: User, from: Date) -> List<(Text, Note)> 
   db.notes.all_by(it => it.day).from(from.day_number()).to_list()
 }
 
+pub fn note_for_staff(db: State, user: User, id: Str) -> Note {
+  check_staff(user)
+  db.notes.get(id) else fail no_such_note()
+}
+
+// A note is its author's to look after, and the office's.
+pub fn manages(person_id: Str, rank: Int, saved: Note) -> Bool {
+  roles.is_office(rank) or (roles.is_staff(rank) and saved.author_id == person_id)
+}
+
+pub fn note_to_manage(db: State, user: User, id: Str) -> Note {
+  saved = note_for_staff(db, user, id)
+  if not manages(user.id, user.role, saved) {
+    fail calls.forbidden("Only the office or whoever wrote this note can do that.")
+  }
+
+  saved
+}
+
 // ## Notes, for guardians
 
 // Someone who is taken off a child loses the notes for past days too, though those don't move.
@@ -58,11 +77,17 @@ pub fn own_notes(db: State, user: User) -> List<(Text, Note)> {
   addressed.filter(((_, saved)) => has_note(db, user.id, saved))
 }
 
+// Returns a note that the user may acknowledge or reply to. Only someone who once had it is told
+// why they can't.
 pub fn own_note(db: State, user: User, id: Str) -> Note {
   saved = db.notes.get(id) else fail no_such_note()
-  if has_note(db, user.id, saved) { return saved }
-  if not saved.was_ever_sent_to(user.id) { fail no_such_note() }
-  fail calls.forbidden("The plan for that day has changed, so this note is no longer yours.")
+  if not has_note(db, user.id, saved) {
+    if not saved.was_ever_sent_to(user.id) { fail no_such_note() }
+    fail calls.forbidden("The plan for that day has changed, so this note is no longer yours.")
+  }
+
+  if saved.is_withdrawn { fail calls.invalid("The school has withdrawn this note.") }
+  saved
 }
 
 fn no_such_note() -> calls.CallError { calls.not_found("There's no such note.") }

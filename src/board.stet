@@ -3,7 +3,8 @@ import fields
 import time { Date }
 import server/backend { Now, User }
 import ./access
-import ./note { Kind, Note }
+import ./note { Event, Kind, Note }
+import ./notes { Content }
 import ./state { State }
 import ./status { Status }
 
@@ -43,4 +44,36 @@ pub fn summarize(db: State, user: User, id: Str, saved: Note) -> Summary {
 export query list(user: User, db: State, now: Now, from: Date?) -> List<Summary> {
   found = access.notes_for_staff(db, user, from else db.today(now))
   found.map(((id, saved)) => summarize(db, user, id, saved))
+}
+
+pub data HistoryLine { at: Moment, text: Text }
+
+pub data Details {
+  summary: Summary,
+  content: Content,
+  history: List<HistoryLine>,
+  may_edit: Bool,
+  may_withdraw: Bool,
+}
+
+export query details(user: User, db: State, now: Now, id: Text) -> Details {
+  saved = access.note_for_staff(db, user, id)
+  may_withdraw = access.manages(user.id, user.role, saved) and not saved.is_withdrawn
+  Details {
+    summary: summarize(db, user, id, saved),
+    content: Content(saved),
+    history: saved.history.map(entry => HistoryLine { at: entry.at, text: tell(db, entry.event) }),
+    may_edit: may_withdraw and saved.date >= db.today(now),
+    may_withdraw,
+  }
+}
+
+fn tell(db: State, event: Event) -> Text {
+  match event {
+    :sent(some(id)) => "Sent to {db.name_of(id)}"
+    :sent(none) => "Flagged, with nobody to go to"
+    :acknowledged(id) => "Acknowledged by {db.name_of(id)}"
+    :edited(id) => "Edited by {db.name_of(id)}"
+    :withdrawn(id) => "Withdrawn by {db.name_of(id)}"
+  }
 }

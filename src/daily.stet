@@ -22,6 +22,7 @@ pub data MyNote {
   author: Text,
   arrival: Arrival,
   is_acknowledged: Bool,
+  is_withdrawn: Bool,
 }
 
 // `children` are the names of those who are with the guardian that day.
@@ -43,7 +44,7 @@ export query list(user: User, db: State, now: Now, with_older: Bool) -> DailyLis
   own = access.own_notes(db, user)
   shown = own.filter(((_, saved)) => {
     with_older
-      or saved.acknowledged_by is none
+      or saved.needs_acknowledging()
       or time.days_between(saved.date, today) <= days_kept_in_view
   })
 
@@ -70,10 +71,12 @@ fn describe(db: State, id: Str, saved: Note) -> MyNote {
     child: db.child_name(saved.child_id),
     date: saved.date,
     kind: saved.kind,
-    text: saved.text,
+    // A note may be withdrawn because it was about another family's child.
+    text: if saved.is_withdrawn { "" } else { saved.text },
     author: db.name_of(saved.author_id),
     arrival: arrival_of(saved),
     is_acknowledged: saved.acknowledged_by is not none,
+    is_withdrawn: saved.is_withdrawn,
   }
 }
 

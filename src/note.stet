@@ -7,7 +7,8 @@ pub type Words = Text
 
 pub type Kind = bring | pickup | health | reminder | good_news
 
-pub type Event = sent(Text?) | acknowledged(Text)
+// Each holds the id of whom the note went to, or of who did that to it.
+pub type Event = sent(Text?) | acknowledged(Text) | edited(Text) | withdrawn(Text)
 
 pub data Entry { at: Moment, event: Event }
 
@@ -21,28 +22,30 @@ pub data Note {
   // Each time that a note is sent, to anyone, is a new round. An acknowledgment is for one round.
   round: Int = 0,
   acknowledged_by: Text? = none,
+  is_withdrawn: Bool = false,
   history: List<Entry> = [],
 }
   // A note never counts as acknowledged on the word of someone who no longer has it.
   where acknowledged_by is none or acknowledged_by == recipient_id
 
+pub fn Note.needs_acknowledging(self) -> Bool { @acknowledged_by is none and not @is_withdrawn }
+
+pub fn Note.recording(self, event: Event, now: Moment) -> Note {
+  Note { ..self, history: @history + [Entry { at: now, event }] }
+}
+
 // Returns the note at the start of a new round. With no recipient, it's for the office to see to.
 pub fn Note.sent_to(self, recipient_id: Text?, now: Moment) -> Note {
   Note {
-    ..self,
+    ..@recording(:sent(recipient_id), now),
     recipient_id,
     round: @round + 1,
     acknowledged_by: none,
-    history: @history_with(:sent(recipient_id), now),
   }
 }
 
 pub fn Note.acknowledged(self, guardian_id: Str, now: Moment) -> Note {
-  Note {
-    ..self,
-    acknowledged_by: Text(guardian_id),
-    history: @history_with(:acknowledged(guardian_id), now),
-  }
+  Note { ..@recording(:acknowledged(guardian_id), now), acknowledged_by: Text(guardian_id) }
 }
 
 // Whom the note went to in each round, oldest first.
@@ -57,8 +60,4 @@ pub fn Note.recipients(self) -> List<Text?> {
 
 pub fn Note.was_ever_sent_to(self, person_id: Str) -> Bool {
   @recipients().any(to => to == person_id)
-}
-
-fn Note.history_with(self, event: Event, now: Moment) -> List<Entry> {
-  @history + [Entry { at: now, event }]
 }

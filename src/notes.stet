@@ -1,5 +1,5 @@
 // What staff do to notes.
-import calls
+import calls { Edit, Seen }
 import time { Date }
 import server/backend { Tx, User }
 import ./access
@@ -8,6 +8,10 @@ import ./routing
 import ./state { State }
 
 pub data Content { date: Date, kind: Kind, text: Words }
+
+pub fn Content.new(saved: Note) -> Content {
+  Content { date: saved.date, kind: saved.kind, text: saved.text }
+}
 
 // A mistyped year would otherwise hide a note until long after it mattered.
 const max_days_ahead = 366
@@ -50,4 +54,41 @@ export mutation post(
   }
 
   ids
+}
+
+// A guardian who acknowledged the old words is asked again. Saving it as it was asks nobody.
+export mutation update(
+  user: User,
+  edit db: State,
+  edit tx: Tx,
+  id: Text,
+  change: Edit<Content>,
+) -> Content {
+  saved = access.note_to_manage(db, user, id)
+  today = db.today(tx.now)
+  if saved.is_withdrawn { fail calls.invalid("This note has been withdrawn.") }
+  if saved.date < today {
+    fail calls.invalid("This note's day has passed. Write a new one.")
+  }
+
+  typed = change.over(Content(saved))
+  check_date(typed.date, today)
+  if typed != Content(saved) {
+    Content { date, kind, text } = typed
+    routing.send_again(
+      edit db,
+      id,
+      Note { ..saved.recording(:edited(user.id), tx.now), date, kind, text },
+      tx.now,
+    )
+  }
+
+  typed
+}
+
+export mutation withdraw(user: User, edit db: State, edit tx: Tx, id: Text, seen: Seen<Content>) {
+  saved = access.note_to_manage(db, user, id)
+  if saved.is_withdrawn { return }
+  seen.check_unchanged(Content(saved))
+  db.notes.put(id, Note { ..saved.recording(:withdrawn(user.id), tx.now), is_withdrawn: true })
 }

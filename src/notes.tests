@@ -1,10 +1,12 @@
-import calls { Edit }
-import test_tabs { css }
-import server/scenarios { wait }
-import ./cast { Cast }
+import calls { Edit, Seen }
+import test_tabs { css, role }
+import server/scenarios { move_clock, wait }
+import ./cast { Cast, acknowledging, notes_of }
 import ./child { march }
 import ./children { Profile }
 import ./main { play }
+import ./people { invited }
+import ./board
 
 with scenarios
 
@@ -75,5 +77,79 @@ test "a guardian can't post, and nobody can about a child who has left" {
     })))
 
     expect the.teacher.send(posting) fails e and e.message == "Maya has left the school."
+  })
+}
+
+// ## Changing a note
+
+fn content_of(the: Cast, id: Str) -> Content { the.office.send(Server.board.details(id)).content }
+
+test "a reworded note has to be acknowledged again, and its history says so" with test_tabs {
+  play(() => {
+    the = Cast()
+    id = the.post(march(4), "Pack boots")
+    old_screen = acknowledging(the.dana)
+    the.dana.send(old_screen)
+    tab = the.teacher.open_tab("/notes/{id}")
+    for text in ["Pack boots", "Pack skates"] {
+      expect tab.is_visible("Acknowledged")
+      tab.click("Edit")
+      tab.type("Note", text)
+      tab.click("Save")
+    }
+
+    expect the.dana.send(old_screen) fails e and e.message.contains("Please read it again")
+    expect the.dana.open_tab("/").is_visible("Updated") and tab.is_visible("Not acknowledged")
+    expect tab.texts(css(".history span"))
+      == ["Sent to Dana", "Acknowledged by Dana", "Edited by Tess", "Sent to Dana"]
+  })
+}
+
+test "a note that's given a new day goes to that day's adult" {
+  play(() => {
+    the = Cast()
+    id = the.post(march(4), "Pack boots")
+    was = content_of(the, id)
+    _ = the.office.send(Server.notes.update(id, Edit.of(was, Content { ..was, date: march(8) })))
+    expect notes_of(the.dana).is_empty() and notes_of(the.sam).size == 1
+  })
+}
+
+test "a withdrawn note can't be read, acknowledged or edited, and doesn't move" with test_tabs {
+  play(() => {
+    the = Cast()
+    id = the.post(march(4), "Meant for another child")
+    (old_screen, was) = (acknowledging(the.dana), content_of(the, id))
+    tab = the.teacher.open_tab("/notes/{id}")
+    tab.click("Withdraw")
+    tab.click("Withdraw it")
+    expect tab.is_visible("Withdrawn") and tab.count(role(:button, "Edit")) == 0
+    expect the.teacher.send(Server.notes.update(id, Edit.of(was, was))) fails e
+      and e.kind is :invalid
+
+    expect the.dana.send(old_screen) fails e and e.message == "The school has withdrawn this note."
+    expect notes_of(the.dana)[0].text == ""
+    expect the.dana.open_tab("/").is_visible("You're all caught up.")
+    the.swap(march(4), the.sam_id)
+    expect notes_of(the.sam).is_empty()
+  })
+}
+
+test "only its author or the office changes a note, and not once its day has passed" {
+  play(() => {
+    the = Cast()
+    id = the.post(march(1), "Pack boots")
+    was = content_of(the, id)
+    editing = Server.notes.update(id, Edit.of(was, Content { ..was, date: march(8) }))
+    (colleague, _) = invited("Theo", :teacher)
+    expect not colleague.send(Server.board.details(id)).may_withdraw
+    for other in [colleague, copy the.dana] {
+      expect other.send(editing) fails e and e.kind is :forbidden
+      expect other.send(Server.notes.withdraw(id, Seen.of(was))) fails e and e.kind is :forbidden
+    }
+
+    move_clock(24h)
+    expect not the.teacher.send(Server.board.details(id)).may_edit
+    expect the.teacher.send(editing) fails e and e.message.contains("day has passed")
   })
 }

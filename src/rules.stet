@@ -2,6 +2,7 @@
 // and `after` the change.
 import time { Date }
 import ./note { Note }
+import ./roles
 import ./state { State }
 
 pub fn notes_go_to_the_right_adult(before: State, after: State) -> Bool {
@@ -65,6 +66,31 @@ pub fn only_staff_post(before: State, after: State, user_id: Str, is_staff: Bool
     saved => saved.author_id,
     id => is_staff and id == user_id,
   )
+}
+
+pub fn only_its_author_or_the_office_edits(
+  before: State,
+  after: State,
+  user_id: Str,
+  rank: Int,
+) -> Bool {
+  after.notes.all_changes(before.notes, (_, old_note, new_note) => {
+    (some(was), some(now)) = (old_note, new_note) else return true
+    is_unchanged = says_the_same(was, now)
+      and was.author_id == now.author_id
+      and was.is_withdrawn == now.is_withdrawn
+    is_unchanged or roles.is_office(rank) or (roles.is_staff(rank) and was.author_id == user_id)
+  })
+}
+
+// A note that came back after being withdrawn would have missed any swaps in between.
+pub fn notes_are_kept(before: State, after: State) -> Bool {
+  after.notes.all_changes(before.notes, (_, old_note, new_note) => {
+    was = old_note else return true
+    new_note is some(now)
+      and now.child_id == was.child_id
+      and (now.is_withdrawn or not was.is_withdrawn)
+  })
 }
 
 // Whether two versions of a note ask the same thing of the same adult.

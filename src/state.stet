@@ -58,8 +58,9 @@ pub fn State.guardian_on(self, child_id: Str, date: Date) -> Text? {
   (try @children.get(child_id)).guardian_on(date)
 }
 
+// A withdrawn note asks nothing of anyone, so it stays where it was.
 pub fn State.is_with_right_adult(self, saved: Note) -> Bool {
-  saved.recipient_id == @guardian_on(saved.child_id, saved.date)
+  saved.is_withdrawn or saved.recipient_id == @guardian_on(saved.child_id, saved.date)
 }
 
 pub const database = saved_state.Database<State>.new()
@@ -82,7 +83,7 @@ pub State is saved_state.Stored {
   // This runs after every change, whichever mutation or job made it. If a rule is broken, nothing
   // is saved. Each `proved require` has the prover show that no change can break it.
   fn rules(before: State, after: State, edit tx: saved_state.Tx) {
-    State { school, people, children, notes } = after
+    State { school, people, children, notes: _ } = after
     today = after.today(tx.now)
     is_office = roles.is_office(tx.role)
 
@@ -119,8 +120,12 @@ pub State is saved_state.Stored {
     kept_by_staff = tx.keeps_rule("only staff post notes, in their own name", by_staff)
     proved require kept_by_staff
 
-    undeleted = notes.all_changes(before.notes, (_, _, saved) => saved is not none)
-    kept_undeleted = tx.keeps_rule("no note is deleted", undeleted)
+    by_author = rules.only_its_author_or_the_office_edits(before, after, tx.user_id, tx.role)
+    kept_by_author = tx.keeps_rule("only its author or the office changes a note", by_author)
+    proved require kept_by_author
+
+    undeleted = rules.notes_are_kept(before, after)
+    kept_undeleted = tx.keeps_rule("no note is deleted or revived", undeleted)
     proved require kept_undeleted
   }
 }

@@ -113,6 +113,21 @@ test "only staff post notes, in their own name" {
   expect broken_by(user_id, role, db => routing.send(edit db, "new", boots(), on_march(1))) == rule
 }
 
+test "only its author or the office changes a note" {
+  rule = "only its author or the office changes a note"
+  reworded = Note { ..boots(), text: "Hat", round: 1 }
+  expect broken_by(
+    "theo",
+    :teacher,
+    db => routing.send_again(edit db, "boots", reworded, on_march(1)),
+  ) == rule
+  expect broken_by("dana", :guardian, db => change_boots(edit db, it => Note {
+    ..it,
+    is_withdrawn: true,
+  })) == rule
+}
+
 test "no note is deleted" {
-  expect broken_by("tess", :admin, db => db.notes.remove("boots")) == "no note is deleted"
+  expect broken_by("tess", :admin, db => db.notes.remove("boots"))
+    == "no note is deleted or revived"
 }

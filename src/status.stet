@@ -3,7 +3,7 @@ import ./access
 import ./note { Note }
 import ./state { State }
 
-pub type Status = nobody | unreachable | waiting | acknowledged
+pub type Status = nobody | unreachable | waiting | acknowledged | withdrawn
 
 pub fn of(db: State, saved: Note) -> Status {
   // The school is never left waiting for someone who can't sign in and open the note.
@@ -20,6 +20,7 @@ pub fn of(db: State, saved: Note) -> Status {
     saved.recipient_id is some(id) and saved.acknowledged_by == id
   }
 
+  if saved.is_withdrawn { return :withdrawn }
   if saved.acknowledged_by is not none { return :acknowledged }
   recipient_id = saved.recipient_id else return :nobody
   if db.can_sign_in(recipient_id) and access.has_note(db, recipient_id, saved) {

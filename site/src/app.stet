@@ -10,6 +10,7 @@ import ./child_screen
 import ./children_screen
 import ./daily_screen
 import ./new_note_screen
+import ./note_screen
 import ./people_screen
 import ./reset_screens
 import ./school_screen

@@ -37,6 +37,7 @@ view BoardScreen(edit from: Date? = none) at "/notes" in Shell {
     }
     view cell(row, field) {
       match field {
+        "child" => <a class="row-link" href="/notes/{row.id}">{row.child}</a>
         "date" => "{day_name(row.date, @me.today)}"
         "text" => <span class="excerpt">{row.text}</span>
         "status" => <StatusBadge status={row.status}/>

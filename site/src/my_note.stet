@@ -4,7 +4,7 @@ import icons { Icon }
 import ../../src/daily { MyNote }
 import ./note_parts { KindMark, kind_label }
 
-pub fn needs_acknowledging(note: MyNote) -> Bool { not note.is_acknowledged }
+pub fn needs_acknowledging(note: MyNote) -> Bool { not (note.is_acknowledged or note.is_withdrawn) }
 
 pub view NoteCard(note: MyNote) {
   live decision = calls.deciding_on(note.delivery)
@@ -22,13 +22,17 @@ pub view NoteCard(note: MyNote) {
         </span>
       }
     </div>
-    <p class="words note-text">{note.text}</p>
+    if note.is_withdrawn {
+      <p class="muted">"The school has withdrawn this note, so there's nothing to do."</p>
+    } else {
+      <p class="words note-text">{note.text}</p>
+    }
     <div class="row">
       if note.is_acknowledged {
         <span class="done success">
           <Icon name={icons.circle_check}/>"You've acknowledged this"
         </span>
-      } else {
+      } else if not note.is_withdrawn {
         <button
           class="primary"
           aria-label="Got it: {note.text}"

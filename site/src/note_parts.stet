@@ -30,12 +30,14 @@ pub table status_label(status: Status) -> Str {
   :unreachable  => "Can't open it"
   :waiting      => "Not acknowledged"
   :acknowledged => "Acknowledged"
+  :withdrawn    => "Withdrawn"
 }
 
 table status_tone(status: Status) -> Literal {
   :nobody or :unreachable => "danger"
   :waiting                => "warning"
   :acknowledged           => "success"
+  :withdrawn              => "muted"
 }
 
 pub view StatusBadge(status: Status) {
