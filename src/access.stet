@@ -3,10 +3,11 @@
 import calls
 import time { Date }
 import server/backend { User }
+import server/private_rows
 import ./child { Child }
 import ./note { Note }
 import ./roles
-import ./state { State }
+import ./state { Reply, State }
 
 pub fn check_staff(user: User) {
   if not roles.is_staff(user.role) { fail calls.forbidden("That's only for the school's staff.") }
@@ -106,4 +107,45 @@ pub fn moved_away(db: State, user: User, today: Date) -> List<MovedAway> {
   }
 
   moved
+}
+
+// ## Replies
+
+// A parent may work at the school. For their own child they're a guardian first.
+pub fn handles_replies(db: State, person_id: Str, rank: Int, saved: Note) -> Bool {
+  manages(person_id, rank, saved)
+    and db.children.get(saved.child_id) is some(about)
+    and not about.has_ever_had_guardian(person_id)
+}
+
+pub fn note_to_answer(db: State, user: User, id: Str) -> Note {
+  saved = note_to_manage(db, user, id)
+  if not handles_replies(db, user.id, user.role, saved) {
+    fail calls.forbidden("Replies about your own child are for other staff to handle.")
+  }
+
+  saved
+}
+
+// This is the only way to look inside a saved reply, as a claim in main.stet makes sure.
+pub fn read_reply(db: State, user: User, key: (Text, Text)) -> Reply? {
+  // Whoever reads from someone else's thread is on the staff, is the office or wrote the note, and
+  // has never been one of that child's guardians.
+  claim if result is not none and db.replies.row(key)?.owner != user.id {
+    user.role >= roles.Role.teacher.rank
+      and db.notes.row(key.0) is some(about)
+      and (user.role >= roles.Role.office.rank or about.author_id == user.id)
+      and db.children.row(about.child_id) is some(record)
+      and not record.guardians.has(user.id)
+  }
+
+  claim if db.replies.row(key)?.owner == user.id { result is not none }
+
+  stored = try db.replies.get(key)
+  if stored.owner != user.id
+      and not handles_replies(db, user.id, user.role, try db.notes.get(key.0)) {
+    return none
+  }
+
+  stored.read(private_rows.read_as(stored.owner))
 }

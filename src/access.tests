@@ -9,6 +9,8 @@ import ./people { invited }
 import ./children
 import ./schedule
 import ./notes
+import ./cast
+import ./replies
 
 // This fails if a user can see or change what's another's, or use what's only for staff. It finds
 // each export by itself.
@@ -32,7 +34,29 @@ test "only the office can tell what a guardian's email address is" with scenario
   })
 }
 
-const staff_files = ["board", "children", "guardians", "notes", "people", "schedule", "school"]
+test "no other guardian can tell that Dana has replied, even one in the office" with scenarios {
+  set_time_limit(5m)
+  two_worlds.run(play, worlds => {
+    the = cast.Cast()
+    (parent, parent_id) = invited("Pat", :office)
+    the.office.send(Server.guardians.add(the.maya, parent_id, Contact {}))
+    id = the.post(march(4), "Pack boots")
+    _ = worlds.secretly(owner: the.dana, outsiders: [copy the.sam, parent], () => {
+      the.dana.post_call(Server.replies.send(id, "Sam lost them"))
+    })
+
+    _ = cast.notes_of(the.dana)
+    the.swap(march(4), the.sam_id)
+    the.sam.send(cast.acknowledging(the.sam))
+    the.sam.send(Server.replies.send(id, "Found them"))
+  })
+}
+
+const only_for_staff: List<Text> = [
+  "/_calls/board/*", "/_calls/children/*", "/_calls/guardians/*", "/_calls/notes/*",
+  "/_calls/people/*", "/_calls/schedule/*", "/_calls/school/*", "/_calls/replies/threads",
+  "/_calls/replies/answer", "/_calls/replies/mark_read",
+]
 
 // List what a lower role may use after `except`, so that a route that's added later is refused too.
 const only_for_admins = """
@@ -60,12 +84,13 @@ fn set_up_users(name: Str) -> Customer {
   )
   _ = office.send(Server.schedule.set_pattern(child_id, every_day))
   content = notes.Content { date: march(4), kind: :bring, text: "Boots for {name}" }
-  _ = teacher.send(Server.notes.post([child_id], content))
+  note_id = teacher.send(Server.notes.post([child_id], content))[0]
+  guardian.send(Server.replies.send(note_id, "Thanks from {name}"))
 
   Customer {
     people: [guardian],
     staff: [copy admin, copy office, copy teacher],
-    staff_only: staff_files.map(file => "/_calls/{file}/*"),
+    staff_only: only_for_staff,
     refused: [
       (signed_out, "/_calls/account/me"),
       (office, only_for_admins),

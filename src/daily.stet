@@ -5,6 +5,7 @@ import server/backend { Now, Tx, User }
 import ../share/fortnight
 import ./access
 import ./note { Kind, Note }
+import ./replies { Message }
 import ./state { State }
 
 // One round of a note, which is what a guardian acknowledges.
@@ -23,6 +24,7 @@ pub data MyNote {
   arrival: Arrival,
   is_acknowledged: Bool,
   is_withdrawn: Bool,
+  messages: List<Message>,
 }
 
 // `children` are the names of those who are with the guardian that day.
@@ -51,7 +53,7 @@ export query list(user: User, db: State, now: Now, with_older: Bool) -> DailyLis
   DailyList {
     today,
     days: coming_days(db, user, today),
-    notes: shown.map(((id, saved)) => describe(db, id, saved)).sorted_by(it => it.date),
+    notes: shown.map(((id, saved)) => describe(db, user, id, saved)).sorted_by(it => it.date),
     moved_away: access.moved_away(db, user, today),
     has_older_notes: shown.size < own.size,
   }
@@ -65,7 +67,7 @@ fn coming_days(db: State, user: User, today: Date) -> List<MyDay> {
   })
 }
 
-fn describe(db: State, id: Str, saved: Note) -> MyNote {
+fn describe(db: State, user: User, id: Str, saved: Note) -> MyNote {
   MyNote {
     delivery: Delivery { note_id: id, round: saved.round },
     child: db.child_name(saved.child_id),
@@ -77,6 +79,7 @@ fn describe(db: State, id: Str, saved: Note) -> MyNote {
     arrival: arrival_of(saved),
     is_acknowledged: saved.acknowledged_by is not none,
     is_withdrawn: saved.is_withdrawn,
+    messages: replies.messages(db, user, id, user.id),
   }
 }
 

@@ -9,6 +9,7 @@ import ./daily
 import ./guardians
 import ./notes
 import ./people
+import ./replies
 import ./reset
 import ./schedule
 import ./school
@@ -29,6 +30,7 @@ pub fn add(edit router: backend.Router) {
   guardians.add_routes(edit router)
   notes.add_routes(edit router)
   people.add_routes(edit router)
+  replies.add_routes(edit router)
   reset.add_routes(edit router)
   schedule.add_routes(edit router)
   school.add_routes(edit router)

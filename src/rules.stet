@@ -1,6 +1,7 @@
-// The rules about notes that `State.rules` holds every change to. Each compares the data `before`
-// and `after` the change.
+// The rules about notes and replies that `State.rules` holds every change to. Each compares the
+// data `before` and `after` the change.
 import time { Date }
+import ./access
 import ./note { Note }
 import ./roles
 import ./state { State }
@@ -90,6 +91,20 @@ pub fn notes_are_kept(before: State, after: State) -> Bool {
     new_note is some(now)
       and now.child_id == was.child_id
       and (now.is_withdrawn or not was.is_withdrawn)
+  })
+}
+
+pub fn replies_go_in_the_recipients_thread(
+  before: State,
+  after: State,
+  user_id: Str,
+  rank: Int,
+) -> Bool {
+  after.replies.all_changes(before.replies, (key, _, new_reply) => {
+    reply = new_reply else return true
+    saved = after.notes.get(key.0) else return false
+    saved.recipient_id == reply.owner
+      and (reply.owner == user_id or access.handles_replies(after, user_id, rank, saved))
   })
 }
 

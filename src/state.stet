@@ -3,10 +3,11 @@
 import time { Date }
 import tzdata
 import server/members
+import server/private_rows { Private }
 import server/saved_state
 import server/store
 import ./child { Child }
-import ./note { Note }
+import ./note { Note, Words }
 import ./roles { Role }
 import ./rules
 
@@ -35,11 +36,20 @@ pub NoteIndexes is store.Indexes<Text, Note> {
   }
 }
 
+// A message from a guardian about a note, or the school's answer to them.
+pub data Reply { author_id: Text, at: Moment, text: Words }
+
 pub type State {
   pub school: School = School {},
   pub people: store.Table<Text, Person> = store.Table(),                            // by account id
   pub children: store.Table<Text, Child> = store.Table(),                           // by id
   pub notes: store.Table<Text, Note, store.InMemory, NoteIndexes> = store.Table(),  // by id
+
+  // By note and reply id. A row's owner is the guardian whose thread it's in, whoever wrote it.
+  pub replies: store.Table<(Text, Text), Private<Reply>> = store.Table(),
+
+  // By note and guardian. This has the time of their latest reply, until the school has read it.
+  pub unread: store.Table<(Text, Text), Moment> = store.Table(),
 }
 
 pub State is store.Tables
@@ -83,7 +93,7 @@ pub State is saved_state.Stored {
   // This runs after every change, whichever mutation or job made it. If a rule is broken, nothing
   // is saved. Each `proved require` has the prover show that no change can break it.
   fn rules(before: State, after: State, edit tx: saved_state.Tx) {
-    State { school, people, children, notes: _ } = after
+    State { school, people, children, notes: _, replies, unread: _ } = after
     today = after.today(tx.now)
     is_office = roles.is_office(tx.role)
 
@@ -127,5 +137,14 @@ pub State is saved_state.Stored {
     undeleted = rules.notes_are_kept(before, after)
     kept_undeleted = tx.keeps_rule("no note is deleted or revived", undeleted)
     proved require kept_undeleted
+
+    own_thread = rules.replies_go_in_the_recipients_thread(before, after, tx.user_id, tx.role)
+    kept_own_thread =
+      tx.keeps_rule("a reply is between the school and the note's guardian", own_thread)
+    proved require kept_own_thread
+
+    replies_fixed = replies.all_old_rows(before.replies, _ => false)
+    kept_replies_fixed = tx.keeps_rule("no reply is changed, moved or deleted", replies_fixed)
+    proved require kept_replies_fixed
   }
 }

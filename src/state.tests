@@ -15,7 +15,12 @@ pub fn sample_state() -> State {
   for id in ["dana", "sam", "tess"] { db.people.put(id, Person { name: id, has_joined: true }) }
   db.children.put("maya", maya())
   routing.send(edit db, "boots", boots(), on_march(1))
+  db.replies.put(("boots", "first"), reply_in("dana"))
   db
+}
+
+fn reply_in(guardian_id: Str) -> Private<Reply> {
+  Private(guardian_id, Reply { author_id: guardian_id, at: on_march(1), text: "Will do" })
 }
 
 // Returns the name of the first rule that this edit breaks, if any.
@@ -130,4 +135,18 @@ test "only its author or the office changes a note" {
 test "no note is deleted" {
   expect broken_by("tess", :admin, db => db.notes.remove("boots"))
     == "no note is deleted or revived"
+}
+
+test "a reply is between the school and the note's guardian" {
+  rule = "a reply is between the school and the note's guardian"
+  key = ("boots", "second")
+  expect broken_by(each("dana", "tess"), :teacher, db => db.replies.put(key, reply_in("dana")))
+    is none
+  expect broken_by("sam", :admin, db => db.replies.put(key, reply_in("dana"))) == rule
+  expect broken_by("sam", :guardian, db => db.replies.put(key, reply_in("sam"))) == rule
+}
+
+test "no reply is changed, moved or deleted" {
+  expect broken_by("dana", :admin, db => db.replies.remove(("boots", "first")))
+    == "no reply is changed, moved or deleted"
 }

@@ -1,0 +1,81 @@
+// A guardian's replies to a note and the school's answers make a thread. Each guardian who has had
+// the note has a thread of their own.
+import calls
+import server/backend { Tx, User }
+import server/private_rows { Private }
+import ./access
+import ./note { Words }
+import ./state { Reply, State }
+
+pub data Message { author: Text, is_from_guardian: Bool, at: Moment, text: Text }
+
+pub data Thread {
+  key guardian_id: Text,
+  guardian: Text,
+  messages: List<Message>,
+  is_unread: Bool,
+  may_answer: Bool,
+}
+
+// Returns one guardian's thread, oldest first. It's empty if the user may not read it.
+pub fn messages(db: State, user: User, note_id: Str, guardian_id: Str) -> List<Message> {
+  keys =
+    db.replies.all().under(note_id).keys().filter(key => db.replies.get(key)?.owner == guardian_id)
+  keys.filter_map(key => access.read_reply(db, user, key)).map(reply => Message {
+    author: db.name_of(reply.author_id),
+    is_from_guardian: reply.author_id == guardian_id,
+    at: reply.at,
+    text: reply.text,
+  })
+}
+
+// Gives none if this member of staff may not read the note's threads, whether or not it has any.
+export query threads(user: User, db: State, note_id: Text) -> List<Thread>? {
+  saved = access.note_for_staff(db, user, note_id)
+  if not access.handles_replies(db, user.id, user.role, saved) { return none }
+
+  guardian_ids = Set.of(saved.recipients().filter_map(id => id)).keys()
+  each_thread = guardian_ids.map(guardian_id => Thread {
+    guardian_id,
+    guardian: db.name_of(guardian_id),
+    messages: messages(db, user, note_id, guardian_id),
+    is_unread: db.unread.has((note_id, guardian_id)),
+    may_answer: access.has_note(db, guardian_id, saved),
+  })
+
+  each_thread.filter(thread => not thread.messages.is_empty())
+}
+
+export mutation send(user: User, edit db: State, edit tx: Tx, note_id: Text, text: Words) {
+  _ = access.own_note(db, user, note_id)
+  reply = Reply { author_id: user.id, at: tx.now, text }
+  db.replies.insert((note_id, tx.new_id()), Private(user.id, reply))
+  db.unread.put((note_id, user.id), tx.now)
+}
+
+// A thread as it was on someone's screen.
+pub data SeenThread { note_id: Text, guardian_id: Text, message_count: Int }
+
+export mutation answer(user: User, edit db: State, edit tx: Tx, seen: SeenThread, text: Words) {
+  SeenThread { note_id, guardian_id, .. } = seen
+  saved = access.note_to_answer(db, user, note_id)
+  if not access.has_note(db, guardian_id, saved) {
+    fail calls.invalid("This note is no longer theirs, so they wouldn't see your answer.")
+  }
+
+  clear_unread(edit db, user, seen)
+  reply = Reply { author_id: user.id, at: tx.now, text }
+  db.replies.insert((note_id, tx.new_id()), Private(guardian_id, reply))
+}
+
+export mutation mark_read(user: User, edit db: State, seen: SeenThread) {
+  _ = access.note_to_answer(db, user, seen.note_id)
+  clear_unread(edit db, user, seen)
+}
+
+// The thread stays unread if a reply has come that wasn't on the screen.
+fn clear_unread(edit db: State, user: User, seen: SeenThread) {
+  if messages(db, user, seen.note_id, seen.guardian_id).size == seen.message_count {
+    db.unread.remove((seen.note_id, seen.guardian_id))
+  }
+}

@@ -1,0 +1,70 @@
+import server/scenarios { TestClient }
+import ./cast { Cast, notes_of }
+import ./child { march }
+import ./guardians { Contact }
+import ./main { play }
+import ./people { invited }
+
+with scenarios
+
+fn texts_for(guardian: TestClient) -> List<Text> {
+  notes_of(guardian)[0].messages.map(it => it.text)
+}
+
+test "a note moves without its replies, and each guardian keeps their own thread" {
+  play(() => {
+    the = Cast()
+    id = the.post(march(4), "Pack boots")
+    the.dana.send(Server.replies.send(id, "Sam lost them"))
+    danas = SeenThread { note_id: id, guardian_id: the.dana_id, message_count: 1 }
+    the.teacher.send(Server.replies.answer(danas, "We have spares"))
+
+    the.swap(march(4), the.sam_id)
+    the.sam.send(Server.replies.send(id, "Found them"))
+    expect texts_for(the.sam) == ["Found them"]
+    expect the.dana.send(Server.replies.send(id, "Thanks")) fails e
+      and e.message.contains("no longer yours")
+    expect the.teacher.send(Server.replies.answer(danas, "Hello?")) fails e
+      and e.message.contains("no longer theirs")
+
+    the.swap(march(4), the.dana_id)
+    expect texts_for(the.dana) == ["Sam lost them", "We have spares"]
+  })
+}
+
+test "replies are closed to other teachers, and to staff who have been the child's guardian" {
+  play(() => {
+    the = Cast()
+    id = the.post(march(4), "Pack boots")
+    the.dana.send(Server.replies.send(id, "Sam lost them"))
+    ((parent, parent_id), (colleague, _)) = (invited("Pat", :admin), invited("Theo", :teacher))
+    the.office.send(Server.guardians.add(the.maya, parent_id, Contact {}))
+    if each(false, true) { parent.send(Server.guardians.remove(the.maya, parent_id)) }
+
+    danas = SeenThread { note_id: id, guardian_id: the.dana_id, message_count: 1 }
+    for other in [parent, colleague] {
+      expect other.send(Server.replies.threads(id)) is none
+      expect other.send(Server.replies.answer(danas, "Hi")) fails e and e.kind is :forbidden
+      expect other.send(Server.replies.mark_read(danas)) fails e and e.kind is :forbidden
+    }
+
+    expect the.sam.send(Server.replies.threads(id)) fails e and e.kind is :forbidden
+  })
+}
+
+test "a reply that arrives as a thread is marked read keeps it unread" {
+  play(() => {
+    the = Cast()
+    id = the.post(march(4), "Pack boots")
+    for text in ["Which ones?", "She has a fever"] { the.dana.send(Server.replies.send(id, text)) }
+    message_count = each(1, 2)
+    the.teacher.send(Server.replies.mark_read(SeenThread {
+      note_id: id,
+      guardian_id: the.dana_id,
+      message_count,
+    }))
+
+    shown = the.teacher.send(Server.replies.threads(id)) else []
+    expect shown.map(it => it.is_unread) == [message_count == 1]
+  })
+}
