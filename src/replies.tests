@@ -1,4 +1,5 @@
-import server/scenarios { TestClient }
+import test_tabs { css }
+import server/scenarios { TestClient, wait }
 import ./cast { Cast, notes_of }
 import ./child { march }
 import ./guardians { Contact }
@@ -66,5 +67,28 @@ test "a reply that arrives as a thread is marked read keeps it unread" {
 
     shown = the.teacher.send(Server.replies.threads(id)) else []
     expect shown.map(it => it.is_unread) == [message_count == 1]
+  })
+}
+
+test "a guardian replies, and reads the teacher's answer" with test_tabs {
+  play(() => {
+    the = Cast()
+    id = the.post(march(4), "Pack boots")
+    (dana, teacher) = (the.dana.open_tab("/"), the.teacher.open_tab("/notes/{id}"))
+    expect teacher.is_visible("There are no replies.")
+    dana.click("Reply to: Pack boots")
+    dana.type("Write a reply", "Will sneakers do?")
+    dana.set_network(each(:ok, :lost_reply(1)))
+    dana.click("Send")
+    wait(45s)
+
+    expect teacher.is_visible("Replies from Dana") and teacher.is_visible("Mark as read")
+    teacher.type("Answer Dana", "They'll get wet")
+    teacher.click("Send")
+    wait(5s)
+    expect not teacher.is_visible("Mark as read")
+    for tab in [dana, teacher] {
+      expect tab.texts(css(".messages p")) == ["Will sneakers do?", "They'll get wet"]
+    }
   })
 }

@@ -2,12 +2,15 @@
 import calls
 import icons { Icon }
 import ../../src/daily { MyNote }
+import ../../src/replies
 import ./note_parts { KindMark, kind_label }
+import ./thread { MessageForm, Messages }
 
 pub fn needs_acknowledging(note: MyNote) -> Bool { not (note.is_acknowledged or note.is_withdrawn) }
 
 pub view NoteCard(note: MyNote) {
   live decision = calls.deciding_on(note.delivery)
+  var is_replying = false
 
   <article class="card stack" class.waiting={needs_acknowledging(note)} tabindex="-1">
     <div class="heading">
@@ -27,6 +30,7 @@ pub view NoteCard(note: MyNote) {
     } else {
       <p class="words note-text">{note.text}</p>
     }
+    if not note.messages.is_empty() { <Messages messages={note.messages} is_for_guardian={true}/> }
     <div class="row">
       if note.is_acknowledged {
         <span class="done success">
@@ -42,6 +46,20 @@ pub view NoteCard(note: MyNote) {
           "Got it"
         </button>
       }
+      if not note.is_withdrawn {
+        <button class="ghost end" aria-label="Reply to: {note.text}" aria-expanded={@is_replying} on.click={@is_replying = not @is_replying}>
+          <Icon name={icons.reply}/>
+          "Reply"
+        </button>
+      }
     </div>
+    if @is_replying {
+      <MessageForm
+        label="Write a reply"
+        hint="This goes to the school. No other guardian will see it."
+        autofocus={true}
+        on.send={await Server.replies.send(note.delivery.note_id, value)}
+      />
+    }
   </article>
 }

@@ -7,12 +7,15 @@ import widgets/dialog
 import ../../src/board { Details, HistoryLine, Summary }
 import ../../src/note { Kind }
 import ../../src/notes { Content }
+import ../../src/replies
 import ./layout { Shell }
 import ./note_parts { KindMark, StatusBadge, kind_label, weekday_and_date }
 import ./parts { Field, FormButtons, Modal }
+import ./thread { StaffThread }
 
 view NoteScreen(id: Text) at "/notes/{id}" in Shell {
   live details = await Server.board.details(id)
+  live threads = await Server.replies.threads(id)
   live summary = @details.summary
 
   <title>"A note about {@summary.child}"</title>
@@ -26,6 +29,12 @@ view NoteScreen(id: Text) at "/notes/{id}" in Shell {
   <div class="columns">
     <div class="wide stack">
       <NoteBody summary={@summary}/>
+      if @threads is some(threads) {
+        if threads.is_empty() { <p class="empty">"There are no replies."</p> }
+        for thread in threads { <StaffThread note_id={id} thread={thread}/> }
+      } else {
+        <p class="empty">"Only a note's author and the office see its replies, and not for their own child."</p>
+      }
     </div>
     <History lines={@details.history}/>
   </div>
