@@ -55,6 +55,15 @@ pub fn manages(person_id: Str, rank: Int, saved: Note) -> Bool {
   roles.is_office(rank) or (roles.is_staff(rank) and saved.author_id == person_id)
 }
 
+// The open notes that the user manages, earliest first.
+pub fn open_notes(db: State, user: User) -> List<(Text, Note)> {
+  check_staff(user)
+  db.notes
+    .all_by(it => it.open)
+    .to_list()
+    .filter(((_, saved)) => manages(user.id, user.role, saved))
+}
+
 pub fn note_to_manage(db: State, user: User, id: Str) -> Note {
   saved = note_for_staff(db, user, id)
   if not manages(user.id, user.role, saved) {
@@ -116,6 +125,13 @@ pub fn handles_replies(db: State, person_id: Str, rank: Int, saved: Note) -> Boo
   manages(person_id, rank, saved)
     and db.children.get(saved.child_id) is some(about)
     and not about.has_ever_had_guardian(person_id)
+}
+
+pub fn notes_with_unread_replies(db: State, user: User) -> List<(Text, Note)> {
+  check_staff(user)
+  ids = Set.of(db.unread.all().keys().map(key => key.0)).keys()
+  found = ids.map(id => (id, note_for_staff(db, user, id)))
+  found.filter(((_, saved)) => handles_replies(db, user.id, user.role, saved))
 }
 
 pub fn note_to_answer(db: State, user: User, id: Str) -> Note {

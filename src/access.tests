@@ -53,9 +53,9 @@ test "no other guardian can tell that Dana has replied, even one in the office" 
 }
 
 const only_for_staff: List<Text> = [
-  "/_calls/board/*", "/_calls/children/*", "/_calls/guardians/*", "/_calls/notes/*",
-  "/_calls/people/*", "/_calls/schedule/*", "/_calls/school/*", "/_calls/replies/threads",
-  "/_calls/replies/answer", "/_calls/replies/mark_read",
+  "/_calls/attention/*", "/_calls/board/*", "/_calls/children/*", "/_calls/guardians/*",
+  "/_calls/notes/*", "/_calls/people/*", "/_calls/schedule/*", "/_calls/school/*",
+  "/_calls/replies/threads", "/_calls/replies/answer", "/_calls/replies/mark_read",
 ]
 
 // List what a lower role may use after `except`, so that a route that's added later is refused too.
@@ -66,7 +66,7 @@ const only_for_admins = """
 
 const not_for_teachers = """
   /_calls/people/* /_calls/guardians/* /_calls/schedule/* /_calls/school/*
-  /_calls/children/* except /_calls/children/list
+  /_calls/attention/pass_on /_calls/children/* except /_calls/children/list
   """
 
 // This is called for each of two families, at one school.

@@ -18,6 +18,8 @@ pub data Summary {
   text: Text,
   author: Text,
   recipient: Text,
+  contact: Text,
+  round: Int,
   status: Status,
 }
 
@@ -36,6 +38,8 @@ pub fn summarize(db: State, user: User, id: Str, saved: Note) -> Summary {
     text: saved.text,
     author: db.name_of(saved.author_id),
     recipient: db.name_of(recipient_id),
+    contact: about.guardians.get(recipient_id)?.contact_line() else "",
+    round: saved.round,
     status: status.of(db, saved),
   }
 }
@@ -74,6 +78,7 @@ fn tell(db: State, event: Event) -> Text {
     :sent(none) => "Flagged, with nobody to go to"
     :acknowledged(id) => "Acknowledged by {db.name_of(id)}"
     :edited(id) => "Edited by {db.name_of(id)}"
+    :passed_on(id, how) => "Passed on by {db.name_of(id)}: {how}"
     :withdrawn(id) => "Withdrawn by {db.name_of(id)}"
   }
 }

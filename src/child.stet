@@ -12,6 +12,10 @@ pub type Reason = Text where it.char_count() <= 200, "Keep this to 200 character
 // them even if they work at the school.
 pub data Guardian { relation: Label = "", phone: Label = "", is_current: Bool = true }
 
+pub fn Guardian.contact_line(self) -> Text {
+  [@relation, @phone].filter(part => not part.is_blank()).join(" · ")
+}
+
 // The guardian's id for each of a fortnight's slots, or none where nobody has the child.
 pub type Pattern = List<Text?> where it.size == fortnight.days, "A pattern has 14 days."
 

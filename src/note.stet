@@ -8,7 +8,12 @@ pub type Words = Text
 pub type Kind = bring | pickup | health | reminder | good_news
 
 // Each holds the id of whom the note went to, or of who did that to it.
-pub type Event = sent(Text?) | acknowledged(Text) | edited(Text) | withdrawn(Text)
+pub type Event =
+  | sent(Text?)
+  | acknowledged(Text)
+  | edited(Text)
+  | withdrawn(Text)
+  | passed_on(by: Text, how: Words)
 
 pub data Entry { at: Moment, event: Event }
 
@@ -22,6 +27,7 @@ pub data Note {
   // Each time that a note is sent, to anyone, is a new round. An acknowledgment is for one round.
   round: Int = 0,
   acknowledged_by: Text? = none,
+  is_passed_on: Bool = false,  // The office got this round through some other way, as by phone.
   is_withdrawn: Bool = false,
   history: List<Entry> = [],
 }
@@ -29,6 +35,9 @@ pub data Note {
   where acknowledged_by is none or acknowledged_by == recipient_id
 
 pub fn Note.needs_acknowledging(self) -> Bool { @acknowledged_by is none and not @is_withdrawn }
+
+// Whether the school has yet to learn that the note got through.
+pub fn Note.is_open(self) -> Bool { @needs_acknowledging() and not @is_passed_on }
 
 pub fn Note.recording(self, event: Event, now: Moment) -> Note {
   Note { ..self, history: @history + [Entry { at: now, event }] }
@@ -41,6 +50,7 @@ pub fn Note.sent_to(self, recipient_id: Text?, now: Moment) -> Note {
     recipient_id,
     round: @round + 1,
     acknowledged_by: none,
+    is_passed_on: false,
   }
 }
 

@@ -3,6 +3,7 @@ import server/backend
 import server/http
 import ./account
 import ./account_mail
+import ./attention
 import ./board
 import ./children
 import ./daily
@@ -24,6 +25,7 @@ pub fn config() -> http.Config {
 // A file's add_routes serves its queries and mutations.
 pub fn add(edit router: backend.Router) {
   account.add_routes(edit router)
+  attention.add_routes(edit router)
   board.add_routes(edit router)
   children.add_routes(edit router)
   daily.add_routes(edit router)

@@ -47,7 +47,7 @@ pub fn changed_notes_start_afresh(before: State, after: State) -> Bool {
   after.notes.all_changes(before.notes, (_, old_note, new_note) => {
     (some(was), some(now)) = (old_note, new_note) else return true
     if now.round == was.round { return asks_the_same(was, now) }
-    now.round > was.round and now.acknowledged_by is none
+    now.round > was.round and now.acknowledged_by is none and not now.is_passed_on
   })
 }
 
@@ -82,6 +82,10 @@ pub fn only_its_author_or_the_office_edits(
       and was.is_withdrawn == now.is_withdrawn
     is_unchanged or roles.is_office(rank) or (roles.is_staff(rank) and was.author_id == user_id)
   })
+}
+
+pub fn nothing_is_passed_on(before: State, after: State) -> Bool {
+  after.notes.all_new_values(before.notes, saved => saved.is_passed_on, is_set => not is_set)
 }
 
 // A note that came back after being withdrawn would have missed any swaps in between.

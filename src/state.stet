@@ -27,12 +27,17 @@ pub fn School.date_at(self, now: Moment) -> Date {
 }
 
 // `day` has the dates as numbers, since the prover can follow a walk in the order of those.
-pub data NoteIndexes { day: store.Index<Int>, recipient: store.Index<Text> }
+pub data NoteIndexes {
+  day: store.Index<Int>,
+  recipient: store.Index<Text>,
+  open: store.Index<Date>,
+}
 
 pub NoteIndexes is store.Indexes<Text, Note> {
   fn add_keys(edit self, _id: Text, saved: Note) {
     @day.add(saved.date.day_number())
     if saved.recipient_id is some(id) { @recipient.add(id) }
+    if saved.is_open() { @open.add(saved.date) }
   }
 }
 
@@ -133,6 +138,10 @@ pub State is saved_state.Stored {
     by_author = rules.only_its_author_or_the_office_edits(before, after, tx.user_id, tx.role)
     kept_by_author = tx.keeps_rule("only its author or the office changes a note", by_author)
     proved require kept_by_author
+
+    by_office = is_office or rules.nothing_is_passed_on(before, after)
+    kept_by_office = tx.keeps_rule("only the office marks a note as passed on", by_office)
+    proved require kept_by_office
 
     undeleted = rules.notes_are_kept(before, after)
     kept_undeleted = tx.keeps_rule("no note is deleted or revived", undeleted)

@@ -132,6 +132,13 @@ test "only its author or the office changes a note" {
   })) == rule
 }
 
+test "only the office marks a note as passed on" {
+  expect broken_by("tess", :teacher, db => change_boots(edit db, it => Note {
+    ..it,
+    is_passed_on: true,
+  })) == "only the office marks a note as passed on"
+}
+
 test "no note is deleted" {
   expect broken_by("tess", :admin, db => db.notes.remove("boots"))
     == "no note is deleted or revived"

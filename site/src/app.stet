@@ -5,6 +5,7 @@ import site
 import ../../src/account
 import ./layout { Porch, Shell }
 import ./account_screen
+import ./attention_screen
 import ./board_screen
 import ./child_screen
 import ./children_screen
@@ -23,7 +24,7 @@ view Home() at "/" in Shell {
   live me = await Server.account.me()
 
   task go_on {
-    if @me.is_staff { router.replace("/notes") } else { router.replace("/today") }
+    if @me.is_staff { router.replace("/follow-up") } else { router.replace("/today") }
   }
 }
 

@@ -68,6 +68,7 @@ pub view Shell(children: view()) in Layout {
 
 view StaffLinks(me: account.Me) {
   <nav>
+    <NavLink to="follow-up" icon={icons.flag} label="Follow up"/>
     <NavLink to="notes" icon={icons.sticky_note} label="Notes"/>
     <NavLink to="children" icon={icons.calendar_days} label="Children"/>
     if me.is_office { <NavLink to="people" icon={icons.users} label="People"/> }

@@ -30,7 +30,9 @@ pub view NoteCard(note: MyNote) {
     } else {
       <p class="words note-text">{note.text}</p>
     }
-    if not note.messages.is_empty() { <Messages messages={note.messages} is_for_guardian={true}/> }
+    if not note.messages.is_empty() {
+      <Messages messages={note.messages} is_for_guardian={true}/>
+    }
     <div class="row">
       if note.is_acknowledged {
         <span class="done success">
@@ -47,7 +49,12 @@ pub view NoteCard(note: MyNote) {
         </button>
       }
       if not note.is_withdrawn {
-        <button class="ghost end" aria-label="Reply to: {note.text}" aria-expanded={@is_replying} on.click={@is_replying = not @is_replying}>
+        <button
+          class="ghost end"
+          aria-label="Reply to: {note.text}"
+          aria-expanded={@is_replying}
+          on.click={@is_replying = not @is_replying}
+        >
           <Icon name={icons.reply}/>
           "Reply"
         </button>

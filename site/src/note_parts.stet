@@ -30,14 +30,15 @@ pub table status_label(status: Status) -> Str {
   :unreachable  => "Can't open it"
   :waiting      => "Not acknowledged"
   :acknowledged => "Acknowledged"
+  :passed_on    => "Passed on"
   :withdrawn    => "Withdrawn"
 }
 
 table status_tone(status: Status) -> Literal {
-  :nobody or :unreachable => "danger"
-  :waiting                => "warning"
-  :acknowledged           => "success"
-  :withdrawn              => "muted"
+  :nobody or :unreachable  => "danger"
+  :waiting                 => "warning"
+  :acknowledged            => "success"
+  :passed_on or :withdrawn => "muted"
 }
 
 pub view StatusBadge(status: Status) {

@@ -33,7 +33,9 @@ view NoteScreen(id: Text) at "/notes/{id}" in Shell {
         if threads.is_empty() { <p class="empty">"There are no replies."</p> }
         for thread in threads { <StaffThread note_id={id} thread={thread}/> }
       } else {
-        <p class="empty">"Only a note's author and the office see its replies, and not for their own child."</p>
+        <p class="empty">
+          "Only a note's author and the office see its replies, and not for their own child."
+        </p>
       }
     </div>
     <History lines={@details.history}/>

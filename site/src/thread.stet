@@ -7,7 +7,9 @@ pub view Messages(messages: List<Message>, is_for_guardian: Bool) {
   <ol class="messages">
     for i, message in messages key i {
       <li class.ours={message.is_from_guardian == is_for_guardian}>
-        <small class="muted">"{message.author} · "<RelativeTime at={message.at} is_past={true}/></small>
+        <small class="muted">
+          "{message.author} · "<RelativeTime at={message.at} is_past={true}/>
+        </small>
         <p class="words">{message.text}</p>
       </li>
     }
@@ -23,7 +25,15 @@ pub view MessageForm(label: Str, hint: Str, autofocus: Bool = false, on.send: Wo
       form.reset()
     }
   >
-    <div><textarea name="text" aria-label={label} placeholder="{label}…" required autofocus={autofocus}></textarea></div>
+    <div>
+      <textarea
+        name="text"
+        aria-label={label}
+        placeholder="{label}…"
+        required
+        autofocus={autofocus}
+      ></textarea>
+    </div>
     <div class="send">
       <small class="muted">{hint}</small>
       <button>"Send"</button>
@@ -32,14 +42,20 @@ pub view MessageForm(label: Str, hint: Str, autofocus: Bool = false, on.send: Wo
 }
 
 pub view StaffThread(note_id: Text, thread: Thread) {
-  live seen = SeenThread { note_id, guardian_id: thread.guardian_id, message_count: thread.messages.size }
+  live seen = SeenThread {
+    note_id,
+    guardian_id: thread.guardian_id,
+    message_count: thread.messages.size,
+  }
 
   <article class="card stack" tabindex="-1">
     <div class="row">
       <h2>"Replies from {thread.guardian}"</h2>
       if thread.is_unread {
         <span class="badge primary">"New"</span>
-        <button class="small end" on.click={await Server.replies.mark_read(@seen)}>"Mark as read"</button>
+        <button class="small end" on.click={await Server.replies.mark_read(@seen)}>
+          "Mark as read"
+        </button>
       }
     </div>
     <Messages messages={thread.messages} is_for_guardian={false}/>

@@ -1,0 +1,96 @@
+// The staff's first screen, with the notes that haven't got through yet.
+import calls
+import icons { Icon }
+import ../../src/account { Me }
+import ../../src/attention
+import ../../src/board { Summary }
+import ./layout { Shell }
+import ./new_note_screen { NewNoteLink }
+import ./note_parts { KindMark, day_name, weekday_and_date }
+import ./parts { Field, FormButtons, Modal }
+
+view AttentionScreen() at "/follow-up" in Shell {
+  live me = await Server.account.me()
+  live open = await Server.attention.list()
+  live groups = [
+    ("Flagged to the office", @open.flagged),
+    ("Unacknowledged and due", @open.due),
+    ("With new replies", @open.replied),
+    ("Unacknowledged, for later", @open.coming),
+  ]
+
+  <title>"Follow up"</title>
+  <header>
+    <hgroup>
+      <h1>
+        if @me.is_office { "Notes to follow up" } else { "Your notes to follow up" }
+      </h1>
+      <p>{weekday_and_date(@me.today)}</p>
+    </hgroup>
+    <NewNoteLink/>
+  </header>
+  <dl class="stats">
+    for (title, notes) in @groups key title { <div><dt>{title}</dt><dd>"{notes.size}"</dd></div> }
+  </dl>
+  if @groups.all(((_, notes)) => notes.is_empty()) {
+    <div class="empty"><Icon name={icons.circle_check}/><p>"There's nothing to follow up."</p></div>
+  }
+  for (title, notes) in @groups key title {
+    if notes.is_empty() { continue }
+    <section aria-label={title}>
+      <h2>{title}</h2>
+      <ul class="list">
+        for note in notes { <NoteRow note={note} me={@me}/> }
+      </ul>
+    </section>
+  }
+}
+
+view NoteRow(note: Summary, me: Me) {
+  <li tabindex="-1">
+    <KindMark kind={note.kind}/>
+    <div class="what">
+      <a href="/notes/{note.id}">"{note.child} · {day_name(note.date, me.today)}"</a>
+      <p>{note.text}</p>
+    </div>
+    <div class="who">
+      match note.status {
+        :nobody => <strong class="danger">"Nobody has them that day"</strong>
+        :unreachable => <strong class="danger">"{note.recipient} can't open it"</strong>
+        else => <strong>{note.recipient}</strong>
+      }
+      <small>{note.contact}</small>
+    </div>
+    if me.is_office {
+      <div class="row actions">
+        if note.status is :nobody | :unreachable and note.date >= me.today {
+          <a class="button small" href="/children/{note.child_id}?from={note.date}">"Schedule"</a>
+        }
+        if note.status is :nobody | :unreachable | :waiting { <PassOn note={note}/> }
+      </div>
+    }
+  </li>
+}
+
+view PassOn(note: Summary) {
+  live decision = calls.deciding_on(note.round)
+  var is_open = false
+
+  <button class="small" on.click={@is_open = true}><Icon name={icons.phone}/>"Passed on…"</button>
+  if @is_open {
+    <Modal title="Did you pass this on yourself?" on.close={@is_open = false}>
+      <p class="muted">
+        "The note about {note.child} will leave this list. It comes back if it moves or is edited."
+      </p>
+      <form
+        on.submit={
+          await Server.attention.pass_on(note.id, @decision.seen, form)
+          @is_open = false
+        }
+      >
+        <Field label="Whom you told, and how" name="how" required placeholder="Phoned Grandpa"/>
+        <FormButtons submit="Mark as passed on" on.cancel={@is_open = false}/>
+      </form>
+    </Modal>
+  }
+}

@@ -1,0 +1,91 @@
+import test_tabs { BrowserTab, css }
+import server/scenarios { anonymous, checkpoint, move_clock, wait }
+import ./account { mailed_code }
+import ./cast { Cast, acknowledging, notes_of }
+import ./child { march }
+import ./guardians { Contact }
+import ./main { play }
+import ./people { invited }
+import ./replies
+import ./reset
+
+with scenarios
+
+// In order, these count the notes that are flagged, due, replied to and coming.
+fn figures(tab: BrowserTab) -> Text { tab.texts(css(".stats dd")).join(" ") }
+
+test "the office sees what hasn't got through, and a teacher sees their own" with test_tabs {
+  play(() => {
+    the = Cast()
+    _ = the.post(march(1), "Acknowledged")
+    the.dana.send(acknowledging(the.dana))
+    ids = [9, 2, 1, 3, 4, 8].map(day => the.post(march(day), "For March {day}"))
+    the.swap(march(4), none)
+    the.sam.send(Server.replies.send(ids[0], "Which one?"))
+    move_clock(24h)
+
+    tab = each(the.office, the.teacher).open_tab("/")
+    expect figures(tab) == "1 2 1 3"
+    expect tab.texts(css(".what p")) == [4, 1, 2, 9, 3, 8, 9].map(day => "For March {day}")
+    expect tab.texts(css(".who strong"))
+      == ["Nobody has them that day", "Dana", "Dana", "Sam", "Dana", "Sam", "Sam"]
+    expect tab.count(css("small", text: "Dad · 555-0102")) == 3
+    expect invited("Theo", :teacher).0.open_tab("/").is_visible("There's nothing to follow up.")
+  })
+}
+
+test "the office clears a flag by giving the day to someone" with test_tabs {
+  play(() => {
+    the = Cast()
+    the.swap(march(31), none)
+    _ = the.post(march(31), "Pack boots")
+    tab = the.office.open_tab("/")
+    tab.click("Schedule")
+    tab.click(css(".day strong", text: "Nobody"))
+    tab.type("Give it to", "Sam")
+    tab.click("Swap")
+    tab.click("Follow up")
+    expect figures(tab) == "0 0 0 1" and notes_of(the.sam).size == 1
+  })
+}
+
+fn flag_count(the: Cast) -> Int { the.office.send(Server.attention.list()).flagged.size }
+
+test "a note is flagged for as long as its guardian can't sign in" {
+  play(() => {
+    (the, since) = (Cast(), checkpoint())
+    rosa_id = the.office.send(Server.people.invite("Rosa", "rosa@example.com", :guardian))
+    the.office.send(Server.guardians.add(the.maya, rosa_id, Contact {}))
+    the.swap(march(4), rosa_id)
+    code = mailed_code("rosa", since)
+    _ = the.post(march(4), "Pack boots")
+    expect flag_count(the) == 1
+    anonymous().send(Server.reset.set_password(code, "a-password"))
+    expect flag_count(the) == 0
+    the.office.send(Server.people.set_disabled(rosa_id, true))
+    expect flag_count(the) == 1
+    the.office.send(Server.people.set_disabled(rosa_id, false))
+    expect flag_count(the) == 0
+  })
+}
+
+test "a note that's passed on isn't acknowledged, and comes back if it moves" with test_tabs {
+  play(() => {
+    the = Cast()
+    id = the.post(march(4), "Pack boots")
+    tab = the.office.open_tab("/")
+    tab.click("Passed on…")
+    tab.type("Whom you told, and how", "Phoned Dana")
+    tab.click("Mark as passed on")
+    expect figures(tab) == "0 0 0 0" and not notes_of(the.dana)[0].is_acknowledged
+    expect the.teacher.open_tab("/notes/{id}").is_visible("Passed on by Olive: Phoned Dana")
+
+    the.swap(march(4), the.sam_id)
+    wait(5s)
+    expect figures(tab) == "0 0 0 1"
+    expect the.office.send(Server.attention.pass_on(id, Seen.of(1), "Phoned Dana")) fails e
+      and e.code == "changed_elsewhere"
+    expect the.teacher.send(Server.attention.pass_on(id, Seen.of(2), "Told Sam")) fails e
+      and e.kind is :forbidden
+  })
+}
