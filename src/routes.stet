@@ -9,6 +9,7 @@ import ./children
 import ./daily
 import ./guardians
 import ./notes
+import ./notices
 import ./people
 import ./replies
 import ./reset
@@ -38,6 +39,7 @@ pub fn add(edit router: backend.Router) {
   school.add_routes(edit router)
   backend.add_sign_out(edit router, database)
   router.background(() => account_mail.send_links(database))
+  router.background(() => notices.send_queued())
 }
 
 // Says who sent each request.

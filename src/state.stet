@@ -8,6 +8,7 @@ import server/saved_state
 import server/store
 import ./child { Child }
 import ./note { Note, Words }
+import ./notices
 import ./roles { Role }
 import ./rules
 
@@ -94,6 +95,10 @@ pub State is saved_state.Stored {
   keeps_members = true
   keeps_jobs = true
   staff_role = Role.office.rank  // The lowest rank for an export that takes `Staff`.
+
+  fn add_to_change(before: State, edit after: State, edit tx: saved_state.Tx) {
+    notices.queue_for_new_rounds(before, after, edit tx)
+  }
 
   // This runs after every change, whichever mutation or job made it. If a rule is broken, nothing
   // is saved. Each `proved require` has the prover show that no change can break it.

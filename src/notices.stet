@@ -1,0 +1,94 @@
+// The emails that tell a guardian to look at their list. They never quote a note or a reply, since
+// a swap can't take an email back.
+import error
+import json { Json }
+import smtp
+import zone
+import server/jobs
+import server/mail
+import server/saved_state { Tx }
+import ./access
+import ./mail_settings { Mailer }
+import ./state { database, State }
+
+type Occasion = note_sent(round: Int) | answered
+
+Occasion is Json { is_saved = true }
+
+data Notice { note_id: Text, guardian_id: Text, occasion: Occasion }
+
+Notice is Json { is_saved = true }
+
+data Notices {}
+
+Notices is jobs.Queue {
+  name = "notices"
+  Value = Notice
+}
+
+// This runs after every change, so no way of sending or moving a note can forget its email.
+pub fn queue_for_new_rounds(before: State, after: State, edit tx: Tx) {
+  for notice in new_rounds(before, after) { Notices {}.add(edit tx, notice.guardian_id, notice) }
+}
+
+fn new_rounds(before: State, after: State) -> List<Notice> {
+  var found = List<Notice>()
+  _ = after.notes.all_changes(before.notes, (note_id, was, now) => {
+    if now is some(sent) and sent.recipient_id is some(guardian_id) and was?.round != sent.round {
+      found.push(Notice { note_id, guardian_id, occasion: :note_sent(sent.round) })
+    }
+
+    true
+  })
+
+  found
+}
+
+pub fn queue_for_answer(edit tx: Tx, note_id: Str, guardian_id: Str) {
+  Notices {}.add(edit tx, guardian_id, Notice { note_id, guardian_id, occasion: :answered })
+}
+
+// Returns none if the notice has been overtaken while it waited, as by a swap.
+fn subject_of(db: State, notice: Notice) -> Text? {
+  saved = try db.notes.get(notice.note_id)
+  if not db.can_sign_in(notice.guardian_id) { return none }
+  if not access.has_note(db, notice.guardian_id, saved) { return none }
+
+  child = db.child_name(saved.child_id)
+  match notice.occasion {
+    :answered => "An answer to your reply about {child}"
+    :note_sent(round) if round == saved.round and saved.needs_acknowledging() => {
+      "A note about {child} for {zone.format("%A, %B %-d", saved.date.start_of_day())}"
+    }
+    :note_sent(_) => none
+  }
+}
+
+// Sends the notices until the server stops. account_mail logs what's wrong with the settings.
+pub fn send_queued() {
+  (mailer, site_url) = (mail_settings.mailer(), mail_settings.site_url()) catch _ { return }
+  Notices {}.run_calls(database, :one_peer, job => send(mailer, site_url, job.value))
+}
+
+fn send(mailer: Mailer, site_url: Href, notice: Notice) {
+  subject = subject_of(database.state(), notice) else return
+  member = database.members().get(notice.guardian_id) else return
+  address = smtp.Address.parse_international(member.name)
+    else fail jobs.give_up(error.other("a guardian's address isn't valid"))
+
+  // An answer may be about a note that has dropped off the usual list.
+  link: Href = if notice.occasion is :answered {
+    "{site_url}/today?older=true"
+  } else {
+    "{site_url}/today"
+  }
+
+  email = smtp.Mail {
+    sender: smtp.Mailbox { name: database.state().school.name, address: mailer.sender },
+    to: [smtp.Mailbox { name: "", address }],
+    subject,
+    text: "{subject} is waiting for you:\n\n{link}\n",
+  }
+
+  jobs.require_sent(mail.try_send_smtp(mailer.relay, "", email))
+}

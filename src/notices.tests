@@ -1,0 +1,54 @@
+import server/scenarios { Checkpoint, checkpoint, set_peer, wait }
+import ./cast { Cast, acknowledging }
+import ./child { march }
+import ./main { play }
+import ./replies { SeenThread }
+
+with scenarios
+
+fn mail_to(name: Str, since: Checkpoint) -> List<Text> {
+  wait(20s)
+  since.outgoing_calls("MAIL {name}@example.com").map(call => Text(call.body.trim()))
+}
+
+const thursdays_notice =
+  "A note about Maya for Thursday, March 4 is waiting for you:\n\nhttps://app.example/today"
+
+test "each guardian is mailed once when a note comes to them, without its words" {
+  play(() => {
+    (the, since) = (Cast(), checkpoint())
+    _ = the.post(march(4), "Pack boots")
+    expect mail_to("Dana", since) == [thursdays_notice] and mail_to("Sam", since).is_empty()
+    the.dana.send(acknowledging(the.dana))
+    the.swap(march(4), the.sam_id)
+    expect mail_to("Dana", since).size == 1 and mail_to("Sam", since) == [thursdays_notice]
+  })
+}
+
+test "a mail that's held up isn't sent to someone who has lost the note since" {
+  play(() => {
+    the = Cast()
+    set_peer("smtp", :down)
+    _ = the.post(march(4), "Pack boots")
+    wait(5s)
+    the.swap(march(4), the.sam_id)
+    since = checkpoint()
+    set_peer("smtp", :ok)
+    wait(15m)
+    expect mail_to("Dana", since).is_empty() and mail_to("Sam", since) == [thursdays_notice]
+  })
+}
+
+test "a guardian is mailed when the school answers them" {
+  play(() => {
+    the = Cast()
+    note_id = the.post(march(4), "Pack boots")
+    the.dana.send(Server.replies.send(note_id, "Which ones?"))
+    wait(20s)
+    since = checkpoint()
+    seen = SeenThread { note_id, guardian_id: the.dana_id, message_count: 1 }
+    the.teacher.send(Server.replies.answer(seen, "Any"))
+    expect mail_to("Dana", since).map(body => Text(body.lines()[0]))
+      == ["An answer to your reply about Maya is waiting for you:"]
+  })
+}
