@@ -2,7 +2,11 @@
 
 @palette { color: #2f6b5a; gray: warm }
 
-:root { --radius: 0.7rem }
+:root { --radius: 0.7rem; --font-size: 0.9375rem; --unacknowledged: #f6c453 }
+
+main > section { border-top: 1px solid var(--border) }
+article.card :is(h2, h3, p, ol) { margin: 0 }
+.columns { column-gap: 2.5rem; align-items: start }
 
 .short { max-width: 34rem }
 
@@ -11,7 +15,7 @@
 .note-text { font-size: 1.15rem }
 
 /* Signing in */
-.porch { max-width: 28rem; padding-top: 10vh }
+.porch { width: 100%; max-width: 26rem; margin-inline: auto; padding: 10vh 1rem 2rem }
 .wordmark { display: grid; justify-items: center; gap: 0.5rem; color: var(--primary-text); font-size: 1.25rem; font-weight: 650 }
 .wordmark svg { width: 3rem; height: 3rem }
 .sign-in { width: 100%; max-width: 24rem; margin-inline: auto }

@@ -28,7 +28,7 @@ test "the office sees what hasn't got through, and a teacher sees their own" wit
     expect figures(tab) == "1 2 1 3"
     expect tab.texts(css(".what p")) == [4, 1, 2, 9, 3, 8, 9].map(day => "For March {day}")
     expect tab.texts(css(".who strong"))
-      == ["Nobody has them that day", "Dana", "Dana", "Sam", "Dana", "Sam", "Sam"]
+      == ["Nobody has them that day", "To Dana", "To Dana", "To Sam", "To Dana", "To Sam", "To Sam"]
     expect tab.count(css("small", text: "Dad · 555-0102")) == 3
     expect invited("Theo", :teacher).0.open_tab("/").is_visible("There's nothing to follow up.")
   })

@@ -4,6 +4,7 @@ import time { Date }
 import server/backend { Now, Tx, User }
 import ../share/fortnight
 import ./access
+import ./child { Child }
 import ./note { Kind, Note }
 import ./replies { Message }
 import ./state { State }
@@ -32,6 +33,7 @@ pub data MyDay { key date: Date, children: List<Text> }
 
 pub data DailyList {
   today: Date,
+  children: List<Text>,
   days: List<MyDay>,
   notes: List<MyNote>,
   moved_away: List<access.MovedAway>,
@@ -43,6 +45,7 @@ const days_kept_in_view = 7
 // Unless `with_older` is set, a note drops off the list a week after its day, once it's dealt with.
 export query list(user: User, db: State, now: Now, with_older: Bool) -> DailyList {
   today = db.today(now)
+  enrolled = access.own_children(db, user).filter(it => not it.has_left)
   own = access.own_notes(db, user)
   shown = own.filter(((_, saved)) => {
     with_older
@@ -52,15 +55,15 @@ export query list(user: User, db: State, now: Now, with_older: Bool) -> DailyLis
 
   DailyList {
     today,
-    days: coming_days(db, user, today),
+    children: enrolled.map(it => it.name),
+    days: coming_days(enrolled, user, today),
     notes: shown.map(((id, saved)) => describe(db, user, id, saved)).sorted_by(it => it.date),
     moved_away: access.moved_away(db, user, today),
     has_older_notes: shown.size < own.size,
   }
 }
 
-fn coming_days(db: State, user: User, today: Date) -> List<MyDay> {
-  enrolled = access.own_children(db, user).filter(it => not it.has_left)
+fn coming_days(enrolled: [Child], user: User, today: Date) -> List<MyDay> {
   fortnight.dates_from(today, fortnight.days).map(date => MyDay {
     date,
     children: enrolled.filter(it => it.guardian_on(date) == user.id).map(it => it.name),

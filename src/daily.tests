@@ -1,11 +1,31 @@
-import test_tabs { css }
+import test_tabs { BrowserTab, css }
 import server/scenarios { anonymous, kill, move_clock, start, wait }
 import ./cast { Cast }
 import ./child { march }
 import ./main { play }
 import ./people { invited }
+import ./children
+import ./guardians
 
 with scenarios
+
+// Draws the rows of days, with a # for each one that's marked as the guardian's.
+fn marked_days(tab: BrowserTab) -> Text {
+  mine = tab.texts(css(".mine .sr-only"))
+  tab.texts(css(".days .sr-only")).map(day => if mine.has(day) { "#" } else { "." }).join("")
+}
+
+test "siblings with different days each have their own row" with test_tabs {
+  play(() => {
+    the = Cast()
+    ben = the.office.send(Server.children.add("Ben", ""))
+    the.office.send(Server.guardians.add(ben, the.dana_id, guardians.Contact {}))
+    Cast { ..the, maya: ben }.swap(march(9), the.dana_id)
+    tab = the.dana.open_tab("/")
+    expect tab.is_visible("You have Maya today")
+    expect marked_days(tab) == "#######......." + "........#....."
+  })
+}
 
 test "each guardian gets the notes for their own days, in order" with test_tabs {
   play(() => {
@@ -18,12 +38,12 @@ test "each guardian gets the notes for their own days, in order" with test_tabs 
     expect dana.is_visible("You have Maya today") and dana.is_visible("3 notes to acknowledge.")
     expect dana.texts(css("h2")) == ["Today", "Thursday, Mar 4"]
     expect dana.texts(css(".note-text")) == ["Grazed knee", "Pack boots", "Hat"]
-    expect dana.texts(css(".mine b")).join(" ") == "1 2 3 4 5 6 7"
+    expect marked_days(dana) == "#######......."
     expect dana.texts(css(".count")) == ["1", "2"]
 
     expect sam.is_visible("Today isn't one of your days")
     expect sam.texts(css(".note-text")) == ["Library book"]
-    expect sam.texts(css(".mine b")).join(" ") == "8 9 10 11 12 13 14"
+    expect marked_days(sam) == ".......#######"
   })
 }
 

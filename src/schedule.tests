@@ -67,7 +67,7 @@ test "the office swaps three days, and then gives one back" with test_tabs {
     expect initials(tab) == "DDDSSSDSSSSSSSDDDDDDDSSSSSSS"
 
     tab.click(css(".day small", text: "Mar 5"))
-    expect tab.is_visible("Sam has this day, in place of Dana. Work trip")
+    expect tab.is_visible("Sam has this day, in place of Dana. Reason: Work trip")
     tab.click("Back to the pattern")
     expect initials(tab) == "DDDSDSDSSSSSSSDDDDDDDSSSSSSS"
 

@@ -3,7 +3,7 @@ import calls { CallError }
 import router
 import site
 import ../../src/account
-import ./layout { Porch, Shell }
+import ./layout { Layout, Porch, Shell }
 import ./account_screen
 import ./attention_screen
 import ./board_screen
@@ -30,12 +30,14 @@ view Home() at "/" in Shell {
 
 // This takes a screen's place if there's no such address, or if a query that the screen awaits is
 // refused.
-view ErrorPage(error: CallError) at else in Porch {
+view ErrorPage(error: CallError) at else in Layout {
   // If a session has just ended, the layout is already offering a sign-in.
   if error.kind is :signed_out and not Server.session_ended {
-    <SignInForm/>
+    <Porch><SignInForm/></Porch>
   } else {
-    <h1>{error.message}</h1>
-    <a href="/">"Back to the start"</a>
+    <div class="stack porch">
+      <h1>{error.message}</h1>
+      <a href="/">"Back to the start"</a>
+    </div>
   }
 }

@@ -57,7 +57,7 @@ view NoteRow(note: Summary, me: Me) {
       match note.status {
         :nobody => <strong class="danger">"Nobody has them that day"</strong>
         :unreachable => <strong class="danger">"{note.recipient} can't open it"</strong>
-        else => <strong>{note.recipient}</strong>
+        else => <strong>"To {note.recipient}"</strong>
       }
       <small>{note.contact}</small>
     </div>

@@ -2,8 +2,9 @@
 import icons { Icon }
 import locale
 import time { Date }
-import ../../src/daily { DailyList, MyDay, MyNote }
+import ../../src/daily { DailyList }
 import ./layout { Shell }
+import ./my_days { MyDays }
 import ./my_note { NoteCard, needs_acknowledging }
 import ./note_parts { day_name, weekday_and_date }
 
@@ -17,11 +18,7 @@ view DailyScreen(edit older: Bool = false) at "/today" in Shell {
   <title>"Your notes"</title>
   <div class="daily">
     <Greeting list={@list}/>
-    <ol class="days" aria-label="Your next two weeks">
-      for day in @list.days {
-        <DayChip day={day} notes={@list.notes.filter(note => note.date == day.date)}/>
-      }
-    </ol>
+    if not @list.children.is_empty() { <MyDays list={@list}/> }
     if @coming_dates.is_empty() {
       <p class="empty">
         "Nothing is coming up. Notes from school appear here for the days that are yours."
@@ -44,7 +41,9 @@ view Greeting(list: DailyList) {
   <div class="greeting">
     <p class="muted">{weekday_and_date(list.today)}</p>
     <h1>
-      if @with_me.is_empty() {
+      if list.children.is_empty() {
+        "The office has no child on record for you"
+      } else if @with_me.is_empty() {
         "Today isn't one of your days"
       } else {
         "You have {locale.list(@with_me)} today"
@@ -68,24 +67,6 @@ view Greeting(list: DailyList) {
   </div>
 }
 
-view DayChip(day: MyDay, notes: List<MyNote>) {
-  live waiting = notes.count(needs_acknowledging)
-  live company = if day.children.is_empty() {
-    "Not your day"
-  } else {
-    "With {locale.list(day.children)}"
-  }
-
-  <li class.mine={not day.children.is_empty()} data-tip={@company}>
-    <small>{locale.date(day.date, :short_weekday)}</small>
-    <b>"{day.date.day}"</b>
-    <span class="sr-only">{@company}</span>
-    if @waiting > 0 {
-      <span class="count" role="img" aria-label="{@waiting} to acknowledge">"{@waiting}"</span>
-    }
-  </li>
-}
-
 view NotesOn(date: Date, list: DailyList) {
   <div class="stack">
     <h2>{day_name(date, list.today)}</h2>
@@ -95,7 +76,7 @@ view NotesOn(date: Date, list: DailyList) {
     for moved in list.moved_away.filter(it => it.date == date) key moved.child {
       <p class="moved">
         <Icon name={icons.arrow_left_right}/>
-        "A note about {moved.child} is no longer yours, since this isn't your day."
+        "A note about {moved.child} is no longer yours, since they aren't with you that day."
       </p>
     }
   </div>

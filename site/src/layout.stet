@@ -10,7 +10,7 @@ import ../../src/account
 import ./sign_in { SignInAgain }
 
 // Goes around every screen.
-view Layout(children: view()) {
+pub view Layout(children: view()) {
   <title>"Today's Grown-Up"</title>
   if Server.session_ended { <SignInAgain/> }
 
@@ -21,13 +21,15 @@ view Layout(children: view()) {
   if Server.session_ended { <title>"Sign in again"</title> }
 }
 
-// Goes around the screens that a visitor can open.
-pub view Porch(children: view()) in Layout {
-  <main class="flow narrow porch">
+// The app's name, above a form that a visitor can use.
+pub view Porch(children: view()) {
+  <main class="stack porch">
     <p class="wordmark"><Icon name={icons.backpack}/>"Messages for Today's Grown-Up"</p>
     children()
   </main>
 }
+
+pub view VisitorLayout(children: view()) in Layout { <Porch>children()</Porch> }
 
 // Goes around the screens that need an account.
 pub view Shell(children: view()) in Layout {

@@ -1,5 +1,5 @@
 form { max-width: none }
-.quick-fill select { width: auto }
+.quick-fill select { width: auto; max-width: 7.5rem; text-overflow: ellipsis }
 .fortnight { display: grid; grid-template-columns: repeat(7, minmax(0, 1fr)); gap: 0.4rem }
 .fortnight label { padding: 0.5rem; border-radius: var(--radius); background: var(--adult-tint) }
 .fortnight select { width: 100%; min-width: 0; text-overflow: ellipsis }

@@ -36,8 +36,7 @@ view PeopleScreen() at "/people" in Shell {
   live everyone = await Server.people.list()
   live me = await Server.account.me()
   live columns = [
-    column("name", "Name"),
-    column("email", "Email"),
+    column("name", "Name", also_shows: ["email"]),
     column("role", "Role", filter: true),
     column("standing", "Account", filter: true),
     data_table.actions_column("Actions"),
@@ -61,6 +60,7 @@ view PeopleScreen() at "/people" in Shell {
   <DataTable table={@table} label="People">
     view cell(row, field) {
       match field {
+        "name" => <div class="person">{row.name}<small class="muted">{row.email}</small></div>
         "standing" => <span class="status" class.success={row.standing == "Active"}>
           {row.standing}
         </span>

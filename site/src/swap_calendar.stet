@@ -107,7 +107,8 @@ view SwapDialog(child_id: Text, day: Day, revision: Int, adults: List<ListedGuar
     <p class="muted">
       "{name_of(adults, day.guardian_id)} has this day"
       if day.is_swapped { ", in place of {name_of(adults, day.usual_guardian_id)}" }
-      ". {day.reason}"
+      "."
+      if not day.reason.is_blank() { " Reason: {day.reason}" }
     </p>
     <form
       on.submit={

@@ -1,0 +1,2 @@
+.person { display: grid; padding-block: 0.25rem }
+.person small { font-weight: 400 }
