@@ -4,6 +4,7 @@ import time { Date }
 import server/backend { Tx, User }
 import ./access
 import ./note { Kind, Note, Words }
+import ./notices
 import ./routing
 import ./state { State }
 
@@ -91,4 +92,9 @@ export mutation withdraw(user: User, edit db: State, edit tx: Tx, id: Text, seen
   if saved.is_withdrawn { return }
   seen.check_unchanged(Content(saved))
   db.notes.put(id, Note { ..saved.recording(:withdrawn(user.id), tx.now), is_withdrawn: true })
+
+  // Someone who has acknowledged a note has no reason to look at it again.
+  if saved.acknowledged_by is some(guardian_id) and saved.date >= db.today(tx.now) {
+    notices.queue(edit tx, id, guardian_id, :withdrawn)
+  }
 }

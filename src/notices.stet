@@ -11,7 +11,7 @@ import ./access
 import ./mail_settings { Mailer }
 import ./state { database, State }
 
-type Occasion = note_sent(round: Int) | answered
+pub type Occasion = note_sent(round: Int) | answered | withdrawn
 
 Occasion is Json { is_saved = true }
 
@@ -44,8 +44,8 @@ fn new_rounds(before: State, after: State) -> List<Notice> {
   found
 }
 
-pub fn queue_for_answer(edit tx: Tx, note_id: Str, guardian_id: Str) {
-  Notices {}.add(edit tx, guardian_id, Notice { note_id, guardian_id, occasion: :answered })
+pub fn queue(edit tx: Tx, note_id: Str, guardian_id: Str, occasion: Occasion) {
+  Notices {}.add(edit tx, guardian_id, Notice { note_id, guardian_id, occasion })
 }
 
 // Returns none if the notice has been overtaken while it waited, as by a swap.
@@ -55,10 +55,12 @@ fn subject_of(db: State, notice: Notice) -> Text? {
   if not access.has_note(db, notice.guardian_id, saved) { return none }
 
   child = db.child_name(saved.child_id)
+  day = zone.format("%A, %B %-d", saved.date.start_of_day())
   match notice.occasion {
+    :withdrawn => "A change of plan for {child} on {day}"
     :answered => "An answer to your reply about {child}"
     :note_sent(round) if round == saved.round and saved.needs_acknowledging() => {
-      "A note about {child} for {zone.format("%A, %B %-d", saved.date.start_of_day())}"
+      "A note about {child} for {day}"
     }
     :note_sent(_) => none
   }

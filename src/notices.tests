@@ -1,8 +1,11 @@
+import calls { Seen }
 import server/scenarios { Checkpoint, checkpoint, set_peer, wait }
 import ./cast { Cast, acknowledging }
 import ./child { march }
 import ./main { play }
 import ./replies { SeenThread }
+import ./board
+import ./notes
 
 with scenarios
 
@@ -50,5 +53,18 @@ test "a guardian is mailed when the school answers them" {
     the.teacher.send(Server.replies.answer(seen, "Any"))
     expect mail_to("Dana", since).map(body => Text(body.lines()[0]))
       == ["An answer to your reply about Maya is waiting for you:"]
+  })
+}
+
+test "a guardian is mailed if a note that they acknowledged is withdrawn" {
+  play(() => {
+    the = Cast()
+    id = the.post(march(4), "We close at four")
+    the.dana.send(acknowledging(the.dana))
+    wait(20s)
+    (since, content) = (checkpoint(), the.teacher.send(Server.board.details(id)).content)
+    the.teacher.send(Server.notes.withdraw(id, Seen.of(content)))
+    expect mail_to("Dana", since).map(body => Text(body.lines()[0]))
+      == ["A change of plan for Maya on Thursday, March 4 is waiting for you:"]
   })
 }

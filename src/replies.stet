@@ -67,7 +67,7 @@ export mutation answer(user: User, edit db: State, edit tx: Tx, seen: SeenThread
   clear_unread(edit db, user, seen)
   reply = Reply { author_id: user.id, at: tx.now, text }
   db.replies.insert((note_id, tx.new_id()), Private(guardian_id, reply))
-  notices.queue_for_answer(edit tx, note_id, guardian_id)
+  notices.queue(edit tx, note_id, guardian_id, :answered)
 }
 
 export mutation mark_read(user: User, edit db: State, seen: SeenThread) {
