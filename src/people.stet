@@ -4,6 +4,7 @@
 //
 // Nothing here sets a password or an address, since whoever can do that can sign in as anyone, and
 // read what's private to them. People choose their own passwords, by a link that's mailed to them.
+import calls { Edit }
 import server/backend { After, Staff, Tx }
 import server/members
 import server/password_reset
@@ -29,7 +30,7 @@ pub fn add_first_admin() {
 
 pub data Account {
   key id: Text,
-  name: Text,
+  name: UserName,
   email: Text,
   role: Role,
   is_invited: Bool,
@@ -40,7 +41,7 @@ pub data Account {
 export query list(staff: Staff) -> List<Account> {
   database.members().list().items.map(member => Account {
     id: member.id,
-    name: database.state().name_of(member.id),
+    name: database.state().people.get(member.id)?.name else "No name",
     email: member.name,
     role: roles.with_rank(member.role),
     is_invited: member.invited,
@@ -69,7 +70,10 @@ Invitation is backend.Change {
   fn save(self, staff: Staff, edit db: State, edit tx: Tx) -> Text {
     if @role is not :guardian { roles.check_admin(staff.role) }
     member = password_reset.invite(edit tx, @email, members.as_staff(staff), database)
-    members.set_role(edit tx, member.id, @role.rank, members.as_staff(staff), database)
+
+    // A teacher who hasn't accepted yet may be invited again, as a child's guardian.
+    rank = max(member.role, @role.rank)
+    members.set_role(edit tx, member.id, rank, members.as_staff(staff), database)
     db.people.put(member.id, Person { name: @name })
     member.id
   }
@@ -80,6 +84,13 @@ Invitation is backend.Change {
 export mutation withdraw(staff: Staff, edit db: State, edit tx: Tx, id: Text) {
   members.withdraw_invitation(edit tx, id, members.as_staff(staff), database)
   _ = db.people.update(id, person => { person.is_disabled = true })
+}
+
+export mutation rename(_: Staff, edit db: State, id: Text, change: Edit<UserName>) -> UserName {
+  person = db.people.get(id) else fail calls.not_found("There's no such person.")
+  name = change.over(person.name)
+  db.people.put(id, Person { ..person, name })
+  name
 }
 
 export mutation set_role(staff: Staff, edit _db: State, edit tx: Tx, id: Text, role: Role) {

@@ -61,3 +61,28 @@ test "an admin can disable another, even the first, but not themselves" with sce
     expect ann.send(Server.people.set_disabled(ann_id, true)) fails e and e.kind is :forbidden
   })
 }
+
+test "the first admin gives themselves a name, which a teacher can't do" with scenarios, test_tabs {
+  play(() => {
+    (admin, (teacher, teacher_id)) = (signed_in("admin"), invited("Tess", :teacher))
+    tab = admin.open_tab("/people")
+    tab.click("Change admin@example.com")
+    tab.click("Edit name")
+    tab.type("Their name", "Mrs. Hall")
+    tab.click("Save")
+    expect admin.send(Server.account.me()).name == "Mrs. Hall"
+    renaming = Server.people.rename(teacher_id, Edit.of("Tess", "Mrs. Hall"))
+    expect teacher.send(renaming) fails e and e.kind is :forbidden
+  })
+}
+
+test "inviting a new teacher again as a guardian doesn't take away their role" with scenarios {
+  play(() => {
+    admin = signed_in("admin")
+    for role in [Role.teacher, Role.guardian] {
+      _ = admin.send(Server.people.invite("Tess", "tess@example.com", role))
+    }
+
+    expect admin.send(Server.people.list())[1].role is :teacher
+  })
+}

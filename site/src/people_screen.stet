@@ -1,4 +1,5 @@
 // The office's list of accounts.
+import editing { Draft }
 import fields
 import icons { Icon }
 import extra/data_table { DataTable, column }
@@ -44,6 +45,7 @@ view PeopleScreen() at "/people" in Shell {
   live rows = @everyone.map(person => PersonRow(person))
   live table = data_table.table(@rows, row => row.id, @columns, default_sort: "name")
   var is_inviting = false
+  var renaming_id: Text? = none
 
   <title>"People"</title>
   <header>
@@ -64,39 +66,65 @@ view PeopleScreen() at "/people" in Shell {
         "standing" => <span class="status" class.success={row.standing == "Active"}>
           {row.standing}
         </span>
-        "actions" => if @everyone.first_where(it => it.id == row.id) is some(person)
-            and person.may_change {
-          <PersonMenu person={person} is_admin={@me.is_admin}/>
+        "actions" => if @everyone.first_where(it => it.id == row.id) is some(person) {
+          <PersonMenu person={person} is_admin={@me.is_admin} on.rename={@renaming_id = row.id}/>
         }
         else => "{@table.cell_text(row, field)}"
       }
     }
   </DataTable>
+  if @everyone.first_where(it => @renaming_id == it.id) is some(person) {
+    <NameEditor person={person} on.close={@renaming_id = none}/>
+  }
   if @is_inviting {
     <Invitation is_admin={@me.is_admin} on.close={@is_inviting = false}/>
   }
 }
 
-view PersonMenu(person: Account, is_admin: Bool) {
+view PersonMenu(person: Account, is_admin: Bool, on.rename) {
   <menus.Menu class="ghost icon small" aria-label="Change {person.email}">
     view label() { <Icon name={icons.ellipsis}/> }
-    for role in Role.all.filter(it => is_admin and it != person.role) key role {
-      <menus.MenuItem on.click={await Server.people.set_role(person.id, role)}>
-        "Change role to {role.name}"
-      </menus.MenuItem>
-    }
-    if person.is_invited {
-      <menus.MenuItem on.click={await invite(person.name, person.email, person.role)}>
-        "Send a new link"
-      </menus.MenuItem>
-      <menus.MenuItem on.click={await Server.people.withdraw(person.id)}>
-        "Withdraw the invitation"
-      </menus.MenuItem>
-    }
-    <menus.MenuItem on.click={await Server.people.set_disabled(person.id, not person.is_disabled)}>
-      if person.is_disabled { "Enable" } else { "Disable" }
-    </menus.MenuItem>
+    <menus.MenuItem on.click={on.rename()}>"Edit name"</menus.MenuItem>
+    if person.may_change { <AccountItems person={person} is_admin={is_admin}/> }
   </menus.Menu>
+}
+
+view AccountItems(person: Account, is_admin: Bool) {
+  for role in Role.all.filter(it => is_admin and it != person.role) key role {
+    <menus.MenuItem on.click={await Server.people.set_role(person.id, role)}>
+      "Change role to {role.name}"
+    </menus.MenuItem>
+  }
+  if person.is_invited {
+    // They keep any higher role that they were given.
+    <menus.MenuItem on.click={await invite(person.name, person.email, :guardian)}>
+      "Send a new link"
+    </menus.MenuItem>
+    <menus.MenuItem on.click={await Server.people.withdraw(person.id)}>
+      "Withdraw the invitation"
+    </menus.MenuItem>
+  }
+  <menus.MenuItem on.click={await Server.people.set_disabled(person.id, not person.is_disabled)}>
+    if person.is_disabled { "Enable" } else { "Disable" }
+  </menus.MenuItem>
+}
+
+view NameEditor(person: Account, on.close) {
+  var draft = Draft.of(person.name)
+
+  <Modal title="Name for {person.email}" on.close={on.close()}>
+    <form
+      edits={edit @draft}
+      key={person.id}
+      on.submit={
+        await Server.people.rename(person.id, form)
+        on.close()
+      }
+    >
+      <Field label="Their name" value={edit @draft} required/>
+      <FormButtons submit="Save" on.cancel={on.close()}/>
+    </form>
+  </Modal>
 }
 
 fn invite(name: account.UserName, email: Text, role: Role) {
