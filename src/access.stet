@@ -83,6 +83,13 @@ pub fn has_note(db: State, person_id: Str, saved: Note) -> Bool {
 }
 
 pub fn own_notes(db: State, user: User) -> List<(Text, Note)> {
+  // A guardian's list never has another adult's note, or one about a child who isn't theirs.
+  claim every row in result {
+    row.1.recipient_id == user.id
+      and db.children.row(row.1.child_id) is some(about)
+      and about.guardians.get(user.id)?.is_current == true
+  }
+
   addressed = db.notes.all_with_key(it => it.recipient, user.id).to_list()
   addressed.filter(((_, saved)) => has_note(db, user.id, saved))
 }

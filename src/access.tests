@@ -2,15 +2,15 @@ import server/access_test { Customer }
 import server/scenarios { anonymous }
 import server/two_worlds
 import ./account { signed_in }
+import ./cast
 import ./child { alternate_weeks, march }
+import ./children
 import ./guardians { Contact }
 import ./main { play }
-import ./people { invited }
-import ./children
-import ./schedule
 import ./notes
-import ./cast
+import ./people { invited }
 import ./replies
+import ./schedule
 
 // This fails if a user can see or change what's another's, or use what's only for staff. It finds
 // each export by itself.

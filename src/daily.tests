@@ -2,10 +2,10 @@ import test_tabs { BrowserTab, css }
 import server/scenarios { anonymous, kill, move_clock, start, wait }
 import ./cast { Cast }
 import ./child { march }
-import ./main { play }
-import ./people { invited }
 import ./children
 import ./guardians
+import ./main { play }
+import ./people { invited }
 
 with scenarios
 

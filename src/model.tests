@@ -2,12 +2,12 @@
 // The model has its own idea of days and patterns, and shares no code with the server.
 import calls { Seen }
 import server/scenarios { TestClient, move_clock }
+import ./board
 import ./cast { Cast, notes_of }
 import ./child { alternate_weeks, march }
 import ./daily { Delivery }
 import ./main { play }
 import ./schedule { Span }
-import ./board
 
 // These are days of March. A week ends on the 7th.
 type Day = Int where 6 <= it <= 9

@@ -1,12 +1,12 @@
 import calls { Edit, Seen }
 import test_tabs { css, role }
 import server/scenarios { move_clock, wait }
+import ./board
 import ./cast { Cast, acknowledging, notes_of }
 import ./child { march }
 import ./children { Profile }
 import ./main { play }
 import ./people { invited }
-import ./board
 
 with scenarios
 

@@ -1,11 +1,11 @@
 import calls { Seen }
 import server/scenarios { Checkpoint, checkpoint, set_peer, wait }
+import ./board
 import ./cast { Cast, acknowledging }
 import ./child { march }
 import ./main { play }
-import ./replies { SeenThread }
-import ./board
 import ./notes
+import ./replies { SeenThread }
 
 with scenarios
 

@@ -2,13 +2,13 @@
 import tasks
 import test_tabs { css }
 import server/scenarios { move_clock, wait }
+import ./board
 import ./cast { Cast, acknowledging, notes_of }
 import ./child { alternate_weeks, march }
 import ./guardians
 import ./main { play }
-import ./school { set_zone }
-import ./board
 import ./schedule
+import ./school { set_zone }
 
 with scenarios
 

@@ -1,9 +1,9 @@
 import test_tabs
 import server/scenarios { TestClient }
+import ./account
 import ./child { march }
 import ./main { play }
 import ./people { invited }
-import ./account
 
 pub fn set_zone(office: TestClient, zone: Str) {
   saved = office.send(Server.school.get())

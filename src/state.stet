@@ -71,6 +71,9 @@ pub fn State.can_sign_in(self, person_id: Str) -> Bool {
 }
 
 pub fn State.guardian_on(self, child_id: Str, date: Date) -> Text? {
+  // The rules and the routing both call this, so only this claim would notice a mistake in it.
+  claim if @children.row(child_id) is some(about) { result == about.guardian_on(date) }
+
   (try @children.get(child_id)).guardian_on(date)
 }
 
