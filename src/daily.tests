@@ -1,3 +1,4 @@
+import calls { Edit }
 import test_tabs { BrowserTab, css }
 import server/scenarios { anonymous, kill, move_clock, start, wait }
 import ./cast { Cast }
@@ -21,8 +22,9 @@ test "siblings with different days each have their own row" with test_tabs {
     ben = the.office.send(Server.children.add("Ben", ""))
     the.office.send(Server.guardians.add(ben, the.dana_id, guardians.Contact {}))
     Cast { ..the, maya: ben }.swap(march(9), the.dana_id)
+    _ = the.post(march(4), "Pack boots")
     tab = the.dana.open_tab("/")
-    expect tab.is_visible("You have Maya today")
+    expect tab.is_visible("You have Maya today") and tab.texts(css(".count")) == ["1"]
     expect marked_days(tab) == "#######......." + "........#....."
   })
 }
@@ -90,5 +92,29 @@ test "a missed note stays in view until it's acknowledged, on a screen that's le
     expect tab.count(css(".note-text")) == 0
     tab.click("Show older notes")
     expect tab.texts(css(".note-text")) == ["Grazed knee"]
+  })
+}
+
+test "an acknowledged note stays on the list for a week after its day" {
+  play(() => {
+    the = Cast()
+    _ = the.post(march(1), "Grazed knee")
+    the.dana.send(cast.acknowledging(the.dana))
+    move_clock(24h * 7)
+    expect the.dana.send(Server.daily.list(false)).notes.size == 1
+    move_clock(24h)
+    expect the.dana.send(Server.daily.list(false)).notes.is_empty()
+  })
+}
+
+test "a child who has left has no row of days, but their notes stay" with test_tabs {
+  play(() => {
+    the = Cast()
+    _ = the.post(march(4), "Collect her coat")
+    was = the.office.send(Server.children.get(the.maya))
+    leaving = Edit.of(was, children.Profile { ..was, has_left: true })
+    _ = the.office.send(Server.children.update(the.maya, leaving))
+    tab = the.dana.open_tab("/")
+    expect marked_days(tab) == "" and tab.texts(css(".note-text")) == ["Collect her coat"]
   })
 }

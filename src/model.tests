@@ -1,6 +1,7 @@
 // Plays generated weeks against the real server, and compares it with a plain model of the brief.
 // The model has its own idea of days and patterns, and shares no code with the server.
 import calls { Seen }
+import random
 import server/scenarios { TestClient, move_clock }
 import ./board
 import ./cast { Cast, notes_of }
@@ -125,16 +126,38 @@ fn Model.check(self, the: Cast) {
     == @notes.filter(it => it.holder is none).map(it => it.id)
 }
 
+fn compare(steps: List<Step>) {
+  the = Cast()
+  move_clock(24h * 5)
+  var model = Model {}
+  opening: List<Step> = [:post(8), :post(6), :post(7), :look(:dana), :look(:sam)]
+  for step in opening + steps {
+    model.apply(the, step)
+    model.check(the)
+  }
+}
+
 test "each guardian's list and the office's flags match the model" (steps: Steps) with scenarios {
   set_time_limit(5m)
-  play(() => {
-    the = Cast()
-    move_clock(24h * 5)
-    var model = Model {}
-    opening: List<Step> = [:post(6), :post(7), :post(8), :look(:dana), :look(:sam)]
-    for step in opening + steps {
-      model.apply(the, step)
-      model.check(the)
+  play(() => compare(steps))
+}
+
+fn every_step() -> List<Step> {
+  var steps: List<Step> = [:trade_weeks, :sleep]
+  for day in 6..=9 {
+    steps.extend([:post(day), :undo_swap(day), :swap(day, none)])
+    for adult in Adult.all {
+      steps.extend([:swap(day, adult), :look(adult), :acknowledge_what_was_seen(adult)])
     }
-  })
+  }
+
+  steps
+}
+
+// Generated lists are mostly short, and it takes a long one for a note to move away and back.
+test "they still match when every step is taken twice, in a shuffled order" with scenarios {
+  set_time_limit(5m)
+  var steps = every_step() + every_step(), rng = random.new(each(1, 2, 3, 4))
+  rng.shuffle(edit steps)
+  play(() => compare(steps))
 }

@@ -80,6 +80,18 @@ test "a guardian can't post, and nobody can about a child who has left" {
   })
 }
 
+test "the table of notes starts at today, and can go back" with test_tabs {
+  play(() => {
+    the = Cast()
+    for day in [3, 1, 2] { _ = the.post(march(day), "Pack boots") }
+    move_clock(24h)
+    (tab, days) = (the.teacher.open_tab("/notes"), css("tbody td:nth-child(2)"))
+    expect tab.texts(days) == ["Today", "Tomorrow"]
+    tab.type("Starting", "2027-03-01")
+    expect tab.texts(days) == ["Yesterday", "Today", "Tomorrow"]
+  })
+}
+
 // ## Changing a note
 
 fn content_of(the: Cast, id: Str) -> Content { the.office.send(Server.board.details(id)).content }

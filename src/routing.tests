@@ -5,6 +5,7 @@ import server/scenarios { move_clock, wait }
 import ./board
 import ./cast { Cast, acknowledging, notes_of }
 import ./child { alternate_weeks, march }
+import ./daily
 import ./guardians
 import ./main { play }
 import ./schedule
@@ -102,6 +103,7 @@ test "a removed guardian loses every note, and each is flagged" {
     move_clock(24h)
     the.office.send(Server.guardians.remove(the.maya, the.dana_id))
     expect notes_of(the.dana).is_empty()
+    expect the.dana.send(Server.daily.list(true)).moved_away.is_empty()
     expect the.dana.send(old_screen) fails e and e.message.contains("no longer yours")
     expect standings(the) == ["Dana unreachable", " nobody"]
   })

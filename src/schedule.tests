@@ -77,6 +77,17 @@ test "the office swaps three days, and then gives one back" with test_tabs {
   })
 }
 
+test "in the middle of a week, the calendar starts at today, under its weekday" with test_tabs {
+  play(() => {
+    the = Cast()
+    scenarios.move_clock(48h)
+    tab = the.office.open_tab("/children/{the.maya}")
+    expect initials(tab) == "DDDDDSSSSSSSDDDDDDDSSSSSSS"
+    expect tab.texts(css(".calendar > small"))[2] == "Wed"
+    expect (tab.attribute(css(".day.today"), "style") else "").contains("grid-column: 3")
+  })
+}
+
 test "a swap is refused if it's in the past, backwards, too long or to a stranger" {
   play(() => {
     the = Cast()
