@@ -4,7 +4,7 @@
 The brief doesn't settle these. Each says what the app does for now.
 
 - **Who has the child on a handover day?** A day has one adult. "Pack boots" and "pickup is at five" may be meant for different homes, so a teacher who needs the night before has to post for that date.
-- **May a member of staff be a guardian too?** Yes, with one account. For their own child they see only their own replies, even after they're taken off that child. They still read other families' replies as part of their job, and one who works in the office can change their own child's schedule.
+- **May a member of staff be a guardian too?** Yes, with one account. For their own child they see only their own replies, even after they're taken off that child. They still read other families' replies as part of their job, and one who works in the office can change their own child's schedule. If they're the only person in the office, replies to their own notes about that child wait until there's another.
 - **Can a note be acknowledged after its day?** Yes, by the adult who had the child that day. A note posted at five is often read the next morning.
 - **What if the office passes a note on by phone?** They record that, and it leaves their list. It's never shown as the guardian's acknowledgment.
 
@@ -13,12 +13,12 @@ The brief doesn't settle these. Each says what the app does for now.
 ### Who may see and do what
 - **A guardian** sees the notes that are theirs, their own replies with the school's answers, and which days they have each child. They acknowledge and reply. They aren't told who has the child on other days, or why a day was swapped.
 - **A teacher** sees the children, who has them, and every note. They post notes, and they edit, withdraw and answer replies to their own.
-- **The office** does that for every note. It also keeps each child's guardians, pattern and swaps, invites guardians, and sets the school's name and time zone.
+- **The office** does that for every note. It also keeps each child's guardians, pattern and swaps, invites guardians, corrects names, disables guardians' and teachers' accounts, and sets the school's name and time zone.
 - **An admin** does what the office does, and gives out roles.
 - **Anyone else** sees nothing. Nobody joins without an invitation.
 
 ### Notes
-1. A note for today or later is with the adult who has the child that day. A swap comes before the pattern.
+1. A note for today or later is with the adult who has the child that day. A swap comes before the pattern. A withdrawn note stays where it was.
 2. If nobody has the child, or that adult can't open the note, it's flagged to the office.
 3. When a swap or a new pattern changes who has the child, the notes for that day move in the same step.
 4. A note that moves, or whose words or date change, needs a fresh acknowledgment. That holds even if it moves back.
@@ -28,10 +28,24 @@ The brief doesn't settle these. Each says what the app does for now.
 
 ### Replies
 8. Guardians never see each other's replies, or the school's answers to them, and can't tell that there are any.
-9. A reply stays with its writer when the note moves, and is never changed or deleted.
+9. A reply never moves with its note, and is never changed or deleted.
 
 ### Schedules
 10. Only the office changes a child, their guardians or their schedule.
-11. A schedule names only that child's guardians.
+11. A child is only ever with one of their own current guardians.
 
 ## Other rules
+- Days go by the school's time zone, or by UTC until the office sets one.
+- A note's day is from today to 366 days ahead. A note or a reply has up to 1,000 characters.
+- A note for several children is a separate note for each.
+- A new pattern applies from today, and leaves swapped days alone.
+- A swap covers up to 100 days, from today on, and may be to nobody.
+- A change that leaves a day with the same adult doesn't ask them to acknowledge again.
+- A removed guardian loses sight of all that child's notes. Their days go to nobody, and don't come back if they're added again.
+- An adult can't open a note if they haven't accepted their invitation, are disabled, or have been taken off the child.
+- When a coming note moves, its previous guardian is told so on their list. They no longer see its words or their thread, unless it comes back. Staff can still read that thread, but can't answer it.
+- A withdrawn note's words are hidden from its guardian. It can't be brought back.
+- A reply isn't an acknowledgment. It counts as new until staff answer it or mark it as read.
+- An unacknowledged note stays on the staff's list until it's withdrawn or passed on, and on its guardian's until it's withdrawn. Any other leaves the guardian's list a week after its day, and is then under "Show older notes".
+- A guardian is emailed when a note comes to them or is edited, when the school answers them, and when a coming note that they acknowledged is withdrawn. No email quotes a note or a reply, and none goes to someone who can't sign in.
+- No new note can be posted about a child who has left. Their earlier notes stay.
