@@ -1,12 +1,7 @@
 # Notes
 
 ## Open questions
-The brief doesn't settle these. Each says what the app does for now.
-
-- **Who has the child on a handover day?** A day has one adult. "Pack boots" and "pickup is at five" may be meant for different homes, so a teacher who needs the night before has to post for that date.
-- **May a member of staff be a guardian too?** Yes, with one account. For their own child they see only their own replies, even after they're taken off that child. They still read other families' replies as part of their job, and one who works in the office can change their own child's schedule. If they're the only person in the office, replies to their own notes about that child wait until there's another.
-- **Can a note be acknowledged after its day?** Yes, by the adult who had the child that day. A note posted at five is often read the next morning.
-- **What if the office passes a note on by phone?** They record that, and it leaves their list. It's never shown as the guardian's acknowledgment.
+There are none.
 
 ## Rules that always hold
 
@@ -15,6 +10,7 @@ The brief doesn't settle these. Each says what the app does for now.
 - **A teacher** sees the children, who has them, and every note. They post notes, and they edit, withdraw and answer replies to their own.
 - **The office** does that for every note. It also keeps each child's guardians, pattern and swaps, invites guardians, corrects names, disables guardians' and teachers' accounts, and sets the school's name and time zone.
 - **An admin** does what the office does, and gives out roles.
+- **Staff may be guardians too,** with one account. For their own child they see only their own replies, even after they're taken off that child. They still read other families' replies as part of their job, and one who works in the office can change their own child's schedule. If they're the only person in the office, replies to their own notes about that child wait until there's another.
 - **Anyone else** sees nothing. Nobody joins without an invitation.
 
 ### Notes
@@ -22,7 +18,7 @@ The brief doesn't settle these. Each says what the app does for now.
 2. If nobody has the child, or that adult can't open the note, it's flagged to the office.
 3. When a swap or a new pattern changes who has the child, the notes for that day move in the same step.
 4. A note that moves, or whose words or date change, needs a fresh acknowledgment. That holds even if it moves back.
-5. Only the adult who has a note can acknowledge it, and only as it is now. Nobody can from an old screen.
+5. Only the adult who has a note can acknowledge it, and only as it is now. Nobody can from an old screen. A note that the office passed on is never shown as the guardian's acknowledgment.
 6. Once a day has passed, its notes stay with whoever had them.
 7. Only staff post notes, in their own name. Only its author or the office changes a note, and none is ever deleted.
 
@@ -33,6 +29,7 @@ The brief doesn't settle these. Each says what the app does for now.
 ### Schedules
 10. Only the office changes a child, their guardians or their schedule.
 11. A child is only ever with one of their own current guardians.
+12. A day has one adult, even a handover day. A teacher who needs the night before has to post for that date.
 
 ## Other rules
 - Days go by the school's time zone, or by UTC until the office sets one.
@@ -45,6 +42,8 @@ The brief doesn't settle these. Each says what the app does for now.
 - An adult can't open a note if they haven't accepted their invitation, are disabled, or have been taken off the child.
 - When a coming note moves, its previous guardian is told so on their list. They no longer see its words or their thread, unless it comes back. Staff can still read that thread, but can't answer it.
 - A withdrawn note's words are hidden from its guardian. It can't be brought back.
+- A note can be acknowledged after its day, by the adult who had the child that day.
+- When the office passes a note on, as by phone, they record that, and it leaves their list.
 - A reply isn't an acknowledgment. It counts as new until staff answer it or mark it as read.
 - An unacknowledged note stays on the staff's list until it's withdrawn or passed on, and on its guardian's until it's withdrawn. Any other leaves the guardian's list a week after its day, and is then under "Show older notes".
 - A guardian is emailed when a note comes to them or is edited, when the school answers them, and when a coming note that they acknowledged is withdrawn. No email quotes a note or a reply, and none goes to someone who can't sign in.
