@@ -1,7 +1,7 @@
 // The people in most scenes. Olive runs the office, Tess teaches, and Dana and Sam look after Maya.
 import calls { Edit, ExportCall, Seen }
 import time { Date }
-import server/scenarios { TestClient }
+import server/scenarios { Checkpoint, TestClient, wait }
 import ./board { Summary }
 import ./child { Pattern, alternate_weeks }
 import ./children
@@ -55,6 +55,15 @@ pub fn Cast.post(self, date: Date, text: Str) -> Text {
   @teacher.send(Server.notes.post([@maya], Content { date, kind: :bring, text }))[0]
 }
 
+pub fn Cast.content_of(self, id: Str) -> Content { @office.send(Server.board.details(id)).content }
+
+pub fn Cast.changing_day(self, id: Str, date: Date) -> ExportCall<Content> {
+  was = @content_of(id)
+  Server.notes.update(id, Edit.of(was, Content { ..was, date }))
+}
+
+pub fn Cast.change_day(self, id: Str, date: Date) { _ = @teacher.send(@changing_day(id, date)) }
+
 pub fn Cast.board(self) -> List<Summary> { @office.send(Server.board.list(none)) }
 
 pub fn notes_of(guardian: TestClient) -> List<MyNote> {
@@ -64,4 +73,10 @@ pub fn notes_of(guardian: TestClient) -> List<MyNote> {
 // The call that the first note's button would make, on the guardian's screen as it is now.
 pub fn acknowledging(guardian: TestClient) -> ExportCall<()> {
   Server.daily.acknowledge(Seen.of(notes_of(guardian)[0].delivery))
+}
+
+// Waits for any mail that's on its way, and returns the subjects of what `name` has been sent.
+pub fn subjects_to(name: Str, since: Checkpoint) -> List<Text> {
+  wait(20s)
+  since.outgoing_calls("MAIL {name}@example.com").map(call => call.header("subject"))
 }

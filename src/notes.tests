@@ -94,8 +94,6 @@ test "the table of notes starts at today, and can go back" with test_tabs {
 
 // ## Changing a note
 
-fn content_of(the: Cast, id: Str) -> Content { the.office.send(Server.board.details(id)).content }
-
 test "a reworded note has to be acknowledged again, and its history says so" with test_tabs {
   play(() => {
     the = Cast()
@@ -121,7 +119,7 @@ test "a note that's given a new day goes to that day's adult" {
   play(() => {
     the = Cast()
     id = the.post(march(4), "Pack boots")
-    was = content_of(the, id)
+    was = the.content_of(id)
     _ = the.office.send(Server.notes.update(id, Edit.of(was, Content { ..was, date: march(8) })))
     expect notes_of(the.dana).is_empty() and notes_of(the.sam).size == 1
   })
@@ -131,7 +129,7 @@ test "a withdrawn note can't be read, acknowledged or edited, and doesn't move" 
   play(() => {
     the = Cast()
     id = the.post(march(4), "Meant for another child")
-    (old_screen, was) = (acknowledging(the.dana), content_of(the, id))
+    (old_screen, was) = (acknowledging(the.dana), the.content_of(id))
     tab = the.teacher.open_tab("/notes/{id}")
     tab.click("Withdraw")
     tab.click("Withdraw it")
@@ -151,7 +149,7 @@ test "only its author or the office changes a note, and not once its day has pas
   play(() => {
     the = Cast()
     id = the.post(march(1), "Pack boots")
-    was = content_of(the, id)
+    was = the.content_of(id)
     editing = Server.notes.update(id, Edit.of(was, Content { ..was, date: march(8) }))
     (colleague, _) = invited("Theo", :teacher)
     expect not colleague.send(Server.board.details(id)).may_withdraw
