@@ -1,21 +1,28 @@
 // Plays generated weeks against the real server, and compares it with a plain model of the brief.
 // The model has its own idea of days and patterns, and shares no code with the server.
-import calls { Seen }
+import calls { Edit, Seen }
 import random
-import server/scenarios { TestClient, move_clock }
+import server/scenarios { Checkpoint, TestClient, checkpoint, move_clock }
 import ./board
-import ./cast { Cast, notes_of }
+import ./cast { Cast, notes_of, subjects_to }
 import ./child { alternate_weeks, march }
 import ./daily { Delivery }
 import ./main { play }
+import ./notes { Content }
 import ./schedule { Span }
 
 // These are days of March. A week ends on the 7th.
 type Day = Int where 6 <= it <= 9
 type Adult = dana | sam
 
+// One of the three notes that every run opens with, so that several steps meet on the same one.
+type Which = Int where 0 <= it <= 2
+
 type Step =
   | post(Day)
+  | change_day(Which, Day)
+  | reword(Which)
+  | withdraw(Which)
   | swap(Day, Adult?)
   | undo_swap(Day)
   | trade_weeks
@@ -32,7 +39,11 @@ data ModelNote {
   holder: Adult?,
   is_on_screen: Bool = false,
   is_acknowledged: Bool = false,
+  is_withdrawn: Bool = false,
 }
+
+// An adult had a note for `day`, and it hasn't come back to them.
+data Loss { adult: Adult, note_id: Text, day: Day, is_by_change_of_day: Bool }
 
 data Model {
   today: Day = 6,
@@ -40,6 +51,8 @@ data Model {
   swaps: Map<Int, Adult?> = Map(),
   notes: List<ModelNote> = [],
   screens: Map<Adult, List<Delivery>> = Map(),
+  losses: List<Loss> = [],
+  change_of_plan_mails: List<(Adult, Day)> = [],
 }
 
 fn Model.who_has(self, day: Day) -> Adult? {
@@ -49,11 +62,30 @@ fn Model.who_has(self, day: Day) -> Adult? {
 
 fn Model.move_notes(edit self) {
   for i in 0..@notes.size {
-    ModelNote { id, day, holder, .. } = copy @notes[i]
-    if day >= @today and holder != @who_has(day) {
-      @notes[i] = ModelNote { id, day, holder: @who_has(day) }
-    }
+    day = @notes[i].day
+    if @can_change(i) and @notes[i].holder != @who_has(day) { @send_again(i, day) }
   }
+}
+
+fn Model.can_change(self, i: Int) -> Bool { @notes[i].day >= @today and not @notes[i].is_withdrawn }
+
+fn Model.send_again(edit self, i: Int, day: Day) {
+  (was, holder) = (copy @notes[i], @who_has(day))
+  @notes[i] = ModelNote { id: was.id, day, holder }
+  @losses.retain(it => it.note_id != was.id or it.adult != holder)
+  if was.holder is some(adult) and adult != holder {
+    @losses.push(Loss { adult, note_id: was.id, day: was.day, is_by_change_of_day: day != was.day })
+    if day != was.day { @change_of_plan_mails.push((adult, was.day)) }
+  }
+}
+
+// The days under which an adult's list has a line of that kind.
+fn Model.days_with_line(self, adult: Adult, is_by_change_of_day: Bool) -> List<Day> {
+  theirs = @losses.filter(it => it.adult == adult and it.is_by_change_of_day == is_by_change_of_day)
+  Set.of(theirs.map(it => it.day))
+    .keys()
+    .filter(day => day >= @today and (is_by_change_of_day or @who_has(day) != adult))
+    .sorted()
 }
 
 fn client(the: Cast, adult: Adult) -> TestClient {
@@ -70,6 +102,27 @@ fn Model.apply(edit self, the: Cast, step: Step) {
     :post(day) if day < @today => expect the.post(march(day), "Boots") fails _
     :post(day) =>
       @notes.push(ModelNote { id: the.post(march(day), "Boots"), day, holder: @who_has(day) })
+    :change_day(i, day) if day < @today or not @can_change(i) =>
+      expect the.change_day(@notes[i].id, march(day)) fails _
+    :change_day(i, day) => {
+      the.change_day(@notes[i].id, march(day))
+      if day != @notes[i].day { @send_again(i, day) }
+    }
+    :reword(i) => if @can_change(i) {
+      was = the.content_of(@notes[i].id)
+      change = Edit.of(was, Content { ..was, text: was.text + "!" })
+      _ = the.teacher.send(Server.notes.update(@notes[i].id, change))
+      @send_again(i, @notes[i].day)
+    }
+    :withdraw(i) => {
+      was = copy @notes[i]
+      the.teacher.send(Server.notes.withdraw(was.id, Seen.of(the.content_of(was.id))))
+      if @can_change(i) and was.is_acknowledged and was.holder is some(adult) {
+        @change_of_plan_mails.push((adult, was.day))
+      }
+
+      @notes[i].is_withdrawn = true
+    }
     :swap(day, _) | :undo_swap(day) if day < @today => expect the.swap(march(day), none) fails _
     :swap(day, to) => {
       the.swap(march(day), to.map(adult => id_of(the, adult)))
@@ -102,7 +155,9 @@ fn Model.apply(edit self, the: Cast, step: Step) {
       }
 
       for edit it in @notes {
-        if it.holder == adult and it.is_on_screen { it.is_acknowledged = true }
+        if it.holder == adult and it.is_on_screen and not it.is_withdrawn {
+          it.is_acknowledged = true
+        }
       }
     }
     :sleep => if @today < 9 {
@@ -126,14 +181,37 @@ fn Model.check(self, the: Cast) {
     == @notes.filter(it => it.holder is none).map(it => it.id)
 }
 
+// An adult who has lost a note is told about the day that they knew, and about no other.
+fn Model.check_what_is_told(self, the: Cast, adult: Adult, since: Checkpoint) {
+  lines = client(the, adult).send(Server.daily.list(false)).moved_away
+  expect lines.map(it => it.date).sorted()
+    == (@days_with_line(adult, true) + @days_with_line(adult, false)).sorted()
+      .map(day => march(day))
+
+  subjects = subjects_to(if adult is :dana { "Dana" } else { "Sam" }, since)
+  expect subjects.filter(it => it.starts_with("A change of plan"))
+    == @change_of_plan_mails
+      .filter(it => it.0 == adult)
+      .map(((_, day)) => "A change of plan for Maya on {weekday(day)}, March {day}")
+}
+
+table weekday(day: Day) -> Str {
+  6 => "Saturday"
+  7 => "Sunday"
+  8 => "Monday"
+  9 => "Tuesday"
+}
+
 fn compare(steps: List<Step>) {
   the = Cast()
   move_clock(24h * 5)
   var model = Model {}
+  since = checkpoint()
   opening: List<Step> = [:post(8), :post(6), :post(7), :look(:dana), :look(:sam)]
   for step in opening + steps {
     model.apply(the, step)
     model.check(the)
+    for adult in Adult.all { model.check_what_is_told(the, adult, since) }
   }
 }
 
@@ -159,5 +237,19 @@ test "they still match when every step is taken twice, in a shuffled order" with
   set_time_limit(5m)
   var steps = every_step() + every_step(), rng = random.new(each(1, 2, 3, 4))
   rng.shuffle(edit steps)
+  play(() => compare(steps))
+}
+
+// Here no day passes until the end, so the note is still coming at each step.
+test "they still match when one note keeps changing its day among swaps" with scenarios {
+  set_time_limit(5m)
+  var steps: List<Step> = [:trade_weeks, :reword(1)], rng = random.new(each(1, 2, 3, 4))
+  for day in 6..=9 {
+    steps.extend([:change_day(0, day), :undo_swap(day), :swap(day, none), :change_day(1, day)])
+    for adult in Adult.all { steps.extend([:swap(day, adult), :change_day(1, day)]) }
+  }
+
+  rng.shuffle(edit steps)
+  steps.extend([:withdraw(0), :change_day(1, 6), :sleep, :sleep, :sleep])
   play(() => compare(steps))
 }
