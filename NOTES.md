@@ -21,15 +21,16 @@ There are none.
 5. Only the adult who has a note can acknowledge it, and only as it is now. Nobody can from an old screen. A note that the office passed on is never shown as the guardian's acknowledgment.
 6. Once a day has passed, its notes stay with whoever had them.
 7. Only staff post notes, in their own name. Only its author or the office changes a note, and none is ever deleted.
+8. A guardian who loses a note to a change of day is told, about the day that they knew. They learn nothing of its new words, its new adult or anyone's replies.
 
 ### Replies
-8. Guardians never see each other's replies, or the school's answers to them, and can't tell that there are any.
-9. A reply never moves with its note, and is never changed or deleted.
+9. Guardians never see each other's replies, or the school's answers to them, and can't tell that there are any.
+10. A reply never moves with its note, and is never changed or deleted.
 
 ### Schedules
-10. Only the office changes a child, their guardians or their schedule.
-11. A child is only ever with one of their own current guardians.
-12. A day has one adult, even a handover day. A teacher who needs the night before has to post for that date.
+11. Only the office changes a child, their guardians or their schedule.
+12. A child is only ever with one of their own current guardians.
+13. A day has one adult, even a handover day. A teacher who needs the night before has to post for that date.
 
 ## Other rules
 - Days go by the school's time zone, or by UTC until the office sets one.
@@ -40,11 +41,15 @@ There are none.
 - A change that leaves a day with the same adult doesn't ask them to acknowledge again.
 - A removed guardian loses sight of all that child's notes. Their days go to nobody, and don't come back if they're added again.
 - An adult can't open a note if they haven't accepted their invitation, are disabled, or have been taken off the child.
-- When a coming note moves, its previous guardian is told so on their list. They no longer see its words or their thread, unless it comes back. Staff can still read that thread, but can't answer it.
+- When a change of day takes a note from its guardian, to another adult or to nobody, their list says under the old day that the school has moved it. They're emailed a change of plan for that day, whether or not they had acknowledged it.
+- When a swap or a new pattern takes a note from its guardian, their list says that it's no longer theirs, under the day that it had then. That line shows only while that day isn't theirs, and there's no email.
+- Each of those lines shows once for each child and day. It lasts until that day has passed or the note comes back to them, on any day, whatever else happens to the note.
+- A guardian who has lost a note no longer sees its words or their thread, unless it comes back. Staff can still read that thread, but can't answer it.
 - A withdrawn note's words are hidden from its guardian. It can't be brought back.
 - A note can be acknowledged after its day, by the adult who had the child that day.
 - When the office passes a note on, as by phone, they record that, and it leaves their list.
 - A reply isn't an acknowledgment. It counts as new until staff answer it or mark it as read.
 - An unacknowledged note stays on the staff's list until it's withdrawn or passed on, and on its guardian's until it's withdrawn. Any other leaves the guardian's list a week after its day, and is then under "Show older notes".
 - A guardian is emailed when a note comes to them or is edited, when the school answers them, and when a coming note that they acknowledged is withdrawn. No email quotes a note or a reply, and none goes to someone who can't sign in.
+- An email that's held up isn't sent to someone who has since been taken off the child. One about a change of day isn't sent if the note is back for them to read, or has left them from that same day again.
 - No new note can be posted about a child who has left. Their earlier notes stay.

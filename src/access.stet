@@ -5,7 +5,7 @@ import time { Date }
 import server/backend { User }
 import server/private_rows
 import ./child { Child }
-import ./note { Note }
+import ./note { Cause, Note }
 import ./roles
 import ./state { Reply, State }
 
@@ -36,6 +36,10 @@ pub fn child_for_office(db: State, user: User, id: Str) -> Child {
 
 pub fn own_children(db: State, user: User) -> List<Child> {
   db.children.all().values().filter(saved => saved.has_guardian(user.id))
+}
+
+pub fn is_guardian_of(db: State, person_id: Str, child_id: Str) -> Bool {
+  db.children.get(child_id) is some(about) and about.has_guardian(person_id)
 }
 
 // ## Notes, for staff
@@ -77,9 +81,7 @@ pub fn note_to_manage(db: State, user: User, id: Str) -> Note {
 
 // Someone who is taken off a child loses the notes for past days too, though those don't move.
 pub fn has_note(db: State, person_id: Str, saved: Note) -> Bool {
-  saved.recipient_id == person_id
-    and db.children.get(saved.child_id) is some(about)
-    and about.has_guardian(person_id)
+  saved.recipient_id == person_id and is_guardian_of(db, person_id, saved.child_id)
 }
 
 pub fn own_notes(db: State, user: User) -> List<(Text, Note)> {
@@ -109,20 +111,26 @@ pub fn own_note(db: State, user: User, id: Str) -> Note {
 
 fn no_such_note() -> calls.CallError { calls.not_found("There's no such note.") }
 
-// All that a guardian may know of a note that has left them, since it may have been reworded.
-pub data MovedAway { child: Text, date: Date }
+// All that a guardian may know of a note that has left them, since it may have been reworded or
+// given another day. `date` is the day that they knew.
+pub data MovedAway { child_id: Text, child: Text, date: Date, cause: Cause }
 
 pub fn moved_away(db: State, user: User, today: Date) -> List<MovedAway> {
   var moved = List<MovedAway>()
-  for row in db.notes.all_by(it => it.day).from(today.day_number()) {
-    saved = row.value()
-    if saved.recipient_id == user.id or not saved.was_ever_sent_to(user.id) { continue }
-    about = db.children.get(saved.child_id) else continue
-    notice = MovedAway { child: about.name, date: saved.date }
-    if about.has_guardian(user.id) and not moved.has(notice) { moved.push(notice) }
+  for row in db.notes.all_by(it => it.departure).under(user.id).from((user.id, today)) {
+    line = line_about(db, user.id, row.value()) else continue
+    if not moved.has(line) { moved.push(line) }
   }
 
   moved
+}
+
+fn line_about(db: State, person_id: Str, saved: Note) -> MovedAway? {
+  left = try saved.departures.get(person_id)
+  about = try db.children.get(saved.child_id)
+  if not about.has_guardian(person_id) { return none }
+  if left.cause is :schedule_changed and about.guardian_on(left.date) == person_id { return none }
+  MovedAway { child_id: saved.child_id, child: about.name, date: left.date, cause: left.cause }
 }
 
 // ## Replies

@@ -178,15 +178,17 @@ fn Model.check(self, the: Cast) {
 
   flagged = the.office.send(Server.board.list(march(1))).filter(it => it.status is :nobody)
   expect flagged.map(it => it.id).sorted()
-    == @notes.filter(it => it.holder is none).map(it => it.id)
+    == @notes.filter(it => it.holder is none and not it.is_withdrawn).map(it => it.id)
 }
 
 // An adult who has lost a note is told about the day that they knew, and about no other.
 fn Model.check_what_is_told(self, the: Cast, adult: Adult, since: Checkpoint) {
   lines = client(the, adult).send(Server.daily.list(false)).moved_away
-  expect lines.map(it => it.date).sorted()
-    == (@days_with_line(adult, true) + @days_with_line(adult, false)).sorted()
-      .map(day => march(day))
+  for is_by_change_of_day in [true, false] {
+    shown = lines.filter(it => (it.cause is :day_changed) == is_by_change_of_day)
+    expect shown.map(it => it.date)
+      == @days_with_line(adult, is_by_change_of_day).map(day => march(day))
+  }
 
   subjects = subjects_to(if adult is :dana { "Dana" } else { "Sam" }, since)
   expect subjects.filter(it => it.starts_with("A change of plan"))

@@ -17,6 +17,12 @@ pub type Event =
 
 pub data Entry { at: Moment, event: Event }
 
+pub type Cause = day_changed | schedule_changed
+
+// How a note left an adult. `date` is the day that it was for while it was theirs, and `round` is
+// the one that took it from them.
+pub data Departure { date: Date, cause: Cause, round: Int }
+
 pub data Note {
   child_id: Text,
   author_id: Text,
@@ -30,6 +36,7 @@ pub data Note {
   is_passed_on: Bool = false,  // The office got this round through some other way, as by phone.
   is_withdrawn: Bool = false,
   history: List<Entry> = [],
+  departures: Map<Text, Departure> = Map(),  // by each adult who has lost it, until it comes back
 }
   // A note never counts as acknowledged on the word of someone who no longer has it.
   where acknowledged_by is none or acknowledged_by == recipient_id
@@ -52,6 +59,19 @@ pub fn Note.sent_to(self, recipient_id: Text?, now: Moment) -> Note {
     acknowledged_by: none,
     is_passed_on: false,
   }
+}
+
+// What a note's departures become when the round `was` gives way to the round `sent`.
+pub fn departures_after(was: Note, sent: Note) -> Map<Text, Departure> {
+  var departures = was.departures
+  if was.recipient_id is some(id) {
+    cause: Cause = if sent.date == was.date { :schedule_changed } else { :day_changed }
+    departures[id] = Departure { date: was.date, cause, round: sent.round }
+  }
+
+  // It hasn't left an adult who keeps it or gets it back.
+  if sent.recipient_id is some(id) { _ = departures.swap_remove(id) }
+  departures
 }
 
 pub fn Note.acknowledged(self, guardian_id: Str, now: Moment) -> Note {

@@ -3,15 +3,21 @@
 import error
 import json { Json }
 import smtp
+import time { Date }
 import zone
 import server/jobs
 import server/mail
 import server/saved_state { Tx }
 import ./access
 import ./mail_settings { Mailer }
+import ./note { Note }
 import ./state { database, State }
 
-pub type Occasion = note_sent(round: Int) | answered | withdrawn
+pub type Occasion =
+  | note_sent(round: Int)
+  | answered
+  | withdrawn
+  | day_changed(from: Date, round: Int)
 
 Occasion is Json { is_saved = true }
 
@@ -34,8 +40,16 @@ pub fn queue_for_new_rounds(before: State, after: State, edit tx: Tx) {
 fn new_rounds(before: State, after: State) -> List<Notice> {
   var found = List<Notice>()
   _ = after.notes.all_changes(before.notes, (note_id, was, now) => {
-    if now is some(sent) and sent.recipient_id is some(guardian_id) and was?.round != sent.round {
+    sent = now else return true
+    if was?.round == sent.round { return true }
+    if sent.recipient_id is some(guardian_id) {
       found.push(Notice { note_id, guardian_id, occasion: :note_sent(sent.round) })
+    }
+
+    for guardian_id, left in sent.departures {
+      if left.round == sent.round and left.cause is :day_changed {
+        found.push(Notice { note_id, guardian_id, occasion: :day_changed(left.date, left.round) })
+      }
     }
 
     true
@@ -52,19 +66,32 @@ pub fn queue(edit tx: Tx, note_id: Str, guardian_id: Str, occasion: Occasion) {
 fn subject_of(db: State, notice: Notice) -> Text? {
   saved = try db.notes.get(notice.note_id)
   if not db.can_sign_in(notice.guardian_id) { return none }
-  if not access.has_note(db, notice.guardian_id, saved) { return none }
+  if not access.is_guardian_of(db, notice.guardian_id, saved.child_id) { return none }
 
   child = db.child_name(saved.child_id)
-  day = zone.format("%A, %B %-d", saved.date.start_of_day())
   match notice.occasion {
-    :withdrawn => "A change of plan for {child} on {day}"
+    :day_changed(from, round) if is_old_news(saved, notice.guardian_id, from, round) => none
+    :day_changed(from, _) => "A change of plan for {child} on {day_name(from)}"
+    _ if not access.has_note(db, notice.guardian_id, saved) => none
+    :withdrawn => "A change of plan for {child} on {day_name(saved.date)}"
     :answered => "An answer to your reply about {child}"
     :note_sent(round) if round == saved.round and saved.needs_acknowledging() => {
-      "A note about {child} for {day}"
+      "A note about {child} for {day_name(saved.date)}"
     }
     :note_sent(_) => none
   }
 }
+
+// Whether a note that left a guardian in `round` is back for them to read, or has since left them
+// from that same day again.
+fn is_old_news(saved: Note, guardian_id: Str, from: Date, round: Int) -> Bool {
+  match saved.departures.get(guardian_id) {
+    some(latest) => latest.date == from and latest.round != round
+    none => not saved.is_withdrawn
+  }
+}
+
+fn day_name(date: Date) -> Text { zone.format("%A, %B %-d", date.start_of_day()) }
 
 // Sends the notices until the server stops. account_mail logs what's wrong with the settings.
 pub fn send_queued() {

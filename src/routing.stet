@@ -11,7 +11,9 @@ pub fn send(edit db: State, id: Str, draft: Note, now: Moment) {
 }
 
 pub fn send_again(edit db: State, id: Str, changed: Note, now: Moment) {
-  db.notes.put(id, addressed(db, changed, now))
+  var sent = addressed(db, changed, now)
+  if db.notes.get(id) is some(was) { sent.departures = note.departures_after(was, sent) }
+  db.notes.put(id, sent)
 }
 
 fn addressed(db: State, draft: Note, now: Moment) -> Note {

@@ -32,6 +32,7 @@ pub data NoteIndexes {
   day: store.Index<Int>,
   recipient: store.Index<Text>,
   open: store.Index<Date>,
+  departure: store.Index<(Text, Date)>,
 }
 
 pub NoteIndexes is store.Indexes<Text, Note> {
@@ -39,6 +40,7 @@ pub NoteIndexes is store.Indexes<Text, Note> {
     @day.add(saved.date.day_number())
     if saved.recipient_id is some(id) { @recipient.add(id) }
     if saved.is_open() { @open.add(saved.date) }
+    for id, left in saved.departures { @departure.add((id, left.date)) }
   }
 }
 

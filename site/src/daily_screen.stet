@@ -73,10 +73,17 @@ view NotesOn(date: Date, list: DailyList) {
     for note in list.notes.filter(it => it.date == date) key note.delivery.note_id {
       <NoteCard note={note}/>
     }
-    for moved in list.moved_away.filter(it => it.date == date) key moved.child {
+    for moved in list.moved_away.filter(it => it.date == date) key (moved.child_id, moved.cause) {
       <p class="moved">
         <Icon name={icons.arrow_left_right}/>
-        "A note about {moved.child} is no longer yours, since they aren't with you that day."
+        match moved.cause {
+          :day_changed => {
+            "The school has moved a note about {moved.child} to another day, so it no longer applies to this one."
+          }
+          :schedule_changed => {
+            "A note about {moved.child} is no longer yours, since they aren't with you that day."
+          }
+        }
       </p>
     }
   </div>
