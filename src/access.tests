@@ -11,6 +11,7 @@ import ./notes
 import ./people { invited }
 import ./replies
 import ./schedule
+import ./daily
 
 // This fails if a user can see or change what's another's, or use what's only for staff. It finds
 // each export by itself.
@@ -49,6 +50,26 @@ test "no other guardian can tell that Dana has replied, even one in the office" 
     the.swap(march(4), the.sam_id)
     the.sam.send(cast.acknowledging(the.sam))
     the.sam.send(Server.replies.send(id, "Found them"))
+  })
+}
+
+test "a guardian who has lost a note can't tell its new words, day or adult" with scenarios {
+  set_time_limit(5m)
+  two_worlds.run(play, worlds => {
+    the = cast.Cast()
+    the.swap(march(9), none)
+    id = the.post(march(4), "Pack boots")
+    was = the.content_of(id)
+    to_sam = calls.Edit.of(was, notes.Content { ..was, date: march(8), text: "Pack skates" })
+    to_nobody = calls.Edit.of(was, notes.Content { ..was, date: march(9), text: "Pack gloves" })
+    _ = worlds.secretly_either(
+      owner: the.teacher,
+      outsiders: [copy the.dana],
+      () => the.teacher.post_call(Server.notes.update(id, to_sam)),
+      () => the.teacher.post_call(Server.notes.update(id, to_nobody)),
+    )
+
+    expect the.dana.send(Server.daily.list(true)).moved_away.size == 1
   })
 }
 

@@ -64,6 +64,10 @@ pub fn Cast.changing_day(self, id: Str, date: Date) -> ExportCall<Content> {
 
 pub fn Cast.change_day(self, id: Str, date: Date) { _ = @teacher.send(@changing_day(id, date)) }
 
+pub fn Cast.withdraw(self, id: Str) {
+  @teacher.send(Server.notes.withdraw(id, Seen.of(@content_of(id))))
+}
+
 pub fn Cast.board(self) -> List<Summary> { @office.send(Server.board.list(none)) }
 
 pub fn notes_of(guardian: TestClient) -> List<MyNote> {

@@ -1,15 +1,23 @@
 // What a guardian is told when a note leaves them.
+import tasks
 import test_tabs { css }
-import server/scenarios { Checkpoint, TestClient, checkpoint, wait }
+import server/scenarios { Checkpoint, TestClient, checkpoint, move_clock, set_peer, wait }
+import ./attention
 import ./cast { Cast, acknowledging, subjects_to }
 import ./child { march }
+import ./children
+import ./daily
+import ./guardians { Contact }
 import ./main { play }
+import ./people
+import ./schedule { Span }
 
 with scenarios, test_tabs
 
 const day_changed =
   "The school has moved a note about Maya to another day, so it no longer applies to this one."
 
+const swapped = "A note about Maya is no longer yours, since they aren't with you that day."
 const thursdays_change = "A change of plan for Maya on Thursday, March 4"
 
 // The days on a guardian's list, each followed by its notes and its lines.
@@ -29,14 +37,204 @@ test "a guardian whose note is put off is told about the day that they knew" {
   play(() => {
     the = Cast()
     id = the.post(march(4), "Pickup is at six")
-    the.dana.send(acknowledging(the.dana))
+    old_screen = acknowledging(the.dana)
+    the.dana.send(old_screen)
     since = after_earlier_mail()
     the.change_day(id, march(8))
     expect listed(the.dana) == ["Thursday, Mar 4", day_changed]
     expect subjects_to("Dana", since) == [thursdays_change]
+    expect the.dana.send(old_screen) fails e and e.kind is :forbidden
 
     expect subjects_to("Sam", since) == ["A note about Maya for Monday, March 8"]
     expect listed(the.sam) == ["Monday, Mar 8", "Pickup is at six"]
     expect the.sam.open_tab("/").is_visible("1 note to acknowledge.")
+  })
+}
+
+test "the line stays until the old day has passed, though the new one passes first" {
+  play(() => {
+    the = Cast()
+    id = the.post(march(8), "Pickup is at six")
+    since = after_earlier_mail()
+    the.change_day(id, march(2))
+    expect subjects_to("Sam", since) == ["A change of plan for Maya on Monday, March 8"]
+    expect listed(the.sam) == ["Monday, Mar 8", day_changed]
+    move_clock(24h * 2)
+    expect listed(the.sam) == ["Monday, Mar 8", day_changed]
+    move_clock(24h * 5)
+    expect listed(the.sam) == ["Today", day_changed]
+    move_clock(24h)
+    expect listed(the.sam).is_empty()
+  })
+}
+
+test "a guardian is told when the new day is nobody's" {
+  play(() => {
+    the = Cast()
+    the.swap(march(5), none)
+    id = the.post(march(4), "Pickup is at six")
+    since = after_earlier_mail()
+    the.change_day(id, march(5))
+    expect the.office.send(Server.attention.list()).flagged.map(it => it.id) == [id]
+    expect subjects_to("Dana", since) == [thursdays_change]
+    expect listed(the.dana) == ["Thursday, Mar 4", day_changed]
+  })
+}
+
+test "the line goes when the note comes back, and the other guardian is told in turn" {
+  play(() => {
+    the = Cast()
+    id = the.post(march(4), "Pickup is at six")
+    old_screen = acknowledging(the.dana)
+    the.dana.send(old_screen)
+    the.change_day(id, march(8))
+    since = after_earlier_mail()
+    the.change_day(id, march(4))
+    expect listed(the.dana) == ["Thursday, Mar 4", "Pickup is at six"]
+    expect the.dana.send(old_screen) fails e and e.message.contains("Please read it again")
+    expect the.dana.open_tab("/").is_visible("1 note to acknowledge.")
+    expect subjects_to("Sam", since) == ["A change of plan for Maya on Monday, March 8"]
+    expect listed(the.sam) == ["Monday, Mar 8", day_changed]
+  })
+}
+
+test "a note whose new day is the same adult's is only updated" {
+  play(() => {
+    the = Cast()
+    id = the.post(march(4), "Pickup is at six")
+    the.dana.send(acknowledging(the.dana))
+    since = after_earlier_mail()
+    the.change_day(id, march(5))
+    expect subjects_to("Dana", since) == ["A note about Maya for Friday, March 5"]
+    expect listed(the.dana) == ["Friday, Mar 5", "Pickup is at six"]
+    tab = the.dana.open_tab("/")
+    expect tab.is_visible("Updated") and tab.is_visible("1 note to acknowledge.")
+  })
+}
+
+test "a swap's line stays under its day, while that day isn't theirs" {
+  play(() => {
+    the = Cast()
+    id = the.post(march(4), "Pickup is at six")
+    since = after_earlier_mail()
+    the.swap(march(4), the.sam_id)
+    the.change_day(id, march(9))
+    expect subjects_to("Dana", since).is_empty()
+    expect listed(the.dana) == ["Thursday, Mar 4", swapped]
+
+    thursday = Span { first: march(4), last: march(4) }
+    the.office.send(Server.schedule.undo_swap(the.maya, the.seen_calendar(), thursday))
+    expect listed(the.dana).is_empty()
+  })
+}
+
+test "each kind of line shows once for each child and day" {
+  play(() => {
+    the = Cast()
+    ben = the.office.send(Server.children.add("Ben", ""))
+    the.office.send(Server.guardians.add(ben, the.dana_id, Contact {}))
+    for_ben = Cast { ..the, maya: ben }
+    for_ben.swap(march(4), the.dana_id)
+    for (from, to) in [(4, 8), (5, 8), (4, 9)] {
+      the.change_day(the.post(march(from), "Pack boots"), march(to))
+    }
+
+    the.change_day(for_ben.post(march(4), "Pack boots"), march(8))
+    for text in ["Hat", "Gloves"] { _ = the.post(march(4), text) }
+    the.swap(march(4), the.sam_id)
+    expect listed(the.dana) == [
+      "Thursday, Mar 4",
+      day_changed,
+      day_changed.replace("Maya", "Ben"),
+      swapped,
+      "Friday, Mar 5",
+      day_changed,
+    ]
+  })
+}
+
+test "if a change of day races a swap, the email and the line agree on which took the note" {
+  play(() => {
+    the = Cast()
+    id = the.post(march(4), "Pickup is at six")
+    since = after_earlier_mail()
+    racing = [
+      the.dana.new_call(acknowledging(the.dana)),
+      the.office.new_call(the.swapping(march(4), the.sam_id)),
+      the.teacher.new_call(the.changing_day(id, march(8))),
+    ]
+    simulate(only: [], () => {
+      _ = tasks.map_index(3, i => racing[i].send())
+      lines = the.dana.send(Server.daily.list(false)).moved_away
+      expect lines.map(it => it.date) == [march(4)] and the.board()[0].status is :waiting
+      expected: List<Text> = if lines[0].cause is :day_changed { [thursdays_change] } else { [] }
+      expect subjects_to("Dana", since) == expected
+    })
+  })
+}
+
+// ## Mail that's held up
+
+// Puts off Dana's note for March 4 while the relay is down, and returns what she's sent in the end.
+fn held_mail(the: Cast, meanwhile: fn(Str)) -> List<Text> {
+  id = the.post(march(4), "Pickup is at six")
+  wait(20s)
+  set_peer("smtp", :down)
+  the.change_day(id, march(8))
+  wait(5s)
+  meanwhile(id)
+  since = checkpoint()
+  set_peer("smtp", :ok)
+  wait(15m)
+  subjects_to("Dana", since)
+}
+
+test "it's still sent once, about the old day, whatever else has happened to the note" {
+  play(() => {
+    the = Cast()
+    sent = held_mail(the, id => {
+      days: List<Int> = each([], [9], [4, 8])
+      for day in days { the.change_day(id, march(day)) }
+      if each(false, true) { the.withdraw(id) }
+    })
+
+    expect sent == [thursdays_change] and listed(the.dana) == ["Thursday, Mar 4", day_changed]
+  })
+}
+
+test "it isn't sent once the note has come back" {
+  play(() => {
+    the = Cast()
+    expect held_mail(the, id => the.change_day(id, march(4)))
+      == ["A note about Maya for Thursday, March 4"]
+  })
+}
+
+test "it's still sent if the note came back on another day, only to go again" {
+  play(() => {
+    the = Cast()
+    sent = held_mail(the, id => {
+      the.change_day(id, march(5))
+      if each(false, true) { the.withdraw(id) } else { the.swap(march(5), the.sam_id) }
+    })
+
+    expect sent == [thursdays_change]
+  })
+}
+
+test "it isn't sent to someone who can't sign in" {
+  play(() => {
+    the = Cast()
+    disabling = Server.people.set_disabled(the.dana_id, true)
+    expect held_mail(the, _ => the.office.send(disabling)).is_empty()
+  })
+}
+
+test "someone who is taken off the child gets neither the mail nor the line" {
+  play(() => {
+    the = Cast()
+    removing = Server.guardians.remove(the.maya, the.dana_id)
+    expect held_mail(the, _ => the.office.send(removing)).is_empty()
+    expect the.dana.send(Server.daily.list(true)).moved_away.is_empty()
   })
 }

@@ -116,7 +116,7 @@ fn Model.apply(edit self, the: Cast, step: Step) {
     }
     :withdraw(i) => {
       was = copy @notes[i]
-      the.teacher.send(Server.notes.withdraw(was.id, Seen.of(the.content_of(was.id))))
+      the.withdraw(was.id)
       if @can_change(i) and was.is_acknowledged and was.holder is some(adult) {
         @change_of_plan_mails.push((adult, was.day))
       }
