@@ -44,6 +44,7 @@ There are none.
 - When a change of day takes a note from its guardian, to another adult or to nobody, their list says under the old day that the school has moved it. They're emailed a change of plan for that day, whether or not they had acknowledged it.
 - When a swap or a new pattern takes a note from its guardian, their list says that it's no longer theirs, under the day that it had then. That line shows only while that day isn't theirs, and there's no email.
 - Each of those lines shows once for each child and day. It lasts until that day has passed or the note comes back to them, on any day, whatever else happens to the note.
+- A note saved by the first release only knows its latest day. Whoever had lost it to a swap has their line under that day, and whoever had lost it to a change of day has none.
 - A guardian who has lost a note no longer sees its words or their thread, unless it comes back. Staff can still read that thread, but can't answer it.
 - A withdrawn note's words are hidden from its guardian. It can't be brought back.
 - A note can be acknowledged after its day, by the adult who had the child that day.

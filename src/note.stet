@@ -1,5 +1,6 @@
 // A note about one child for one day, and what has happened to it.
 import time { Date }
+import server/store
 
 pub type Words = Text
   where not it.is_blank() and it.char_count() <= 1_000,
@@ -90,4 +91,62 @@ pub fn Note.recipients(self) -> List<Text?> {
 
 pub fn Note.was_ever_sent_to(self, person_id: Str) -> Bool {
   @recipients().any(to => to == person_id)
+}
+
+// ## Notes that were saved without their departures
+
+data NoteV1 {
+  child_id: Text,
+  author_id: Text,
+  date: Date,
+  kind: Kind,
+  text: Words,
+  recipient_id: Text? = none,
+  round: Int = 0,
+  acknowledged_by: Text? = none,
+  is_passed_on: Bool = false,
+  is_withdrawn: Bool = false,
+  history: List<Entry> = [],
+} where acknowledged_by is none or acknowledged_by == recipient_id
+
+pub NoteV1 is store.Row
+
+pub Note is store.Row {
+  version = 2
+
+  fn upgrade(take old: NoteV1) -> Note {
+    Note {
+      child_id: old.child_id,
+      author_id: old.author_id,
+      date: old.date,
+      kind: old.kind,
+      text: old.text,
+      recipient_id: old.recipient_id,
+      round: old.round,
+      acknowledged_by: old.acknowledged_by,
+      is_passed_on: old.is_passed_on,
+      is_withdrawn: old.is_withdrawn,
+      history: old.history,
+      departures: old.departures(),
+    }
+  }
+}
+
+// Such a note only knows its latest day. That's the best guess for an adult who lost it to the
+// schedule, but it's the wrong day for one who lost it to an edit, so they're left out.
+fn NoteV1.departures(self) -> Map<Text, Departure> {
+  var found = Map<Text, Departure>(), holder: Text? = none, round = 0
+  for i, entry in @history {
+    :sent(to) = entry.event else continue
+    round += 1
+    is_by_edit = i > 0 and @history[i - 1].event is :edited(_)
+    if holder is some(id) and not is_by_edit {
+      found[id] = Departure { date: @date, cause: :schedule_changed, round }
+    }
+
+    if to is some(id) { _ = found.swap_remove(id) }
+    holder = to
+  }
+
+  found
 }
