@@ -4,7 +4,7 @@ An after-school message board that gives each note to whichever adult has the ch
 
 - **The office** records each child's guardians, two-week pattern and swapped days, and follows up the notes that haven't got through.
 - **Teachers** write a note for a date, to one child or a whole group, and see whom it will go to.
-- **Guardians** get an email and a daily list, where they acknowledge and reply in private.
+- **Guardians** get an email and a daily list, where they acknowledge and reply in private. If a note leaves them, the list says so under the day that they knew.
 
 NOTES.md has the rules and the open questions.
 
@@ -23,6 +23,7 @@ Start reading at src/child.stet (who has the child), src/routing.stet (moving no
 For every change that the server can make:
 - A note is addressed to the adult who has the child that day, or to nobody if nobody has. When a schedule changes, so is every note for today or later that hasn't been withdrawn. A past day's notes keep their adult and their words.
 - A note that moves or is reworded loses its acknowledgment, and only the adult who has it can give one.
+- A note that leaves an adult records the day that they knew, and whether a change of day took it. That record stays as it is until the note comes back to them, and then goes. Telling them from it is only tested.
 - Only staff post notes, in their own name. Only its author or the office edits or withdraws one, and only the office marks one as passed on. None is deleted.
 - Only the office changes children, guardians, schedules and the school's settings.
 - A reply is only added to the thread of the adult who has the note, and is never changed, moved or deleted.
@@ -40,6 +41,8 @@ The proofs trust Stet's store and accounts.
 
 - That the right person's request is accepted, and saves what they asked for.
 - That no note is missing from a guardian's list or from the office's, and that a note isn't sent again needlessly. src/model.tests compares generated weeks with a plain model.
+- That a guardian who has lost a note gets the right line and email, which the model covers too, and can't tell the note's new words, day or adult.
+- Working out who had lost a note that the first release saved.
 - That a removed guardian stays on the child's record, and that the record of who can sign in follows their account.
 - That no answer from the server lets one guardian tell that another has replied.
 - Which day it is in the school's time zone, the emails, races, lost replies and restarts.
@@ -57,6 +60,6 @@ Stet's pages are experimental, and `stet doc KNOWN.pages` lists their known bugs
 For a hosting service, run `stet release --verify --target x86_64-linux-gnu` and then `stet deploy docker`, which adds a Dockerfile and out/backup. Ship everything in out/, and give it these settings. `stet doc DEPLOY BACKUPS` has the rest.
 - HOST=0.0.0.0 serves other machines, and PORT is 8080 by default. HOSTS lists the names that people call it by, separated by commas, such as notes.example.com or a router's nas.lan or nas.fritz.box. The server refuses any other, apart from an address or a local name such as localhost.
 - STET_BEHIND_PROXY=https says that a proxy in front of it handles TLS. With no proxy, as on a local network, set it to `none`. Passwords and cookies then travel unencrypted.
-- DATA is the folder that it saves in, which has to be on a disk that lasts. After the first start, set DATA_THERE=1, so that it won't start empty if that disk is missing. Back it up with `out/backup --from FOLDER --to NEW_FOLDER`, and never with cp.
+- DATA is the folder that it saves in, which has to be on a disk that lasts. After the first start, set DATA_THERE=1, so that it won't start empty if that disk is missing. Back it up with `out/backup --from FOLDER --to NEW_FOLDER`, and never with cp. Do that before an upgrade too, since going back to the first release takes a backup.
 - ADMIN_EMAIL and ADMIN_PASSWORD add an admin. Use an address that's yours, since its mail can reset the password. If no admin can sign in, a new address adds another.
 - SMTP is the mail relay's HOST:PORT, and SMTP_LOGIN is user:password@HOST if it needs a login. MAIL_FROM is the sender's address, and SITE_URL is where a mail's links lead.

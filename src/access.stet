@@ -116,13 +116,11 @@ fn no_such_note() -> calls.CallError { calls.not_found("There's no such note.") 
 pub data MovedAway { child_id: Text, child: Text, date: Date, cause: Cause }
 
 pub fn moved_away(db: State, user: User, today: Date) -> List<MovedAway> {
-  var moved = List<MovedAway>()
-  for row in db.notes.all_by(it => it.departure).under(user.id).from((user.id, today)) {
-    line = line_about(db, user.id, row.value()) else continue
-    if not moved.has(line) { moved.push(line) }
-  }
+  lost = db.notes.all_by(it => it.last_departure).from(today)
+  lines = lost.map(row => line_about(db, user.id, row.value())).filter_map(line => line)
 
-  moved
+  // The index's order would hint at where each note went next.
+  Set.of(lines.filter(it => it.date >= today)).keys().sorted_by(it => (it.date, it.child_id[..], Int(it.cause)))
 }
 
 fn line_about(db: State, person_id: Str, saved: Note) -> MovedAway? {

@@ -145,8 +145,8 @@ test "each kind of line shows once for each child and day" {
     expect listed(the.dana) == [
       "Thursday, Mar 4",
       day_changed,
-      day_changed.replace("Maya", "Ben"),
       swapped,
+      day_changed.replace("Maya", "Ben"),
       "Friday, Mar 5",
       day_changed,
     ]

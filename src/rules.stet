@@ -51,6 +51,30 @@ pub fn changed_notes_start_afresh(before: State, after: State) -> Bool {
   })
 }
 
+// A note that leaves an adult records the day that they knew, and whether that day was changed.
+pub fn departures_are_recorded(before: State, after: State) -> Bool {
+  after.notes.all_changes(before.notes, (_, old_note, new_note) => {
+    (some(was), some(now)) = (old_note, new_note) else return true
+    id = was.recipient_id else return true
+    if now.recipient_id == id { return true }
+    now.departures.get(id) is some(left)
+      and left.date == was.date
+      and (left.cause is :day_changed) == (now.date != was.date)
+  })
+}
+
+// Nothing but the note's coming back changes that record, and then it goes.
+pub fn departures_last(before: State, after: State) -> Bool {
+  after.notes.all_changes(before.notes, (_, old_note, new_note) => {
+    (some(was), some(now)) = (old_note, new_note) else return true
+    was.departures.all((id, left) => {
+      if was.recipient_id == id { return true }
+      if now.recipient_id == id { return not now.departures.has(id) }
+      now.departures.get(id) == left
+    })
+  })
+}
+
 pub fn only_the_recipient_acknowledges(before: State, after: State, user_id: Str) -> Bool {
   after.notes.all_changes(before.notes, (_, old_note, new_note) => {
     now = new_note else return true

@@ -28,11 +28,12 @@ pub fn School.date_at(self, now: Moment) -> Date {
 }
 
 // `day` has the dates as numbers, since the prover can follow a walk in the order of those.
+// It can't if `add_keys` has a loop, so a note has one key for all of its departures.
 pub data NoteIndexes {
   day: store.Index<Int>,
   recipient: store.Index<Text>,
   open: store.Index<Date>,
-  departure: store.Index<(Text, Date)>,
+  last_departure: store.Index<Date>,
 }
 
 pub NoteIndexes is store.Indexes<Text, Note> {
@@ -40,7 +41,7 @@ pub NoteIndexes is store.Indexes<Text, Note> {
     @day.add(saved.date.day_number())
     if saved.recipient_id is some(id) { @recipient.add(id) }
     if saved.is_open() { @open.add(saved.date) }
-    for id, left in saved.departures { @departure.add((id, left.date)) }
+    if saved.last_departure_date() is some(date) { @last_departure.add(date) }
   }
 }
 
@@ -136,6 +137,14 @@ pub State is saved_state.Stored {
     afresh = rules.changed_notes_start_afresh(before, after)
     kept_afresh = tx.keeps_rule("a note that moves or changes needs a fresh acknowledgment", afresh)
     proved require kept_afresh
+
+    recorded = rules.departures_are_recorded(before, after)
+    kept_recorded = tx.keeps_rule("a lost note records the day that its adult knew", recorded)
+    proved require kept_recorded
+
+    lasting = rules.departures_last(before, after)
+    kept_lasting = tx.keeps_rule("a lost note's record lasts until it comes back", lasting)
+    proved require kept_lasting
 
     by_recipient = rules.only_the_recipient_acknowledges(before, after, tx.user_id)
     kept_by_recipient = tx.keeps_rule("only the adult who has a note acknowledges it", by_recipient)

@@ -1,6 +1,7 @@
 // These tests break each rule in `State.rules` on purpose. The mutations never do, so nothing else
 // would notice if a rule were weakened or removed.
 import ./child { Swap, march, maya }
+import ./note { Cause, Departure }
 import ./routing
 
 pub fn on_march(day: Int) -> Moment { march(day).start_of_day() + 9h }
@@ -25,7 +26,16 @@ fn reply_in(guardian_id: Str) -> Private<Reply> {
 
 // Returns the name of the first rule that this edit breaks, if any.
 fn broken_by(user_id: Str, role: Role, day: Int = 1, make_edit: fn(edit State)) -> Text? {
-  before = sample_state()
+  broken_from(sample_state(), user_id, role, day, make_edit)
+}
+
+fn broken_from(
+  before: State,
+  user_id: Str,
+  role: Role,
+  day: Int,
+  make_edit: fn(edit State),
+) -> Text? {
   var after = copy before, tx = saved_state.fake_tx(user_id, on_march(day), role.rank)
   make_edit(edit after)
   saved_state.run_rules(before, after, edit tx)
@@ -98,6 +108,42 @@ test "a note that moves or changes needs a fresh acknowledgment" {
       recipient_id: "sam",
       round: 2,
       acknowledged_by: "sam",
+    })
+  }) == rule
+}
+
+fn put_off_boots(edit db: State) {
+  routing.send_again(edit db, "boots", Note { ..boots(), date: march(8), round: 1 }, on_march(1))
+}
+
+test "a lost note records the day that its adult knew" {
+  expect broken_by("tess", :teacher, db => put_off_boots(edit db)) is none
+  (id, day, cause) = each(
+    ("sam", 4, Cause.day_changed),
+    ("dana", 8, Cause.day_changed),
+    ("dana", 4, Cause.schedule_changed),
+  )
+  var departures = Map<Text, Departure>()
+  departures[id] = Departure { date: march(day), cause, round: 2 }
+  expect broken_by("tess", :teacher, db => {
+    put_off_boots(edit db)
+    change_boots(edit db, it => Note { ..it, departures })
+  }) == "a lost note records the day that its adult knew"
+}
+
+test "a lost note's record lasts until it comes back" {
+  rule = "a lost note's record lasts until it comes back"
+  var before = sample_state()
+  put_off_boots(edit before)
+  expect broken_from(before, "tess", :teacher, 1, db => {
+    change_boots(edit db, it => Note { ..it, is_withdrawn: true, departures: Map() })
+  }) == rule
+
+  expect broken_from(before, "tess", :teacher, 1, db => {
+    change_boots(edit db, it => {
+      var back = Note { ..it, date: march(4) }.sent_to("dana", on_march(1))
+      back.departures["sam"] = Departure { date: march(8), cause: :day_changed, round: 3 }
+      back
     })
   }) == rule
 }
