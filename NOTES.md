@@ -1,7 +1,7 @@
 # Notes
 
 ## Open questions
-There are none.
+- **Should the old day's line stay if the note comes back on a different day?** For now it goes. If Dana's Thursday note is put off to Sam's Monday, and Monday is then swapped to her, she has the note under Monday and nothing under Thursday.
 
 ## Rules that always hold
 
