@@ -118,9 +118,10 @@ pub data MovedAway { child_id: Text, child: Text, date: Date, cause: Cause }
 pub fn moved_away(db: State, user: User, today: Date) -> List<MovedAway> {
   lost = db.notes.all_by(it => it.last_departure).from(today)
   lines = lost.map(row => line_about(db, user.id, row.value())).filter_map(line => line)
+  coming = Set.of(lines.filter(it => it.date >= today)).keys()
 
   // The index's order would hint at where each note went next.
-  Set.of(lines.filter(it => it.date >= today)).keys().sorted_by(it => (it.date, it.child_id[..], Int(it.cause)))
+  coming.sorted_by(it => (it.date, it.child_id[..], Int(it.cause)))
 }
 
 fn line_about(db: State, person_id: Str, saved: Note) -> MovedAway? {
