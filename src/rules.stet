@@ -51,6 +51,24 @@ pub fn changed_notes_start_afresh(before: State, after: State) -> Bool {
   })
 }
 
+// Nobody is asked again, or emailed again, for a note that still asks the same of them.
+pub fn only_changed_notes_start_afresh(before: State, after: State) -> Bool {
+  after.notes.all_changes(before.notes, (_, old_note, new_note) => {
+    (some(was), some(now)) = (old_note, new_note) else return true
+    now.round == was.round or not asks_the_same(was, now)
+  })
+}
+
+// An acknowledgment stands until the next round, and so does the office's having passed a note on.
+pub fn acknowledgments_last(before: State, after: State) -> Bool {
+  after.notes.all_changes(before.notes, (_, old_note, new_note) => {
+    (some(was), some(now)) = (old_note, new_note) else return true
+    if now.round != was.round { return true }
+    (was.acknowledged_by is none or now.acknowledged_by == was.acknowledged_by)
+      and (now.is_passed_on or not was.is_passed_on)
+  })
+}
+
 // A note that leaves an adult records the day that they knew, and whether that day was changed.
 pub fn departures_are_recorded(before: State, after: State) -> Bool {
   after.notes.all_changes(before.notes, (_, old_note, new_note) => {
@@ -59,6 +77,7 @@ pub fn departures_are_recorded(before: State, after: State) -> Bool {
     if now.recipient_id == id { return true }
     now.departures.get(id) is some(left)
       and left.date == was.date
+      and left.round == now.round
       and (left.cause is :day_changed) == (now.date != was.date)
   })
 }
@@ -75,13 +94,24 @@ pub fn departures_last(before: State, after: State) -> Bool {
   })
 }
 
+// A record tells its adult that there was a note, so nobody gets one but by losing that note.
+pub fn departures_are_real(before: State, after: State) -> Bool {
+  after.notes.all_changes(before.notes, (_, old_note, new_note) => {
+    now = new_note else return true
+    was = old_note else return now.departures.is_empty()
+    now.departures.all((id, left) => {
+      was.departures.get(id) == left or (was.recipient_id == id and now.recipient_id != id)
+    })
+  })
+}
+
 pub fn only_the_recipient_acknowledges(before: State, after: State, user_id: Str) -> Bool {
   after.notes.all_changes(before.notes, (_, old_note, new_note) => {
     now = new_note else return true
     if now.acknowledged_by is none { return true }
     was = old_note else return false
     now.acknowledged_by == was.acknowledged_by
-      or (now.acknowledged_by == user_id and was.recipient_id == user_id)
+      or (now.acknowledged_by == user_id and access.has_note(before, user_id, was))
   })
 }
 
@@ -112,14 +142,17 @@ pub fn nothing_is_passed_on(before: State, after: State) -> Bool {
   after.notes.all_new_values(before.notes, saved => saved.is_passed_on, is_set => not is_set)
 }
 
-// A note that came back after being withdrawn would have missed any swaps in between.
+// Its child and its author decide who may read its replies, so those never change.
 pub fn notes_are_kept(before: State, after: State) -> Bool {
   after.notes.all_changes(before.notes, (_, old_note, new_note) => {
     was = old_note else return true
-    new_note is some(now)
-      and now.child_id == was.child_id
-      and (now.is_withdrawn or not was.is_withdrawn)
+    new_note is some(now) and now.child_id == was.child_id and now.author_id == was.author_id
   })
+}
+
+// A note that came back after being withdrawn would have missed any swaps in between.
+pub fn withdrawn_notes_stay_put(before: State, after: State) -> Bool {
+  after.notes.all_old_rows(before.notes, was => not was.is_withdrawn)
 }
 
 pub fn replies_go_in_the_recipients_thread(

@@ -138,6 +138,14 @@ pub State is saved_state.Stored {
     kept_afresh = tx.keeps_rule("a note that moves or changes needs a fresh acknowledgment", afresh)
     proved require kept_afresh
 
+    needed = rules.only_changed_notes_start_afresh(before, after)
+    kept_needed = tx.keeps_rule("a note is only sent again if it moves or changes", needed)
+    proved require kept_needed
+
+    standing = rules.acknowledgments_last(before, after)
+    kept_standing = tx.keeps_rule("an acknowledgment stands until the note is sent again", standing)
+    proved require kept_standing
+
     recorded = rules.departures_are_recorded(before, after)
     kept_recorded = tx.keeps_rule("a lost note records the day that its adult knew", recorded)
     proved require kept_recorded
@@ -145,6 +153,10 @@ pub State is saved_state.Stored {
     lasting = rules.departures_last(before, after)
     kept_lasting = tx.keeps_rule("a lost note's record lasts until it comes back", lasting)
     proved require kept_lasting
+
+    real = rules.departures_are_real(before, after)
+    kept_real = tx.keeps_rule("only an adult who had a note is recorded as losing it", real)
+    proved require kept_real
 
     by_recipient = rules.only_the_recipient_acknowledges(before, after, tx.user_id)
     kept_by_recipient = tx.keeps_rule("only the adult who has a note acknowledges it", by_recipient)
@@ -163,8 +175,12 @@ pub State is saved_state.Stored {
     proved require kept_by_office
 
     undeleted = rules.notes_are_kept(before, after)
-    kept_undeleted = tx.keeps_rule("no note is deleted or revived", undeleted)
+    kept_undeleted = tx.keeps_rule("a note is kept, with its child and its author", undeleted)
     proved require kept_undeleted
+
+    withdrawn_fixed = rules.withdrawn_notes_stay_put(before, after)
+    kept_withdrawn_fixed = tx.keeps_rule("a withdrawn note stays as it was", withdrawn_fixed)
+    proved require kept_withdrawn_fixed
 
     own_thread = rules.replies_go_in_the_recipients_thread(before, after, tx.user_id, tx.role)
     kept_own_thread =

@@ -112,19 +112,47 @@ test "a note that moves or changes needs a fresh acknowledgment" {
   }) == rule
 }
 
+test "a note is only sent again if it moves or changes" {
+  expect broken_by(
+    "olive",
+    :office,
+    db => change_boots(edit db, it => it.sent_to("dana", on_march(1))),
+  ) == "a note is only sent again if it moves or changes"
+}
+
+test "an acknowledgment stands until the note is sent again" {
+  var before = sample_state()
+  change_boots(edit before, it => Note {
+    ..it.acknowledged("dana", on_march(1)),
+    is_passed_on: true,
+  })
+
+  clears_acknowledgment = each(true, false)
+  expect broken_from(before, each("dana", "olive"), :office, 1, db => {
+    change_boots(edit db, it => {
+      if clears_acknowledgment {
+        Note { ..it, acknowledged_by: none }
+      } else {
+        Note { ..it, is_passed_on: false }
+      }
+    })
+  }) == "an acknowledgment stands until the note is sent again"
+}
+
 fn put_off_boots(edit db: State) {
   routing.send_again(edit db, "boots", Note { ..boots(), date: march(8), round: 1 }, on_march(1))
 }
 
 test "a lost note records the day that its adult knew" {
   expect broken_by("tess", :teacher, db => put_off_boots(edit db)) is none
-  (id, day, cause) = each(
-    ("sam", 4, Cause.day_changed),
-    ("dana", 8, Cause.day_changed),
-    ("dana", 4, Cause.schedule_changed),
+  (id, day, cause, round) = each(
+    ("sam", 4, Cause.day_changed, 2),
+    ("dana", 8, Cause.day_changed, 2),
+    ("dana", 4, Cause.schedule_changed, 2),
+    ("dana", 4, Cause.day_changed, 1),
   )
   var departures = Map<Text, Departure>()
-  departures[id] = Departure { date: march(day), cause, round: 2 }
+  departures[id] = Departure { date: march(day), cause, round }
   expect broken_by("tess", :teacher, db => {
     put_off_boots(edit db)
     change_boots(edit db, it => Note { ..it, departures })
@@ -146,6 +174,37 @@ test "a lost note's record lasts until it comes back" {
       back
     })
   }) == rule
+}
+
+fn with_departure(saved: Note, id: Str) -> Note {
+  var marked = saved
+  marked.departures[id] = Departure { date: march(4), cause: :day_changed, round: saved.round }
+  marked
+}
+
+test "only an adult who had a note is recorded as losing it" {
+  rule = "only an adult who had a note is recorded as losing it"
+  id = each("dana", "sam", "rosa")
+  expect broken_by("tess", :teacher, db => change_boots(edit db, it => with_departure(it, id)))
+    == rule
+  expect broken_by("tess", :teacher, db => {
+    routing.send(edit db, "new", with_departure(boots(), id), on_march(1))
+  }) == rule
+
+  // Dana does lose this one, to Sam.
+  expect broken_by("tess", :teacher, db => {
+    put_off_boots(edit db)
+    change_boots(edit db, it => with_departure(it, id))
+  }) == if id == "dana" { none } else { some(Text(rule)) }
+}
+
+test "someone who is taken off a child can't acknowledge a past day's note" {
+  var before = sample_state(), child = maya()
+  child.remove_guardian("dana")
+  routing.save_child(edit before, "maya", child, on_march(5))
+  expect broken_from(before, "dana", :guardian, 5, db => {
+    change_boots(edit db, it => it.acknowledged("dana", on_march(5)))
+  }) == "only the adult who has a note acknowledges it"
 }
 
 test "only the adult who has a note acknowledges it" {
@@ -187,7 +246,35 @@ test "only the office marks a note as passed on" {
 
 test "no note is deleted" {
   expect broken_by("tess", :admin, db => db.notes.remove("boots"))
-    == "no note is deleted or revived"
+    == "a note is kept, with its child and its author"
+}
+
+test "the office can't take over a note, or make it about another child" {
+  var before = sample_state()
+  before.children.put("twin", maya())
+  taken =
+    each(Note { ..boots(), author_id: "olive", text: "Hat" }, Note { ..boots(), child_id: "twin" })
+  expect broken_from(before, "olive", :office, 1, db => {
+    routing.send_again(edit db, "boots", Note { ..taken, round: 1 }, on_march(1))
+  }) == "a note is kept, with its child and its author"
+}
+
+test "a withdrawn note stays as it was" {
+  var before = sample_state()
+  change_boots(edit before, it => Note { ..it, is_withdrawn: true })
+  expect broken_from(before, "tess", :teacher, 1, db => {
+    change_boots(edit db, it => Note { ..it, is_withdrawn: false })
+  }) == "a withdrawn note stays as it was"
+
+  expect broken_from(before, "olive", :office, 1, db => {
+    db.children.put("maya", swapped_to_sam())
+    routing.send_again(
+      edit db,
+      "boots",
+      Note { ..boots(), round: 1, is_withdrawn: true },
+      on_march(1),
+    )
+  }) == "a withdrawn note stays as it was"
 }
 
 test "a reply is between the school and the note's guardian" {
