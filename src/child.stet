@@ -75,6 +75,17 @@ fn Child.if_current(self, guardian_id: Text?) -> Text? {
 // don't get those days back if they're added again.
 pub fn Child.remove_guardian(edit self, id: Str) {
   claim not @has_guardian(id)
+  claim every slot in 0..14 { @pattern[slot] != id }
+  claim every _, swap in @swaps { swap.guardian_id != id }
+
+  // Everyone else keeps just the days that they had.
+  claim every date: Date {
+    if (old self).guardian_on(date) == id {
+      @guardian_on(date) is none
+    } else {
+      @guardian_on(date) == (old self).guardian_on(date)
+    }
+  }
 
   if edit @guardians.get(id) is some(guardian) { guardian.is_current = false }
   for slot in 0..fortnight.days {

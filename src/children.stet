@@ -60,6 +60,7 @@ export mutation add(
 ) -> Text {
   access.check_office(user)
   id = tx.new_id()
+  if db.children.has(id) { panic("a new id is already a child's") }
   routing.save_child(edit db, id, Child { name, group }, tx.now)
   id
 }

@@ -1,5 +1,5 @@
-// The rules about notes and replies that `State.rules` holds every change to. Each compares the
-// data `before` and `after` the change.
+// The rules about notes, guardians and replies that `State.rules` holds every change to. Each
+// compares the data `before` and `after` the change.
 import time { Date }
 import ./access
 import ./note { Note }
@@ -155,6 +155,14 @@ pub fn withdrawn_notes_stay_put(before: State, after: State) -> Bool {
   after.notes.all_old_rows(before.notes, was => not was.is_withdrawn)
 }
 
+// Staff are kept from a family's replies by their place on that record, so it has to last.
+pub fn guardians_stay_on_record(before: State, after: State) -> Bool {
+  after.children.all_changes(before.children, (_, old_child, new_child) => {
+    was = old_child else return true
+    new_child is some(now) and was.guardians.all((id, _) => now.guardians.has(id))
+  })
+}
+
 pub fn replies_go_in_the_recipients_thread(
   before: State,
   after: State,
@@ -164,8 +172,20 @@ pub fn replies_go_in_the_recipients_thread(
   after.replies.all_changes(before.replies, (key, _, new_reply) => {
     reply = new_reply else return true
     saved = after.notes.get(key.0) else return false
-    saved.recipient_id == reply.owner
+    access.has_note(after, reply.owner, saved)
       and (reply.owner == user_id or access.handles_replies(after, user_id, rank, saved))
+  })
+}
+
+// A guardian's reply counts as new, until someone who may read it says otherwise.
+pub fn replies_are_new_until_read(before: State, after: State, user_id: Str, rank: Int) -> Bool {
+  are_marked = after.replies.all_changes(before.replies, (key, _, new_reply) => {
+    new_reply?.owner != user_id or after.unread.has((key.0, user_id))
+  })
+
+  are_marked and after.unread.all_changes(before.unread, (key, _, new_mark) => {
+    if new_mark is not none { return key.1 == user_id }
+    after.notes.get(key.0) is some(saved) and access.handles_replies(after, user_id, rank, saved)
   })
 }
 

@@ -122,6 +122,11 @@ pub State is saved_state.Stored {
     kept_office_only = tx.keeps_rule("only the office changes the records", office_only)
     proved require kept_office_only
 
+    on_record = rules.guardians_stay_on_record(before, after)
+    kept_on_record =
+      tx.keeps_rule("a child is kept, with everyone who was their guardian", on_record)
+    proved require kept_on_record
+
     routed = rules.notes_go_to_the_right_adult(before, after)
     kept_routed = tx.keeps_rule("a note goes to the adult who has the child that day", routed)
     proved require kept_routed
@@ -190,5 +195,9 @@ pub State is saved_state.Stored {
     replies_fixed = replies.all_old_rows(before.replies, _ => false)
     kept_replies_fixed = tx.keeps_rule("no reply is changed, moved or deleted", replies_fixed)
     proved require kept_replies_fixed
+
+    marked = rules.replies_are_new_until_read(before, after, tx.user_id, tx.role)
+    kept_marked = tx.keeps_rule("a reply is new until staff who may read it have done so", marked)
+    proved require kept_marked
   }
 }

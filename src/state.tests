@@ -72,6 +72,17 @@ test "only the office changes the records" {
   expect broken_by("ann", role, db => { db.school.zone = "Asia/Tokyo" }) == expected
 }
 
+test "a child is kept, with everyone who was their guardian" {
+  rule = "a child is kept, with everyone who was their guardian"
+  expect broken_by("olive", :office, db => db.children.remove("maya")) == rule
+
+  var child = maya()
+  child.remove_guardian("sam")
+  expect broken_by("olive", :office, db => db.children.put("maya", child)) is none
+  _ = child.guardians.swap_remove("sam")
+  expect broken_by("olive", :office, db => db.children.put("maya", child)) == rule
+}
+
 test "a note goes to the adult who has the child that day" {
   astray = boots().sent_to(each(some(Text("sam")), none), on_march(1))
   expect broken_by("tess", :teacher, db => db.notes.put("new", astray))
@@ -198,13 +209,16 @@ test "only an adult who had a note is recorded as losing it" {
   }) == if id == "dana" { none } else { some(Text(rule)) }
 }
 
-test "someone who is taken off a child can't acknowledge a past day's note" {
+test "someone who is taken off a child can't acknowledge a past day's note, or reply to it" {
   var before = sample_state(), child = maya()
   child.remove_guardian("dana")
   routing.save_child(edit before, "maya", child, on_march(5))
   expect broken_from(before, "dana", :guardian, 5, db => {
     change_boots(edit db, it => it.acknowledged("dana", on_march(5)))
   }) == "only the adult who has a note acknowledges it"
+
+  expect broken_from(before, "dana", :guardian, 5, db => add_danas_reply(edit db))
+    == "a reply is between the school and the note's guardian"
 }
 
 test "only the adult who has a note acknowledges it" {
@@ -277,11 +291,16 @@ test "a withdrawn note stays as it was" {
   }) == "a withdrawn note stays as it was"
 }
 
+fn add_danas_reply(edit db: State) {
+  db.replies.put(("boots", "second"), reply_in("dana"))
+  db.unread.put(("boots", "dana"), on_march(1))
+}
+
 test "a reply is between the school and the note's guardian" {
   rule = "a reply is between the school and the note's guardian"
   key = ("boots", "second")
-  expect broken_by(each("dana", "tess"), :teacher, db => db.replies.put(key, reply_in("dana")))
-    is none
+  expect broken_by("dana", :teacher, db => add_danas_reply(edit db)) is none
+  expect broken_by("tess", :teacher, db => db.replies.put(key, reply_in("dana"))) is none
   expect broken_by("sam", :admin, db => db.replies.put(key, reply_in("dana"))) == rule
   expect broken_by("sam", :guardian, db => db.replies.put(key, reply_in("sam"))) == rule
 }
@@ -289,4 +308,22 @@ test "a reply is between the school and the note's guardian" {
 test "no reply is changed, moved or deleted" {
   expect broken_by("dana", :admin, db => db.replies.remove(("boots", "first")))
     == "no reply is changed, moved or deleted"
+}
+
+test "a reply is new until staff who may read it have done so" {
+  rule = "a reply is new until staff who may read it have done so"
+  expect broken_by("dana", :guardian, db => db.replies.put(("boots", "second"), reply_in("dana")))
+    == rule
+  expect broken_by("sam", :guardian, db => db.unread.put(("boots", "dana"), on_march(1))) == rule
+
+  var before = sample_state()
+  add_danas_reply(edit before)
+  (user_id, role, expected) = each<(Text, Role, Text?)>(
+    ("tess", :teacher, none),
+    ("olive", :office, none),
+    ("theo", :teacher, rule),
+    ("sam", :admin, rule),
+  )
+  expect broken_from(before, user_id, role, 1, db => db.unread.remove(("boots", "dana")))
+    == expected
 }
