@@ -61,6 +61,19 @@ pub fn manages(person_id: Str, rank: Int, saved: Note) -> Bool {
 
 // The open notes that the user manages, earliest first.
 pub fn open_notes(db: State, user: User) -> List<(Text, Note)> {
+  claim succeeds == roles.is_staff(user.role)
+  claim if succeeds {
+    every id: Text {
+      if db.notes.row(id) is some(saved) and saved.is_open() and manages(user.id, user.role, saved) {
+        result.any(row => row.0 == id)
+      }
+    }
+  }
+
+  claim if succeeds {
+    every (id, saved) in result { identical(db.notes.row(id), some(saved)) and saved.is_open() }
+  }
+
   check_staff(user)
   db.notes
     .all_by(it => it.open)
@@ -90,6 +103,13 @@ pub fn own_notes(db: State, user: User) -> List<(Text, Note)> {
     row.1.recipient_id == user.id
       and db.children.row(row.1.child_id) is some(about)
       and about.guardians.get(user.id)?.is_current == true
+  }
+
+  claim every (id, saved) in result { identical(db.notes.row(id), some(saved)) }
+  claim every id: Text {
+    if db.notes.row(id) is some(saved) and has_note(db, user.id, saved) {
+      result.any(row => row.0 == id)
+    }
   }
 
   addressed = db.notes.all_with_key(it => it.recipient, user.id).to_list()

@@ -5,6 +5,7 @@ import server/backend { Now, Tx, User }
 import ./access
 import ./board { Summary }
 import ./note { Note, Words }
+import ./roles { Role }
 import ./state { State }
 
 // `due` are unacknowledged notes for today or earlier, and `coming` are those for later.
@@ -16,6 +17,33 @@ pub data Attention {
 }
 
 export query list(user: User, db: State, now: Now) -> Attention {
+  // Each note that hasn't been dealt with is on the office's list and its author's. It's flagged
+  // unless its adult can open it.
+  claim if succeeds {
+    every id: Text {
+      if db.notes.row(id) is some(saved)
+          and is_outstanding(saved)
+          and is_to_follow_up(user, saved) {
+        if not can_be_opened(db, saved) {
+          result.flagged.any(it => it.id == id)
+        } else if saved.date <= db.today(now) {
+          result.due.any(it => it.id == id)
+        } else {
+          result.coming.any(it => it.id == id)
+        }
+      }
+    }
+  }
+
+  // No other note is flagged.
+  claim if succeeds {
+    every listed in result.flagged {
+      db.notes.row(listed.id) is some(saved)
+        and is_outstanding(saved)
+        and not can_be_opened(db, saved)
+    }
+  }
+
   today = db.today(now)
   open = access.open_notes(db, user).map(((id, saved)) => board.summarize(db, user, id, saved))
   Attention {
@@ -25,6 +53,24 @@ export query list(user: User, db: State, now: Now) -> Attention {
     replied: access.notes_with_unread_replies(db, user)
       .map(((id, saved)) => board.summarize(db, user, id, saved)),
   }
+}
+
+// These three say what the list is for. They share nothing with the code that builds it.
+spec fn is_outstanding(saved: Note) -> Bool {
+  saved.acknowledged_by is none and not saved.is_withdrawn and not saved.is_passed_on
+}
+
+spec fn is_to_follow_up(user: User, saved: Note) -> Bool {
+  user.role >= Role.office.rank or saved.author_id == user.id
+}
+
+spec fn can_be_opened(db: State, saved: Note) -> Bool {
+  saved.recipient_id is some(id)
+    and db.people.row(id) is some(person)
+    and person.has_joined
+    and not person.is_disabled
+    and db.children.row(saved.child_id) is some(about)
+    and about.guardians.get(id)?.is_current == true
 }
 
 // Records that the office got the message through some other way. `seen` is the note's round.

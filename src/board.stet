@@ -5,6 +5,7 @@ import server/backend { Now, User }
 import ./access
 import ./note { Event, Kind, Note }
 import ./notes { Content }
+import ./roles
 import ./state { State }
 import ./status { Status }
 
@@ -26,6 +27,11 @@ pub data Summary {
 pub Summary is fields.Fields
 
 pub fn summarize(db: State, user: User, id: Str, saved: Note) -> Summary {
+  claim succeeds == (roles.is_staff(user.role) and db.children.row(saved.child_id) is not none)
+  claim if succeeds {
+    result.id == id and result.date == saved.date and result.status == status.of(db, saved)
+  }
+
   about = access.child_for_staff(db, user, saved.child_id)
   recipient_id = saved.recipient_id else ""
   Summary {

@@ -44,6 +44,25 @@ const days_kept_in_view = 7
 
 // Unless `with_older` is set, a note drops off the list a week after its day, once it's dealt with.
 export query list(user: User, db: State, now: Now, with_older: Bool) -> DailyList {
+  // It has every note that they have yet to acknowledge, however old, with its words and its day.
+  claim succeeds and every id: Text {
+    if db.notes.row(id) is some(saved) and is_theirs(db, user, saved) {
+      if with_older or (saved.acknowledged_by is none and not saved.is_withdrawn) {
+        result.notes.any(it => it.delivery.note_id == id)
+      }
+    }
+  }
+
+  claim succeeds and every mine in result.notes {
+    db.notes.row(mine.delivery.note_id) is some(saved)
+      and is_theirs(db, user, saved)
+      and mine.delivery.round == saved.round
+      and mine.date == saved.date
+      and mine.text == (if saved.is_withdrawn { "" } else { saved.text })
+      and mine.is_withdrawn == saved.is_withdrawn
+      and mine.is_acknowledged == (saved.acknowledged_by == user.id)
+  }
+
   today = db.today(now)
   enrolled = access.own_children(db, user).filter(it => not it.has_left)
   own = access.own_notes(db, user)
@@ -63,6 +82,12 @@ export query list(user: User, db: State, now: Now, with_older: Bool) -> DailyLis
   }
 }
 
+spec fn is_theirs(db: State, user: User, saved: Note) -> Bool {
+  saved.recipient_id == user.id
+    and db.children.row(saved.child_id) is some(about)
+    and about.guardians.get(user.id)?.is_current == true
+}
+
 fn coming_days(enrolled: [Child], user: User, today: Date) -> List<MyDay> {
   fortnight.dates_from(today, fortnight.days).map(date => MyDay {
     date,
@@ -71,6 +96,13 @@ fn coming_days(enrolled: [Child], user: User, today: Date) -> List<MyDay> {
 }
 
 fn describe(db: State, user: User, id: Str, saved: Note) -> MyNote {
+  claim succeeds
+    and result.delivery == Delivery { note_id: id, round: saved.round }
+    and result.date == saved.date
+    and result.text == (if saved.is_withdrawn { "" } else { saved.text })
+    and result.is_withdrawn == saved.is_withdrawn
+    and result.is_acknowledged == (saved.acknowledged_by is not none)
+
   MyNote {
     delivery: Delivery { note_id: id, round: saved.round },
     child: db.child_name(saved.child_id),
