@@ -50,6 +50,9 @@ pub fn notes_for_staff(db: State, user: User, from: Date) -> List<(Text, Note)> 
 }
 
 pub fn note_for_staff(db: State, user: User, id: Str) -> Note {
+  claim succeeds == (roles.is_staff(user.role) and db.notes.row(id) is not none)
+  claim if succeeds { identical(db.notes.row(id), some(result)) }
+
   check_staff(user)
   db.notes.get(id) else fail no_such_note()
 }
@@ -162,9 +165,32 @@ pub fn handles_replies(db: State, person_id: Str, rank: Int, saved: Note) -> Boo
 }
 
 pub fn notes_with_unread_replies(db: State, user: User) -> List<(Text, Note)> {
+  claim if roles.is_staff(user.role) and db.is_valid() { succeeds }
+  claim if succeeds {
+    every (id, saved) in result {
+      identical(db.notes.row(id), some(saved))
+        and db.children.row(saved.child_id) is not none
+        and handles_replies(db, user.id, user.role, saved)
+    }
+  }
+
+  claim if succeeds {
+    every key: (Text, Text) {
+      if db.unread.row(key) is not none and db.notes.row(key.0) is some(saved) {
+        if handles_replies(db, user.id, user.role, saved) { result.any(row => row.0 == key.0) }
+      }
+    }
+  }
+
   check_staff(user)
-  ids = Set.of(db.unread.all().keys().map(key => key.0)).keys()
+  marks = db.unread.all().keys()
+  ids = Set.of(marks.map(key => key.0)).keys()
+  prove every key: (Text, Text) { if db.unread.row(key) is not none { marks.has(key) } }
+  prove every key in marks { ids.has(key.0) }
+  prove every id in ids { any key in marks { key.0 == id } }
+  prove if db.is_valid() { every id in ids { db.notes.row(id) is not none } }
   found = ids.map(id => (id, note_for_staff(db, user, id)))
+  prove every id in ids { found.any(row => row.0 == id and identical(db.notes.row(id), some(row.1))) }
   found.filter(((_, saved)) => handles_replies(db, user.id, user.role, saved))
 }
 

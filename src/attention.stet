@@ -17,6 +17,8 @@ pub data Attention {
 }
 
 export query list(user: User, db: State, now: Now) -> Attention {
+  claim if user.role >= Role.teacher.rank and db.is_valid() { succeeds }
+
   // Each note that hasn't been dealt with is on the office's list and its author's. It's flagged
   // unless its adult can open it.
   claim if succeeds {
@@ -44,24 +46,48 @@ export query list(user: User, db: State, now: Now) -> Attention {
     }
   }
 
+  // A new reply is pointed out to the office and the note's author, unless it's about their child.
+  claim if succeeds {
+    every key: (Text, Text) {
+      if db.unread.row(key) is not none and db.notes.row(key.0) is some(saved) {
+        if is_to_follow_up(user, saved) and is_another_familys(db, user, saved) {
+          result.replied.any(it => it.id == key.0)
+        }
+      }
+    }
+  }
+
+  claim if succeeds {
+    every listed in result.replied {
+      db.notes.row(listed.id) is some(saved)
+        and is_to_follow_up(user, saved)
+        and is_another_familys(db, user, saved)
+    }
+  }
+
   today = db.today(now)
   open = access.open_notes(db, user).map(((id, saved)) => board.summarize(db, user, id, saved))
+  replied = access.notes_with_unread_replies(db, user)
+  prove every (id, saved) in replied { board.summarize(db, user, id, saved) succeeds }
   Attention {
     flagged: open.filter(it => it.status is not :waiting),
     due: open.filter(it => it.status is :waiting and it.date <= today),
     coming: open.filter(it => it.status is :waiting and it.date > today),
-    replied: access.notes_with_unread_replies(db, user)
-      .map(((id, saved)) => board.summarize(db, user, id, saved)),
+    replied: replied.map(((id, saved)) => board.summarize(db, user, id, saved)),
   }
 }
 
-// These three say what the list is for. They share nothing with the code that builds it.
+// These say what the list is for. They share nothing with the code that builds it.
 spec fn is_outstanding(saved: Note) -> Bool {
   saved.acknowledged_by is none and not saved.is_withdrawn and not saved.is_passed_on
 }
 
 spec fn is_to_follow_up(user: User, saved: Note) -> Bool {
   user.role >= Role.office.rank or saved.author_id == user.id
+}
+
+spec fn is_another_familys(db: State, user: User, saved: Note) -> Bool {
+  db.children.row(saved.child_id) is some(about) and not about.guardians.has(user.id)
 }
 
 spec fn can_be_opened(db: State, saved: Note) -> Bool {

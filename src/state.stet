@@ -85,6 +85,18 @@ pub fn State.is_with_right_adult(self, saved: Note) -> Bool {
   saved.is_withdrawn or saved.recipient_id == @guardian_on(saved.child_id, saved.date)
 }
 
+// A row that pointed at nothing would have the whole follow-up list refused.
+pub spec fn State.is_valid(self) -> Bool {
+  every id: Text {
+    if @notes.row(id) is some(saved) { @children.row(saved.child_id) is not none }
+  }
+    and every key: (Text, Text) {
+      if @unread.row(key) is not none { @notes.row(key.0) is not none }
+    }
+}
+
+pub proof fn new_state_is_valid() { claim State {}.is_valid() }
+
 pub const database = saved_state.Database<State>.new()
 
 // Users sign in with an email address that they've shown is theirs. Their session is in a cookie.
@@ -104,6 +116,17 @@ pub State is saved_state.Stored {
 
   fn add_to_change(before: State, edit after: State, edit tx: saved_state.Tx) {
     notices.queue_for_new_rounds(before, after, edit tx)
+  }
+
+  // At a start, these test `is_valid` on the rows that another release saved.
+  fn invariants(before: State, after: State, edit checks: saved_state.Checks) {
+    State { children, notes, unread, .. } = after
+
+    has_child = notes.all_new_values(before.notes, saved => saved.child_id, id => children.has(id))
+    checks.guard_rule("a note's child exists", has_child)
+
+    has_note = unread.all_changes(before.unread, (key, _, _) => notes.has(key.0))
+    checks.guard_rule("a new reply's note exists", has_note)
   }
 
   // This runs after every change, whichever mutation or job made it. If a rule is broken, nothing
@@ -199,5 +222,9 @@ pub State is saved_state.Stored {
     marked = rules.replies_are_new_until_read(before, after, tx.user_id, tx.role)
     kept_marked = tx.keeps_rule("a reply is new until staff who may read it have done so", marked)
     proved require kept_marked
+
+    if not tx.skips_proof {
+      proved require if before.is_valid() { after.is_valid() }
+    }
   }
 }

@@ -327,3 +327,11 @@ test "a reply is new until staff who may read it have done so" {
   expect broken_from(before, user_id, role, 1, db => db.unread.remove(("boots", "dana")))
     == expected
 }
+
+test "no row points at nothing" {
+  orphan = Note { ..boots(), child_id: "leo" }
+  expect broken_by("tess", :teacher, db => routing.send(edit db, "new", orphan, on_march(1)))
+    == "a note's child exists"
+  expect broken_by("dana", :guardian, db => db.unread.put(("hat", "dana"), on_march(1)))
+    == "a new reply's note exists"
+}
