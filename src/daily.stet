@@ -61,6 +61,7 @@ export query list(user: User, db: State, now: Now, with_older: Bool) -> DailyLis
       and mine.text == (if saved.is_withdrawn { "" } else { saved.text })
       and mine.is_withdrawn == saved.is_withdrawn
       and mine.is_acknowledged == (saved.acknowledged_by == user.id)
+      and identical(mine.messages, replies.messages(db, user, mine.delivery.note_id, user.id))
   }
 
   today = db.today(now)
@@ -102,6 +103,7 @@ fn describe(db: State, user: User, id: Str, saved: Note) -> MyNote {
     and result.text == (if saved.is_withdrawn { "" } else { saved.text })
     and result.is_withdrawn == saved.is_withdrawn
     and result.is_acknowledged == (saved.acknowledged_by is not none)
+    and identical(result.messages, replies.messages(db, user, id, user.id))
 
   MyNote {
     delivery: Delivery { note_id: id, round: saved.round },

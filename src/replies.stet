@@ -20,8 +20,14 @@ pub data Thread {
 
 // Returns one guardian's thread, oldest first. It's empty if the user may not read it.
 pub fn messages(db: State, user: User, note_id: Str, guardian_id: Str) -> List<Message> {
-  keys =
-    db.replies.all().under(note_id).keys().filter(key => db.replies.get(key)?.owner == guardian_id)
+  // A guardian gets the whole of their own thread.
+  spec thread = thread_keys(db, note_id, guardian_id)
+  claim if guardian_id == user.id {
+    result.size == thread.size
+      and every i, key in thread { access.read_reply(db, user, key)?.text == result[i].text }
+  }
+
+  keys = thread_keys(db, note_id, guardian_id)
   keys.filter_map(key => access.read_reply(db, user, key)).map(reply => Message {
     author: db.name_of(reply.author_id),
     is_from_guardian: reply.author_id == guardian_id,
@@ -30,8 +36,28 @@ pub fn messages(db: State, user: User, note_id: Str, guardian_id: Str) -> List<M
   })
 }
 
+pub fn thread_keys(db: State, note_id: Str, guardian_id: Str) -> List<(Text, Text)> {
+  claim every key in result {
+    key.0 == note_id and db.replies.row(key)?.owner == guardian_id
+  }
+
+  claim every key: (Text, Text) {
+    if key.0 == note_id and db.replies.row(key)?.owner == guardian_id { result.has(key) }
+  }
+
+  claim result.strictly_sorted((a, b) => a < b)
+
+  db.replies.all().under(note_id).keys().filter(key => db.replies.get(key)?.owner == guardian_id)
+}
+
 // Gives none if this member of staff may not read the note's threads, whether or not it has any.
 export query threads(user: User, db: State, note_id: Text) -> List<Thread>? {
+  claim if succeeds and result is not none {
+    db.notes.row(note_id) is some(saved)
+      and db.children.row(saved.child_id) is some(about)
+      and not about.guardians.has(user.id)
+  }
+
   saved = access.note_for_staff(db, user, note_id)
   if not access.handles_replies(db, user.id, user.role, saved) { return none }
 

@@ -1,0 +1,91 @@
+// Proves that what a guardian is sent doesn't depend on anyone else's replies. Nothing calls this.
+import time { Date }
+import server/backend { Now, User }
+import ./access
+import ./account
+import ./board
+import ./children
+import ./daily
+import ./replies
+import ./state { State }
+
+// The two have the same school, people, children and notes, and the same threads for this user.
+// Other threads, and which are unread, may differ in any way.
+spec fn differ_only_in_others_replies(one: State, other: State, user: User) -> Bool {
+  identical(other, State { ..one, replies: other.replies, unread: other.unread })
+    and every key: (Text, Text) {
+      if one.replies.row(key)?.owner == user.id or other.replies.row(key)?.owner == user.id {
+        identical(one.replies.row(key), other.replies.row(key))
+      }
+    }
+}
+
+pub proof fn daily_list_hides_others_replies(
+  one: State,
+  other: State,
+  user: User,
+  now: Now,
+  with_older: Bool,
+) {
+  require differ_only_in_others_replies(one, other, user)
+  claim identical(daily.list(user, one, now, with_older), daily.list(user, other, now, with_older))
+
+  prove every id: Text {
+    identical(replies.messages(one, user, id, user.id), replies.messages(other, user, id, user.id))
+  } by {
+    own_thread_is_the_same(one, other, user, id)
+  }
+}
+
+// A guardian who works at the school has these screens too.
+pub fn staff_screens_hide_replies(
+  one: State,
+  other: State,
+  user: User,
+  now: Now,
+  id: Text,
+  day: Date?,
+) -> ProofOnly<Bool> fails nothing {
+  proved require differ_only_in_others_replies(one, other, user)
+  claim result
+
+  me = ask_both(one, other, db => account.me(user, db, now))
+  listed = ask_both(one, other, db => children.list(user, db, now, day))
+  posted = ask_both(one, other, db => board.list(user, db, now, day))
+  details = ask_both(one, other, db => board.details(user, db, now, id))
+  proof_only(
+    identical(me.0, me.1)
+      and identical(listed.0, listed.1)
+      and identical(posted.0, posted.1)
+      and identical(details.0, details.1),
+  )
+}
+
+// A refusal can give a secret away too, so those are compared as well.
+type Outcome<T, E> = answered(T) | refused(E)
+
+fn ask_both<T, E>(
+  one: State,
+  other: State,
+  ask: fn(State) -> T fails E,
+) -> (Outcome<T, E>, Outcome<T, E>) {
+  (outcome(one, ask), outcome(other, ask))
+}
+
+fn outcome<T, E>(db: State, ask: fn(State) -> T fails E) -> Outcome<T, E> {
+  :answered(ask(db) catch refusal { return :refused(refusal) })
+}
+
+proof fn own_thread_is_the_same(one: State, other: State, user: User, id: Text) {
+  require differ_only_in_others_replies(one, other, user)
+  claim identical(
+    replies.messages(one, user, id, user.id),
+    replies.messages(other, user, id, user.id),
+  )
+
+  keys = replies.thread_keys(one, id, user.id)
+  same_members_sorted(keys, replies.thread_keys(other, id, user.id), (a, b) => a < b)
+  prove every key in keys {
+    identical(access.read_reply(one, user, key), access.read_reply(other, user, key))
+  }
+}
