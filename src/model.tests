@@ -2,156 +2,258 @@
 // The model has its own idea of days and patterns, and shares no code with the server.
 import calls { Edit, Seen }
 import random
-import server/scenarios { Checkpoint, TestClient, checkpoint, move_clock }
-import ./board
-import ./cast { Cast, notes_of, subjects_to }
+import server/scenarios { Checkpoint, TestClient, checkpoint, move_clock, wait }
+import ./attention
+import ./board { Summary }
+import ./cast { Cast, notes_of }
 import ./child { alternate_weeks, march }
+import ./children
 import ./daily { Delivery }
+import ./guardians { Contact }
 import ./main { play }
 import ./notes { Content }
 import ./schedule { Span }
 
 // These are days of March. A week ends on the 7th.
 type Day = Int where 6 <= it <= 9
-type Adult = dana | sam
 
-// One of the three notes that every run opens with, so that several steps meet on the same one.
-type Which = Int where 0 <= it <= 2
+table Adult | title: Str {
+  dana      | "Dana"
+  sam       | "Sam"
+}
+
+// Each child's weeks alternate between two adults, and `first` begins with the earlier week.
+table Kid | title: Str | first: Adult | second: Adult {
+  maya    | "Maya"     | :dana        | :sam
+  ben     | "Ben"      | :sam         | :dana
+}
+
+// Tess teaches, and Olive runs the office.
+type Staff = tess | olive
+
+// One of the five notes that every run opens with, so that several steps meet on the same one.
+type Which = Int where 0 <= it <= 4
+
+const opening: List<Step> = [
+  :post(:tess, :maya, 8), :post(:tess, :maya, 6), :post(:tess, :maya, 7), :post(:tess, :ben, 7),
+  :post(:olive, :maya, 8), :look(:dana), :look(:sam),
+]
 
 type Step =
-  | post(Day)
+  | post(Staff, Kid, Day)
   | change_day(Which, Day)
   | reword(Which)
   | withdraw(Which)
-  | swap(Day, Adult?)
-  | undo_swap(Day)
-  | trade_weeks
+  | pass_on(Which)
+  | swap(Kid, Day, Adult?)
+  | undo_swap(Kid, Day)
+  | trade_weeks(Kid)
   | look(Adult)
   | acknowledge_what_was_seen(Adult)
   | sleep
 
 type Steps = List<Step> where it.size <= 25
 
+// ## The model
+
 // `is_on_screen` says that its holder has looked at their list since it last came to them.
 data ModelNote {
   id: Text,
+  author: Staff,
+  kid: Kid,
   day: Day,
   holder: Adult?,
   is_on_screen: Bool = false,
   is_acknowledged: Bool = false,
+  is_passed_on: Bool = false,
   is_withdrawn: Bool = false,
 }
 
+fn ModelNote.is_open(self) -> Bool { not (@is_acknowledged or @is_passed_on or @is_withdrawn) }
+
 // An adult had a note for `day`, and it hasn't come back to them.
-data Loss { adult: Adult, note_id: Text, day: Day, is_by_change_of_day: Bool }
+data Loss { adult: Adult, note_id: Text, kid: Kid, day: Day, is_by_change_of_day: Bool }
 
 data Model {
-  today: Day = 6,
-  dana_goes_first: Bool = true,
-  swaps: Map<Int, Adult?> = Map(),
+  today: Int = 6,
+  traded: Set<Kid> = Set(),
+  swaps: Map<(Kid, Int), Adult?> = Map(),
   notes: List<ModelNote> = [],
   screens: Map<Adult, List<Delivery>> = Map(),
   losses: List<Loss> = [],
-  change_of_plan_mails: List<(Adult, Day)> = [],
+  mails: List<(Adult, Text)> = [],  // The subjects that the latest step should have sent.
 }
 
-fn Model.who_has(self, day: Day) -> Adult? {
-  if @swaps.get(day) is some(swapped_to) { return swapped_to }
-  if (day <= 7) == @dana_goes_first { :dana } else { :sam }
+fn Model.weeks_of(self, kid: Kid) -> (Adult, Adult) {
+  if @traded.has(kid) { (kid.second, kid.first) } else { (kid.first, kid.second) }
+}
+
+fn Model.who_has(self, kid: Kid, day: Day) -> Adult? {
+  if @swaps.get((kid, day)) is some(swapped_to) { return swapped_to }
+  (earlier, later) = @weeks_of(kid)
+  if day <= 7 { earlier } else { later }
 }
 
 fn Model.move_notes(edit self) {
   for i in 0..@notes.size {
-    day = @notes[i].day
-    if @can_change(i) and @notes[i].holder != @who_has(day) { @send_again(i, day) }
+    (kid, day) = (@notes[i].kid, @notes[i].day)
+    if @can_change(i) and @notes[i].holder != @who_has(kid, day) { @send_again(i, day) }
   }
 }
 
 fn Model.can_change(self, i: Int) -> Bool { @notes[i].day >= @today and not @notes[i].is_withdrawn }
 
 fn Model.send_again(edit self, i: Int, day: Day) {
-  (was, holder) = (copy @notes[i], @who_has(day))
-  @notes[i] = ModelNote { id: was.id, day, holder }
+  was = copy @notes[i]
+  (kid, holder) = (was.kid, @who_has(was.kid, day))
+  @notes[i] = ModelNote { id: was.id, author: was.author, kid, day, holder }
+  @mail(holder, "A note about {kid.title} for {day_name(day)}")
   @losses.retain(it => it.note_id != was.id or it.adult != holder)
   if was.holder is some(adult) and adult != holder {
-    @losses.push(Loss { adult, note_id: was.id, day: was.day, is_by_change_of_day: day != was.day })
-    if day != was.day { @change_of_plan_mails.push((adult, was.day)) }
+    is_by_change_of_day = day != was.day
+    @losses.push(Loss { adult, note_id: was.id, kid, day: was.day, is_by_change_of_day })
+    if is_by_change_of_day { @mail_change_of_plan(was) }
   }
 }
 
-// The days under which an adult's list has a line of that kind.
-fn Model.days_with_line(self, adult: Adult, is_by_change_of_day: Bool) -> List<Day> {
-  theirs = @losses.filter(it => it.adult == adult and it.is_by_change_of_day == is_by_change_of_day)
+fn Model.mail(edit self, to: Adult?, subject: Text) {
+  if to is some(adult) { @mails.push((adult, subject)) }
+}
+
+fn Model.mail_change_of_plan(edit self, was: ModelNote) {
+  @mail(was.holder, "A change of plan for {was.kid.title} on {day_name(was.day)}")
+}
+
+table day_name(day: Day) -> Str {
+  6 => "Saturday, March 6"
+  7 => "Sunday, March 7"
+  8 => "Monday, March 8"
+  9 => "Tuesday, March 9"
+}
+
+// The days under which an adult's list has a line of that kind about the child.
+fn Model.days_with_line(self, adult: Adult, kid: Kid, is_by_change_of_day: Bool) -> List<Day> {
+  theirs = @losses.filter(it => {
+    it.adult == adult and it.kid == kid and it.is_by_change_of_day == is_by_change_of_day
+  })
+
   Set.of(theirs.map(it => it.day))
     .keys()
-    .filter(day => day >= @today and (is_by_change_of_day or @who_has(day) != adult))
+    .filter(day => day >= @today and (is_by_change_of_day or @who_has(kid, day) != adult))
     .sorted()
 }
 
-fn client(the: Cast, adult: Adult) -> TestClient {
-  if adult is :dana { the.dana } else { the.sam }
+// ## The server
+
+data Stage {
+  the: Cast,
+  child_ids: Map<Kid, Text> = Map(),
+  ids: Map<Adult, Text> = Map(),
+  clients: Map<Adult, TestClient> = Map(),
 }
 
-fn id_of(the: Cast, adult: Adult) -> Text {
-  if adult is :dana { the.dana_id } else { the.sam_id }
+fn Stage.new() -> Stage {
+  the = Cast()
+  var stage = Stage { the }
+  stage.join(:dana, the.dana, the.dana_id)
+  stage.join(:sam, the.sam, the.sam_id)
+  ben = the.office.send(Server.children.add("Ben", ""))
+  for adult in [Kid.ben.first, Kid.ben.second] {
+    the.office.send(Server.guardians.add(ben, stage.id(adult), Contact {}))
+  }
+
+  stage.child_ids[:maya] = the.maya
+  stage.child_ids[:ben] = ben
+  stage.about(:ben).set_pattern(alternate_weeks(stage.id(Kid.ben.first), stage.id(Kid.ben.second)))
+  stage
 }
+
+fn Stage.join(edit self, adult: Adult, client: TestClient, id: Text) {
+  @clients[adult] = client
+  @ids[adult] = id
+}
+
+fn Stage.id(self, adult: Adult) -> Text { @ids.get(adult) else panic("they have joined") }
+
+fn Stage.client(self, adult: Adult) -> TestClient {
+  @clients.get(adult) else panic("they have joined")
+}
+
+fn Stage.staff(self, member: Staff) -> TestClient {
+  if member is :tess { @the.teacher } else { @the.office }
+}
+
+// The cast's helpers, for one child, with `author` as the one who writes.
+fn Stage.about(self, kid: Kid, author: Staff = :tess) -> Cast {
+  Cast { ..@the, maya: @child_ids.get(kid) else panic("they were added"), teacher: @staff(author) }
+}
+
+fn Stage.author_of(self, written: ModelNote) -> Cast { @about(written.kid, author: written.author) }
 
 // Takes the step in the model and on the server.
-fn Model.apply(edit self, the: Cast, step: Step) {
+fn Model.apply(edit self, stage: Stage, step: Step) {
+  office = stage.the.office
   match step {
-    :post(day) if day < @today => expect the.post(march(day), "Boots") fails _
-    :post(day) =>
-      @notes.push(ModelNote { id: the.post(march(day), "Boots"), day, holder: @who_has(day) })
+    :post(author, kid, day) if day < @today =>
+      expect stage.about(kid, author: author).post(march(day), "Boots") fails _
+    :post(author, kid, day) => {
+      id = stage.about(kid, author: author).post(march(day), "Boots")
+      @notes.push(ModelNote { id, author, kid, day, holder: none })
+      @send_again(@notes.size - 1, day)
+    }
     :change_day(i, day) if day < @today or not @can_change(i) =>
-      expect the.change_day(@notes[i].id, march(day)) fails _
+      expect stage.author_of(@notes[i]).change_day(@notes[i].id, march(day)) fails _
     :change_day(i, day) => {
-      the.change_day(@notes[i].id, march(day))
+      stage.author_of(@notes[i]).change_day(@notes[i].id, march(day))
       if day != @notes[i].day { @send_again(i, day) }
     }
     :reword(i) => if @can_change(i) {
-      was = the.content_of(@notes[i].id)
+      was = stage.the.content_of(@notes[i].id)
       change = Edit.of(was, Content { ..was, text: was.text + "!" })
-      _ = the.teacher.send(Server.notes.update(@notes[i].id, change))
+      _ = stage.staff(@notes[i].author).send(Server.notes.update(@notes[i].id, change))
       @send_again(i, @notes[i].day)
     }
     :withdraw(i) => {
       was = copy @notes[i]
-      the.withdraw(was.id)
-      if @can_change(i) and was.is_acknowledged and was.holder is some(adult) {
-        @change_of_plan_mails.push((adult, was.day))
-      }
-
+      stage.author_of(was).withdraw(was.id)
+      if @can_change(i) and was.is_acknowledged { @mail_change_of_plan(was) }
       @notes[i].is_withdrawn = true
     }
-    :swap(day, _) | :undo_swap(day) if day < @today => expect the.swap(march(day), none) fails _
-    :swap(day, to) => {
-      the.swap(march(day), to.map(adult => id_of(the, adult)))
-      @swaps[day] = to
-    }
-    :undo_swap(day) => {
-      span = Span { first: march(day), last: march(day) }
-      the.office.send(Server.schedule.undo_swap(the.maya, the.seen_calendar(), span))
-      _ = @swaps.swap_remove(day)
-    }
-    :trade_weeks => {
-      @dana_goes_first = not @dana_goes_first
-      (first, second) = if @dana_goes_first {
-        (the.dana_id, the.sam_id)
+    :pass_on(i) => {
+      round = office.send(Server.board.details(@notes[i].id)).summary.round
+      passing_on = Server.attention.pass_on(@notes[i].id, Seen.of(round), "Phoned")
+      if @notes[i].is_open() {
+        office.send(passing_on)
+        @notes[i].is_passed_on = true
       } else {
-        (the.sam_id, the.dana_id)
+        expect office.send(passing_on) fails e and e.kind is :invalid
       }
-
-      the.set_pattern(alternate_weeks(first, second))
+    }
+    :swap(kid, day, _) | :undo_swap(kid, day) if day < @today =>
+      expect stage.about(kid).swap(march(day), none) fails _
+    :swap(kid, day, to) => {
+      stage.about(kid).swap(march(day), to.map(adult => stage.id(adult)))
+      @swaps[(kid, day)] = to
+    }
+    :undo_swap(kid, day) => {
+      (the, span) = (stage.about(kid), Span { first: march(day), last: march(day) })
+      office.send(Server.schedule.undo_swap(the.maya, the.seen_calendar(), span))
+      _ = @swaps.swap_remove((kid, day))
+    }
+    :trade_weeks(kid) => {
+      if @traded.has(kid) { _ = @traded.swap_remove(kid) } else { _ = @traded.add(kid) }
+      (earlier, later) = @weeks_of(kid)
+      stage.about(kid).set_pattern(alternate_weeks(stage.id(earlier), stage.id(later)))
     }
     :look(adult) => {
-      @screens[adult] = notes_of(client(the, adult)).map(it => it.delivery)
+      @screens[adult] = notes_of(stage.client(adult)).map(it => it.delivery)
       for edit it in @notes {
         if it.holder == adult { it.is_on_screen = true }
       }
     }
     :acknowledge_what_was_seen(adult) => {
       for seen in @screens.get(adult) else [] {
-        _ = client(the, adult).post_call(Server.daily.acknowledge(Seen.of(seen)))
+        _ = stage.client(adult).post_call(Server.daily.acknowledge(Seen.of(seen)))
       }
 
       for edit it in @notes {
@@ -169,65 +271,86 @@ fn Model.apply(edit self, the: Cast, step: Step) {
   @move_notes()
 }
 
-fn Model.check(self, the: Cast) {
-  for adult in Adult.all {
-    expected = @notes.filter(it => it.holder == adult).sorted_by(it => it.day)
-    expect notes_of(client(the, adult)).map(it => (it.delivery.note_id, it.is_acknowledged))
-      == expected.map(it => (it.id, it.is_acknowledged))
-  }
+// ## Comparing them
 
-  flagged = the.office.send(Server.board.list(march(1))).filter(it => it.status is :nobody)
-  expect flagged.map(it => it.id).sorted()
-    == @notes.filter(it => it.holder is none and not it.is_withdrawn).map(it => it.id)
+fn Model.check_list(self, stage: Stage, adult: Adult) {
+  listed = stage.client(adult).send(Server.daily.list(false))
+  expected = @notes.filter(it => it.holder == adult).sorted_by(it => it.day)
+  expect listed.notes.map(it => (it.delivery.note_id, it.child, it.date, it.is_acknowledged))
+    == expected.map(it => (it.id, Text(it.kid.title), march(it.day), it.is_acknowledged))
+
+  // An adult who has lost a note is told about the day that they knew, and about no other.
+  for kid in Kid.all {
+    for is_by_change_of_day in [true, false] {
+      shown = listed.moved_away.filter(it => {
+        it.child == kid.title and (it.cause is :day_changed) == is_by_change_of_day
+      })
+
+      expect shown.map(it => it.date)
+        == @days_with_line(adult, kid, is_by_change_of_day).map(day => march(day))
+    }
+  }
 }
 
-// An adult who has lost a note is told about the day that they knew, and about no other.
-fn Model.check_what_is_told(self, the: Cast, adult: Adult, since: Checkpoint) {
-  lines = client(the, adult).send(Server.daily.list(false)).moved_away
-  for is_by_change_of_day in [true, false] {
-    shown = lines.filter(it => (it.cause is :day_changed) == is_by_change_of_day)
-    expect shown.map(it => it.date)
-      == @days_with_line(adult, is_by_change_of_day).map(day => march(day))
-  }
+fn ids_in(listed: [Summary]) -> List<Text> { listed.map(it => it.id) }
 
-  subjects = subjects_to(if adult is :dana { "Dana" } else { "Sam" }, since)
-  expect subjects.filter(it => it.starts_with("A change of plan"))
-    == @change_of_plan_mails
-      .filter(it => it.0 == adult)
-      .map(((_, day)) => "A change of plan for Maya on {weekday(day)}, March {day}")
+fn Model.check_follow_up(self, stage: Stage, member: Staff) {
+  theirs = @notes.filter(it => member is not :tess or it.author is :tess)
+  open = theirs.filter(it => it.is_open()).sorted_by(it => it.day)
+  waiting = open.filter(it => it.holder is not none)
+  listed = stage.staff(member).send(Server.attention.list())
+  expect ids_in(listed.flagged) == open.filter(it => it.holder is none).map(it => it.id)
+  expect ids_in(listed.due) == waiting.filter(it => it.day <= @today).map(it => it.id)
+  expect ids_in(listed.coming) == waiting.filter(it => it.day > @today).map(it => it.id)
 }
 
-table weekday(day: Day) -> Str {
-  6 => "Saturday"
-  7 => "Sunday"
-  8 => "Monday"
-  9 => "Tuesday"
+fn Model.status_of(self, it: ModelNote) -> Str {
+  if it.is_withdrawn { return "withdrawn" }
+  if it.is_acknowledged { return "acknowledged" }
+  if it.is_passed_on { return "passed_on" }
+  if it.holder is none { "nobody" } else { "waiting" }
+}
+
+fn Model.check_board(self, stage: Stage) {
+  listed = stage.the.office.send(Server.board.list(march(1)))
+  expect listed.map(it => "{it.id} {it.recipient} {it.status.name}")
+    == @notes
+      .sorted_by(it => it.day)
+      .map(it => "{it.id} {it.holder?.title else ""} {@status_of(it)}")
+}
+
+fn Model.check_mail(self, adult: Adult, since: Checkpoint) {
+  sent = since.outgoing_calls("MAIL {adult.title}@example.com").map(call => call.header("subject"))
+  expect sent.sorted() == @mails.filter(it => it.0 == adult).map(it => it.1).sorted()
 }
 
 fn compare(steps: List<Step>) {
-  the = Cast()
+  stage = Stage()
   move_clock(24h * 5)
   var model = Model {}
-  since = checkpoint()
-  opening: List<Step> = [:post(8), :post(6), :post(7), :look(:dana), :look(:sam)]
   for step in opening + steps {
-    model.apply(the, step)
-    model.check(the)
-    for adult in Adult.all { model.check_what_is_told(the, adult, since) }
+    since = checkpoint()
+    model.mails.clear()
+    model.apply(stage, step)
+    model.check_board(stage)
+    for member in Staff.all { model.check_follow_up(stage, member) }
+    for adult in Adult.all { model.check_list(stage, adult) }
+    wait(20s)
+    for adult in Adult.all { model.check_mail(adult, since) }
   }
 }
 
-test "each guardian's list and the office's flags match the model" (steps: Steps) with scenarios {
+test "every list and email matches the model" (steps: Steps) with scenarios {
   set_time_limit(5m)
   play(() => compare(steps))
 }
 
-fn every_step() -> List<Step> {
-  var steps: List<Step> = [:trade_weeks, :sleep]
+fn every_step(kid: Kid) -> List<Step> {
+  var steps: List<Step> = [:trade_weeks(kid), :sleep]
   for day in 6..=9 {
-    steps.extend([:post(day), :undo_swap(day), :swap(day, none)])
-    for adult in Adult.all {
-      steps.extend([:swap(day, adult), :look(adult), :acknowledge_what_was_seen(adult)])
+    steps.extend([:post(:tess, kid, day), :undo_swap(kid, day), :swap(kid, day, none)])
+    for adult in [kid.first, kid.second] {
+      steps.extend([:swap(kid, day, adult), :look(adult), :acknowledge_what_was_seen(adult)])
     }
   }
 
@@ -237,7 +360,7 @@ fn every_step() -> List<Step> {
 // Generated lists are mostly short, and it takes a long one for a note to move away and back.
 test "they still match when every step is taken twice, in a shuffled order" with scenarios {
   set_time_limit(5m)
-  var steps = every_step() + every_step(), rng = random.new(each(1, 2, 3, 4))
+  var steps = every_step(:maya) + every_step(:maya), rng = random.new(each(1, 2, 3, 4))
   rng.shuffle(edit steps)
   play(() => compare(steps))
 }
@@ -245,13 +368,32 @@ test "they still match when every step is taken twice, in a shuffled order" with
 // Here no day passes until the end, so the note is still coming at each step.
 test "they still match when one note keeps changing its day among swaps" with scenarios {
   set_time_limit(5m)
-  var steps: List<Step> = [:trade_weeks, :reword(1)], rng = random.new(each(1, 2, 3, 4))
+  var steps: List<Step> = [:trade_weeks(:maya), :reword(1)], rng = random.new(each(1, 2, 3, 4))
   for day in 6..=9 {
-    steps.extend([:change_day(0, day), :undo_swap(day), :swap(day, none), :change_day(1, day)])
-    for adult in Adult.all { steps.extend([:swap(day, adult), :change_day(1, day)]) }
+    steps.extend([
+      :change_day(0, day),
+      :undo_swap(:maya, day),
+      :swap(:maya, day, none),
+      :change_day(1, day),
+    ])
+    for adult in [Adult.dana, :sam] {
+      steps.extend([:swap(:maya, day, adult), :change_day(1, day)])
+    }
   }
 
   rng.shuffle(edit steps)
   steps.extend([:withdraw(0), :change_day(1, 6), :sleep, :sleep, :sleep])
+  play(() => compare(steps))
+}
+
+test "they still match when two children's schedules change, and notes are passed on"
+    with scenarios {
+  set_time_limit(5m)
+  var steps = every_step(:maya) + every_step(:ben), rng = random.new(each(1, 2, 3, 4))
+  for i in 0..=4 {
+    steps.extend([:pass_on(i), :pass_on(i), :reword(i), :change_day(i, 9)])
+  }
+
+  rng.shuffle(edit steps)
   play(() => compare(steps))
 }
