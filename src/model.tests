@@ -3,6 +3,7 @@
 import calls { Edit, Seen }
 import random
 import server/scenarios { Checkpoint, TestClient, checkpoint, move_clock, wait }
+import ./account { signed_in }
 import ./attention
 import ./board { Summary }
 import ./cast { Cast, notes_of }
@@ -12,7 +13,9 @@ import ./daily { Delivery }
 import ./guardians { Contact }
 import ./main { play }
 import ./notes { Content }
+import ./people
 import ./schedule { Span }
+import ./school { set_zone }
 
 // These are days of March. A week ends on the 7th.
 type Day = Int where 6 <= it <= 9
@@ -48,6 +51,9 @@ type Step =
   | swap(Kid, Day, Adult?)
   | undo_swap(Kid, Day)
   | trade_weeks(Kid)
+  | remove_or_add_back(Kid, Adult)
+  | disable_or_enable(Adult)
+  | change_zone
   | look(Adult)
   | acknowledge_what_was_seen(Adult)
   | sleep
@@ -75,8 +81,12 @@ fn ModelNote.is_open(self) -> Bool { not (@is_acknowledged or @is_passed_on or @
 data Loss { adult: Adult, note_id: Text, kid: Kid, day: Day, is_by_change_of_day: Bool }
 
 data Model {
-  today: Int = 6,
+  day_in_utc: Int = 6,
+  is_a_day_behind: Bool = false,
+  guardians: Set<(Kid, Adult)>,
+  disabled: Set<Adult> = Set(),
   traded: Set<Kid> = Set(),
+  weeks: Map<Kid, (Adult?, Adult?)> = Map(),
   swaps: Map<(Kid, Int), Adult?> = Map(),
   notes: List<ModelNote> = [],
   screens: Map<Adult, List<Delivery>> = Map(),
@@ -84,8 +94,53 @@ data Model {
   mails: List<(Adult, Text)> = [],  // The subjects that the latest step should have sent.
 }
 
-fn Model.weeks_of(self, kid: Kid) -> (Adult, Adult) {
-  if @traded.has(kid) { (kid.second, kid.first) } else { (kid.first, kid.second) }
+fn Model.new() -> Model {
+  var model = Model {
+    guardians: Set.of(Kid.all.flat_map(kid => [(kid, kid.first), (kid, kid.second)])),
+  }
+
+  for kid in Kid.all { model.set_weeks(kid) }
+  model
+}
+
+fn Model.today(self) -> Int {
+  if @is_a_day_behind { @day_in_utc - 1 } else { @day_in_utc }
+}
+
+fn Model.is_guardian(self, kid: Kid, adult: Adult) -> Bool { @guardians.has((kid, adult)) }
+
+fn Model.holds(self, adult: Adult, it: ModelNote) -> Bool {
+  it.holder == adult and @is_guardian(it.kid, adult)
+}
+
+fn Model.can_be_opened(self, it: ModelNote) -> Bool {
+  it.holder is some(adult) and @holds(adult, it) and not @disabled.has(adult)
+}
+
+fn Model.can_act_on(self, adult: Adult, it: ModelNote) -> Bool {
+  it.holder == adult and @can_be_opened(it) and not it.is_withdrawn
+}
+
+fn Model.weeks_of(self, kid: Kid) -> (Adult?, Adult?) { @weeks.get(kid) else (none, none) }
+
+// Gives the weeks to their usual adults, or to nobody in place of one who has been removed.
+fn Model.set_weeks(edit self, kid: Kid) {
+  first: Adult? = if @is_guardian(kid, kid.first) { kid.first } else { none }
+  second: Adult? = if @is_guardian(kid, kid.second) { kid.second } else { none }
+  @weeks[kid] = if @traded.has(kid) { (second, first) } else { (first, second) }
+}
+
+fn Model.remove_guardian(edit self, kid: Kid, adult: Adult) {
+  _ = @guardians.swap_remove((kid, adult))
+  (earlier, later) = @weeks_of(kid)
+  @weeks[kid] = (other_than(adult, earlier), other_than(adult, later))
+  for key, edit to in @swaps {
+    if key.0 == kid { to = other_than(adult, to) }
+  }
+}
+
+fn other_than(removed: Adult, adult: Adult?) -> Adult? {
+  if adult == removed { none } else { adult }
 }
 
 fn Model.who_has(self, kid: Kid, day: Day) -> Adult? {
@@ -101,7 +156,9 @@ fn Model.move_notes(edit self) {
   }
 }
 
-fn Model.can_change(self, i: Int) -> Bool { @notes[i].day >= @today and not @notes[i].is_withdrawn }
+fn Model.can_change(self, i: Int) -> Bool {
+  @notes[i].day >= @today() and not @notes[i].is_withdrawn
+}
 
 fn Model.send_again(edit self, i: Int, day: Day) {
   was = copy @notes[i]
@@ -117,7 +174,7 @@ fn Model.send_again(edit self, i: Int, day: Day) {
 }
 
 fn Model.mail(edit self, to: Adult?, subject: Text) {
-  if to is some(adult) { @mails.push((adult, subject)) }
+  if to is some(adult) and not @disabled.has(adult) { @mails.push((adult, subject)) }
 }
 
 fn Model.mail_change_of_plan(edit self, was: ModelNote) {
@@ -133,13 +190,14 @@ table day_name(day: Day) -> Str {
 
 // The days under which an adult's list has a line of that kind about the child.
 fn Model.days_with_line(self, adult: Adult, kid: Kid, is_by_change_of_day: Bool) -> List<Day> {
+  if not @is_guardian(kid, adult) { return [] }
   theirs = @losses.filter(it => {
     it.adult == adult and it.kid == kid and it.is_by_change_of_day == is_by_change_of_day
   })
 
   Set.of(theirs.map(it => it.day))
     .keys()
-    .filter(day => day >= @today and (is_by_change_of_day or @who_has(kid, day) != adult))
+    .filter(day => day >= @today() and (is_by_change_of_day or @who_has(kid, day) != adult))
     .sorted()
 }
 
@@ -164,8 +222,14 @@ fn Stage.new() -> Stage {
 
   stage.child_ids[:maya] = the.maya
   stage.child_ids[:ben] = ben
-  stage.about(:ben).set_pattern(alternate_weeks(stage.id(Kid.ben.first), stage.id(Kid.ben.second)))
+  stage.set_weeks(:ben, (Kid.ben.first, Kid.ben.second))
   stage
+}
+
+fn Stage.set_weeks(self, kid: Kid, weeks: (Adult?, Adult?)) {
+  adults = alternate_weeks("earlier", "later")
+    .map(week => if week == "earlier" { weeks.0 } else { weeks.1 })
+  @about(kid).set_pattern(adults.map(day => day.map(adult => @id(adult))))
 }
 
 fn Stage.join(edit self, adult: Adult, client: TestClient, id: Text) {
@@ -191,17 +255,17 @@ fn Stage.about(self, kid: Kid, author: Staff = :tess) -> Cast {
 fn Stage.author_of(self, written: ModelNote) -> Cast { @about(written.kid, author: written.author) }
 
 // Takes the step in the model and on the server.
-fn Model.apply(edit self, stage: Stage, step: Step) {
-  office = stage.the.office
+fn Model.apply(edit self, edit stage: Stage, step: Step) {
+  office = copy stage.the.office
   match step {
-    :post(author, kid, day) if day < @today =>
+    :post(author, kid, day) if day < @today() =>
       expect stage.about(kid, author: author).post(march(day), "Boots") fails _
     :post(author, kid, day) => {
       id = stage.about(kid, author: author).post(march(day), "Boots")
       @notes.push(ModelNote { id, author, kid, day, holder: none })
       @send_again(@notes.size - 1, day)
     }
-    :change_day(i, day) if day < @today or not @can_change(i) =>
+    :change_day(i, day) if day < @today() or not @can_change(i) =>
       expect stage.author_of(@notes[i]).change_day(@notes[i].id, march(day)) fails _
     :change_day(i, day) => {
       stage.author_of(@notes[i]).change_day(@notes[i].id, march(day))
@@ -229,8 +293,10 @@ fn Model.apply(edit self, stage: Stage, step: Step) {
         expect office.send(passing_on) fails e and e.kind is :invalid
       }
     }
-    :swap(kid, day, _) | :undo_swap(kid, day) if day < @today =>
+    :swap(kid, day, _) | :undo_swap(kid, day) if day < @today() =>
       expect stage.about(kid).swap(march(day), none) fails _
+    :swap(kid, day, some(adult)) if not @is_guardian(kid, adult) =>
+      expect stage.about(kid).swap(march(day), stage.id(adult)) fails e and e.kind is :invalid
     :swap(kid, day, to) => {
       stage.about(kid).swap(march(day), to.map(adult => stage.id(adult)))
       @swaps[(kid, day)] = to
@@ -242,13 +308,37 @@ fn Model.apply(edit self, stage: Stage, step: Step) {
     }
     :trade_weeks(kid) => {
       if @traded.has(kid) { _ = @traded.swap_remove(kid) } else { _ = @traded.add(kid) }
-      (earlier, later) = @weeks_of(kid)
-      stage.about(kid).set_pattern(alternate_weeks(stage.id(earlier), stage.id(later)))
+      @set_weeks(kid)
+      stage.set_weeks(kid, @weeks_of(kid))
     }
+    :remove_or_add_back(kid, adult) if @is_guardian(kid, adult) => {
+      office.send(Server.guardians.remove(stage.about(kid).maya, stage.id(adult)))
+      @remove_guardian(kid, adult)
+    }
+    :remove_or_add_back(kid, adult) => {
+      office.send(Server.guardians.add(stage.about(kid).maya, stage.id(adult), Contact {}))
+      _ = @guardians.add((kid, adult))
+    }
+    :disable_or_enable(adult) if @disabled.has(adult) => {
+      office.send(Server.people.set_disabled(stage.id(adult), false))
+      stage.clients[adult] = signed_in(adult.title)
+      _ = @disabled.swap_remove(adult)
+    }
+    :disable_or_enable(adult) => {
+      office.send(Server.people.set_disabled(stage.id(adult), true))
+      _ = @disabled.add(adult)
+    }
+
+    // Every run is played between 09:00 and 11:00 UTC, when it's still yesterday in Pago Pago.
+    :change_zone => {
+      @is_a_day_behind = not @is_a_day_behind
+      set_zone(office, if @is_a_day_behind { "Pacific/Pago_Pago" } else { "Europe/London" })
+    }
+    :look(adult) if @disabled.has(adult) => {}
     :look(adult) => {
       @screens[adult] = notes_of(stage.client(adult)).map(it => it.delivery)
-      for edit it in @notes {
-        if it.holder == adult { it.is_on_screen = true }
+      for i in 0..@notes.size {
+        if @notes[i].holder == adult { @notes[i].is_on_screen = @holds(adult, @notes[i]) }
       }
     }
     :acknowledge_what_was_seen(adult) => {
@@ -256,15 +346,15 @@ fn Model.apply(edit self, stage: Stage, step: Step) {
         _ = stage.client(adult).post_call(Server.daily.acknowledge(Seen.of(seen)))
       }
 
-      for edit it in @notes {
-        if it.holder == adult and it.is_on_screen and not it.is_withdrawn {
-          it.is_acknowledged = true
+      for i in 0..@notes.size {
+        if @can_act_on(adult, @notes[i]) and @notes[i].is_on_screen {
+          @notes[i].is_acknowledged = true
         }
       }
     }
-    :sleep => if @today < 9 {
+    :sleep => if @day_in_utc < 9 {
       move_clock(24h)
-      @today += 1
+      @day_in_utc += 1
     }
   }
 
@@ -274,8 +364,14 @@ fn Model.apply(edit self, stage: Stage, step: Step) {
 // ## Comparing them
 
 fn Model.check_list(self, stage: Stage, adult: Adult) {
+  if @disabled.has(adult) {
+    expect stage.client(adult).send(Server.daily.list(false)) fails e and e.kind is :signed_out
+    return
+  }
+
   listed = stage.client(adult).send(Server.daily.list(false))
-  expected = @notes.filter(it => it.holder == adult).sorted_by(it => it.day)
+  expect listed.today == march(@today())
+  expected = @notes.filter(it => @holds(adult, it)).sorted_by(it => it.day)
   expect listed.notes.map(it => (it.delivery.note_id, it.child, it.date, it.is_acknowledged))
     == expected.map(it => (it.id, Text(it.kid.title), march(it.day), it.is_acknowledged))
 
@@ -297,18 +393,19 @@ fn ids_in(listed: [Summary]) -> List<Text> { listed.map(it => it.id) }
 fn Model.check_follow_up(self, stage: Stage, member: Staff) {
   theirs = @notes.filter(it => member is not :tess or it.author is :tess)
   open = theirs.filter(it => it.is_open()).sorted_by(it => it.day)
-  waiting = open.filter(it => it.holder is not none)
+  waiting = open.filter(it => @can_be_opened(it))
   listed = stage.staff(member).send(Server.attention.list())
-  expect ids_in(listed.flagged) == open.filter(it => it.holder is none).map(it => it.id)
-  expect ids_in(listed.due) == waiting.filter(it => it.day <= @today).map(it => it.id)
-  expect ids_in(listed.coming) == waiting.filter(it => it.day > @today).map(it => it.id)
+  expect ids_in(listed.flagged) == open.filter(it => not @can_be_opened(it)).map(it => it.id)
+  expect ids_in(listed.due) == waiting.filter(it => it.day <= @today()).map(it => it.id)
+  expect ids_in(listed.coming) == waiting.filter(it => it.day > @today()).map(it => it.id)
 }
 
 fn Model.status_of(self, it: ModelNote) -> Str {
   if it.is_withdrawn { return "withdrawn" }
   if it.is_acknowledged { return "acknowledged" }
   if it.is_passed_on { return "passed_on" }
-  if it.holder is none { "nobody" } else { "waiting" }
+  if it.holder is none { return "nobody" }
+  if @can_be_opened(it) { "waiting" } else { "unreachable" }
 }
 
 fn Model.check_board(self, stage: Stage) {
@@ -325,13 +422,12 @@ fn Model.check_mail(self, adult: Adult, since: Checkpoint) {
 }
 
 fn compare(steps: List<Step>) {
-  stage = Stage()
+  var stage = Stage(), model = Model()
   move_clock(24h * 5)
-  var model = Model {}
   for step in opening + steps {
     since = checkpoint()
     model.mails.clear()
-    model.apply(stage, step)
+    model.apply(edit stage, step)
     model.check_board(stage)
     for member in Staff.all { model.check_follow_up(stage, member) }
     for adult in Adult.all { model.check_list(stage, adult) }
@@ -392,6 +488,24 @@ test "they still match when two children's schedules change, and notes are passe
   var steps = every_step(:maya) + every_step(:ben), rng = random.new(each(1, 2, 3, 4))
   for i in 0..=4 {
     steps.extend([:pass_on(i), :pass_on(i), :reword(i), :change_day(i, 9)])
+  }
+
+  rng.shuffle(edit steps)
+  play(() => compare(steps))
+}
+
+test "they still match when guardians come and go, and the time zone changes" with scenarios {
+  set_time_limit(5m)
+  var steps = every_step(:maya), rng = random.new(each(1, 2, 3, 4, 5, 6))
+  for i in 0..=4 {
+    steps.extend([:change_zone, :change_day(i, 8), :trade_weeks(Kid.all[i % 2])])
+  }
+
+  for adult in [Adult.dana, :sam] {
+    for kid in Kid.all {
+      steps.extend([:remove_or_add_back(kid, adult), :remove_or_add_back(kid, adult)])
+      steps.push(:disable_or_enable(adult))
+    }
   }
 
   rng.shuffle(edit steps)
