@@ -13,7 +13,8 @@ import ./daily { Delivery }
 import ./guardians { Contact }
 import ./main { play }
 import ./notes { Content }
-import ./people
+import ./people { invited }
+import ./replies { Message, SeenThread }
 import ./schedule { Span }
 import ./school { set_zone }
 
@@ -23,23 +24,33 @@ type Day = Int where 6 <= it <= 9
 table Adult | title: Str {
   dana      | "Dana"
   sam       | "Sam"
+  tess      | "Tess"
+  pat       | "Pat"
 }
+
+// These two don't work at the school, so no other step needs their accounts.
+type Parent = Adult where it is :dana | :sam
 
 // Each child's weeks alternate between two adults, and `first` begins with the earlier week.
 table Kid | title: Str | first: Adult | second: Adult {
   maya    | "Maya"     | :dana        | :sam
-  ben     | "Ben"      | :sam         | :dana
+  ben     | "Ben"      | :sam         | :tess
 }
 
-// Tess teaches, and Olive runs the office.
-type Staff = tess | olive
+// Tess teaches, and Olive and Pat are in the office. Pat begins as a guardian of Maya's with no
+// days.
+table Staff | as_guardian: Adult? {
+  tess      | :tess
+  olive     | none
+  pat       | :pat
+}
 
 // One of the five notes that every run opens with, so that several steps meet on the same one.
 type Which = Int where 0 <= it <= 4
 
 const opening: List<Step> = [
   :post(:tess, :maya, 8), :post(:tess, :maya, 6), :post(:tess, :maya, 7), :post(:tess, :ben, 7),
-  :post(:olive, :maya, 8), :look(:dana), :look(:sam),
+  :post(:olive, :maya, 8), :look(:dana), :look(:sam), :look(:tess),
 ]
 
 type Step =
@@ -52,10 +63,13 @@ type Step =
   | undo_swap(Kid, Day)
   | trade_weeks(Kid)
   | remove_or_add_back(Kid, Adult)
-  | disable_or_enable(Adult)
+  | disable_or_enable(Parent)
   | change_zone
   | look(Adult)
   | acknowledge_what_was_seen(Adult)
+  | everyone_replies(Which)
+  | answer_everyone(Staff, Which)
+  | mark_all_read(Staff, Which)
   | sleep
 
 type Steps = List<Step> where it.size <= 25
@@ -80,10 +94,12 @@ fn ModelNote.is_open(self) -> Bool { not (@is_acknowledged or @is_passed_on or @
 // An adult had a note for `day`, and it hasn't come back to them.
 data Loss { adult: Adult, note_id: Text, kid: Kid, day: Day, is_by_change_of_day: Bool }
 
+data ModelMessage { note_id: Text, thread: Adult, text: Text, is_answer: Bool }
+
 data Model {
   day_in_utc: Int = 6,
   is_a_day_behind: Bool = false,
-  guardians: Set<(Kid, Adult)>,
+  guardians: Map<(Kid, Adult), Bool> = Map(),  // This is false for one who has been removed.
   disabled: Set<Adult> = Set(),
   traded: Set<Kid> = Set(),
   weeks: Map<Kid, (Adult?, Adult?)> = Map(),
@@ -91,15 +107,19 @@ data Model {
   notes: List<ModelNote> = [],
   screens: Map<Adult, List<Delivery>> = Map(),
   losses: List<Loss> = [],
+  messages: List<ModelMessage> = [],
+  unread: Set<(Text, Adult)> = Set(),
   mails: List<(Adult, Text)> = [],  // The subjects that the latest step should have sent.
 }
 
 fn Model.new() -> Model {
-  var model = Model {
-    guardians: Set.of(Kid.all.flat_map(kid => [(kid, kid.first), (kid, kid.second)])),
+  var model = Model {}
+  model.guardians[(:maya, :pat)] = true
+  for kid in Kid.all {
+    for adult in [kid.first, kid.second] { model.guardians[(kid, adult)] = true }
+    model.set_weeks(kid)
   }
 
-  for kid in Kid.all { model.set_weeks(kid) }
   model
 }
 
@@ -107,7 +127,7 @@ fn Model.today(self) -> Int {
   if @is_a_day_behind { @day_in_utc - 1 } else { @day_in_utc }
 }
 
-fn Model.is_guardian(self, kid: Kid, adult: Adult) -> Bool { @guardians.has((kid, adult)) }
+fn Model.is_guardian(self, kid: Kid, adult: Adult) -> Bool { @guardians.get((kid, adult)) == true }
 
 fn Model.holds(self, adult: Adult, it: ModelNote) -> Bool {
   it.holder == adult and @is_guardian(it.kid, adult)
@@ -131,7 +151,7 @@ fn Model.set_weeks(edit self, kid: Kid) {
 }
 
 fn Model.remove_guardian(edit self, kid: Kid, adult: Adult) {
-  _ = @guardians.swap_remove((kid, adult))
+  @guardians[(kid, adult)] = false
   (earlier, later) = @weeks_of(kid)
   @weeks[kid] = (other_than(adult, earlier), other_than(adult, later))
   for key, edit to in @swaps {
@@ -201,6 +221,20 @@ fn Model.days_with_line(self, adult: Adult, kid: Kid, is_by_change_of_day: Bool)
     .sorted()
 }
 
+fn follows_up(member: Staff, it: ModelNote) -> Bool { member is not :tess or it.author is :tess }
+
+fn Model.reads_replies(self, member: Staff, it: ModelNote) -> Bool {
+  is_family = member.as_guardian is some(adult) and @guardians.has((it.kid, adult))
+  follows_up(member, it) and not is_family
+}
+
+// Each message's text, and whether it's the school's answer.
+fn Model.thread(self, note_id: Str, adult: Adult) -> List<(Text, Bool)> {
+  @messages
+    .filter(it => it.note_id == note_id and it.thread == adult)
+    .map(it => (it.text, it.is_answer))
+}
+
 // ## The server
 
 data Stage {
@@ -215,6 +249,11 @@ fn Stage.new() -> Stage {
   var stage = Stage { the }
   stage.join(:dana, the.dana, the.dana_id)
   stage.join(:sam, the.sam, the.sam_id)
+  stage.join(:tess, the.teacher, the.teacher_id)
+  (pat, pat_id) = invited("Pat", :office)
+  stage.join(:pat, pat, pat_id)
+  the.office.send(Server.guardians.add(the.maya, pat_id, Contact {}))
+
   ben = the.office.send(Server.children.add("Ben", ""))
   for adult in [Kid.ben.first, Kid.ben.second] {
     the.office.send(Server.guardians.add(ben, stage.id(adult), Contact {}))
@@ -244,7 +283,7 @@ fn Stage.client(self, adult: Adult) -> TestClient {
 }
 
 fn Stage.staff(self, member: Staff) -> TestClient {
-  if member is :tess { @the.teacher } else { @the.office }
+  if member.as_guardian is some(adult) { @client(adult) } else { @the.office }
 }
 
 // The cast's helpers, for one child, with `author` as the one who writes.
@@ -317,7 +356,7 @@ fn Model.apply(edit self, edit stage: Stage, step: Step) {
     }
     :remove_or_add_back(kid, adult) => {
       office.send(Server.guardians.add(stage.about(kid).maya, stage.id(adult), Contact {}))
-      _ = @guardians.add((kid, adult))
+      @guardians[(kid, adult)] = true
     }
     :disable_or_enable(adult) if @disabled.has(adult) => {
       office.send(Server.people.set_disabled(stage.id(adult), false))
@@ -352,6 +391,13 @@ fn Model.apply(edit self, edit stage: Stage, step: Step) {
         }
       }
     }
+    :everyone_replies(i) => for adult in Adult.all { @reply(stage, adult, copy @notes[i]) }
+    :answer_everyone(member, i) => for adult in Adult.all {
+      @answer(stage, member, adult, copy @notes[i])
+    }
+    :mark_all_read(member, i) => for adult in Adult.all {
+      @mark_read(stage, member, adult, copy @notes[i])
+    }
     :sleep => if @day_in_utc < 9 {
       move_clock(24h)
       @day_in_utc += 1
@@ -361,7 +407,54 @@ fn Model.apply(edit self, edit stage: Stage, step: Step) {
   @move_notes()
 }
 
+fn Model.reply(edit self, stage: Stage, adult: Adult, about: ModelNote) {
+  text = "Reply {@messages.size}"
+  replying = Server.replies.send(about.id, text)
+  if not @can_act_on(adult, about) {
+    expect stage.client(adult).send(replying) fails e
+      and e.kind is :not_found | :forbidden | :invalid | :signed_out
+    return
+  }
+
+  stage.client(adult).send(replying)
+  @messages.push(ModelMessage { note_id: about.id, thread: adult, text, is_answer: false })
+  _ = @unread.add((about.id, adult))
+}
+
+fn Model.seen_thread(self, stage: Stage, adult: Adult, note_id: Str) -> SeenThread {
+  SeenThread { note_id, guardian_id: stage.id(adult), message_count: @thread(note_id, adult).size }
+}
+
+fn Model.answer(edit self, stage: Stage, member: Staff, adult: Adult, about: ModelNote) {
+  text = "Answer {@messages.size}"
+  answering = Server.replies.answer(@seen_thread(stage, adult, about.id), text)
+  if not @reads_replies(member, about) {
+    expect stage.staff(member).send(answering) fails e and e.kind is :forbidden
+  } else if not @holds(adult, about) {
+    expect stage.staff(member).send(answering) fails e and e.kind is :invalid
+  } else {
+    stage.staff(member).send(answering)
+    @messages.push(ModelMessage { note_id: about.id, thread: adult, text, is_answer: true })
+    _ = @unread.swap_remove((about.id, adult))
+    @mail(adult, "An answer to your reply about {about.kid.title}")
+  }
+}
+
+fn Model.mark_read(edit self, stage: Stage, member: Staff, adult: Adult, about: ModelNote) {
+  marking = Server.replies.mark_read(@seen_thread(stage, adult, about.id))
+  if @reads_replies(member, about) {
+    stage.staff(member).send(marking)
+    _ = @unread.swap_remove((about.id, adult))
+  } else {
+    expect stage.staff(member).send(marking) fails e and e.kind is :forbidden
+  }
+}
+
 // ## Comparing them
+
+fn as_thread(shown: [Message]) -> List<(Text, Bool)> {
+  shown.map(it => (it.text, not it.is_from_guardian))
+}
 
 fn Model.check_list(self, stage: Stage, adult: Adult) {
   if @disabled.has(adult) {
@@ -374,6 +467,7 @@ fn Model.check_list(self, stage: Stage, adult: Adult) {
   expected = @notes.filter(it => @holds(adult, it)).sorted_by(it => it.day)
   expect listed.notes.map(it => (it.delivery.note_id, it.child, it.date, it.is_acknowledged))
     == expected.map(it => (it.id, Text(it.kid.title), march(it.day), it.is_acknowledged))
+  expect listed.notes.map(it => as_thread(it.messages)) == expected.map(it => @thread(it.id, adult))
 
   // An adult who has lost a note is told about the day that they knew, and about no other.
   for kid in Kid.all {
@@ -391,13 +485,30 @@ fn Model.check_list(self, stage: Stage, adult: Adult) {
 fn ids_in(listed: [Summary]) -> List<Text> { listed.map(it => it.id) }
 
 fn Model.check_follow_up(self, stage: Stage, member: Staff) {
-  theirs = @notes.filter(it => member is not :tess or it.author is :tess)
-  open = theirs.filter(it => it.is_open()).sorted_by(it => it.day)
+  open = @notes.filter(it => follows_up(member, it) and it.is_open()).sorted_by(it => it.day)
   waiting = open.filter(it => @can_be_opened(it))
   listed = stage.staff(member).send(Server.attention.list())
   expect ids_in(listed.flagged) == open.filter(it => not @can_be_opened(it)).map(it => it.id)
   expect ids_in(listed.due) == waiting.filter(it => it.day <= @today()).map(it => it.id)
   expect ids_in(listed.coming) == waiting.filter(it => it.day > @today()).map(it => it.id)
+
+  replied = @notes.filter(it => Adult.all.any(adult => @unread.has((it.id, adult))))
+  expect ids_in(listed.replied) == replied.filter(it => @reads_replies(member, it)).map(it => it.id)
+}
+
+fn Model.check_threads(self, stage: Stage, member: Staff, about: ModelNote) {
+  shown = stage.staff(member).send(Server.replies.threads(about.id))
+  expect (shown is not none) == @reads_replies(member, about)
+  threads = shown else return
+
+  adults = Adult.all.filter(adult => not @thread(about.id, adult).is_empty())
+  expect threads.map(it => it.guardian).sorted() == adults.map(it => Text(it.title)).sorted()
+  for adult in adults {
+    expect threads
+        .filter(it => it.guardian_id == stage.id(adult))
+        .map(it => (as_thread(it.messages), it.is_unread, it.may_answer))
+      == [(@thread(about.id, adult), @unread.has((about.id, adult)), @holds(adult, about))]
+  }
 }
 
 fn Model.status_of(self, it: ModelNote) -> Str {
@@ -429,7 +540,12 @@ fn compare(steps: List<Step>) {
     model.mails.clear()
     model.apply(edit stage, step)
     model.check_board(stage)
-    for member in Staff.all { model.check_follow_up(stage, member) }
+    replied = model.notes.filter(it => model.messages.any(message => message.note_id == it.id))
+    for member in Staff.all {
+      model.check_follow_up(stage, member)
+      for about in replied { model.check_threads(stage, member, about) }
+    }
+
     for adult in Adult.all { model.check_list(stage, adult) }
     wait(20s)
     for adult in Adult.all { model.check_mail(adult, since) }
@@ -501,11 +617,37 @@ test "they still match when guardians come and go, and the time zone changes" wi
     steps.extend([:change_zone, :change_day(i, 8), :trade_weeks(Kid.all[i % 2])])
   }
 
-  for adult in [Adult.dana, :sam] {
-    for kid in Kid.all {
+  for kid in Kid.all {
+    for adult in [kid.first, kid.second] {
       steps.extend([:remove_or_add_back(kid, adult), :remove_or_add_back(kid, adult)])
-      steps.push(:disable_or_enable(adult))
     }
+  }
+
+  for _ in 0..2 {
+    steps.extend([:disable_or_enable(:dana), :disable_or_enable(:sam)])
+  }
+
+  rng.shuffle(edit steps)
+  play(() => compare(steps))
+}
+
+test "they still match when replied-to notes move among guardians who are staff" with scenarios {
+  set_time_limit(5m)
+  var steps: List<Step> = [:sleep, :withdraw(2)], rng = random.new(each(1, 2, 3, 4, 5, 6))
+  for i in [0, 3, 4] {
+    for member in Staff.all {
+      steps.extend([:everyone_replies(i), :everyone_replies(i)])
+      steps.extend([:answer_everyone(member, i), :mark_all_read(member, i)])
+    }
+  }
+
+  for adult in Adult.all {
+    steps.extend([:swap(:maya, 8, adult), :swap(:maya, 8, adult), :swap(:ben, 7, adult)])
+    steps.extend([:look(adult), :acknowledge_what_was_seen(adult), :everyone_replies(2)])
+  }
+
+  for kid in Kid.all {
+    steps.extend([:remove_or_add_back(kid, :tess), :remove_or_add_back(kid, :pat)])
   }
 
   rng.shuffle(edit steps)
