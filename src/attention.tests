@@ -1,5 +1,5 @@
 import test_tabs { BrowserTab, css }
-import server/scenarios { anonymous, checkpoint, move_clock, wait }
+import server/scenarios { Checkpoint, anonymous, as_user, checkpoint, move_clock, wait }
 import ./account { mailed_code }
 import ./cast { Cast, acknowledging, notes_of }
 import ./child { march }
@@ -88,4 +88,66 @@ test "a note that's passed on isn't acknowledged, and comes back if it moves" wi
     expect the.teacher.send(Server.attention.pass_on(id, Seen.of(2), "Told Sam")) fails e
       and e.kind is :forbidden
   })
+}
+
+// ## Whether a guardian can sign in
+
+type AccountStep = invite | withdraw | disable | enable | ask_for_link | use_link(which: u8)
+type AccountSteps = List<AccountStep> where it.size <= 8
+
+// Some steps are refused, as when there's no invitation left to withdraw.
+fn take_step(the: Cast, rosa_id: Str, since: Checkpoint, step: AccountStep) {
+  _ = match step {
+    :invite => the.office.post_call(Server.people.invite("Rosa", "rosa@example.com", :guardian))
+    :withdraw => the.office.post_call(Server.people.withdraw(rosa_id))
+    :disable => the.office.post_call(Server.people.set_disabled(rosa_id, true))
+    :enable => the.office.post_call(Server.people.set_disabled(rosa_id, false))
+    :ask_for_link => anonymous().post_call(Server.reset.send_link("rosa@example.com"))
+    :use_link(which) => {
+      links =
+        since.outgoing_calls("MAIL rosa@example.com").filter(it => it.body.contains("/reset#"))
+      line = links.reversed()[Int(which) % links.size].body.lines()[0]
+      anonymous().post_call(Server.reset.set_password(line.cut('#').1 else line, "a-password"))
+    }
+  }
+}
+
+fn rosa_can_read_it() -> Bool {
+  reply = anonymous().post_call(Server.account.sign_in("rosa@example.com", "a-password"))
+  expect reply.status() != 429
+  reply.status() == 200 and not notes_of(as_user("rosa").with_login(reply)).is_empty()
+}
+
+// The flag goes by the app's own record of each account, so this compares it with really trying.
+fn compare_flag_with_signing_in(steps: [AccountStep]) {
+  (the, since) = (Cast(), checkpoint())
+  rosa_id = the.office.send(Server.people.invite("Rosa", "rosa@example.com", :guardian))
+  the.office.send(Server.guardians.add(the.maya, rosa_id, Contact {}))
+  the.swap(march(4), rosa_id)
+  _ = the.post(march(4), "Pack boots")
+  wait(20s)
+  for step in steps {
+    take_step(the, rosa_id, since, step)
+    wait(2m)
+    expect flag_count(the) == if rosa_can_read_it() { 0 } else { 1 }
+  }
+}
+
+test "a note is flagged just when its guardian can't get to it" (steps: AccountSteps) {
+  set_time_limit(5m)
+  play(() => compare_flag_with_signing_in(steps))
+}
+
+test "that holds for each two things that can happen to an invitation before it's used" {
+  set_time_limit(5m)
+  steps: List<AccountStep> = [:invite, :withdraw, :disable, :enable, :ask_for_link]
+  (first, second) = (each(steps), each(steps))
+  play(() => compare_flag_with_signing_in([
+    first,
+    second,
+    :use_link(0),
+    :enable,
+    :use_link(0),
+    :invite,
+  ]))
 }
