@@ -139,12 +139,50 @@ fn no_such_note() -> calls.CallError { calls.not_found("There's no such note.") 
 pub data MovedAway { child_id: Text, child: Text, date: Date, cause: Cause }
 
 pub fn moved_away(db: State, user: User, today: Date) -> List<MovedAway> {
-  lost = db.notes.all_by(it => it.last_departure).from(today)
-  lines = lost.map(row => line_about(db, user.id, row.value())).filter_map(line => line)
+  // Each line is from their own record of losing a note, and has nothing of what it says now.
+  claim every line in result {
+    any id: Text { db.notes.row(id) is some(saved) and is_told(db, user, today, saved, line) }
+  }
+
+  // No line is missing.
+  claim every id: Text {
+    every line: MovedAway {
+      if db.notes.row(id) is some(saved) and is_told(db, user, today, saved, line) {
+        result.has(line)
+      }
+    }
+  }
+
+  lost = notes_lost_from(db, today)
+  lines = lost.filter_map(((_, saved)) => line_about(db, user.id, saved))
   coming = Set.of(lines.filter(it => it.date >= today)).keys()
+  prove every line in lines { any row in lost { line_about(db, user.id, row.1) == line } }
+  prove every row in lost { if line_about(db, user.id, row.1) is some(line) { lines.has(line) } }
+  prove every line in coming { lines.has(line) and line.date >= today }
+  prove every line in lines { if line.date >= today { coming.has(line) } }
 
   // The index's order would hint at where each note went next.
   coming.sorted_by(it => (it.date, it.child_id[..], Int(it.cause)))
+}
+
+fn notes_lost_from(db: State, today: Date) -> List<(Text, Note)> {
+  claim every (id, saved) in result { identical(db.notes.row(id), some(saved)) }
+  claim every id: Text {
+    if db.notes.row(id) is some(saved) and saved.last_departure_date() is some(last) and last >= today {
+      result.any(row => row.0 == id)
+    }
+  }
+
+  db.notes.all_by(it => it.last_departure).from(today.day_number()).to_list()
+}
+
+spec fn is_told(db: State, user: User, today: Date, saved: Note, line: MovedAway) -> Bool {
+  saved.departures.get(user.id) is some(left)
+    and left.date >= today
+    and db.children.row(saved.child_id) is some(about)
+    and about.guardians.get(user.id)?.is_current == true
+    and (left.cause is :day_changed or about.guardian_on(left.date) != user.id)
+    and line == MovedAway { child_id: saved.child_id, child: about.name, date: left.date, cause: left.cause }
 }
 
 fn line_about(db: State, person_id: Str, saved: Note) -> MovedAway? {

@@ -33,6 +33,8 @@ pub data Child {
 }
 
 pub fn Child.has_guardian(self, id: Str) -> Bool {
+  claim result == (@guardians.get(id)?.is_current == true)
+
   @guardians.get(id) is some(guardian) and guardian.is_current
 }
 

@@ -64,6 +64,8 @@ export query list(user: User, db: State, now: Now, with_older: Bool) -> DailyLis
       and identical(mine.messages, replies.messages(db, user, mine.delivery.note_id, user.id))
   }
 
+  claim succeeds and identical(result.moved_away, access.moved_away(db, user, db.today(now)))
+
   today = db.today(now)
   enrolled = access.own_children(db, user).filter(it => not it.has_left)
   own = access.own_notes(db, user)

@@ -76,7 +76,11 @@ pub fn departures_after(was: Note, sent: Note) -> Map<Text, Departure> {
 }
 
 // After this day, nobody who has lost the note needs to be told.
-pub fn Note.last_departure_date(self) -> Date? { @departures.values().map(it => it.date).max() }
+pub fn Note.last_departure_date(self) -> Date? {
+  claim every _, left in @departures { result is some(last) and left.date <= last }
+
+  @departures.values().map(it => it.date).max()
+}
 
 pub fn Note.acknowledged(self, guardian_id: Str, now: Moment) -> Note {
   Note { ..@recording(:acknowledged(guardian_id), now), acknowledged_by: Text(guardian_id) }

@@ -21,6 +21,13 @@ pub fn is_office(rank: Int) -> Bool { rank >= Role.office.rank }
 
 pub fn is_admin(rank: Int) -> Bool { rank >= Role.admin.rank }
 
+// The rules and the code both ask those three, so only this would notice a mistake in one.
+pub proof fn ranks_follow_roles(role: Role) {
+  claim is_staff(role.rank) == (role is :teacher | :office | :admin)
+  claim is_office(role.rank) == (role is :office | :admin)
+  claim is_admin(role.rank) == (role is :admin)
+}
+
 pub fn check_admin(rank: Int) {
   if not is_admin(rank) { fail calls.forbidden("Only an admin can give out roles.") }
 }

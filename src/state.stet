@@ -27,13 +27,13 @@ pub fn School.date_at(self, now: Moment) -> Date {
   tzdata.load(@zone else "UTC")?.to_local(now).date else time.date(now)
 }
 
-// `day` has the dates as numbers, since the prover can follow a walk in the order of those.
+// `day` and `last_departure` have dates as numbers, since the prover can follow a range of those.
 // It can't if `add_keys` has a loop, so a note has one key for all of its departures.
 pub data NoteIndexes {
   day: store.Index<Int>,
   recipient: store.Index<Text>,
   open: store.Index<Date>,
-  last_departure: store.Index<Date>,
+  last_departure: store.Index<Int>,
 }
 
 pub NoteIndexes is store.Indexes<Text, Note> {
@@ -41,7 +41,7 @@ pub NoteIndexes is store.Indexes<Text, Note> {
     @day.add(saved.date.day_number())
     if saved.recipient_id is some(id) { @recipient.add(id) }
     if saved.is_open() { @open.add(saved.date) }
-    if saved.last_departure_date() is some(date) { @last_departure.add(date) }
+    if saved.last_departure_date() is some(date) { @last_departure.add(date.day_number()) }
   }
 }
 
@@ -82,6 +82,11 @@ pub fn State.guardian_on(self, child_id: Str, date: Date) -> Text? {
 
 // A withdrawn note asks nothing of anyone, so it stays where it was.
 pub fn State.is_with_right_adult(self, saved: Note) -> Bool {
+  // The rules and the routing share this one too.
+  claim if not saved.is_withdrawn and @children.row(saved.child_id) is some(about) {
+    result == (saved.recipient_id == about.guardian_on(saved.date))
+  }
+
   saved.is_withdrawn or saved.recipient_id == @guardian_on(saved.child_id, saved.date)
 }
 
