@@ -1,17 +1,18 @@
 import server/access_test { Customer }
-import server/scenarios { anonymous }
+import server/scenarios { TestClient, anonymous }
 import server/two_worlds
 import ./account { signed_in }
 import ./cast
 import ./child { alternate_weeks, march }
 import ./children
+import ./daily
 import ./guardians { Contact }
 import ./main { play }
 import ./notes
 import ./people { invited }
 import ./replies
 import ./schedule
-import ./daily
+import ./school { set_zone }
 
 // This fails if a user can see or change what's another's, or use what's only for staff. It finds
 // each export by itself.
@@ -25,13 +26,15 @@ test "each route keeps users apart" with scenarios {
 test "only the office can tell what a guardian's email address is" with scenarios {
   set_time_limit(5m)
   two_worlds.run(play, worlds => {
-    (admin, (bo, _)) = (signed_in("admin"), invited("bo"))
+    (the, admin, (bo, _)) = (cast.Cast(), signed_in("admin"), invited("bo"))
     _ = worlds.secretly_either(
       owner: admin,
-      outsiders: [bo, anonymous()],
+      outsiders: [bo, copy the.teacher, anonymous()],
       () => admin.post_call(Server.people.invite("Ann", "ann@example.com", :guardian)),
       () => admin.post_call(Server.people.invite("Ann", "amy@example.com", :guardian)),
     )
+
+    edit_records(the, admin)
   })
 }
 
@@ -50,6 +53,39 @@ test "no other guardian can tell that Dana has replied, even one in the office" 
     the.swap(march(4), the.sam_id)
     the.sam.send(cast.acknowledging(the.sam))
     the.sam.send(Server.replies.send(id, "Found them"))
+    edit_records(the, parent)
+  })
+}
+
+// two_worlds can't make up these calls' arguments, so a scene has to send them.
+fn edit_records(the: cast.Cast, office: TestClient) {
+  set_zone(office, "Europe/London")
+  contact = office.send(Server.guardians.list(the.maya))[0].contact
+  _ = office.send(
+    Server.guardians.update(the.maya, the.dana_id, calls.Edit.of(contact, Contact {}))
+  )
+}
+
+test "a note's author who was once the child's guardian can't tell that the school answered Dana"
+    with scenarios {
+  set_time_limit(5m)
+  two_worlds.run(play, worlds => {
+    the = cast.Cast()
+    the.office.send(Server.guardians.add(the.maya, the.teacher_id, Contact {}))
+    the.office.send(Server.guardians.remove(the.maya, the.teacher_id))
+    id = the.post(march(4), "Pack boots")
+    the.dana.send(Server.replies.send(id, "Sam lost them"))
+    seen = replies.SeenThread { note_id: id, guardian_id: the.dana_id, message_count: 1 }
+    _ = worlds.secretly(owner: the.office, outsiders: [copy the.sam, copy the.teacher], () => {
+      the.office.post_call(Server.replies.answer(seen, "We have spares"))
+    })
+
+    expect the.teacher.send(Server.replies.answer(seen, "Hello")) fails e and e.kind is :forbidden
+    expect the.teacher.send(Server.replies.mark_read(seen)) fails e and e.kind is :forbidden
+    the.swap(march(4), the.sam_id)
+    _ = the.post(march(8), "Library book")
+    expect cast.notes_of(the.sam).map(it => it.messages.size) == [0, 0]
+    edit_records(the, the.office)
   })
 }
 
