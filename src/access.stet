@@ -67,7 +67,9 @@ pub fn open_notes(db: State, user: User) -> List<(Text, Note)> {
   claim succeeds == roles.is_staff(user.role)
   claim if succeeds {
     every id: Text {
-      if db.notes.row(id) is some(saved) and saved.is_open() and manages(user.id, user.role, saved) {
+      if db.notes.row(id) is some(saved)
+          and saved.is_open()
+          and manages(user.id, user.role, saved) {
         result.any(row => row.0 == id)
       }
     }
@@ -141,7 +143,9 @@ pub data MovedAway { child_id: Text, child: Text, date: Date, cause: Cause }
 pub fn moved_away(db: State, user: User, today: Date) -> List<MovedAway> {
   // Each line is from their own record of losing a note, and has nothing of what it says now.
   claim every line in result {
-    any id: Text { db.notes.row(id) is some(saved) and is_told(db, user, today, saved, line) }
+    any id: Text {
+      db.notes.row(id) is some(saved) and is_told(db, user, today, saved, line)
+    }
   }
 
   // No line is missing.
@@ -156,10 +160,18 @@ pub fn moved_away(db: State, user: User, today: Date) -> List<MovedAway> {
   lost = notes_lost_from(db, today)
   lines = lost.filter_map(((_, saved)) => line_about(db, user.id, saved))
   coming = Set.of(lines.filter(it => it.date >= today)).keys()
-  prove every line in lines { any row in lost { line_about(db, user.id, row.1) == line } }
-  prove every row in lost { if line_about(db, user.id, row.1) is some(line) { lines.has(line) } }
+  prove every line in lines {
+    any row in lost { line_about(db, user.id, row.1) == line }
+  }
+
+  prove every row in lost {
+    if line_about(db, user.id, row.1) is some(line) { lines.has(line) }
+  }
+
   prove every line in coming { lines.has(line) and line.date >= today }
-  prove every line in lines { if line.date >= today { coming.has(line) } }
+  prove every line in lines {
+    if line.date >= today { coming.has(line) }
+  }
 
   // The index's order would hint at where each note went next.
   coming.sorted_by(it => (it.date, it.child_id[..], Int(it.cause)))
@@ -168,7 +180,9 @@ pub fn moved_away(db: State, user: User, today: Date) -> List<MovedAway> {
 fn notes_lost_from(db: State, today: Date) -> List<(Text, Note)> {
   claim every (id, saved) in result { identical(db.notes.row(id), some(saved)) }
   claim every id: Text {
-    if db.notes.row(id) is some(saved) and saved.last_departure_date() is some(last) and last >= today {
+    if db.notes.row(id) is some(saved)
+        and saved.last_departure_date() is some(last)
+        and last >= today {
       result.any(row => row.0 == id)
     }
   }
@@ -182,7 +196,12 @@ spec fn is_told(db: State, user: User, today: Date, saved: Note, line: MovedAway
     and db.children.row(saved.child_id) is some(about)
     and about.guardians.get(user.id)?.is_current == true
     and (left.cause is :day_changed or about.guardian_on(left.date) != user.id)
-    and line == MovedAway { child_id: saved.child_id, child: about.name, date: left.date, cause: left.cause }
+    and line == MovedAway {
+      child_id: saved.child_id,
+      child: about.name,
+      date: left.date,
+      cause: left.cause,
+    }
 }
 
 fn line_about(db: State, person_id: Str, saved: Note) -> MovedAway? {
@@ -223,12 +242,24 @@ pub fn notes_with_unread_replies(db: State, user: User) -> List<(Text, Note)> {
   check_staff(user)
   marks = db.unread.all().keys()
   ids = Set.of(marks.map(key => key.0)).keys()
-  prove every key: (Text, Text) { if db.unread.row(key) is not none { marks.has(key) } }
+  prove every key: (Text, Text) {
+    if db.unread.row(key) is not none { marks.has(key) }
+  }
+
   prove every key in marks { ids.has(key.0) }
-  prove every id in ids { any key in marks { key.0 == id } }
-  prove if db.is_valid() { every id in ids { db.notes.row(id) is not none } }
+  prove every id in ids {
+    any key in marks { key.0 == id }
+  }
+
+  prove if db.is_valid() {
+    every id in ids { db.notes.row(id) is not none }
+  }
+
   found = ids.map(id => (id, note_for_staff(db, user, id)))
-  prove every id in ids { found.any(row => row.0 == id and identical(db.notes.row(id), some(row.1))) }
+  prove every id in ids {
+    found.any(row => row.0 == id and identical(db.notes.row(id), some(row.1)))
+  }
+
   found.filter(((_, saved)) => handles_replies(db, user.id, user.role, saved))
 }
 

@@ -139,7 +139,8 @@ export mutation acknowledge(user: User, edit db: State, edit tx: Tx, seen: Seen<
 
   // One from an up-to-date screen is accepted and saved, and is for that note alone.
   claim if (old db).notes.row(seen.value.note_id) is some(was) {
-    succeeds == (is_theirs(old db, user, was) and was.round == seen.value.round and not was.is_withdrawn)
+    succeeds
+      == (is_theirs(old db, user, was) and was.round == seen.value.round and not was.is_withdrawn)
   }
 
   claim if succeeds { db.notes.row(seen.value.note_id)?.acknowledged_by == user.id }

@@ -2,7 +2,7 @@
 // through here, so the notes move in the same transaction.
 import time { Date }
 import ./child { Child }
-import ./note { Note }
+import ./note { Departure, Note }
 import ./rules
 import ./state { School, State }
 
@@ -23,6 +23,15 @@ fn addressed(db: State, draft: Note, now: Moment) -> Note {
 pub fn save_child(edit db: State, id: Str, changed: Child, now: Moment) {
   claim rules.notes_follow_the_schedule(old db, db, db.today(now))
 
+  // These say all that it does, so that the rules' proofs needn't follow the loop for each route.
+  claim identical(db, State { ..old db, children: db.children, notes: db.notes })
+  claim db.children.differs_only_at((old db).children, id)
+  claim db.children.row(id) is some(saved)
+    and identical(saved, Child { ..changed, revision: saved.revision })
+  claim every note_id: Text {
+    is_kept_or_moved(db, (old db).notes.row(note_id), db.notes.row(note_id), db.today(now))
+  }
+
   db.children.put(id, Child { ..changed, revision: changed.revision + 1 })
   move_notes(edit db, db.today(now), now)
 }
@@ -38,15 +47,16 @@ pub fn save_school(edit db: State, school: School, now: Moment) {
 fn move_notes(edit db: State, today: Date, now: Moment) {
   claim rules.is_routed_from(db, today)
   claim rules.past_notes_stay_put(old db, db, today)
+  claim identical(db, State { ..old db, notes: db.notes })
+  claim every id: Text {
+    is_kept_or_moved(db, (old db).notes.row(id), db.notes.row(id), today)
+  }
 
   ids = db.notes.all_by(it => it.day).from(today.day_number()).keys()
   prove every id in ids { db.notes.row(id) is some(row) and row.date >= today }
   for done, id in ids {
-    invariant every other: Text { db.notes.row(other)?.date == (old db).notes.row(other)?.date }
     invariant every other: Text {
-      if db.notes.row(other) is some(row) and row.date < today {
-        identical(db.notes.row(other), (old db).notes.row(other))
-      }
+      is_kept_or_moved(old db, (old db).notes.row(other), db.notes.row(other), today)
     }
 
     invariant every other: Text {
@@ -58,4 +68,34 @@ fn move_notes(edit db: State, today: Date, now: Moment) {
     saved = db.notes.get(id) else continue
     if not db.is_with_right_adult(saved) { send_again(edit db, id, saved, now) }
   }
+}
+
+// A note is left alone, unless it's coming and with the wrong adult. It then goes to the right one.
+spec fn is_kept_or_moved(db: State, before: Note?, after: Note?, today: Date) -> Bool {
+  if identical(before, after) { return true }
+  (some(was), some(sent)) = (before, after) else return false
+  adult = db.guardian_on(was.child_id, was.date)
+  was.date >= today
+    and not was.is_withdrawn
+    and was.recipient_id != adult
+    and is_next_round(was, sent, adult)
+}
+
+spec fn is_next_round(was: Note, sent: Note, adult: Text?) -> Bool {
+  left = Departure { date: was.date, cause: :schedule_changed, round: sent.round }
+  (sent.child_id, sent.author_id, sent.date) == (was.child_id, was.author_id, was.date)
+    and (sent.kind, sent.text, sent.is_withdrawn) == (was.kind, was.text, was.is_withdrawn)
+    and sent.recipient_id == adult
+    and sent.round == was.round + 1
+    and sent.acknowledged_by is none
+    and not sent.is_passed_on
+    and every id: Text {
+      if adult == id {
+        not sent.departures.has(id)
+      } else if was.recipient_id == id {
+        sent.departures.get(id) == left
+      } else {
+        sent.departures.get(id) == was.departures.get(id)
+      }
+    }
 }
