@@ -74,6 +74,11 @@ export query threads(user: User, db: State, note_id: Text) -> List<Thread>? {
 }
 
 export mutation send(user: User, edit db: State, edit tx: Tx, note_id: Text, text: Words) {
+  claim leaves_no_other_trace(old db, db)
+  claim if (old db).notes.row(note_id) is some(saved) {
+    succeeds == (access.has_note(old db, user.id, saved) and not saved.is_withdrawn)
+  }
+
   _ = access.own_note(db, user, note_id)
   reply = Reply { author_id: user.id, at: tx.now, text }
   db.replies.insert((note_id, tx.new_id()), Private(user.id, reply))
@@ -84,6 +89,8 @@ export mutation send(user: User, edit db: State, edit tx: Tx, note_id: Text, tex
 pub data SeenThread { note_id: Text, guardian_id: Text, message_count: Int }
 
 export mutation answer(user: User, edit db: State, edit tx: Tx, seen: SeenThread, text: Words) {
+  claim leaves_no_other_trace(old db, db)
+
   SeenThread { note_id, guardian_id, .. } = seen
   saved = access.note_to_answer(db, user, note_id)
   if not access.has_note(db, guardian_id, saved) {
@@ -97,8 +104,15 @@ export mutation answer(user: User, edit db: State, edit tx: Tx, seen: SeenThread
 }
 
 export mutation mark_read(user: User, edit db: State, seen: SeenThread) {
+  claim leaves_no_other_trace(old db, db)
+
   _ = access.note_to_answer(db, user, seen.note_id)
   clear_unread(edit db, user, seen)
+}
+
+// privacy.stet proves that these two tables are hidden, so a reply mustn't show in any other.
+spec fn leaves_no_other_trace(before: State, after: State) -> Bool {
+  identical(after, State { ..before, replies: after.replies, unread: after.unread })
 }
 
 // The thread stays unread if a reply has come that wasn't on the screen.
