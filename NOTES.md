@@ -33,13 +33,13 @@
 13. A day has one adult, even a handover day. A teacher who needs the night before has to post for that date.
 
 ## Other rules
-- Days go by the school's time zone, or by UTC until the office sets one.
+- Days go by the school's time zone, or by UTC until the office sets one. If a new zone makes yesterday today again, its notes follow the schedule again.
 - A note's day is from today to 366 days ahead. A note or a reply has up to 1,000 characters.
 - A note for several children is a separate note for each.
 - A new pattern applies from today, and leaves swapped days alone.
 - A swap covers up to 100 days, from today on, and may be to nobody.
 - A change that leaves a day with the same adult doesn't ask them to acknowledge again.
-- A removed guardian loses sight of all that child's notes. Their days go to nobody, and don't come back if they're added again.
+- A removed guardian loses sight of all that child's notes. Their days go to nobody, and don't come back if they're added again. The past days' notes that they had do.
 - An adult can't open a note if they haven't accepted their invitation, are disabled, or have been taken off the child.
 - When a change of day takes a note from its guardian, to another adult or to nobody, their list says under the old day that the school has moved it. They're emailed a change of plan for that day, whether or not they had acknowledged it.
 - When a swap or a new pattern takes a note from its guardian, their list says that it's no longer theirs, under the day that it had then. That line shows only while that day isn't theirs, and there's no email.

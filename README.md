@@ -16,37 +16,50 @@ Sign in at http://127.0.0.1:8081. Set the time zone, invite staff under People, 
 
 To check a change, run `stet prove --thorough` and `stet test --thorough --scripts`. Run `stet accept` after changing a saved type.
 
-Start reading at src/child.stet (who has the child), src/routing.stet (moving notes), src/state.stet with src/rules.stet (the rules), and src/access.stet (who may see what). The page starts in site/src/app.stet.
+Start reading at src/child.stet (who has the child), src/routing.stet (moving notes), src/state.stet with src/rules.stet (the rules), and src/access.stet with src/privacy.stet (who may see what). The page starts in site/src/app.stet.
 
 ## What's proved
 
 For every change that the server can make:
-- A note is addressed to the adult who has the child that day, or to nobody if nobody has. When a schedule changes, so is every note for today or later that hasn't been withdrawn. A past day's notes keep their adult and their words.
-- A note that moves or is reworded loses its acknowledgment, and only the adult who has it can give one.
-- A note that leaves an adult records the day that they knew, and whether a change of day took it. That record stays as it is until the note comes back to them, and then goes. Telling them from it is only tested.
-- Only staff post notes, in their own name. Only its author or the office edits or withdraws one, and only the office marks one as passed on. None is deleted.
-- Only the office changes children, guardians, schedules and the school's settings.
-- A reply is only added to the thread of the adult who has the note, and is never changed, moved or deleted.
+- A note is addressed to the adult who has the child that day, or to nobody if nobody has. When a schedule or the time zone changes, so is every note for today or later that hasn't been withdrawn. A past day's notes keep their adult and their words, and a withdrawn note never changes.
+- A note loses its acknowledgment when its adult, words, kind or day change, and at no other time. Only the adult who has it can give one, and not once they're taken off the child.
+- A note that leaves an adult records the day that they knew, and whether a change of day took it. Nobody else gets such a record. It stays as it is until the note comes back to them, and then goes.
+- Only staff post notes, in their own name. Only its author or the office edits or withdraws one, and only the office marks one as passed on. None is deleted, or given another child or author.
+- Only the office changes children, guardians, schedules and the school's settings. No child is deleted, and a guardian who is removed stays on their record.
+- A reply is only added to the thread of the adult who has the note, and is never changed, moved or deleted. A guardian's is marked as new, and only staff who may read it can clear that.
+
+For what the server sends:
+- **The follow-up list** has every note that isn't acknowledged, withdrawn or passed on, for the office and for its author. The flagged ones are just those with no adult who is still the child's guardian and is recorded as able to sign in. Staff are never refused that list.
+- **A guardian's list** has every note that they have yet to acknowledge, however old, and no note that isn't theirs. Each has its saved words, day and acknowledgment, and the whole of their own thread. A withdrawn note has no words.
+- That list has a line for each note that has left them, under the day that they knew, until that day has passed. A swap's line only shows while the day isn't theirs, and a removed guardian gets none. There are no other lines.
+- **A guardian's list is exactly the same whatever is in anyone else's threads.** So are the staff's lists of children and of notes, and a note's details and history, including any refusal. Replying, answering and marking as read change no note, child or person.
+- Someone who is or was a child's guardian never gets the staff's view of that child's threads, or a new reply about them on the follow-up list. Otherwise that list has each new reply, for the office and the note's author.
 
 For the functions that decide:
-- A pattern repeats every 14 days, a swap comes before it, and a child is only ever with one of their current guardians.
-- An acknowledgment from an old screen is refused, even if the note has since come back to that guardian.
-- The notes that are fetched for a guardian's list are all addressed to them, and about their own children.
+- A pattern repeats every 14 days, a swap comes before it, and a child is only ever with one of their current guardians. Removing a guardian takes them out of the pattern and the swaps, and changes nobody else's days.
+- An acknowledgment from an old screen is refused, even if the note has since come back to that guardian. One from the guardian's up-to-date screen is saved, and their reply is accepted, unless the note is withdrawn.
 - Only one function can read a saved reply. It gives it to the thread's guardian, and otherwise only to the note's author or the office, and not if the child's record has them as a guardian, past or present.
-- A note that hasn't been dealt with has a flagged status, unless its adult is recorded as able to sign in and open it.
 
-The proofs trust Stet's store and accounts.
+### Where the proofs stop
+- They trust Stet's store and accounts, and end at what a query returns. They don't cover the page, the emails, a panic, or what could be learned from timing.
+- They take "today" from the function that works it out.
+- The rules are about changes, so they say nothing of rows that an earlier release saved. Each is also checked at run time, and no route can skip its proof.
+- That staff are never refused their list needs each note's child, and each new reply's note, to exist. That's proved of every change, and checked of older rows when a new release starts.
+- src/privacy.stet only covers the queries that it names.
 
 ## What's only tested
 
-- That the right person's request is accepted, and saves what they asked for.
-- That no note is missing from a guardian's list or from the office's, and that a note isn't sent again needlessly. src/model.tests compares generated weeks with a plain model.
-- That a guardian who has lost a note gets the right line and email, which the model covers too, and can't tell the note's new words, day or adult.
+- That staff's requests are accepted and save what they asked for, and that a reply is saved as it was typed.
+- Who is emailed, and about what.
+- The order of each list, that nothing is on one twice, and when an acknowledged note leaves it.
+- That the record of who can sign in follows their account. src/attention.tests compares the flag with really signing in.
+- That no other answer from the server, such as a refused change, lets one guardian tell that another has replied or been answered. The same goes for a lost note's new words, day and adult. src/access.tests plays those scenes with and without the secret.
+- That each route refuses the roles that it isn't for, and that staff see every thread that they should.
 - Working out who had lost a note that the first release saved.
-- That a removed guardian stays on the child's record, and that the record of who can sign in follows their account.
-- That no answer from the server lets one guardian tell that another has replied.
-- Which day it is in the school's time zone, the emails, races, lost replies and restarts.
+- Which day it is in the school's time zone, races, lost replies and restarts.
 - Everything on the page.
+
+src/model.tests plays generated weeks on the server and on a plain model, and compares every guardian's list, follow-up list, thread and email after each step. It has two children, replies, notes passed on, guardians who are removed, disabled or on the staff, and changes of time zone.
 
 Admins give out roles, and can demote or disable each other. An admin who is also a parent could invite a second office account and read their family's replies with that, so choose admins with care.
 
