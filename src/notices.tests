@@ -1,7 +1,7 @@
-import calls { Seen }
+import calls { Edit, Seen }
 import server/scenarios { Checkpoint, checkpoint, set_peer, wait }
 import ./board
-import ./cast { Cast, acknowledging }
+import ./cast { Cast, acknowledging, subjects_to }
 import ./child { march }
 import ./main { play }
 import ./notes
@@ -66,5 +66,23 @@ test "a guardian is mailed if a note that they acknowledged is withdrawn" {
     the.teacher.send(Server.notes.withdraw(id, Seen.of(content)))
     expect mail_to("Dana", since).map(body => Text(body.lines()[0]))
       == ["A change of plan for Maya on Thursday, March 4 is waiting for you:"]
+  })
+}
+
+test "they're still mailed if it was reworded in between, and they haven't seen that" {
+  play(() => {
+    the = Cast()
+    id = the.post(march(4), "We close at four")
+    the.dana.send(acknowledging(the.dana))
+    wait(20s)
+    set_peer("smtp", :down)
+    was = the.content_of(id)
+    reworded = Edit.of(was, notes.Content { ..was, text: "We close at four, sharp" })
+    _ = the.teacher.send(Server.notes.update(id, reworded))
+    the.withdraw(id)
+    since = checkpoint()
+    set_peer("smtp", :ok)
+    wait(15m)
+    expect subjects_to("Dana", since) == ["A change of plan for Maya on Thursday, March 4"]
   })
 }
