@@ -106,6 +106,7 @@ data Model {
   swaps: Map<(Kid, Int), Adult?> = Map(),
   notes: List<ModelNote> = [],
   screens: Map<Adult, List<Delivery>> = Map(),
+  ever_acknowledged: Set<(Text, Adult)> = Set(),
   losses: List<Loss> = [],
   messages: List<ModelMessage> = [],
   unread: Set<(Text, Adult)> = Set(),
@@ -319,7 +320,8 @@ fn Model.apply(edit self, edit stage: Stage, step: Step) {
     :withdraw(i) => {
       was = copy @notes[i]
       stage.author_of(was).withdraw(was.id)
-      if @can_change(i) and was.is_acknowledged { @mail_change_of_plan(was) }
+      is_counted_on = was.holder is some(adult) and @ever_acknowledged.has((was.id, adult))
+      if @can_change(i) and is_counted_on { @mail_change_of_plan(was) }
       @notes[i].is_withdrawn = true
     }
     :pass_on(i) => {
@@ -388,6 +390,7 @@ fn Model.apply(edit self, edit stage: Stage, step: Step) {
       for i in 0..@notes.size {
         if @can_act_on(adult, @notes[i]) and @notes[i].is_on_screen {
           @notes[i].is_acknowledged = true
+          _ = @ever_acknowledged.add((@notes[i].id, adult))
         }
       }
     }
@@ -596,6 +599,17 @@ test "they still match when one note keeps changing its day among swaps" with sc
   rng.shuffle(edit steps)
   steps.extend([:withdraw(0), :change_day(1, 6), :sleep, :sleep, :sleep])
   play(() => compare(steps))
+}
+
+test "they still match whichever two things happen to an acknowledged note before it's withdrawn"
+    with scenarios {
+  set_time_limit(5m)
+  steps: List<Step> = [
+    :reword(1), :change_day(1, 7), :change_day(1, 8), :swap(:maya, 6, :sam), :undo_swap(:maya, 6),
+  ]
+
+  (first, second) = (each(steps), each(steps))
+  play(() => compare([:acknowledge_what_was_seen(:dana), first, second, :withdraw(1)]))
 }
 
 test "they still match when two children's schedules change, and notes are passed on"
