@@ -92,3 +92,15 @@ test "a guardian replies, and reads the teacher's answer" with test_tabs {
     }
   })
 }
+
+test "a guardian can't go on adding to a thread without end" {
+  play(() => {
+    the = Cast()
+    id = the.post(march(4), "Pack boots")
+    for _ in 0..60 {
+      _ = the.dana.post_call(Server.replies.send(id, "😀".repeat(1_000)))
+    }
+
+    expect texts_for(the.dana).size == 50
+  })
+}
