@@ -177,6 +177,13 @@ pub fn replies_go_in_the_recipients_thread(
   })
 }
 
+// Only staff post notes, so this limits all the replies that one guardian can have the server keep.
+pub fn guardians_never_overfill_a_thread(before: State, after: State, user_id: Str) -> Bool {
+  after.replies.all_changes(before.replies, (key, _, new_reply) => {
+    new_reply?.owner != user_id or after.thread_size(key.0, user_id) <= state.max_thread_size
+  })
+}
+
 // A guardian's reply counts as new, until someone who may read it says otherwise.
 pub fn replies_are_new_until_read(before: State, after: State, user_id: Str, rank: Int) -> Bool {
   are_marked = after.replies.all_changes(before.replies, (key, _, new_reply) => {

@@ -48,6 +48,17 @@ pub NoteIndexes is store.Indexes<Text, Note> {
 // A message from a guardian about a note, or the school's answer to them.
 pub data Reply { author_id: Text, at: Moment, text: Words }
 
+// Replies stay in memory for good, so a guardian can't add to a thread that has this many messages.
+pub const max_thread_size = 50
+
+pub data ReplyIndexes { thread: store.Index<(Text, Text)> }  // by note and guardian
+
+pub ReplyIndexes is store.Indexes<(Text, Text), Private<Reply>> {
+  fn add_keys(edit self, key: (Text, Text), stored: Private<Reply>) {
+    @thread.add((key.0, stored.owner))
+  }
+}
+
 pub type State {
   pub school: School = School {},
   pub people: store.Table<Text, Person> = store.Table(),                            // by account id
@@ -55,7 +66,8 @@ pub type State {
   pub notes: store.Table<Text, Note, store.InMemory, NoteIndexes> = store.Table(),  // by id
 
   // By note and reply id. A row's owner is the guardian whose thread it's in, whoever wrote it.
-  pub replies: store.Table<(Text, Text), Private<Reply>> = store.Table(),
+  pub replies: store.Table<(Text, Text), Private<Reply>, store.InMemory, ReplyIndexes> =
+    store.Table(),
 
   // By note and guardian. This has the time of their latest reply, until the school has read it.
   pub unread: store.Table<(Text, Text), Moment> = store.Table(),
@@ -68,6 +80,10 @@ pub fn State.today(self, now: Moment) -> Date { @school.date_at(now) }
 pub fn State.name_of(self, person_id: Str) -> Text { @people.get(person_id)?.name else "" }
 
 pub fn State.child_name(self, child_id: Str) -> Text { @children.get(child_id)?.name else "" }
+
+pub fn State.thread_size(self, note_id: Str, guardian_id: Str) -> Int {
+  @replies.count_by(it => it.thread, (note_id, guardian_id))
+}
 
 pub fn State.can_sign_in(self, person_id: Str) -> Bool {
   @people.get(person_id) is some(person) and person.has_joined and not person.is_disabled
@@ -223,6 +239,10 @@ pub State is saved_state.Stored {
     replies_fixed = replies.all_old_rows(before.replies, _ => false)
     kept_replies_fixed = tx.keeps_rule("no reply is changed, moved or deleted", replies_fixed)
     proved require kept_replies_fixed
+
+    bounded = rules.guardians_never_overfill_a_thread(before, after, tx.user_id)
+    kept_bounded = tx.keeps_rule("a guardian never takes a thread past its limit", bounded)
+    proved require kept_bounded
 
     marked = rules.replies_are_new_until_read(before, after, tx.user_id, tx.role)
     kept_marked = tx.keeps_rule("a reply is new until staff who may read it have done so", marked)

@@ -310,6 +310,18 @@ test "no reply is changed, moved or deleted" {
     == "no reply is changed, moved or deleted"
 }
 
+test "a guardian never takes a thread past its limit" {
+  (user_id, role, size, expected) = each<(Text, Role, Int, Text?)>(
+    ("dana", :guardian, 50, none),
+    ("dana", :guardian, 51, "a guardian never takes a thread past its limit"),
+    ("tess", :teacher, 51, none),
+  )
+  expect broken_by(user_id, role, db => {
+    for i in 1..size { db.replies.put(("boots", "reply {i}"), reply_in("dana")) }
+    if user_id == "dana" { db.unread.put(("boots", "dana"), on_march(1)) }
+  }) == expected
+}
+
 test "a reply is new until staff who may read it have done so" {
   rule = "a reply is new until staff who may read it have done so"
   expect broken_by("dana", :guardian, db => db.replies.put(("boots", "second"), reply_in("dana")))
