@@ -49,6 +49,7 @@
 - A withdrawn note's words are hidden from its guardian. It can't be brought back.
 - A note can be acknowledged after its day, by the adult who had the child that day.
 - When the office passes a note on, as by phone, they record that, and it leaves their list.
+- A guardian can't add to a thread that has 50 messages, counting the school's answers, and is told to phone instead. Staff can still answer it.
 - A reply isn't an acknowledgment. It counts as new until staff answer it or mark it as read.
 - An unacknowledged note stays on the staff's list until it's withdrawn or passed on, and on its guardian's until it's withdrawn. Any other leaves the guardian's list a week after its day, and is then under "Show older notes".
 - A guardian is emailed when a note comes to them or is edited, when the school answers them, and when a coming note of theirs is withdrawn that they acknowledged, even before an edit or a move. No email quotes a note or a reply, and none goes to someone who can't sign in.

@@ -26,7 +26,7 @@ For every change that the server can make:
 - A note that leaves an adult records the day that they knew, and whether a change of day took it. Nobody else gets such a record. It stays as it is until the note comes back to them, and then goes.
 - Only staff post notes, in their own name. Only its author or the office edits or withdraws one, and only the office marks one as passed on. None is deleted, or given another child or author.
 - Only the office changes children, guardians, schedules and the school's settings. No child is deleted, and a guardian who is removed stays on their record.
-- A reply is only added to the thread of the adult who has the note, and is never changed, moved or deleted. A guardian's is marked as new, and only staff who may read it can clear that.
+- A reply is only added to the thread of the adult who has the note, and is never changed, moved or deleted. A guardian's is marked as new, and only staff who may read it can clear that. A guardian never takes a thread past 50 messages.
 
 For what the server sends:
 - **The follow-up list** has every note that isn't acknowledged, withdrawn or passed on, for the office and for its author. The flagged ones are just those with no adult who is still the child's guardian and is recorded as able to sign in. Staff are never refused that list.
@@ -37,7 +37,7 @@ For what the server sends:
 
 For the functions that decide:
 - A pattern repeats every 14 days, a swap comes before it, and a child is only ever with one of their current guardians. Removing a guardian takes them out of the pattern and the swaps, and changes nobody else's days.
-- An acknowledgment from an old screen is refused, even if the note has since come back to that guardian. One from the guardian's up-to-date screen is saved, and their reply is accepted, unless the note is withdrawn.
+- An acknowledgment from an old screen is refused, even if the note has since come back to that guardian. One from the guardian's up-to-date screen is saved, unless the note is withdrawn. Their reply is accepted too, while their thread has room.
 - Only one function can read a saved reply. It gives it to the thread's guardian, and otherwise only to the note's author or the office, and not if the child's record has them as a guardian, past or present.
 
 ### Where the proofs stop

@@ -76,10 +76,17 @@ export query threads(user: User, db: State, note_id: Text) -> List<Thread>? {
 export mutation send(user: User, edit db: State, edit tx: Tx, note_id: Text, text: Words) {
   claim leaves_no_other_trace(old db, db)
   claim if (old db).notes.row(note_id) is some(saved) {
-    succeeds == (access.has_note(old db, user.id, saved) and not saved.is_withdrawn)
+    succeeds
+      == (access.has_note(old db, user.id, saved)
+        and not saved.is_withdrawn
+        and (old db).thread_size(note_id, user.id) < 50)
   }
 
   _ = access.own_note(db, user, note_id)
+  if db.thread_size(note_id, user.id) >= state.max_thread_size {
+    fail calls.invalid("This note has no room for more replies. Please phone the school.")
+  }
+
   reply = Reply { author_id: user.id, at: tx.now, text }
   db.replies.insert((note_id, tx.new_id()), Private(user.id, reply))
   db.unread.put((note_id, user.id), tx.now)

@@ -1,3 +1,4 @@
+import tasks
 import test_tabs { css }
 import server/scenarios { TestClient, wait }
 import ./cast { Cast, notes_of }
@@ -101,6 +102,38 @@ test "a guardian can't go on adding to a thread without end" {
       _ = the.dana.post_call(Server.replies.send(id, "😀".repeat(1_000)))
     }
 
+    expect texts_for(the.dana).size == 50
+  })
+}
+
+test "a full thread can still be answered, and stops no other guardian or note" {
+  play(() => {
+    the = Cast()
+    (id, other_id) = (the.post(march(4), "Pack boots"), the.post(march(5), "Hat"))
+    seen = SeenThread { note_id: id, guardian_id: the.dana_id, message_count: 0 }
+    for _ in 0..25 {
+      the.dana.send(Server.replies.send(id, "Which ones?"))
+      the.teacher.send(Server.replies.answer(seen, "Any"))
+    }
+
+    expect the.dana.send(Server.replies.send(id, "Thanks")) fails e
+      and e.message == "This note has no room for more replies. Please phone the school."
+    the.teacher.send(Server.replies.answer(seen, "Goodbye"))
+    expect texts_for(the.dana).size == 51
+    the.dana.send(Server.replies.send(other_id, "Thanks"))
+
+    the.swap(march(4), the.sam_id)
+    for _ in 0..50 { the.sam.send(Server.replies.send(id, "Found them")) }
+  })
+}
+
+test "of several replies that race for a thread's last place, one is saved" {
+  play(() => {
+    the = Cast()
+    replying = Server.replies.send(the.post(march(4), "Pack boots"), "Which ones?")
+    for _ in 0..49 { the.dana.send(replying) }
+    answers = tasks.map_index(4, _ => the.dana.post_call(replying))
+    expect answers.map(it => it.status()).sorted() == [200, 400, 400, 400]
     expect texts_for(the.dana).size == 50
   })
 }
