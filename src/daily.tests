@@ -118,3 +118,15 @@ test "a child who has left has no row of days, but their notes stay" with test_t
     expect marked_days(tab) == "" and tab.texts(css(".note-text")) == ["Collect her coat"]
   })
 }
+
+test "stepsiblings who have the same name don't share their days or their notes" with test_tabs {
+  play(() => {
+    the = Cast()
+    other = the.office.send(Server.children.add("Maya", "Foxes"))
+    the.office.send(Server.guardians.add(other, the.dana_id, guardians.Contact {}))
+    Cast { ..the, maya: other }.swap(march(9), the.dana_id)
+    _ = the.post(march(4), "Pack boots")
+    tab = the.dana.open_tab("/")
+    expect tab.count(css(".mine")) == 7 + 1 and tab.texts(css(".count")) == ["1"]
+  })
+}
