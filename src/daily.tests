@@ -1,8 +1,9 @@
 import calls { Edit }
 import test_tabs { BrowserTab, css }
 import server/scenarios { anonymous, kill, move_clock, start, wait }
+import ../share/fortnight
 import ./cast { Cast }
-import ./child { march }
+import ./child { Pattern, march }
 import ./children
 import ./guardians
 import ./main { play }
@@ -128,5 +129,42 @@ test "stepsiblings who have the same name don't share their days or their notes"
     _ = the.post(march(4), "Pack boots")
     tab = the.dana.open_tab("/")
     expect tab.count(css(".mine")) == 7 + 1 and tab.texts(css(".count")) == ["1"]
+  })
+}
+
+// One of Dana's children. `days` has true for each of the next 14 that's hers, and the child has a
+// note for `note_day` of March.
+data Ward { name: WardName, days: [Bool; 14], note_day: NoteDay }
+type WardName = ann | bo
+type NoteDay = Int where 1 <= it <= 14
+type Wards = List<Ward> where it.size <= 3
+
+test "each row has just its own child's days and notes" (wards: Wards) with test_tabs {
+  set_time_limit(5m)
+  play(() => {
+    the = Cast()
+    the.office.send(Server.guardians.remove(the.maya, the.dana_id))
+    for ward in wards {
+      about = Cast { ..the, maya: the.office.send(Server.children.add(ward.name.name, "")) }
+      the.office.send(Server.guardians.add(about.maya, the.dana_id, guardians.Contact {}))
+      var pattern: Pattern = List.filled(14, none)
+      for day in 1..=14 {
+        if ward.days[day - 1] { pattern[fortnight.slot(march(day))] = the.dana_id }
+      }
+
+      about.set_pattern(pattern)
+      _ = about.post(march(ward.note_day), "Pack boots")
+    }
+
+    tab = the.dana.open_tab("/")
+    expect tab.count(css(".my-days ol")) == wards.size
+    for i, ward in wards {
+      for day in 1..=14 {
+        cell = ".my-days ol:nth-of-type({i + 1}) li:nth-child({day})"
+        is_hers = ward.days[day - 1]
+        expect (tab.count(css("{cell}.mine")) == 1) == is_hers
+        expect (tab.texts(css("{cell} .count")) == ["1"]) == (is_hers and day == ward.note_day)
+      }
+    }
   })
 }
