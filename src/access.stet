@@ -34,8 +34,8 @@ pub fn child_for_office(db: State, user: User, id: Str) -> Child {
   child_for_staff(db, user, id)
 }
 
-pub fn own_children(db: State, user: User) -> List<Child> {
-  db.children.all().values().filter(saved => saved.has_guardian(user.id))
+pub fn own_children(db: State, user: User) -> List<(Text, Child)> {
+  db.children.all().to_list().filter(((_, saved)) => saved.has_guardian(user.id))
 }
 
 pub fn is_guardian_of(db: State, person_id: Str, child_id: Str) -> Bool {

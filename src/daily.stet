@@ -17,6 +17,7 @@ pub type Arrival = posted | moved | updated
 
 pub data MyNote {
   delivery: Delivery,
+  child_id: Text,
   child: Text,
   date: Date,
   kind: Kind,
@@ -28,13 +29,12 @@ pub data MyNote {
   messages: List<Message>,
 }
 
-// `children` are the names of those who are with the guardian that day.
-pub data MyDay { key date: Date, children: List<Text> }
+// `days` are those on which the guardian has them, in the two weeks from today.
+pub data MyChild { key id: Text, name: Text, days: List<Date> }
 
 pub data DailyList {
   today: Date,
-  children: List<Text>,
-  days: List<MyDay>,
+  children: List<MyChild>,
   notes: List<MyNote>,
   moved_away: List<access.MovedAway>,
   has_older_notes: Bool,
@@ -67,7 +67,7 @@ export query list(user: User, db: State, now: Now, with_older: Bool) -> DailyLis
   claim succeeds and identical(result.moved_away, access.moved_away(db, user, db.today(now)))
 
   today = db.today(now)
-  enrolled = access.own_children(db, user).filter(it => not it.has_left)
+  enrolled = access.own_children(db, user).filter(((_, saved)) => not saved.has_left)
   own = access.own_notes(db, user)
   shown = own.filter(((_, saved)) => {
     with_older
@@ -77,8 +77,7 @@ export query list(user: User, db: State, now: Now, with_older: Bool) -> DailyLis
 
   DailyList {
     today,
-    children: enrolled.map(it => it.name),
-    days: coming_days(enrolled, user, today),
+    children: enrolled.map(((id, saved)) => with_days(user, id, saved, today)),
     notes: shown.map(((id, saved)) => describe(db, user, id, saved)).sorted_by(it => it.date),
     moved_away: access.moved_away(db, user, today),
     has_older_notes: shown.size < own.size,
@@ -91,11 +90,9 @@ spec fn is_theirs(db: State, user: User, saved: Note) -> Bool {
     and about.guardians.get(user.id)?.is_current == true
 }
 
-fn coming_days(enrolled: [Child], user: User, today: Date) -> List<MyDay> {
-  fortnight.dates_from(today, fortnight.days).map(date => MyDay {
-    date,
-    children: enrolled.filter(it => it.guardian_on(date) == user.id).map(it => it.name),
-  })
+fn with_days(user: User, id: Str, saved: Child, today: Date) -> MyChild {
+  coming = fortnight.dates_from(today, fortnight.days)
+  MyChild { id, name: saved.name, days: coming.filter(date => saved.guardian_on(date) == user.id) }
 }
 
 fn describe(db: State, user: User, id: Str, saved: Note) -> MyNote {
@@ -109,6 +106,7 @@ fn describe(db: State, user: User, id: Str, saved: Note) -> MyNote {
 
   MyNote {
     delivery: Delivery { note_id: id, round: saved.round },
+    child_id: saved.child_id,
     child: db.child_name(saved.child_id),
     date: saved.date,
     kind: saved.kind,

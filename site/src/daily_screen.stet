@@ -34,7 +34,7 @@ view DailyScreen(edit older: Bool = false) at "/today" in Shell {
 }
 
 view Greeting(list: DailyList) {
-  live with_me = list.days.first()?.children else []
+  live with_me = list.children.filter(it => it.days.has(list.today)).map(it => it.name)
   live waiting = list.notes.filter(needs_acknowledging)
   live missed = @waiting.count(note => note.date < list.today)
 

@@ -1,33 +1,37 @@
 // A guardian's next two weeks at a glance, with a row for each child, since siblings' days can
 // differ.
 import locale
-import ../../src/daily { DailyList, MyDay, MyNote }
+import time { Date }
+import /share/fortnight
+import ../../src/daily { DailyList, MyChild, MyNote }
 import ./my_note { needs_acknowledging }
 import ./note_parts { weekday_and_date }
 
 pub view MyDays(list: DailyList) {
+  live dates = fortnight.dates_from(list.today, fortnight.days)
+
   <div class="card my-days">
     <div class="days dates" aria-hidden="true">
-      for day in list.days {
+      for date in @dates key date {
         <span>
-          <small>{locale.date(day.date, :short_weekday).first_bytes(2)}</small>"{day.date.day}"
+          <small>{locale.date(date, :short_weekday).first_bytes(2)}</small>"{date.day}"
         </span>
       }
     </div>
-    for i, child in list.children key i {
-      <small>"Your days with {child}"</small>
+    for child in list.children {
+      <small>"Your days with {child.name}"</small>
       <ol class="days">
-        for day in list.days { <DayCell child={child} day={day} notes={list.notes}/> }
+        for date in @dates key date { <DayCell child={child} date={date} notes={list.notes}/> }
       </ol>
     }
   </div>
 }
 
-view DayCell(child: Text, day: MyDay, notes: List<MyNote>) {
-  live is_mine = day.children.has(child)
+view DayCell(child: MyChild, date: Date, notes: List<MyNote>) {
+  live is_mine = child.days.has(date)
   live waiting =
-    notes.count(it => it.child == child and it.date == day.date and needs_acknowledging(it))
-  live label = "{weekday_and_date(day.date)}: {if @is_mine { "with you" } else { "not your day" }}"
+    notes.count(it => it.child_id == child.id and it.date == date and needs_acknowledging(it))
+  live label = "{weekday_and_date(date)}: {if @is_mine { "with you" } else { "not your day" }}"
 
   <li class.mine={@is_mine} data-tip={@label}>
     <span class="sr-only">{@label}</span>
