@@ -30,7 +30,8 @@ For every change that the server can make:
 
 For what the server sends:
 - **The follow-up list** has every note that isn't acknowledged, withdrawn or passed on, for the office and for its author. The flagged ones are just those with no adult who is still the child's guardian and is recorded as able to sign in. Staff are never refused that list.
-- **A guardian's list** has every note that they have yet to acknowledge, however old, and no note that isn't theirs. Each has its saved words, day and acknowledgment, and the whole of their own thread. A withdrawn note has no words.
+- **A guardian's list** has every note that they have yet to acknowledge, however old, and no note that isn't theirs. Each has its saved child, words, day and acknowledgment, and the whole of their own thread. A withdrawn note has no words.
+- That list names only their own children, and for each, just the days of the next two weeks that are theirs.
 - That list has a line for each note that has left them, under the day that they knew, until that day has passed. A swap's line only shows while the day isn't theirs, and a removed guardian gets none. There are no other lines.
 - **A guardian's list is exactly the same whatever is in anyone else's threads.** So are the staff's lists of children and of notes, and a note's details and history, including any refusal. Replying, answering and marking as read change no note, child or person.
 - Someone who is or was a child's guardian never gets the staff's view of that child's threads, or a new reply about them on the follow-up list. Otherwise that list has each new reply, for the office and the note's author.
@@ -51,6 +52,7 @@ For the functions that decide:
 
 - That staff's requests are accepted and save what they asked for, and that a reply is saved as it was typed.
 - Who is emailed, and about what.
+- That a guardian's list has a row of days for each of their children who hasn't left.
 - The order of each list, that nothing is on one twice, and when an acknowledged note leaves it.
 - That the record of who can sign in follows their account. src/attention.tests compares the flag with really signing in.
 - That no other answer from the server, such as a refused change, lets one guardian tell that another has replied or been answered. The same goes for a lost note's new words, day and adult. src/access.tests plays those scenes with and without the secret.

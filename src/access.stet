@@ -35,6 +35,10 @@ pub fn child_for_office(db: State, user: User, id: Str) -> Child {
 }
 
 pub fn own_children(db: State, user: User) -> List<(Text, Child)> {
+  claim every (id, saved) in result {
+    identical(db.children.row(id), some(saved)) and saved.has_guardian(user.id)
+  }
+
   db.children.all().to_list().filter(((_, saved)) => saved.has_guardian(user.id))
 }
 

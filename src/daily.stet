@@ -57,11 +57,24 @@ export query list(user: User, db: State, now: Now, with_older: Bool) -> DailyLis
     db.notes.row(mine.delivery.note_id) is some(saved)
       and is_theirs(db, user, saved)
       and mine.delivery.round == saved.round
+      and mine.child_id == saved.child_id
+      and mine.child == db.children.row(saved.child_id)?.name
       and mine.date == saved.date
       and mine.text == (if saved.is_withdrawn { "" } else { saved.text })
       and mine.is_withdrawn == saved.is_withdrawn
       and mine.is_acknowledged == (saved.acknowledged_by == user.id)
       and identical(mine.messages, replies.messages(db, user, mine.delivery.note_id, user.id))
+  }
+
+  // It names only their own children, and of the next two weeks, marks just the days that are
+  // theirs.
+  claim succeeds and every mine in result.children {
+    db.children.row(mine.id) is some(about)
+      and about.guardians.get(user.id)?.is_current == true
+      and mine.name == about.name
+      and every date in fortnight.dates_from(db.today(now), 14) {
+        mine.days.has(date) == (about.guardian_on(date) == user.id)
+      }
   }
 
   claim succeeds and identical(result.moved_away, access.moved_away(db, user, db.today(now)))
@@ -91,6 +104,11 @@ spec fn is_theirs(db: State, user: User, saved: Note) -> Bool {
 }
 
 fn with_days(user: User, id: Str, saved: Child, today: Date) -> MyChild {
+  claim result.id == id and result.name == saved.name
+  claim every date in fortnight.dates_from(today, 14) {
+    result.days.has(date) == (saved.guardian_on(date) == user.id)
+  }
+
   coming = fortnight.dates_from(today, fortnight.days)
   MyChild { id, name: saved.name, days: coming.filter(date => saved.guardian_on(date) == user.id) }
 }
@@ -98,6 +116,8 @@ fn with_days(user: User, id: Str, saved: Child, today: Date) -> MyChild {
 fn describe(db: State, user: User, id: Str, saved: Note) -> MyNote {
   claim succeeds
     and result.delivery == Delivery { note_id: id, round: saved.round }
+    and result.child_id == saved.child_id
+    and result.child == db.child_name(saved.child_id)
     and result.date == saved.date
     and result.text == (if saved.is_withdrawn { "" } else { saved.text })
     and result.is_withdrawn == saved.is_withdrawn

@@ -21,7 +21,9 @@ pub view MyDays(list: DailyList) {
     for child in list.children {
       <small>"Your days with {child.name}"</small>
       <ol class="days">
-        for date in @dates key date { <DayCell child={child} date={date} notes={list.notes}/> }
+        for date in @dates key date {
+          <DayCell child={child} date={date} notes={list.notes}/>
+        }
       </ol>
     }
   </div>
