@@ -137,3 +137,15 @@ test "of several replies that race for a thread's last place, one is saved" {
     expect texts_for(the.dana).size == 50
   })
 }
+
+test "a guardian can't erase what they've typed by taking Reply for Send" with test_tabs {
+  play(() => {
+    the = Cast()
+    _ = the.post(march(4), "Pack boots")
+    tab = the.dana.open_tab("/")
+    tab.click("Reply to: Pack boots")
+    tab.type("Write a reply", "She has a fever")
+    if tab.is_visible("Reply to: Pack boots") { tab.click("Reply to: Pack boots") }
+    expect tab.count(css("textarea")) == 1 and tab.value("Write a reply") == "She has a fever"
+  })
+}
