@@ -1,6 +1,6 @@
 import tasks
 import test_tabs { css }
-import server/scenarios { TestClient, wait }
+import server/scenarios { TestClient, move_clock, wait }
 import ./cast { Cast, notes_of }
 import ./child { march }
 import ./guardians { Contact }
@@ -147,5 +147,37 @@ test "a guardian can't erase what they've typed by taking Reply for Send" with t
     tab.type("Write a reply", "She has a fever")
     if tab.is_visible("Reply to: Pack boots") { tab.click("Reply to: Pack boots") }
     expect tab.count(css("textarea")) == 1 and tab.value("Write a reply") == "She has a fever"
+  })
+}
+
+type Interruption = press(button: Text) | change_day | swap | withdraw | midnight | reload
+
+test "an unsent reply stays in its box or is quoted back, whatever happens next" with test_tabs {
+  set_time_limit(2m)
+  var interruptions: List<Interruption> = [:change_day, :swap, :withdraw, :midnight, :reload]
+  for text in ["Pack boots", "Hat"] {
+    interruptions.extend([:press("Got it: {text}"), :press("Reply to: {text}")])
+  }
+
+  interruption = each(interruptions)
+  play(() => {
+    the = Cast()
+    (id, _) = (the.post(march(1), "Pack boots"), the.post(march(2), "Hat"))
+    tab = the.dana.open_tab("/")
+    tab.click("Reply to: Pack boots")
+    tab.type("Write a reply", "She has a fever")
+    match interruption {
+      :press(button) => if tab.is_visible(button) { tab.click(button) }
+      :change_day => the.change_day(id, march(5))
+      :swap => the.swap(march(1), the.sam_id)
+      :withdraw => the.withdraw(id)
+      :midnight => move_clock(24h)
+      :reload => tab.reload()
+    }
+
+    wait(10s)
+    box = css(".daily > :nth-child(3) textarea")
+    is_in_box = tab.count(box) == 1 and tab.value(box) == "She has a fever"
+    expect is_in_box or tab.screen().contains("You had typed: “She has a fever”")
   })
 }
