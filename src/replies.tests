@@ -78,6 +78,7 @@ test "a guardian replies, and reads the teacher's answer" with test_tabs {
     (dana, teacher) = (the.dana.open_tab("/"), the.teacher.open_tab("/notes/{id}"))
     expect teacher.is_visible("There are no replies.")
     dana.click("Reply to: Pack boots")
+    expect dana.is_focused("Write a reply")
     dana.type("Write a reply", "Will sneakers do?")
     dana.set_network(each(:ok, :lost_reply(1)))
     dana.click("Send")

@@ -48,13 +48,9 @@ pub view NoteCard(note: MyNote) {
           "Got it"
         </button>
       }
-      if not note.is_withdrawn {
-        <button
-          class="ghost end"
-          aria-label="Reply to: {note.text}"
-          aria-expanded={@is_replying}
-          on.click={@is_replying = not @is_replying}
-        >
+      // This goes once the box is open, where it could be taken for Send.
+      if not (note.is_withdrawn or @is_replying) {
+        <button class="ghost end" aria-label="Reply to: {note.text}" on.click={@is_replying = true}>
           <Icon name={icons.reply}/>
           "Reply"
         </button>
