@@ -86,3 +86,14 @@ test "inviting a new teacher again as a guardian doesn't take away their role" w
     expect admin.send(Server.people.list())[1].role is :teacher
   })
 }
+
+test "an admin corrects an invitation that gave too high a role" with scenarios {
+  play(() => {
+    admin = signed_in("admin")
+    for role in [Role.admin, Role.teacher] {
+      _ = admin.send(Server.people.invite("Tess", "tess@example.com", role))
+    }
+
+    expect admin.send(Server.people.list())[1].role is :teacher
+  })
+}
