@@ -97,3 +97,19 @@ test "an admin corrects an invitation that gave too high a role" with scenarios 
     expect admin.send(Server.people.list())[1].role is :teacher
   })
 }
+
+test "an invitee has the last staff role that an admin chose, whoever invites them again"
+    with scenarios {
+  set_time_limit(2m)
+  (first, second, is_by_admin) = (each(Role.all), each(Role.all), each(true, false))
+  play(() => {
+    (admin, (office, _)) = (signed_in("admin"), invited("Olive", :office))
+    id = admin.send(Server.people.invite("Tess", "tess@example.com", first))
+    again = Server.people.invite("Tess", "tess@example.com", second)
+    _ = if is_by_admin { admin.post_call(again) } else { office.post_call(again) }
+
+    chosen: List<Role> = if is_by_admin { [first, second] } else { [first] }
+    expected = chosen.last_where(role => role is not :guardian) else :guardian
+    expect admin.send(Server.people.list()).first_where(it => it.id == id)?.role == expected
+  })
+}
