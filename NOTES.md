@@ -54,4 +54,5 @@
 - An unacknowledged note stays on the staff's list until it's withdrawn or passed on, and on its guardian's until it's withdrawn. Any other leaves the guardian's list a week after its day, and is then under "Show older notes".
 - A guardian is emailed when a note comes to them or is edited, when the school answers them, and when a coming note of theirs is withdrawn that they acknowledged, even before an edit or a move. No email quotes a note or a reply, and none goes to someone who can't sign in.
 - An email that's held up isn't sent to someone who has since been taken off the child. One about a change of day isn't sent if the note is back for them to read, or has left them from that same day again.
+- Inviting someone again before they've accepted gives them the staff role that's chosen, even a lower one. Inviting them as a guardian leaves their role as it was.
 - No new note can be posted about a child who has left. Their earlier notes stay.

@@ -72,7 +72,7 @@ Invitation is backend.Change {
     member = password_reset.invite(edit tx, @email, members.as_staff(staff), database)
 
     // A teacher who hasn't accepted yet may be invited again, as a child's guardian.
-    rank = max(member.role, @role.rank)
+    rank = if @role is :guardian { member.role } else { @role.rank }
     members.set_role(edit tx, member.id, rank, members.as_staff(staff), database)
     db.people.put(member.id, Person { name: @name })
     member.id
