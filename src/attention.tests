@@ -90,6 +90,17 @@ test "a note that's passed on isn't acknowledged, and comes back if it moves" wi
   })
 }
 
+test "a new reply's row doesn't read \"To\" with no name" with test_tabs {
+  play(() => {
+    the = Cast()
+    id = the.post(march(4), "Pack boots")
+    the.dana.send(Server.replies.send(id, "Which ones?"))
+    the.swap(march(4), none)
+    the.office.send(Server.attention.pass_on(id, Seen.of(2), "Phoned Grandpa"))
+    expect the.office.open_tab("/").texts(css(".who strong")) == ["With the office"]
+  })
+}
+
 // ## Whether a guardian can sign in
 
 type AccountStep = invite | withdraw | disable | enable | ask_for_link | use_link(which: u8)
