@@ -101,6 +101,33 @@ test "a new reply's row doesn't read \"To\" with no name" with test_tabs {
   })
 }
 
+type Ending = still_open | passed_on | withdrawn
+
+test "each row names its note's adult, or says that it has none, however it stands" with test_tabs {
+  set_time_limit(2m)
+  (has_adult, ending) = (each(true, false), each(Ending.all))
+  play(() => {
+    the = Cast()
+    id = the.post(march(4), "Pack boots")
+    the.dana.send(Server.replies.send(id, "Which ones?"))
+    the.swap(march(4), if has_adult { the.sam_id } else { none })
+    match ending {
+      :still_open => {}
+      :passed_on => the.office.send(Server.attention.pass_on(id, Seen.of(2), "Phoned"))
+      :withdrawn => the.withdraw(id)
+    }
+
+    expected: Text = match (has_adult, ending) {
+      (true, _) => "To Sam"
+      (false, :still_open) => "Nobody has them that day"
+      (false, _) => "With the office"
+    }
+
+    expect the.office.open_tab("/").texts(css(".who strong"))
+      == List.filled(if ending is :still_open { 2 } else { 1 }, expected)
+  })
+}
+
 // ## Whether a guardian can sign in
 
 type AccountStep = invite | withdraw | disable | enable | ask_for_link | use_link(which: u8)
