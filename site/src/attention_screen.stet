@@ -57,6 +57,7 @@ view NoteRow(note: Summary, me: Me) {
       match note.status {
         :nobody => <strong class="danger">"Nobody has them that day"</strong>
         :unreachable => <strong class="danger">"{note.recipient} can't open it"</strong>
+        _ if note.recipient.is_empty() => <strong>"With the office"</strong>
         else => <strong>"To {note.recipient}"</strong>
       }
       <small>{note.contact}</small>
