@@ -1,7 +1,14 @@
 # Notes
 
 ## Open questions
+- **Should a guardian be told about every day that a note has left?** For now it's only the day that the note had when it left them, which may not be the one that they knew (rule 8). If Dana acknowledges a note for Thursday, and it's changed to her Friday and then to Sam's Monday, her line and her change of plan are for Friday, and Thursday is blank. The alternative is a line and an email for each day that it has had since she last acknowledged it.
+- **Who else should hear that a note is off?** For now nobody tells these three. Each could be emailed where that's possible, and otherwise flagged to the office.
+  - Someone to whom the office passed the note on, if it's then withdrawn, or if it's put off and they can't sign in.
+  - A guardian who read it but never acknowledged it, if it's withdrawn. Their list does say so.
+  - A guardian who acknowledged it, if their day is swapped away, the note is withdrawn, and the day is swapped back. Their list then has no trace of it.
+- **How far should replies be hidden from a guardian who is on the staff?** For now it's only for children whose record has them. So Dana's ex in the office reads her replies about a child who is hers alone, or about a second record that he makes for their own child. Hiding Dana's threads from anyone who shares any child with her would stop both. An admin can also invite a second office account and read everything with it, which only a rule that no guardian may be an admin would stop.
 - **Should the old day's line stay if the note comes back on a different day?** For now it goes. If Dana's Thursday note is put off to Sam's Monday, and Monday is then swapped to her, she has the note under Monday and nothing under Thursday.
+- **Should a new time zone reopen yesterday?** For now it does. If the pattern has changed since, yesterday's notes move and lose their acknowledgments, and putting the zone back doesn't restore them. The alternative is to refuse a zone that's still on an earlier day until it has caught up.
 
 ## Rules that always hold
 

@@ -4,7 +4,7 @@ An after-school message board that gives each note to whichever adult has the ch
 
 - **The office** records each child's guardians, two-week pattern and swapped days, and follows up the notes that haven't got through.
 - **Teachers** write a note for a date, to one child or a whole group, and see whom it will go to.
-- **Guardians** get an email and a daily list, where they acknowledge and reply in private. If a note leaves them, the list says so under the day that they knew.
+- **Guardians** get an email and a daily list, where they acknowledge and reply in private. If a note leaves them, the list says so under the day that it was for.
 
 NOTES.md has the rules and the open questions.
 
@@ -23,7 +23,7 @@ Start reading at src/child.stet (who has the child), src/routing.stet (moving no
 For every change that the server can make:
 - A note is addressed to the adult who has the child that day, or to nobody if nobody has. When a schedule or the time zone changes, so is every note for today or later that hasn't been withdrawn. A past day's notes keep their adult and their words, and a withdrawn note never changes.
 - A note loses its acknowledgment when its adult, words, kind or day change, and at no other time. Only the adult who has it can give one, and not once they're taken off the child.
-- A note that leaves an adult records the day that they knew, and whether a change of day took it. Nobody else gets such a record. It stays as it is until the note comes back to them, and then goes.
+- A note that leaves an adult records the day that it had then, and whether a change of day took it. Nobody else gets such a record. It stays as it is until the note comes back to them, and then goes.
 - Only staff post notes, in their own name. Only its author or the office edits or withdraws one, and only the office marks one as passed on. None is deleted, or given another child or author.
 - Only the office changes children, guardians, schedules and the school's settings. No child is deleted, and a guardian who is removed stays on their record.
 - A reply is only added to the thread of the adult who has the note, and is never changed, moved or deleted. A guardian's is marked as new, and only staff who may read it can clear that. A guardian never takes a thread past 50 messages.
@@ -32,7 +32,7 @@ For what the server sends:
 - **The follow-up list** has every note that isn't acknowledged, withdrawn or passed on, for the office and for its author. The flagged ones are just those with no adult who is still the child's guardian and is recorded as able to sign in. Staff are never refused that list.
 - **A guardian's list** has every note that they have yet to acknowledge, however old, and no note that isn't theirs. Each has its saved child, words, day and acknowledgment, and the whole of their own thread. A withdrawn note has no words.
 - That list names only their own children, and for each, just the days of the next two weeks that are theirs.
-- That list has a line for each note that has left them, under the day that they knew, until that day has passed. A swap's line only shows while the day isn't theirs, and a removed guardian gets none. There are no other lines.
+- That list has a line for each note that has left them, under the day that it had then, until that day has passed. A swap's line only shows while the day isn't theirs, and a removed guardian gets none. There are no other lines.
 - **A guardian's list is exactly the same whatever is in anyone else's threads.** So are the staff's lists of children and of notes, and a note's details and history, including any refusal. Replying, answering and marking as read change no note, child or person.
 - Someone who is or was a child's guardian never gets the staff's view of that child's threads, or a new reply about them on the follow-up list. Otherwise that list has each new reply, for the office and the note's author.
 
@@ -43,7 +43,8 @@ For the functions that decide:
 
 ### Where the proofs stop
 - They trust Stet's store and accounts, and end at what a query returns. They don't cover the page, the emails, a panic, or what could be learned from timing.
-- They take "today" from the function that works it out.
+- They take "today", the dates of the next two weeks and a thread's size from the functions that work those out, which are only tested.
+- The day that a note had when it left someone may not be the day that they last saw. NOTES.md has that as an open question.
 - The rules are about changes, so they say nothing of rows that an earlier release saved. Each is also checked at run time, and no route can skip its proof.
 - That staff are never refused their list needs each note's child, and each new reply's note, to exist. That's proved of every change, and checked of older rows when a new release starts.
 - src/privacy.stet only covers the queries that it names.
@@ -63,7 +64,7 @@ For the functions that decide:
 
 src/model.tests plays generated weeks on the server and on a plain model, and compares every guardian's list, follow-up list, thread and email after each step. It has two children, replies, notes passed on, guardians who are removed, disabled or on the staff, and changes of time zone.
 
-Admins give out roles, and can demote or disable each other. An admin who is also a parent could invite a second office account and read their family's replies with that, so choose admins with care.
+Admins give out roles, and can demote or disable each other. An admin who is also a parent could invite a second office account and read their family's replies with that. A parent in the office could make a second record for their child, without themselves on it, and read the replies about that one. So choose both with care, and see the open questions in NOTES.md.
 
 ## Parts
 

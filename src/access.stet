@@ -141,7 +141,7 @@ pub fn own_note(db: State, user: User, id: Str) -> Note {
 fn no_such_note() -> calls.CallError { calls.not_found("There's no such note.") }
 
 // All that a guardian may know of a note that has left them, since it may have been reworded or
-// given another day. `date` is the day that they knew.
+// given another day. `date` is the day that it had when it left them.
 pub data MovedAway { child_id: Text, child: Text, date: Date, cause: Cause }
 
 pub fn moved_away(db: State, user: User, today: Date) -> List<MovedAway> {

@@ -69,7 +69,7 @@ pub fn acknowledgments_last(before: State, after: State) -> Bool {
   })
 }
 
-// A note that leaves an adult records the day that they knew, and whether that day was changed.
+// A note that leaves an adult records the day that it had then, and whether that day was changed.
 pub fn departures_are_recorded(before: State, after: State) -> Bool {
   after.notes.all_changes(before.notes, (_, old_note, new_note) => {
     (some(was), some(now)) = (old_note, new_note) else return true

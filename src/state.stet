@@ -196,7 +196,7 @@ pub State is saved_state.Stored {
     proved require kept_standing
 
     recorded = rules.departures_are_recorded(before, after)
-    kept_recorded = tx.keeps_rule("a lost note records the day that its adult knew", recorded)
+    kept_recorded = tx.keeps_rule("a lost note records the day that it was for", recorded)
     proved require kept_recorded
 
     lasting = rules.departures_last(before, after)

@@ -154,7 +154,7 @@ fn put_off_boots(edit db: State) {
   routing.send_again(edit db, "boots", Note { ..boots(), date: march(8), round: 1 }, on_march(1))
 }
 
-test "a lost note records the day that its adult knew" {
+test "a lost note records the day that it was for" {
   expect broken_by("tess", :teacher, db => put_off_boots(edit db)) is none
   (id, day, cause, round) = each(
     ("sam", 4, Cause.day_changed, 2),
@@ -167,7 +167,7 @@ test "a lost note records the day that its adult knew" {
   expect broken_by("tess", :teacher, db => {
     put_off_boots(edit db)
     change_boots(edit db, it => Note { ..it, departures })
-  }) == "a lost note records the day that its adult knew"
+  }) == "a lost note records the day that it was for"
 }
 
 test "a lost note's record lasts until it comes back" {
