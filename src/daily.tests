@@ -158,12 +158,15 @@ test "each row has just its own child's days and notes" (wards: Wards) with test
 
     tab = the.dana.open_tab("/")
     expect tab.count(css(".my-days ol")) == wards.size
+    cells = tab.texts(css(".my-days li"))
+    expect cells.size == 14 * wards.size
+    expect tab.texts(css(".mine")) == cells.filter(cell => cell.contains("with you"))
     for i, ward in wards {
       for day in 1..=14 {
-        cell = ".my-days ol:nth-of-type({i + 1}) li:nth-child({day})"
         is_hers = ward.days[day - 1]
-        expect (tab.count(css("{cell}.mine")) == 1) == is_hers
-        expect (tab.texts(css("{cell} .count")) == ["1"]) == (is_hers and day == ward.note_day)
+        whose = if is_hers { "with you" } else { "not your day" }
+        count = if is_hers and day == ward.note_day { " 1" } else { "" }
+        expect cells[14 * i + day - 1].ends_with("Mar {day}: {whose}{count}")
       }
     }
   })
