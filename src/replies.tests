@@ -1,6 +1,7 @@
 import tasks
 import test_tabs { css }
 import server/scenarios { TestClient, move_clock, wait }
+import ./attention
 import ./cast { Cast, notes_of }
 import ./child { march }
 import ./guardians { Contact }
@@ -51,6 +52,44 @@ test "replies are closed to other teachers, and to staff who have been the child
     }
 
     expect the.sam.send(Server.replies.threads(id)) fails e and e.kind is :forbidden
+  })
+}
+
+// Returns none if that member of staff may not read the note's replies.
+fn texts_read_by(staff: TestClient, note_id: Str) -> List<Text>? {
+  threads = try staff.send(Server.replies.threads(note_id))
+  threads.flat_map(thread => thread.messages.map(it => it.text))
+}
+
+test "a co-parent in the office can't read Dana's replies about any child, but can a stranger's" {
+  play(() => {
+    the = Cast()
+    ((pat, pat_id), (chris, chris_id)) = (invited("Pat", :office), invited("Chris"))
+    the.office.send(Server.guardians.add(the.maya, pat_id, Contact {}))
+    leo = the.with_child("Leo", [the.dana_id, chris_id])
+    ivy = the.with_child("Ivy", [chris_id])
+    second_maya = Cast { ..the, office: pat }.with_child("Maya", [the.dana_id])
+    danas = [leo.post(march(4), "Hat"), second_maya.post(march(4), "Boots")]
+    about_ivy = ivy.post(march(4), "Gloves")
+    for id in danas { the.dana.send(Server.replies.send(id, "Pat lost it")) }
+    chris.send(Server.replies.send(about_ivy, "Will do"))
+    if each(none, some(pat_id), some(the.dana_id)) is some(id) {
+      pat.send(Server.guardians.remove(the.maya, id))
+    }
+
+    for note_id in danas {
+      expect texts_read_by(pat, note_id) is none
+      seen = SeenThread { note_id, guardian_id: the.dana_id, message_count: 1 }
+      expect pat.send(Server.replies.answer(seen, "Hi")) fails e and e.kind is :forbidden
+      expect pat.send(Server.replies.mark_read(seen)) fails e and e.kind is :forbidden
+    }
+
+    expect (texts_read_by(pat, about_ivy) else []) == ["Will do"]
+    expect pat.send(Server.attention.list()).replied.map(it => it.id) == [about_ivy]
+    for staff in [copy the.teacher, copy the.office] {
+      expect [danas[0], danas[1], about_ivy].flat_map(id => texts_read_by(staff, id) else [])
+        == ["Pat lost it", "Pat lost it", "Will do"]
+    }
   })
 }
 
