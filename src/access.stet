@@ -220,6 +220,9 @@ fn line_about(db: State, person_id: Str, saved: Note) -> MovedAway? {
 
 // A parent may work at the school. For their own child they're a guardian first.
 pub fn handles_replies(db: State, person_id: Str, rank: Int, saved: Note) -> Bool {
+  // The rules and the routes share this, so only this claim would notice a mistake in it.
+  claim result == (manages(person_id, rank, saved) and db.is_unrelated(person_id, saved.child_id))
+
   manages(person_id, rank, saved)
     and db.children.get(saved.child_id) is some(about)
     and not about.has_ever_had_guardian(person_id)
@@ -279,13 +282,19 @@ pub fn note_to_answer(db: State, user: User, id: Str) -> Note {
 // This is the only way to look inside a saved reply, as a claim in main.stet makes sure.
 pub fn read_reply(db: State, user: User, key: (Text, Text)) -> Reply? {
   // Whoever reads from someone else's thread is on the staff, is the office or wrote the note, and
-  // has never been one of that child's guardians.
+  // has never shared a child with any of that child's guardians.
   claim if result is not none and db.replies.row(key)?.owner != user.id {
     user.role >= roles.Role.teacher.rank
       and db.notes.row(key.0) is some(about)
       and (user.role >= roles.Role.office.rank or about.author_id == user.id)
       and db.children.row(about.child_id) is some(record)
       and not record.guardians.has(user.id)
+      and db.is_unrelated(user.id, about.child_id)
+  }
+
+  // Nobody reads the replies of someone with whom they share or have shared a child.
+  claim if db.is_valid() and db.replies.row(key) is some(stored) and stored.owner != user.id {
+    if db.share_a_child(user.id, stored.owner) { result is none }
   }
 
   claim if db.replies.row(key)?.owner == user.id { result is not none }

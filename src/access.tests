@@ -57,6 +57,22 @@ test "no other guardian can tell that Dana has replied, even one in the office" 
   })
 }
 
+test "a co-parent in the office can't tell that Dana has replied about a child who isn't his"
+    with scenarios {
+  set_time_limit(5m)
+  two_worlds.run(play, worlds => {
+    (the, (pat, pat_id)) = (cast.Cast(), invited("Pat", :office))
+    the.office.send(Server.guardians.add(the.maya, pat_id, Contact {}))
+    id = the.with_child("Leo", [the.dana_id]).post(march(4), "Pack boots")
+    _ = worlds.secretly(owner: the.dana, outsiders: [copy pat], () => {
+      the.dana.post_call(Server.replies.send(id, "Pat lost them"))
+    })
+
+    pat.send(Server.guardians.remove(the.maya, pat_id))
+    edit_records(the, pat)
+  })
+}
+
 // two_worlds can't make up these calls' arguments, so a scene has to send them.
 fn edit_records(the: cast.Cast, office: TestClient) {
   set_zone(office, "Europe/London")

@@ -46,7 +46,7 @@ export query list(user: User, db: State, now: Now) -> Attention {
     }
   }
 
-  // A new reply is pointed out to the office and the note's author, unless it's about their child.
+  // A new reply is pointed out to the office and the note's author, unless it's from their family.
   claim if succeeds {
     every key: (Text, Text) {
       if db.unread.row(key) is not none and db.notes.row(key.0) is some(saved) {
@@ -87,7 +87,9 @@ spec fn is_to_follow_up(user: User, saved: Note) -> Bool {
 }
 
 spec fn is_another_familys(db: State, user: User, saved: Note) -> Bool {
-  db.children.row(saved.child_id) is some(about) and not about.guardians.has(user.id)
+  db.children.row(saved.child_id) is some(about)
+    and not about.guardians.has(user.id)
+    and db.is_unrelated(user.id, saved.child_id)
 }
 
 spec fn can_be_opened(db: State, saved: Note) -> Bool {

@@ -37,7 +37,10 @@ pub fn Cast.new() -> Cast {
 // Adds a child whose first guardian has every day, and returns the same cast with them as Maya.
 pub fn Cast.with_child(self, name: Str, guardian_ids: [Text]) -> Cast {
   about = Cast { ..self, maya: @office.send(Server.children.add(name, "")) }
-  for id in guardian_ids { @office.send(Server.guardians.add(about.maya, id, Contact {})) }
+  for id in guardian_ids {
+    @office.send(Server.guardians.add(about.maya, id, Contact {}))
+  }
+
   about.set_pattern(alternate_weeks(guardian_ids[0], guardian_ids[0]))
   about
 }

@@ -37,10 +37,11 @@ table Kid | title: Str | first: Adult | second: Adult {
   ben     | "Ben"      | :sam         | :tess
 }
 
-// Tess teaches, and Olive and Pat are in the office. Pat begins as a guardian of Maya's with no
-// days.
+// Tess and Theo teach, and Olive and Pat are in the office. Pat begins as a guardian of Maya's with
+// no days.
 table Staff | as_guardian: Adult? {
   tess      | :tess
+  theo      | none
   olive     | none
   pat       | :pat
 }
@@ -49,7 +50,7 @@ table Staff | as_guardian: Adult? {
 type Which = Int where 0 <= it <= 4
 
 const opening: List<Step> = [
-  :post(:tess, :maya, 8), :post(:tess, :maya, 6), :post(:tess, :maya, 7), :post(:tess, :ben, 7),
+  :post(:tess, :maya, 8), :post(:tess, :maya, 6), :post(:theo, :maya, 7), :post(:tess, :ben, 7),
   :post(:olive, :maya, 8), :look(:dana), :look(:sam), :look(:tess),
 ]
 
@@ -222,10 +223,17 @@ fn Model.days_with_line(self, adult: Adult, kid: Kid, is_by_change_of_day: Bool)
     .sorted()
 }
 
-fn follows_up(member: Staff, it: ModelNote) -> Bool { member is not :tess or it.author is :tess }
+fn follows_up(member: Staff, it: ModelNote) -> Bool {
+  member is :olive | :pat or it.author == member
+}
+
+fn Model.share_a_kid(self, one: Adult, other: Adult) -> Bool {
+  Kid.all.any(kid => @guardians.has((kid, one)) and @guardians.has((kid, other)))
+}
 
 fn Model.reads_replies(self, member: Staff, it: ModelNote) -> Bool {
-  is_family = member.as_guardian is some(adult) and @guardians.has((it.kid, adult))
+  is_family = member.as_guardian is some(adult)
+    and Adult.all.any(other => @guardians.has((it.kid, other)) and @share_a_kid(adult, other))
   follows_up(member, it) and not is_family
 }
 
@@ -240,6 +248,7 @@ fn Model.thread(self, note_id: Str, adult: Adult) -> List<(Text, Bool)> {
 
 data Stage {
   the: Cast,
+  theo: TestClient,
   child_ids: Map<Kid, Text> = Map(),
   ids: Map<Adult, Text> = Map(),
   clients: Map<Adult, TestClient> = Map(),
@@ -247,7 +256,7 @@ data Stage {
 
 fn Stage.new() -> Stage {
   the = Cast()
-  var stage = Stage { the }
+  var stage = Stage { the, theo: invited("Theo", :teacher).0 }
   stage.join(:dana, the.dana, the.dana_id)
   stage.join(:sam, the.sam, the.sam_id)
   stage.join(:tess, the.teacher, the.teacher_id)
@@ -284,7 +293,8 @@ fn Stage.client(self, adult: Adult) -> TestClient {
 }
 
 fn Stage.staff(self, member: Staff) -> TestClient {
-  if member.as_guardian is some(adult) { @client(adult) } else { @the.office }
+  if member.as_guardian is some(adult) { return @client(adult) }
+  if member is :theo { @theo } else { @the.office }
 }
 
 // The cast's helpers, for one child, with `author` as the one who writes.
@@ -648,7 +658,7 @@ test "they still match when guardians come and go, and the time zone changes" wi
 test "they still match when replied-to notes move among guardians who are staff" with scenarios {
   set_time_limit(5m)
   var steps: List<Step> = [:sleep, :withdraw(2)], rng = random.new(each(1, 2, 3, 4, 5, 6))
-  for i in [0, 3, 4] {
+  for i in [0, 2, 3, 4] {
     for member in Staff.all {
       steps.extend([:everyone_replies(i), :everyone_replies(i)])
       steps.extend([:answer_everyone(member, i), :mark_all_read(member, i)])

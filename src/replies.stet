@@ -56,6 +56,7 @@ export query threads(user: User, db: State, note_id: Text) -> List<Thread>? {
     db.notes.row(note_id) is some(saved)
       and db.children.row(saved.child_id) is some(about)
       and not about.guardians.has(user.id)
+      and db.is_unrelated(user.id, saved.child_id)
   }
 
   saved = access.note_for_staff(db, user, note_id)

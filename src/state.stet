@@ -89,6 +89,13 @@ pub fn State.can_sign_in(self, person_id: Str) -> Bool {
   @people.get(person_id) is some(person) and person.has_joined and not person.is_disabled
 }
 
+// Whether the person is or was a guardian of the note's child.
+fn State.is_on_record(self, person_id: Str, note_id: Str) -> Bool {
+  @notes.get(note_id) is some(saved)
+    and @children.get(saved.child_id) is some(about)
+    and about.has_ever_had_guardian(person_id)
+}
+
 pub fn State.guardian_on(self, child_id: Str, date: Date) -> Text? {
   // The rules and the routing both call this, so only this claim would notice a mistake in it.
   claim if @children.row(child_id) is some(about) { result == about.guardian_on(date) }
@@ -106,13 +113,33 @@ pub fn State.is_with_right_adult(self, saved: Note) -> Bool {
   saved.is_withdrawn or saved.recipient_id == @guardian_on(saved.child_id, saved.date)
 }
 
-// A row that pointed at nothing would have the whole follow-up list refused.
+// Both are on some child's record, as past or present guardians. A guardian shares with themselves.
+pub spec fn State.share_a_child(self, one_id: Str, other_id: Str) -> Bool {
+  any id: Text {
+    @children.row(id) is some(about)
+      and about.guardians.has(one_id)
+      and about.guardians.has(other_id)
+  }
+}
+
+// The person shares no child with anyone who is or was this child's guardian.
+pub spec fn State.is_unrelated(self, person_id: Str, child_id: Str) -> Bool {
+  @children.row(child_id) is some(about) and every id: Text {
+    if about.guardians.has(id) { not @share_a_child(person_id, id) }
+  }
+}
+
+// A row that pointed at nothing would have the whole follow-up list refused. Threads are hidden by
+// who is on a child's record, so a thread's guardian has to be.
 pub spec fn State.is_valid(self) -> Bool {
   every id: Text {
     if @notes.row(id) is some(saved) { @children.row(saved.child_id) is not none }
   }
     and every key: (Text, Text) {
       if @unread.row(key) is not none { @notes.row(key.0) is not none }
+    }
+    and every key: (Text, Text) {
+      if @replies.row(key) is some(reply) { @is_on_record(reply.owner, key.0) }
     }
 }
 
@@ -141,13 +168,20 @@ pub State is saved_state.Stored {
 
   // At a start, these test `is_valid` on the rows that another release saved.
   fn invariants(before: State, after: State, edit checks: saved_state.Checks) {
-    State { children, notes, unread, .. } = after
+    State { children, notes, replies, unread, .. } = after
 
     has_child = notes.all_new_values(before.notes, saved => saved.child_id, id => children.has(id))
     checks.guard_rule("a note's child exists", has_child)
 
     has_note = unread.all_changes(before.unread, (key, _, _) => notes.has(key.0))
     checks.guard_rule("a new reply's note exists", has_note)
+
+    on_record = replies.all_changes(before.replies, (key, _, new_reply) => {
+      reply = new_reply else return true
+      after.is_on_record(reply.owner, key.0)
+    })
+
+    checks.guard_rule("a thread's guardian is on the child's record", on_record)
   }
 
   // This runs after every change, whichever mutation or job made it. If a rule is broken, nothing
