@@ -6,7 +6,6 @@
   - Someone to whom the office passed the note on, if it's then withdrawn, or if it's put off and they can't sign in.
   - A guardian who read it but never acknowledged it, if it's withdrawn. Their list does say so.
   - A guardian who acknowledged it, if their day is swapped away, the note is withdrawn, and the day is swapped back. Their list then has no trace of it.
-- **How far should replies be hidden from a guardian who is on the staff?** For now it's only for children whose record has them. So Dana's ex in the office reads her replies about a child who is hers alone, or about a second record that he makes for their own child. Hiding Dana's threads from anyone who shares any child with her would stop both. An admin can also invite a second office account and read everything with it, which only a rule that no guardian may be an admin would stop.
 - **Should the old day's line stay if the note comes back on a different day?** For now it goes. If Dana's Thursday note is put off to Sam's Monday, and Monday is then swapped to her, she has the note under Monday and nothing under Thursday.
 - **Should a new time zone reopen yesterday?** For now it does. If the pattern has changed since, yesterday's notes move and lose their acknowledgments, and putting the zone back doesn't restore them. The alternative is to refuse a zone that's still on an earlier day until it has caught up.
 
@@ -17,7 +16,7 @@
 - **A teacher** sees the children, who has them, and every note. They post notes, and they edit, withdraw and answer replies to their own.
 - **The office** does that for every note. It also keeps each child's guardians, pattern and swaps, invites guardians, corrects names, disables guardians' and teachers' accounts, and sets the school's name and time zone.
 - **An admin** does what the office does, and gives out roles.
-- **Staff may be guardians too,** with one account. For their own child they see only their own replies, even after they're taken off that child. They still read other families' replies as part of their job, and one who works in the office can change their own child's schedule. If they're the only person in the office, replies to their own notes about that child wait until there's another.
+- **Staff may be guardians too,** with one account. They see only their own replies about a child if one of that child's guardians is on any child's record with them, which includes their own child. Past guardians count on both records, and it goes no further than that one step. They still read other families' replies as part of their job, and one who works in the office can change their own child's schedule. If they're the only person in the office, replies to their own notes about those children wait until there's another.
 - **Anyone else** sees nothing. Nobody joins without an invitation.
 
 ### Notes
@@ -31,7 +30,7 @@
 8. A guardian who loses a note to a change of day is told, about the day that they knew. They learn nothing of its new words, its new adult or anyone's replies.
 
 ### Replies
-9. Guardians never see each other's replies, or the school's answers to them, and can't tell that there are any.
+9. Guardians never see each other's replies, or the school's answers to them, and can't tell that there are any. Nor does anyone on the staff, for someone with whom they share or have shared a child.
 10. A reply never moves with its note, and is never changed or deleted.
 
 ### Schedules

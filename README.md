@@ -34,19 +34,19 @@ For what the server sends:
 - That list names only their own children, and for each, just the days of the next two weeks that are theirs.
 - That list has a line for each note that has left them, under the day that it had then, until that day has passed. A swap's line only shows while the day isn't theirs, and a removed guardian gets none. There are no other lines.
 - **A guardian's list is exactly the same whatever is in anyone else's threads.** So are the staff's lists of children and of notes, and a note's details and history, including any refusal. Replying, answering and marking as read change no note, child or person.
-- Someone who is or was a child's guardian never gets the staff's view of that child's threads, or a new reply about them on the follow-up list. Otherwise that list has each new reply, for the office and the note's author.
+- Someone who shares or has shared a child with one of a child's guardians, past or present, never gets the staff's view of that child's threads, or a new reply about them on the follow-up list. That includes their own child. Otherwise that list has each new reply, for the office and the note's author.
 
 For the functions that decide:
 - A pattern repeats every 14 days, a swap comes before it, and a child is only ever with one of their current guardians. Removing a guardian takes them out of the pattern and the swaps, and changes nobody else's days.
 - An acknowledgment from an old screen is refused, even if the note has since come back to that guardian. One from the guardian's up-to-date screen is saved, unless the note is withdrawn. Their reply is accepted too, while their thread has room.
-- Only one function can read a saved reply. It gives it to the thread's guardian, and otherwise only to the note's author or the office, and not if the child's record has them as a guardian, past or present.
+- Only one function can read a saved reply. It gives it to the thread's guardian, and otherwise only to the note's author or the office, and never to anyone who shares or has shared a child with that guardian, or with another of the child's.
 
 ### Where the proofs stop
 - They trust Stet's store and accounts, and end at what a query returns. They don't cover the page, the emails, a panic, or what could be learned from timing.
 - They take "today", the dates of the next two weeks and a thread's size from the functions that work those out, which are only tested.
 - The day that a note had when it left someone may not be the day that they last saw. NOTES.md has that as an open question.
 - The rules are about changes, so they say nothing of rows that an earlier release saved. Each is also checked at run time, and no route can skip its proof.
-- That staff are never refused their list needs each note's child, and each new reply's note, to exist. That's proved of every change, and checked of older rows when a new release starts.
+- That staff are never refused their list needs each note's child, and each new reply's note, to exist. Hiding a co-parent's replies needs each thread's guardian to be on the child's record. Those are proved of every change, and checked of older rows when a new release starts.
 - src/privacy.stet only covers the queries that it names.
 
 ## What's only tested
@@ -64,7 +64,7 @@ For the functions that decide:
 
 src/model.tests plays generated weeks on the server and on a plain model, and compares every guardian's list, follow-up list, thread and email after each step. It has two children, replies, notes passed on, guardians who are removed, disabled or on the staff, and changes of time zone.
 
-Admins give out roles, and can demote or disable each other. An admin who is also a parent could invite a second office account and read their family's replies with that. A parent in the office could make a second record for their child, without themselves on it, and read the replies about that one. So choose both with care, and see the open questions in NOTES.md.
+Admins give out roles, and can demote or disable each other. An admin who is also a parent could invite a second office account and read their family's replies with that. So choose admins with care.
 
 ## Parts
 

@@ -218,14 +218,20 @@ fn line_about(db: State, person_id: Str, saved: Note) -> MovedAway? {
 
 // ## Replies
 
-// A parent may work at the school. For their own child they're a guardian first.
+// A parent may work at the school. For their own child, and any other child of someone they share
+// one with, they're a guardian first.
 pub fn handles_replies(db: State, person_id: Str, rank: Int, saved: Note) -> Bool {
   // The rules and the routes share this, so only this claim would notice a mistake in it.
   claim result == (manages(person_id, rank, saved) and db.is_unrelated(person_id, saved.child_id))
 
   manages(person_id, rank, saved)
     and db.children.get(saved.child_id) is some(about)
-    and not about.has_ever_had_guardian(person_id)
+    and not shares_a_child_with_a_guardian(db, person_id, about)
+}
+
+fn shares_a_child_with_a_guardian(db: State, person_id: Str, about: Child) -> Bool {
+  records = db.children.all_with_key(it => it.guardian, person_id).values()
+  about.guardians.any((id, _) => records.any(record => record.has_ever_had_guardian(id)))
 }
 
 pub fn notes_with_unread_replies(db: State, user: User) -> List<(Text, Note)> {
@@ -234,14 +240,17 @@ pub fn notes_with_unread_replies(db: State, user: User) -> List<(Text, Note)> {
     every (id, saved) in result {
       identical(db.notes.row(id), some(saved))
         and db.children.row(saved.child_id) is not none
-        and handles_replies(db, user.id, user.role, saved)
+        and manages(user.id, user.role, saved)
+        and db.is_unrelated(user.id, saved.child_id)
     }
   }
 
   claim if succeeds {
     every key: (Text, Text) {
       if db.unread.row(key) is not none and db.notes.row(key.0) is some(saved) {
-        if handles_replies(db, user.id, user.role, saved) { result.any(row => row.0 == key.0) }
+        if manages(user.id, user.role, saved) and db.is_unrelated(user.id, saved.child_id) {
+          result.any(row => row.0 == key.0)
+        }
       }
     }
   }
@@ -267,13 +276,20 @@ pub fn notes_with_unread_replies(db: State, user: User) -> List<(Text, Note)> {
     found.any(row => row.0 == id and identical(db.notes.row(id), some(row.1)))
   }
 
-  found.filter(((_, saved)) => handles_replies(db, user.id, user.role, saved))
+  handled = found.filter(((_, saved)) => handles_replies(db, user.id, user.role, saved))
+  prove every row in found {
+    if manages(user.id, user.role, row.1) and db.is_unrelated(user.id, row.1.child_id) {
+      handled.any(it => it.0 == row.0)
+    }
+  }
+
+  handled
 }
 
 pub fn note_to_answer(db: State, user: User, id: Str) -> Note {
   saved = note_to_manage(db, user, id)
   if not handles_replies(db, user.id, user.role, saved) {
-    fail calls.forbidden("Replies about your own child are for other staff to handle.")
+    fail calls.forbidden("Replies from your own or a co-parent's family are for other staff.")
   }
 
   saved

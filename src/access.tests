@@ -69,6 +69,8 @@ test "a co-parent in the office can't tell that Dana has replied about a child w
     })
 
     pat.send(Server.guardians.remove(the.maya, pat_id))
+    rosa_id = pat.send(Server.people.invite("Rosa", "rosa@example.com", :guardian))
+    pat.send(Server.people.withdraw(rosa_id))
     edit_records(the, pat)
   })
 }

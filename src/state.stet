@@ -27,6 +27,18 @@ pub fn School.date_at(self, now: Moment) -> Date {
   tzdata.load(@zone else "UTC")?.to_local(now).date else time.date(now)
 }
 
+pub data ChildIndexes { guardian: store.Index<Text> }  // by each guardian, past or present
+
+pub ChildIndexes is store.Indexes<Text, Child> {
+  fn add_keys(edit self, _id: Text, saved: Child) {
+    claim every id: Text {
+      @guardian.has(id) == (old @guardian.has(id) or saved.guardians.has(id))
+    }
+
+    for id, _ in saved.guardians { @guardian.add(id) }
+  }
+}
+
 // `day` and `last_departure` have dates as numbers, since the prover can follow a range of those.
 // It can't if `add_keys` has a loop, so a note has one key for all of its departures.
 pub data NoteIndexes {
@@ -61,8 +73,8 @@ pub ReplyIndexes is store.Indexes<(Text, Text), Private<Reply>> {
 
 pub type State {
   pub school: School = School {},
-  pub people: store.Table<Text, Person> = store.Table(),                            // by account id
-  pub children: store.Table<Text, Child> = store.Table(),                           // by id
+  pub people: store.Table<Text, Person> = store.Table(),  // by account id
+  pub children: store.Table<Text, Child, store.InMemory, ChildIndexes> = store.Table(),  // by id
   pub notes: store.Table<Text, Note, store.InMemory, NoteIndexes> = store.Table(),  // by id
 
   // By note and reply id. A row's owner is the guardian whose thread it's in, whoever wrote it.

@@ -34,7 +34,7 @@ view NoteScreen(id: Text) at "/notes/{id}" in Shell {
         for thread in threads { <StaffThread note_id={id} thread={thread}/> }
       } else {
         <p class="empty">
-          "Only a note's author and the office see its replies, and not for their own child."
+          "Only a note's author and the office see its replies, and not for their own child or a co-parent's."
         </p>
       }
     </div>
