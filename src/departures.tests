@@ -19,6 +19,7 @@ const day_changed =
 
 const swapped = "A note about Maya is no longer yours, since they aren't with you that day."
 const thursdays_change = "A change of plan for Maya on Thursday, March 4"
+const fridays_change = "A change of plan for Maya on Friday, March 5"
 
 // The days on a guardian's list, each followed by its notes and its lines.
 fn listed(guardian: TestClient) -> List<Text> {
@@ -109,6 +110,56 @@ test "a note whose new day is the same adult's is only updated" {
     expect listed(the.dana) == ["Friday, Mar 5", "Pickup is at six"]
     tab = the.dana.open_tab("/")
     expect tab.is_visible("Updated") and tab.is_visible("1 note to acknowledge.")
+  })
+}
+
+test "a guardian is told about each day that a note leaves, even if they keep it" {
+  play(() => {
+    the = Cast()
+    id = the.post(march(4), "Pickup is at six")
+    the.dana.send(acknowledging(the.dana))
+    since = after_earlier_mail()
+    the.change_day(id, march(5))
+    expect listed(the.dana) == ["Thursday, Mar 4", day_changed, "Friday, Mar 5", "Pickup is at six"]
+    expect the.dana.open_tab("/").is_visible("Updated")
+    expect subjects_to("Dana", since).sorted()
+      == [thursdays_change, "A note about Maya for Friday, March 5"]
+
+    since_friday = checkpoint()
+    the.change_day(id, march(8))
+    expect subjects_to("Dana", since_friday) == [fridays_change]
+    expect listed(the.dana) == ["Thursday, Mar 4", day_changed, "Friday, Mar 5", day_changed]
+  })
+}
+
+test "a line only goes when the note is back with them on that same day" {
+  play(() => {
+    (the, since) = (Cast(), checkpoint())
+    id = the.post(march(4), "Pickup is at six")
+    the.dana.send(acknowledging(the.dana))
+    for day in [5, 8] { the.change_day(id, march(day)) }
+    the.swap(march(8), the.dana_id)
+    expect listed(the.dana) == [
+      "Thursday, Mar 4",
+      day_changed,
+      "Friday, Mar 5",
+      day_changed,
+      "Monday, Mar 8",
+      "Pickup is at six",
+    ]
+
+    the.change_day(id, march(4))
+    expect listed(the.dana) == [
+      "Thursday, Mar 4",
+      "Pickup is at six",
+      "Friday, Mar 5",
+      day_changed,
+      "Monday, Mar 8",
+      day_changed,
+    ]
+    expect the.dana.open_tab("/").is_visible("1 note to acknowledge.")
+    expect listed(the.sam) == ["Monday, Mar 8", swapped]
+    expect not subjects_to("Sam", since).any(it => it.starts_with("A change of plan"))
   })
 }
 
@@ -207,6 +258,14 @@ test "it isn't sent once the note has come back" {
     the = Cast()
     expect held_mail(the, id => the.change_day(id, march(4)))
       == ["A note about Maya for Thursday, March 4"]
+  })
+}
+
+test "it's still sent if the note is back with them on another day" {
+  play(() => {
+    the = Cast()
+    expect held_mail(the, id => the.change_day(id, march(5))).sorted()
+      == [thursdays_change, "A note about Maya for Friday, March 5"]
   })
 }
 
