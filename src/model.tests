@@ -92,7 +92,7 @@ data ModelNote {
 
 fn ModelNote.is_open(self) -> Bool { not (@is_acknowledged or @is_passed_on or @is_withdrawn) }
 
-// An adult had a note for `day`, and it hasn't come back to them.
+// An adult had a note for `day`, and it hasn't come back to them on that day.
 data Loss { adult: Adult, note_id: Text, kid: Kid, day: Day, is_by_change_of_day: Bool }
 
 data ModelMessage { note_id: Text, thread: Adult, text: Text, is_answer: Bool }
@@ -187,8 +187,8 @@ fn Model.send_again(edit self, i: Int, day: Day) {
   (kid, holder) = (was.kid, @who_has(was.kid, day))
   @notes[i] = ModelNote { id: was.id, author: was.author, kid, day, holder }
   @mail(holder, "A note about {kid.title} for {day_name(day)}")
-  @losses.retain(it => it.note_id != was.id or it.adult != holder)
-  if was.holder is some(adult) and adult != holder {
+  @losses.retain(it => it.note_id != was.id or it.adult != holder or it.day != day)
+  if was.holder is some(adult) and (adult != holder or day != was.day) {
     is_by_change_of_day = day != was.day
     @losses.push(Loss { adult, note_id: was.id, kid, day: was.day, is_by_change_of_day })
     if is_by_change_of_day { @mail_change_of_plan(was) }
@@ -482,7 +482,7 @@ fn Model.check_list(self, stage: Stage, adult: Adult) {
     == expected.map(it => (it.id, Text(it.kid.title), march(it.day), it.is_acknowledged))
   expect listed.notes.map(it => as_thread(it.messages)) == expected.map(it => @thread(it.id, adult))
 
-  // An adult who has lost a note is told about the day that they knew, and about no other.
+  // An adult who has lost a note is told about each day that they had it for, and about no other.
   for kid in Kid.all {
     for is_by_change_of_day in [true, false] {
       shown = listed.moved_away.filter(it => {
