@@ -1,12 +1,10 @@
 # Notes
 
 ## Open questions
-- **Should a guardian be told about every day that a note has left?** For now it's only the day that the note had when it left them, which may not be the one that they knew (rule 8). If Dana acknowledges a note for Thursday, and it's changed to her Friday and then to Sam's Monday, her line and her change of plan are for Friday, and Thursday is blank. The alternative is a line and an email for each day that it has had since she last acknowledged it.
 - **Who else should hear that a note is off?** For now nobody tells these three. Each could be emailed where that's possible, and otherwise flagged to the office.
   - Someone to whom the office passed the note on, if it's then withdrawn, or if it's put off and they can't sign in.
   - A guardian who read it but never acknowledged it, if it's withdrawn. Their list does say so.
   - A guardian who acknowledged it, if their day is swapped away, the note is withdrawn, and the day is swapped back. Their list then has no trace of it.
-- **Should the old day's line stay if the note comes back on a different day?** For now it goes. If Dana's Thursday note is put off to Sam's Monday, and Monday is then swapped to her, she has the note under Monday and nothing under Thursday.
 - **Should a new time zone reopen yesterday?** For now it does. If the pattern has changed since, yesterday's notes move and lose their acknowledgments, and putting the zone back doesn't restore them. The alternative is to refuse a zone that's still on an earlier day until it has caught up.
 
 ## Rules that always hold
@@ -27,7 +25,7 @@
 5. Only the adult who has a note can acknowledge it, and only as it is now. Nobody can from an old screen. A note that the office passed on is never shown as the guardian's acknowledgment.
 6. Once a day has passed, its notes stay with whoever had them.
 7. Only staff post notes, in their own name. Only its author or the office changes a note, and none is ever deleted.
-8. A guardian who loses a note to a change of day is told, about the day that they knew. They learn nothing of its new words, its new adult or anyone's replies.
+8. Every change of day is told to the guardian who had the note, under the old day, even if they keep it. One who loses it learns nothing of its new words, its new adult or anyone's replies.
 
 ### Replies
 9. Guardians never see each other's replies, or the school's answers to them, and can't tell that there are any. Nor does anyone on the staff, for someone with whom they share or have shared a child.
@@ -47,9 +45,9 @@
 - A change that leaves a day with the same adult doesn't ask them to acknowledge again.
 - A removed guardian loses sight of all that child's notes. Their days go to nobody, and don't come back if they're added again. The past days' notes that they had do.
 - An adult can't open a note if they haven't accepted their invitation, are disabled, or have been taken off the child.
-- When a change of day takes a note from its guardian, to another adult or to nobody, their list says under the old day that the school has moved it. They're emailed a change of plan for that day, whether or not they had acknowledged it.
+- When a note's day is changed, its guardian's list says under the old day that the school has moved it. They're emailed a change of plan for that day, whether or not they had acknowledged it.
 - When a swap or a new pattern takes a note from its guardian, their list says that it's no longer theirs, under the day that it had then. That line shows only while that day isn't theirs, and there's no email.
-- Each of those lines shows once for each child and day. It lasts until that day has passed or the note comes back to them, on any day, whatever else happens to the note.
+- Each of those lines shows once for each child and day. It lasts until that day has passed or the note is back with them on that same day, whatever else happens to the note. So one note can leave lines under several days.
 - A note saved by the first release only knows its latest day. Whoever had lost it to a swap has their line under that day, and whoever had lost it to a change of day has none.
 - A guardian who has lost a note no longer sees its words or their thread, unless it comes back. Staff can still read that thread, but can't answer it.
 - A withdrawn note's words are hidden from its guardian. It can't be brought back.
@@ -59,6 +57,6 @@
 - A reply isn't an acknowledgment. It counts as new until staff answer it or mark it as read.
 - An unacknowledged note stays on the staff's list until it's withdrawn or passed on, and on its guardian's until it's withdrawn. Any other leaves the guardian's list a week after its day, and is then under "Show older notes".
 - A guardian is emailed when a note comes to them or is edited, when the school answers them, and when a coming note of theirs is withdrawn that they acknowledged, even before an edit or a move. No email quotes a note or a reply, and none goes to someone who can't sign in.
-- An email that's held up isn't sent to someone who has since been taken off the child. One about a change of day isn't sent if the note is back for them to read, or has left them from that same day again.
+- An email that's held up isn't sent to someone who has since been taken off the child. One about a change of day isn't sent if the note is back with them on that day, or has left them from that same day again.
 - Inviting someone again before they've accepted gives them the staff role that's chosen, even a lower one. Inviting them as a guardian leaves their role as it was.
 - No new note can be posted about a child who has left. Their earlier notes stay.

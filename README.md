@@ -23,7 +23,7 @@ Start reading at src/child.stet (who has the child), src/routing.stet (moving no
 For every change that the server can make:
 - A note is addressed to the adult who has the child that day, or to nobody if nobody has. When a schedule or the time zone changes, so is every note for today or later that hasn't been withdrawn. A past day's notes keep their adult and their words, and a withdrawn note never changes.
 - A note loses its acknowledgment when its adult, words, kind or day change, and at no other time. Only the adult who has it can give one, and not once they're taken off the child.
-- A note that leaves an adult records the day that it had then, and whether a change of day took it. Nobody else gets such a record. It stays as it is until the note comes back to them, and then goes.
+- A note that leaves an adult, or one of their days, records the adult, the day, and whether a change of day took it. Nobody else gets such a record. It stays as it is until the note is back with them on that day, and then goes.
 - Only staff post notes, in their own name. Only its author or the office edits or withdraws one, and only the office marks one as passed on. None is deleted, or given another child or author.
 - Only the office changes children, guardians, schedules and the school's settings. No child is deleted, and a guardian who is removed stays on their record.
 - A reply is only added to the thread of the adult who has the note, and is never changed, moved or deleted. A guardian's is marked as new, and only staff who may read it can clear that. A guardian never takes a thread past 50 messages.
@@ -32,7 +32,7 @@ For what the server sends:
 - **The follow-up list** has every note that isn't acknowledged, withdrawn or passed on, for the office and for its author. The flagged ones are just those with no adult who is still the child's guardian and is recorded as able to sign in. Staff are never refused that list.
 - **A guardian's list** has every note that they have yet to acknowledge, however old, and no note that isn't theirs. Each has its saved child, words, day and acknowledgment, and the whole of their own thread. A withdrawn note has no words.
 - That list names only their own children, and for each, just the days of the next two weeks that are theirs.
-- That list has a line for each note that has left them, under the day that it had then, until that day has passed. A swap's line only shows while the day isn't theirs, and a removed guardian gets none. There are no other lines.
+- That list has a line under each day that a note of theirs has left, until that day has passed. A swap's line only shows while the day isn't theirs, and a removed guardian gets none. There are no other lines.
 - **A guardian's list is exactly the same whatever is in anyone else's threads.** So are the staff's lists of children and of notes, and a note's details and history, including any refusal. Replying, answering and marking as read change no note, child or person.
 - Someone who shares or has shared a child with one of a child's guardians, past or present, never gets the staff's view of that child's threads, or a new reply about them on the follow-up list. That includes their own child. Otherwise that list has each new reply, for the office and the note's author.
 
@@ -44,7 +44,6 @@ For the functions that decide:
 ### Where the proofs stop
 - They trust Stet's store and accounts, and end at what a query returns. They don't cover the page, the emails, a panic, or what could be learned from timing.
 - They take "today", the dates of the next two weeks and a thread's size from the functions that work those out, which are only tested.
-- The day that a note had when it left someone may not be the day that they last saw. NOTES.md has that as an open question.
 - The rules are about changes, so they say nothing of rows that an earlier release saved. Each is also checked at run time, and no route can skip its proof.
 - That staff are never refused their list needs each note's child, and each new reply's note, to exist. Hiding a co-parent's replies needs each thread's guardian to be on the child's record. Those are proved of every change, and checked of older rows when a new release starts.
 - src/privacy.stet only covers the queries that it names.
@@ -58,7 +57,7 @@ For the functions that decide:
 - That the record of who can sign in follows their account. src/attention.tests compares the flag with really signing in.
 - That no other answer from the server, such as a refused change, lets one guardian tell that another has replied or been answered. The same goes for a lost note's new words, day and adult. src/access.tests plays those scenes with and without the secret.
 - That each route refuses the roles that it isn't for, and that staff see every thread that they should.
-- Working out who had lost a note that the first release saved.
+- Converting the notes that earlier releases saved.
 - Which day it is in the school's time zone, races, lost replies and restarts.
 - Everything on the page.
 
@@ -76,6 +75,6 @@ Stet's pages are experimental, and `stet doc KNOWN.pages` lists their known bugs
 For a hosting service, run `stet release --verify --target x86_64-linux-gnu` and then `stet deploy docker`, which adds a Dockerfile and out/backup. Ship everything in out/, and give it these settings. `stet doc DEPLOY BACKUPS` has the rest.
 - HOST=0.0.0.0 serves other machines, and PORT is 8080 by default. HOSTS lists the names that people call it by, separated by commas, such as notes.example.com or a router's nas.lan or nas.fritz.box. The server refuses any other, apart from an address or a local name such as localhost.
 - STET_BEHIND_PROXY=https says that a proxy in front of it handles TLS. With no proxy, as on a local network, set it to `none`. Passwords and cookies then travel unencrypted.
-- DATA is the folder that it saves in, which has to be on a disk that lasts. After the first start, set DATA_THERE=1, so that it won't start empty if that disk is missing. Back it up with `out/backup --from FOLDER --to NEW_FOLDER`, and never with cp. Do that before an upgrade too, since going back to the first release takes a backup.
+- DATA is the folder that it saves in, which has to be on a disk that lasts. After the first start, set DATA_THERE=1, so that it won't start empty if that disk is missing. Back it up with `out/backup --from FOLDER --to NEW_FOLDER`, and never with cp. Do that before an upgrade too, since going back to an earlier release can take a backup.
 - ADMIN_EMAIL and ADMIN_PASSWORD add an admin. Use an address that's yours, since its mail can reset the password. If no admin can sign in, a new address adds another.
 - SMTP is the mail relay's HOST:PORT, and SMTP_LOGIN is user:password@HOST if it needs a login. MAIL_FROM is the sender's address, and SITE_URL is where a mail's links lead.

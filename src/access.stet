@@ -141,7 +141,7 @@ pub fn own_note(db: State, user: User, id: Str) -> Note {
 fn no_such_note() -> calls.CallError { calls.not_found("There's no such note.") }
 
 // All that a guardian may know of a note that has left them, since it may have been reworded or
-// given another day. `date` is the day that it had when it left them.
+// given another day. `date` is a day that they had it for.
 pub data MovedAway { child_id: Text, child: Text, date: Date, cause: Cause }
 
 pub fn moved_away(db: State, user: User, today: Date) -> List<MovedAway> {
@@ -162,20 +162,8 @@ pub fn moved_away(db: State, user: User, today: Date) -> List<MovedAway> {
   }
 
   lost = notes_lost_from(db, today)
-  lines = lost.filter_map(((_, saved)) => line_about(db, user.id, saved))
-  coming = Set.of(lines.filter(it => it.date >= today)).keys()
-  prove every line in lines {
-    any row in lost { line_about(db, user.id, row.1) == line }
-  }
-
-  prove every row in lost {
-    if line_about(db, user.id, row.1) is some(line) { lines.has(line) }
-  }
-
-  prove every line in coming { lines.has(line) and line.date >= today }
-  prove every line in lines {
-    if line.date >= today { coming.has(line) }
-  }
+  lines = lost.flat_map(((_, saved)) => lines_about(db, user, today, saved))
+  coming = Set.of(lines).keys()
 
   // The index's order would hint at where each note went next.
   coming.sorted_by(it => (it.date, it.child_id[..], Int(it.cause)))
@@ -195,25 +183,29 @@ fn notes_lost_from(db: State, today: Date) -> List<(Text, Note)> {
 }
 
 spec fn is_told(db: State, user: User, today: Date, saved: Note, line: MovedAway) -> Bool {
-  saved.departures.get(user.id) is some(left)
-    and left.date >= today
+  saved.departures.get((user.id, line.date)) is some(left)
+    and line.date >= today
     and db.children.row(saved.child_id) is some(about)
     and about.guardians.get(user.id)?.is_current == true
-    and (left.cause is :day_changed or about.guardian_on(left.date) != user.id)
-    and line == MovedAway {
-      child_id: saved.child_id,
-      child: about.name,
-      date: left.date,
-      cause: left.cause,
-    }
+    and (left.cause is :day_changed or about.guardian_on(line.date) != user.id)
+    and line.child_id == saved.child_id
+    and line.child == about.name
+    and line.cause == left.cause
 }
 
-fn line_about(db: State, person_id: Str, saved: Note) -> MovedAway? {
-  left = try saved.departures.get(person_id)
+fn lines_about(db: State, user: User, today: Date, saved: Note) -> List<MovedAway> {
+  claim every line: MovedAway { result.has(line) == is_told(db, user, today, saved, line) }
+
+  theirs = saved.departures.keys().filter(key => key.0 == user.id and key.1 >= today)
+  theirs.filter_map(key => line_about(db, user.id, saved, key.1))
+}
+
+fn line_about(db: State, person_id: Str, saved: Note, date: Date) -> MovedAway? {
+  left = try saved.departures.get((person_id, date))
   about = try db.children.get(saved.child_id)
   if not about.has_guardian(person_id) { return none }
-  if left.cause is :schedule_changed and about.guardian_on(left.date) == person_id { return none }
-  MovedAway { child_id: saved.child_id, child: about.name, date: left.date, cause: left.cause }
+  if left.cause is :schedule_changed and about.guardian_on(date) == person_id { return none }
+  MovedAway { child_id: saved.child_id, child: about.name, date, cause: left.cause }
 }
 
 // ## Replies

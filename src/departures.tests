@@ -99,20 +99,6 @@ test "the line goes when the note comes back, and the other guardian is told in 
   })
 }
 
-test "a note whose new day is the same adult's is only updated" {
-  play(() => {
-    the = Cast()
-    id = the.post(march(4), "Pickup is at six")
-    the.dana.send(acknowledging(the.dana))
-    since = after_earlier_mail()
-    the.change_day(id, march(5))
-    expect subjects_to("Dana", since) == ["A note about Maya for Friday, March 5"]
-    expect listed(the.dana) == ["Friday, Mar 5", "Pickup is at six"]
-    tab = the.dana.open_tab("/")
-    expect tab.is_visible("Updated") and tab.is_visible("1 note to acknowledge.")
-  })
-}
-
 test "a guardian is told about each day that a note leaves, even if they keep it" {
   play(() => {
     the = Cast()
@@ -121,7 +107,8 @@ test "a guardian is told about each day that a note leaves, even if they keep it
     since = after_earlier_mail()
     the.change_day(id, march(5))
     expect listed(the.dana) == ["Thursday, Mar 4", day_changed, "Friday, Mar 5", "Pickup is at six"]
-    expect the.dana.open_tab("/").is_visible("Updated")
+    tab = the.dana.open_tab("/")
+    expect tab.is_visible("Updated") and tab.is_visible("1 note to acknowledge.")
     expect subjects_to("Dana", since).sorted()
       == [thursdays_change, "A note about Maya for Friday, March 5"]
 

@@ -20,9 +20,8 @@ pub data Entry { at: Moment, event: Event }
 
 pub type Cause = day_changed | schedule_changed
 
-// How a note left an adult. `date` is the day that it was for while it was theirs, and `round` is
-// the one that took it from them.
-pub data Departure { date: Date, cause: Cause, round: Int }
+// How a note left an adult and a day. `round` is the one that took it away.
+pub data Departure { cause: Cause, round: Int }
 
 pub data Note {
   child_id: Text,
@@ -37,7 +36,8 @@ pub data Note {
   is_passed_on: Bool = false,  // The office got this round through some other way, as by phone.
   is_withdrawn: Bool = false,
   history: List<Entry> = [],
-  departures: Map<Text, Departure> = Map(),  // by each adult who has lost it, until it comes back
+  // By each adult and day that it has left, until it's back with that adult on that day.
+  departures: Map<(Text, Date), Departure> = Map(),
 }
   // A note never counts as acknowledged on the word of someone who no longer has it.
   where acknowledged_by is none or acknowledged_by == recipient_id
@@ -62,24 +62,28 @@ pub fn Note.sent_to(self, recipient_id: Text?, now: Moment) -> Note {
   }
 }
 
+pub fn Note.is_addressed_to(self, person_id: Str, date: Date) -> Bool {
+  @recipient_id == person_id and @date == date
+}
+
 // What a note's departures become when the round `was` gives way to the round `sent`.
-pub fn departures_after(was: Note, sent: Note) -> Map<Text, Departure> {
+pub fn departures_after(was: Note, sent: Note) -> Map<(Text, Date), Departure> {
   var departures = was.departures
   if was.recipient_id is some(id) {
     cause: Cause = if sent.date == was.date { :schedule_changed } else { :day_changed }
-    departures[id] = Departure { date: was.date, cause, round: sent.round }
+    departures[(id, was.date)] = Departure { cause, round: sent.round }
   }
 
-  // It hasn't left an adult who keeps it or gets it back.
-  if sent.recipient_id is some(id) { _ = departures.swap_remove(id) }
+  // It hasn't left an adult who keeps it, or gets it back, for the same day.
+  if sent.recipient_id is some(id) { _ = departures.swap_remove((id, sent.date)) }
   departures
 }
 
 // After this day, nobody who has lost the note needs to be told.
 pub fn Note.last_departure_date(self) -> Date? {
-  claim every _, left in @departures { result is some(last) and left.date <= last }
+  claim every key, _ in @departures { result is some(last) and key.1 <= last }
 
-  @departures.values().map(it => it.date).max()
+  @departures.keys().map(key => key.1).max()
 }
 
 pub fn Note.acknowledged(self, guardian_id: Str, now: Moment) -> Note {
@@ -104,6 +108,55 @@ pub fn Note.was_ever_acknowledged_by(self, person_id: Str) -> Bool {
   @history.any(entry => entry.event is :acknowledged(id) and id == person_id)
 }
 
+// ## Notes that were saved with one departure for each adult
+
+data DepartureV2 { date: Date, cause: Cause, round: Int }
+
+data NoteV2 {
+  child_id: Text,
+  author_id: Text,
+  date: Date,
+  kind: Kind,
+  text: Words,
+  recipient_id: Text? = none,
+  round: Int = 0,
+  acknowledged_by: Text? = none,
+  is_passed_on: Bool = false,
+  is_withdrawn: Bool = false,
+  history: List<Entry> = [],
+  departures: Map<Text, DepartureV2> = Map(),
+} where acknowledged_by is none or acknowledged_by == recipient_id
+
+pub Note is store.Row {
+  version = 3
+
+  fn upgrade(take old: NoteV2) -> Note {
+    Note {
+      child_id: old.child_id,
+      author_id: old.author_id,
+      date: old.date,
+      kind: old.kind,
+      text: old.text,
+      recipient_id: old.recipient_id,
+      round: old.round,
+      acknowledged_by: old.acknowledged_by,
+      is_passed_on: old.is_passed_on,
+      is_withdrawn: old.is_withdrawn,
+      history: old.history,
+      departures: old.departures_by_day(),
+    }
+  }
+}
+
+fn NoteV2.departures_by_day(self) -> Map<(Text, Date), Departure> {
+  var found = Map<(Text, Date), Departure>()
+  for id, left in @departures {
+    found[(id, left.date)] = Departure { cause: left.cause, round: left.round }
+  }
+
+  found
+}
+
 // ## Notes that were saved without their departures
 
 data NoteV1 {
@@ -122,11 +175,11 @@ data NoteV1 {
 
 pub NoteV1 is store.Row
 
-pub Note is store.Row {
+pub NoteV2 is store.Row {
   version = 2
 
-  fn upgrade(take old: NoteV1) -> Note {
-    Note {
+  fn upgrade(take old: NoteV1) -> NoteV2 {
+    NoteV2 {
       child_id: old.child_id,
       author_id: old.author_id,
       date: old.date,
@@ -145,14 +198,14 @@ pub Note is store.Row {
 
 // Such a note only knows its latest day. That's the best guess for an adult who lost it to the
 // schedule, but it's the wrong day for one who lost it to an edit, so they're left out.
-fn NoteV1.departures(self) -> Map<Text, Departure> {
-  var found = Map<Text, Departure>(), holder: Text? = none, round = 0
+fn NoteV1.departures(self) -> Map<Text, DepartureV2> {
+  var found = Map<Text, DepartureV2>(), holder: Text? = none, round = 0
   for i, entry in @history {
     :sent(to) = entry.event else continue
     round += 1
     is_by_edit = i > 0 and @history[i - 1].event is :edited(_)
     if holder is some(id) and not is_by_edit {
-      found[id] = Departure { date: @date, cause: :schedule_changed, round }
+      found[id] = DepartureV2 { date: @date, cause: :schedule_changed, round }
     }
 
     if to is some(id) { _ = found.swap_remove(id) }

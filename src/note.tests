@@ -1,7 +1,7 @@
 import ./child { march }
 
 // Returns the departures of a note for March 4 that was saved as version 1 with these events.
-fn upgraded(events: [Event]) -> List<(Text, Departure)> {
+fn upgraded(events: [Event]) -> List<(Text, DepartureV2)> {
   history = events.map(event => Entry { at: march(1).start_of_day(), event })
   saved = NoteV1 {
     child_id: "maya",
@@ -15,8 +15,8 @@ fn upgraded(events: [Event]) -> List<(Text, Departure)> {
   saved.departures().map((id, left) => (id, left))
 }
 
-fn swapped_in(round: Int) -> Departure {
-  Departure { date: march(4), cause: :schedule_changed, round }
+fn swapped_in(round: Int) -> DepartureV2 {
+  DepartureV2 { date: march(4), cause: :schedule_changed, round }
 }
 
 test "an old note keeps the line of an adult who lost it to a swap, unless it came back" {
@@ -30,4 +30,16 @@ test "an old note keeps the line of an adult who lost it to a swap, unless it ca
 
 test "an old note has no line under its new day for an adult who lost it to an edit" {
   expect upgraded([:sent("dana"), :edited("tess"), :sent("sam")]).is_empty()
+}
+
+fn second_version() -> NoteV2 {
+  NoteV2 { child_id: "maya", author_id: "tess", date: march(8), kind: :bring, text: "Boots" }
+}
+
+test "a note that had one departure for each adult keeps each under its day" {
+  var saved = second_version()
+  saved.departures["dana"] = DepartureV2 { date: march(4), cause: :day_changed, round: 2 }
+  saved.departures["sam"] = DepartureV2 { date: march(8), cause: :schedule_changed, round: 3 }
+  expect saved.departures_by_day().map((key, left) => (key.0, key.1.day, left.cause, left.round))
+    == [("dana", 4, :day_changed, 2), ("sam", 8, :schedule_changed, 3)]
 }

@@ -46,9 +46,9 @@ fn new_rounds(before: State, after: State) -> List<Notice> {
       found.push(Notice { note_id, guardian_id, occasion: :note_sent(sent.round) })
     }
 
-    for guardian_id, left in sent.departures {
+    for (guardian_id, date), left in sent.departures {
       if left.round == sent.round and left.cause is :day_changed {
-        found.push(Notice { note_id, guardian_id, occasion: :day_changed(left.date, left.round) })
+        found.push(Notice { note_id, guardian_id, occasion: :day_changed(date, left.round) })
       }
     }
 
@@ -82,12 +82,12 @@ fn subject_of(db: State, notice: Notice) -> Text? {
   }
 }
 
-// Whether a note that left a guardian in `round` is back for them to read, or has since left them
-// from that same day again.
+// Whether a note that left a guardian's day in `round` is back with them on that day, or has since
+// left it again.
 fn is_old_news(saved: Note, guardian_id: Str, from: Date, round: Int) -> Bool {
-  match saved.departures.get(guardian_id) {
-    some(latest) => latest.date == from and latest.round != round
-    none => not saved.is_withdrawn
+  match saved.departures.get((guardian_id, from)) {
+    some(latest) => latest.round != round
+    none => saved.is_addressed_to(guardian_id, from)
   }
 }
 

@@ -82,20 +82,20 @@ spec fn is_kept_or_moved(db: State, before: Note?, after: Note?, today: Date) ->
 }
 
 spec fn is_next_round(was: Note, sent: Note, adult: Text?) -> Bool {
-  left = Departure { date: was.date, cause: :schedule_changed, round: sent.round }
+  left = Departure { cause: :schedule_changed, round: sent.round }
   (sent.child_id, sent.author_id, sent.date) == (was.child_id, was.author_id, was.date)
     and (sent.kind, sent.text, sent.is_withdrawn) == (was.kind, was.text, was.is_withdrawn)
     and sent.recipient_id == adult
     and sent.round == was.round + 1
     and sent.acknowledged_by is none
     and not sent.is_passed_on
-    and every id: Text {
-      if adult == id {
-        not sent.departures.has(id)
-      } else if was.recipient_id == id {
-        sent.departures.get(id) == left
+    and every key: (Text, Date) {
+      if sent.is_addressed_to(key.0, key.1) {
+        not sent.departures.has(key)
+      } else if was.is_addressed_to(key.0, key.1) {
+        sent.departures.get(key) == left
       } else {
-        sent.departures.get(id) == was.departures.get(id)
+        sent.departures.get(key) == was.departures.get(key)
       }
     }
 }

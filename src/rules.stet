@@ -69,27 +69,26 @@ pub fn acknowledgments_last(before: State, after: State) -> Bool {
   })
 }
 
-// A note that leaves an adult records the day that it had then, and whether that day was changed.
+// A note that leaves an adult or a day records both, and whether that day was changed.
 pub fn departures_are_recorded(before: State, after: State) -> Bool {
   after.notes.all_changes(before.notes, (_, old_note, new_note) => {
     (some(was), some(now)) = (old_note, new_note) else return true
     id = was.recipient_id else return true
-    if now.recipient_id == id { return true }
-    now.departures.get(id) is some(left)
-      and left.date == was.date
+    if now.recipient_id == id and now.date == was.date { return true }
+    now.departures.get((id, was.date)) is some(left)
       and left.round == now.round
       and (left.cause is :day_changed) == (now.date != was.date)
   })
 }
 
-// Nothing but the note's coming back changes that record, and then it goes.
+// Nothing but the note's coming back to that adult and day changes that record, and then it goes.
 pub fn departures_last(before: State, after: State) -> Bool {
   after.notes.all_changes(before.notes, (_, old_note, new_note) => {
     (some(was), some(now)) = (old_note, new_note) else return true
-    was.departures.all((id, left) => {
-      if was.recipient_id == id { return true }
-      if now.recipient_id == id { return not now.departures.has(id) }
-      now.departures.get(id) == left
+    was.departures.all((key, left) => {
+      if was.is_addressed_to(key.0, key.1) { return true }
+      if now.is_addressed_to(key.0, key.1) { return not now.departures.has(key) }
+      now.departures.get(key) == left
     })
   })
 }
@@ -99,8 +98,9 @@ pub fn departures_are_real(before: State, after: State) -> Bool {
   after.notes.all_changes(before.notes, (_, old_note, new_note) => {
     now = new_note else return true
     was = old_note else return now.departures.is_empty()
-    now.departures.all((id, left) => {
-      was.departures.get(id) == left or (was.recipient_id == id and now.recipient_id != id)
+    now.departures.all((key, left) => {
+      was.departures.get(key) == left
+        or (was.is_addressed_to(key.0, key.1) and not now.is_addressed_to(key.0, key.1))
     })
   })
 }

@@ -162,11 +162,17 @@ test "a lost note records the day that it was for" {
     ("dana", 4, Cause.schedule_changed, 2),
     ("dana", 4, Cause.day_changed, 1),
   )
-  var departures = Map<Text, Departure>()
-  departures[id] = Departure { date: march(day), cause, round }
+  var departures = Map<(Text, Date), Departure>()
+  departures[(id, march(day))] = Departure { cause, round }
   expect broken_by("tess", :teacher, db => {
     put_off_boots(edit db)
     change_boots(edit db, it => Note { ..it, departures })
+  }) == "a lost note records the day that it was for"
+}
+
+test "so does one whose adult keeps it" {
+  expect broken_by("tess", :teacher, db => {
+    change_boots(edit db, it => Note { ..it, date: march(5) }.sent_to("dana", on_march(1)))
   }) == "a lost note records the day that it was for"
 }
 
@@ -181,7 +187,17 @@ test "a lost note's record lasts until it comes back" {
   expect broken_from(before, "tess", :teacher, 1, db => {
     change_boots(edit db, it => {
       var back = Note { ..it, date: march(4) }.sent_to("dana", on_march(1))
-      back.departures["sam"] = Departure { date: march(8), cause: :day_changed, round: 3 }
+      back.departures[("sam", march(8))] = Departure { cause: :day_changed, round: 3 }
+      back
+    })
+  }) == rule
+
+  // It's back with Dana, but on another day.
+  expect broken_from(before, "tess", :teacher, 1, db => {
+    routing.send_again(edit db, "boots", Note { ..boots(), date: march(5), round: 2 }, on_march(1))
+    change_boots(edit db, it => {
+      var back = it
+      _ = back.departures.swap_remove(("dana", march(4)))
       back
     })
   }) == rule
@@ -189,7 +205,7 @@ test "a lost note's record lasts until it comes back" {
 
 fn with_departure(saved: Note, id: Str) -> Note {
   var marked = saved
-  marked.departures[id] = Departure { date: march(4), cause: :day_changed, round: saved.round }
+  marked.departures[(id, march(4))] = Departure { cause: :day_changed, round: saved.round }
   marked
 }
 
