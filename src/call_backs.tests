@@ -1,0 +1,93 @@
+// What the office is asked to do when a note that it passed on is off.
+import calls { Edit, Seen }
+import test_tabs { css }
+import server/scenarios { TestClient, move_clock, wait }
+import ./attention
+import ./cast { Cast, acknowledging }
+import ./child { march }
+import ./main { play }
+import ./notes { Content }
+import ./people { invited }
+import ./board
+
+with scenarios, test_tabs
+
+// Each row under "Tell them it's off" has its child and day, and then whom the office told.
+fn rows(staff: TestClient) -> List<Text> {
+  tab = staff.open_tab("/follow-up")
+  texts = tab.texts(css(`section[aria-label="Tell them it's off"] .what > *`))
+  tab.close()
+  texts
+}
+
+fn pass_on(the: Cast, id: Str, how: Str) {
+  round = the.office.send(Server.board.details(id)).summary.round
+  the.office.send(Server.attention.pass_on(id, Seen.of(round), how))
+}
+
+fn reword(the: Cast, id: Str) {
+  was = the.content_of(id)
+  _ = the.teacher.send(Server.notes.update(id, Edit.of(was, Content {
+    ..was,
+    text: was.text + "!",
+  })))
+}
+
+fn flagged(the: Cast) -> List<Text> {
+  the.office.send(Server.attention.list()).flagged.map(it => it.id)
+}
+
+// Nobody has Maya on March 5, so the office phones her note through. It's then reworded.
+fn phoned_note(the: Cast) -> Text {
+  the.swap(march(5), none)
+  id = the.post(march(5), "Pickup is at six")
+  pass_on(the, id, "Phoned Grandma")
+  reword(the, id)
+  expect flagged(the) == [id] and rows(the.office).is_empty()
+  id
+}
+
+const grandmas_row: List<Text> = ["Maya · Friday, Mar 5", "Phoned Grandma"]
+
+test "the office and the author are asked to phone back about a withdrawn note, until it's done" {
+  play(() => {
+    the = Cast()
+    id = phoned_note(the)
+    the.withdraw(id)
+    expect rows(the.office) == grandmas_row and rows(the.teacher) == grandmas_row
+    expect rows(invited("Theo", :teacher).0).is_empty()
+
+    button = "Mark as told: Maya, Friday, Mar 5"
+    (office, teacher) = (the.office.open_tab("/"), the.teacher.open_tab("/"))
+    expect teacher.texts(css("h2")) == ["Tell them it's off"] and not teacher.is_visible(button)
+    office.click(button)
+    wait(5s)
+    for tab in [office, teacher] { expect tab.is_visible("There's nothing to follow up.") }
+    expect the.teacher.open_tab("/notes/{id}")
+      .is_visible("Marked as told by Olive: it's off for Friday, March 5")
+  })
+}
+
+test "a note that leaves the day has its row until that day has passed" {
+  play(() => {
+    the = Cast()
+    the.change_day(phoned_note(the), march(4))
+    the.dana.send(acknowledging(the.dana))
+    expect rows(the.office) == grandmas_row
+    move_clock(24h * 4)
+    expect rows(the.office) == ["Maya · Today", "Phoned Grandma"]
+    move_clock(24h)
+    expect rows(the.office).is_empty()
+  })
+}
+
+test "the row goes if the note returns to that day, and the note is flagged" {
+  play(() => {
+    the = Cast()
+    id = phoned_note(the)
+    the.change_day(id, march(4))
+    expect rows(the.office) == grandmas_row
+    the.change_day(id, march(5))
+    expect rows(the.office).is_empty() and flagged(the) == [id]
+  })
+}
