@@ -1,15 +1,27 @@
 // The notes that someone at school has to follow up. The office gets all of them, and a teacher
 // gets their own. A note stays here until it's dealt with, however long ago its day was.
 import calls { Seen }
+import time { Date }
 import server/backend { Now, Tx, User }
 import ./access
 import ./board { Summary }
-import ./note { Note, Words }
+import ./note { Kind, Note, Words }
 import ./roles { Role }
 import ./state { State }
 
+// A note that the office passed on for `date` is off. `told` is what they recorded each time.
+pub data CallBack {
+  note_id: Text,
+  round: Int,
+  child: Text,
+  kind: Kind,
+  date: Date,
+  told: List<Words>,
+}
+
 // `due` are unacknowledged notes for today or earlier, and `coming` are those for later.
 pub data Attention {
+  call_backs: List<CallBack>,
   flagged: List<Summary>,
   due: List<Summary>,
   coming: List<Summary>,
@@ -70,6 +82,7 @@ export query list(user: User, db: State, now: Now) -> Attention {
   replied = access.notes_with_unread_replies(db, user)
   prove every (id, saved) in replied { board.summarize(db, user, id, saved) succeeds }
   Attention {
+    call_backs: [],
     flagged: open.filter(it => it.status is not :waiting),
     due: open.filter(it => it.status is :waiting and it.date <= today),
     coming: open.filter(it => it.status is :waiting and it.date > today),

@@ -95,6 +95,9 @@ fn ModelNote.is_open(self) -> Bool { not (@is_acknowledged or @is_passed_on or @
 // An adult had a note for `day`, and it hasn't come back to them on that day.
 data Loss { adult: Adult, note_id: Text, kid: Kid, day: Day, is_by_change_of_day: Bool }
 
+// The office told someone about a note for `day`, and hasn't told them that it's off.
+data Call { note_id: Text, day: Day, how: Text }
+
 data ModelMessage { note_id: Text, thread: Adult, text: Text, is_answer: Bool }
 
 data Model {
@@ -109,6 +112,7 @@ data Model {
   screens: Map<Adult, List<Delivery>> = Map(),
   ever_acknowledged: Set<(Text, Adult)> = Set(),
   losses: List<Loss> = [],
+  calls: List<Call> = [],
   messages: List<ModelMessage> = [],
   unread: Set<(Text, Adult)> = Set(),
   mails: List<(Adult, Text)> = [],  // The subjects that the latest step should have sent.
@@ -221,6 +225,12 @@ fn Model.days_with_line(self, adult: Adult, kid: Kid, is_by_change_of_day: Bool)
     .keys()
     .filter(day => day >= @today() and (is_by_change_of_day or @who_has(kid, day) != adult))
     .sorted()
+}
+
+// What the office recorded about those who still expect the note on a coming day that it isn't for.
+fn Model.misinformed(self, about: ModelNote, day: Day) -> List<Text> {
+  if day < @today() or (about.day == day and not about.is_withdrawn) { return [] }
+  @calls.filter(it => it.note_id == about.id and it.day == day).map(it => it.how)
 }
 
 fn follows_up(member: Staff, it: ModelNote) -> Bool {
@@ -336,10 +346,12 @@ fn Model.apply(edit self, edit stage: Stage, step: Step) {
     }
     :pass_on(i) => {
       round = office.send(Server.board.details(@notes[i].id)).summary.round
-      passing_on = Server.attention.pass_on(@notes[i].id, Seen.of(round), "Phoned")
+      how = "Phoned in round {round}"
+      passing_on = Server.attention.pass_on(@notes[i].id, Seen.of(round), how)
       if @notes[i].is_open() {
         office.send(passing_on)
         @notes[i].is_passed_on = true
+        @calls.push(Call { note_id: @notes[i].id, day: @notes[i].day, how })
       } else {
         expect office.send(passing_on) fails e and e.kind is :invalid
       }
@@ -505,6 +517,19 @@ fn Model.check_follow_up(self, stage: Stage, member: Staff) {
   expect ids_in(listed.due) == waiting.filter(it => it.day <= @today()).map(it => it.id)
   expect ids_in(listed.coming) == waiting.filter(it => it.day > @today()).map(it => it.id)
 
+  var call_backs = List<Text>()
+  for day in 6..=9 {
+    for about in @notes.filter(it => follows_up(member, it)) {
+      told = @misinformed(about, day)
+      if not told.is_empty() {
+        call_backs.push("{about.id} {about.kid.title} {march(day)} {told.join(", ")}")
+      }
+    }
+  }
+
+  expect listed.call_backs.map(it => "{it.note_id} {it.child} {it.date} {it.told.join(", ")}")
+    == call_backs
+
   replied = @notes.filter(it => Adult.all.any(adult => @unread.has((it.id, adult))))
   expect ids_in(listed.replied) == replied.filter(it => @reads_replies(member, it)).map(it => it.id)
 }
@@ -632,6 +657,21 @@ test "they still match when two children's schedules change, and notes are passe
 
   rng.shuffle(edit steps)
   play(() => compare(steps))
+}
+
+test "they still match when notes that were passed on keep leaving their days and returning"
+    with scenarios {
+  set_time_limit(5m)
+  var steps: List<Step> = [:withdraw(0), :sleep, :change_zone], rng = random.new(each(1, 2, 3, 4))
+  for i in [0, 2] {
+    for day in 7..=9 {
+      steps.extend([:change_day(i, day), :change_day(i, day), :pass_on(i), :pass_on(i)])
+      steps.extend([:swap(:maya, day, none), :reword(i)])
+    }
+  }
+
+  rng.shuffle(edit steps)
+  play(() => compare(steps + [:withdraw(2), :sleep, :sleep]))
 }
 
 test "they still match when guardians come and go, and the time zone changes" with scenarios {
