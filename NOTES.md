@@ -1,8 +1,7 @@
 # Notes
 
 ## Open questions
-- **Who else should hear that a note is off?** For now nobody tells these three. Each could be emailed where that's possible, and otherwise flagged to the office.
-  - Someone to whom the office passed the note on, if it's then withdrawn, or if it's put off and they can't sign in.
+- **Who else should hear that a note is off?** For now nobody tells these two. Each could be emailed where that's possible, and otherwise flagged to the office.
   - A guardian who read it but never acknowledged it, if it's withdrawn. Their list does say so.
   - A guardian who acknowledged it, if their day is swapped away, the note is withdrawn, and the day is swapped back. Their list then has no trace of it.
 - **Should a new time zone reopen yesterday?** For now it does. If the pattern has changed since, yesterday's notes move and lose their acknowledgments, and putting the zone back doesn't restore them. The alternative is to refuse a zone that's still on an earlier day until it has caught up.
@@ -53,6 +52,9 @@
 - A withdrawn note's words are hidden from its guardian. It can't be brought back.
 - A note can be acknowledged after its day, by the adult who had the child that day.
 - When the office passes a note on, as by phone, they record that, and it leaves their list.
+- If a note that was passed on for a day is withdrawn or leaves that day, even after an edit or a swap, the office and its author get a row under "Tell them it's off". There's one for each note and day, earliest first, with all that the office recorded for that day. Only the office can mark it as told, which goes in the note's history.
+- That row goes when it's marked, when its day has passed, or when the note returns to that day. If the note then leaves again, the row comes back, unless it was marked and nobody has been told about that day since.
+- A note that was saved before there were such rows only remembers being passed on since its last edit, and not at all if it was already withdrawn.
 - A guardian can't add to a thread that has 50 messages, counting the school's answers, and is told to phone instead. Staff can still answer it.
 - A reply isn't an acknowledgment. It counts as new until staff answer it or mark it as read.
 - An unacknowledged note stays on the staff's list until it's withdrawn or passed on, and on its guardian's until it's withdrawn. Any other leaves the guardian's list a week after its day, and is then under "Show older notes".

@@ -2,7 +2,7 @@
 
 An after-school message board that gives each note to whichever adult has the child on the day that matters.
 
-- **The office** records each child's guardians, two-week pattern and swapped days, and follows up the notes that haven't got through.
+- **The office** records each child's guardians, two-week pattern and swapped days, and follows up the notes that haven't got through, and phones back if one that it passed on is off.
 - **Teachers** write a note for a date, to one child or a whole group, and see whom it will go to.
 - **Guardians** get an email and a daily list, where they acknowledge and reply in private. If a note leaves them, the list says so under the day that it was for.
 
@@ -21,15 +21,17 @@ Start reading at src/child.stet (who has the child), src/routing.stet (moving no
 ## What's proved
 
 For every change that the server can make:
-- A note is addressed to the adult who has the child that day, or to nobody if nobody has. When a schedule or the time zone changes, so is every note for today or later that hasn't been withdrawn. A past day's notes keep their adult and their words, and a withdrawn note never changes.
+- A note is addressed to the adult who has the child that day, or to nobody if nobody has. When a schedule or the time zone changes, so is every note for today or later that hasn't been withdrawn. A past day's notes keep their adult and their words, and a withdrawn note only changes when the office calls someone back about it.
 - A note loses its acknowledgment when its adult, words, kind or day change, and at no other time. Only the adult who has it can give one, and not once they're taken off the child.
 - A note that leaves an adult, or one of their days, records the adult, the day, and whether a change of day took it. Nobody else gets such a record. It stays as it is until the note is back with them on that day, and then goes.
 - Only staff post notes, in their own name. Only its author or the office edits or withdraws one, and only the office marks one as passed on. None is deleted, or given another child or author.
+- Passing a note on records its day. Only the office changes that record, and the day stays in it until the note is off for that day and its history says who called back.
 - Only the office changes children, guardians, schedules and the school's settings. No child is deleted, and a guardian who is removed stays on their record.
 - A reply is only added to the thread of the adult who has the note, and is never changed, moved or deleted. A guardian's is marked as new, and only staff who may read it can clear that. A guardian never takes a thread past 50 messages.
 
 For what the server sends:
 - **The follow-up list** has every note that isn't acknowledged, withdrawn or passed on, for the office and for its author. The flagged ones are just those with no adult who is still the child's guardian and is recorded as able to sign in. Staff are never refused that list.
+- It has a row under "Tell them it's off" for each recorded day, from today on, that a note has left or was withdrawn from. That's for the office and the author alone, and has the words that are saved for that day. There are no other rows.
 - **A guardian's list** has every note that they have yet to acknowledge, however old, and no note that isn't theirs. Each has its saved child, words, day and acknowledgment, and the whole of their own thread. A withdrawn note has no words.
 - That list names only their own children, and for each, just the days of the next two weeks that are theirs.
 - That list has a line under each day that a note of theirs has left, until that day has passed. A swap's line only shows while the day isn't theirs, and a removed guardian gets none. There are no other lines.
@@ -50,7 +52,7 @@ For the functions that decide:
 
 ## What's only tested
 
-- That staff's requests are accepted and save what they asked for, and that a reply is saved as it was typed.
+- That staff's requests are accepted and save what they asked for, and that a reply, or whom the office told, is saved as it was typed.
 - Who is emailed, and about what.
 - That a guardian's list has a row of days for each of their children who hasn't left.
 - The order of each list, that nothing is on one twice, and when an acknowledged note leaves it.
@@ -61,7 +63,7 @@ For the functions that decide:
 - Which day it is in the school's time zone, races, lost replies and restarts.
 - Everything on the page.
 
-src/model.tests plays generated weeks on the server and on a plain model, and compares every guardian's list, follow-up list, thread and email after each step. It has two children, replies, notes passed on, guardians who are removed, disabled or on the staff, and changes of time zone.
+src/model.tests plays generated weeks on the server and on a plain model, and compares every guardian's list, follow-up list, thread and email after each step. It has two children, replies, notes passed on and called back, guardians who are removed, disabled or on the staff, and changes of time zone.
 
 Admins give out roles, and can demote or disable each other. An admin who is also a parent could invite a second office account and read their family's replies with that. So choose admins with care.
 

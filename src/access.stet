@@ -90,6 +90,34 @@ pub fn open_notes(db: State, user: User) -> List<(Text, Note)> {
     .filter(((_, saved)) => manages(user.id, user.role, saved))
 }
 
+// The notes that the user manages, and that the office has passed on for `from` or later.
+pub fn passed_on_notes(db: State, user: User, from: Date) -> List<(Text, Note)> {
+  claim succeeds == roles.is_staff(user.role)
+  claim if succeeds {
+    every id: Text {
+      if db.notes.row(id) is some(saved)
+          and saved.last_told_date() is some(last)
+          and last >= from
+          and manages(user.id, user.role, saved) {
+        result.any(row => row.0 == id)
+      }
+    }
+  }
+
+  claim if succeeds {
+    every (id, saved) in result {
+      identical(db.notes.row(id), some(saved)) and manages(user.id, user.role, saved)
+    }
+  }
+
+  check_staff(user)
+  db.notes
+    .all_by(it => it.last_told)
+    .from(from.day_number())
+    .to_list()
+    .filter(((_, saved)) => manages(user.id, user.role, saved))
+}
+
 pub fn note_to_manage(db: State, user: User, id: Str) -> Note {
   saved = note_for_staff(db, user, id)
   if not manages(user.id, user.role, saved) {

@@ -141,7 +141,8 @@ const only_for_admins = """
 
 const not_for_teachers = """
   /_calls/people/* /_calls/guardians/* /_calls/schedule/* /_calls/school/*
-  /_calls/attention/pass_on /_calls/children/* except /_calls/children/list
+  /_calls/attention/pass_on /_calls/attention/mark_told
+  /_calls/children/* except /_calls/children/list
   """
 
 // This is called for each of two families, at one school.

@@ -77,17 +77,47 @@ export query list(user: User, db: State, now: Now) -> Attention {
     }
   }
 
+  claim if succeeds {
+    are_the_call_backs(db, user, db.today(now), result.call_backs)
+  }
+
   today = db.today(now)
   open = access.open_notes(db, user).map(((id, saved)) => board.summarize(db, user, id, saved))
   replied = access.notes_with_unread_replies(db, user)
   prove every (id, saved) in replied { board.summarize(db, user, id, saved) succeeds }
   Attention {
-    call_backs: [],
+    call_backs: call_backs(db, user, today),
     flagged: open.filter(it => it.status is not :waiting),
     due: open.filter(it => it.status is :waiting and it.date <= today),
     coming: open.filter(it => it.status is :waiting and it.date > today),
     replied: replied.map(((id, saved)) => board.summarize(db, user, id, saved)),
   }
+}
+
+fn call_backs(db: State, user: User, today: Date) -> List<CallBack> {
+  claim succeeds == (user.role >= Role.teacher.rank)
+  claim if succeeds { are_the_call_backs(db, user, today, result) }
+
+  passed_on = access.passed_on_notes(db, user, today)
+  rows = passed_on.flat_map(((id, saved)) => call_backs_about(db, id, saved, today))
+  rows.sorted_by(it => (it.date, it.note_id[..]))
+}
+
+fn call_backs_about(db: State, id: Str, saved: Note, today: Date) -> List<CallBack> {
+  claim every date: Date {
+    if is_off(saved, date, today) { result.any(it => it.note_id == id and it.date == date) }
+  }
+
+  claim every row in result { row.note_id == id and is_about(db, saved, today, row) }
+
+  saved.told.keys().filter(date => saved.needs_call_back(date, today)).map(date => CallBack {
+    note_id: id,
+    round: saved.round,
+    child: db.child_name(saved.child_id),
+    kind: saved.kind,
+    date,
+    told: saved.told.get(date) else [],
+  })
 }
 
 // These say what the list is for. They share nothing with the code that builds it.
@@ -97,6 +127,35 @@ spec fn is_outstanding(saved: Note) -> Bool {
 
 spec fn is_to_follow_up(user: User, saved: Note) -> Bool {
   user.role >= Role.office.rank or saved.author_id == user.id
+}
+
+// The office and the author have a row for each coming day that a note was passed on for and is off
+// for, with what the office recorded. There are no other rows.
+spec fn are_the_call_backs(db: State, user: User, today: Date, rows: [CallBack]) -> Bool {
+  every id: Text {
+    every date: Date {
+      if db.notes.row(id) is some(saved)
+          and is_to_follow_up(user, saved)
+          and is_off(saved, date, today) {
+        rows.any(it => it.note_id == id and it.date == date)
+      }
+    }
+  }
+    and every row in rows {
+      db.notes.row(row.note_id) is some(saved)
+        and is_to_follow_up(user, saved)
+        and is_about(db, saved, today, row)
+    }
+}
+
+spec fn is_off(saved: Note, date: Date, today: Date) -> Bool {
+  saved.told.has(date) and date >= today and not (saved.date == date and not saved.is_withdrawn)
+}
+
+spec fn is_about(db: State, saved: Note, today: Date, row: CallBack) -> Bool {
+  is_off(saved, row.date, today)
+    and saved.told.get(row.date) == row.told
+    and row.child == db.child_name(saved.child_id)
 }
 
 spec fn is_another_familys(db: State, user: User, saved: Note) -> Bool {
@@ -114,6 +173,8 @@ spec fn can_be_opened(db: State, saved: Note) -> Bool {
     and about.guardians.get(id)?.is_current == true
 }
 
+const changed_meanwhile = "This note has just changed or moved. Check it again."
+
 // Records that the office got the message through some other way. `seen` is the note's round.
 export mutation pass_on(
   user: User,
@@ -125,9 +186,28 @@ export mutation pass_on(
 ) {
   access.check_office(user)
   saved = access.note_for_staff(db, user, id)
-  seen.check_unchanged(saved.round, message: "This note has just changed or moved. Check it again.")
+  seen.check_unchanged(saved.round, message: changed_meanwhile)
   if not saved.is_open() { fail calls.invalid("This note has already been dealt with.") }
 
-  event = note.Event.passed_on(user.id, how)
-  db.notes.put(id, Note { ..saved.recording(event, tx.now), is_passed_on: true })
+  db.notes.put(id, saved.passed_on(user.id, how, tx.now))
+}
+
+// Records that those who were told about the note for `date` know that it's off. `seen` is the
+// note's round, since it may have been passed on to someone else in a later one.
+export mutation mark_told(
+  user: User,
+  edit db: State,
+  edit tx: Tx,
+  id: Text,
+  seen: Seen<Int>,
+  date: Date,
+) {
+  access.check_office(user)
+  saved = access.note_for_staff(db, user, id)
+  seen.check_unchanged(saved.round, message: changed_meanwhile)
+  if not saved.needs_call_back(date, db.today(tx.now)) {
+    fail calls.invalid("This has already been dealt with.")
+  }
+
+  db.notes.put(id, saved.called_back(user.id, date, tx.now))
 }

@@ -11,7 +11,7 @@ import ./reset
 
 with scenarios
 
-// In order, these count the notes that are flagged, due, replied to and coming.
+// In order, these count the calls back, and the notes that are flagged, due, replied to and coming.
 fn figures(tab: BrowserTab) -> Text { tab.texts(css(".stats dd")).join(" ") }
 
 test "the office sees what hasn't got through, and a teacher sees their own" with test_tabs {
@@ -25,7 +25,7 @@ test "the office sees what hasn't got through, and a teacher sees their own" wit
     move_clock(24h)
 
     tab = each(the.office, the.teacher).open_tab("/")
-    expect figures(tab) == "1 2 1 3"
+    expect figures(tab) == "0 1 2 1 3"
     expect tab.texts(css(".what p")) == [4, 1, 2, 9, 3, 8, 9].map(day => "For March {day}")
     expect tab.texts(css(".who strong"))
       == ["Nobody has them that day", "To Dana", "To Dana", "To Sam", "To Dana", "To Sam", "To Sam"]
@@ -45,7 +45,7 @@ test "the office clears a flag by giving the day to someone" with test_tabs {
     tab.type("Give it to", "Sam")
     tab.click("Swap")
     tab.click("Follow up")
-    expect figures(tab) == "0 0 0 1" and notes_of(the.sam).size == 1
+    expect figures(tab) == "0 0 0 0 1" and notes_of(the.sam).size == 1
   })
 }
 
@@ -77,12 +77,12 @@ test "a note that's passed on isn't acknowledged, and comes back if it moves" wi
     tab.click("Passed on…")
     tab.type("Whom you told, and how", "Phoned Dana")
     tab.click("Mark as passed on")
-    expect figures(tab) == "0 0 0 0" and not notes_of(the.dana)[0].is_acknowledged
+    expect figures(tab) == "0 0 0 0 0" and not notes_of(the.dana)[0].is_acknowledged
     expect the.teacher.open_tab("/notes/{id}").is_visible("Passed on by Olive: Phoned Dana")
 
     the.swap(march(4), the.sam_id)
     wait(5s)
-    expect figures(tab) == "0 0 0 1"
+    expect figures(tab) == "0 0 0 0 1"
     expect the.office.send(Server.attention.pass_on(id, Seen.of(1), "Phoned Dana")) fails e
       and e.code == "changed_elsewhere"
     expect the.teacher.send(Server.attention.pass_on(id, Seen.of(2), "Told Sam")) fails e

@@ -85,6 +85,8 @@ fn tell(db: State, event: Event) -> Text {
     :acknowledged(id) => "Acknowledged by {db.name_of(id)}"
     :edited(id) => "Edited by {db.name_of(id)}"
     :passed_on(id, how) => "Passed on by {db.name_of(id)}: {how}"
+    :called_back(id, date) =>
+      "Marked as told by {db.name_of(id)}: it's off for {note.day_name(date)}"
     :withdrawn(id) => "Withdrawn by {db.name_of(id)}"
   }
 }

@@ -1,5 +1,6 @@
 // What the office is asked to do when a note that it passed on is off.
-import calls { Edit, Seen }
+import calls { Edit, ExportCall, Seen }
+import tasks
 import test_tabs { css }
 import server/scenarios { TestClient, move_clock, wait }
 import ./attention
@@ -47,6 +48,12 @@ fn phoned_note(the: Cast) -> Text {
   id
 }
 
+// The call that the button for March 5 would make, on the office's screen as it is now.
+fn marking(the: Cast, id: Str) -> ExportCall<()> {
+  round = the.office.send(Server.board.details(id)).summary.round
+  Server.attention.mark_told(id, Seen.of(round), march(5))
+}
+
 const grandmas_row: List<Text> = ["Maya · Friday, Mar 5", "Phoned Grandma"]
 
 test "the office and the author are asked to phone back about a withdrawn note, until it's done" {
@@ -56,6 +63,8 @@ test "the office and the author are asked to phone back about a withdrawn note, 
     the.withdraw(id)
     expect rows(the.office) == grandmas_row and rows(the.teacher) == grandmas_row
     expect rows(invited("Theo", :teacher).0).is_empty()
+
+    expect the.teacher.send(marking(the, id)) fails e and e.kind is :forbidden
 
     button = "Mark as told: Maya, Friday, Mar 5"
     (office, teacher) = (the.office.open_tab("/"), the.teacher.open_tab("/"))
@@ -89,5 +98,48 @@ test "the row goes if the note returns to that day, and the note is flagged" {
     expect rows(the.office) == grandmas_row
     the.change_day(id, march(5))
     expect rows(the.office).is_empty() and flagged(the) == [id]
+  })
+}
+
+test "a note has one row for each day, earliest first, with everyone who was told" {
+  play(() => {
+    the = Cast()
+    id = phoned_note(the)
+    pass_on(the, id, "Texted Aunt Jo")
+    the.change_day(id, march(4))
+    pass_on(the, id, "Phoned Dana")
+    the.swap(march(4), the.sam_id)
+    the.withdraw(id)
+    expect rows(the.office)
+      == ["Maya · Thursday, Mar 4", "Phoned Dana"] + grandmas_row + ["Texted Aunt Jo"]
+    the.office.send(marking(the, id))
+    expect rows(the.office) == ["Maya · Thursday, Mar 4", "Phoned Dana"]
+  })
+}
+
+test "an old screen can't mark someone as told who was only phoned since" {
+  play(() => {
+    the = Cast()
+    id = phoned_note(the)
+    the.change_day(id, march(4))
+    old_screen = marking(the, id)
+    the.office.send(old_screen)
+    the.change_day(id, march(5))
+    pass_on(the, id, "Texted Aunt Jo")
+    the.withdraw(id)
+    expect the.office.send(old_screen) fails e and e.code == "changed_elsewhere"
+    expect rows(the.office) == ["Maya · Friday, Mar 5", "Texted Aunt Jo"]
+  })
+}
+
+test "if several of the office mark a row at once, its history has one of them" {
+  play(() => {
+    the = Cast()
+    id = phoned_note(the)
+    the.withdraw(id)
+    racing = [copy the.office, invited("Pat", :office).0].map(it => it.new_call(marking(the, id)))
+    expect tasks.map_index(2, i => racing[i].send().status()).sorted() == [200, 400]
+    history = the.office.send(Server.board.details(id)).history
+    expect history.count(it => it.text.starts_with("Marked as told")) == 1
   })
 }

@@ -60,6 +60,7 @@ type Step =
   | reword(Which)
   | withdraw(Which)
   | pass_on(Which)
+  | mark_told(Staff, Which, Day)
   | swap(Kid, Day, Adult?)
   | undo_swap(Kid, Day)
   | trade_weeks(Kid)
@@ -356,6 +357,7 @@ fn Model.apply(edit self, edit stage: Stage, step: Step) {
         expect office.send(passing_on) fails e and e.kind is :invalid
       }
     }
+    :mark_told(member, i, day) => @mark_told(stage, member, copy @notes[i], day)
     :swap(kid, day, _) | :undo_swap(kid, day) if day < @today() =>
       expect stage.about(kid).swap(march(day), none) fails _
     :swap(kid, day, some(adult)) if not @is_guardian(kid, adult) =>
@@ -430,6 +432,19 @@ fn Model.apply(edit self, edit stage: Stage, step: Step) {
   }
 
   @move_notes()
+}
+
+fn Model.mark_told(edit self, stage: Stage, member: Staff, about: ModelNote, day: Day) {
+  round = stage.the.office.send(Server.board.details(about.id)).summary.round
+  marking = Server.attention.mark_told(about.id, Seen.of(round), march(day))
+  if member is :tess | :theo {
+    expect stage.staff(member).send(marking) fails e and e.kind is :forbidden
+  } else if @misinformed(about, day).is_empty() {
+    expect stage.staff(member).send(marking) fails e and e.kind is :invalid
+  } else {
+    stage.staff(member).send(marking)
+    @calls.retain(it => it.note_id != about.id or it.day != day)
+  }
 }
 
 fn Model.reply(edit self, stage: Stage, adult: Adult, about: ModelNote) {
@@ -667,11 +682,12 @@ test "they still match when notes that were passed on keep leaving their days an
     for day in 7..=9 {
       steps.extend([:change_day(i, day), :change_day(i, day), :pass_on(i), :pass_on(i)])
       steps.extend([:swap(:maya, day, none), :reword(i)])
+      steps.extend([:mark_told(:olive, i, day), :mark_told(:theo, i, day)])
     }
   }
 
   rng.shuffle(edit steps)
-  play(() => compare(steps + [:withdraw(2), :sleep, :sleep]))
+  play(() => compare(steps + [:withdraw(2), :mark_told(:pat, 2, 9), :sleep, :sleep]))
 }
 
 test "they still match when guardians come and go, and the time zone changes" with scenarios {

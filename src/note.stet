@@ -1,5 +1,6 @@
 // A note about one child for one day, and what has happened to it.
 import time { Date }
+import zone
 import server/store
 
 pub type Words = Text
@@ -15,6 +16,7 @@ pub type Event =
   | edited(Text)
   | withdrawn(Text)
   | passed_on(by: Text, how: Words)
+  | called_back(by: Text, date: Date)
 
 pub data Entry { at: Moment, event: Event }
 
@@ -38,9 +40,13 @@ pub data Note {
   history: List<Entry> = [],
   // By each adult and day that it has left, until it's back with that adult on that day.
   departures: Map<(Text, Date), Departure> = Map(),
+  // Whom the office has told about it, for each day, until they've been told that it's off.
+  told: Map<Date, List<Words>> = Map(),
 }
   // A note never counts as acknowledged on the word of someone who no longer has it.
   where acknowledged_by is none or acknowledged_by == recipient_id
+
+pub fn day_name(date: Date) -> Text { zone.format("%A, %B %-d", date.start_of_day()) }
 
 pub fn Note.needs_acknowledging(self) -> Bool { @acknowledged_by is none and not @is_withdrawn }
 
@@ -88,6 +94,30 @@ pub fn Note.last_departure_date(self) -> Date? {
 
 pub fn Note.acknowledged(self, guardian_id: Str, now: Moment) -> Note {
   Note { ..@recording(:acknowledged(guardian_id), now), acknowledged_by: Text(guardian_id) }
+}
+
+pub fn Note.passed_on(self, by: Str, how: Words, now: Moment) -> Note {
+  var passed = Note { ..@recording(:passed_on(by, how), now), is_passed_on: true }
+  passed.told[@date] = (@told.get(@date) else []) + [how]
+  passed
+}
+
+// Whether someone whom the office told about the note still expects it on a day that it isn't for.
+pub fn Note.needs_call_back(self, date: Date, today: Date) -> Bool {
+  @told.has(date) and date >= today and (@is_withdrawn or @date != date)
+}
+
+// After this day, nobody needs to be called back.
+pub fn Note.last_told_date(self) -> Date? {
+  claim every date, _ in @told { result is some(last) and date <= last }
+
+  @told.keys().max()
+}
+
+pub fn Note.called_back(self, by: Str, date: Date, now: Moment) -> Note {
+  var called = @recording(:called_back(by, date), now)
+  _ = called.told.swap_remove(date)
+  called
 }
 
 // Whom the note went to in each round, oldest first.
@@ -144,6 +174,7 @@ pub Note is store.Row {
       is_withdrawn: old.is_withdrawn,
       history: old.history,
       departures: old.departures_by_day(),
+      told: old.told(),
     }
   }
 }
@@ -152,6 +183,20 @@ fn NoteV2.departures_by_day(self) -> Map<(Text, Date), Departure> {
   var found = Map<(Text, Date), Departure>()
   for id, left in @departures {
     found[(id, left.date)] = Departure { cause: left.cause, round: left.round }
+  }
+
+  found
+}
+
+// Such a note doesn't know which day it had before an edit, so whoever was told then is left out.
+fn NoteV2.told(self) -> Map<Date, List<Words>> {
+  var found = Map<Date, List<Words>>()
+  for entry in @history {
+    match entry.event {
+      :passed_on(_, how) => found.get_or_insert(@date, []).push(how)
+      :edited(_) | :withdrawn(_) => found.clear()
+      else => {}
+    }
   }
 
   found

@@ -43,3 +43,16 @@ test "a note that had one departure for each adult keeps each under its day" {
   expect saved.departures_by_day().map((key, left) => (key.0, key.1.day, left.cause, left.round))
     == [("dana", 4, :day_changed, 2), ("sam", 8, :schedule_changed, 3)]
 }
+
+// Returns whom the office had told about March 8, for a note that was saved with these events.
+fn told_after(events: [Event]) -> List<Words> {
+  history = events.map(event => Entry { at: march(1).start_of_day(), event })
+  NoteV2 { ..second_version(), history }.told().get(march(8)) else []
+}
+
+test "an old note remembers the calls since its last edit, unless it was already withdrawn" {
+  (grandma, jo) = (Event.passed_on("olive", "Grandma"), Event.passed_on("olive", "Jo"))
+  expect told_after([:sent(none), grandma, :sent("sam"), jo]) == ["Grandma", "Jo"]
+  expect told_after([:sent(none), grandma, :edited("tess"), :sent(none), jo]) == ["Jo"]
+  expect told_after([:sent(none), grandma, :withdrawn("tess")]).is_empty()
+}

@@ -4,13 +4,12 @@ import error
 import json { Json }
 import smtp
 import time { Date }
-import zone
 import server/jobs
 import server/mail
 import server/saved_state { Tx }
 import ./access
 import ./mail_settings { Mailer }
-import ./note { Note }
+import ./note { Note, day_name }
 import ./state { database, State }
 
 pub type Occasion =
@@ -90,8 +89,6 @@ fn is_old_news(saved: Note, guardian_id: Str, from: Date, round: Int) -> Bool {
     none => saved.is_addressed_to(guardian_id, from)
   }
 }
-
-fn day_name(date: Date) -> Text { zone.format("%A, %B %-d", date.start_of_day()) }
 
 // Sends the notices until the server stops. account_mail logs what's wrong with the settings.
 pub fn send_queued() {

@@ -89,6 +89,7 @@ spec fn is_next_round(was: Note, sent: Note, adult: Text?) -> Bool {
     and sent.round == was.round + 1
     and sent.acknowledged_by is none
     and not sent.is_passed_on
+    and identical(sent.told, was.told)
     and every key: (Text, Date) {
       if sent.is_addressed_to(key.0, key.1) {
         not sent.departures.has(key)

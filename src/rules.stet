@@ -142,6 +142,23 @@ pub fn nothing_is_passed_on(before: State, after: State) -> Bool {
   after.notes.all_new_values(before.notes, saved => saved.is_passed_on, is_set => not is_set)
 }
 
+// Passing a note on records its day. Only the office changes that record, and a day only goes from
+// it when the note is off for that day and its history says who called back.
+pub fn calls_are_remembered(before: State, after: State, user_id: Str, is_office: Bool) -> Bool {
+  after.notes.all_changes(before.notes, (_, old_note, new_note) => {
+    now = new_note else return true
+    was = old_note else return now.told.is_empty()
+    if now.is_passed_on and not was.is_passed_on and not now.told.has(now.date) { return false }
+    if not is_office { return now.told == was.told }
+    was.told.all((date, _) => now.told.has(date) or is_called_back(now, user_id, date))
+  })
+}
+
+fn is_called_back(saved: Note, user_id: Str, date: Date) -> Bool {
+  (saved.is_withdrawn or saved.date != date)
+    and saved.history.last()?.event == note.Event.called_back(user_id, date)
+}
+
 // Its child and its author decide who may read its replies, so those never change.
 pub fn notes_are_kept(before: State, after: State) -> Bool {
   after.notes.all_changes(before.notes, (_, old_note, new_note) => {
@@ -150,9 +167,16 @@ pub fn notes_are_kept(before: State, after: State) -> Bool {
   })
 }
 
-// A note that came back after being withdrawn would have missed any swaps in between.
+// A note that came back after being withdrawn would have missed any swaps in between. All that
+// can happen to one is that the office calls someone back.
 pub fn withdrawn_notes_stay_put(before: State, after: State) -> Bool {
-  after.notes.all_old_rows(before.notes, was => not was.is_withdrawn)
+  after.notes.all_changes(before.notes, (_, old_note, new_note) => {
+    was = old_note else return true
+    if not was.is_withdrawn { return true }
+    new_note is some(now)
+      and now == Note { ..was, history: now.history, told: now.told }
+      and now.told.size < was.told.size
+  })
 }
 
 // Staff are kept from a family's replies by their place on that record, so it has to last.

@@ -39,13 +39,14 @@ pub ChildIndexes is store.Indexes<Text, Child> {
   }
 }
 
-// `day` and `last_departure` have dates as numbers, since the prover can follow a range of those.
-// It can't if `add_keys` has a loop, so a note has one key for all of its departures.
+// The dates that are numbers here are so that the prover can follow a range of them. It can't if
+// `add_keys` has a loop, so a note has one key for all its departures, and one for all its calls.
 pub data NoteIndexes {
   day: store.Index<Int>,
   recipient: store.Index<Text>,
   open: store.Index<Date>,
   last_departure: store.Index<Int>,
+  last_told: store.Index<Int>,
 }
 
 pub NoteIndexes is store.Indexes<Text, Note> {
@@ -54,6 +55,7 @@ pub NoteIndexes is store.Indexes<Text, Note> {
     if saved.recipient_id is some(id) { @recipient.add(id) }
     if saved.is_open() { @open.add(saved.date) }
     if saved.last_departure_date() is some(date) { @last_departure.add(date.day_number()) }
+    if saved.last_told_date() is some(date) { @last_told.add(date.day_number()) }
   }
 }
 
@@ -268,6 +270,11 @@ pub State is saved_state.Stored {
     by_office = is_office or rules.nothing_is_passed_on(before, after)
     kept_by_office = tx.keeps_rule("only the office marks a note as passed on", by_office)
     proved require kept_by_office
+
+    remembered = rules.calls_are_remembered(before, after, tx.user_id, is_office)
+    kept_remembered =
+      tx.keeps_rule("a call is remembered until the office has called back", remembered)
+    proved require kept_remembered
 
     undeleted = rules.notes_are_kept(before, after)
     kept_undeleted = tx.keeps_rule("a note is kept, with its child and its author", undeleted)

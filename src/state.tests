@@ -274,6 +274,34 @@ test "only the office marks a note as passed on" {
   })) == "only the office marks a note as passed on"
 }
 
+test "a call is remembered until the office has called back" {
+  rule = "a call is remembered until the office has called back"
+  expect broken_by("olive", :office, db => change_boots(edit db, it => Note {
+    ..it,
+    is_passed_on: true,
+  })) == rule
+
+  (user_id, role, is_withdrawn, is_recorded, expected) = each<(Text, Role, Bool, Bool, Text?)>(
+    ("olive", :office, true, true, none),
+    ("tess", :teacher, true, true, rule),
+    ("olive", :office, false, true, rule),
+    ("olive", :office, true, false, rule),
+  )
+  var before = sample_state()
+  change_boots(edit before, it => Note {
+    ..it.passed_on("olive", "Phoned", on_march(1)),
+    is_withdrawn,
+  })
+
+  expect broken_from(before, user_id, role, 1, db => change_boots(edit db, it => {
+    if is_recorded {
+      it.called_back(user_id, march(4), on_march(1))
+    } else {
+      Note { ..it, told: Map() }
+    }
+  })) == expected
+}
+
 test "no note is deleted" {
   expect broken_by("tess", :admin, db => db.notes.remove("boots"))
     == "a note is kept, with its child and its author"
@@ -294,6 +322,10 @@ test "a withdrawn note stays as it was" {
   change_boots(edit before, it => Note { ..it, is_withdrawn: true })
   expect broken_from(before, "tess", :teacher, 1, db => {
     change_boots(edit db, it => Note { ..it, is_withdrawn: false })
+  }) == "a withdrawn note stays as it was"
+
+  expect broken_from(before, "olive", :office, 1, db => {
+    change_boots(edit db, it => Note { ..it, history: [] })
   }) == "a withdrawn note stays as it was"
 
   expect broken_from(before, "olive", :office, 1, db => {

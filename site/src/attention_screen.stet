@@ -2,12 +2,14 @@
 import calls
 import icons { Icon }
 import ../../src/account { Me }
-import ../../src/attention
+import ../../src/attention { CallBack }
 import ../../src/board { Summary }
 import ./layout { Shell }
 import ./new_note_screen { NewNoteLink }
 import ./note_parts { KindMark, day_name, weekday_and_date }
 import ./parts { Field, FormButtons, Modal }
+
+const call_backs_title = "Tell them it's off"
 
 view AttentionScreen() at "/follow-up" in Shell {
   live me = await Server.account.me()
@@ -30,10 +32,21 @@ view AttentionScreen() at "/follow-up" in Shell {
     <NewNoteLink/>
   </header>
   <dl class="stats">
+    <div><dt>{call_backs_title}</dt><dd>"{@open.call_backs.size}"</dd></div>
     for (title, notes) in @groups key title { <div><dt>{title}</dt><dd>"{notes.size}"</dd></div> }
   </dl>
-  if @groups.all(((_, notes)) => notes.is_empty()) {
+  if @open.call_backs.is_empty() and @groups.all(((_, notes)) => notes.is_empty()) {
     <div class="empty"><Icon name={icons.circle_check}/><p>"There's nothing to follow up."</p></div>
+  }
+  if not @open.call_backs.is_empty() {
+    <section aria-label={call_backs_title}>
+      <h2>{call_backs_title}</h2>
+      <ul class="list">
+        for call in @open.call_backs key (call.note_id, call.date) {
+          <CallBackRow call={call} me={@me}/>
+        }
+      </ul>
+    </section>
   }
   for (title, notes) in @groups key title {
     if notes.is_empty() { continue }
@@ -44,6 +57,31 @@ view AttentionScreen() at "/follow-up" in Shell {
       </ul>
     </section>
   }
+}
+
+view CallBackRow(call: CallBack, me: Me) {
+  live decision = calls.deciding_on(call.round)
+  live day = day_name(call.date, me.today)
+
+  <li tabindex="-1">
+    <KindMark kind={call.kind}/>
+    <div class="what">
+      <a href="/notes/{call.note_id}">"{call.child} · {@day}"</a>
+      for i, how in call.told key i { <div class="words">{how}</div> }
+    </div>
+    if me.is_office {
+      <div class="row actions">
+        <button
+          class="small"
+          aria-label="Mark as told: {call.child}, {@day}"
+          on.click={await Server.attention.mark_told(call.note_id, @decision.seen, call.date)}
+        >
+          <Icon name={icons.check}/>
+          "Mark as told"
+        </button>
+      </div>
+    }
+  </li>
 }
 
 view NoteRow(note: Summary, me: Me) {
