@@ -61,6 +61,10 @@ pub fn Cast.swapping(self, date: Date, to: Text?) -> ExportCall<()> {
 
 pub fn Cast.swap(self, date: Date, to: Text?) { @office.send(@swapping(date, to)) }
 
+pub fn Cast.undo_swap(self, date: Date) {
+  @office.send(Server.schedule.undo_swap(@maya, @seen_calendar(), Span { first: date, last: date }))
+}
+
 // Has Tess post a note about Maya, and returns its id.
 pub fn Cast.post(self, date: Date, text: Str) -> Text {
   @teacher.send(Server.notes.post([@maya], Content { date, kind: :bring, text }))[0]

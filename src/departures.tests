@@ -18,6 +18,7 @@ const day_changed =
   "The school has moved a note about Maya to another day, so it no longer applies to this one."
 
 const swapped = "A note about Maya is no longer yours, since they aren't with you that day."
+const gone = "A note that you had about Maya no longer applies to this day."
 const thursdays_change = "A change of plan for Maya on Thursday, March 4"
 const fridays_change = "A change of plan for Maya on Friday, March 5"
 
@@ -208,6 +209,58 @@ test "if a change of day races a swap, the email and the line agree on which too
       expected: List<Text> = if lines[0].cause is :day_changed { [thursdays_change] } else { [] }
       expect subjects_to("Dana", since) == expected
     })
+  })
+}
+
+// ## A day that returns
+
+test "a guardian is told when their day returns without the note that they lost with it" {
+  play(() => {
+    the = Cast()
+    id = the.post(march(4), "Pickup is at six")
+    the.dana.send(acknowledging(the.dana))
+    since = after_earlier_mail()
+    the.swap(march(4), the.sam_id)
+    if each(true, false) { the.withdraw(id) } else { the.change_day(id, march(9)) }
+    expect subjects_to("Dana", since).is_empty()
+    expect listed(the.dana) == ["Thursday, Mar 4", swapped]
+
+    the.undo_swap(march(4))
+    expect listed(the.dana) == ["Thursday, Mar 4", gone]
+    expect subjects_to("Dana", since) == [thursdays_change]
+  })
+}
+
+test "there's no line and no change of plan if the note returns with its day" {
+  play(() => {
+    (the, since) = (Cast(), checkpoint())
+    _ = the.post(march(4), "Pickup is at six")
+    the.dana.send(acknowledging(the.dana))
+    the.swap(march(4), the.sam_id)
+    the.undo_swap(march(4))
+    expect listed(the.dana) == ["Thursday, Mar 4", "Pickup is at six"]
+    expect the.dana.open_tab("/").is_visible("1 note to acknowledge.")
+    for name in ["Dana", "Sam"] {
+      expect not subjects_to(name, since).any(it => it.starts_with("A change of plan"))
+    }
+  })
+}
+
+test "each return of the day has an email for each note, and one line while the day is theirs" {
+  play(() => {
+    the = Cast()
+    ids = ["Hat", "Gloves"].map(text => the.post(march(4), text))
+    the.swap(march(4), the.sam_id)
+    for id in ids { the.withdraw(id) }
+    for _ in 0..2 {
+      since = after_earlier_mail()
+      the.undo_swap(march(4))
+      the.swap(march(5), none)
+      expect listed(the.dana) == ["Thursday, Mar 4", gone]
+      the.swap(march(4), the.sam_id)
+      expect listed(the.dana) == ["Thursday, Mar 4", swapped]
+      expect subjects_to("Dana", since) == [thursdays_change, thursdays_change]
+    }
   })
 }
 
