@@ -112,6 +112,7 @@ data Model {
   notes: List<ModelNote> = [],
   screens: Map<Adult, List<Delivery>> = Map(),
   ever_acknowledged: Set<(Text, Adult)> = Set(),
+  ever_had: Set<(Adult, Text, Kid, Day)> = Set(),
   losses: List<Loss> = [],
   calls: List<Call> = [],
   messages: List<ModelMessage> = [],
@@ -192,6 +193,7 @@ fn Model.send_again(edit self, i: Int, day: Day) {
   (kid, holder) = (was.kid, @who_has(was.kid, day))
   @notes[i] = ModelNote { id: was.id, author: was.author, kid, day, holder }
   @mail(holder, "A note about {kid.title} for {day_name(day)}")
+  if holder is some(adult) { _ = @ever_had.add((adult, was.id, kid, day)) }
   @losses.retain(it => it.note_id != was.id or it.adult != holder or it.day != day)
   if was.holder is some(adult) and (adult != holder or day != was.day) {
     is_by_change_of_day = day != was.day
@@ -509,6 +511,13 @@ fn Model.check_list(self, stage: Stage, adult: Adult) {
     == expected.map(it => (it.id, Text(it.kid.title), march(it.day), it.is_acknowledged))
   expect listed.notes.map(it => as_thread(it.messages)) == expected.map(it => @thread(it.id, adult))
 
+  // Whatever the rules for lines are, a note never just vanishes from a day that's theirs.
+  for (had_by, id, kid, day) in @ever_had {
+    if had_by != adult or day < @today() or @who_has(kid, day) != adult { continue }
+    expect listed.notes.any(it => it.delivery.note_id == id and it.date == march(day))
+      or listed.moved_away.any(it => it.child == kid.title and it.date == march(day))
+  }
+
   // An adult who has lost a note is told about each day that they had it for, and about no other.
   for kid in Kid.all {
     for is_by_change_of_day in [true, false] {
@@ -660,6 +669,23 @@ test "they still match whichever two things happen to an acknowledged note befor
 
   (first, second) = (each(steps), each(steps))
   play(() => compare([:acknowledge_what_was_seen(:dana), first, second, :withdraw(1)]))
+}
+
+test "they still match however a day leaves and returns, and whatever befalls its note between"
+    with scenarios {
+  set_time_limit(5m)
+  away_and_back = each<(List<Step>, List<Step>)>(
+    ([:swap(:maya, 6, :sam)], [:undo_swap(:maya, 6)]),
+    ([:swap(:maya, 6, none)], [:swap(:maya, 6, :dana)]),
+    ([:trade_weeks(:maya)], [:trade_weeks(:maya)]),
+    (
+      [:remove_or_add_back(:maya, :dana)],
+      [:remove_or_add_back(:maya, :dana), :swap(:maya, 6, :dana)],
+    ),
+    ([:trade_weeks(:maya)], [:sleep, :trade_weeks(:maya), :change_zone]),
+  )
+  between = each<Step>(:withdraw(1), :change_day(1, 7), :change_day(1, 9), :reword(1))
+  play(() => compare(away_and_back.0 + [between] + away_and_back.1))
 }
 
 test "they still match when two children's schedules change, and notes are passed on"
