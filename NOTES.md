@@ -1,9 +1,7 @@
 # Notes
 
 ## Open questions
-- **Who else should hear that a note is off?** For now nobody tells these two. Each could be emailed where that's possible, and otherwise flagged to the office.
-  - A guardian who read it but never acknowledged it, if it's withdrawn. Their list does say so.
-  - A guardian who acknowledged it, if their day is swapped away, the note is withdrawn, and the day is swapped back. Their list then has no trace of it.
+- **If a day returns without its note a second time, should the guardian be emailed again?** For now they are, since the day had stopped being theirs in between. That includes a day that had passed, if a new time zone reopens it. The alternative is one email for each note, ever.
 - **Should a new time zone reopen yesterday?** For now it does. If the pattern has changed since, yesterday's notes move and lose their acknowledgments, and putting the zone back doesn't restore them. The alternative is to refuse a zone that's still on an earlier day until it has caught up.
 
 ## Rules that always hold
@@ -25,15 +23,16 @@
 6. Once a day has passed, its notes stay with whoever had them.
 7. Only staff post notes, in their own name. Only its author or the office changes a note, and none is ever deleted.
 8. Every change of day is told to the guardian who had the note, under the old day, even if they keep it. One who loses it learns nothing of its new words, its new adult or anyone's replies.
+9. If a guardian has had a note for a coming day that's theirs, their list either has it under that day or says there that it's off.
 
 ### Replies
-9. Guardians never see each other's replies, or the school's answers to them, and can't tell that there are any. Nor does anyone on the staff, for someone with whom they share or have shared a child.
-10. A reply never moves with its note, and is never changed or deleted.
+10. Guardians never see each other's replies, or the school's answers to them, and can't tell that there are any. Nor does anyone on the staff, for someone with whom they share or have shared a child.
+11. A reply never moves with its note, and is never changed or deleted.
 
 ### Schedules
-11. Only the office changes a child, their guardians or their schedule.
-12. A child is only ever with one of their own current guardians.
-13. A day has one adult, even a handover day. A teacher who needs the night before has to post for that date.
+12. Only the office changes a child, their guardians or their schedule.
+13. A child is only ever with one of their own current guardians.
+14. A day has one adult, even a handover day. A teacher who needs the night before has to post for that date.
 
 ## Other rules
 - Days go by the school's time zone, or by UTC until the office sets one. If a new zone makes yesterday today again, its notes follow the schedule again.
@@ -46,6 +45,7 @@
 - An adult can't open a note if they haven't accepted their invitation, are disabled, or have been taken off the child.
 - When a note's day is changed, its guardian's list says under the old day that the school has moved it. They're emailed a change of plan for that day, whether or not they had acknowledged it.
 - When a swap or a new pattern takes a note from its guardian, their list says that it's no longer theirs, under the day that it had then. That line shows only while that day isn't theirs, and there's no email.
+- If that day returns to them without the note, they're emailed a change of plan for each such note. While the day is theirs, the line says that a note they had no longer applies to it.
 - Each of those lines shows once for each child and day. It lasts until that day has passed or the note is back with them on that same day, whatever else happens to the note. So one note can leave lines under several days.
 - A note saved by the first release only knows its latest day. Whoever had lost it to a swap has their line under that day, and whoever had lost it to a change of day has none.
 - A guardian who has lost a note no longer sees its words or their thread, unless it comes back. Staff can still read that thread, but can't answer it.
@@ -59,6 +59,6 @@
 - A reply isn't an acknowledgment. It counts as new until staff answer it or mark it as read.
 - An unacknowledged note stays on the staff's list until it's withdrawn or passed on, and on its guardian's until it's withdrawn. Any other leaves the guardian's list a week after its day, and is then under "Show older notes".
 - A guardian is emailed when a note comes to them or is edited, when the school answers them, and when a coming note of theirs is withdrawn that they acknowledged, even before an edit or a move. No email quotes a note or a reply, and none goes to someone who can't sign in.
-- An email that's held up isn't sent to someone who has since been taken off the child. One about a change of day isn't sent if the note is back with them on that day, or has left them from that same day again.
+- An email that's held up isn't sent to someone who has since been taken off the child. One about a change of day, or a day that returned, isn't sent if the note is back with them on that day, or has left them from that same day again.
 - Inviting someone again before they've accepted gives them the staff role that's chosen, even a lower one. Inviting them as a guardian leaves their role as it was.
 - No new note can be posted about a child who has left. Their earlier notes stay.

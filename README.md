@@ -34,7 +34,8 @@ For what the server sends:
 - It has a row under "Tell them it's off" for each recorded day, from today on, that a note has left or was withdrawn from. That's for the office and the author alone, and has the words that are saved for that day. There are no other rows.
 - **A guardian's list** has every note that they have yet to acknowledge, however old, and no note that isn't theirs. Each has its saved child, words, day and acknowledgment, and the whole of their own thread. A withdrawn note has no words.
 - That list names only their own children, and for each, just the days of the next two weeks that are theirs.
-- That list has a line under each day that a note of theirs has left, until that day has passed. A swap's line only shows while the day isn't theirs, and a removed guardian gets none. There are no other lines.
+- That list has a line under each day that a note of theirs has left, until that day has passed. A swap's line says "no longer yours" while the day isn't theirs, and "no longer applies" while it is. A removed guardian gets none, and there are no other lines.
+- **So no note vanishes.** If a guardian has had a note for a coming day that's theirs, that day has the note, or says that it's off.
 - **A guardian's list is exactly the same whatever is in anyone else's threads.** So are the staff's lists of children and of notes, and a note's details and history, including any refusal. Replying, answering and marking as read change no note, child or person.
 - Someone who shares or has shared a child with one of a child's guardians, past or present, never gets the staff's view of that child's threads, or a new reply about them on the follow-up list. That includes their own child. Otherwise that list has each new reply, for the office and the note's author.
 
@@ -57,7 +58,7 @@ For the functions that decide:
 - That a guardian's list has a row of days for each of their children who hasn't left.
 - The order of each list, that nothing is on one twice, and when an acknowledged note leaves it.
 - That the record of who can sign in follows their account. src/attention.tests compares the flag with really signing in.
-- That no other answer from the server, such as a refused change, lets one guardian tell that another has replied or been answered. The same goes for a lost note's new words, day and adult. src/access.tests plays those scenes with and without the secret.
+- That no other answer from the server, such as a refused change, lets one guardian tell that another has replied or been answered. The same goes for a lost note's new words, day and adult, and whether it was withdrawn. src/access.tests plays those scenes with and without the secret.
 - That each route refuses the roles that it isn't for, and that staff see every thread that they should.
 - Converting the notes that earlier releases saved.
 - Which day it is in the school's time zone, races, lost replies and restarts.

@@ -127,6 +127,27 @@ test "a guardian who has lost a note can't tell its new words, day or adult" wit
   })
 }
 
+test "a guardian whose day returns can't tell whether its note was withdrawn or put off"
+    with scenarios {
+  set_time_limit(5m)
+  two_worlds.run(play, worlds => {
+    the = cast.Cast()
+    id = the.post(march(4), "Pack boots")
+    the.swap(march(4), the.sam_id)
+    withdrawing = Server.notes.withdraw(id, calls.Seen.of(the.content_of(id)))
+    putting_off = the.changing_day(id, march(9))
+    _ = worlds.secretly_either(
+      owner: the.teacher,
+      outsiders: [copy the.dana],
+      () => the.teacher.post_call(withdrawing),
+      () => the.teacher.post_call(putting_off),
+    )
+
+    the.undo_swap(march(4))
+    expect the.dana.send(Server.daily.list(true)).moved_away.size == 1
+  })
+}
+
 const only_for_staff: List<Text> = [
   "/_calls/attention/*", "/_calls/board/*", "/_calls/children/*", "/_calls/guardians/*",
   "/_calls/notes/*", "/_calls/people/*", "/_calls/schedule/*", "/_calls/school/*",

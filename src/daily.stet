@@ -79,14 +79,22 @@ export query list(user: User, db: State, now: Now, with_older: Bool) -> DailyLis
 
   claim succeeds and identical(result.moved_away, access.moved_away(db, user, db.today(now)))
 
-  // If they've had a note for a coming day that's theirs, that day has the note or a line about it.
+  // If they've had a note for a coming day that's theirs, that day has the note or says it's off.
+  // The rules see to it that such a note is still with them for that day, or has a departure.
+  claim succeeds and every id: Text {
+    if db.notes.row(id) is some(saved)
+        and is_theirs(db, user, saved)
+        and saved.date >= db.today(now) {
+      result.notes.any(it => it.delivery.note_id == id)
+    }
+  }
+
   claim succeeds and every id: Text {
     every date: Date {
       if db.notes.row(id) is some(saved)
-          and is_expected(db, user, saved, date)
+          and access.has_left_their_day(db, user, saved, date)
           and date >= db.today(now) {
-        result.notes.any(it => it.delivery.note_id == id and it.date == date)
-          or result.moved_away.any(it => it.child_id == saved.child_id and it.date == date)
+        access.says_it_is_off(result.moved_away, saved.child_id, date)
       }
     }
   }
@@ -113,13 +121,6 @@ spec fn is_theirs(db: State, user: User, saved: Note) -> Bool {
   saved.recipient_id == user.id
     and db.children.row(saved.child_id) is some(about)
     and about.guardians.get(user.id)?.is_current == true
-}
-
-// The day is theirs, and the note is or was with them for it. The rules keep each such departure.
-spec fn is_expected(db: State, user: User, saved: Note, date: Date) -> Bool {
-  db.children.row(saved.child_id) is some(about)
-    and about.guardian_on(date) == user.id
-    and (saved.is_addressed_to(user.id, date) or saved.departures.has((user.id, date)))
 }
 
 fn with_days(user: User, id: Str, saved: Child, today: Date) -> MyChild {

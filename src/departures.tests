@@ -10,7 +10,6 @@ import ./daily
 import ./guardians { Contact }
 import ./main { play }
 import ./people
-import ./schedule { Span }
 
 with scenarios, test_tabs
 
@@ -161,9 +160,8 @@ test "a swap's line stays under its day, while that day isn't theirs" {
     expect subjects_to("Dana", since).is_empty()
     expect listed(the.dana) == ["Thursday, Mar 4", swapped]
 
-    thursday = Span { first: march(4), last: march(4) }
-    the.office.send(Server.schedule.undo_swap(the.maya, the.seen_calendar(), thursday))
-    expect listed(the.dana).is_empty()
+    the.undo_swap(march(4))
+    expect listed(the.dana) == ["Thursday, Mar 4", gone]
   })
 }
 
@@ -206,7 +204,7 @@ test "if a change of day races a swap, the email and the line agree on which too
       _ = tasks.map_index(3, i => racing[i].send())
       lines = the.dana.send(Server.daily.list(false)).moved_away
       expect lines.map(it => it.date) == [march(4)] and the.board()[0].status is :waiting
-      expected: List<Text> = if lines[0].cause is :day_changed { [thursdays_change] } else { [] }
+      expected: List<Text> = if lines[0].wording is :moved { [thursdays_change] } else { [] }
       expect subjects_to("Dana", since) == expected
     })
   })
@@ -335,5 +333,28 @@ test "someone who is taken off the child gets neither the mail nor the line" {
     removing = Server.guardians.remove(the.maya, the.dana_id)
     expect held_mail(the, _ => the.office.send(removing)).is_empty()
     expect the.dana.send(Server.daily.list(true)).moved_away.is_empty()
+  })
+}
+
+test "one about a day that returned is sent, unless the note is back or they've been taken off" {
+  play(() => {
+    the = Cast()
+    id = the.post(march(4), "Pickup is at six")
+    the.swap(march(4), the.sam_id)
+    the.change_day(id, march(9))
+    wait(20s)
+    set_peer("smtp", :down)
+    the.undo_swap(march(4))
+    (is_back, is_taken_off) = each((false, false), (true, false), (false, true))
+    if is_back { the.change_day(id, march(4)) }
+    if is_taken_off {
+      the.office.send(Server.guardians.remove(the.maya, the.dana_id))
+    }
+
+    since = checkpoint()
+    set_peer("smtp", :ok)
+    wait(15m)
+    expect subjects_to("Dana", since).count(it => it == thursdays_change)
+      == if is_back or is_taken_off { 0 } else { 1 }
   })
 }

@@ -3,6 +3,7 @@
 import calls { Edit, Seen }
 import random
 import server/scenarios { Checkpoint, TestClient, checkpoint, move_clock, wait }
+import ./access { Wording }
 import ./account { signed_in }
 import ./attention
 import ./board { Summary }
@@ -15,7 +16,6 @@ import ./main { play }
 import ./notes { Content }
 import ./people { invited }
 import ./replies { Message, SeenThread }
-import ./schedule { Span }
 import ./school { set_zone }
 
 // These are days of March. A week ends on the 7th.
@@ -198,7 +198,7 @@ fn Model.send_again(edit self, i: Int, day: Day) {
   if was.holder is some(adult) and (adult != holder or day != was.day) {
     is_by_change_of_day = day != was.day
     @losses.push(Loss { adult, note_id: was.id, kid, day: was.day, is_by_change_of_day })
-    if is_by_change_of_day { @mail_change_of_plan(was) }
+    if is_by_change_of_day { @mail_change_of_plan(adult, kid, was.day) }
   }
 }
 
@@ -206,8 +206,8 @@ fn Model.mail(edit self, to: Adult?, subject: Text) {
   if to is some(adult) and not @disabled.has(adult) { @mails.push((adult, subject)) }
 }
 
-fn Model.mail_change_of_plan(edit self, was: ModelNote) {
-  @mail(was.holder, "A change of plan for {was.kid.title} on {day_name(was.day)}")
+fn Model.mail_change_of_plan(edit self, to: Adult?, kid: Kid, day: Day) {
+  @mail(to, "A change of plan for {kid.title} on {day_name(day)}")
 }
 
 table day_name(day: Day) -> Str {
@@ -217,17 +217,21 @@ table day_name(day: Day) -> Str {
   9 => "Tuesday, March 9"
 }
 
-// The days under which an adult's list has a line of that kind about the child.
-fn Model.days_with_line(self, adult: Adult, kid: Kid, is_by_change_of_day: Bool) -> List<Day> {
+// The days under which an adult's list has a line with that wording about the child.
+fn Model.days_with_line(self, adult: Adult, kid: Kid, wording: Wording) -> List<Day> {
   if not @is_guardian(kid, adult) { return [] }
-  theirs = @losses.filter(it => {
-    it.adult == adult and it.kid == kid and it.is_by_change_of_day == is_by_change_of_day
-  })
+  theirs = @losses.filter(it => it.adult == adult and it.kid == kid and @wording_of(it) == wording)
+  Set.of(theirs.map(it => it.day)).keys().filter(day => day >= @today()).sorted()
+}
 
-  Set.of(theirs.map(it => it.day))
-    .keys()
-    .filter(day => day >= @today() and (is_by_change_of_day or @who_has(kid, day) != adult))
-    .sorted()
+fn Model.wording_of(self, loss: Loss) -> Wording {
+  if loss.is_by_change_of_day { return :moved }
+  if @who_has(loss.kid, loss.day) == loss.adult { :no_longer_applies } else { :no_longer_yours }
+}
+
+// The notes that were lost with a coming day which is that adult's again.
+fn Model.returned_without_note(self) -> List<Loss> {
+  @losses.filter(it => it.day >= @today() and @wording_of(it) is :no_longer_applies)
 }
 
 // What the office recorded about those who still expect the note on a coming day that it isn't for.
@@ -319,7 +323,7 @@ fn Stage.author_of(self, written: ModelNote) -> Cast { @about(written.kid, autho
 
 // Takes the step in the model and on the server.
 fn Model.apply(edit self, edit stage: Stage, step: Step) {
-  office = copy stage.the.office
+  (office, already_returned) = (copy stage.the.office, @returned_without_note())
   match step {
     :post(author, kid, day) if day < @today() =>
       expect stage.about(kid, author: author).post(march(day), "Boots") fails _
@@ -344,7 +348,7 @@ fn Model.apply(edit self, edit stage: Stage, step: Step) {
       was = copy @notes[i]
       stage.author_of(was).withdraw(was.id)
       is_counted_on = was.holder is some(adult) and @ever_acknowledged.has((was.id, adult))
-      if @can_change(i) and is_counted_on { @mail_change_of_plan(was) }
+      if @can_change(i) and is_counted_on { @mail_change_of_plan(was.holder, was.kid, was.day) }
       @notes[i].is_withdrawn = true
     }
     :pass_on(i) => {
@@ -369,8 +373,7 @@ fn Model.apply(edit self, edit stage: Stage, step: Step) {
       @swaps[(kid, day)] = to
     }
     :undo_swap(kid, day) => {
-      (the, span) = (stage.about(kid), Span { first: march(day), last: march(day) })
-      office.send(Server.schedule.undo_swap(the.maya, the.seen_calendar(), span))
+      stage.about(kid).undo_swap(march(day))
       _ = @swaps.swap_remove((kid, day))
     }
     :trade_weeks(kid) => {
@@ -434,6 +437,9 @@ fn Model.apply(edit self, edit stage: Stage, step: Step) {
   }
 
   @move_notes()
+  for loss in @returned_without_note() {
+    if not already_returned.has(loss) { @mail_change_of_plan(loss.adult, loss.kid, loss.day) }
+  }
 }
 
 fn Model.mark_told(edit self, stage: Stage, member: Staff, about: ModelNote, day: Day) {
@@ -520,13 +526,9 @@ fn Model.check_list(self, stage: Stage, adult: Adult) {
 
   // An adult who has lost a note is told about each day that they had it for, and about no other.
   for kid in Kid.all {
-    for is_by_change_of_day in [true, false] {
-      shown = listed.moved_away.filter(it => {
-        it.child == kid.title and (it.cause is :day_changed) == is_by_change_of_day
-      })
-
-      expect shown.map(it => it.date)
-        == @days_with_line(adult, kid, is_by_change_of_day).map(day => march(day))
+    for wording in Wording.all {
+      shown = listed.moved_away.filter(it => it.child == kid.title and it.wording == wording)
+      expect shown.map(it => it.date) == @days_with_line(adult, kid, wording).map(day => march(day))
     }
   }
 }

@@ -10,6 +10,7 @@ import server/saved_state { Tx }
 import ./access
 import ./mail_settings { Mailer }
 import ./note { Note, day_name }
+import ./rules
 import ./state { database, State }
 
 pub type Occasion =
@@ -17,6 +18,7 @@ pub type Occasion =
   | answered
   | withdrawn
   | day_changed(from: Date, round: Int)
+  | day_returned(from: Date, round: Int)
 
 Occasion is Json { is_saved = true }
 
@@ -32,8 +34,10 @@ Notices is jobs.Queue {
 }
 
 // This runs after every change, so no way of sending or moving a note can forget its email.
-pub fn queue_for_new_rounds(before: State, after: State, edit tx: Tx) {
-  for notice in new_rounds(before, after) { Notices {}.add(edit tx, notice.guardian_id, notice) }
+pub fn queue_for_change(before: State, after: State, edit tx: Tx) {
+  for notice in new_rounds(before, after) + returned_days(before, after, tx.now) {
+    Notices {}.add(edit tx, notice.guardian_id, notice)
+  }
 }
 
 fn new_rounds(before: State, after: State) -> List<Notice> {
@@ -57,6 +61,25 @@ fn new_rounds(before: State, after: State) -> List<Notice> {
   found
 }
 
+// A coming day may be a guardian's again, without a note that they lost with it.
+fn returned_days(before: State, after: State, now: Moment) -> List<Notice> {
+  if rules.has_same_schedules(before, after) { return [] }
+
+  (today_before, today) = (before.today(now), after.today(now))
+  var found = List<Notice>()
+  for (note_id, saved) in access.notes_lost_from(after, today) {
+    for (guardian_id, date), left in saved.departures {
+      if left.cause is :day_changed or date < today { continue }
+      was_theirs = date >= today_before and before.guardian_on(saved.child_id, date) == guardian_id
+      if not was_theirs and after.guardian_on(saved.child_id, date) == guardian_id {
+        found.push(Notice { note_id, guardian_id, occasion: :day_returned(date, left.round) })
+      }
+    }
+  }
+
+  found
+}
+
 pub fn queue(edit tx: Tx, note_id: Str, guardian_id: Str, occasion: Occasion) {
   Notices {}.add(edit tx, guardian_id, Notice { note_id, guardian_id, occasion })
 }
@@ -69,8 +92,10 @@ fn subject_of(db: State, notice: Notice) -> Text? {
 
   child = db.child_name(saved.child_id)
   match notice.occasion {
-    :day_changed(from, round) if is_old_news(saved, notice.guardian_id, from, round) => none
-    :day_changed(from, _) => "A change of plan for {child} on {day_name(from)}"
+    :day_changed(from, round) | :day_returned(from, round) => {
+      if is_old_news(saved, notice.guardian_id, from, round) { return none }
+      "A change of plan for {child} on {day_name(from)}"
+    }
     _ if not access.has_note(db, notice.guardian_id, saved) => none
     :withdrawn => "A change of plan for {child} on {day_name(saved.date)}"
     :answered => "An answer to your reply about {child}"

@@ -15,10 +15,11 @@ pub fn notes_go_to_the_right_adult(before: State, after: State) -> Bool {
 }
 
 pub fn notes_follow_the_schedule(before: State, after: State, today: Date) -> Bool {
-  is_unchanged = after.school == before.school
-    and after.children.all_changes(before.children, (_, _, _) => false)
+  has_same_schedules(before, after) or coming_notes_are_right(after, today)
+}
 
-  is_unchanged or coming_notes_are_right(after, today)
+pub fn has_same_schedules(before: State, after: State) -> Bool {
+  after.school == before.school and after.children.all_changes(before.children, (_, _, _) => false)
 }
 
 fn coming_notes_are_right(db: State, today: Date) -> Bool {

@@ -177,7 +177,7 @@ pub State is saved_state.Stored {
   staff_role = Role.office.rank  // The lowest rank for an export that takes `Staff`.
 
   fn add_to_change(before: State, edit after: State, edit tx: saved_state.Tx) {
-    notices.queue_for_new_rounds(before, after, edit tx)
+    notices.queue_for_change(before, after, edit tx)
   }
 
   // At a start, these test `is_valid` on the rows that another release saved.

@@ -73,15 +73,18 @@ view NotesOn(date: Date, list: DailyList) {
     for note in list.notes.filter(it => it.date == date) key note.delivery.note_id {
       <NoteCard note={note}/>
     }
-    for moved in list.moved_away.filter(it => it.date == date) key (moved.child_id, moved.cause) {
+    for moved in list.moved_away.filter(it => it.date == date) key (moved.child_id, moved.wording) {
       <p class="moved">
         <Icon name={icons.arrow_left_right}/>
-        match moved.cause {
-          :day_changed => {
+        match moved.wording {
+          :moved => {
             "The school has moved a note about {moved.child} to another day, so it no longer applies to this one."
           }
-          :schedule_changed => {
+          :no_longer_yours => {
             "A note about {moved.child} is no longer yours, since they aren't with you that day."
+          }
+          :no_longer_applies => {
+            "A note that you had about {moved.child} no longer applies to this day."
           }
         }
       </p>
