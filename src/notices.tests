@@ -69,6 +69,20 @@ test "a guardian is mailed if a note that they acknowledged is withdrawn" {
   })
 }
 
+test "so is one who never acknowledged it, but not one who had already lost it" {
+  play(() => {
+    the = Cast()
+    id = the.post(march(4), "We close at four")
+    the.dana.send(acknowledging(the.dana))
+    the.swap(march(4), the.sam_id)
+    wait(20s)
+    since = checkpoint()
+    the.withdraw(id)
+    expect subjects_to("Sam", since) == ["A change of plan for Maya on Thursday, March 4"]
+    expect subjects_to("Dana", since).is_empty()
+  })
+}
+
 test "they're still mailed if it was reworded in between, and they haven't seen that" {
   play(() => {
     the = Cast()
