@@ -111,7 +111,6 @@ data Model {
   swaps: Map<(Kid, Int), Adult?> = Map(),
   notes: List<ModelNote> = [],
   screens: Map<Adult, List<Delivery>> = Map(),
-  ever_acknowledged: Set<(Text, Adult)> = Set(),
   ever_had: Set<(Adult, Text, Kid, Day)> = Set(),
   losses: List<Loss> = [],
   calls: List<Call> = [],
@@ -347,8 +346,7 @@ fn Model.apply(edit self, edit stage: Stage, step: Step) {
     :withdraw(i) => {
       was = copy @notes[i]
       stage.author_of(was).withdraw(was.id)
-      is_counted_on = was.holder is some(adult) and @ever_acknowledged.has((was.id, adult))
-      if @can_change(i) and is_counted_on { @mail_change_of_plan(was.holder, was.kid, was.day) }
+      if @can_change(i) { @mail_change_of_plan(was.holder, was.kid, was.day) }
       @notes[i].is_withdrawn = true
     }
     :pass_on(i) => {
@@ -419,7 +417,6 @@ fn Model.apply(edit self, edit stage: Stage, step: Step) {
       for i in 0..@notes.size {
         if @can_act_on(adult, @notes[i]) and @notes[i].is_on_screen {
           @notes[i].is_acknowledged = true
-          _ = @ever_acknowledged.add((@notes[i].id, adult))
         }
       }
     }
@@ -662,15 +659,15 @@ test "they still match when one note keeps changing its day among swaps" with sc
   play(() => compare(steps))
 }
 
-test "they still match whichever two things happen to an acknowledged note before it's withdrawn"
-    with scenarios {
+test "they still match whichever two things happen to a note before it's withdrawn" with scenarios {
   set_time_limit(5m)
   steps: List<Step> = [
     :reword(1), :change_day(1, 7), :change_day(1, 8), :swap(:maya, 6, :sam), :undo_swap(:maya, 6),
   ]
 
   (first, second) = (each(steps), each(steps))
-  play(() => compare([:acknowledge_what_was_seen(:dana), first, second, :withdraw(1)]))
+  before = each<Step>(:acknowledge_what_was_seen(:dana), :look(:dana))
+  play(() => compare([before, first, second, :withdraw(1)]))
 }
 
 test "they still match however a day leaves and returns, and whatever befalls its note between"
