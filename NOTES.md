@@ -58,7 +58,7 @@
 - A guardian can't add to a thread that has 50 messages, counting the school's answers, and is told to phone instead. Staff can still answer it.
 - A reply isn't an acknowledgment. It counts as new until staff answer it or mark it as read.
 - An unacknowledged note stays on the staff's list until it's withdrawn or passed on, and on its guardian's until it's withdrawn. Any other leaves the guardian's list a week after its day, and is then under "Show older notes".
-- A guardian is emailed when a note comes to them or is edited, when the school answers them, and when a coming note of theirs is withdrawn that they acknowledged, even before an edit or a move. No email quotes a note or a reply, and none goes to someone who can't sign in.
+- A guardian is emailed when a note comes to them or is edited, when the school answers them, and when a note that they have for today or later is withdrawn, acknowledged or not. No email quotes a note or a reply, and none goes to someone who can't sign in.
 - An email that's held up isn't sent to someone who has since been taken off the child. One about a change of day, or a day that returned, isn't sent if the note is back with them on that day, or has left them from that same day again.
 - Inviting someone again before they've accepted gives them the staff role that's chosen, even a lower one. Inviting them as a guardian leaves their role as it was.
 - No new note can be posted about a child who has left. Their earlier notes stay.

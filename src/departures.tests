@@ -310,9 +310,23 @@ test "it's still sent if the note is back with them on another day" {
 test "it's still sent if the note came back on another day, only to go again" {
   play(() => {
     the = Cast()
+    is_withdrawn = each(false, true)
     sent = held_mail(the, id => {
       the.change_day(id, march(5))
-      if each(false, true) { the.withdraw(id) } else { the.swap(march(5), the.sam_id) }
+      if is_withdrawn { the.withdraw(id) } else { the.swap(march(5), the.sam_id) }
+    })
+
+    withdrawals: List<Text> = if is_withdrawn { [fridays_change] } else { [] }
+    expect sent.sorted() == withdrawals + [thursdays_change]
+  })
+}
+
+test "there's just one if the note came back on that day, only to be withdrawn" {
+  play(() => {
+    the = Cast()
+    sent = held_mail(the, id => {
+      the.change_day(id, march(4))
+      the.withdraw(id)
     })
 
     expect sent == [thursdays_change]

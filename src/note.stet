@@ -134,10 +134,6 @@ pub fn Note.was_ever_sent_to(self, person_id: Str) -> Bool {
   @recipients().any(to => to == person_id)
 }
 
-pub fn Note.was_ever_acknowledged_by(self, person_id: Str) -> Bool {
-  @history.any(entry => entry.event is :acknowledged(id) and id == person_id)
-}
-
 // ## Notes that were saved with one departure for each adult
 
 data DepartureV2 { date: Date, cause: Cause, round: Int }

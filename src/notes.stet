@@ -93,9 +93,8 @@ export mutation withdraw(user: User, edit db: State, edit tx: Tx, id: Text, seen
   seen.check_unchanged(Content(saved))
   db.notes.put(id, Note { ..saved.recording(:withdrawn(user.id), tx.now), is_withdrawn: true })
 
-  // Someone who has acknowledged a note may be counting on it, even if they've been asked again.
-  guardian_id = saved.recipient_id else return
-  if saved.was_ever_acknowledged_by(guardian_id) and saved.date >= db.today(tx.now) {
+  // Whoever has a note may be counting on it, whether or not they've acknowledged it.
+  if saved.recipient_id is some(guardian_id) and saved.date >= db.today(tx.now) {
     notices.queue(edit tx, id, guardian_id, :withdrawn)
   }
 }
