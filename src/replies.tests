@@ -1,8 +1,9 @@
 import tasks
 import test_tabs { css }
-import server/scenarios { TestClient, move_clock, wait }
+import server/scenarios { TestClient, checkpoint, move_clock, wait }
+import ./account { signed_in }
 import ./attention
-import ./cast { Cast, notes_of }
+import ./cast { Cast, notes_of, subjects_to }
 import ./child { march }
 import ./guardians { Contact }
 import ./main { play }
@@ -131,6 +132,27 @@ test "a guardian replies, and reads the teacher's answer" with test_tabs {
     for tab in [dana, teacher] {
       expect tab.texts(css(".messages p")) == ["Will sneakers do?", "They'll get wet"]
     }
+  })
+}
+
+const danas_warning = "Dana can't sign in, so won't see this yet."
+
+test "staff are warned that a disabled guardian won't see their answer yet" with test_tabs {
+  play(() => {
+    the = Cast()
+    id = the.post(march(4), "Pack boots")
+    the.dana.send(Server.replies.send(id, "Will sneakers do?"))
+    wait(20s)
+    the.office.send(Server.people.set_disabled(the.dana_id, true))
+    (tab, since) = (the.teacher.open_tab("/notes/{id}"), checkpoint())
+    expect tab.is_visible(danas_warning)
+    tab.type("Answer Dana", "They'll get wet")
+    tab.click("Send")
+    expect subjects_to("Dana", since).is_empty()
+
+    the.office.send(Server.people.set_disabled(the.dana_id, false))
+    expect subjects_to("Dana", since).is_empty() and not tab.is_visible(danas_warning)
+    expect texts_for(signed_in("Dana")) == ["Will sneakers do?", "They'll get wet"]
   })
 }
 
