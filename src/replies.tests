@@ -1,6 +1,6 @@
 import tasks
 import test_tabs { css }
-import server/scenarios { TestClient, checkpoint, move_clock, wait }
+import server/scenarios { TestClient, anonymous, as_user, checkpoint, move_clock, wait }
 import ./account { signed_in }
 import ./attention
 import ./cast { Cast, notes_of, subjects_to }
@@ -153,6 +153,38 @@ test "staff are warned that a disabled guardian won't see their answer yet" with
     the.office.send(Server.people.set_disabled(the.dana_id, false))
     expect subjects_to("Dana", since).is_empty() and not tab.is_visible(danas_warning)
     expect texts_for(signed_in("Dana")) == ["Will sneakers do?", "They'll get wet"]
+  })
+}
+
+type Mishap = disable | enable | swap | take_off | withdraw
+
+fn dana_can_open_the_note() -> Bool {
+  reply = anonymous().post_call(Server.account.sign_in("Dana@example.com", "a-password"))
+  expect reply.status() != 429
+  reply.status() == 200 and not notes_of(as_user("Dana").with_login(reply)).is_empty()
+}
+
+test "an answer box has no warning just when its guardian can really read the answer"
+    with test_tabs {
+  set_time_limit(5m)
+  mishaps = [each(Mishap.all), each(Mishap.all)]
+  play(() => {
+    the = Cast()
+    id = the.post(march(4), "Pack boots")
+    the.dana.send(Server.replies.send(id, "Will sneakers do?"))
+    for mishap in mishaps {
+      match mishap {
+        :disable | :enable =>
+          the.office.send(Server.people.set_disabled(the.dana_id, mishap is :disable))
+        :swap => the.swap(march(4), the.sam_id)
+        :take_off => the.office.send(Server.guardians.remove(the.maya, the.dana_id))
+        :withdraw => the.withdraw(id)
+      }
+    }
+
+    tab = the.teacher.open_tab("/notes/{id}")
+    expect (tab.is_visible("Answer Dana") and not tab.is_visible(danas_warning))
+      == dana_can_open_the_note()
   })
 }
 
