@@ -56,6 +56,7 @@
 - That row goes when it's marked, when its day has passed, or when the note returns to that day. If the note then leaves again, the row comes back, unless it was marked and nobody has been told about that day since.
 - A note that was saved before there were such rows only remembers being passed on since its last edit, and not at all if it was already withdrawn.
 - A guardian can't add to a thread that has 50 messages, counting the school's answers, and is told to phone instead. Staff can still answer it.
+- Staff are warned by the answer box if its guardian can't sign in. The answer is still saved, for when they can.
 - A reply isn't an acknowledgment. It counts as new until staff answer it or mark it as read.
 - An unacknowledged note stays on the staff's list until it's withdrawn or passed on, and on its guardian's until it's withdrawn. Any other leaves the guardian's list a week after its day, and is then under "Show older notes".
 - A guardian is emailed when a note comes to them or is edited, when the school answers them, and when a note that they have for today or later is withdrawn, acknowledged or not. No email quotes a note or a reply, and none goes to someone who can't sign in.

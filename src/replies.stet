@@ -16,6 +16,7 @@ pub data Thread {
   messages: List<Message>,
   is_unread: Bool,
   may_answer: Bool,
+  can_sign_in: Bool,
 }
 
 // Returns one guardian's thread, oldest first. It's empty if the user may not read it.
@@ -69,6 +70,7 @@ export query threads(user: User, db: State, note_id: Text) -> List<Thread>? {
     messages: messages(db, user, note_id, guardian_id),
     is_unread: db.unread.has((note_id, guardian_id)),
     may_answer: access.has_note(db, guardian_id, saved),
+    can_sign_in: db.can_sign_in(guardian_id),
   })
 
   each_thread.filter(thread => not thread.messages.is_empty())

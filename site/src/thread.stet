@@ -60,6 +60,9 @@ pub view StaffThread(note_id: Text, thread: Thread) {
     </div>
     <Messages messages={thread.messages} is_for_guardian={false}/>
     if thread.may_answer {
+      if not thread.can_sign_in {
+        <p class="alert warning">"{thread.guardian} can't sign in, so won't see this yet."</p>
+      }
       <MessageForm
         label="Answer {thread.guardian}"
         hint="No other guardian will see this."
