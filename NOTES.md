@@ -2,7 +2,6 @@
 
 ## Open questions
 - **If a day returns without its note a second time, should the guardian be emailed again?** For now they are, since the day had stopped being theirs in between. That includes a day that had passed, if a new time zone reopens it. The alternative is one email for each note, ever.
-- **Should a new time zone reopen yesterday?** For now it does. If the pattern has changed since, yesterday's notes move and lose their acknowledgments, and putting the zone back doesn't restore them. The alternative is to refuse a zone that's still on an earlier day until it has caught up.
 
 ## Rules that always hold
 
