@@ -1,4 +1,5 @@
 // What a guardian is told when a note leaves them.
+import calls { Seen }
 import tasks
 import test_tabs { css }
 import server/scenarios { Checkpoint, TestClient, checkpoint, move_clock, set_peer, wait }
@@ -10,6 +11,7 @@ import ./daily
 import ./guardians { Contact }
 import ./main { play }
 import ./people
+import ./notes
 
 with scenarios, test_tabs
 
@@ -259,6 +261,27 @@ test "each return of the day has an email for each note, and one line while the 
       expect listed(the.dana) == ["Thursday, Mar 4", swapped]
       expect subjects_to("Dana", since) == [thursdays_change, thursdays_change]
     }
+  })
+}
+
+test "if the day's return races a withdrawal, there's one change of plan either way" {
+  play(() => {
+    the = Cast()
+    id = the.post(march(4), "Pickup is at six")
+    the.swap(march(4), the.sam_id)
+    since = after_earlier_mail()
+    racing = [
+      the.office.new_call(the.swapping(march(4), the.dana_id)),
+      the.teacher.new_call(Server.notes.withdraw(id, Seen.of(the.content_of(id)))),
+    ]
+    simulate(only: [], () => {
+      _ = tasks.map_index(2, i => racing[i].send())
+      expect subjects_to("Dana", since).count(it => it == thursdays_change) == 1
+      shown = the.dana.send(Server.daily.list(false))
+      expect shown.notes.count(it => it.is_withdrawn)
+          + shown.moved_away.count(it => it.wording is :no_longer_applies)
+        == 1
+    })
   })
 }
 
