@@ -2,7 +2,7 @@
 
 An after-school message board that gives each note to whichever adult has the child on the day that matters.
 
-- **The office** records each child's guardians, two-week pattern and swapped days, and follows up the notes that haven't got through, and phones back if one that it passed on is off.
+- **The office** records each child's guardians, two-week pattern and swapped days. It follows up the notes that haven't got through, and phones back if one that it passed on is off.
 - **Teachers** write a note for a date, to one child or a whole group, and see whom it will go to.
 - **Guardians** get an email and a daily list, where they acknowledge and reply in private. If a note leaves them, the list says so under the day that it was for.
 
@@ -31,18 +31,18 @@ For every change that the server can make:
 
 For what the server sends:
 - **The follow-up list** has every note that isn't acknowledged, withdrawn or passed on, for the office and for its author. The flagged ones are just those with no adult who is still the child's guardian and is recorded as able to sign in. Staff are never refused that list.
-- It has a row under "Tell them it's off" for each recorded day, from today on, that a note has left or was withdrawn from. That's for the office and the author alone, and has the words that are saved for that day. There are no other rows.
+- It has a row under "Tell them it's off" for each day in a note's record of being passed on, from today on, if the note is withdrawn or is now for another day. That's for the office and the author alone, and has the words that are saved for that day. There are no other rows.
 - **A guardian's list** has every note that they have yet to acknowledge, however old, and no note that isn't theirs. Each has its saved child, words, day and acknowledgment, and the whole of their own thread. A withdrawn note has no words.
 - That list names only their own children, and for each, just the days of the next two weeks that are theirs.
-- That list has a line under each day that a note of theirs has left, until that day has passed. A swap's line says "no longer yours" while the day isn't theirs, and "no longer applies" while it is. A removed guardian gets none, and there are no other lines.
-- **So no note vanishes.** If a guardian has had a note for a coming day that's theirs, that day has the note, or says that it's off.
+- That list has a line under each day that a note of theirs has left, until that day has passed or the note is back. A swap's line says "no longer yours" while the day isn't theirs, and "no longer applies" while it is. A removed guardian gets none, and there are no other lines.
+- **So no note vanishes.** If a guardian has had a note for a coming day that's theirs, that day has the note, or says that it's off. That leaves out a day which the note left under an earlier release.
 - **A guardian's list is exactly the same whatever is in anyone else's threads.** So are the staff's lists of children and of notes, and a note's details and history, including any refusal. Replying, answering and marking as read change no note, child or person.
 - Someone who shares or has shared a child with one of a child's guardians, past or present, never gets the staff's view of that child's threads, or a new reply about them on the follow-up list. That includes their own child. Otherwise that list has each new reply, for the office and the note's author.
 
 For the functions that decide:
 - A pattern repeats every 14 days, a swap comes before it, and a child is only ever with one of their current guardians. Removing a guardian takes them out of the pattern and the swaps, and changes nobody else's days.
 - An acknowledgment from an old screen is refused, even if the note has since come back to that guardian. One from the guardian's up-to-date screen is saved, unless the note is withdrawn. Their reply is accepted too, while their thread has room.
-- Only one function can read a saved reply. It gives it to the thread's guardian, and otherwise only to the note's author or the office, and never to anyone who shares or has shared a child with that guardian, or with another of the child's.
+- Only one function can read a saved reply. It gives it to the thread's guardian, and otherwise only to the note's author or the office, and not if they share or have shared a child with that guardian, or with any other that the child has had.
 
 ### Where the proofs stop
 - They trust Stet's store and accounts, and end at what a query returns. They don't cover the page, the emails, a panic, or what could be learned from timing.
