@@ -77,6 +77,7 @@ fn Child.if_current(self, guardian_id: Text?) -> Text? {
 // don't get those days back if they're added again.
 pub fn Child.remove_guardian(edit self, id: Str) {
   claim not @has_guardian(id)
+  claim every other: Text { @guardians.has(other) == (old @guardians).has(other) }
   claim every slot in 0..14 { @pattern[slot] != id }
   claim every _, swap in @swaps { swap.guardian_id != id }
 

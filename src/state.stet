@@ -103,13 +103,6 @@ pub fn State.can_sign_in(self, person_id: Str) -> Bool {
   @people.get(person_id) is some(person) and person.has_joined and not person.is_disabled
 }
 
-// Whether the person is or was a guardian of the note's child.
-fn State.is_on_record(self, person_id: Str, note_id: Str) -> Bool {
-  @notes.get(note_id) is some(saved)
-    and @children.get(saved.child_id) is some(about)
-    and about.has_ever_had_guardian(person_id)
-}
-
 pub fn State.guardian_on(self, child_id: Str, date: Date) -> Text? {
   // The rules and the routing both call this, so only this claim would notice a mistake in it.
   claim if @children.row(child_id) is some(about) { result == about.guardian_on(date) }
@@ -153,7 +146,11 @@ pub spec fn State.is_valid(self) -> Bool {
       if @unread.row(key) is not none { @notes.row(key.0) is not none }
     }
     and every key: (Text, Text) {
-      if @replies.row(key) is some(reply) { @is_on_record(reply.owner, key.0) }
+      if @replies.row(key) is some(reply) {
+        @notes.row(key.0) is some(saved)
+          and @children.row(saved.child_id) is some(about)
+          and about.guardians.has(reply.owner)
+      }
     }
 }
 
@@ -192,7 +189,8 @@ pub State is saved_state.Stored {
 
     on_record = replies.all_changes(before.replies, (key, _, new_reply) => {
       reply = new_reply else return true
-      after.is_on_record(reply.owner, key.0)
+      saved = notes.get(key.0) else return false
+      children.get(saved.child_id) is some(about) and about.has_ever_had_guardian(reply.owner)
     })
 
     checks.guard_rule("a thread's guardian is on the child's record", on_record)
