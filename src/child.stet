@@ -1,5 +1,6 @@
 // A child, their guardians, and the schedule that says which of those has them on each day.
 import time { Date }
+import ../share/day_part { DayPart }
 import ../share/fortnight
 
 pub type ChildName = Text
@@ -29,6 +30,8 @@ pub data Child {
   guardians: Map<Text, Guardian> = Map(),  // by account id
   pattern: Pattern = List.filled(fortnight.days, none),
   swaps: Map<Date, Swap> = Map(),
+  // Whom the earlier pattern had on the last days before this one began.
+  days_before_pattern: Map<Date, Text?> = Map(),
   revision: Int = 0,  // This goes up with each change, so that an old screen can be told apart.
 }
 
@@ -40,7 +43,25 @@ pub fn Child.has_guardian(self, id: Str) -> Bool {
 
 pub fn Child.has_ever_had_guardian(self, id: Str) -> Bool { @guardians.has(id) }
 
-// Returns the id of the adult who has the child on `date`, or none if nobody does.
+// Returns the id of the adult who has the child in that part of a day, or none if nobody does.
+pub fn Child.guardian_for(self, when: DayPart) -> Text? {
+  claim if result is some(id) { @has_guardian(id) }
+  claim if when.part is :after_school { result == @guardian_on(when.date) }
+
+  // A morning is with whoever had the night before, whoever has the afternoon.
+  claim every eve: Date {
+    if when.part is :before_school and eve.day_number() + 1 == when.date.day_number() {
+      result == @guardian_on(eve)
+    }
+  }
+
+  match when.part {
+    :before_school => @guardian_on(try when.date.plus_days(-1))
+    :after_school => @guardian_on(when.date)
+  }
+}
+
+// Who has the child after school on `date`, and overnight.
 pub fn Child.guardian_on(self, date: Date) -> Text? {
   // A child is never with a stranger, or with someone who has been taken off their record.
   claim if result is some(id) { @has_guardian(id) }
@@ -50,12 +71,9 @@ pub fn Child.guardian_on(self, date: Date) -> Text? {
     if swap.guardian_id is some(id) and @has_guardian(id) { result == id } else { result is none }
   }
 
+  spec usual = @days_before_pattern.get(date) else @pattern[fortnight.slot(date)]
   claim if not @swaps.has(date) {
-    if @pattern[fortnight.slot(date)] is some(id) and @has_guardian(id) {
-      result == id
-    } else {
-      result is none
-    }
+    if usual is some(id) and @has_guardian(id) { result == id } else { result is none }
   }
 
   match @swaps.get(date) {
@@ -66,11 +84,36 @@ pub fn Child.guardian_on(self, date: Date) -> Text? {
 
 // Who would have the child on `date` if it weren't swapped.
 pub fn Child.usual_guardian_on(self, date: Date) -> Text? {
-  @if_current(@pattern[fortnight.slot(date)])
+  @if_current(@days_before_pattern.get(date) else @pattern[fortnight.slot(date)])
 }
 
 fn Child.if_current(self, guardian_id: Text?) -> Text? {
   if guardian_id is some(id) and @has_guardian(id) { id } else { none }
+}
+
+// A new time zone can turn today back by two days, and that day's morning needs the night before.
+const days_kept = 3
+
+// The pattern applies from `today`, so today's morning stays with whoever had last night.
+pub fn Child.start_pattern(edit self, pattern: Pattern, today: Date) {
+  claim identical(self, Child { ..old self, pattern, days_before_pattern: @days_before_pattern })
+  claim every date: Date {
+    if date >= today { not @days_before_pattern.has(date) }
+  }
+
+  claim every date: Date {
+    if 1 <= today.day_number() - date.day_number() <= 3 {
+      @guardian_on(date) == (old self).guardian_on(date)
+    }
+  }
+
+  var kept = Map<Date, Text?>()
+  for days_ago in 1..=days_kept {
+    if today.plus_days(-days_ago) is some(date) { kept[date] = @usual_guardian_on(date) }
+  }
+
+  @days_before_pattern = kept
+  @pattern = pattern
 }
 
 // Their days go to nobody, and not to another adult, since that's for the office to decide. They
@@ -80,6 +123,7 @@ pub fn Child.remove_guardian(edit self, id: Str) {
   claim every other: Text { @guardians.has(other) == (old @guardians).has(other) }
   claim every slot in 0..14 { @pattern[slot] != id }
   claim every _, swap in @swaps { swap.guardian_id != id }
+  claim every _, usual in @days_before_pattern { usual != id }
 
   // Everyone else keeps just the days that they had.
   claim every date: Date {
@@ -97,5 +141,9 @@ pub fn Child.remove_guardian(edit self, id: Str) {
 
   for _, edit swap in @swaps {
     if swap.guardian_id == id { swap.guardian_id = none }
+  }
+
+  for _, edit usual in @days_before_pattern {
+    if usual == id { usual = none }
   }
 }

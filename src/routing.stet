@@ -41,7 +41,19 @@ pub fn save_school(edit db: State, school: School, now: Moment) {
   claim rules.notes_follow_the_schedule(old db, db, db.today(now))
 
   db.school = school
+  reopen_days(edit db, db.today(now))
   move_notes(edit db, db.today(now), now)
+}
+
+// A day that had passed when a pattern began follows that pattern, once it's coming again.
+fn reopen_days(edit db: State, today: Date) {
+  for id in db.children.all().keys() {
+    var saved = db.children.get(id) else continue
+    if saved.days_before_pattern.any((date, _) => date >= today) {
+      saved.days_before_pattern.retain((date, _) => date < today)
+      db.children.put(id, Child { ..saved, revision: saved.revision + 1 })
+    }
+  }
 }
 
 fn move_notes(edit db: State, today: Date, now: Moment) {

@@ -180,6 +180,20 @@ pub fn withdrawn_notes_stay_put(before: State, after: State) -> Bool {
   })
 }
 
+// Today's morning goes by last night, which only changes if its adult is taken off the child. A new
+// child had nobody.
+pub fn last_night_stays_put(before: State, after: State, today: Date) -> Bool {
+  eve = today.plus_days(-1) else return true
+  after.children.all_changes(before.children, (_, old_child, new_child) => {
+    now = new_child else return true
+    if old_child is some(was) and was.guardian_on(eve) is some(id) and now.has_guardian(id) {
+      now.guardian_on(eve) == id
+    } else {
+      now.guardian_on(eve) is none
+    }
+  })
+}
+
 // Staff are kept from a family's replies by their place on that record, so it has to last.
 pub fn guardians_stay_on_record(before: State, after: State) -> Bool {
   after.children.all_changes(before.children, (_, old_child, new_child) => {

@@ -26,7 +26,7 @@ export mutation set_pattern(
     if day is some(guardian_id) { _ = guardians.current(saved, guardian_id) }
   }
 
-  saved.pattern = typed
+  saved.start_pattern(typed, db.today(tx.now))
   routing.save_child(edit db, child_id, saved, tx.now)
   typed
 }

@@ -217,6 +217,10 @@ pub State is saved_state.Stored {
       tx.keeps_rule("a child is kept, with everyone who was their guardian", on_record)
     proved require kept_on_record
 
+    night_fixed = rules.last_night_stays_put(before, after, today)
+    kept_night_fixed = tx.keeps_rule("last night stays with whoever had it", night_fixed)
+    proved require kept_night_fixed
+
     routed = rules.notes_go_to_the_right_adult(before, after)
     kept_routed = tx.keeps_rule("a note goes to the adult who has the child that day", routed)
     proved require kept_routed

@@ -1,6 +1,6 @@
 // These tests break each rule in `State.rules` on purpose. The mutations never do, so nothing else
 // would notice if a rule were weakened or removed.
-import ./child { Swap, march, maya }
+import ./child { Swap, alternate_weeks, march, maya }
 import ./note { Cause, Departure }
 import ./routing
 
@@ -81,6 +81,17 @@ test "a child is kept, with everyone who was their guardian" {
   expect broken_by("olive", :office, db => db.children.put("maya", child)) is none
   _ = child.guardians.swap_remove("sam")
   expect broken_by("olive", :office, db => db.children.put("maya", child)) == rule
+}
+
+test "last night stays with whoever had it" {
+  rule = "last night stays with whoever had it"
+  traded = alternate_weeks("sam", "dana")
+  var child = maya()
+  child.start_pattern(traded, march(8))
+  expect broken_by("olive", :office, day: 8, db => db.children.put("maya", child)) is none
+
+  (id, changed) = each(("maya", Child { ..maya(), pattern: traded }), ("twin", maya()))
+  expect broken_by("olive", :office, day: 8, db => db.children.put(id, changed)) == rule
 }
 
 test "a note goes to the adult who has the child that day" {

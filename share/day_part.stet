@@ -1,0 +1,13 @@
+// A day has two parts, and a child may be with a different adult in each.
+import time { Date }
+
+pub table Part  | title: Str      | phrase: Str {
+  before_school | "Before school" | "before school"
+  after_school  | "After school"  | "after school"
+}
+
+// One part of one day. There are no clock times, so both last until their date has passed.
+pub data DayPart { date: Date, part: Part }
+
+// Within a day, the morning comes first.
+pub fn DayPart.order(self) -> (Date, Int) { (@date, Int(@part)) }
