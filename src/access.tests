@@ -175,7 +175,13 @@ fn set_up_users(name: Str) -> Customer {
 
   child_id = office.send(Server.children.add("little {name}", ""))
   office.send(Server.guardians.add(child_id, guardian_id, Contact {}))
-  content = notes.Content { date: march(4), kind: :bring, text: "Boots for {name}" }
+  content = notes.Content {
+    date: march(4),
+    part: :after_school,
+    kind: :bring,
+    text: "Boots for {name}",
+  }
+
   note_id = teacher.send(Server.notes.post([child_id], content))[0]
   every_day = calls.Edit.of(
     office.send(Server.schedule.pattern(child_id)),

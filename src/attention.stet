@@ -3,19 +3,20 @@
 import calls { Seen }
 import time { Date }
 import server/backend { Now, Tx, User }
+import ../share/day_part { DayPart }
 import ./access
 import ./board { Summary }
 import ./note { Kind, Note, Words }
 import ./roles { Role }
 import ./state { State }
 
-// A note that the office passed on for `date` is off. `told` is what they recorded each time.
+// A note that the office passed on for `when` is off. `told` is what they recorded each time.
 pub data CallBack {
   note_id: Text,
   round: Int,
   child: Text,
   kind: Kind,
-  date: Date,
+  when: DayPart,
   told: List<Words>,
 }
 
@@ -100,23 +101,23 @@ fn call_backs(db: State, user: User, today: Date) -> List<CallBack> {
 
   passed_on = access.passed_on_notes(db, user, today)
   rows = passed_on.flat_map(((id, saved)) => call_backs_about(db, id, saved, today))
-  rows.sorted_by(it => (it.date, it.note_id[..]))
+  rows.sorted_by(it => (it.when.order(), it.note_id[..]))
 }
 
 fn call_backs_about(db: State, id: Str, saved: Note, today: Date) -> List<CallBack> {
-  claim every date: Date {
-    if is_off(saved, date, today) { result.any(it => it.note_id == id and it.date == date) }
+  claim every when: DayPart {
+    if is_off(saved, when, today) { result.any(it => it.note_id == id and it.when == when) }
   }
 
   claim every row in result { row.note_id == id and is_about(db, saved, today, row) }
 
-  saved.told.keys().filter(date => saved.needs_call_back(date, today)).map(date => CallBack {
+  saved.told.keys().filter(when => saved.needs_call_back(when, today)).map(when => CallBack {
     note_id: id,
     round: saved.round,
     child: db.child_name(saved.child_id),
     kind: saved.kind,
-    date,
-    told: saved.told.get(date) else [],
+    when,
+    told: saved.told.get(when) else [],
   })
 }
 
@@ -129,15 +130,15 @@ spec fn is_to_follow_up(user: User, saved: Note) -> Bool {
   user.role >= Role.office.rank or saved.author_id == user.id
 }
 
-// The office and the author have a row for each coming day that a note was passed on for and is off
-// for, with what the office recorded. There are no other rows.
+// The office and the author have a row for each coming part of a day that a note was passed on for
+// and is off for, with what the office recorded. There are no other rows.
 spec fn are_the_call_backs(db: State, user: User, today: Date, rows: [CallBack]) -> Bool {
   every id: Text {
-    every date: Date {
+    every when: DayPart {
       if db.notes.row(id) is some(saved)
           and is_to_follow_up(user, saved)
-          and is_off(saved, date, today) {
-        rows.any(it => it.note_id == id and it.date == date)
+          and is_off(saved, when, today) {
+        rows.any(it => it.note_id == id and it.when == when)
       }
     }
   }
@@ -148,13 +149,15 @@ spec fn are_the_call_backs(db: State, user: User, today: Date, rows: [CallBack])
     }
 }
 
-spec fn is_off(saved: Note, date: Date, today: Date) -> Bool {
-  saved.told.has(date) and date >= today and not (saved.date == date and not saved.is_withdrawn)
+spec fn is_off(saved: Note, when: DayPart, today: Date) -> Bool {
+  saved.told.has(when)
+    and when.date >= today
+    and not (saved.when() == when and not saved.is_withdrawn)
 }
 
 spec fn is_about(db: State, saved: Note, today: Date, row: CallBack) -> Bool {
-  is_off(saved, row.date, today)
-    and saved.told.get(row.date) == row.told
+  is_off(saved, row.when, today)
+    and saved.told.get(row.when) == row.told
     and row.child == db.child_name(saved.child_id)
 }
 
@@ -192,7 +195,7 @@ export mutation pass_on(
   db.notes.put(id, saved.passed_on(user.id, how, tx.now))
 }
 
-// Records that those who were told about the note for `date` know that it's off. `seen` is the
+// Records that those who were told about the note for `when` know that it's off. `seen` is the
 // note's round, since it may have been passed on to someone else in a later one.
 export mutation mark_told(
   user: User,
@@ -200,14 +203,14 @@ export mutation mark_told(
   edit tx: Tx,
   id: Text,
   seen: Seen<Int>,
-  date: Date,
+  when: DayPart,
 ) {
   access.check_office(user)
   saved = access.note_for_staff(db, user, id)
   seen.check_unchanged(saved.round, message: changed_meanwhile)
-  if not saved.needs_call_back(date, db.today(tx.now)) {
+  if not saved.needs_call_back(when, db.today(tx.now)) {
     fail calls.invalid("This has already been dealt with.")
   }
 
-  db.notes.put(id, saved.called_back(user.id, date, tx.now))
+  db.notes.put(id, saved.called_back(user.id, when, tx.now))
 }

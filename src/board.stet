@@ -2,6 +2,7 @@
 import fields
 import time { Date }
 import server/backend { Now, User }
+import ../share/day_part { DayPart, Part }
 import ./access
 import ./note { Event, Kind, Note }
 import ./notes { Content }
@@ -15,6 +16,7 @@ pub data Summary {
   child: Text,
   group: Text,
   date: Date,
+  part: Part,
   kind: Kind,
   text: Text,
   author: Text,
@@ -26,10 +28,12 @@ pub data Summary {
 
 pub Summary is fields.Fields
 
+pub fn Summary.when(self) -> DayPart { DayPart { date: @date, part: @part } }
+
 pub fn summarize(db: State, user: User, id: Str, saved: Note) -> Summary {
   claim succeeds == (roles.is_staff(user.role) and db.children.row(saved.child_id) is not none)
   claim if succeeds {
-    result.id == id and result.date == saved.date and result.status == status.of(db, saved)
+    result.id == id and result.when() == saved.when() and result.status == status.of(db, saved)
   }
 
   about = access.child_for_staff(db, user, saved.child_id)
@@ -40,6 +44,7 @@ pub fn summarize(db: State, user: User, id: Str, saved: Note) -> Summary {
     child: about.name,
     group: about.group,
     date: saved.date,
+    part: saved.part,
     kind: saved.kind,
     text: saved.text,
     author: db.name_of(saved.author_id),
@@ -85,8 +90,7 @@ fn tell(db: State, event: Event) -> Text {
     :acknowledged(id) => "Acknowledged by {db.name_of(id)}"
     :edited(id) => "Edited by {db.name_of(id)}"
     :passed_on(id, how) => "Passed on by {db.name_of(id)}: {how}"
-    :called_back(id, date) =>
-      "Marked as told by {db.name_of(id)}: it's off for {note.day_name(date)}"
+    :called_back(id, when) => "Marked as told by {db.name_of(id)}: it's off for {note.day_name(when.date)}, {when.part.phrase}"
     :withdrawn(id) => "Withdrawn by {db.name_of(id)}"
   }
 }

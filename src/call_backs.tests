@@ -5,7 +5,7 @@ import test_tabs { css }
 import server/scenarios { TestClient, move_clock, wait }
 import ./attention
 import ./cast { Cast, acknowledging }
-import ./child { march }
+import ./child { afternoon, march }
 import ./main { play }
 import ./notes { Content }
 import ./people { invited }
@@ -51,7 +51,7 @@ fn phoned_note(the: Cast) -> Text {
 // The call that the button for March 5 would make, on the office's screen as it is now.
 fn marking(the: Cast, id: Str) -> ExportCall<()> {
   round = the.office.send(Server.board.details(id)).summary.round
-  Server.attention.mark_told(id, Seen.of(round), march(5))
+  Server.attention.mark_told(id, Seen.of(round), afternoon(5))
 }
 
 const grandmas_row: List<Text> = ["Maya · Friday, Mar 5", "Phoned Grandma"]
@@ -73,7 +73,7 @@ test "the office and the author are asked to phone back about a withdrawn note, 
     wait(5s)
     for tab in [office, teacher] { expect tab.is_visible("There's nothing to follow up.") }
     expect the.teacher.open_tab("/notes/{id}")
-      .is_visible("Marked as told by Olive: it's off for Friday, March 5")
+      .is_visible("Marked as told by Olive: it's off for Friday, March 5, after school")
   })
 }
 

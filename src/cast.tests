@@ -1,7 +1,8 @@
 // The people in most scenes. Olive runs the office, Tess teaches, and Dana and Sam look after Maya.
 import calls { Edit, ExportCall, Seen }
 import time { Date }
-import server/scenarios { Checkpoint, TestClient, wait }
+import server/scenarios { Checkpoint, TestClient, checkpoint, wait }
+import ../share/day_part { DayPart }
 import ./board { Summary }
 import ./child { Pattern, alternate_weeks }
 import ./children
@@ -45,11 +46,20 @@ pub fn Cast.with_child(self, name: Str, guardian_ids: [Text]) -> Cast {
   about
 }
 
+// Gives Maya a third guardian, who has no days, and returns her client and her id.
+pub fn Cast.add_grandma(self) -> (TestClient, Text) {
+  (grandma, id) = invited("Grandma")
+  @office.send(Server.guardians.add(@maya, id, Contact {}))
+  (grandma, id)
+}
+
 pub fn Cast.pattern(self) -> Pattern { @office.send(Server.schedule.pattern(@maya)) }
 
 pub fn Cast.set_pattern(self, pattern: Pattern) {
   _ = @office.send(Server.schedule.set_pattern(@maya, Edit.of(@pattern(), pattern)))
 }
+
+pub fn Cast.give_every_day_to(self, id: Str) { @set_pattern(alternate_weeks(id, id)) }
 
 pub fn Cast.seen_calendar(self) -> Seen<Int> {
   Seen.of(@office.send(Server.schedule.calendar(@maya, none)).revision)
@@ -66,8 +76,13 @@ pub fn Cast.undo_swap(self, date: Date) {
 }
 
 // Has Tess post a note about Maya, and returns its id.
+pub fn Cast.post_for(self, when: DayPart, text: Str) -> Text {
+  DayPart { date, part } = when
+  @teacher.send(Server.notes.post([@maya], Content { date, part, kind: :bring, text }))[0]
+}
+
 pub fn Cast.post(self, date: Date, text: Str) -> Text {
-  @teacher.send(Server.notes.post([@maya], Content { date, kind: :bring, text }))[0]
+  @post_for(DayPart { date, part: :after_school }, text)
 }
 
 pub fn Cast.content_of(self, id: Str) -> Content { @office.send(Server.board.details(id)).content }
@@ -78,6 +93,12 @@ pub fn Cast.changing_day(self, id: Str, date: Date) -> ExportCall<Content> {
 }
 
 pub fn Cast.change_day(self, id: Str, date: Date) { _ = @teacher.send(@changing_day(id, date)) }
+
+pub fn Cast.move_to(self, id: Str, when: DayPart) {
+  was = @content_of(id)
+  change = Edit.of(was, Content { ..was, date: when.date, part: when.part })
+  _ = @teacher.send(Server.notes.update(id, change))
+}
 
 pub fn Cast.withdraw(self, id: Str) {
   @teacher.send(Server.notes.withdraw(id, Seen.of(@content_of(id))))
@@ -92,6 +113,11 @@ pub fn notes_of(guardian: TestClient) -> List<MyNote> {
 // The call that the first note's button would make, on the guardian's screen as it is now.
 pub fn acknowledging(guardian: TestClient) -> ExportCall<()> {
   Server.daily.acknowledge(Seen.of(notes_of(guardian)[0].delivery))
+}
+
+pub fn after_earlier_mail() -> Checkpoint {
+  wait(20s)
+  checkpoint()
 }
 
 // Waits for any mail that's on its way, and returns the subjects of what `name` has been sent.

@@ -2,6 +2,7 @@
 import calls { Seen }
 import time { Date }
 import server/backend { Now, Tx, User }
+import ../share/day_part { DayPart }
 import ../share/fortnight
 import ./access
 import ./child { Child }
@@ -19,7 +20,7 @@ pub data MyNote {
   delivery: Delivery,
   child_id: Text,
   child: Text,
-  date: Date,
+  when: DayPart,
   kind: Kind,
   text: Text,
   author: Text,
@@ -59,7 +60,7 @@ export query list(user: User, db: State, now: Now, with_older: Bool) -> DailyLis
       and mine.delivery.round == saved.round
       and mine.child_id == saved.child_id
       and mine.child == db.children.row(saved.child_id)?.name
-      and mine.date == saved.date
+      and mine.when == saved.when()
       and mine.text == (if saved.is_withdrawn { "" } else { saved.text })
       and mine.is_withdrawn == saved.is_withdrawn
       and mine.is_acknowledged == (saved.acknowledged_by == user.id)
@@ -79,8 +80,8 @@ export query list(user: User, db: State, now: Now, with_older: Bool) -> DailyLis
 
   claim succeeds and identical(result.moved_away, access.moved_away(db, user, db.today(now)))
 
-  // If they've had a note for a coming day that's theirs, that day has the note or says it's off.
-  // The rules see to it that such a note is still with them for that day, or has a departure.
+  // If they've had a note for a coming part that's theirs, that part has it or says it's off.
+  // The rules see to it that such a note is still with them for that part, or has a departure.
   claim succeeds and every id: Text {
     if db.notes.row(id) is some(saved)
         and is_theirs(db, user, saved)
@@ -90,11 +91,11 @@ export query list(user: User, db: State, now: Now, with_older: Bool) -> DailyLis
   }
 
   claim succeeds and every id: Text {
-    every date: Date {
+    every when: DayPart {
       if db.notes.row(id) is some(saved)
-          and access.has_left_their_day(db, user, saved, date)
-          and date >= db.today(now) {
-        access.says_it_is_off(result.moved_away, saved.child_id, date)
+          and access.has_left_their_day(db, user, saved, when)
+          and when.date >= db.today(now) {
+        access.says_it_is_off(result.moved_away, saved.child_id, when)
       }
     }
   }
@@ -111,7 +112,9 @@ export query list(user: User, db: State, now: Now, with_older: Bool) -> DailyLis
   DailyList {
     today,
     children: enrolled.map(((id, saved)) => with_days(user, id, saved, today)),
-    notes: shown.map(((id, saved)) => describe(db, user, id, saved)).sorted_by(it => it.date),
+    notes: shown
+      .map(((id, saved)) => describe(db, user, id, saved))
+      .sorted_by(it => it.when.order()),
     moved_away: access.moved_away(db, user, today),
     has_older_notes: shown.size < own.size,
   }
@@ -138,7 +141,7 @@ fn describe(db: State, user: User, id: Str, saved: Note) -> MyNote {
     and result.delivery == Delivery { note_id: id, round: saved.round }
     and result.child_id == saved.child_id
     and result.child == db.child_name(saved.child_id)
-    and result.date == saved.date
+    and result.when == saved.when()
     and result.text == (if saved.is_withdrawn { "" } else { saved.text })
     and result.is_withdrawn == saved.is_withdrawn
     and result.is_acknowledged == (saved.acknowledged_by is not none)
@@ -148,7 +151,7 @@ fn describe(db: State, user: User, id: Str, saved: Note) -> MyNote {
     delivery: Delivery { note_id: id, round: saved.round },
     child_id: saved.child_id,
     child: db.child_name(saved.child_id),
-    date: saved.date,
+    when: saved.when(),
     kind: saved.kind,
     // A note may be withdrawn because it was about another family's child.
     text: if saved.is_withdrawn { "" } else { saved.text },

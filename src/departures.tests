@@ -2,10 +2,10 @@
 import calls { Seen }
 import tasks
 import test_tabs { css }
-import server/scenarios { Checkpoint, TestClient, checkpoint, move_clock, set_peer, wait }
+import server/scenarios { TestClient, checkpoint, move_clock, set_peer, wait }
 import ./attention
-import ./cast { Cast, acknowledging, subjects_to }
-import ./child { march }
+import ./cast { Cast, acknowledging, after_earlier_mail, subjects_to }
+import ./child { afternoon, march }
 import ./children
 import ./daily
 import ./guardians { Contact }
@@ -29,11 +29,6 @@ fn listed(guardian: TestClient) -> List<Text> {
   texts = tab.texts(css("h2, .note-text, .moved"))
   tab.close()
   texts
-}
-
-fn after_earlier_mail() -> Checkpoint {
-  wait(20s)
-  checkpoint()
 }
 
 test "a guardian whose note is put off is told about the day that they knew" {
@@ -205,7 +200,7 @@ test "if a change of day races a swap, the email and the line agree on which too
     simulate(only: [], () => {
       _ = tasks.map_index(3, i => racing[i].send())
       lines = the.dana.send(Server.daily.list(false)).moved_away
-      expect lines.map(it => it.date) == [march(4)] and the.board()[0].status is :waiting
+      expect lines.map(it => it.when) == [afternoon(4)] and the.board()[0].status is :waiting
       expected: List<Text> = if lines[0].wording is :moved { [thursdays_change] } else { [] }
       expect subjects_to("Dana", since) == expected
     })

@@ -8,7 +8,7 @@ import ./account { signed_in }
 import ./attention
 import ./board { Summary }
 import ./cast { Cast, notes_of }
-import ./child { alternate_weeks, march }
+import ./child { afternoon, alternate_weeks, march }
 import ./children
 import ./daily { Delivery }
 import ./guardians { Contact }
@@ -441,7 +441,7 @@ fn Model.apply(edit self, edit stage: Stage, step: Step) {
 
 fn Model.mark_told(edit self, stage: Stage, member: Staff, about: ModelNote, day: Day) {
   round = stage.the.office.send(Server.board.details(about.id)).summary.round
-  marking = Server.attention.mark_told(about.id, Seen.of(round), march(day))
+  marking = Server.attention.mark_told(about.id, Seen.of(round), afternoon(day))
   if member is :tess | :theo {
     expect stage.staff(member).send(marking) fails e and e.kind is :forbidden
   } else if @misinformed(about, day).is_empty() {
@@ -510,22 +510,23 @@ fn Model.check_list(self, stage: Stage, adult: Adult) {
   listed = stage.client(adult).send(Server.daily.list(false))
   expect listed.today == march(@today())
   expected = @notes.filter(it => @holds(adult, it)).sorted_by(it => it.day)
-  expect listed.notes.map(it => (it.delivery.note_id, it.child, it.date, it.is_acknowledged))
+  expect listed.notes.map(it => (it.delivery.note_id, it.child, it.when.date, it.is_acknowledged))
     == expected.map(it => (it.id, Text(it.kid.title), march(it.day), it.is_acknowledged))
   expect listed.notes.map(it => as_thread(it.messages)) == expected.map(it => @thread(it.id, adult))
 
   // Whatever the rules for lines are, a note never just vanishes from a day that's theirs.
   for (had_by, id, kid, day) in @ever_had {
     if had_by != adult or day < @today() or @who_has(kid, day) != adult { continue }
-    expect listed.notes.any(it => it.delivery.note_id == id and it.date == march(day))
-      or listed.moved_away.any(it => it.child == kid.title and it.date == march(day))
+    expect listed.notes.any(it => it.delivery.note_id == id and it.when.date == march(day))
+      or listed.moved_away.any(it => it.child == kid.title and it.when.date == march(day))
   }
 
   // An adult who has lost a note is told about each day that they had it for, and about no other.
   for kid in Kid.all {
     for wording in Wording.all {
       shown = listed.moved_away.filter(it => it.child == kid.title and it.wording == wording)
-      expect shown.map(it => it.date) == @days_with_line(adult, kid, wording).map(day => march(day))
+      expect shown.map(it => it.when.date)
+        == @days_with_line(adult, kid, wording).map(day => march(day))
     }
   }
 }
@@ -550,7 +551,7 @@ fn Model.check_follow_up(self, stage: Stage, member: Staff) {
     }
   }
 
-  expect listed.call_backs.map(it => "{it.note_id} {it.child} {it.date} {it.told.join(", ")}")
+  expect listed.call_backs.map(it => "{it.note_id} {it.child} {it.when.date} {it.told.join(", ")}")
     == call_backs
 
   replied = @notes.filter(it => Adult.all.any(adult => @unread.has((it.id, adult))))

@@ -1,7 +1,8 @@
-// A note about one child for one day, and what has happened to it.
+// A note about one child for one part of a day, and what has happened to it.
 import time { Date }
 import zone
 import server/store
+import ../share/day_part { DayPart, Part }
 
 pub type Words = Text
   where not it.is_blank() and it.char_count() <= 1_000,
@@ -16,19 +17,21 @@ pub type Event =
   | edited(Text)
   | withdrawn(Text)
   | passed_on(by: Text, how: Words)
-  | called_back(by: Text, date: Date)
+  | called_back(by: Text, when: DayPart)
 
 pub data Entry { at: Moment, event: Event }
 
+// Changing only a note's part counts as changing its day.
 pub type Cause = day_changed | schedule_changed
 
-// How a note left an adult and a day. `round` is the one that took it away.
+// How a note left an adult and a part of a day. `round` is the one that took it away.
 pub data Departure { cause: Cause, round: Int }
 
 pub data Note {
   child_id: Text,
   author_id: Text,
   date: Date,
+  part: Part,
   kind: Kind,
   text: Words,
   recipient_id: Text? = none,
@@ -38,15 +41,19 @@ pub data Note {
   is_passed_on: Bool = false,  // The office got this round through some other way, as by phone.
   is_withdrawn: Bool = false,
   history: List<Entry> = [],
-  // By each adult and day that it has left, until it's back with that adult on that day.
-  departures: Map<(Text, Date), Departure> = Map(),
-  // Whom the office has told about it, for each day, until they've been told that it's off.
-  told: Map<Date, List<Words>> = Map(),
+  // By each adult and part of a day that it has left, until it's back with that adult for that
+  // part.
+  departures: Map<(Text, DayPart), Departure> = Map(),
+  // Whom the office has told about it, for each part of a day, until they've been told that it's
+  // off.
+  told: Map<DayPart, List<Words>> = Map(),
 }
   // A note never counts as acknowledged on the word of someone who no longer has it.
   where acknowledged_by is none or acknowledged_by == recipient_id
 
 pub fn day_name(date: Date) -> Text { zone.format("%A, %B %-d", date.start_of_day()) }
+
+pub fn Note.when(self) -> DayPart { DayPart { date: @date, part: @part } }
 
 pub fn Note.needs_acknowledging(self) -> Bool { @acknowledged_by is none and not @is_withdrawn }
 
@@ -68,28 +75,28 @@ pub fn Note.sent_to(self, recipient_id: Text?, now: Moment) -> Note {
   }
 }
 
-pub fn Note.is_addressed_to(self, person_id: Str, date: Date) -> Bool {
-  @recipient_id == person_id and @date == date
+pub fn Note.is_addressed_to(self, person_id: Str, when: DayPart) -> Bool {
+  @recipient_id == person_id and @when() == when
 }
 
 // What a note's departures become when the round `was` gives way to the round `sent`.
-pub fn departures_after(was: Note, sent: Note) -> Map<(Text, Date), Departure> {
+pub fn departures_after(was: Note, sent: Note) -> Map<(Text, DayPart), Departure> {
   var departures = was.departures
   if was.recipient_id is some(id) {
-    cause: Cause = if sent.date == was.date { :schedule_changed } else { :day_changed }
-    departures[(id, was.date)] = Departure { cause, round: sent.round }
+    cause: Cause = if sent.when() == was.when() { :schedule_changed } else { :day_changed }
+    departures[(id, was.when())] = Departure { cause, round: sent.round }
   }
 
-  // It hasn't left an adult who keeps it, or gets it back, for the same day.
-  if sent.recipient_id is some(id) { _ = departures.swap_remove((id, sent.date)) }
+  // It hasn't left an adult who keeps it, or gets it back, for the same part of a day.
+  if sent.recipient_id is some(id) { _ = departures.swap_remove((id, sent.when())) }
   departures
 }
 
 // After this day, nobody who has lost the note needs to be told.
 pub fn Note.last_departure_date(self) -> Date? {
-  claim every key, _ in @departures { result is some(last) and key.1 <= last }
+  claim every key, _ in @departures { result is some(last) and key.1.date <= last }
 
-  @departures.keys().map(key => key.1).max()
+  @departures.keys().map(key => key.1.date).max()
 }
 
 pub fn Note.acknowledged(self, guardian_id: Str, now: Moment) -> Note {
@@ -98,25 +105,25 @@ pub fn Note.acknowledged(self, guardian_id: Str, now: Moment) -> Note {
 
 pub fn Note.passed_on(self, by: Str, how: Words, now: Moment) -> Note {
   var passed = Note { ..@recording(:passed_on(by, how), now), is_passed_on: true }
-  passed.told[@date] = (@told.get(@date) else []) + [how]
+  passed.told[@when()] = (@told.get(@when()) else []) + [how]
   passed
 }
 
-// Whether someone whom the office told about the note still expects it on a day that it isn't for.
-pub fn Note.needs_call_back(self, date: Date, today: Date) -> Bool {
-  @told.has(date) and date >= today and (@is_withdrawn or @date != date)
+// Whether someone whom the office told about the note still expects it at a time that it isn't for.
+pub fn Note.needs_call_back(self, when: DayPart, today: Date) -> Bool {
+  @told.has(when) and when.date >= today and (@is_withdrawn or @when() != when)
 }
 
 // After this day, nobody needs to be called back.
 pub fn Note.last_told_date(self) -> Date? {
-  claim every date, _ in @told { result is some(last) and date <= last }
+  claim every when, _ in @told { result is some(last) and when.date <= last }
 
-  @told.keys().max()
+  @told.keys().map(when => when.date).max()
 }
 
-pub fn Note.called_back(self, by: Str, date: Date, now: Moment) -> Note {
-  var called = @recording(:called_back(by, date), now)
-  _ = called.told.swap_remove(date)
+pub fn Note.called_back(self, by: Str, when: DayPart, now: Moment) -> Note {
+  var called = @recording(:called_back(by, when), now)
+  _ = called.told.swap_remove(when)
   called
 }
 
@@ -134,6 +141,75 @@ pub fn Note.was_ever_sent_to(self, person_id: Str) -> Bool {
   @recipients().any(to => to == person_id)
 }
 
+// ## Notes that were saved before a day had parts, and count as after school
+
+type EventV3 =
+  | sent(Text?)
+  | acknowledged(Text)
+  | edited(Text)
+  | withdrawn(Text)
+  | passed_on(by: Text, how: Words)
+  | called_back(by: Text, date: Date)
+
+data EntryV3 { at: Moment, event: EventV3 }
+
+data NoteV3 {
+  child_id: Text,
+  author_id: Text,
+  date: Date,
+  kind: Kind,
+  text: Words,
+  recipient_id: Text? = none,
+  round: Int = 0,
+  acknowledged_by: Text? = none,
+  is_passed_on: Bool = false,
+  is_withdrawn: Bool = false,
+  history: List<EntryV3> = [],
+  departures: Map<(Text, Date), Departure> = Map(),
+  told: Map<Date, List<Words>> = Map(),
+} where acknowledged_by is none or acknowledged_by == recipient_id
+
+pub Note is store.Row {
+  version = 4
+
+  fn upgrade(take old: NoteV3) -> Note { old.with_part() }
+}
+
+fn NoteV3.with_part(self) -> Note {
+  var departures = Map<(Text, DayPart), Departure>(), told = Map<DayPart, List<Words>>()
+  for (id, date), left in @departures { departures[(id, after_school(date))] = left }
+  for date, calls in @told { told[after_school(date)] = calls }
+  Note {
+    child_id: @child_id,
+    author_id: @author_id,
+    date: @date,
+    part: :after_school,
+    kind: @kind,
+    text: @text,
+    recipient_id: @recipient_id,
+    round: @round,
+    acknowledged_by: @acknowledged_by,
+    is_passed_on: @is_passed_on,
+    is_withdrawn: @is_withdrawn,
+    history: @history.map(entry => Entry { at: entry.at, event: entry.event.with_part() }),
+    departures,
+    told,
+  }
+}
+
+fn after_school(date: Date) -> DayPart { DayPart { date, part: :after_school } }
+
+fn EventV3.with_part(self) -> Event {
+  match self {
+    :sent(to) => :sent(to)
+    :acknowledged(by) => :acknowledged(by)
+    :edited(by) => :edited(by)
+    :withdrawn(by) => :withdrawn(by)
+    :passed_on(by, how) => :passed_on(by, how)
+    :called_back(by, date) => :called_back(by, after_school(date))
+  }
+}
+
 // ## Notes that were saved with one departure for each adult
 
 data DepartureV2 { date: Date, cause: Cause, round: Int }
@@ -149,15 +225,15 @@ data NoteV2 {
   acknowledged_by: Text? = none,
   is_passed_on: Bool = false,
   is_withdrawn: Bool = false,
-  history: List<Entry> = [],
+  history: List<EntryV3> = [],
   departures: Map<Text, DepartureV2> = Map(),
 } where acknowledged_by is none or acknowledged_by == recipient_id
 
-pub Note is store.Row {
+pub NoteV3 is store.Row {
   version = 3
 
-  fn upgrade(take old: NoteV2) -> Note {
-    Note {
+  fn upgrade(take old: NoteV2) -> NoteV3 {
+    NoteV3 {
       child_id: old.child_id,
       author_id: old.author_id,
       date: old.date,
@@ -211,7 +287,7 @@ data NoteV1 {
   acknowledged_by: Text? = none,
   is_passed_on: Bool = false,
   is_withdrawn: Bool = false,
-  history: List<Entry> = [],
+  history: List<EntryV3> = [],
 } where acknowledged_by is none or acknowledged_by == recipient_id
 
 pub NoteV1 is store.Row

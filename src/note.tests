@@ -1,8 +1,8 @@
-import ./child { march }
+import ./child { afternoon, march }
 
 // Returns the departures of a note for March 4 that was saved as version 1 with these events.
-fn upgraded(events: [Event]) -> List<(Text, DepartureV2)> {
-  history = events.map(event => Entry { at: march(1).start_of_day(), event })
+fn upgraded(events: [EventV3]) -> List<(Text, DepartureV2)> {
+  history = events.map(event => EntryV3 { at: march(1).start_of_day(), event })
   saved = NoteV1 {
     child_id: "maya",
     author_id: "tess",
@@ -45,14 +45,42 @@ test "a note that had one departure for each adult keeps each under its day" {
 }
 
 // Returns whom the office had told about March 8, for a note that was saved with these events.
-fn told_after(events: [Event]) -> List<Words> {
-  history = events.map(event => Entry { at: march(1).start_of_day(), event })
+fn told_after(events: [EventV3]) -> List<Words> {
+  history = events.map(event => EntryV3 { at: march(1).start_of_day(), event })
   NoteV2 { ..second_version(), history }.told().get(march(8)) else []
 }
 
 test "an old note remembers the calls since its last edit, unless it was already withdrawn" {
-  (grandma, jo) = (Event.passed_on("olive", "Grandma"), Event.passed_on("olive", "Jo"))
+  (grandma, jo) = (EventV3.passed_on("olive", "Grandma"), EventV3.passed_on("olive", "Jo"))
   expect told_after([:sent(none), grandma, :sent("sam"), jo]) == ["Grandma", "Jo"]
   expect told_after([:sent(none), grandma, :edited("tess"), :sent(none), jo]) == ["Jo"]
   expect told_after([:sent(none), grandma, :withdrawn("tess")]).is_empty()
+}
+
+test "a note from before days had parts is for after school, as are its lines and its rows" {
+  at = march(1).start_of_day()
+  events: List<EventV3> = [:sent("sam"), :acknowledged("sam"), :called_back("olive", march(3))]
+  var saved = NoteV3 {
+    child_id: "maya",
+    author_id: "tess",
+    date: march(8),
+    kind: :bring,
+    text: "Boots",
+    recipient_id: "sam",
+    round: 3,
+    acknowledged_by: "sam",
+    history: events.map(event => EntryV3 { at, event }),
+  }
+
+  left = Departure { cause: :day_changed, round: 3 }
+  saved.departures[("dana", march(4))] = left
+  saved.told[march(4)] = ["Phoned Dana"]
+
+  note = saved.with_part()
+  expect note.is_addressed_to("sam", afternoon(8))
+  expect note.round == 3 and note.acknowledged_by == "sam"
+  expect note.history.map(it => it.event)
+    == [:sent("sam"), :acknowledged("sam"), :called_back("olive", afternoon(3))]
+  expect note.departures.size == 1 and note.departures.get(("dana", afternoon(4))) == left
+  expect note.told.size == 1 and (note.told.get(afternoon(4)) else []) == ["Phoned Dana"]
 }

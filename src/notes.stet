@@ -2,16 +2,17 @@
 import calls { Edit, Seen }
 import time { Date }
 import server/backend { Tx, User }
+import ../share/day_part { Part }
 import ./access
 import ./note { Kind, Note, Words }
 import ./notices
 import ./routing
 import ./state { State }
 
-pub data Content { date: Date, kind: Kind, text: Words }
+pub data Content { date: Date, part: Part, kind: Kind, text: Words }
 
 pub fn Content.new(saved: Note) -> Content {
-  Content { date: saved.date, kind: saved.kind, text: saved.text }
+  Content { date: saved.date, part: saved.part, kind: saved.kind, text: saved.text }
 }
 
 // A mistyped year would otherwise hide a note until long after it mattered.
@@ -37,7 +38,7 @@ export mutation post(
   check_date(content.date, db.today(tx.now))
   if child_ids.is_empty() { fail calls.invalid("Choose at least one child.") }
 
-  Content { date, kind, text } = content
+  Content { date, part, kind, text } = content
   var ids = List<Text>()
   for child_id in Set.of(child_ids) {
     invariant every other: Text {
@@ -50,7 +51,7 @@ export mutation post(
     if about.has_left { fail calls.invalid("{about.name} has left the school.") }
 
     id = tx.new_id()
-    routing.send(edit db, id, Note { child_id, author_id: user.id, date, kind, text }, tx.now)
+    routing.send(edit db, id, Note { child_id, author_id: user.id, date, part, kind, text }, tx.now)
     ids.push(id)
   }
 
@@ -75,11 +76,11 @@ export mutation update(
   typed = change.over(Content(saved))
   check_date(typed.date, today)
   if typed != Content(saved) {
-    Content { date, kind, text } = typed
+    Content { date, part, kind, text } = typed
     routing.send_again(
       edit db,
       id,
-      Note { ..saved.recording(:edited(user.id), tx.now), date, kind, text },
+      Note { ..saved.recording(:edited(user.id), tx.now), date, part, kind, text },
       tx.now,
     )
   }

@@ -67,7 +67,13 @@ test "each mistake in a note is explained, and what was typed stays" with test_t
 test "a guardian can't post, and nobody can about a child who has left" {
   play(() => {
     the = Cast()
-    posting = Server.notes.post([the.maya], Content { date: march(4), kind: :bring, text: "Boots" })
+    posting = Server.notes.post([the.maya], Content {
+      date: march(4),
+      part: :after_school,
+      kind: :bring,
+      text: "Boots",
+    })
+
     expect the.dana.send(posting) fails e and e.kind is :forbidden
 
     was = the.office.send(Server.children.get(the.maya))

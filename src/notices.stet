@@ -7,6 +7,7 @@ import time { Date }
 import server/jobs
 import server/mail
 import server/saved_state { Tx }
+import ../share/day_part { DayPart, Part }
 import ./access
 import ./mail_settings { Mailer }
 import ./note { Note, day_name }
@@ -22,7 +23,13 @@ pub type Occasion =
 
 Occasion is Json { is_saved = true }
 
-data Notice { note_id: Text, guardian_id: Text, occasion: Occasion }
+// `from_part` goes with an occasion's `from`. A notice from before days had parts gets the default.
+data Notice {
+  note_id: Text,
+  guardian_id: Text,
+  occasion: Occasion,
+  from_part: Part = :after_school,
+}
 
 Notice is Json { is_saved = true }
 
@@ -49,9 +56,10 @@ fn new_rounds(before: State, after: State) -> List<Notice> {
       found.push(Notice { note_id, guardian_id, occasion: :note_sent(sent.round) })
     }
 
-    for (guardian_id, date), left in sent.departures {
+    for (guardian_id, when), left in sent.departures {
       if left.round == sent.round and left.cause is :day_changed {
-        found.push(Notice { note_id, guardian_id, occasion: :day_changed(date, left.round) })
+        occasion: Occasion = :day_changed(when.date, left.round)
+        found.push(Notice { note_id, guardian_id, occasion, from_part: when.part })
       }
     }
 
@@ -61,18 +69,20 @@ fn new_rounds(before: State, after: State) -> List<Notice> {
   found
 }
 
-// A coming day may be a guardian's again, without a note that they lost with it.
+// A coming part of a day may be a guardian's again, without a note that they lost with it.
 fn returned_days(before: State, after: State, now: Moment) -> List<Notice> {
   if rules.has_same_schedules(before, after) { return [] }
 
   (today_before, today) = (before.today(now), after.today(now))
   var found = List<Notice>()
   for (note_id, saved) in access.notes_lost_from(after, today) {
-    for (guardian_id, date), left in saved.departures {
-      if left.cause is :day_changed or date < today { continue }
-      was_theirs = date >= today_before and before.guardian_on(saved.child_id, date) == guardian_id
-      if not was_theirs and after.guardian_on(saved.child_id, date) == guardian_id {
-        found.push(Notice { note_id, guardian_id, occasion: :day_returned(date, left.round) })
+    for (guardian_id, when), left in saved.departures {
+      if left.cause is :day_changed or when.date < today { continue }
+      was_theirs =
+        when.date >= today_before and before.guardian_for(saved.child_id, when) == guardian_id
+      if not was_theirs and after.guardian_for(saved.child_id, when) == guardian_id {
+        occasion: Occasion = :day_returned(when.date, left.round)
+        found.push(Notice { note_id, guardian_id, occasion, from_part: when.part })
       }
     }
   }
@@ -92,23 +102,31 @@ fn subject_of(db: State, notice: Notice) -> Text? {
 
   child = db.child_name(saved.child_id)
   match notice.occasion {
-    :day_changed(from, round) | :day_returned(from, round) => {
+    :day_changed(date, round) | :day_returned(date, round) => {
+      from = DayPart { date, part: notice.from_part }
       if is_old_news(saved, notice.guardian_id, from, round) { return none }
-      "A change of plan for {child} on {day_name(from)}"
+      "A change of plan for {child} on {name_in_subject(from)}"
     }
     _ if not access.has_note(db, notice.guardian_id, saved) => none
-    :withdrawn => "A change of plan for {child} on {day_name(saved.date)}"
+    :withdrawn => "A change of plan for {child} on {name_in_subject(saved.when())}"
     :answered => "An answer to your reply about {child}"
     :note_sent(round) if round == saved.round and saved.needs_acknowledging() => {
-      "A note about {child} for {day_name(saved.date)}"
+      "A note about {child} for {name_in_subject(saved.when())}"
     }
     :note_sent(_) => none
   }
 }
 
-// Whether a note that left a guardian's day in `round` is back with them on that day, or has since
-// left it again.
-fn is_old_news(saved: Note, guardian_id: Str, from: Date, round: Int) -> Bool {
+fn name_in_subject(when: DayPart) -> Text {
+  match when.part {
+    :before_school => "{day_name(when.date)}, before school"
+    :after_school => day_name(when.date)
+  }
+}
+
+// Whether a note that left a guardian's part of a day in `round` is back with them for that part,
+// or has since left it again.
+fn is_old_news(saved: Note, guardian_id: Str, from: DayPart, round: Int) -> Bool {
   match saved.departures.get((guardian_id, from)) {
     some(latest) => latest.round != round
     none => saved.is_addressed_to(guardian_id, from)

@@ -1,4 +1,5 @@
 import calls { Edit, Seen }
+import json
 import server/scenarios { Checkpoint, checkpoint, set_peer, wait }
 import ./board
 import ./cast { Cast, acknowledging, subjects_to }
@@ -99,4 +100,11 @@ test "they're still mailed if it was reworded in between, and they haven't seen 
     wait(15m)
     expect subjects_to("Dana", since) == ["A change of plan for Maya on Thursday, March 4"]
   })
+}
+
+test "a change of plan that was queued before days had parts is about after school" {
+  queued = Notice { note_id: "boots", guardian_id: "dana", occasion: :day_changed(march(4), 2) }
+  expect json.decode_saved<Notice>(
+    `{"note_id":"boots","guardian_id":"dana","occasion":{"day_changed":["2027-03-04",2]}}`
+  ) == Notice { ..queued, from_part: :after_school }
 }

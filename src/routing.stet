@@ -1,6 +1,7 @@
-// Keeps each note with the adult who has the child on its day. Whatever can change that is saved
-// through here, so the notes move in the same transaction.
+// Keeps each note with the adult who has the child in its part of the day. Whatever can change that
+// is saved through here, so the notes move in the same transaction.
 import time { Date }
+import ../share/day_part { DayPart }
 import ./child { Child }
 import ./note { Departure, Note }
 import ./rules
@@ -17,7 +18,7 @@ pub fn send_again(edit db: State, id: Str, changed: Note, now: Moment) {
 }
 
 fn addressed(db: State, draft: Note, now: Moment) -> Note {
-  draft.sent_to(db.guardian_on(draft.child_id, draft.date), now)
+  draft.sent_to(db.guardian_for(draft.child_id, draft.when()), now)
 }
 
 pub fn save_child(edit db: State, id: Str, changed: Child, now: Moment) {
@@ -86,7 +87,7 @@ fn move_notes(edit db: State, today: Date, now: Moment) {
 spec fn is_kept_or_moved(db: State, before: Note?, after: Note?, today: Date) -> Bool {
   if identical(before, after) { return true }
   (some(was), some(sent)) = (before, after) else return false
-  adult = db.guardian_on(was.child_id, was.date)
+  adult = db.guardian_for(was.child_id, was.when())
   was.date >= today
     and not was.is_withdrawn
     and was.recipient_id != adult
@@ -95,14 +96,14 @@ spec fn is_kept_or_moved(db: State, before: Note?, after: Note?, today: Date) ->
 
 spec fn is_next_round(was: Note, sent: Note, adult: Text?) -> Bool {
   left = Departure { cause: :schedule_changed, round: sent.round }
-  (sent.child_id, sent.author_id, sent.date) == (was.child_id, was.author_id, was.date)
+  (sent.child_id, sent.author_id, sent.when()) == (was.child_id, was.author_id, was.when())
     and (sent.kind, sent.text, sent.is_withdrawn) == (was.kind, was.text, was.is_withdrawn)
     and sent.recipient_id == adult
     and sent.round == was.round + 1
     and sent.acknowledged_by is none
     and not sent.is_passed_on
     and identical(sent.told, was.told)
-    and every key: (Text, Date) {
+    and every key: (Text, DayPart) {
       if sent.is_addressed_to(key.0, key.1) {
         not sent.departures.has(key)
       } else if was.is_addressed_to(key.0, key.1) {

@@ -1,6 +1,7 @@
 // The rules about notes, guardians and replies that `State.rules` holds every change to. Each
 // compares the data `before` and `after` the change.
 import time { Date }
+import ../share/day_part { DayPart }
 import ./access
 import ./note { Note }
 import ./roles
@@ -9,8 +10,8 @@ import ./state { State }
 pub fn notes_go_to_the_right_adult(before: State, after: State) -> Bool {
   after.notes.all_new_values(
     before.notes,
-    saved => (saved.child_id, saved.date, saved.recipient_id),
-    ((child_id, date, recipient_id)) => recipient_id == after.guardian_on(child_id, date),
+    saved => (saved.child_id, saved.when(), saved.recipient_id),
+    ((child_id, when, recipient_id)) => recipient_id == after.guardian_for(child_id, when),
   )
 }
 
@@ -29,7 +30,7 @@ fn coming_notes_are_right(db: State, today: Date) -> Bool {
   coming.all(id => db.notes.get(id) is some(saved) and db.is_with_right_adult(saved))
 }
 
-// Every note for `today` or later is with the adult who has the child that day.
+// Every note for `today` or later is with the adult who has the child then.
 pub spec fn is_routed_from(db: State, today: Date) -> Bool {
   every id: Text {
     if db.notes.row(id) is some(saved) and saved.date >= today { db.is_with_right_adult(saved) }
@@ -70,15 +71,15 @@ pub fn acknowledgments_last(before: State, after: State) -> Bool {
   })
 }
 
-// A note that leaves an adult or a day records both, and whether that day was changed.
+// A note that leaves an adult or a part of a day records both, and whether its day or part changed.
 pub fn departures_are_recorded(before: State, after: State) -> Bool {
   after.notes.all_changes(before.notes, (_, old_note, new_note) => {
     (some(was), some(now)) = (old_note, new_note) else return true
     id = was.recipient_id else return true
-    if now.recipient_id == id and now.date == was.date { return true }
-    now.departures.get((id, was.date)) is some(left)
+    if now.recipient_id == id and now.when() == was.when() { return true }
+    now.departures.get((id, was.when())) is some(left)
       and left.round == now.round
-      and (left.cause is :day_changed) == (now.date != was.date)
+      and (left.cause is :day_changed) == (now.when() != was.when())
   })
 }
 
@@ -149,15 +150,15 @@ pub fn calls_are_remembered(before: State, after: State, user_id: Str, is_office
   after.notes.all_changes(before.notes, (_, old_note, new_note) => {
     now = new_note else return true
     was = old_note else return now.told.is_empty()
-    if now.is_passed_on and not was.is_passed_on and not now.told.has(now.date) { return false }
+    if now.is_passed_on and not was.is_passed_on and not now.told.has(now.when()) { return false }
     if not is_office { return now.told == was.told }
-    was.told.all((date, _) => now.told.has(date) or is_called_back(now, user_id, date))
+    was.told.all((when, _) => now.told.has(when) or is_called_back(now, user_id, when))
   })
 }
 
-fn is_called_back(saved: Note, user_id: Str, date: Date) -> Bool {
-  (saved.is_withdrawn or saved.date != date)
-    and saved.history.last()?.event == note.Event.called_back(user_id, date)
+fn is_called_back(saved: Note, user_id: Str, when: DayPart) -> Bool {
+  (saved.is_withdrawn or saved.when() != when)
+    and saved.history.last()?.event == note.Event.called_back(user_id, when)
 }
 
 // Its child and its author decide who may read its replies, so those never change.
@@ -241,5 +242,5 @@ fn asks_the_same(a: Note, b: Note) -> Bool {
 }
 
 fn says_the_same(a: Note, b: Note) -> Bool {
-  a.child_id == b.child_id and a.date == b.date and a.kind == b.kind and a.text == b.text
+  a.child_id == b.child_id and a.when() == b.when() and a.kind == b.kind and a.text == b.text
 }

@@ -6,6 +6,7 @@ import server/members
 import server/private_rows { Private }
 import server/saved_state
 import server/store
+import ../share/day_part { DayPart }
 import ./child { Child }
 import ./note { Note, Words }
 import ./notices
@@ -103,21 +104,21 @@ pub fn State.can_sign_in(self, person_id: Str) -> Bool {
   @people.get(person_id) is some(person) and person.has_joined and not person.is_disabled
 }
 
-pub fn State.guardian_on(self, child_id: Str, date: Date) -> Text? {
+pub fn State.guardian_for(self, child_id: Str, when: DayPart) -> Text? {
   // The rules and the routing both call this, so only this claim would notice a mistake in it.
-  claim if @children.row(child_id) is some(about) { result == about.guardian_on(date) }
+  claim if @children.row(child_id) is some(about) { result == about.guardian_for(when) }
 
-  (try @children.get(child_id)).guardian_on(date)
+  (try @children.get(child_id)).guardian_for(when)
 }
 
 // A withdrawn note asks nothing of anyone, so it stays where it was.
 pub fn State.is_with_right_adult(self, saved: Note) -> Bool {
   // The rules and the routing share this one too.
   claim if not saved.is_withdrawn and @children.row(saved.child_id) is some(about) {
-    result == (saved.recipient_id == about.guardian_on(saved.date))
+    result == (saved.recipient_id == about.guardian_for(saved.when()))
   }
 
-  saved.is_withdrawn or saved.recipient_id == @guardian_on(saved.child_id, saved.date)
+  saved.is_withdrawn or saved.recipient_id == @guardian_for(saved.child_id, saved.when())
 }
 
 // Both are on some child's record, as past or present guardians. A guardian shares with themselves.
@@ -222,7 +223,7 @@ pub State is saved_state.Stored {
     proved require kept_night_fixed
 
     routed = rules.notes_go_to_the_right_adult(before, after)
-    kept_routed = tx.keeps_rule("a note goes to the adult who has the child that day", routed)
+    kept_routed = tx.keeps_rule("a note goes to the adult who has the child then", routed)
     proved require kept_routed
 
     moved = rules.notes_follow_the_schedule(before, after, today)

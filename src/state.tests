@@ -1,13 +1,20 @@
 // These tests break each rule in `State.rules` on purpose. The mutations never do, so nothing else
 // would notice if a rule were weakened or removed.
-import ./child { Swap, alternate_weeks, march, maya }
+import ./child { Swap, afternoon, alternate_weeks, march, maya }
 import ./note { Cause, Departure }
 import ./routing
 
 pub fn on_march(day: Int) -> Moment { march(day).start_of_day() + 9h }
 
 pub fn boots() -> Note {
-  Note { child_id: "maya", author_id: "tess", date: march(4), kind: :bring, text: "Pack boots" }
+  Note {
+    child_id: "maya",
+    author_id: "tess",
+    date: march(4),
+    part: :after_school,
+    kind: :bring,
+    text: "Pack boots",
+  }
 }
 
 // Dana has Maya on March 4, and has Tess's note for that day.
@@ -94,10 +101,21 @@ test "last night stays with whoever had it" {
   expect broken_by("olive", :office, day: 8, db => db.children.put(id, changed)) == rule
 }
 
-test "a note goes to the adult who has the child that day" {
+test "a note goes to the adult who has the child then" {
   astray = boots().sent_to(each(some(Text("sam")), none), on_march(1))
   expect broken_by("tess", :teacher, db => db.notes.put("new", astray))
-    == "a note goes to the adult who has the child that day"
+    == "a note goes to the adult who has the child then"
+}
+
+test "a morning's note goes to the night's adult, and not the afternoon's" {
+  to = each("dana", "sam")
+  sent = Note { ..boots(), date: march(8), part: :before_school }.sent_to(Text(to), on_march(1))
+  expect broken_by("tess", :teacher, db => db.notes.put("new", sent))
+    == if to == "dana" {
+      none
+    } else {
+      some(Text("a note goes to the adult who has the child then"))
+    }
 }
 
 test "notes move when the schedule changes" {
@@ -123,6 +141,11 @@ test "a note that moves or changes needs a fresh acknowledgment" {
   rule = "a note that moves or changes needs a fresh acknowledgment"
   expect broken_by("tess", :teacher, db => change_boots(edit db, it => Note { ..it, text: "Hat" }))
     == rule
+  expect broken_by("tess", :teacher, db => change_boots(edit db, it => Note {
+    ..it,
+    part: :before_school,
+  })) == rule
+
   expect broken_by("olive", :office, db => {
     db.children.put("maya", swapped_to_sam())
     change_boots(edit db, it => Note {
@@ -173,8 +196,8 @@ test "a lost note records the day that it was for" {
     ("dana", 4, Cause.schedule_changed, 2),
     ("dana", 4, Cause.day_changed, 1),
   )
-  var departures = Map<(Text, Date), Departure>()
-  departures[(id, march(day))] = Departure { cause, round }
+  var departures = Map<(Text, DayPart), Departure>()
+  departures[(id, afternoon(day))] = Departure { cause, round }
   expect broken_by("tess", :teacher, db => {
     put_off_boots(edit db)
     change_boots(edit db, it => Note { ..it, departures })
@@ -183,7 +206,8 @@ test "a lost note records the day that it was for" {
 
 test "so does one whose adult keeps it" {
   expect broken_by("tess", :teacher, db => {
-    change_boots(edit db, it => Note { ..it, date: march(5) }.sent_to("dana", on_march(1)))
+    moved = each(Note { ..boots(), date: march(5) }, Note { ..boots(), part: :before_school })
+    change_boots(edit db, it => Note { ..moved, round: it.round }.sent_to("dana", on_march(1)))
   }) == "a lost note records the day that it was for"
 }
 
@@ -198,7 +222,7 @@ test "a lost note's record lasts until it comes back" {
   expect broken_from(before, "tess", :teacher, 1, db => {
     change_boots(edit db, it => {
       var back = Note { ..it, date: march(4) }.sent_to("dana", on_march(1))
-      back.departures[("sam", march(8))] = Departure { cause: :day_changed, round: 3 }
+      back.departures[("sam", afternoon(8))] = Departure { cause: :day_changed, round: 3 }
       back
     })
   }) == rule
@@ -208,7 +232,7 @@ test "a lost note's record lasts until it comes back" {
     routing.send_again(edit db, "boots", Note { ..boots(), date: march(5), round: 2 }, on_march(1))
     change_boots(edit db, it => {
       var back = it
-      _ = back.departures.swap_remove(("dana", march(4)))
+      _ = back.departures.swap_remove(("dana", afternoon(4)))
       back
     })
   }) == rule
@@ -216,7 +240,7 @@ test "a lost note's record lasts until it comes back" {
 
 fn with_departure(saved: Note, id: Str) -> Note {
   var marked = saved
-  marked.departures[(id, march(4))] = Departure { cause: :day_changed, round: saved.round }
+  marked.departures[(id, afternoon(4))] = Departure { cause: :day_changed, round: saved.round }
   marked
 }
 
@@ -306,7 +330,7 @@ test "a call is remembered until the office has called back" {
 
   expect broken_from(before, user_id, role, 1, db => change_boots(edit db, it => {
     if is_recorded {
-      it.called_back(user_id, march(4), on_march(1))
+      it.called_back(user_id, afternoon(4), on_march(1))
     } else {
       Note { ..it, told: Map() }
     }

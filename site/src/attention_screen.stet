@@ -42,7 +42,7 @@ view AttentionScreen() at "/follow-up" in Shell {
     <section aria-label={call_backs_title}>
       <h2>{call_backs_title}</h2>
       <ul class="list">
-        for call in @open.call_backs key (call.note_id, call.date) {
+        for call in @open.call_backs key (call.note_id, call.when.order()) {
           <CallBackRow call={call} me={@me}/>
         }
       </ul>
@@ -61,7 +61,7 @@ view AttentionScreen() at "/follow-up" in Shell {
 
 view CallBackRow(call: CallBack, me: Me) {
   live decision = calls.deciding_on(call.round)
-  live day = day_name(call.date, me.today)
+  live day = day_name(call.when.date, me.today)
 
   <li tabindex="-1">
     <KindMark kind={call.kind}/>
@@ -74,7 +74,7 @@ view CallBackRow(call: CallBack, me: Me) {
         <button
           class="small"
           aria-label="Mark as told: {call.child}, {@day}"
-          on.click={await Server.attention.mark_told(call.note_id, @decision.seen, call.date)}
+          on.click={await Server.attention.mark_told(call.note_id, @decision.seen, call.when)}
         >
           <Icon name={icons.check}/>
           "Mark as told"

@@ -10,8 +10,11 @@ import ./note_parts { day_name, weekday_and_date }
 
 view DailyScreen(edit older: Bool = false) at "/today" in Shell {
   live list = await Server.daily.list(@older)
-  live dates =
-    Set.of(@list.notes.map(it => it.date) + @list.moved_away.map(it => it.date)).keys().sorted()
+  live dates = Set.of(
+    @list.notes.map(it => it.when.date) + @list.moved_away.map(it => it.when.date)
+  )
+    .keys()
+    .sorted()
   live past_dates = @dates.filter(date => date < @list.today).reversed()
   live coming_dates = @dates.filter(date => date >= @list.today)
 
@@ -36,7 +39,7 @@ view DailyScreen(edit older: Bool = false) at "/today" in Shell {
 view Greeting(list: DailyList) {
   live with_me = list.children.filter(it => it.days.has(list.today)).map(it => it.name)
   live waiting = list.notes.filter(needs_acknowledging)
-  live missed = @waiting.count(note => note.date < list.today)
+  live missed = @waiting.count(note => note.when.date < list.today)
 
   <div class="greeting">
     <p class="muted">{weekday_and_date(list.today)}</p>
@@ -70,10 +73,11 @@ view Greeting(list: DailyList) {
 view NotesOn(date: Date, list: DailyList) {
   <div class="stack">
     <h2>{day_name(date, list.today)}</h2>
-    for note in list.notes.filter(it => it.date == date) key note.delivery.note_id {
+    for note in list.notes.filter(it => it.when.date == date) key note.delivery.note_id {
       <NoteCard note={note}/>
     }
-    for moved in list.moved_away.filter(it => it.date == date) key (moved.child_id, moved.wording) {
+    for moved in list.moved_away.filter(it => it.when.date == date)
+        key (moved.child_id, moved.when.part, moved.wording) {
       <p class="moved">
         <Icon name={icons.arrow_left_right}/>
         match moved.wording {

@@ -32,7 +32,7 @@ pub view MyDays(list: DailyList) {
 view DayCell(child: MyChild, date: Date, notes: List<MyNote>) {
   live is_mine = child.days.has(date)
   live waiting =
-    notes.count(it => it.child_id == child.id and it.date == date and needs_acknowledging(it))
+    notes.count(it => it.child_id == child.id and it.when.date == date and needs_acknowledging(it))
   live label = "{weekday_and_date(date)}: {if @is_mine { "with you" } else { "not your day" }}"
 
   <li class.mine={@is_mine} data-tip={@label}>

@@ -26,7 +26,13 @@ view NewNoteScreen() at "/new-note" in Shell {
   action post(kind: Kind, text: Words) {
     skip if running
 
-    ids = await Server.notes.post(@chosen.map(it => it.value), Content { date: @date, kind, text })
+    ids = await Server.notes.post(@chosen.map(it => it.value), Content {
+      date: @date,
+      part: :after_school,
+      kind,
+      text,
+    })
+
     toasts.show("Posted {ids.size.with_noun("note", "notes")}.", kind: :success)
     router.push("/notes")
   }
