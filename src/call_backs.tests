@@ -54,7 +54,7 @@ fn marking(the: Cast, id: Str) -> ExportCall<()> {
   Server.attention.mark_told(id, Seen.of(round), afternoon(5))
 }
 
-const grandmas_row: List<Text> = ["Maya · Friday, Mar 5", "Phoned Grandma"]
+const grandmas_row: List<Text> = ["Maya · Friday, Mar 5, after school", "Phoned Grandma"]
 
 test "the office and the author are asked to phone back about a withdrawn note, until it's done" {
   play(() => {
@@ -66,7 +66,7 @@ test "the office and the author are asked to phone back about a withdrawn note, 
 
     expect the.teacher.send(marking(the, id)) fails e and e.kind is :forbidden
 
-    button = "Mark as told: Maya, Friday, Mar 5"
+    button = "Mark as told: Maya, Friday, Mar 5, after school"
     (office, teacher) = (the.office.open_tab("/"), the.teacher.open_tab("/"))
     expect teacher.texts(css("h2")) == ["Tell them it's off"] and not teacher.is_visible(button)
     office.click(button)
@@ -84,7 +84,7 @@ test "a note that leaves the day has its row until that day has passed" {
     the.dana.send(acknowledging(the.dana))
     expect rows(the.office) == grandmas_row
     move_clock(24h * 4)
-    expect rows(the.office) == ["Maya · Today", "Phoned Grandma"]
+    expect rows(the.office) == ["Maya · Today, after school", "Phoned Grandma"]
     move_clock(24h)
     expect rows(the.office).is_empty()
   })
@@ -111,9 +111,9 @@ test "a note has one row for each day, earliest first, with everyone who was tol
     the.swap(march(4), the.sam_id)
     the.withdraw(id)
     expect rows(the.office)
-      == ["Maya · Thursday, Mar 4", "Phoned Dana"] + grandmas_row + ["Texted Aunt Jo"]
+      == ["Maya · Thursday, Mar 4, after school", "Phoned Dana"] + grandmas_row + ["Texted Aunt Jo"]
     the.office.send(marking(the, id))
-    expect rows(the.office) == ["Maya · Thursday, Mar 4", "Phoned Dana"]
+    expect rows(the.office) == ["Maya · Thursday, Mar 4, after school", "Phoned Dana"]
   })
 }
 
@@ -128,7 +128,7 @@ test "an old screen can't mark someone as told who was only phoned since" {
     pass_on(the, id, "Texted Aunt Jo")
     the.withdraw(id)
     expect the.office.send(old_screen) fails e and e.code == "changed_elsewhere"
-    expect rows(the.office) == ["Maya · Friday, Mar 5", "Texted Aunt Jo"]
+    expect rows(the.office) == ["Maya · Friday, Mar 5, after school", "Texted Aunt Jo"]
   })
 }
 

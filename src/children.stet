@@ -1,8 +1,8 @@
 // The list of children, which staff read and the office keeps.
 import calls { Edit }
 import fields
-import time { Date }
 import server/backend { Now, Tx, User }
+import ../share/day_part { DayPart }
 import ../share/fortnight
 import ./access
 import ./child { Child, ChildName, Label }
@@ -20,19 +20,19 @@ pub data ListedChild {
   name: Text,
   group: Text,
   has_left: Bool,
-  adult: Text?,  // The name of whoever has them on the day that was asked for.
+  adult: Text?,  // The name of whoever has them at the time that was asked for.
   is_reachable: Bool,
   uncovered_days: Int,  // How many days have nobody, in the two weeks from then.
 }
 
 pub ListedChild is fields.Fields
 
-// Lists the children by name, with who has each one on a day, which is today unless it's given.
-export query list(user: User, db: State, now: Now, day: Date?) -> List<ListedChild> {
-  date = day else db.today(now)
-  coming_days = fortnight.dates_from(date, fortnight.days)
+// Lists the children by name, with who has each one `when` it says, or else after school today.
+export query list(user: User, db: State, now: Now, when: DayPart?) -> List<ListedChild> {
+  asked = when else DayPart { date: db.today(now), part: :after_school }
+  coming_days = fortnight.dates_from(asked.date, fortnight.days)
   listed = access.children(db, user).map(((id, saved)) => {
-    adult_id = saved.guardian_on(date)
+    adult_id = saved.guardian_for(asked)
     ListedChild {
       id,
       name: saved.name,

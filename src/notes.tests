@@ -3,7 +3,7 @@ import test_tabs { css, role }
 import server/scenarios { move_clock, wait }
 import ./board
 import ./cast { Cast, acknowledging, notes_of }
-import ./child { march }
+import ./child { march, morning }
 import ./children { Profile }
 import ./main { play }
 import ./people { invited }
@@ -28,9 +28,57 @@ test "a teacher writes to a whole group, and sees whom each note goes to" with t
     tab.type("Note", "We close at five")
     tab.click("Post")
     expect tab.texts(css("tbody td")).join(" | ")
-      == "Leo | Thursday, Mar 11 | We close at five |  | Nobody to go to | Tess | "
-        + "Maya | Thursday, Mar 11 | We close at five | Sam | Not acknowledged | Tess"
+      == "Leo | Thursday, Mar 11, after school | We close at five |  | Nobody to go to | Tess | "
+        + "Maya | Thursday, Mar 11, after school | We close at five | Sam | Not acknowledged | Tess"
     expect the.board().all(it => it.kind is :pickup)
+  })
+}
+
+test "a note's part follows its kind until the writer chooses, and says who will get it"
+    with test_tabs {
+  play(() => {
+    the = Cast()
+    tab = the.teacher.open_tab("/new-note")
+    tab.click("All of Owls")
+    tab.type("The day that it matters", "2027-03-08")
+    shown = css("aside hgroup p, aside li small")
+    before: List<Text> = ["Monday, Mar 8, before school", "with Dana"]
+    after: List<Text> = ["Monday, Mar 8, after school", "with Sam"]
+    for kind in ["Pickup", "Health", "Reminder", "Good news"] {
+      tab.click(kind)
+      expect tab.is_checked("After school") and tab.texts(shown) == after
+      tab.click("Please bring")
+      expect tab.is_checked("Before school") and tab.texts(shown) == before
+    }
+
+    (choice, expected, name) =
+      each(("Before school", before, "Dana"), ("After school", after, "Sam"))
+    tab.click(choice)
+    for kind in ["Pickup", "Please bring", "Health"] {
+      tab.click(kind)
+      expect tab.is_checked(choice) and tab.texts(shown) == expected
+    }
+
+    tab.type("Note", "Inhaler")
+    tab.click("Post")
+    expect the.board().map(it => "{it.part.title} {it.kind.name} {it.recipient}")
+      == ["{choice} health {name}"]
+  })
+}
+
+test "an unsent note keeps its kind and its part through a reload" with test_tabs {
+  play(() => {
+    the = Cast()
+    tab = the.teacher.open_tab("/new-note")
+    tab.click("Health")
+    tab.click("Before school")
+    tab.type("Note", "Inhaler")
+    wait(5s)
+    tab.reload()
+    expect tab.value("Note") == "Inhaler"
+    tab.click("All of Owls")
+    tab.click("Post")
+    expect the.board().map(it => (it.kind, it.part)) == [(:health, :before_school)]
   })
 }
 
@@ -92,13 +140,42 @@ test "the table of notes starts at today, and can go back" with test_tabs {
     for day in [3, 1, 2] { _ = the.post(march(day), "Pack boots") }
     move_clock(24h)
     (tab, days) = (the.teacher.open_tab("/notes"), css("tbody td:nth-child(2)"))
-    expect tab.texts(days) == ["Today", "Tomorrow"]
+    expect tab.texts(days) == ["Today, after school", "Tomorrow, after school"]
     tab.type("Starting", "2027-03-01")
-    expect tab.texts(days) == ["Yesterday", "Today", "Tomorrow"]
+    expect tab.texts(days) == ["Yesterday", "Today", "Tomorrow"].map(day => "{day}, after school")
+  })
+}
+
+test "the table has each day's mornings first" with test_tabs {
+  play(() => {
+    the = Cast()
+    _ = the.post(march(2), "Second")
+    _ = (the.post_for(morning(3), "Third"), the.post_for(morning(2), "First"))
+    tab = the.teacher.open_tab("/notes")
+    expect tab.texts(css(".excerpt")) == ["First", "Second", "Third"]
+    expect tab.texts(css("tbody td:nth-child(2)"))
+      == ["Tomorrow, before school", "Tomorrow, after school", "Wednesday, Mar 3, before school"]
+    tab.click(css("th button", text: "Day"))
+    expect tab.texts(css(".excerpt")) == ["Third", "First", "Second"]
   })
 }
 
 // ## Changing a note
+
+test "an edit can change a note's part, and a new kind leaves that alone" with test_tabs {
+  play(() => {
+    the = Cast()
+    tab = the.teacher.open_tab("/notes/{the.post_for(morning(8), "Pack boots")}")
+    tab.click("Edit")
+    tab.type("What it's about", "Reminder")
+    tab.click("Save")
+    expect tab.is_visible("For Monday, Mar 8, before school") and tab.is_visible("To Dana")
+    tab.click("Edit")
+    tab.type("Part of the day", "After school")
+    tab.click("Save")
+    expect tab.is_visible("For Monday, Mar 8, after school") and tab.is_visible("To Sam")
+  })
+}
 
 test "a reworded note has to be acknowledged again, and its history says so" with test_tabs {
   play(() => {

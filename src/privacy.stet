@@ -1,6 +1,7 @@
 // Proves that what a guardian is sent doesn't depend on anyone else's replies. Nothing calls this.
 import time { Date }
 import server/backend { Now, User }
+import ../share/day_part { DayPart }
 import ./access
 import ./account
 import ./board
@@ -45,12 +46,13 @@ pub fn staff_screens_hide_replies(
   now: Now,
   id: Text,
   day: Date?,
+  when: DayPart?,
 ) -> ProofOnly<Bool> fails nothing {
   proved require differ_only_in_others_replies(one, other, user)
   claim result
 
   me = ask_both(one, other, db => account.me(user, db, now))
-  listed = ask_both(one, other, db => children.list(user, db, now, day))
+  listed = ask_both(one, other, db => children.list(user, db, now, when))
   posted = ask_both(one, other, db => board.list(user, db, now, day))
   details = ask_both(one, other, db => board.details(user, db, now, id))
   proof_only(

@@ -6,7 +6,7 @@ import ../../src/attention { CallBack }
 import ../../src/board { Summary }
 import ./layout { Shell }
 import ./new_note_screen { NewNoteLink }
-import ./note_parts { KindMark, day_name, weekday_and_date }
+import ./note_parts { KindMark, day_and_part, weekday_and_date }
 import ./parts { Field, FormButtons, Modal }
 
 const call_backs_title = "Tell them it's off"
@@ -61,7 +61,7 @@ view AttentionScreen() at "/follow-up" in Shell {
 
 view CallBackRow(call: CallBack, me: Me) {
   live decision = calls.deciding_on(call.round)
-  live day = day_name(call.when.date, me.today)
+  live day = day_and_part(call.when.date, call.when.part, me.today)
 
   <li tabindex="-1">
     <KindMark kind={call.kind}/>
@@ -88,11 +88,12 @@ view NoteRow(note: Summary, me: Me) {
   <li tabindex="-1">
     <KindMark kind={note.kind}/>
     <div class="what">
-      <a href="/notes/{note.id}">"{note.child} · {day_name(note.date, me.today)}"</a>
+      <a href="/notes/{note.id}">"{note.child} · {day_and_part(note.date, note.part, me.today)}"</a>
       <p>{note.text}</p>
     </div>
     <div class="who">
       match note.status {
+        :nobody if note.part is :before_school => <strong class="danger">"Nobody has them that morning"</strong>
         :nobody => <strong class="danger">"Nobody has them that day"</strong>
         :unreachable => <strong class="danger">"{note.recipient} can't open it"</strong>
         _ if note.recipient.is_empty() => <strong>"With the office"</strong>

@@ -6,7 +6,7 @@ import ../../src/board
 import ../../src/status { Status }
 import ./layout { Shell }
 import ./new_note_screen { NewNoteLink }
-import ./note_parts { StatusBadge, day_name, status_label }
+import ./note_parts { StatusBadge, day_and_part, status_label }
 
 view BoardScreen(edit from: Date? = none) at "/notes" in Shell {
   live me = await Server.account.me()
@@ -38,7 +38,7 @@ view BoardScreen(edit from: Date? = none) at "/notes" in Shell {
     view cell(row, field) {
       match field {
         "child" => <a class="row-link" href="/notes/{row.id}">{row.child}</a>
-        "date" => "{day_name(row.date, @me.today)}"
+        "date" => "{day_and_part(row.date, row.part, @me.today)}"
         "text" => <span class="excerpt">{row.text}</span>
         "status" => <StatusBadge status={row.status}/>
         else => "{@table.cell_text(row, field)}"

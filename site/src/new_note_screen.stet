@@ -5,6 +5,7 @@ import text_search
 import time { Date }
 import widgets/combobox { Option }
 import widgets/toasts
+import /share/day_part { DayPart, Part }
 import ../../src/account
 import ../../src/children { ListedChild }
 import ../../src/note { Kind, Words }
@@ -17,22 +18,23 @@ pub view NewNoteLink() {
   <a class="button primary" href="/new-note"><Icon name={icons.pen_line}/>"Write a note"</a>
 }
 
+// Whoever has the child in the morning packs their bag.
+fn usual_part(kind: Kind) -> Part { if kind is :bring { :before_school } else { :after_school } }
+
 view NewNoteScreen() at "/new-note" in Shell {
   live me = await Server.account.me()
   live everyone = await Server.children.list(none)
   var chosen: List<Option> = []
   var date: Date = @me.today.plus_days(1) else @me.today
+  var kind = Kind.bring
+  var chosen_part: Part? = none
+  live part = @chosen_part else usual_part(@kind)
 
-  action post(kind: Kind, text: Words) {
+  action post(text: Words) {
     skip if running
 
-    ids = await Server.notes.post(@chosen.map(it => it.value), Content {
-      date: @date,
-      part: :after_school,
-      kind,
-      text,
-    })
-
+    content = Content { date: @date, part: @part, kind: @kind, text }
+    ids = await Server.notes.post(@chosen.map(it => it.value), content)
     toasts.show("Posted {ids.size.with_noun("note", "notes")}.", kind: :success)
     router.push("/notes")
   }
@@ -46,17 +48,37 @@ view NewNoteScreen() at "/new-note" in Shell {
       <fieldset>
         <legend>"What it's about"</legend>
         <div class="kinds">
-          for kind in Kind.all {
+          for choice in Kind.all {
             <label>
               <input
                 class="sr-only"
                 type="radio"
                 name="kind"
-                value={kind.name}
-                checked={kind is :bring}
+                value={choice.name}
+                checked={choice == @kind}
+                on.change={@kind = choice}
               />
-              <KindMark kind={kind}/>
-              {kind_label(kind)}
+              <KindMark kind={choice}/>
+              {kind_label(choice)}
+            </label>
+          }
+        </div>
+      </fieldset>
+      <fieldset>
+        <legend>"Part of the day"</legend>
+        <div class="row">
+          for choice in Part.all {
+            <label>
+              // Clicking the one that's already on is a choice too, though it's no change.
+              <input
+                type="radio"
+                name="part"
+                value={choice.name}
+                checked={choice == @part}
+                on.change={@chosen_part = choice}
+                on.click={if choice == @part { @chosen_part = choice }}
+              />
+              {choice.title}
             </label>
           }
         </div>
@@ -66,7 +88,7 @@ view NewNoteScreen() at "/new-note" in Shell {
       </label>
       <footer><button class="primary">"Post"</button></footer>
     </form>
-    <Recipients child_ids={@chosen.map(it => it.value)} date={@date}/>
+    <Recipients child_ids={@chosen.map(it => it.value)} when={DayPart { date: @date, part: @part }}/>
   </div>
 }
 
@@ -103,25 +125,25 @@ view ChildPicker(enrolled: List<ListedChild>, edit chosen: List<Option>) {
   </div>
 }
 
-view Recipients(child_ids: List<Text>, date: Date) {
-  live that_day = Server.children.list(date)
+view Recipients(child_ids: List<Text>, when: DayPart) {
+  live listed = Server.children.list(when)
 
   <aside class="stack">
     <hgroup>
       <h2>"Who will get it"</h2>
-      <p>{weekday_and_date(date)}</p>
+      <p>"{weekday_and_date(when.date)}, {when.part.phrase}"</p>
     </hgroup>
     if child_ids.is_empty() {
-      <p class="empty">"Choose a child to see who has them that day."</p>
+      <p class="empty">"Choose a child to see who has them then."</p>
     }
     <ul class="list">
-      for child in (@that_day else []).filter(it => child_ids.has(it.id)) {
+      for child in (@listed else []).filter(it => child_ids.has(it.id)) {
         <li>
           <div>{child.name}<small>"with {child.adult else "nobody"}"</small></div>
           if not child.is_reachable { <span class="badge danger">"Flagged to the office"</span> }
         </li>
       }
     </ul>
-    <small class="muted">"If the day is swapped later, the note moves with it."</small>
+    <small class="muted">"If a swap changes who has them then, the note moves too."</small>
   </aside>
 }

@@ -2,6 +2,7 @@
 import icons { Icon }
 import locale
 import time { Date }
+import /share/day_part { Part }
 import ../../src/note { Kind }
 import ../../src/status { Status }
 
@@ -56,4 +57,8 @@ pub fn day_name(date: Date, today: Date) -> Text {
     1 => "Tomorrow"
     else => weekday_and_date(date)
   }
+}
+
+pub fn day_and_part(date: Date, part: Part, today: Date) -> Text {
+  "{day_name(date, today)}, {part.phrase}"
 }

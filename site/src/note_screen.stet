@@ -4,6 +4,7 @@ import editing { Draft }
 import icons { Icon }
 import locale
 import widgets/dialog
+import /share/day_part { Part }
 import ../../src/board { Details, HistoryLine, Summary }
 import ../../src/note { Kind }
 import ../../src/notes { Content }
@@ -22,7 +23,7 @@ view NoteScreen(id: Text) at "/notes/{id}" in Shell {
   <header>
     <hgroup>
       <h1>{@summary.child}</h1>
-      <p>"For {weekday_and_date(@summary.date)}"</p>
+      <p>"For {weekday_and_date(@summary.date)}, {@summary.part.phrase}"</p>
     </hgroup>
     <NoteButtons id={id} details={@details}/>
   </header>
@@ -117,6 +118,12 @@ view NoteEditor(id: Text, content: Content, on.close) {
       }
     >
       <Field label="The day that it matters" type="date" value={edit @draft.date} required/>
+      <label>
+        "Part of the day"
+        <select value={edit @draft.part}>
+          for part in Part.all { <option value={part.name}>{part.title}</option> }
+        </select>
+      </label>
       <label>
         "What it's about"
         <select value={edit @draft.kind}>
