@@ -9,5 +9,9 @@ pub table Part  | title: Str      | phrase: Str {
 // One part of one day. There are no clock times, so both last until their date has passed.
 pub data DayPart { date: Date, part: Part }
 
+pub fn parts_of(date: Date) -> List<DayPart> {
+  [DayPart { date, part: :before_school }, DayPart { date, part: :after_school }]
+}
+
 // Within a day, the morning comes first.
 pub fn DayPart.order(self) -> (Date, Int) { (@date, Int(@part)) }

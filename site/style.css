@@ -5,7 +5,7 @@
 :root { --radius: 0.7rem; --font-size: 0.9375rem; --unacknowledged: #f6c453 }
 
 main > section { border-top: 1px solid var(--border) }
-article.card :is(h2, h3, p, ol) { margin: 0 }
+article.card :is(h2, h3, h4, p, ol) { margin: 0 }
 .columns { column-gap: 2.5rem; align-items: start }
 
 .short { max-width: 34rem }

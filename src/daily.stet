@@ -2,7 +2,7 @@
 import calls { Seen }
 import time { Date }
 import server/backend { Now, Tx, User }
-import ../share/day_part { DayPart }
+import ../share/day_part { DayPart, Part }
 import ../share/fortnight
 import ./access
 import ./child { Child }
@@ -30,8 +30,8 @@ pub data MyNote {
   messages: List<Message>,
 }
 
-// `days` are those on which the guardian has them, in the two weeks from today.
-pub data MyChild { key id: Text, name: Text, days: List<Date> }
+// `parts` are those in which the guardian has them, in the two weeks from today.
+pub data MyChild { key id: Text, name: Text, parts: List<DayPart> }
 
 pub data DailyList {
   today: Date,
@@ -67,14 +67,17 @@ export query list(user: User, db: State, now: Now, with_older: Bool) -> DailyLis
       and identical(mine.messages, replies.messages(db, user, mine.delivery.note_id, user.id))
   }
 
-  // It names only their own children, and of the next two weeks, marks just the days that are
+  // It names only their own children, and of the next two weeks, marks just the parts that are
   // theirs.
   claim succeeds and every mine in result.children {
     db.children.row(mine.id) is some(about)
       and about.guardians.get(user.id)?.is_current == true
       and mine.name == about.name
       and every date in fortnight.dates_from(db.today(now), 14) {
-        mine.days.has(date) == (about.guardian_on(date) == user.id)
+        every part: Part {
+          mine.parts.has(DayPart { date, part })
+            == (about.guardian_for(DayPart { date, part }) == user.id)
+        }
       }
   }
 
@@ -129,11 +132,18 @@ spec fn is_theirs(db: State, user: User, saved: Note) -> Bool {
 fn with_days(user: User, id: Str, saved: Child, today: Date) -> MyChild {
   claim result.id == id and result.name == saved.name
   claim every date in fortnight.dates_from(today, 14) {
-    result.days.has(date) == (saved.guardian_on(date) == user.id)
+    every part: Part {
+      result.parts.has(DayPart { date, part })
+        == (saved.guardian_for(DayPart { date, part }) == user.id)
+    }
   }
 
-  coming = fortnight.dates_from(today, fortnight.days)
-  MyChild { id, name: saved.name, days: coming.filter(date => saved.guardian_on(date) == user.id) }
+  coming = fortnight.dates_from(today, fortnight.days).flat_map(day_part.parts_of)
+  MyChild {
+    id,
+    name: saved.name,
+    parts: coming.filter(when => saved.guardian_for(when) == user.id),
+  }
 }
 
 fn describe(db: State, user: User, id: Str, saved: Note) -> MyNote {

@@ -3,7 +3,7 @@ import test_tabs { BrowserTab, css }
 import server/scenarios { anonymous, kill, move_clock, start, wait }
 import ../share/fortnight
 import ./cast { Cast }
-import ./child { Pattern, march }
+import ./child { Pattern, afternoon, march, morning }
 import ./children
 import ./guardians
 import ./main { play }
@@ -11,10 +11,19 @@ import ./people { invited }
 
 with scenarios
 
-// Draws the rows of days, with a # for each one that's marked as the guardian's.
+// Draws the rows of days, with a # for each one that's all marked as the guardian's, a b for one
+// that's only marked before school, and an a for one that's only marked after.
 fn marked_days(tab: BrowserTab) -> Text {
-  mine = tab.texts(css(".mine .sr-only"))
-  tab.texts(css(".days .sr-only")).map(day => if mine.has(day) { "#" } else { "." }).join("")
+  (mornings, afternoons) =
+    (tab.texts(css(".morning .sr-only")), tab.texts(css(".afternoon .sr-only")))
+  tab.texts(css(".days .sr-only")).map(day => mark(mornings.has(day), afternoons.has(day))).join("")
+}
+
+table mark(has_morning: Bool, has_afternoon: Bool) -> Text {
+  true  | true  => "#"
+  true  | false => "b"
+  false | true  => "a"
+  false | false => "."
 }
 
 test "siblings with different days each have their own row" with test_tabs {
@@ -25,8 +34,8 @@ test "siblings with different days each have their own row" with test_tabs {
     Cast { ..the, maya: ben }.swap(march(9), the.dana_id)
     _ = the.post(march(4), "Pack boots")
     tab = the.dana.open_tab("/")
-    expect tab.is_visible("You have Maya today") and tab.texts(css(".count")) == ["1"]
-    expect marked_days(tab) == "#######......." + "........#....."
+    expect tab.is_visible("You have Maya after school today") and tab.texts(css(".count")) == ["1"]
+    expect marked_days(tab) == "a######b......" + "........ab...."
   })
 }
 
@@ -38,15 +47,55 @@ test "each guardian gets the notes for their own days, in order" with test_tabs 
     }
 
     (dana, sam) = (the.dana.open_tab("/"), the.sam.open_tab("/"))
-    expect dana.is_visible("You have Maya today") and dana.is_visible("3 notes to acknowledge.")
+    expect dana.is_visible("You have Maya after school today")
+      and dana.is_visible("3 notes to acknowledge.")
     expect dana.texts(css("h2")) == ["Today", "Thursday, Mar 4"]
     expect dana.texts(css(".note-text")) == ["Grazed knee", "Pack boots", "Hat"]
-    expect marked_days(dana) == "#######......."
+    expect marked_days(dana) == "a######b......"
     expect dana.texts(css(".count")) == ["1", "2"]
 
     expect sam.is_visible("Today isn't one of your days")
     expect sam.texts(css(".note-text")) == ["Library book"]
-    expect marked_days(sam) == ".......#######"
+    expect marked_days(sam) == ".......a######"
+  })
+}
+
+test "each day's notes and lines are under their part, and an empty part is left out"
+    with test_tabs {
+  play(() => {
+    the = Cast()
+    _ = (the.post_for(afternoon(4), "Pickup"), the.post_for(morning(4), "Boots"))
+    the.move_to(the.post_for(morning(2), "Hat"), afternoon(2))
+    _ = (the.post_for(morning(8), "Book"), the.post_for(afternoon(8), "Club"))
+    shown = css("h2, h3, .note-text, .moved")
+    expect the.sam.open_tab("/").texts(shown) == ["Monday, Mar 8", "After school", "Club"]
+    tab = the.dana.open_tab("/")
+    moved =
+      "The school has moved a note about Maya to another time, so it no longer applies to this one."
+    expect tab.texts(shown).join(" | ")
+      == "Tomorrow | Before school | {moved} | After school | Hat | "
+        + "Thursday, Mar 4 | Before school | Boots | After school | Pickup | "
+        + "Monday, Mar 8 | Before school | Book"
+    expect tab.texts(css(".count")) == ["1", "2", "1"]
+  })
+}
+
+test "the greeting says which parts of today are theirs, for each child" with test_tabs {
+  play(() => {
+    (the, greeting) = (Cast(), css("h1"))
+    move_clock(24h * 6)
+    expect the.dana.open_tab("/").texts(greeting) == ["You have Maya today"]
+    _ = the.with_child("Ben", [the.sam_id])
+    leo = the.with_child("Leo", [the.sam_id])
+    move_clock(24h)
+    dana = the.dana.open_tab("/")
+    expect dana.texts(greeting) == ["You have Maya before school today"]
+    expect not dana.screen().contains("Sam")
+    expect the.sam.open_tab("/").texts(greeting)
+      == ["You have Ben and Leo today and Maya after school"]
+    leo.swap(march(8), none)
+    expect the.sam.open_tab("/").texts(greeting)
+      == ["You have Ben today, Leo before school, and Maya after school"]
   })
 }
 
@@ -128,7 +177,8 @@ test "stepsiblings who have the same name don't share their days or their notes"
     Cast { ..the, maya: other }.swap(march(9), the.dana_id)
     _ = the.post(march(4), "Pack boots")
     tab = the.dana.open_tab("/")
-    expect tab.count(css(".mine")) == 7 + 1 and tab.texts(css(".count")) == ["1"]
+    expect tab.count(css(".morning")) == 7 + 1 and tab.count(css(".afternoon")) == 7 + 1
+    expect tab.texts(css(".count")) == ["1"]
   })
 }
 
@@ -160,11 +210,19 @@ test "each row has just its own child's days and notes" (wards: Wards) with test
     expect tab.count(css(".my-days ol")) == wards.size
     cells = tab.texts(css(".my-days li"))
     expect cells.size == 14 * wards.size
-    expect tab.texts(css(".mine")) == cells.filter(cell => cell.contains("with you"))
+    hers = cells.filter(cell => cell.contains("with you"))
+    expect tab.texts(css(".morning")) == hers.filter(cell => not cell.contains("after school"))
+    expect tab.texts(css(".afternoon")) == hers.filter(cell => not cell.contains("before school"))
     for i, ward in wards {
       for day in 1..=14 {
         is_hers = ward.days[day - 1]
-        whose = if is_hers { "with you" } else { "not your day" }
+        whose = match (day > 1 and ward.days[day - 2], is_hers) {
+          (true, true) => "with you"
+          (true, false) => "with you before school"
+          (false, true) => "with you after school"
+          (false, false) => "not your day"
+        }
+
         count = if is_hers and day == ward.note_day { " 1" } else { "" }
         expect cells[14 * i + day - 1].ends_with("Mar {day}: {whose}{count}")
       }

@@ -16,10 +16,10 @@ import ./notes
 with scenarios, test_tabs
 
 const day_changed =
-  "The school has moved a note about Maya to another day, so it no longer applies to this one."
+  "The school has moved a note about Maya to another time, so it no longer applies to this one."
 
-const swapped = "A note about Maya is no longer yours, since they aren't with you that day."
-const gone = "A note that you had about Maya no longer applies to this day."
+const swapped = "A note about Maya is no longer yours, since they aren't with you then."
+const gone = "A note that you had about Maya no longer applies to this part of the day."
 const thursdays_change = "A change of plan for Maya on Thursday, March 4"
 const fridays_change = "A change of plan for Maya on Friday, March 5"
 

@@ -28,9 +28,7 @@ test "a swap moves an acknowledged note, which has to be acknowledged again" wit
     wait(5s)
     expect standings(the) == ["Sam waiting"]
     expect dana.count(css(".note-text")) == 0
-    expect dana.is_visible(
-      "A note about Maya is no longer yours, since they aren't with you that day."
-    )
+    expect dana.is_visible("A note about Maya is no longer yours, since they aren't with you then.")
 
     expect sam.is_visible("Moved to you")
     sam.click("Got it: Pack boots")

@@ -2,9 +2,11 @@
 import icons { Icon }
 import locale
 import time { Date }
+import /share/day_part { Part }
+import ../../src/access { MovedAway }
 import ../../src/daily { DailyList }
 import ./layout { Shell }
-import ./my_days { MyDays }
+import ./my_days { MyDays, parts_with }
 import ./my_note { NoteCard, needs_acknowledging }
 import ./note_parts { day_name, weekday_and_date }
 
@@ -36,8 +38,25 @@ view DailyScreen(edit older: Bool = false) at "/today" in Shell {
   </div>
 }
 
+// The children whom the guardian has today for just those parts.
+fn names_with(list: DailyList, parts: [Part]) -> List<Text> {
+  list.children.filter(it => parts_with(it, list.today) == parts).map(it => it.name)
+}
+
+// Gives "Ben today and Maya before school", or none if no part of today is theirs.
+fn whom_they_have(list: DailyList) -> Text? {
+  for_one_part = Part.all.filter_map(part => {
+    names = names_with(list, [part])
+    if names.is_empty() { none } else { some("{locale.list(names)} {part.phrase}") }
+  })
+
+  all_day = names_with(list, Part.all)
+  if not all_day.is_empty() { return locale.list(["{locale.list(all_day)} today"] + for_one_part) }
+  if for_one_part.is_empty() { none } else { "{locale.list(for_one_part)} today" }
+}
+
 view Greeting(list: DailyList) {
-  live with_me = list.children.filter(it => it.days.has(list.today)).map(it => it.name)
+  live with_me = whom_they_have(list)
   live waiting = list.notes.filter(needs_acknowledging)
   live missed = @waiting.count(note => note.when.date < list.today)
 
@@ -46,10 +65,10 @@ view Greeting(list: DailyList) {
     <h1>
       if list.children.is_empty() {
         "The office has no child on record for you"
-      } else if @with_me.is_empty() {
-        "Today isn't one of your days"
+      } else if @with_me is some(whom) {
+        "You have {whom}"
       } else {
-        "You have {locale.list(@with_me)} today"
+        "Today isn't one of your days"
       }
     </h1>
     <p role="status">
@@ -73,25 +92,30 @@ view Greeting(list: DailyList) {
 view NotesOn(date: Date, list: DailyList) {
   <div class="stack">
     <h2>{day_name(date, list.today)}</h2>
-    for note in list.notes.filter(it => it.when.date == date) key note.delivery.note_id {
-      <NoteCard note={note}/>
-    }
-    for moved in list.moved_away.filter(it => it.when.date == date)
-        key (moved.child_id, moved.when.part, moved.wording) {
-      <p class="moved">
-        <Icon name={icons.arrow_left_right}/>
-        match moved.wording {
-          :moved => {
-            "The school has moved a note about {moved.child} to another day, so it no longer applies to this one."
-          }
-          :no_longer_yours => {
-            "A note about {moved.child} is no longer yours, since they aren't with you that day."
-          }
-          :no_longer_applies => {
-            "A note that you had about {moved.child} no longer applies to this day."
-          }
-        }
-      </p>
+    for when in day_part.parts_of(date) key when.part {
+      notes = list.notes.filter(it => it.when == when)
+      lines = list.moved_away.filter(it => it.when == when)
+      if notes.is_empty() and lines.is_empty() { continue }
+      <h3 class="part">{when.part.title}</h3>
+      for note in notes key note.delivery.note_id { <NoteCard note={note}/> }
+      for moved in lines key (moved.child_id, moved.wording) { <Line moved={moved}/> }
     }
   </div>
+}
+
+view Line(moved: MovedAway) {
+  <p class="moved">
+    <Icon name={icons.arrow_left_right}/>
+    match moved.wording {
+      :moved => {
+        "The school has moved a note about {moved.child} to another time, so it no longer applies to this one."
+      }
+      :no_longer_yours => {
+        "A note about {moved.child} is no longer yours, since they aren't with you then."
+      }
+      :no_longer_applies => {
+        "A note that you had about {moved.child} no longer applies to this part of the day."
+      }
+    }
+  </p>
 }

@@ -16,7 +16,7 @@ pub view NoteCard(note: MyNote) {
     <div class="heading">
       <KindMark kind={note.kind}/>
       <div>
-        <h3>{note.child}</h3>
+        <h4>{note.child}</h4>
         <small class="muted">"{kind_label(note.kind)} · from {note.author}"</small>
       </div>
       if needs_acknowledging(note) and note.arrival is not :posted {
