@@ -127,6 +127,25 @@ test "a guardian who has lost a note can't tell its new words, day or adult" wit
   })
 }
 
+test "a guardian who has a morning can't tell who has the afternoon" with scenarios {
+  set_time_limit(5m)
+  two_worlds.run(play, worlds => {
+    the = cast.Cast()
+    (_, grandma_id) = the.add_grandma()
+    _ = (the.post_for(child.morning(8), "Pack boots"), the.post(march(8), "Pickup is at six"))
+    (to_grandma, to_nobody) = (the.swapping(march(8), grandma_id), the.swapping(march(8), none))
+    _ = worlds.secretly_either(
+      owner: the.office,
+      outsiders: [copy the.dana],
+      () => the.office.post_call(to_grandma),
+      () => the.office.post_call(to_nobody),
+    )
+
+    expect cast.notes_of(the.dana).map(it => it.text) == ["Pack boots"]
+    edit_records(the, the.office)
+  })
+}
+
 test "a guardian whose day returns can't tell whether its note was withdrawn or put off"
     with scenarios {
   set_time_limit(5m)
@@ -183,6 +202,8 @@ fn set_up_users(name: Str) -> Customer {
   }
 
   note_id = teacher.send(Server.notes.post([child_id], content))[0]
+  seen = calls.Seen.of(office.send(Server.schedule.calendar(child_id, none)).revision)
+  office.send(Server.schedule.swap_morning(child_id, seen, march(4), guardian_id, ""))
   every_day = calls.Edit.of(
     office.send(Server.schedule.pattern(child_id)),
     alternate_weeks(guardian_id, guardian_id),

@@ -75,6 +75,16 @@ pub fn Cast.undo_swap(self, date: Date) {
   @office.send(Server.schedule.undo_swap(@maya, @seen_calendar(), Span { first: date, last: date }))
 }
 
+pub fn Cast.swapping_morning(self, date: Date, to: Text?) -> ExportCall<()> {
+  Server.schedule.swap_morning(@maya, @seen_calendar(), date, to, "")
+}
+
+pub fn Cast.swap_morning(self, date: Date, to: Text?) { @office.send(@swapping_morning(date, to)) }
+
+pub fn Cast.undoing_morning_swap(self, date: Date) -> ExportCall<()> {
+  Server.schedule.undo_morning_swap(@maya, @seen_calendar(), date)
+}
+
 // Has Tess post a note about Maya, and returns its id.
 pub fn Cast.post_for(self, when: DayPart, text: Str) -> Text {
   DayPart { date, part } = when

@@ -20,7 +20,7 @@ pub fn Guardian.contact_line(self) -> Text {
 // The guardian's id for each of a fortnight's slots, or none where nobody has the child.
 pub type Pattern = List<Text?> where it.size == fortnight.days, "A pattern has 14 days."
 
-// A day that departs from the pattern. With no guardian, nobody has the child that day.
+// A day or a morning that departs from the usual. With no guardian, nobody has the child then.
 pub data Swap { guardian_id: Text?, reason: Reason = "" }
 
 pub data Child {
@@ -30,6 +30,7 @@ pub data Child {
   guardians: Map<Text, Guardian> = Map(),  // by account id
   pattern: Pattern = List.filled(fortnight.days, none),
   swaps: Map<Date, Swap> = Map(),
+  morning_swaps: Map<Date, Swap> = Map(),
   // Whom the earlier pattern had on the last days before this one began.
   days_before_pattern: Map<Date, Text?> = Map(),
   revision: Int = 0,  // This goes up with each change, so that an old screen can be told apart.
@@ -48,17 +49,27 @@ pub fn Child.guardian_for(self, when: DayPart) -> Text? {
   claim if result is some(id) { @has_guardian(id) }
   claim if when.part is :after_school { result == @guardian_on(when.date) }
 
-  // A morning is with whoever had the night before, whoever has the afternoon.
-  claim every eve: Date {
-    if when.part is :before_school and eve.day_number() + 1 == when.date.day_number() {
-      result == @guardian_on(eve)
+  // A swapped morning is with the swap's guardian or nobody, whoever has the night before.
+  claim if when.part is :before_school and @morning_swaps.get(when.date) is some(swap) {
+    if swap.guardian_id is some(id) and @has_guardian(id) { result == id } else { result is none }
+  }
+
+  // Any other is with whoever had the night before, whoever has the afternoon.
+  claim if when.part is :before_school and not @morning_swaps.has(when.date) {
+    every eve: Date {
+      if eve.day_number() + 1 == when.date.day_number() { result == @guardian_on(eve) }
     }
   }
 
-  match when.part {
-    :before_school => @guardian_on(try when.date.plus_days(-1))
-    :after_school => @guardian_on(when.date)
+  if when.part is :after_school { return @guardian_on(when.date) }
+  match @morning_swaps.get(when.date) {
+    some(swap) => @if_current(swap.guardian_id)
+    none => @guardian_the_night_before(when.date)
   }
+}
+
+pub fn Child.guardian_the_night_before(self, date: Date) -> Text? {
+  @guardian_on(try date.plus_days(-1))
 }
 
 // Who has the child after school on `date`, and overnight.
@@ -116,13 +127,14 @@ pub fn Child.start_pattern(edit self, pattern: Pattern, today: Date) {
   @pattern = pattern
 }
 
-// Their days go to nobody, and not to another adult, since that's for the office to decide. They
-// don't get those days back if they're added again.
+// Their days and mornings go to nobody, and not to another adult, since that's for the office to
+// decide. They don't get those back if they're added again.
 pub fn Child.remove_guardian(edit self, id: Str) {
   claim not @has_guardian(id)
   claim every other: Text { @guardians.has(other) == (old @guardians).has(other) }
   claim every slot in 0..14 { @pattern[slot] != id }
   claim every _, swap in @swaps { swap.guardian_id != id }
+  claim every _, swap in @morning_swaps { swap.guardian_id != id }
   claim every _, usual in @days_before_pattern { usual != id }
 
   // Everyone else keeps just the days that they had.
@@ -134,12 +146,25 @@ pub fn Child.remove_guardian(edit self, id: Str) {
     }
   }
 
+  // And just the mornings.
+  claim every when: DayPart {
+    if (old self).guardian_for(when) == id {
+      @guardian_for(when) is none
+    } else {
+      @guardian_for(when) == (old self).guardian_for(when)
+    }
+  }
+
   if edit @guardians.get(id) is some(guardian) { guardian.is_current = false }
   for slot in 0..fortnight.days {
     if @pattern[slot] == id { @pattern[slot] = none }
   }
 
   for _, edit swap in @swaps {
+    if swap.guardian_id == id { swap.guardian_id = none }
+  }
+
+  for _, edit swap in @morning_swaps {
     if swap.guardian_id == id { swap.guardian_id = none }
   }
 

@@ -6,6 +6,7 @@ import ./attention
 import ./cast { Cast, after_earlier_mail, notes_of, subjects_to }
 import ./child { afternoon, march, morning }
 import ./daily
+import ./guardians { Contact }
 import ./main { play }
 import ./replies
 import ./school { set_zone }
@@ -166,5 +167,49 @@ test "a guardian is told when their morning returns without its note" {
     the.undo_swap(march(4))
     expect subjects_to("Dana", since) == [subject]
     expect lines(the.dana) == [(morning(5), "no_longer_applies")]
+  })
+}
+
+// ## Swapped mornings
+
+test "a morning's swap comes before the night's adult, and outlasts swaps of days and patterns" {
+  play(() => {
+    the = Cast()
+    the.swap(march(4), the.add_grandma().1)
+    the.swap_morning(march(5), the.dana_id)
+    _ = the.post_for(morning(5), "Boots")
+    acknowledge_all(the.dana)
+    the.swap(march(4), the.sam_id)
+    the.give_every_day_to(the.sam_id)
+    expect held(the.dana) == ["Boots ✓"] and held(the.sam).is_empty()
+
+    the.office.send(the.undoing_morning_swap(march(5)))
+    expect held(the.dana).is_empty() and held(the.sam) == ["Boots"]
+  })
+}
+
+test "swapping a morning moves its notes, and no others" {
+  play(() => {
+    the = Cast()
+    for when in [afternoon(4), morning(5), afternoon(5), morning(6)] {
+      _ = the.post_for(when, "{when.date.day} {when.part.phrase}")
+    }
+
+    the.swap_morning(march(5), none)
+    expect flagged(the) == ["5 before school"]
+    expect held(the.dana) == ["4 after school", "5 after school", "6 before school"]
+  })
+}
+
+test "a removed guardian's mornings go to nobody, even once they're added again" {
+  play(() => {
+    the = Cast()
+    the.swap_morning(march(10), the.dana_id)
+    _ = (the.post_for(morning(8), "Boots"), the.post_for(morning(10), "Hat"))
+    expect held(the.dana) == ["Boots", "Hat"]
+    the.office.send(Server.guardians.remove(the.maya, the.dana_id))
+    expect flagged(the) == ["Boots", "Hat"]
+    the.office.send(Server.guardians.add(the.maya, the.dana_id, Contact {}))
+    expect flagged(the) == ["Boots", "Hat"] and held(the.dana).is_empty()
   })
 }

@@ -1,7 +1,8 @@
-// Each child's pattern and swapped days, which the office keeps.
+// Each child's pattern, swapped days and swapped mornings, which the office keeps.
 import calls { Edit, Seen }
 import time { Date }
 import server/backend { Now, Tx, User }
+import ../share/day_part { DayPart }
 import ../share/fortnight
 import ./access
 import ./child { Pattern, Reason, Swap }
@@ -33,13 +34,19 @@ export mutation set_pattern(
 
 // ## Swapped days
 
-pub data Day {
-  key date: Date,
-  guardian_id: Text?,
-  usual_guardian_id: Text?,
-  is_swapped: Bool,
-  reason: Text,
+// Who has one part of a day, and who would if that part weren't swapped.
+pub data Turn { guardian_id: Text?, usual_guardian_id: Text?, is_swapped: Bool, reason: Text }
+
+fn Turn.new(guardian_id: Text?, usual_guardian_id: Text?, swapped: Swap?) -> Turn {
+  Turn {
+    guardian_id,
+    usual_guardian_id,
+    is_swapped: swapped is not none,
+    reason: swapped?.reason else "",
+  }
 }
+
+pub data Day { key date: Date, before_school: Turn, after_school: Turn }
 
 pub data Calendar { days: List<Day>, revision: Int }
 
@@ -51,10 +58,16 @@ export query calendar(user: User, db: State, now: Now, child_id: Text, from: Dat
   dates = fortnight.dates_from((from else today).monday(), 2 * fortnight.days)
   days = dates.filter(date => date >= today).map(date => Day {
     date,
-    guardian_id: saved.guardian_on(date),
-    usual_guardian_id: saved.usual_guardian_on(date),
-    is_swapped: saved.swaps.has(date),
-    reason: saved.swaps.get(date)?.reason else "",
+    before_school: Turn(
+      saved.guardian_for(DayPart { date, part: :before_school }),
+      saved.guardian_the_night_before(date),
+      saved.morning_swaps.get(date),
+    ),
+    after_school: Turn(
+      saved.guardian_on(date),
+      saved.usual_guardian_on(date),
+      saved.swaps.get(date),
+    ),
   })
 
   Calendar { days, revision: saved.revision }
@@ -66,8 +79,12 @@ pub data Span { first: Date, last: Date }
 // That's enough for a summer, and stops a mistyped year from swapping every day until then.
 const max_swapped_days = 100
 
+fn check_not_past(date: Date, today: Date) {
+  if date < today { fail calls.invalid("That day has already passed.") }
+}
+
 fn Span.dates(self, today: Date) -> List<Date> {
-  if @first < today { fail calls.invalid("That day has already passed.") }
+  check_not_past(@first, today)
   if @last < @first {
     fail calls.invalid("The last day can't be before the first.")
   }
@@ -110,5 +127,40 @@ export mutation undo_swap(
   var saved = access.child_for_office(db, user, child_id)
   seen.check_unchanged(saved.revision, message: changed_meanwhile)
   for date in span.dates(db.today(tx.now)) { _ = saved.swaps.swap_remove(date) }
+  routing.save_child(edit db, child_id, saved, tx.now)
+}
+
+// ## Swapped mornings
+
+export mutation swap_morning(
+  user: User,
+  edit db: State,
+  edit tx: Tx,
+  child_id: Text,
+  seen: Seen<Int>,
+  date: Date,
+  guardian_id: Text?,
+  reason: Reason,
+) {
+  var saved = access.child_for_office(db, user, child_id)
+  seen.check_unchanged(saved.revision, message: changed_meanwhile)
+  if guardian_id is some(id) { _ = guardians.current(saved, id) }
+  check_not_past(date, db.today(tx.now))
+  saved.morning_swaps[date] = Swap { guardian_id, reason }
+  routing.save_child(edit db, child_id, saved, tx.now)
+}
+
+export mutation undo_morning_swap(
+  user: User,
+  edit db: State,
+  edit tx: Tx,
+  child_id: Text,
+  seen: Seen<Int>,
+  date: Date,
+) {
+  var saved = access.child_for_office(db, user, child_id)
+  seen.check_unchanged(saved.revision, message: changed_meanwhile)
+  check_not_past(date, db.today(tx.now))
+  _ = saved.morning_swaps.swap_remove(date)
   routing.save_child(edit db, child_id, saved, tx.now)
 }

@@ -130,3 +130,78 @@ test "only the office swaps days" {
     }
   })
 }
+
+// ## Swapped mornings
+
+test "the office swaps a morning alone, and then undoes that" with test_tabs {
+  play(() => {
+    the = Cast()
+    (tab, mornings) = (the.office.open_tab("/children/{the.maya}"), css(".morning .name"))
+
+    // Those are the mornings of March 1, 8, 15 and 22, which differ from their days.
+    expect tab.texts(mornings) == ["Nobody", "Dana", "Sam", "Dana"]
+    tab.click(css(".day small", text: "Mar 4"))
+    tab.type("What to swap", "The morning alone")
+    expect not tab.is_visible("Last day of the swap") and not tab.is_visible("Undo the swap")
+    tab.type("Reason (only the office sees this)", "Dentist")
+    tab.click("Swap")
+    expect tab.texts(mornings) == ["Nobody", "Sam", "Dana", "Sam", "Dana"]
+    expect initials(tab) == "DDDDDDDSSSSSSSDDDDDDDSSSSSSS"
+
+    tab.click(css(".day small", text: "Mar 4"))
+    expect tab.texts(css(".who-has"))
+      == ["Sam has this morning, in place of Dana. Reason: Dentist", "Dana has this day."]
+    tab.type("What to swap", "The morning alone")
+    tab.click("Undo the swap")
+    expect tab.texts(mornings) == ["Nobody", "Dana", "Sam", "Dana"]
+  })
+}
+
+test "the calendar names a swapped morning's adult, even if they have the day too" with test_tabs {
+  play(() => {
+    the = Cast()
+    the.swap_morning(march(1), the.dana_id)
+    the.swap_morning(march(8), none)
+    tab = the.office.open_tab("/children/{the.maya}")
+    expect tab.texts(css(".morning .name")) == ["Dana", "Nobody", "Sam", "Dana"]
+  })
+}
+
+test "only the office swaps a morning, from today on, to a guardian, on a current calendar" {
+  play(() => {
+    the = Cast()
+    changes = [the.swapping_morning(march(5), the.sam_id), the.undoing_morning_swap(march(5))]
+    for change in changes {
+      for other in [the.teacher, the.sam] {
+        expect other.send(change) fails e and e.kind is :forbidden
+      }
+    }
+
+    yesterday = Date { year: 2027, month: 2, day: 28 }
+    for change in [
+      the.swapping_morning(yesterday, the.sam_id),
+      the.undoing_morning_swap(yesterday),
+    ] {
+      expect the.office.send(change) fails e and e.message == "That day has already passed."
+    }
+
+    expect the.swap_morning(march(5), the.teacher_id) fails e
+      and e.message == "That adult isn't one of Maya's guardians."
+
+    the.swap(march(4), the.sam_id)
+    for change in changes {
+      expect the.office.send(change) fails e and e.code == "changed_elsewhere"
+    }
+  })
+}
+
+test "if a morning and its night are swapped from the same calendar at once, one is refused" {
+  play(() => {
+    the = Cast()
+    _ = the.post_for(child.morning(5), "Pack boots")
+    swaps = [the.swapping(march(4), the.sam_id), the.swapping_morning(march(5), none)]
+    statuses = tasks.map_index(2, i => the.office.post_call(swaps[i]).status())
+    expect statuses.count(status => status == 200) == 1
+    expect the.board()[0].recipient == if statuses[0] == 200 { "Sam" } else { "" }
+  })
+}

@@ -1,11 +1,12 @@
-// A child's coming weeks, where the office picks a day to swap.
+// A child's coming weeks, where the office picks a day or a morning to swap.
 import calls
 import icons { Icon }
 import locale
 import time { Date }
+import /share/day_part { DayPart, Part }
 import ../../src/child { Reason }
 import ../../src/guardians { ListedGuardian }
-import ../../src/schedule { Calendar, Day, Span }
+import ../../src/schedule { Calendar, Day, Span, Turn }
 import ./guardian_list { color_of }
 import ./parts { Field, Modal }
 import ./pattern_editor { GuardianOptions }
@@ -28,7 +29,7 @@ pub view SwapCalendar(
     <header>
       <hgroup>
         <h2>"Who has them"</h2>
-        <p>"Four weeks from {locale.date(@monday, :long)}. Choose a day to swap it."</p>
+        <p>"Four weeks from {locale.date(@monday, :long)}. Choose a day to swap it, or just its morning."</p>
       </hgroup>
       <div class="row">
         <button
@@ -71,8 +72,10 @@ pub view SwapCalendar(
 }
 
 view DayTile(day: Day, adults: List<ListedGuardian>, is_today: Bool, on.click) {
+  live morning = day.before_school
+
   <button
-    class="plain day adult-{color_of(adults, day.guardian_id)}"
+    class="plain day adult-{color_of(adults, day.after_school.guardian_id)}"
     class.today={is_today}
     style.grid-column="{day.date.weekday()}"
     on.click={on.click()}
@@ -80,8 +83,16 @@ view DayTile(day: Day, adults: List<ListedGuardian>, is_today: Bool, on.click) {
     <small>
       if is_today { "Today" } else { {locale.date(day.date, :month_and_day)} }
     </small>
-    <strong>{name_of(adults, day.guardian_id)}</strong>
-    if day.is_swapped {
+    if @morning.is_swapped or @morning.guardian_id != day.after_school.guardian_id {
+      <small class="morning adult-{color_of(adults, @morning.guardian_id)}">
+        if @morning.is_swapped { <Icon name={icons.arrow_left_right}/> }
+        <span class="wide-only">"Morning: "</span>
+        <span class="narrow-only">"AM "</span>
+        <span class="name">{name_of(adults, @morning.guardian_id)}</span>
+      </small>
+    }
+    <strong>{name_of(adults, day.after_school.guardian_id)}</strong>
+    if day.after_school.is_swapped {
       <small class="mark">
         <Icon name={icons.arrow_left_right}/><span class="wide-only">"Swapped"</span>
       </small>
@@ -90,44 +101,85 @@ view DayTile(day: Day, adults: List<ListedGuardian>, is_today: Bool, on.click) {
 }
 
 view SwapDialog(child_id: Text, day: Day, revision: Int, adults: List<ListedGuardian>, on.close) {
+  var part = Part.after_school
+
+  <Modal title={locale.date(day.date, :full)} on.close={on.close()}>
+    <WhoHas what="this morning" turn={day.before_school} adults={adults}/>
+    <WhoHas what="this day" turn={day.after_school} adults={adults}/>
+    <label>
+      "What to swap"
+      <select value={edit @part}>
+        <option value={Part.after_school.name}>"After school and overnight"</option>
+        <option value={Part.before_school.name}>"The morning alone"</option>
+      </select>
+    </label>
+    <SwapForm
+      key={@part}
+      child_id={child_id}
+      when={DayPart { date: day.date, part: @part }}
+      turn={if @part is :before_school { day.before_school } else { day.after_school }}
+      revision={revision}
+      adults={adults}
+      on.close={on.close()}
+    />
+  </Modal>
+}
+
+view WhoHas(what: Str, turn: Turn, adults: List<ListedGuardian>) {
+  <p class="muted who-has">
+    "{name_of(adults, turn.guardian_id)} has {what}"
+    if turn.is_swapped { ", in place of {name_of(adults, turn.usual_guardian_id)}" }
+    "."
+    if not turn.reason.is_blank() { " Reason: {turn.reason}" }
+  </p>
+}
+
+view SwapForm(child_id: Text, when: DayPart, turn: Turn, revision: Int, adults: List<ListedGuardian>, on.close) {
   live decision = calls.deciding_on(revision)
-  var guardian_id: Text? = adults.first_where(adult => day.guardian_id != adult.id)?.id
-  var last = day.date
+  live is_morning = when.part is :before_school
+  var guardian_id: Text? = adults.first_where(adult => turn.guardian_id != adult.id)?.id
+  var last = when.date
   var reason: Reason = ""
-  live span = Span { first: day.date, last: @last }
+  live span = Span { first: when.date, last: @last }
 
   action undo() {
     skip if running
 
-    await Server.schedule.undo_swap(child_id, @decision.seen, @span)
+    if @is_morning {
+      await Server.schedule.undo_morning_swap(child_id, @decision.seen, when.date)
+    } else {
+      await Server.schedule.undo_swap(child_id, @decision.seen, @span)
+    }
+
     await on.close()
   }
 
-  <Modal title={locale.date(day.date, :full)} on.close={on.close()}>
-    <p class="muted">
-      "{name_of(adults, day.guardian_id)} has this day"
-      if day.is_swapped { ", in place of {name_of(adults, day.usual_guardian_id)}" }
-      "."
-      if not day.reason.is_blank() { " Reason: {day.reason}" }
-    </p>
-    <form
-      on.submit={
+  <form
+    on.submit={
+      if @is_morning {
+        await Server.schedule.swap_morning(child_id, @decision.seen, when.date, @guardian_id, @reason)
+      } else {
         await Server.schedule.swap(child_id, @decision.seen, @span, @guardian_id, @reason)
-        on.close()
       }
-    >
-      <label>
-        "Give it to" <select value={edit @guardian_id}><GuardianOptions adults={adults}/></select>
-      </label>
+
+      on.close()
+    }
+  >
+    <label>
+      "Give it to" <select value={edit @guardian_id}><GuardianOptions adults={adults}/></select>
+    </label>
+    if not @is_morning {
       <Field label="Last day of the swap" type="date" value={edit @last} required/>
-      <Field label="Reason (only the office sees this)" value={edit @reason}/>
-      <footer>
-        <button type="button" on.click={on.close()}>"Cancel"</button>
-        if day.is_swapped {
-          <button type="button" on.click={undo()}>"Back to the pattern"</button>
-        }
-        <button class="primary">"Swap"</button>
-      </footer>
-    </form>
-  </Modal>
+    }
+    <Field label="Reason (only the office sees this)" value={edit @reason}/>
+    <footer>
+      <button type="button" on.click={on.close()}>"Cancel"</button>
+      if turn.is_swapped {
+        <button type="button" on.click={undo()}>
+          if @is_morning { "Undo the swap" } else { "Back to the pattern" }
+        </button>
+      }
+      <button class="primary">"Swap"</button>
+    </footer>
+  </form>
 }
