@@ -10,7 +10,8 @@ import ./note { Kind, Note, Words }
 import ./roles { Role }
 import ./state { State }
 
-// A note that the office passed on for `when` is off. `told` is what they recorded each time.
+// A note that the office passed on for `when` is off. `told` is what they recorded each time, and
+// `now_for` is none if it was withdrawn.
 pub data CallBack {
   note_id: Text,
   round: Int,
@@ -18,9 +19,11 @@ pub data CallBack {
   kind: Kind,
   when: DayPart,
   told: List<Words>,
+  text: Text,
+  now_for: DayPart?,
 }
 
-// `due` are unacknowledged notes for today or earlier, and `coming` are those for later.
+// An unacknowledged note is in `coming` until it's `due`.
 pub data Attention {
   call_backs: List<CallBack>,
   flagged: List<Summary>,
@@ -41,7 +44,7 @@ export query list(user: User, db: State, now: Now) -> Attention {
           and is_to_follow_up(user, saved) {
         if not can_be_opened(db, saved) {
           result.flagged.any(it => it.id == id)
-        } else if saved.date <= db.today(now) {
+        } else if is_due(saved.when(), db.today(now)) {
           result.due.any(it => it.id == id)
         } else {
           result.coming.any(it => it.id == id)
@@ -83,16 +86,43 @@ export query list(user: User, db: State, now: Now) -> Attention {
   }
 
   today = db.today(now)
-  open = access.open_notes(db, user).map(((id, saved)) => board.summarize(db, user, id, saved))
+  summaries = access.open_notes(db, user).map(((id, saved)) => board.summarize(db, user, id, saved))
+  open = summaries.sorted_by(it => it.when().order())
   replied = access.notes_with_unread_replies(db, user)
   prove every (id, saved) in replied { board.summarize(db, user, id, saved) succeeds }
   Attention {
     call_backs: call_backs(db, user, today),
     flagged: open.filter(it => it.status is not :waiting),
-    due: open.filter(it => it.status is :waiting and it.date <= today),
-    coming: open.filter(it => it.status is :waiting and it.date > today),
-    replied: replied.map(((id, saved)) => board.summarize(db, user, id, saved)),
+    due: open.filter(it => it.status is :waiting and days_until_due(it.when(), today) <= 0),
+    coming: open.filter(it => it.status is :waiting and days_until_due(it.when(), today) > 0),
+    replied: mornings_first(replied.map(((id, saved)) => board.summarize(db, user, id, saved))),
   }
+}
+
+// A morning is too late to pack a bag, so its notes are due on the last weekday before.
+fn days_until_due(when: DayPart, today: Date) -> Int {
+  claim (result <= 0) == is_due(when, today)
+
+  days_early = match (when.part, when.date.weekday()) {
+    (:after_school, _) => 0
+    (:before_school, 1) => 3  // Monday
+    (:before_school, 7) => 2  // Sunday
+    (:before_school, _) => 1
+  }
+
+  time.days_between(today, when.date) - days_early
+}
+
+// Leaves notes in the order that they were posted, but moves a morning's up to its day's first.
+fn mornings_first(posted: List<Summary>) -> List<Summary> {
+  claim is_permutation(result, posted)
+
+  var first_ids = Map<Date, Text>()
+  for it in posted { _ = first_ids.get_or_insert(it.date, it.id) }
+  posted.sorted_by(it => {
+    place: Text = if it.part is :before_school { first_ids.get(it.date) else it.id } else { it.id }
+    (place, Int(it.part))
+  })
 }
 
 fn call_backs(db: State, user: User, today: Date) -> List<CallBack> {
@@ -118,6 +148,8 @@ fn call_backs_about(db: State, id: Str, saved: Note, today: Date) -> List<CallBa
     kind: saved.kind,
     when,
     told: saved.told.get(when) else [],
+    text: saved.text,
+    now_for: if saved.is_withdrawn { none } else { saved.when() },
   })
 }
 
@@ -126,12 +158,22 @@ spec fn is_outstanding(saved: Note) -> Bool {
   saved.acknowledged_by is none and not saved.is_withdrawn and not saved.is_passed_on
 }
 
+// A morning's note is due once no weekday is left between today and its day.
+spec fn is_due(when: DayPart, today: Date) -> Bool {
+  if when.part is :after_school { return when.date <= today }
+  every day in today.day_number() + 1..when.date.day_number() { is_weekend(day) }
+}
+
+// Day 2, which is January 3, 1970, was a Saturday.
+spec fn is_weekend(day_number: Int) -> Bool { (day_number - 2).floor_mod(7) < 2 }
+
 spec fn is_to_follow_up(user: User, saved: Note) -> Bool {
   user.role >= Role.office.rank or saved.author_id == user.id
 }
 
 // The office and the author have a row for each coming part of a day that a note was passed on for
-// and is off for, with what the office recorded. There are no other rows.
+// and is off for, with what the office recorded, its words and what became of it. There are no
+// other rows.
 spec fn are_the_call_backs(db: State, user: User, today: Date, rows: [CallBack]) -> Bool {
   every id: Text {
     every when: DayPart {
@@ -159,6 +201,8 @@ spec fn is_about(db: State, saved: Note, today: Date, row: CallBack) -> Bool {
   is_off(saved, row.when, today)
     and saved.told.get(row.when) == row.told
     and row.child == db.child_name(saved.child_id)
+    and row.text == saved.text
+    and if saved.is_withdrawn { row.now_for is none } else { row.now_for == saved.when() }
 }
 
 spec fn is_another_familys(db: State, user: User, saved: Note) -> Bool {

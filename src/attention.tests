@@ -2,7 +2,7 @@ import test_tabs { BrowserTab, css }
 import server/scenarios { Checkpoint, anonymous, as_user, checkpoint, move_clock, wait }
 import ./account { mailed_code }
 import ./cast { Cast, acknowledging, notes_of }
-import ./child { march }
+import ./child { afternoon, march, morning }
 import ./guardians { Contact }
 import ./main { play }
 import ./people { invited }
@@ -46,6 +46,46 @@ test "the office clears a flag by giving the day to someone" with test_tabs {
     tab.click("Swap")
     tab.click("Follow up")
     expect figures(tab) == "0 0 0 0 1" and notes_of(the.sam).size == 1
+  })
+}
+
+test "a morning's note is due from the last weekday before its day" {
+  play(() => {
+    the = Cast()
+    for day in [2, 6, 7, 8, 9] { _ = the.post_for(morning(day), "{day}") }
+    _ = the.post_for(afternoon(8), "8pm")
+    var due_each_day = List<Text>()
+    for _ in 1..=8 {
+      listed = the.office.send(Server.attention.list())
+      expect listed.due.size + listed.coming.size == 6
+      due_each_day.push(listed.due.map(it => it.text).join(" "))
+      move_clock(24h)
+    }
+
+    expect due_each_day == ["2", "2", "2", "2", "2 6 7 8", "2 6 7 8", "2 6 7 8", "2 6 7 8 8pm 9"]
+  })
+}
+
+test "within a day, mornings come first on each list" with test_tabs {
+  play(() => {
+    the = Cast()
+    for when in [afternoon(4), afternoon(3), morning(4), morning(3)] {
+      id = the.post_for(when, "{when.date.day} {when.part.phrase}")
+      the.dana.send(Server.replies.send(id, "Which ones?"))
+    }
+
+    by_day: List<Text> = ["3 before school", "3 after school", "4 before school", "4 after school"]
+    listed = the.office.send(Server.attention.list())
+    expect listed.coming.map(it => it.text) == by_day
+    expect listed.replied.map(it => it.text) == by_day[2..] + by_day[..2]
+    move_clock(24h * 3)
+    expect the.office.send(Server.attention.list()).due.map(it => it.text) == by_day
+
+    the.office.send(Server.guardians.remove(the.maya, the.dana_id))
+    tab = the.office.open_tab("/")
+    expect tab.texts(css(`[aria-label="Flagged to the office"] .what p`)) == by_day
+    expect tab.texts(css(`[aria-label="Flagged to the office"] .who strong`))[2..]
+      == ["Nobody has them that morning", "Nobody has them that day"]
   })
 }
 

@@ -5,7 +5,7 @@ import test_tabs { css }
 import server/scenarios { TestClient, move_clock, wait }
 import ./attention
 import ./cast { Cast, acknowledging }
-import ./child { afternoon, march }
+import ./child { afternoon, march, morning }
 import ./main { play }
 import ./notes { Content }
 import ./people { invited }
@@ -16,7 +16,7 @@ with scenarios, test_tabs
 // Each row under "Tell them it's off" has its child and day, and then whom the office told.
 fn rows(staff: TestClient) -> List<Text> {
   tab = staff.open_tab("/follow-up")
-  texts = tab.texts(css(`section[aria-label="Tell them it's off"] .what > *`))
+  texts = tab.texts(css(`section[aria-label="Tell them it's off"] :is(a, .who small)`))
   tab.close()
   texts
 }
@@ -87,6 +87,40 @@ test "a note that leaves the day has its row until that day has passed" {
     expect rows(the.office) == ["Maya · Today, after school", "Phoned Grandma"]
     move_clock(24h)
     expect rows(the.office).is_empty()
+  })
+}
+
+test "a row has the note's words, and what it's now for or that it was withdrawn" {
+  play(() => {
+    the = Cast()
+    id = the.post_for(morning(8), "Pack boots")
+    move_clock(24h * 4)
+    pass_on(the, id, "Phoned Dana")
+    the.move_to(id, afternoon(8))
+    row = css(`section[aria-label="Tell them it's off"] li > div > :not(button)`)
+    heading = "Maya · Monday, Mar 8, before school"
+    expect the.office.open_tab("/").texts(row)
+      == [heading, "Pack boots", "Now for Monday, Mar 8, after school", "Phoned Dana"]
+
+    reword(the, id)
+    the.withdraw(id)
+    expect the.office.open_tab("/").texts(row)
+      == [heading, "Pack boots!", "Withdrawn", "Phoned Dana"]
+  })
+}
+
+test "each part of a day has a row of its own, with the morning's first" {
+  play(() => {
+    the = Cast()
+    id = the.post_for(afternoon(8), "Pack boots")
+    pass_on(the, id, "Phoned Sam")
+    the.move_to(id, morning(8))
+    pass_on(the, id, "Phoned Dana")
+    the.withdraw(id)
+    sams_row: List<Text> = ["Maya · Monday, Mar 8, after school", "Phoned Sam"]
+    expect rows(the.office) == ["Maya · Monday, Mar 8, before school", "Phoned Dana"] + sams_row
+    the.office.open_tab("/").click("Mark as told: Maya, Monday, Mar 8, before school")
+    expect rows(the.office) == sams_row
   })
 }
 

@@ -67,7 +67,17 @@ view CallBackRow(call: CallBack, me: Me) {
     <KindMark kind={call.kind}/>
     <div class="what">
       <a href="/notes/{call.note_id}">"{call.child} · {@day}"</a>
-      for i, how in call.told key i { <div class="words">{how}</div> }
+      <div class="words muted">{call.text}</div>
+    </div>
+    <div class="who">
+      <strong>
+        if call.now_for is some(when) {
+          "Now for {weekday_and_date(when.date)}, {when.part.phrase}"
+        } else {
+          "Withdrawn"
+        }
+      </strong>
+      for i, how in call.told key i { <small class="words">{how}</small> }
     </div>
     if me.is_office {
       <div class="row actions">
