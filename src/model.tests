@@ -3,12 +3,13 @@
 import calls { Edit, Seen }
 import random
 import server/scenarios { Checkpoint, TestClient, checkpoint, move_clock, wait }
+import ../share/day_part { DayPart }
 import ./access { Wording }
 import ./account { signed_in }
 import ./attention
 import ./board { Summary }
 import ./cast { Cast, notes_of }
-import ./child { afternoon, alternate_weeks, march }
+import ./child { afternoon, alternate_weeks, march, morning }
 import ./children
 import ./daily { Delivery }
 import ./guardians { Contact }
@@ -20,6 +21,25 @@ import ./school { set_zone }
 
 // These are days of March. A week ends on the 7th.
 type Day = Int where 6 <= it <= 9
+
+type Half = am | pm
+
+data Time { day: Day, half: Half }
+
+fn Time.rank(self) -> Int { 2 * @day + Int(@half) }
+
+fn Time.on_server(self) -> DayPart {
+  if @half is :am { morning(@day) } else { afternoon(@day) }
+}
+
+fn every_time() -> List<Time> {
+  var times = List<Time>()
+  for day in 6..=9 {
+    times.extend([Time { day, half: :am }, Time { day, half: :pm }])
+  }
+
+  times
+}
 
 table Adult | title: Str {
   dana      | "Dana"
@@ -46,23 +66,27 @@ table Staff | as_guardian: Adult? {
   pat       | :pat
 }
 
-// One of the five notes that every run opens with, so that several steps meet on the same one.
-type Which = Int where 0 <= it <= 4
+// One of the seven notes that every run opens with, so that several steps meet on the same one.
+type Which = Int where 0 <= it <= 6
 
 const opening: List<Step> = [
-  :post(:tess, :maya, 8), :post(:tess, :maya, 6), :post(:theo, :maya, 7), :post(:tess, :ben, 7),
-  :post(:olive, :maya, 8), :look(:dana), :look(:sam), :look(:tess),
+  :post(:tess, :maya, 8, :pm), :post(:tess, :maya, 6, :pm), :post(:theo, :maya, 7, :pm),
+  :post(:tess, :ben, 7, :pm), :post(:olive, :maya, 8, :pm), :post(:tess, :maya, 8, :am),
+  :post(:tess, :maya, 6, :am), :look(:dana), :look(:sam), :look(:tess),
 ]
 
 type Step =
-  | post(Staff, Kid, Day)
+  | post(Staff, Kid, Day, Half)
   | change_day(Which, Day)
+  | change_part(Which)
   | reword(Which)
   | withdraw(Which)
   | pass_on(Which)
-  | mark_told(Staff, Which, Day)
+  | mark_told(Staff, Which, Day, Half)
   | swap(Kid, Day, Adult?)
   | undo_swap(Kid, Day)
+  | swap_morning(Kid, Day, Adult?)
+  | undo_morning_swap(Kid, Day)
   | trade_weeks(Kid)
   | remove_or_add_back(Kid, Adult)
   | disable_or_enable(Parent)
@@ -83,8 +107,9 @@ data ModelNote {
   id: Text,
   author: Staff,
   kid: Kid,
-  day: Day,
+  time: Time,
   holder: Adult?,
+  text: Text = "Boots",
   is_on_screen: Bool = false,
   is_acknowledged: Bool = false,
   is_passed_on: Bool = false,
@@ -93,11 +118,11 @@ data ModelNote {
 
 fn ModelNote.is_open(self) -> Bool { not (@is_acknowledged or @is_passed_on or @is_withdrawn) }
 
-// An adult had a note for `day`, and it hasn't come back to them on that day.
-data Loss { adult: Adult, note_id: Text, kid: Kid, day: Day, is_by_change_of_day: Bool }
+// An adult had a note for `time`, and it hasn't come back to them for that time.
+data Loss { adult: Adult, note_id: Text, kid: Kid, time: Time, is_by_change_of_day: Bool }
 
-// The office told someone about a note for `day`, and hasn't told them that it's off.
-data Call { note_id: Text, day: Day, how: Text }
+// The office told someone about a note for `time`, and hasn't told them that it's off.
+data Call { note_id: Text, time: Time, how: Text }
 
 data ModelMessage { note_id: Text, thread: Adult, text: Text, is_answer: Bool }
 
@@ -109,9 +134,11 @@ data Model {
   traded: Set<Kid> = Set(),
   weeks: Map<Kid, (Adult?, Adult?)> = Map(),
   swaps: Map<(Kid, Int), Adult?> = Map(),
+  morning_swaps: Map<(Kid, Int), Adult?> = Map(),
+  nights_gone_by: Map<(Kid, Int), Adult?> = Map(),  // This is written down as each day ends.
   notes: List<ModelNote> = [],
   screens: Map<Adult, List<Delivery>> = Map(),
-  ever_had: Set<(Adult, Text, Kid, Day)> = Set(),
+  ever_had: Set<(Adult, Text, Kid, Time)> = Set(),
   losses: List<Loss> = [],
   calls: List<Call> = [],
   messages: List<ModelMessage> = [],
@@ -127,11 +154,22 @@ fn Model.new() -> Model {
     model.set_weeks(kid)
   }
 
+  model.turn_the_calendar()
+
   model
 }
 
 fn Model.today(self) -> Int {
   if @is_a_day_behind { @day_in_utc - 1 } else { @day_in_utc }
+}
+
+// Writes down who had each day that has ended, and forgets any that a time zone has reopened.
+fn Model.turn_the_calendar(edit self) {
+  today = @today()
+  @nights_gone_by.retain((key, _) => key.1 < today)
+  for kid in Kid.all {
+    for day in 5..today { @nights_gone_by[(kid, day)] = @who_has_night(kid, day) }
+  }
 }
 
 fn Model.is_guardian(self, kid: Kid, adult: Adult) -> Bool { @guardians.get((kid, adult)) == true }
@@ -161,7 +199,13 @@ fn Model.remove_guardian(edit self, kid: Kid, adult: Adult) {
   @guardians[(kid, adult)] = false
   (earlier, later) = @weeks_of(kid)
   @weeks[kid] = (other_than(adult, earlier), other_than(adult, later))
-  for key, edit to in @swaps {
+  take_away(edit @swaps, kid, adult)
+  take_away(edit @morning_swaps, kid, adult)
+  take_away(edit @nights_gone_by, kid, adult)
+}
+
+fn take_away(edit days: Map<(Kid, Int), Adult?>, kid: Kid, adult: Adult) {
+  for key, edit to in days {
     if key.0 == kid { to = other_than(adult, to) }
   }
 }
@@ -170,7 +214,13 @@ fn other_than(removed: Adult, adult: Adult?) -> Adult? {
   if adult == removed { none } else { adult }
 }
 
-fn Model.who_has(self, kid: Kid, day: Day) -> Adult? {
+fn Model.who_has(self, kid: Kid, time: Time) -> Adult? {
+  if time.half is :pm { return @who_has_night(kid, time.day) }
+  @morning_swaps.get((kid, time.day)) else @who_has_night(kid, time.day - 1)
+}
+
+fn Model.who_has_night(self, kid: Kid, day: Int) -> Adult? {
+  if @nights_gone_by.get((kid, day)) is some(had_by) { return had_by }
   if @swaps.get((kid, day)) is some(swapped_to) { return swapped_to }
   (earlier, later) = @weeks_of(kid)
   if day <= 7 { earlier } else { later }
@@ -178,26 +228,26 @@ fn Model.who_has(self, kid: Kid, day: Day) -> Adult? {
 
 fn Model.move_notes(edit self) {
   for i in 0..@notes.size {
-    (kid, day) = (@notes[i].kid, @notes[i].day)
-    if @can_change(i) and @notes[i].holder != @who_has(kid, day) { @send_again(i, day) }
+    (kid, time) = (@notes[i].kid, @notes[i].time)
+    if @can_change(i) and @notes[i].holder != @who_has(kid, time) { @send_again(i, time) }
   }
 }
 
 fn Model.can_change(self, i: Int) -> Bool {
-  @notes[i].day >= @today() and not @notes[i].is_withdrawn
+  @notes[i].time.day >= @today() and not @notes[i].is_withdrawn
 }
 
-fn Model.send_again(edit self, i: Int, day: Day) {
+fn Model.send_again(edit self, i: Int, time: Time) {
   was = copy @notes[i]
-  (kid, holder) = (was.kid, @who_has(was.kid, day))
-  @notes[i] = ModelNote { id: was.id, author: was.author, kid, day, holder }
-  @mail(holder, "A note about {kid.title} for {day_name(day)}")
-  if holder is some(adult) { _ = @ever_had.add((adult, was.id, kid, day)) }
-  @losses.retain(it => it.note_id != was.id or it.adult != holder or it.day != day)
-  if was.holder is some(adult) and (adult != holder or day != was.day) {
-    is_by_change_of_day = day != was.day
-    @losses.push(Loss { adult, note_id: was.id, kid, day: was.day, is_by_change_of_day })
-    if is_by_change_of_day { @mail_change_of_plan(adult, kid, was.day) }
+  (kid, holder) = (was.kid, @who_has(was.kid, time))
+  @notes[i] = ModelNote { id: was.id, author: was.author, kid, time, holder, text: was.text }
+  @mail(holder, "A note about {kid.title} for {time.in_subject()}")
+  if holder is some(adult) { _ = @ever_had.add((adult, was.id, kid, time)) }
+  @losses.retain(it => it.note_id != was.id or it.adult != holder or it.time != time)
+  if was.holder is some(adult) and (adult != holder or time != was.time) {
+    is_by_change_of_day = time != was.time
+    @losses.push(Loss { adult, note_id: was.id, kid, time: was.time, is_by_change_of_day })
+    if is_by_change_of_day { @mail_change_of_plan(adult, kid, was.time) }
   }
 }
 
@@ -205,8 +255,19 @@ fn Model.mail(edit self, to: Adult?, subject: Text) {
   if to is some(adult) and not @disabled.has(adult) { @mails.push((adult, subject)) }
 }
 
-fn Model.mail_change_of_plan(edit self, to: Adult?, kid: Kid, day: Day) {
-  @mail(to, "A change of plan for {kid.title} on {day_name(day)}")
+fn Model.mail_change_of_plan(edit self, to: Adult?, kid: Kid, time: Time) {
+  @mail(to, "A change of plan for {kid.title} on {time.in_subject()}")
+}
+
+fn Time.in_subject(self) -> Text {
+  if @half is :am { "{day_name(@day)}, before school" } else { day_name(@day) }
+}
+
+// The last weekday before the 6th, 7th and 8th is Friday the 5th.
+table due_from(half: Half, day: Day) -> Int {
+  :pm | _     => day
+  :am | 6..=8 => 5
+  :am | 9     => 8
 }
 
 table day_name(day: Day) -> Str {
@@ -216,27 +277,27 @@ table day_name(day: Day) -> Str {
   9 => "Tuesday, March 9"
 }
 
-// The days under which an adult's list has a line with that wording about the child.
-fn Model.days_with_line(self, adult: Adult, kid: Kid, wording: Wording) -> List<Day> {
+// The times under which an adult's list has a line with that wording about the child.
+fn Model.times_with_line(self, adult: Adult, kid: Kid, wording: Wording) -> List<Time> {
   if not @is_guardian(kid, adult) { return [] }
   theirs = @losses.filter(it => it.adult == adult and it.kid == kid and @wording_of(it) == wording)
-  Set.of(theirs.map(it => it.day)).keys().filter(day => day >= @today()).sorted()
+  every_time().filter(time => time.day >= @today() and theirs.any(it => it.time == time))
 }
 
 fn Model.wording_of(self, loss: Loss) -> Wording {
   if loss.is_by_change_of_day { return :moved }
-  if @who_has(loss.kid, loss.day) == loss.adult { :no_longer_applies } else { :no_longer_yours }
+  if @who_has(loss.kid, loss.time) == loss.adult { :no_longer_applies } else { :no_longer_yours }
 }
 
 // The notes that were lost with a coming day which is that adult's again.
 fn Model.returned_without_note(self) -> List<Loss> {
-  @losses.filter(it => it.day >= @today() and @wording_of(it) is :no_longer_applies)
+  @losses.filter(it => it.time.day >= @today() and @wording_of(it) is :no_longer_applies)
 }
 
 // What the office recorded about those who still expect the note on a coming day that it isn't for.
-fn Model.misinformed(self, about: ModelNote, day: Day) -> List<Text> {
-  if day < @today() or (about.day == day and not about.is_withdrawn) { return [] }
-  @calls.filter(it => it.note_id == about.id and it.day == day).map(it => it.how)
+fn Model.misinformed(self, about: ModelNote, time: Time) -> List<Text> {
+  if time.day < @today() or (about.time == time and not about.is_withdrawn) { return [] }
+  @calls.filter(it => it.note_id == about.id and it.time == time).map(it => it.how)
 }
 
 fn follows_up(member: Staff, it: ModelNote) -> Bool {
@@ -324,29 +385,41 @@ fn Stage.author_of(self, written: ModelNote) -> Cast { @about(written.kid, autho
 fn Model.apply(edit self, edit stage: Stage, step: Step) {
   (office, already_returned) = (copy stage.the.office, @returned_without_note())
   match step {
-    :post(author, kid, day) if day < @today() =>
-      expect stage.about(kid, author: author).post(march(day), "Boots") fails _
-    :post(author, kid, day) => {
-      id = stage.about(kid, author: author).post(march(day), "Boots")
-      @notes.push(ModelNote { id, author, kid, day, holder: none })
-      @send_again(@notes.size - 1, day)
+    :post(author, kid, day, half) if day < @today() => expect stage.about(kid, author: author)
+      .post_for(Time { day, half }.on_server(), "Boots") fails _
+    :post(author, kid, day, half) => {
+      time = Time { day, half }
+      id = stage.about(kid, author: author).post_for(time.on_server(), "Boots")
+      @notes.push(ModelNote { id, author, kid, time, holder: none })
+      @send_again(@notes.size - 1, time)
     }
     :change_day(i, day) if day < @today() or not @can_change(i) =>
       expect stage.author_of(@notes[i]).change_day(@notes[i].id, march(day)) fails _
     :change_day(i, day) => {
       stage.author_of(@notes[i]).change_day(@notes[i].id, march(day))
-      if day != @notes[i].day { @send_again(i, day) }
+      if day != @notes[i].time.day { @send_again(i, Time { day, half: @notes[i].time.half }) }
+    }
+    :change_part(i) => {
+      was = copy @notes[i]
+      time = Time { day: was.time.day, half: if was.time.half is :am { :pm } else { :am } }
+      if @can_change(i) {
+        stage.author_of(was).move_to(was.id, time.on_server())
+        @send_again(i, time)
+      } else {
+        expect stage.author_of(was).move_to(was.id, time.on_server()) fails e and e.kind is :invalid
+      }
     }
     :reword(i) => if @can_change(i) {
       was = stage.the.content_of(@notes[i].id)
       change = Edit.of(was, Content { ..was, text: was.text + "!" })
       _ = stage.staff(@notes[i].author).send(Server.notes.update(@notes[i].id, change))
-      @send_again(i, @notes[i].day)
+      @notes[i].text += "!"
+      @send_again(i, copy @notes[i].time)
     }
     :withdraw(i) => {
       was = copy @notes[i]
       stage.author_of(was).withdraw(was.id)
-      if @can_change(i) { @mail_change_of_plan(was.holder, was.kid, was.day) }
+      if @can_change(i) { @mail_change_of_plan(was.holder, was.kid, was.time) }
       @notes[i].is_withdrawn = true
     }
     :pass_on(i) => {
@@ -356,12 +429,13 @@ fn Model.apply(edit self, edit stage: Stage, step: Step) {
       if @notes[i].is_open() {
         office.send(passing_on)
         @notes[i].is_passed_on = true
-        @calls.push(Call { note_id: @notes[i].id, day: @notes[i].day, how })
+        @calls.push(Call { note_id: @notes[i].id, time: @notes[i].time, how })
       } else {
         expect office.send(passing_on) fails e and e.kind is :invalid
       }
     }
-    :mark_told(member, i, day) => @mark_told(stage, member, copy @notes[i], day)
+    :mark_told(member, i, day, half) =>
+      @mark_told(stage, member, copy @notes[i], Time { day, half })
     :swap(kid, day, _) | :undo_swap(kid, day) if day < @today() =>
       expect stage.about(kid).swap(march(day), none) fails _
     :swap(kid, day, some(adult)) if not @is_guardian(kid, adult) =>
@@ -373,6 +447,22 @@ fn Model.apply(edit self, edit stage: Stage, step: Step) {
     :undo_swap(kid, day) => {
       stage.about(kid).undo_swap(march(day))
       _ = @swaps.swap_remove((kid, day))
+    }
+    :swap_morning(kid, day, _) if day < @today() =>
+      expect stage.about(kid).swap_morning(march(day), none) fails e and e.kind is :invalid
+    :swap_morning(kid, day, some(adult)) if not @is_guardian(kid, adult) => expect stage.about(kid)
+        .swap_morning(march(day), stage.id(adult)) fails e
+      and e.kind is :invalid
+    :swap_morning(kid, day, to) => {
+      stage.about(kid).swap_morning(march(day), to.map(adult => stage.id(adult)))
+      @morning_swaps[(kid, day)] = to
+    }
+    :undo_morning_swap(kid, day) if day < @today() => expect office.send(
+      stage.about(kid).undoing_morning_swap(march(day))
+    ) fails e and e.kind is :invalid
+    :undo_morning_swap(kid, day) => {
+      office.send(stage.about(kid).undoing_morning_swap(march(day)))
+      _ = @morning_swaps.swap_remove((kid, day))
     }
     :trade_weeks(kid) => {
       if @traded.has(kid) { _ = @traded.swap_remove(kid) } else { _ = @traded.add(kid) }
@@ -433,22 +523,23 @@ fn Model.apply(edit self, edit stage: Stage, step: Step) {
     }
   }
 
+  @turn_the_calendar()
   @move_notes()
   for loss in @returned_without_note() {
-    if not already_returned.has(loss) { @mail_change_of_plan(loss.adult, loss.kid, loss.day) }
+    if not already_returned.has(loss) { @mail_change_of_plan(loss.adult, loss.kid, loss.time) }
   }
 }
 
-fn Model.mark_told(edit self, stage: Stage, member: Staff, about: ModelNote, day: Day) {
+fn Model.mark_told(edit self, stage: Stage, member: Staff, about: ModelNote, time: Time) {
   round = stage.the.office.send(Server.board.details(about.id)).summary.round
-  marking = Server.attention.mark_told(about.id, Seen.of(round), afternoon(day))
+  marking = Server.attention.mark_told(about.id, Seen.of(round), time.on_server())
   if member is :tess | :theo {
     expect stage.staff(member).send(marking) fails e and e.kind is :forbidden
-  } else if @misinformed(about, day).is_empty() {
+  } else if @misinformed(about, time).is_empty() {
     expect stage.staff(member).send(marking) fails e and e.kind is :invalid
   } else {
     stage.staff(member).send(marking)
-    @calls.retain(it => it.note_id != about.id or it.day != day)
+    @calls.retain(it => it.note_id != about.id or it.time != time)
   }
 }
 
@@ -509,24 +600,31 @@ fn Model.check_list(self, stage: Stage, adult: Adult) {
 
   listed = stage.client(adult).send(Server.daily.list(false))
   expect listed.today == march(@today())
-  expected = @notes.filter(it => @holds(adult, it)).sorted_by(it => it.day)
-  expect listed.notes.map(it => (it.delivery.note_id, it.child, it.when.date, it.is_acknowledged))
-    == expected.map(it => (it.id, Text(it.kid.title), march(it.day), it.is_acknowledged))
+  expected = @notes.filter(it => @holds(adult, it)).sorted_by(it => it.time.rank())
+  expect listed.notes.map(it => (it.delivery.note_id, it.child, it.when, it.is_acknowledged))
+    == expected.map(it => (it.id, Text(it.kid.title), it.time.on_server(), it.is_acknowledged))
   expect listed.notes.map(it => as_thread(it.messages)) == expected.map(it => @thread(it.id, adult))
 
+  for mine in listed.children {
+    kid = Kid.all.first_where(it => it.title == mine.name) else panic("there are no others")
+    for time in every_time().filter(it => it.day >= @today()) {
+      expect mine.parts.has(time.on_server()) == (@who_has(kid, time) == adult)
+    }
+  }
+
   // Whatever the rules for lines are, a note never just vanishes from a day that's theirs.
-  for (had_by, id, kid, day) in @ever_had {
-    if had_by != adult or day < @today() or @who_has(kid, day) != adult { continue }
-    expect listed.notes.any(it => it.delivery.note_id == id and it.when.date == march(day))
-      or listed.moved_away.any(it => it.child == kid.title and it.when.date == march(day))
+  for (had_by, id, kid, time) in @ever_had {
+    if had_by != adult or time.day < @today() or @who_has(kid, time) != adult { continue }
+    expect listed.notes.any(it => it.delivery.note_id == id and it.when == time.on_server())
+      or listed.moved_away.any(it => it.child == kid.title and it.when == time.on_server())
   }
 
   // An adult who has lost a note is told about each day that they had it for, and about no other.
   for kid in Kid.all {
     for wording in Wording.all {
       shown = listed.moved_away.filter(it => it.child == kid.title and it.wording == wording)
-      expect shown.map(it => it.when.date)
-        == @days_with_line(adult, kid, wording).map(day => march(day))
+      expect shown.map(it => it.when)
+        == @times_with_line(adult, kid, wording).map(time => time.on_server())
     }
   }
 }
@@ -534,28 +632,50 @@ fn Model.check_list(self, stage: Stage, adult: Adult) {
 fn ids_in(listed: [Summary]) -> List<Text> { listed.map(it => it.id) }
 
 fn Model.check_follow_up(self, stage: Stage, member: Staff) {
-  open = @notes.filter(it => follows_up(member, it) and it.is_open()).sorted_by(it => it.day)
+  open =
+    @notes.filter(it => follows_up(member, it) and it.is_open()).sorted_by(it => it.time.rank())
   waiting = open.filter(it => @can_be_opened(it))
   listed = stage.staff(member).send(Server.attention.list())
   expect ids_in(listed.flagged) == open.filter(it => not @can_be_opened(it)).map(it => it.id)
-  expect ids_in(listed.due) == waiting.filter(it => it.day <= @today()).map(it => it.id)
-  expect ids_in(listed.coming) == waiting.filter(it => it.day > @today()).map(it => it.id)
+  expect ids_in(listed.due)
+    == waiting.filter(it => due_from(it.time.half, it.time.day) <= @today()).map(it => it.id)
+  expect ids_in(listed.coming)
+    == waiting.filter(it => due_from(it.time.half, it.time.day) > @today()).map(it => it.id)
 
-  var call_backs = List<Text>()
-  for day in 6..=9 {
+  var call_backs = List<(Text, DayPart, DayPart?)>()
+  for time in every_time() {
     for about in @notes.filter(it => follows_up(member, it)) {
-      told = @misinformed(about, day)
+      told = @misinformed(about, time)
       if not told.is_empty() {
-        call_backs.push("{about.id} {about.kid.title} {march(day)} {told.join(", ")}")
+        now_for: DayPart? = if about.is_withdrawn { none } else { about.time.on_server() }
+        call_backs.push(
+          ("{about.id} {about.kid.title} {about.text} {told.join(", ")}", time.on_server(), now_for)
+        )
       }
     }
   }
 
-  expect listed.call_backs.map(it => "{it.note_id} {it.child} {it.when.date} {it.told.join(", ")}")
-    == call_backs
+  expect listed.call_backs.map(
+    it => ("{it.note_id} {it.child} {it.text} {it.told.join(", ")}", it.when, it.now_for)
+  ) == call_backs
 
   replied = @notes.filter(it => Adult.all.any(adult => @unread.has((it.id, adult))))
-  expect ids_in(listed.replied) == replied.filter(it => @reads_replies(member, it)).map(it => it.id)
+  expect ids_in(listed.replied)
+    == in_order_of_replies(replied.filter(it => @reads_replies(member, it)))
+}
+
+// That's the order they were posted in, with all of a day's mornings where its first note is.
+fn in_order_of_replies(posted: [ModelNote]) -> List<Text> {
+  var ids = Set<Text>()
+  for next in posted {
+    for it in posted.filter(it => it.time == Time { day: next.time.day, half: :am }) {
+      _ = ids.add(it.id)
+    }
+
+    _ = ids.add(next.id)
+  }
+
+  ids.keys()
 }
 
 fn Model.check_threads(self, stage: Stage, member: Staff, about: ModelNote) {
@@ -585,7 +705,7 @@ fn Model.check_board(self, stage: Stage) {
   listed = stage.the.office.send(Server.board.list(march(1)))
   expect listed.map(it => "{it.id} {it.recipient} {it.status.name}")
     == @notes
-      .sorted_by(it => it.day)
+      .sorted_by(it => it.time.rank())
       .map(it => "{it.id} {it.holder?.title else ""} {@status_of(it)}")
 }
 
@@ -622,7 +742,7 @@ test "every list and email matches the model" (steps: Steps) with scenarios {
 fn every_step(kid: Kid) -> List<Step> {
   var steps: List<Step> = [:trade_weeks(kid), :sleep]
   for day in 6..=9 {
-    steps.extend([:post(:tess, kid, day), :undo_swap(kid, day), :swap(kid, day, none)])
+    steps.extend([:post(:tess, kid, day, :pm), :undo_swap(kid, day), :swap(kid, day, none)])
     for adult in [kid.first, kid.second] {
       steps.extend([:swap(kid, day, adult), :look(adult), :acknowledge_what_was_seen(adult)])
     }
@@ -708,12 +828,12 @@ test "they still match when notes that were passed on keep leaving their days an
     for day in 7..=9 {
       steps.extend([:change_day(i, day), :change_day(i, day), :pass_on(i), :pass_on(i)])
       steps.extend([:swap(:maya, day, none), :reword(i)])
-      steps.extend([:mark_told(:olive, i, day), :mark_told(:theo, i, day)])
+      steps.extend([:mark_told(:olive, i, day, :pm), :mark_told(:theo, i, day, :pm)])
     }
   }
 
   rng.shuffle(edit steps)
-  play(() => compare(steps + [:withdraw(2), :mark_told(:pat, 2, 9), :sleep, :sleep]))
+  play(() => compare(steps + [:withdraw(2), :mark_told(:pat, 2, 9, :pm), :sleep, :sleep]))
 }
 
 test "they still match when guardians come and go, and the time zone changes" with scenarios {
@@ -758,4 +878,64 @@ test "they still match when replied-to notes move among guardians who are staff"
 
   rng.shuffle(edit steps)
   play(() => compare(steps))
+}
+
+// ## Mornings
+
+fn every_morning_step() -> List<Step> {
+  var steps: List<Step> = [:trade_weeks(:maya), :trade_weeks(:maya), :sleep]
+  for day in 6..=9 {
+    steps.extend([
+      :post(:tess, :maya, day, :am),
+      :undo_morning_swap(:maya, day),
+      :undo_swap(:maya, day),
+    ])
+    for to in [some(Adult.dana), :sam, none] {
+      steps.extend([:swap_morning(:maya, day, to), :swap(:maya, day, to)])
+    }
+  }
+
+  for adult in [Adult.dana, :sam] {
+    steps.extend([:look(adult), :acknowledge_what_was_seen(adult)])
+  }
+
+  steps
+}
+
+test "they still match when mornings and days are swapped, and guardians come and go"
+    with scenarios {
+  set_time_limit(5m)
+  var steps = every_morning_step(), rng = random.new(each(1, 2, 3, 4, 5, 6))
+  for adult in [Adult.dana, :sam] {
+    steps.extend([:remove_or_add_back(:maya, adult), :remove_or_add_back(:maya, adult)])
+    steps.extend([:change_zone, :trade_weeks(:maya)])
+  }
+
+  rng.shuffle(edit steps)
+  play(() => compare(steps))
+}
+
+test "they still match when notes keep changing their part, and are passed on and replied to"
+    with scenarios {
+  set_time_limit(5m)
+  var steps = every_morning_step(), rng = random.new(each(1, 2, 3, 4))
+  for i in [0, 5, 6] {
+    steps.extend([:change_part(i), :change_part(i), :change_day(i, 8), :everyone_replies(i)])
+    steps.extend([:pass_on(i), :pass_on(i), :mark_told(:olive, i, 8, :am)])
+  }
+
+  rng.shuffle(edit steps)
+  play(() => compare(steps + [:withdraw(5), :mark_told(:pat, 5, 8, :pm)]))
+}
+
+test "they still match however new patterns, midnights and time zones follow each other"
+    with scenarios {
+  set_time_limit(5m)
+  steps: List<Step> = [:trade_weeks(:maya), :sleep, :change_zone]
+  chosen: List<Step> = [each(steps), each(steps), each(steps)]
+  play(
+    () => compare(
+      [:post(:tess, :maya, 7, :am), :trade_weeks(:maya)] + chosen + [:trade_weeks(:maya)]
+    )
+  )
 }
