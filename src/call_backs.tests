@@ -100,7 +100,7 @@ test "a row has the note's words, and what it's now for or that it was withdrawn
     row = css(`section[aria-label="Tell them it's off"] li > div > :not(button)`)
     heading = "Maya · Monday, Mar 8, before school"
     expect the.office.open_tab("/").texts(row)
-      == [heading, "Pack boots", "Now for Monday, Mar 8, after school", "Phoned Dana"]
+      == [heading, "Pack boots", "Now for: Monday, Mar 8, after school", "Phoned Dana"]
 
     reword(the, id)
     the.withdraw(id)

@@ -150,7 +150,7 @@ test "the office swaps a morning alone, and then undoes that" with test_tabs {
 
     tab.click(css(".day small", text: "Mar 4"))
     expect tab.texts(css(".who-has"))
-      == ["Sam has this morning, in place of Dana. Reason: Dentist", "Dana has this day."]
+      == ["Sam has the morning, in place of Dana. Reason: Dentist", "Dana has this day."]
     tab.type("What to swap", "The morning alone")
     tab.click("Undo the swap")
     expect tab.texts(mornings) == ["Nobody", "Dana", "Sam", "Dana"]

@@ -72,7 +72,7 @@ view CallBackRow(call: CallBack, me: Me) {
     <div class="who">
       <strong>
         if call.now_for is some(when) {
-          "Now for {weekday_and_date(when.date)}, {when.part.phrase}"
+          "Now for: {day_and_part(when.date, when.part, me.today)}"
         } else {
           "Withdrawn"
         }

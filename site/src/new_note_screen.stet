@@ -66,7 +66,7 @@ view NewNoteScreen() at "/new-note" in Shell {
       </fieldset>
       <fieldset>
         <legend>"Part of the day"</legend>
-        <div class="row">
+        <div class="row parts">
           for choice in Part.all {
             <label>
               // Clicking the one that's already on is a choice too, though it's no change.

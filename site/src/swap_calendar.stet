@@ -104,8 +104,10 @@ view SwapDialog(child_id: Text, day: Day, revision: Int, adults: List<ListedGuar
   var part = Part.after_school
 
   <Modal title={locale.date(day.date, :full)} on.close={on.close()}>
-    <WhoHas what="this morning" turn={day.before_school} adults={adults}/>
-    <WhoHas what="this day" turn={day.after_school} adults={adults}/>
+    <div>
+      <WhoHas what="the morning" turn={day.before_school} adults={adults}/>
+      <WhoHas what="this day" turn={day.after_school} adults={adults}/>
+    </div>
     <label>
       "What to swap"
       <select value={edit @part}>
