@@ -103,7 +103,9 @@ view NoteRow(note: Summary, me: Me) {
     </div>
     <div class="who">
       match note.status {
-        :nobody if note.part is :before_school => <strong class="danger">"Nobody has them that morning"</strong>
+        :nobody if note.part is :before_school => <strong class="danger">
+          "Nobody has them that morning"
+        </strong>
         :nobody => <strong class="danger">"Nobody has them that day"</strong>
         :unreachable => <strong class="danger">"{note.recipient} can't open it"</strong>
         _ if note.recipient.is_empty() => <strong>"With the office"</strong>

@@ -51,7 +51,10 @@ fn whom_they_have(list: DailyList) -> Text? {
   })
 
   all_day = names_with(list, Part.all)
-  if not all_day.is_empty() { return locale.list(["{locale.list(all_day)} today"] + for_one_part) }
+  if not all_day.is_empty() {
+    return locale.list(["{locale.list(all_day)} today"] + for_one_part)
+  }
+
   if for_one_part.is_empty() { none } else { "{locale.list(for_one_part)} today" }
 }
 

@@ -48,7 +48,11 @@ view DayCell(child: MyChild, date: Date, notes: List<MyNote>) {
 
   live label = "{weekday_and_date(date)}: {@whose}"
 
-  <li class.morning={@mine.has(:before_school)} class.afternoon={@mine.has(:after_school)} data-tip={@label}>
+  <li
+    class.morning={@mine.has(:before_school)}
+    class.afternoon={@mine.has(:after_school)}
+    data-tip={@label}
+  >
     <span class="sr-only">{@label}</span>
     if @waiting > 0 {
       <span class="count" role="img" aria-label="{@waiting} to acknowledge">"{@waiting}"</span>

@@ -19,7 +19,9 @@ pub view NewNoteLink() {
 }
 
 // Whoever has the child in the morning packs their bag.
-fn usual_part(kind: Kind) -> Part { if kind is :bring { :before_school } else { :after_school } }
+fn usual_part(kind: Kind) -> Part {
+  if kind is :bring { :before_school } else { :after_school }
+}
 
 view NewNoteScreen() at "/new-note" in Shell {
   live me = await Server.account.me()
@@ -88,7 +90,10 @@ view NewNoteScreen() at "/new-note" in Shell {
       </label>
       <footer><button class="primary">"Post"</button></footer>
     </form>
-    <Recipients child_ids={@chosen.map(it => it.value)} when={DayPart { date: @date, part: @part }}/>
+    <Recipients
+      child_ids={@chosen.map(it => it.value)}
+      when={DayPart { date: @date, part: @part }}
+    />
   </div>
 }
 

@@ -22,7 +22,9 @@ pub view PatternEditor(
   <section>
     <hgroup>
       <h2>"Two-week pattern"</h2>
-      <p>"This week and next, repeating from today on. Swapped days and mornings stay as they are."</p>
+      <p>
+        "This week and next, repeating from today on. Swapped days and mornings stay as they are."
+      </p>
     </hgroup>
     <QuickFill adults={adults} today={today} on.fill={@draft.set(value)} key={adults.size}/>
     <form

@@ -29,7 +29,9 @@ pub view SwapCalendar(
     <header>
       <hgroup>
         <h2>"Who has them"</h2>
-        <p>"Four weeks from {locale.date(@monday, :long)}. Choose a day to swap it, or just its morning."</p>
+        <p>
+          "Four weeks from {locale.date(@monday, :long)}. Choose a day to swap it, or just its morning."
+        </p>
       </hgroup>
       <div class="row">
         <button
@@ -136,7 +138,14 @@ view WhoHas(what: Str, turn: Turn, adults: List<ListedGuardian>) {
   </p>
 }
 
-view SwapForm(child_id: Text, when: DayPart, turn: Turn, revision: Int, adults: List<ListedGuardian>, on.close) {
+view SwapForm(
+  child_id: Text,
+  when: DayPart,
+  turn: Turn,
+  revision: Int,
+  adults: List<ListedGuardian>,
+  on.close,
+) {
   live decision = calls.deciding_on(revision)
   live is_morning = when.part is :before_school
   var guardian_id: Text? = adults.first_where(adult => turn.guardian_id != adult.id)?.id
@@ -159,7 +168,9 @@ view SwapForm(child_id: Text, when: DayPart, turn: Turn, revision: Int, adults: 
   <form
     on.submit={
       if @is_morning {
-        await Server.schedule.swap_morning(child_id, @decision.seen, when.date, @guardian_id, @reason)
+        await Server.schedule.swap_morning(
+          child_id, @decision.seen, when.date, @guardian_id, @reason,
+        )
       } else {
         await Server.schedule.swap(child_id, @decision.seen, @span, @guardian_id, @reason)
       }
