@@ -10,6 +10,8 @@ pub table Part  | title: Str      | phrase: Str {
 pub data DayPart { date: Date, part: Part }
 
 pub fn parts_of(date: Date) -> List<DayPart> {
+  claim every part: Part { result.has(DayPart { date, part }) }
+
   [DayPart { date, part: :before_school }, DayPart { date, part: :after_school }]
 }
 

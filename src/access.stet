@@ -215,6 +215,12 @@ pub fn moved_away(db: State, user: User, today: Date) -> List<MovedAway> {
     }
   }
 
+  prove every row in lost {
+    every line: MovedAway {
+      if is_told(db, user, today, row.1, line) { lines.has(line) }
+    }
+  }
+
   coming = Set.of(lines).keys()
   prove every line in lines { coming.has(line) }
   prove every line in coming { lines.has(line) }

@@ -110,6 +110,12 @@ fn days_until_due(when: DayPart, today: Date) -> Int {
     (:before_school, _) => 1
   }
 
+  spec last_weekday = when.date.day_number() - days_early
+  prove if when.part is :before_school {
+    not is_weekend(last_weekday)
+      and every day in last_weekday + 1..when.date.day_number() { is_weekend(day) }
+  }
+
   time.days_between(today, when.date) - days_early
 }
 

@@ -120,6 +120,14 @@ pub fn Child.start_pattern(edit self, pattern: Pattern, today: Date) {
 
   var kept = Map<Date, Text?>()
   for days_ago in 1..=days_kept {
+    invariant every date: Date {
+      if 1 <= today.day_number() - date.day_number() < days_ago {
+        kept.get(date) is some(usual) and usual == @usual_guardian_on(date)
+      } else {
+        not kept.has(date)
+      }
+    }
+
     if today.plus_days(-days_ago) is some(date) { kept[date] = @usual_guardian_on(date) }
   }
 

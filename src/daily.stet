@@ -138,12 +138,14 @@ fn with_days(user: User, id: Str, saved: Child, today: Date) -> MyChild {
     }
   }
 
-  coming = fortnight.dates_from(today, fortnight.days).flat_map(day_part.parts_of)
-  MyChild {
-    id,
-    name: saved.name,
-    parts: coming.filter(when => saved.guardian_for(when) == user.id),
+  coming = fortnight.dates_from(today, fortnight.days).flat_map(date => day_part.parts_of(date))
+  prove every date in fortnight.dates_from(today, 14) {
+    every part: Part { coming.has(DayPart { date, part }) }
   }
+
+  parts = coming.filter(when => saved.guardian_for(when) == user.id)
+  prove every when in coming { parts.has(when) == (saved.guardian_for(when) == user.id) }
+  MyChild { id, name: saved.name, parts }
 }
 
 fn describe(db: State, user: User, id: Str, saved: Note) -> MyNote {

@@ -1,4 +1,5 @@
-// Proves that what a guardian is sent doesn't depend on anyone else's replies. Nothing calls this.
+// Proves that what a guardian is sent doesn't depend on anyone else's replies, and has no note for
+// a part of a day that isn't theirs. Nothing calls this.
 import time { Date }
 import server/backend { Now, User }
 import ../share/day_part { DayPart }
@@ -8,6 +9,7 @@ import ./board
 import ./children
 import ./daily
 import ./replies
+import ./rules
 import ./state { State }
 
 // The two have the same school, people, children and notes, and the same threads for this user.
@@ -36,6 +38,27 @@ pub proof fn daily_list_hides_others_replies(
   } by {
     own_thread_is_the_same(one, other, user, id)
   }
+}
+
+// Whichever other parts are theirs, a guardian can't read a coming note for a part that isn't. Nor
+// can they acknowledge it or reply to it, since both of those begin with `own_note`.
+pub proof fn one_part_never_opens_another(
+  db: State,
+  user: User,
+  now: Now,
+  with_older: Bool,
+  id: Text,
+) {
+  require rules.is_routed_from(db, db.today(now))
+  require db.notes.row(id) is some(saved)
+    and saved.date >= db.today(now)
+    and db.children.row(saved.child_id) is some(about)
+    and about.guardian_for(saved.when()) != user.id
+  claim every mine in daily.list(user, db, now, with_older).notes {
+    if mine.delivery.note_id == id { mine.is_withdrawn and mine.text == "" }
+  }
+
+  claim access.own_note(db, user, id) fails
 }
 
 // A guardian who works at the school has these screens too.

@@ -33,6 +33,8 @@ pub fn save_child(edit db: State, id: Str, changed: Child, now: Moment) {
     is_kept_or_moved(db, (old db).notes.row(note_id), db.notes.row(note_id), db.today(now))
   }
 
+  claim rules.departures_are_recorded(old db, db)
+
   db.children.put(id, Child { ..changed, revision: changed.revision + 1 })
   move_notes(edit db, db.today(now), now)
 }
@@ -41,6 +43,18 @@ pub fn save_child(edit db: State, id: Str, changed: Child, now: Moment) {
 pub fn save_school(edit db: State, school: School, now: Moment) {
   claim rules.notes_follow_the_schedule(old db, db, db.today(now))
 
+  // Like save_child's, these say all that it does.
+  claim identical(db, State { ..old db, school, children: db.children, notes: db.notes })
+  claim every id: Text {
+    keeps_the_past((old db).children.row(id), db.children.row(id), db.today(now))
+  }
+
+  claim every id: Text {
+    is_kept_or_moved(db, (old db).notes.row(id), db.notes.row(id), db.today(now))
+  }
+
+  claim rules.departures_are_recorded(old db, db)
+
   db.school = school
   reopen_days(edit db, db.today(now))
   move_notes(edit db, db.today(now), now)
@@ -48,13 +62,37 @@ pub fn save_school(edit db: State, school: School, now: Moment) {
 
 // A day that had passed when a pattern began follows that pattern, once it's coming again.
 fn reopen_days(edit db: State, today: Date) {
+  claim identical(db, State { ..old db, children: db.children })
+  claim every id: Text {
+    keeps_the_past((old db).children.row(id), db.children.row(id), today)
+  }
+
   for id in db.children.all().keys() {
+    invariant every other: Text {
+      keeps_the_past((old db).children.row(other), db.children.row(other), today)
+    }
+
     var saved = db.children.get(id) else continue
     if saved.days_before_pattern.any((date, _) => date >= today) {
       saved.days_before_pattern.retain((date, _) => date < today)
       db.children.put(id, Child { ..saved, revision: saved.revision + 1 })
     }
   }
+}
+
+// A child's record is as it was, but for what an earlier pattern said about `today` or later.
+spec fn keeps_the_past(before: Child?, after: Child?, today: Date) -> Bool {
+  (some(was), some(now)) = (before, after) else return before is none and after is none
+  identical(now, Child {
+    ..was,
+    days_before_pattern: now.days_before_pattern,
+    revision: now.revision,
+  })
+    and every date: Date {
+      if date < today {
+        now.days_before_pattern.get(date) == was.days_before_pattern.get(date)
+      }
+    }
 }
 
 fn move_notes(edit db: State, today: Date, now: Moment) {

@@ -88,7 +88,8 @@ test "a crash never leaves a swap saved and its note behind" {
     the.dana.send(acknowledging(the.dana))
     swapping = the.swapping(march(4), the.sam_id)
     _ = simulate(() => the.office.post_call(swapping))
-    is_swapped = the.office.send(Server.schedule.calendar(the.maya, none)).days[3].after_school.is_swapped
+    is_swapped =
+      the.office.send(Server.schedule.calendar(the.maya, none)).days[3].after_school.is_swapped
     expect standings(the)[0] == if is_swapped { "Sam waiting" } else { "Dana acknowledged" }
   })
 }

@@ -3,6 +3,7 @@
 import time { Date }
 import ../share/day_part { DayPart }
 import ./access
+import ./child { Child }
 import ./note { Note }
 import ./roles
 import ./state { State }
@@ -181,18 +182,20 @@ pub fn withdrawn_notes_stay_put(before: State, after: State) -> Bool {
   })
 }
 
-// Today's morning goes by last night, which only changes if its adult is taken off the child. A new
-// child had nobody.
+// Today's morning goes by last night. A new child had nobody then, and no adult who stays a child's
+// guardian gains or loses it.
 pub fn last_night_stays_put(before: State, after: State, today: Date) -> Bool {
   eve = today.plus_days(-1) else return true
   after.children.all_changes(before.children, (_, old_child, new_child) => {
     now = new_child else return true
-    if old_child is some(was) and was.guardian_on(eve) is some(id) and now.has_guardian(id) {
-      now.guardian_on(eve) == id
-    } else {
-      now.guardian_on(eve) is none
-    }
+    was = old_child else return now.guardian_on(eve) is none
+    (had, has) = (was.guardian_on(eve), now.guardian_on(eve))
+    had == has or not (is_guardian_in(now, had) or is_guardian_in(was, has))
   })
+}
+
+fn is_guardian_in(record: Child, adult: Text?) -> Bool {
+  adult is some(id) and record.has_guardian(id)
 }
 
 // Staff are kept from a family's replies by their place on that record, so it has to last.

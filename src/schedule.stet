@@ -5,7 +5,7 @@ import server/backend { Now, Tx, User }
 import ../share/day_part { DayPart }
 import ../share/fortnight
 import ./access
-import ./child { Pattern, Reason, Swap }
+import ./child { Child, Pattern, Reason, Swap }
 import ./guardians
 import ./routing
 import ./state { State }
@@ -21,6 +21,8 @@ export mutation set_pattern(
   child_id: Text,
   change: Edit<Pattern>,
 ) -> Pattern {
+  claim keeps_morning_swaps(old db, db, child_id)
+
   var saved = access.child_for_office(db, user, child_id)
   typed = change.over(saved.pattern)
   for day in typed {
@@ -30,6 +32,14 @@ export mutation set_pattern(
   saved.start_pattern(typed, db.today(tx.now))
   routing.save_child(edit db, child_id, saved, tx.now)
   typed
+}
+
+// A morning's swap outlasts new patterns and swaps of days.
+spec fn keeps_morning_swaps(before: State, after: State, child_id: Str) -> Bool {
+  identical(
+    after.children.row(child_id)?.morning_swaps,
+    before.children.row(child_id)?.morning_swaps,
+  )
 }
 
 // ## Swapped days
@@ -84,6 +94,10 @@ fn check_not_past(date: Date, today: Date) {
 }
 
 fn Span.dates(self, today: Date) -> List<Date> {
+  claim if succeeds {
+    every date in result { date >= today }
+  }
+
   check_not_past(@first, today)
   if @last < @first {
     fail calls.invalid("The last day can't be before the first.")
@@ -109,10 +123,18 @@ export mutation swap(
   guardian_id: Text?,
   reason: Reason,
 ) {
+  claim keeps_morning_swaps(old db, db, child_id)
+
   var saved = access.child_for_office(db, user, child_id)
   seen.check_unchanged(saved.revision, message: changed_meanwhile)
   if guardian_id is some(id) { _ = guardians.current(saved, id) }
-  for date in span.dates(db.today(tx.now)) { saved.swaps[date] = Swap { guardian_id, reason } }
+  spec was = saved
+  for date in span.dates(db.today(tx.now)) {
+    invariant has_same_past_swaps(was, saved, db.today(tx.now))
+
+    saved.swaps[date] = Swap { guardian_id, reason }
+  }
+
   routing.save_child(edit db, child_id, saved, tx.now)
 }
 
@@ -124,10 +146,24 @@ export mutation undo_swap(
   seen: Seen<Int>,
   span: Span,
 ) {
+  claim keeps_morning_swaps(old db, db, child_id)
+
   var saved = access.child_for_office(db, user, child_id)
   seen.check_unchanged(saved.revision, message: changed_meanwhile)
-  for date in span.dates(db.today(tx.now)) { _ = saved.swaps.swap_remove(date) }
+  spec was = saved
+  for date in span.dates(db.today(tx.now)) {
+    invariant has_same_past_swaps(was, saved, db.today(tx.now))
+
+    _ = saved.swaps.swap_remove(date)
+  }
+
   routing.save_child(edit db, child_id, saved, tx.now)
+}
+
+spec fn has_same_past_swaps(was: Child, now: Child, today: Date) -> Bool {
+  every date: Date {
+    if date < today { identical(now.swaps.get(date), was.swaps.get(date)) }
+  }
 }
 
 // ## Swapped mornings
@@ -142,6 +178,11 @@ export mutation swap_morning(
   guardian_id: Text?,
   reason: Reason,
 ) {
+  claim if succeeds {
+    date >= db.today(tx.now)
+      and db.guardian_for(child_id, DayPart { date, part: :before_school }) == guardian_id
+  }
+
   var saved = access.child_for_office(db, user, child_id)
   seen.check_unchanged(saved.revision, message: changed_meanwhile)
   if guardian_id is some(id) { _ = guardians.current(saved, id) }
