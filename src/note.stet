@@ -53,7 +53,12 @@ pub data Note {
 
 pub fn day_name(date: Date) -> Text { zone.format("%A, %B %-d", date.start_of_day()) }
 
-pub fn Note.when(self) -> DayPart { DayPart { date: @date, part: @part } }
+pub fn Note.when(self) -> DayPart {
+  // The rules and the routing both call this, so only this claim would notice a mistake in it.
+  claim result.date == @date and result.part == @part
+
+  DayPart { date: @date, part: @part }
+}
 
 pub fn Note.needs_acknowledging(self) -> Bool { @acknowledged_by is none and not @is_withdrawn }
 

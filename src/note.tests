@@ -1,4 +1,6 @@
-import ./child { afternoon, march }
+import ./child { afternoon, march, maya }
+import ./routing
+import ./state { State }
 
 // Returns the departures of a note for March 4 that was saved as version 1 with these events.
 fn upgraded(events: [EventV3]) -> List<(Text, DepartureV2)> {
@@ -83,4 +85,10 @@ test "a note from before days had parts is for after school, as are its lines an
     == [:sent("sam"), :acknowledged("sam"), :called_back("olive", afternoon(3))]
   expect note.departures.size == 1 and note.departures.get(("dana", afternoon(4))) == left
   expect note.told.size == 1 and (note.told.get(afternoon(4)) else []) == ["Phoned Dana"]
+
+  // Dana has that morning, but the note doesn't start a new round, which is what would be emailed.
+  var db = State {}
+  db.notes.put("boots", note)
+  routing.save_child(edit db, "maya", maya(), at)
+  expect db.notes.get("boots") == note
 }
