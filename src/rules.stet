@@ -28,6 +28,7 @@ fn coming_notes_are_right(db: State, today: Date) -> Bool {
   claim result == is_routed_from(db, today)
 
   coming = db.notes.all_by(it => it.day).from(today.day_number()).keys()
+  prove every id in coming { db.notes.row(id) is some(saved) and saved.date >= today }
   coming.all(id => db.notes.get(id) is some(saved) and db.is_with_right_adult(saved))
 }
 

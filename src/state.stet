@@ -108,7 +108,8 @@ pub fn State.guardian_for(self, child_id: Str, when: DayPart) -> Text? {
   // The rules and the routing both call this, so only this claim would notice a mistake in it.
   claim if @children.row(child_id) is some(about) { result == about.guardian_for(when) }
 
-  (try @children.get(child_id)).guardian_for(when)
+  // A change of schedule asks this about every coming note, so it doesn't copy the child.
+  try @children.read(child_id, saved => saved.guardian_for(when))
 }
 
 // A withdrawn note asks nothing of anyone, so it stays where it was.
