@@ -1,7 +1,7 @@
 # Notes
 
 ## Open questions
-- **Should "With new replies" be in order of day, as the other lists are?** It has always been in the order that its notes were posted. For now it still is, except that a morning's note moves up to the first note of its day, so that mornings come first.
+There are none.
 
 ## Rules that always hold
 
@@ -29,12 +29,14 @@ A note is for before school or after school. Each of those parts counts as a day
 ### Replies
 10. Guardians never see each other's replies, or the school's answers to them, and can't tell that there are any. Nor does anyone on the staff, for someone with whom they share or have shared a child.
 11. A reply never moves with its note, and is never changed or deleted.
+12. A reply on a list belongs to that note, and has the name of the guardian who wrote it.
+13. Seeing a reply on a list never marks it as read, or acknowledges its note.
 
 ### Schedules
-12. Only the office changes a child, their guardians or their schedule.
-13. A child is only ever with one of their own current guardians.
-14. The adult of the pattern or the swap has the child after school and overnight, weekends included. A morning's own swap comes before that, and outlasts new patterns and swaps of days.
-15. A new pattern leaves today's morning with whoever had last night. So a new child's first morning is nobody's.
+14. Only the office changes a child, their guardians or their schedule.
+15. A child is only ever with one of their own current guardians.
+16. The adult of the pattern or the swap has the child after school and overnight, weekends included. A morning's own swap comes before that, and outlasts new patterns and swaps of days.
+17. A new pattern leaves today's morning with whoever had last night. So a new child's first morning is nobody's.
 
 ## Other rules
 - Days go by the school's time zone, or by UTC until the office sets one. If a new zone makes yesterday today again, its notes follow the schedule again, and so does the next morning. Its own morning stays with whoever had the night before it.
@@ -48,7 +50,7 @@ A note is for before school or after school. Each of those parts counts as a day
 - A removed guardian loses sight of all that child's notes. Their days and mornings go to nobody, and don't come back if they're added again. The past days' notes that they had do.
 - An adult can't open a note if they haven't accepted their invitation, are disabled, or have been taken off the child.
 - A guardian's list has each day's notes and lines under "Before school" and then "After school", and leaves out an empty part. The greeting names the part if only one is theirs.
-- Within a day, mornings come first on every list.
+- Every list of notes goes by day, "With new replies" included. Within a day, mornings come first, and then notes are in the order posted.
 - An unacknowledged morning note is due from the last weekday before its day, so from Friday for a Saturday, a Sunday or a Monday. An after-school note is due on its day.
 - When a note's day is changed, its guardian's list says under the old day that the school has moved it. They're emailed a change of plan for that day, whether or not they had acknowledged it.
 - When a swap or a new pattern takes a note from its guardian, their list says that it's no longer theirs, under the day that it had then. That line shows only while that day isn't theirs, and there's no email.
@@ -66,6 +68,9 @@ A note is for before school or after school. Each of those parts counts as a day
 - A guardian can't add to a thread that has 50 messages, counting the school's answers, and is told to phone instead. Staff can still answer it.
 - Staff are warned by the answer box if its guardian can't sign in. The answer is still saved, for when they can.
 - A reply isn't an acknowledgment. It counts as new until staff answer it or mark it as read.
+- The Notes table, and each group of the follow-up list but "Tell them it's off", show one reply for each note: the latest that's still new, marked "New", or else the latest of all. The school's answers don't count. It stays when the note moves, or is edited, acknowledged or withdrawn, and an open list keeps up with it.
+- Those lists only show a reply to staff who may read it on the note's page. So a teacher gets none on a colleague's note, and staff get none about their own or a co-parent's family, not even one that they wrote. Such a row looks as if nobody had replied.
+- On a list, a reply of more than 100 characters is cut to its first 100, followed by "…". The table's search goes by what's shown.
 - An unacknowledged note stays on the staff's list until it's withdrawn or passed on, and on its guardian's until it's withdrawn. Any other leaves the guardian's list a week after its day, and is then under "Show older notes".
 - A guardian is emailed when a note comes to them or is edited, when the school answers them, and when a note that they have for today or later is withdrawn, acknowledged or not. No email quotes a note or a reply, and none goes to someone who can't sign in.
 - An email about a morning has ", before school" after the date in its subject. One about after school names no part.
