@@ -95,7 +95,9 @@ export query list(user: User, db: State, now: Now) -> Attention {
     flagged: open.filter(it => it.status is not :waiting),
     due: open.filter(it => it.status is :waiting and days_until_due(it.when(), today) <= 0),
     coming: open.filter(it => it.status is :waiting and days_until_due(it.when(), today) > 0),
-    replied: mornings_first(replied.map(((id, saved)) => board.summarize(db, user, id, saved))),
+    replied: replied
+      .map(((id, saved)) => board.summarize(db, user, id, saved))
+      .sorted_by(it => it.when().order()),
   }
 }
 
@@ -117,18 +119,6 @@ fn days_until_due(when: DayPart, today: Date) -> Int {
   }
 
   time.days_between(today, when.date) - days_early
-}
-
-// Leaves notes in the order that they were posted, but moves a morning's up to its day's first.
-fn mornings_first(posted: List<Summary>) -> List<Summary> {
-  claim is_permutation(result, posted)
-
-  var first_ids = Map<Date, Text>()
-  for it in posted { _ = first_ids.get_or_insert(it.date, it.id) }
-  posted.sorted_by(it => {
-    place: Text = if it.part is :before_school { first_ids.get(it.date) else it.id } else { it.id }
-    (place, Int(it.part))
-  })
 }
 
 fn call_backs(db: State, user: User, today: Date) -> List<CallBack> {

@@ -77,7 +77,7 @@ test "within a day, mornings come first on each list" with test_tabs {
     by_day: List<Text> = ["3 before school", "3 after school", "4 before school", "4 after school"]
     listed = the.office.send(Server.attention.list())
     expect listed.coming.map(it => it.text) == by_day
-    expect listed.replied.map(it => it.text) == by_day[2..] + by_day[..2]
+    expect listed.replied.map(it => it.text) == by_day
     move_clock(24h * 3)
     expect the.office.send(Server.attention.list()).due.map(it => it.text) == by_day
 
@@ -86,6 +86,18 @@ test "within a day, mornings come first on each list" with test_tabs {
     expect tab.texts(css(`[aria-label="Flagged to the office"] .what p`)) == by_day
     expect tab.texts(css(`[aria-label="Flagged to the office"] .who strong`))[2..]
       == ["Nobody has them that morning", "Nobody has them that day"]
+  })
+}
+
+test "notes with new replies go by day, then mornings first, then as posted" with test_tabs {
+  play(() => {
+    the = Cast()
+    times = [afternoon(5), afternoon(3), morning(5), morning(3), afternoon(3)]
+    ids = List.filled_by(5, i => the.post_for(times[i], ["A", "B", "C", "D", "E"][i]))
+    for id in reverse ids { the.dana.send(Server.replies.send(id, "Which ones?")) }
+    for tab in [the.office.open_tab("/"), the.teacher.open_tab("/")] {
+      expect tab.texts(css(`[aria-label="With new replies"] .what p`)) == ["D", "B", "E", "C", "A"]
+    }
   })
 }
 

@@ -659,23 +659,10 @@ fn Model.check_follow_up(self, stage: Stage, member: Staff) {
     it => ("{it.note_id} {it.child} {it.text} {it.told.join(", ")}", it.when, it.now_for)
   ) == call_backs
 
-  replied = @notes.filter(it => Adult.all.any(adult => @unread.has((it.id, adult))))
-  expect ids_in(listed.replied)
-    == in_order_of_replies(replied.filter(it => @reads_replies(member, it)))
-}
-
-// That's the order they were posted in, with all of a day's mornings where its first note is.
-fn in_order_of_replies(posted: [ModelNote]) -> List<Text> {
-  var ids = Set<Text>()
-  for next in posted {
-    for it in posted.filter(it => it.time == Time { day: next.time.day, half: :am }) {
-      _ = ids.add(it.id)
-    }
-
-    _ = ids.add(next.id)
-  }
-
-  ids.keys()
+  replied = @notes
+    .filter(it => Adult.all.any(adult => @unread.has((it.id, adult))))
+    .sorted_by(it => it.time.rank())
+  expect ids_in(listed.replied) == replied.filter(it => @reads_replies(member, it)).map(it => it.id)
 }
 
 fn Model.check_threads(self, stage: Stage, member: Staff, about: ModelNote) {
