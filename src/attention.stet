@@ -86,17 +86,17 @@ export query list(user: User, db: State, now: Now) -> Attention {
   }
 
   today = db.today(now)
-  summaries = access.open_notes(db, user).map(((id, saved)) => board.summarize(db, user, id, saved))
+  summaries = access.open_notes(db, user).map(((id, saved)) => board.list_row(db, user, id, saved))
   open = summaries.sorted_by(it => it.when().order())
   replied = access.notes_with_unread_replies(db, user)
-  prove every (id, saved) in replied { board.summarize(db, user, id, saved) succeeds }
+  prove every (id, saved) in replied { board.list_row(db, user, id, saved) succeeds }
   Attention {
     call_backs: call_backs(db, user, today),
     flagged: open.filter(it => it.status is not :waiting),
     due: open.filter(it => it.status is :waiting and days_until_due(it.when(), today) <= 0),
     coming: open.filter(it => it.status is :waiting and days_until_due(it.when(), today) > 0),
     replied: replied
-      .map(((id, saved)) => board.summarize(db, user, id, saved))
+      .map(((id, saved)) => board.list_row(db, user, id, saved))
       .sorted_by(it => it.when().order()),
   }
 }

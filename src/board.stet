@@ -4,6 +4,7 @@ import time { Date }
 import server/backend { Now, User }
 import ../share/day_part { DayPart, Part }
 import ./access
+import ./latest_reply { LatestReply }
 import ./note { Event, Kind, Note }
 import ./notes { Content }
 import ./roles
@@ -24,6 +25,7 @@ pub data Summary {
   contact: Text,
   round: Int,
   status: Status,
+  reply: LatestReply? = none,  // Only a list's rows have this.
 }
 
 pub Summary is fields.Fields
@@ -53,6 +55,10 @@ pub fn summarize(db: State, user: User, id: Str, saved: Note) -> Summary {
     round: saved.round,
     status: status.of(db, saved),
   }
+}
+
+pub fn list_row(db: State, user: User, id: Str, saved: Note) -> Summary {
+  Summary { ..summarize(db, user, id, saved), reply: latest_reply.of(db, user, id) }
 }
 
 // Lists the notes for `from` or later, which is today unless it's given.

@@ -5,3 +5,4 @@
 .kind-health { --kind: #e0607e }
 .kind-reminder { --kind: #7c6fd6 }
 .kind-good_news { --kind: #dba021 }
+.reply { overflow-wrap: anywhere }

@@ -1,8 +1,9 @@
-// How a note's kind, status and day are shown, wherever they appear.
+// How a note's kind, status, day and latest reply are shown, wherever they appear.
 import icons { Icon }
 import locale
 import time { Date }
 import /share/day_part { Part }
+import ../../src/latest_reply { LatestReply }
 import ../../src/note { Kind }
 import ../../src/status { Status }
 
@@ -44,6 +45,13 @@ table status_tone(status: Status) -> Literal {
 
 pub view StatusBadge(status: Status) {
   <span class="badge {status_tone(status)}">{status_label(status)}</span>
+}
+
+pub view ReplyLine(reply: LatestReply) {
+  <div class="reply">
+    <span>{reply.line}</span>
+    if reply.mark is some(:new) { " "<span class="badge primary">"New"</span> }
+  </div>
 }
 
 pub fn weekday_and_date(date: Date) -> Text {

@@ -1,0 +1,162 @@
+import calls { Edit, Seen }
+import test_tabs { BrowserTab, css }
+import server/scenarios { checkpoint, kill, start, wait }
+import ./attention
+import ./cast { Cast, acknowledging, notes_of }
+import ./child { march, morning }
+import ./guardians { Contact }
+import ./main { play }
+import ./notes { Content }
+import ./people { invited }
+import ./replies { SeenThread }
+
+with scenarios
+
+const replied = "With new replies"
+const for_later = "Unacknowledged, for later"
+
+// Each reply in that group of the follow-up list, with its mark.
+fn replies_under(tab: BrowserTab, title: Str) -> List<Text> {
+  tab.texts(css(`[aria-label="` + title + `"] .reply`))
+}
+
+// Tess's and the office's.
+fn open_lists(the: Cast) -> List<BrowserTab> {
+  [the.teacher.open_tab("/follow-up"), the.office.open_tab("/follow-up")]
+}
+
+fn expect_shown(lists: [BrowserTab], line: Str, under: [Str]) {
+  wait(5s)
+  for tab in lists {
+    expect tab.count(css(".reply")) == under.size
+    for title in under { expect replies_under(tab, title) == [line] }
+    expect tab.is_visible(css("h2", text: replied)) == under.has(replied)
+  }
+}
+
+test "open lists show a reply under its own note, and leave the other as it was" with test_tabs {
+  play(() => {
+    the = Cast()
+    (boots, _) = (the.post_for(morning(4), "Pack boots"), the.post_for(morning(4), "Library book"))
+    (lists, book_row) = (open_lists(the), css(".list > li", showing: "Library book"))
+    rows_before = lists.map(tab => tab.texts(book_row))
+    the.dana.send(Server.replies.send(boots, "Her boots are too small"))
+
+    line = "Dana: Her boots are too small New"
+    expect_shown(lists, line, [replied, for_later])
+    expect lists.map(tab => tab.texts(book_row)) == rows_before
+    expect lists[0].texts(css(".what p, .reply"))
+      == ["Pack boots", line, "Pack boots", line, "Library book"]
+  })
+}
+
+test "the latest reply is shown, and the school's answer only takes its mark" with test_tabs {
+  play(() => {
+    the = Cast()
+    (id, lists) = (the.post(march(4), "Pack boots"), open_lists(the))
+    for text in ["Which boots?", "Found them"] { the.dana.send(Server.replies.send(id, text)) }
+    expect_shown(lists, "Dana: Found them New", [replied, for_later])
+
+    seen = SeenThread { note_id: id, guardian_id: the.dana_id, message_count: 2 }
+    the.teacher.send(Server.replies.answer(seen, "Thank you"))
+    expect_shown(lists, "Dana: Found them", [for_later])
+  })
+}
+
+test "a reply that arrives as the school answers is still shown as new" with test_tabs {
+  play(() => {
+    the = Cast()
+    id = the.post(march(4), "Pack boots")
+    for text in ["Which boots?", "She has a fever"] { the.dana.send(Server.replies.send(id, text)) }
+    seen = SeenThread { note_id: id, guardian_id: the.dana_id, message_count: 1 }
+    the.teacher.send(Server.replies.answer(seen, "The red ones"))
+    expect_shown(open_lists(the), "Dana: She has a fever New", [replied, for_later])
+  })
+}
+
+test "after a swap, a reply keeps its writer's name, and a new one comes first" with test_tabs {
+  play(() => {
+    the = Cast()
+    (id, lists) = (the.post(march(4), "Pickup is at six"), open_lists(the))
+    the.dana.send(Server.replies.send(id, "I'm working late"))
+    the.swap(march(4), the.sam_id)
+    expect_shown(lists, "Dana: I'm working late New", [replied, for_later])
+    for tab in lists { expect tab.texts(css(".who strong")) == ["To Sam", "To Sam"] }
+
+    the.sam.send(Server.replies.send(id, "I can do it"))
+    expect_shown(lists, "Sam: I can do it New", [replied, for_later])
+
+    sams = SeenThread { note_id: id, guardian_id: the.sam_id, message_count: 1 }
+    the.teacher.send(Server.replies.answer(sams, "Thank you"))
+    expect_shown(lists, "Dana: I'm working late New", [replied, for_later])
+
+    the.office.send(Server.replies.mark_read(SeenThread { ..sams, guardian_id: the.dana_id }))
+    expect_shown(lists, "Sam: I can do it", [for_later])
+  })
+}
+
+test "a reply stays new through an edit, a withdrawal, being seen and a restart" with test_tabs {
+  play(() => {
+    the = Cast()
+    id = the.post(march(3), "Concert")
+    the.dana.send(Server.replies.send(id, "See you there"))
+    the.dana.send(acknowledging(the.dana))
+    was = the.content_of(id)
+    _ = the.teacher.send(Server.notes.update(id, Edit.of(was, Content { ..was, text: "Recital" })))
+    the.withdraw(id)
+    expect_shown(open_lists(the), "Dana: See you there New", [replied])
+
+    kill()
+    start([])
+    expect_shown(open_lists(the), "Dana: See you there New", [replied])
+    expect not notes_of(the.dana)[0].is_acknowledged
+  })
+}
+
+test "a reply is cut after 100 characters, and the note's page has all of it" with test_tabs {
+  play(() => {
+    the = Cast()
+    (id, lists, hundred) = (the.post(march(4), "Pack boots"), open_lists(the), "é".repeat(100))
+    the.dana.send(Server.replies.send(id, hundred))
+    expect_shown(lists, "Dana: {hundred} New", [replied, for_later])
+
+    the.dana.send(Server.replies.send(id, "{hundred} zebra"))
+    expect_shown(lists, "Dana: {hundred}… New", [replied, for_later])
+    expect the.teacher.open_tab("/notes/{id}").texts(css(".messages p"))
+      == [hundred, "{hundred} zebra"]
+  })
+}
+
+expect shortened("😀".repeat(101)) == "😀".repeat(100) + "…"
+
+test "due and flagged rows show a reply too, but a call back doesn't" with test_tabs {
+  play(() => {
+    the = Cast()
+    (id, lists) = (the.post(march(1), "Pack boots"), open_lists(the))
+    the.dana.send(Server.replies.send(id, "Which boots?"))
+    expect_shown(lists, "Dana: Which boots? New", [replied, "Unacknowledged and due"])
+
+    the.office.send(Server.attention.pass_on(id, Seen.of(1), "Phoned Dana"))
+    the.change_day(id, march(2))
+    the.office.send(Server.guardians.remove(the.maya, the.dana_id))
+    expect_shown(lists, "Dana: Which boots? New", [replied, "Flagged to the office"])
+    for tab in lists { expect tab.is_visible(css("h2", text: "Tell them it's off")) }
+  })
+}
+
+test "a parent in the office is shown no reply about their own child, even their own"
+    with test_tabs {
+  play(() => {
+    (the, (pat, pat_id)) = (Cast(), invited("Pat", :office))
+    the.office.send(Server.guardians.add(the.maya, pat_id, Contact {}))
+    id = the.post(march(4), "Pack boots")
+    the.dana.send(Server.replies.send(id, "Pat lost them"))
+    the.swap(march(4), pat_id)
+    pat.send(Server.replies.send(id, "Found them"))
+
+    tab = pat.open_tab("/follow-up")
+    expect tab.texts(css(".what p, .reply")) == ["Pack boots"]
+    expect not tab.received_text().contains("Pat lost them")
+    expect_shown(open_lists(the), "Pat: Found them New", [replied, for_later])
+  })
+}
