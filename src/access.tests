@@ -57,6 +57,19 @@ test "no other guardian can tell that Dana has replied, even one in the office" 
   })
 }
 
+test "a teacher can't tell that Dana has replied to a colleague's note" with scenarios {
+  set_time_limit(5m)
+  two_worlds.run(play, worlds => {
+    (the, (theo, _)) = (cast.Cast(), invited("Theo", :teacher))
+    id = the.post(march(4), "Pack boots")
+    _ = worlds.secretly(owner: the.dana, outsiders: [theo], () => {
+      the.dana.post_call(Server.replies.send(id, "They're too small"))
+    })
+
+    edit_records(the, the.office)
+  })
+}
+
 test "a co-parent in the office can't tell that Dana has replied about a child who isn't his"
     with scenarios {
   set_time_limit(5m)

@@ -64,7 +64,7 @@ pub fn list_row(db: State, user: User, id: Str, saved: Note) -> Summary {
 // Lists the notes for `from` or later, which is today unless it's given.
 export query list(user: User, db: State, now: Now, from: Date?) -> List<Summary> {
   found = access.notes_for_staff(db, user, from else db.today(now))
-  found.map(((id, saved)) => summarize(db, user, id, saved)).sorted_by(it => it.when().order())
+  found.map(((id, saved)) => list_row(db, user, id, saved)).sorted_by(it => it.when().order())
 }
 
 pub data HistoryLine { at: Moment, text: Text }

@@ -20,17 +20,36 @@ fn replies_under(tab: BrowserTab, title: Str) -> List<Text> {
   tab.texts(css(`[aria-label="` + title + `"] .reply`))
 }
 
+data Lists { follow_ups: List<BrowserTab>, tables: List<BrowserTab> }
+
 // Tess's and the office's.
-fn open_lists(the: Cast) -> List<BrowserTab> {
-  [the.teacher.open_tab("/follow-up"), the.office.open_tab("/follow-up")]
+fn open_lists(the: Cast) -> Lists {
+  staff = [copy the.teacher, copy the.office]
+  Lists {
+    follow_ups: staff.map(it => it.open_tab("/follow-up")),
+    tables: staff.map(it => it.open_tab("/notes")),
+  }
 }
 
-fn expect_shown(lists: [BrowserTab], line: Str, under: [Str]) {
+fn reply_cells(table: BrowserTab) -> List<Text> { table.texts(css("tbody td:nth-child(4)")) }
+
+fn notes_found(table: BrowserTab, words: Str) -> List<Text> {
+  table.type(css("input[type=search]"), words)
+  wait(2s)
+  table.texts(css(".excerpt"))
+}
+
+// The line is in those groups and in the table's first row, and no other reply is anywhere.
+fn expect_shown(lists: Lists, line: Str, under: [Str]) {
   wait(5s)
-  for tab in lists {
+  for tab in lists.follow_ups {
     expect tab.count(css(".reply")) == under.size
     for title in under { expect replies_under(tab, title) == [line] }
     expect tab.is_visible(css("h2", text: replied)) == under.has(replied)
+  }
+
+  for tab in lists.tables {
+    expect tab.count(css(".reply")) == 1 and reply_cells(tab)[0] == line
   }
 }
 
@@ -39,14 +58,20 @@ test "open lists show a reply under its own note, and leave the other as it was"
     the = Cast()
     (boots, _) = (the.post_for(morning(4), "Pack boots"), the.post_for(morning(4), "Library book"))
     (lists, book_row) = (open_lists(the), css(".list > li", showing: "Library book"))
-    rows_before = lists.map(tab => tab.texts(book_row))
+    rows_before = lists.follow_ups.map(tab => tab.texts(book_row))
     the.dana.send(Server.replies.send(boots, "Her boots are too small"))
 
     line = "Dana: Her boots are too small New"
     expect_shown(lists, line, [replied, for_later])
-    expect lists.map(tab => tab.texts(book_row)) == rows_before
-    expect lists[0].texts(css(".what p, .reply"))
+    expect lists.follow_ups.map(tab => tab.texts(book_row)) == rows_before
+    expect lists.follow_ups[0].texts(css(".what p, .reply"))
       == ["Pack boots", line, "Pack boots", line, "Library book"]
+    for tab in lists.tables {
+      expect tab.texts(css("th"))[3] == "Latest reply" and reply_cells(tab) == [line, ""]
+      for words in ["small", "Dana: Her boots", "New"] {
+        expect notes_found(tab, words) == ["Pack boots"]
+      }
+    }
   })
 }
 
@@ -60,6 +85,7 @@ test "the latest reply is shown, and the school's answer only takes its mark" wi
     seen = SeenThread { note_id: id, guardian_id: the.dana_id, message_count: 2 }
     the.teacher.send(Server.replies.answer(seen, "Thank you"))
     expect_shown(lists, "Dana: Found them", [for_later])
+    for words in ["Which", "Thank", "New"] { expect notes_found(lists.tables[0], words).is_empty() }
   })
 }
 
@@ -81,7 +107,7 @@ test "after a swap, a reply keeps its writer's name, and a new one comes first" 
     the.dana.send(Server.replies.send(id, "I'm working late"))
     the.swap(march(4), the.sam_id)
     expect_shown(lists, "Dana: I'm working late New", [replied, for_later])
-    for tab in lists { expect tab.texts(css(".who strong")) == ["To Sam", "To Sam"] }
+    for tab in lists.follow_ups { expect tab.texts(css(".who strong")) == ["To Sam", "To Sam"] }
 
     the.sam.send(Server.replies.send(id, "I can do it"))
     expect_shown(lists, "Sam: I can do it New", [replied, for_later])
@@ -122,6 +148,7 @@ test "a reply is cut after 100 characters, and the note's page has all of it" wi
 
     the.dana.send(Server.replies.send(id, "{hundred} zebra"))
     expect_shown(lists, "Dana: {hundred}… New", [replied, for_later])
+    expect notes_found(lists.tables[0], "zebra").is_empty()
     expect the.teacher.open_tab("/notes/{id}").texts(css(".messages p"))
       == [hundred, "{hundred} zebra"]
   })
@@ -140,7 +167,7 @@ test "due and flagged rows show a reply too, but a call back doesn't" with test_
     the.change_day(id, march(2))
     the.office.send(Server.guardians.remove(the.maya, the.dana_id))
     expect_shown(lists, "Dana: Which boots? New", [replied, "Flagged to the office"])
-    for tab in lists { expect tab.is_visible(css("h2", text: "Tell them it's off")) }
+    for tab in lists.follow_ups { expect tab.is_visible(css("h2", text: "Tell them it's off")) }
   })
 }
 
@@ -156,7 +183,23 @@ test "a parent in the office is shown no reply about their own child, even their
 
     tab = pat.open_tab("/follow-up")
     expect tab.texts(css(".what p, .reply")) == ["Pack boots"]
+    tab.visit("/notes")
+    expect reply_cells(tab) == [""]
     expect not tab.received_text().contains("Pat lost them")
     expect_shown(open_lists(the), "Pat: Found them New", [replied, for_later])
+  })
+}
+
+test "a teacher's table has a colleague's note without its reply" with test_tabs {
+  play(() => {
+    (the, (theo, _)) = (Cast(), invited("Theo", :teacher))
+    tesses = the.post(march(4), "Pack boots")
+    theos = Cast { ..the, teacher: theo }.post(march(5), "Library book")
+    the.dana.send(Server.replies.send(tesses, "They're too small"))
+    the.dana.send(Server.replies.send(theos, "It's lost"))
+
+    tab = theo.open_tab("/notes")
+    expect reply_cells(tab) == ["", "Dana: It's lost New"]
+    expect notes_found(tab, "small").is_empty() and not tab.received_text().contains("too small")
   })
 }

@@ -28,8 +28,8 @@ test "a teacher writes to a whole group, and sees whom each note goes to" with t
     tab.type("Note", "We close at five")
     tab.click("Post")
     expect tab.texts(css("tbody td")).join(" | ")
-      == "Leo | Thursday, Mar 11, after school | We close at five |  | Nobody to go to | Tess | "
-        + "Maya | Thursday, Mar 11, after school | We close at five | Sam | Not acknowledged | Tess"
+      == "Leo | Thursday, Mar 11, after school | We close at five |  |  | Nobody to go to | Tess | "
+        + "Maya | Thursday, Mar 11, after school | We close at five |  | Sam | Not acknowledged | Tess"
     expect the.board().all(it => it.kind is :pickup)
   })
 }

@@ -6,7 +6,7 @@ import ../../src/board
 import ../../src/status { Status }
 import ./layout { Shell }
 import ./new_note_screen { NewNoteLink }
-import ./note_parts { StatusBadge, day_and_part, status_label }
+import ./note_parts { ReplyLine, StatusBadge, day_and_part, status_label }
 
 view BoardScreen(edit from: Date? = none) at "/notes" in Shell {
   live me = await Server.account.me()
@@ -16,6 +16,7 @@ view BoardScreen(edit from: Date? = none) at "/notes" in Shell {
     column("child", "Child"),
     column("date", "Day"),
     column("text", "Note", sortable: false, cell_class: "wrap"),
+    column("reply.line", "Latest reply", sortable: false, cell_class: "wrap", also_shows: ["reply.mark"]),
     column("recipient", "Goes to"),
     column("status", "Status", options: @statuses),
     column("author", "From", filter: true),
@@ -40,6 +41,7 @@ view BoardScreen(edit from: Date? = none) at "/notes" in Shell {
         "child" => <a class="row-link" href="/notes/{row.id}">{row.child}</a>
         "date" => "{day_and_part(row.date, row.part, @me.today)}"
         "text" => <span class="excerpt">{row.text}</span>
+        "reply.line" => if row.reply is some(reply) { <ReplyLine reply={reply}/> }
         "status" => <StatusBadge status={row.status}/>
         else => "{@table.cell_text(row, field)}"
       }
