@@ -321,6 +321,17 @@ fn Model.thread(self, note_id: Str, adult: Adult) -> List<(Text, Bool)> {
     .map(it => (it.text, it.is_answer))
 }
 
+// What that member of staff's lists show under a note, and whether it's marked as new.
+fn Model.reply_on_lists(self, member: Staff, about: ModelNote) -> (Text, Bool)? {
+  if not @reads_replies(member, about) { return none }
+  all = @messages.filter(it => it.note_id == about.id and not it.is_answer)
+  still_new = all.filter(it => @unread.has((about.id, it.thread)))
+  shown = still_new.last() else try all.last()
+  whole = "{shown.thread.title}: {shown.text}"
+  extra = max(0, shown.text.size - 100)  // Every reply here is in ASCII.
+  (if extra == 0 { whole } else { "{whole[..whole.size - extra]}…" }, not still_new.is_empty())
+}
+
 // ## The server
 
 data Stage {
@@ -544,7 +555,7 @@ fn Model.mark_told(edit self, stage: Stage, member: Staff, about: ModelNote, tim
 }
 
 fn Model.reply(edit self, stage: Stage, adult: Adult, about: ModelNote) {
-  text = "Reply {@messages.size}"
+  text = "Reply {@messages.size}".pad_end([0, 100, 101][@messages.size % 3], '.')
   replying = Server.replies.send(about.id, text)
   if not @can_act_on(adult, about) {
     expect stage.client(adult).send(replying) fails e
@@ -663,6 +674,14 @@ fn Model.check_follow_up(self, stage: Stage, member: Staff) {
     .filter(it => Adult.all.any(adult => @unread.has((it.id, adult))))
     .sorted_by(it => it.time.rank())
   expect ids_in(listed.replied) == replied.filter(it => @reads_replies(member, it)).map(it => it.id)
+  @check_replies(member, listed.flagged + listed.due + listed.coming + listed.replied)
+}
+
+fn Model.check_replies(self, member: Staff, rows: [Summary]) {
+  for row in rows {
+    about = @notes.first_where(it => it.id == row.id) else panic("there are no others")
+    expect row.reply.map(it => (it.line, it.mark is some(:new))) == @reply_on_lists(member, about)
+  }
 }
 
 fn Model.check_threads(self, stage: Stage, member: Staff, about: ModelNote) {
@@ -688,12 +707,13 @@ fn Model.status_of(self, it: ModelNote) -> Str {
   if @can_be_opened(it) { "waiting" } else { "unreachable" }
 }
 
-fn Model.check_board(self, stage: Stage) {
-  listed = stage.the.office.send(Server.board.list(march(1)))
+fn Model.check_board(self, stage: Stage, member: Staff) {
+  listed = stage.staff(member).send(Server.board.list(march(1)))
   expect listed.map(it => "{it.id} {it.recipient} {it.status.name}")
     == @notes
       .sorted_by(it => it.time.rank())
       .map(it => "{it.id} {it.holder?.title else ""} {@status_of(it)}")
+  @check_replies(member, listed)
 }
 
 fn Model.check_mail(self, adult: Adult, since: Checkpoint) {
@@ -708,9 +728,9 @@ fn compare(steps: List<Step>) {
     since = checkpoint()
     model.mails.clear()
     model.apply(edit stage, step)
-    model.check_board(stage)
     replied = model.notes.filter(it => model.messages.any(message => message.note_id == it.id))
     for member in Staff.all {
+      model.check_board(stage, member)
       model.check_follow_up(stage, member)
       for about in replied { model.check_threads(stage, member, about) }
     }
@@ -865,6 +885,21 @@ test "they still match when replied-to notes move among guardians who are staff"
 
   rng.shuffle(edit steps)
   play(() => compare(steps))
+}
+
+test "they still match when two guardians take turns to reply to a note, and to be answered"
+    with scenarios {
+  set_time_limit(5m)
+  var steps = List<Step>(), rng = random.new(each(1, 2, 3, 4))
+  for _ in 0..4 {
+    for adult in [Adult.dana, :sam] {
+      steps.extend([:swap(:maya, 8, adult), :everyone_replies(4), :answer_everyone(:olive, 4)])
+    }
+  }
+
+  steps.extend([:mark_all_read(:olive, 4), :reword(4), :everyone_replies(4), :everyone_replies(4)])
+  rng.shuffle(edit steps)
+  play(() => compare(steps + [:withdraw(4), :mark_all_read(:olive, 4)]))
 }
 
 // ## Mornings
