@@ -34,6 +34,16 @@ test "the office sees what hasn't got through, and a teacher sees their own" wit
   })
 }
 
+test "on a phone, the five counts take at most 160 pixels" with test_tabs {
+  play(() => {
+    tab = Cast().office.open_tab("/")
+    tab.resize(390, 844)
+    expect figures(tab) == "0 0 0 0 0" and tab.texts(css(".stats dt")).size == 5
+    expect tab.bounding_box(css(".stats")).height <= 160.0
+    expect not tab.overflows_horizontally(css("html"))
+  })
+}
+
 test "the office clears a flag by giving the day to someone" with test_tabs {
   play(() => {
     the = Cast()

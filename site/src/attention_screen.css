@@ -9,3 +9,9 @@
 @media (max-width: 50rem) {
   .list > li > :is(.who, .actions) { flex-basis: 100%; justify-content: start; padding-inline-start: calc(2.4em + 1rem) }
 }
+
+@media (max-width: 40rem) {
+  .stats { display: block }
+  .stats > div { display: flex; flex-direction: row; align-items: baseline; justify-content: space-between; gap: 1rem; padding-block: 0.15rem }
+  .stats dd { margin: 0; font-size: 1.1rem; line-height: 1.5rem }
+}
