@@ -60,6 +60,20 @@ test "each guardian gets the notes for their own days, in order" with test_tabs 
   })
 }
 
+test "on a phone, a day's count is under its two halves, and covers neither" with test_tabs {
+  play(() => {
+    the = Cast()
+    _ = the.post_for(morning(8), "Pack boots")
+    tab = the.dana.open_tab("/")
+    tab.resize(390, 844)
+    expect tab.texts(css(".count")) == ["1"] and marked_days(tab) == "a######b......"
+    (count, days) = (tab.bounding_box(css(".count")), tab.bounding_boxes(css(".halves")))
+    expect not days.any(day => day.overlaps(count))
+    expect days[7].x <= count.x and count.x + count.width <= days[7].x + days[7].width
+    expect days.all(day => day.y == days[7].y and day.height == days[7].height)
+  })
+}
+
 test "each day's notes and lines are under their part, and an empty part is left out"
     with test_tabs {
   play(() => {

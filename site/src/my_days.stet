@@ -54,6 +54,7 @@ view DayCell(child: MyChild, date: Date, notes: List<MyNote>) {
     data-tip={@label}
   >
     <span class="sr-only">{@label}</span>
+    <span class="halves"></span>
     if @waiting > 0 {
       <span class="count" role="img" aria-label="{@waiting} to acknowledge">"{@waiting}"</span>
     }
