@@ -1,7 +1,7 @@
 // The one reply that the staff's lists show for a note.
 import server/backend { User }
 import ./access
-import ./state { State }
+import ./state { Reply, State }
 
 const max_shown_chars = 100
 
@@ -15,26 +15,27 @@ pub data LatestReply { line: Text, mark: Mark? }
 // of staff may not read the note's threads, whether or not it has any.
 pub fn of(db: State, user: User, note_id: Str) -> LatestReply? {
   keys = db.replies.all().under(note_id).keys()
-  if keys.is_empty()
-      or not access.handles_replies(db, user.id, user.role, try db.notes.get(note_id)) {
-    return none
-  }
+  if keys.is_empty() { return none }
+  may_read = try db.notes.read(note_id, it => access.handles_replies(db, user.id, user.role, it))
+  if not may_read { return none }
 
-  new_key = keys.last_where(key => is_in_unread_thread(db, key) and is_from_guardian(db, user, key))
-  key = new_key else try keys.last_where(key => is_from_guardian(db, user, key))
-  reply = try access.read_reply(db, user, key)
-  LatestReply {
-    line: "{db.name_of(reply.author_id)}: {shortened(reply.text)}",
-    mark: if new_key is not none { :new } else { none },
-  }
+  still_new = last_from_guardian(db, user, keys.filter(key => is_in_unread_thread(db, key)))
+  mark: Mark? = if still_new is none { none } else { :new }
+  reply = still_new else try last_from_guardian(db, user, keys)
+  LatestReply { line: "{db.name_of(reply.author_id)}: {shortened(reply.text)}", mark }
 }
 
 fn is_in_unread_thread(db: State, key: (Text, Text)) -> Bool {
-  db.replies.get(key) is some(stored) and db.unread.has((key.0, stored.owner))
+  db.replies.read(key, stored => db.unread.has((key.0, stored.owner))) == true
 }
 
-fn is_from_guardian(db: State, user: User, key: (Text, Text)) -> Bool {
-  access.read_reply(db, user, key) is some(reply) and db.replies.get(key)?.owner == reply.author_id
+fn last_from_guardian(db: State, user: User, keys: [(Text, Text)]) -> Reply? {
+  for key in reverse keys {
+    reply = try access.read_reply(db, user, key)
+    if db.replies.get(key)?.owner == reply.author_id { return reply }
+  }
+
+  none
 }
 
 fn shortened(text: Str) -> Text {
