@@ -396,6 +396,16 @@ pub fn read_reply(db: State, user: User, key: (Text, Text)) -> Reply? {
 
   claim if db.replies.row(key)?.owner == user.id { result is not none }
 
+  // What's given is the reply that was asked for.
+  claim if result is some(reply) {
+    db.replies.row(key) is some(stored) and stored.read(private_rows.read_as(stored.owner)) == reply
+  }
+
+  // Staff who handle a note's replies get each of them.
+  claim if db.replies.row(key) is not none and db.notes.row(key.0) is some(saved) {
+    if handles_replies(db, user.id, user.role, saved) { result is not none }
+  }
+
   stored = try db.replies.get(key)
   if stored.owner != user.id
       and not handles_replies(db, user.id, user.role, try db.notes.get(key.0)) {

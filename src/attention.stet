@@ -85,19 +85,42 @@ export query list(user: User, db: State, now: Now) -> Attention {
     are_the_call_backs(db, user, db.today(now), result.call_backs)
   }
 
+  claim if succeeds {
+    board.have_their_own_replies(db, user, result.flagged)
+      and board.have_their_own_replies(db, user, result.due)
+      and board.have_their_own_replies(db, user, result.coming)
+      and board.have_their_own_replies(db, user, result.replied)
+  }
+
   today = db.today(now)
-  summaries = access.open_notes(db, user).map(((id, saved)) => board.list_row(db, user, id, saved))
+  summaries = access.open_notes(db, user).map(((id, saved)) => board.summarize(db, user, id, saved))
   open = summaries.sorted_by(it => it.when().order())
-  replied = access.notes_with_unread_replies(db, user)
-  prove every (id, saved) in replied { board.list_row(db, user, id, saved) succeeds }
+  flagged = open.filter(it => it.status is not :waiting)
+  due = open.filter(it => it.status is :waiting and days_until_due(it.when(), today) <= 0)
+  coming = open.filter(it => it.status is :waiting and days_until_due(it.when(), today) > 0)
+  prove every listed in flagged {
+    db.notes.row(listed.id) is some(saved)
+      and is_outstanding(saved)
+      and not can_be_opened(db, saved)
+  }
+
+  unread = access.notes_with_unread_replies(db, user)
+  prove every (id, saved) in unread { board.summarize(db, user, id, saved) succeeds }
+  replied = unread
+    .map(((id, saved)) => board.summarize(db, user, id, saved))
+    .sorted_by(it => it.when().order())
+  prove every listed in replied {
+    db.notes.row(listed.id) is some(saved)
+      and is_to_follow_up(user, saved)
+      and is_another_familys(db, user, saved)
+  }
+
   Attention {
     call_backs: call_backs(db, user, today),
-    flagged: open.filter(it => it.status is not :waiting),
-    due: open.filter(it => it.status is :waiting and days_until_due(it.when(), today) <= 0),
-    coming: open.filter(it => it.status is :waiting and days_until_due(it.when(), today) > 0),
-    replied: replied
-      .map(((id, saved)) => board.list_row(db, user, id, saved))
-      .sorted_by(it => it.when().order()),
+    flagged: board.with_replies(db, user, flagged),
+    due: board.with_replies(db, user, due),
+    coming: board.with_replies(db, user, coming),
+    replied: board.with_replies(db, user, replied),
   }
 }
 

@@ -57,14 +57,31 @@ pub fn summarize(db: State, user: User, id: Str, saved: Note) -> Summary {
   }
 }
 
-pub fn list_row(db: State, user: User, id: Str, saved: Note) -> Summary {
-  Summary { ..summarize(db, user, id, saved), reply: latest_reply.of(db, user, id) }
+pub fn with_replies(db: State, user: User, rows: [Summary]) -> List<Summary> {
+  claim have_their_own_replies(db, user, result)
+  claim identical(without_replies(result), without_replies(rows))
+  claim every row in rows { result.any(it => it.id == row.id) }
+  claim every row in result { rows.any(it => it.id == row.id) }
+
+  rows.map(row => Summary { ..row, reply: latest_reply.of(db, user, row.id) })
+}
+
+pub spec fn have_their_own_replies(db: State, user: User, rows: [Summary]) -> Bool {
+  every row in rows { latest_reply.is_right(db, user, row.id, row.reply) }
+}
+
+// This is for privacy.stet, which proves that no other part of a row depends on replies.
+pub fn without_replies(rows: [Summary]) -> List<Summary> {
+  rows.map(row => Summary { ..row, reply: none })
 }
 
 // Lists the notes for `from` or later, which is today unless it's given.
 export query list(user: User, db: State, now: Now, from: Date?) -> List<Summary> {
+  claim if succeeds { have_their_own_replies(db, user, result) }
+
   found = access.notes_for_staff(db, user, from else db.today(now))
-  found.map(((id, saved)) => list_row(db, user, id, saved)).sorted_by(it => it.when().order())
+  summaries = found.map(((id, saved)) => summarize(db, user, id, saved))
+  with_replies(db, user, summaries.sorted_by(it => it.when().order()))
 }
 
 pub data HistoryLine { at: Moment, text: Text }

@@ -61,7 +61,9 @@ pub proof fn one_part_never_opens_another(
   claim access.own_note(db, user, id) fails
 }
 
-// A guardian who works at the school has these screens too.
+// A guardian who works at the school has these screens too. This leaves out each row's reply, since
+// `latest_reply.is_right` says exactly what that is, and that it's none for anyone who may not see
+// it.
 pub fn staff_screens_hide_replies(
   one: State,
   other: State,
@@ -76,7 +78,7 @@ pub fn staff_screens_hide_replies(
 
   me = ask_both(one, other, db => account.me(user, db, now))
   listed = ask_both(one, other, db => children.list(user, db, now, when))
-  posted = ask_both(one, other, db => board.list(user, db, now, day))
+  posted = ask_both(one, other, db => board.without_replies(board.list(user, db, now, day)))
   details = ask_both(one, other, db => board.details(user, db, now, id))
   proof_only(
     identical(me.0, me.1)

@@ -16,7 +16,9 @@ view BoardScreen(edit from: Date? = none) at "/notes" in Shell {
     column("child", "Child"),
     column("date", "Day"),
     column("text", "Note", sortable: false, cell_class: "wrap"),
-    column("reply.line", "Latest reply", sortable: false, cell_class: "wrap", also_shows: ["reply.mark"]),
+    column("reply.line", "Latest reply", sortable: false, cell_class: "wrap", also_shows: [
+      "reply.mark",
+    ]),
     column("recipient", "Goes to"),
     column("status", "Status", options: @statuses),
     column("author", "From", filter: true),
