@@ -3,7 +3,7 @@
 An after-school message board that gives each note to whichever adult has the child when it matters. Each note is for before school or after school, and a morning is with whoever had the night before.
 
 - **The office** records each child's guardians, two-week pattern, and swapped days and mornings. It follows up the notes that haven't got through, and phones back if one that it passed on is off.
-- **Teachers** write a note for one part of a day, to one child or a whole group, and see whom it will go to.
+- **Teachers** write a note for one part of a day, to one child or a whole group, and see whom it will go to. Their lists, like the office's, show a note's latest reply.
 - **Guardians** get an email and a daily list, where they acknowledge and reply in private. If a note leaves them, the list says so under the day and part that it was for.
 
 NOTES.md has the rules and the open questions.
@@ -40,7 +40,9 @@ For what the server sends:
 - That list has a line under each day that a note of theirs has left, until that day has passed or the note is back. A swap's line says "no longer yours" while the day isn't theirs, and "no longer applies" while it is. A removed guardian gets none, and there are no other lines.
 - **So no note vanishes.** If a guardian has had a note for a coming day that's theirs, that day has the note, or says that it's off. That leaves out a day which the note left under an earlier release.
 - **One part never opens another.** A guardian can't read, acknowledge or reply to a coming note for a part of a day that isn't theirs, whichever other parts are. That starts from each coming note being with the right adult, as above.
-- **A guardian's list is exactly the same whatever is in anyone else's threads.** So are the staff's lists of children and of notes, and a note's details and history, including any refusal. Replying, answering and marking as read change no note, child or person.
+- **A guardian's list is exactly the same whatever is in anyone else's threads.** So are the staff's list of children, a note's details and history, and all of the Notes table but its replies, including any refusal. Replying, answering and marking as read change no note, child or person.
+- **A reply on a staff list is that note's, under the name of the guardian who wrote it.** Each row of the Notes table, and of the follow-up list but for "Tell them it's off", has the latest reply that's still new, marked as new, or else the latest of all, cut after 100 characters. It's never the school's answer. Only the office and the note's author get it, and not if they share or have shared a child with one of that child's guardians. For anyone else the row has none, whether or not there are replies.
+- Seeing a list can't mark a reply as read or acknowledge a note, since the compiler doesn't let a query change anything.
 - Someone who shares or has shared a child with one of a child's guardians, past or present, never gets the staff's view of that child's threads, or a new reply about them on the follow-up list. That includes their own child. Otherwise that list has each new reply, for the office and the note's author.
 
 For the functions that decide:
@@ -53,6 +55,7 @@ For the functions that decide:
 ### Where the proofs stop
 - They trust Stet's store and accounts, and end at what a query returns. They don't cover the page, the emails, a panic, or what could be learned from timing.
 - They take "today", the dates of the next two weeks and a thread's size from the functions that work those out, which are only tested.
+- They take the latest reply to be the one with the greatest id, and trust the store to give out ids in order.
 - The rules are about changes, so they say nothing of rows that an earlier release saved. Each is also checked at run time, and no route can skip its proof.
 - That staff are never refused their list needs each note's child, and each new reply's note, to exist. Hiding a co-parent's replies needs each thread's guardian to be on the child's record. Those are proved of every change, and checked of older rows when a new release starts.
 - src/privacy.stet only covers the queries that it names.
@@ -69,9 +72,9 @@ For the functions that decide:
 - That each route refuses the roles that it isn't for, and that staff see every thread that they should.
 - Converting the notes that earlier releases saved.
 - Which day it is in the school's time zone, races, lost replies and restarts.
-- Everything on the page.
+- Everything on the page, including the table's search, that an open list keeps up with replies, and the layout on a phone.
 
-src/model.tests plays generated weeks on the server and on a plain model, and compares every guardian's list, follow-up list, thread and email after each step. It has two children, both parts of a day, swapped mornings, replies, notes passed on and called back, guardians who are removed, disabled or on the staff, and changes of time zone.
+src/model.tests plays generated weeks on the server and on a plain model, and compares every guardian's list, follow-up list, Notes table, thread and email after each step. It has two children, both parts of a day, swapped mornings, replies, notes passed on and called back, guardians who are removed, disabled or on the staff, and changes of time zone.
 
 Admins give out roles, and can demote or disable each other. An admin who is also a parent could invite a second office account and read their family's replies with that. So choose admins with care.
 
