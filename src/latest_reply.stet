@@ -30,6 +30,13 @@ pub fn of(db: State, user: User, note_id: Str) -> LatestReply? {
   prove every key in keys { access.read_reply(db, user, key) is not none }
   unread_keys = keys.filter(key => is_in_unread_thread(db, key))
   prove every key: (Text, Text) { unread_keys.has(key) == (keys.has(key) and is_new(db, key)) }
+  prove every key in unread_keys {
+    if is_guardians(db, user, key)
+        and every other in unread_keys { other <= key or not is_guardians(db, user, other) } {
+      is_the_one_to_show(db, user, key) and is_new(db, key)
+    }
+  }
+
   if last_from_guardian(db, user, unread_keys) is some(reply) {
     prove any key in unread_keys {
       is_the_one_to_show(db, user, key)
