@@ -20,49 +20,58 @@ Start reading at src/child.stet (who has the child), src/routing.stet (moving no
 
 ## What's proved
 
-Where this speaks of a note's day, each part counts as a day of its own.
+Here "day" means one part of a day, before school or after, and "coming" means today or later. "The author" is whoever wrote the note.
 
-For every change that the server can make:
-- A note is addressed to the adult who has the child in its part of the day, or to nobody if nobody has. When a schedule or the time zone changes, so is every note for today or later that hasn't been withdrawn. A past day's notes keep their adult and their words, and a withdrawn note only changes when the office calls someone back about it.
-- A new child had nobody last night, and no adult who stays a child's guardian gains or loses last night. So a new pattern leaves today's morning alone.
-- A note loses its acknowledgment when its adult, words, kind, day or part change, and at no other time. Only the adult who has it can give one, and not once they're taken off the child.
-- A note that leaves an adult, or one of their days, records the adult, the day, and whether a change of day took it. Nobody else gets such a record. It stays as it is until the note is back with them on that day, and then goes.
-- Only staff post notes, in their own name. Only its author or the office edits or withdraws one, and only the office marks one as passed on. None is deleted, or given another child or author.
-- Passing a note on records its day. Only the office changes that record, and the day stays in it until the note is off for that day and its history says who called back.
-- Only the office changes children, guardians, schedules and the school's settings. No child is deleted, and a guardian who is removed stays on their record.
-- A reply is only added to the thread of the adult who has the note, and is never changed, moved or deleted. A guardian's is marked as new, and only staff who may read it can clear that. A guardian never takes a thread past 50 messages.
+### Who has the child
+- A pattern repeats every 14 days, and a swap overrides it. A child is only ever with one of their current guardians.
+- A morning is with whoever it's swapped to, or else with whoever had the night before, even if that's nobody. Swapping a morning gives it to that adult, and only works for today or later. New patterns and swaps of days don't undo it.
+- A new pattern applies from today, and leaves the last three nights as they were. No change takes last night from a guardian who stays, or gives it to one. A new child had nobody last night.
+- Removing a guardian takes them out of the pattern and the swaps, and changes nobody else's days. They stay on the child's record as a past guardian.
+- Only the office changes children, guardians, schedules and the school's settings. No child is deleted.
 
-For what the server sends:
-- **The follow-up list** has every note that isn't acknowledged, withdrawn or passed on, for the office and for its author. The flagged ones are just those with no adult who is still the child's guardian and is recorded as able to sign in. Any other is listed as due from its day, or from the last weekday before that if it's for a morning, and as for later until then. Staff are never refused that list.
-- It has a row under "Tell them it's off" for each day in a note's record of being passed on, from today on, if the note is withdrawn or is now for another day. That's for the office and the author alone, and has what the office recorded for that day, the note's words, and either that it's withdrawn or what it's now for. There are no other rows.
-- **A guardian's list** has every note that they have yet to acknowledge, however old, and no note that isn't theirs. Each has its saved child, words, day and acknowledgment, and the whole of their own thread. A withdrawn note has no words.
-- That list names only their own children, and for each, just the parts of the next two weeks that are theirs.
-- That list has a line under each day that a note of theirs has left, until that day has passed or the note is back. A swap's line says "no longer yours" while the day isn't theirs, and "no longer applies" while it is. A removed guardian gets none, and there are no other lines.
-- **So no note vanishes.** If a guardian has had a note for a coming day that's theirs, that day has the note, or says that it's off. That leaves out a day which the note left under an earlier release.
-- **One part never opens another.** A guardian can't read, acknowledge or reply to a coming note for a part of a day that isn't theirs, whichever other parts are. That starts from each coming note being with the right adult, as above.
-- **A guardian's list is exactly the same whatever is in anyone else's threads.** So are the staff's list of children, a note's details and history, and all of the Notes table but its replies, including any refusal. Replying, answering and marking as read change no note, child or person.
-- **A reply on a staff list is that note's, under the name of the guardian who wrote it.** Each row of the Notes table, and of the follow-up list but for "Tell them it's off", has the latest reply that's still new, marked as new, or else the latest of all, cut after 100 characters. It's never the school's answer. Only the office and the note's author get it, and not if they share or have shared a child with one of that child's guardians. For anyone else the row has none, whether or not there are replies.
-- Seeing a list can't mark a reply as read or acknowledge a note, since the compiler doesn't let a query change anything.
-- Someone who shares or has shared a child with one of a child's guardians, past or present, never gets the staff's view of that child's threads, or a new reply about them on the follow-up list. That includes their own child. Otherwise that list has each new reply, for the office and the note's author.
+### Notes
+- **A note goes to the adult who has the child on its day,** or to nobody if nobody has. When a schedule or the time zone changes, every coming note follows, unless it's withdrawn.
+- A past day's notes keep their adult and their words. A withdrawn note never changes, except to record that the office called someone back.
+- **A note loses its acknowledgment when its adult, words, kind or day change,** and at no other time.
+- **An acknowledgment from an old screen is refused,** even if the note has since come back to that guardian. Only the adult who has a note can acknowledge it, and not once they're taken off the child. From their up-to-date screen it's always saved, unless the note is withdrawn.
+- A note remembers each adult and day that it has left, and why, until it's back with them on that day. It never names an adult who didn't have it.
+- A note remembers each day for which the office passed it on. That's only cleared when the note is off for that day, and its history says who in the office called back.
+- Only staff post notes, in their own name. Only the author or the office edits or withdraws one, and only the office marks one as passed on. None is deleted, or given another child or author.
 
-For the functions that decide:
-- A pattern repeats every 14 days, a swap comes before it, and a child is only ever with one of their current guardians. Removing a guardian takes them out of the pattern and the swaps, and changes nobody else's days or mornings.
-- A morning is with whoever it's swapped to, or else with whoever has the day before, even if that's nobody. A swap of a morning that's accepted is for today or later, and gives it to that adult. New patterns and swaps of days leave it alone.
-- A new pattern applies from today, and leaves the last three nights as they were, since a new time zone can reopen two days.
-- An acknowledgment from an old screen is refused, even if the note has since come back to that guardian. One from the guardian's up-to-date screen is saved, unless the note is withdrawn. Their reply is accepted too, while their thread has room.
-- Only one function can read a saved reply. It gives it to the thread's guardian, and otherwise only to the note's author or the office, and not if they share or have shared a child with that guardian, or with any other that the child has had.
+### A guardian's list
+- It has every note that they have yet to acknowledge, however old, and no note that isn't theirs. Each has its saved child, words, day and acknowledgment, and the whole of their own thread. A withdrawn note has no words.
+- It names only their own children, and marks just the days of the next two weeks that are theirs.
+- **Having one part of a day never opens the other.** A coming note for a part that isn't theirs can't be read on their list, acknowledged or replied to. A guardian who is on the staff still sees every note in the Notes table.
+- **No note vanishes.** If they've had a note for a coming day that's theirs, that day has the note, or a line that says it's off.
+- There's a line under each day that a note of theirs has left, until the day has passed or the note is back, and no other lines. After a swap it says "no longer yours", or "no longer applies" if the day is theirs again. A removed guardian gets none.
+
+### The follow-up list
+Staff are never refused this list. Each note below is on the office's and its author's.
+- **It has every note that isn't acknowledged, withdrawn or passed on.** A note is flagged just when it has no adult, or its adult has been taken off the child or is recorded as unable to sign in.
+- Any other is due from its day, or from the last weekday before if it's for a morning. Until then it's listed for later.
+- "With new replies" has just the notes with a new reply that this member of staff may read.
+- "Tell them it's off" has a row for each coming day that a note was passed on for, if the note is withdrawn or is now for another day. The row has what the office recorded, the note's words and what became of it. There are no other rows, and nobody else gets them.
+
+### Replies
+- **Guardians never see each other's replies.** A guardian's list is exactly the same whatever is in anyone else's threads.
+- **Among staff, only the office and the author can read a note's replies.** They can't either if they share, or have shared, a child with any of that child's guardians, past or present. That includes their own child.
+- Replies leave no trace in the list of children, a note's details and history, or the Notes table outside its "Latest reply" column. Replying, answering and marking as read change no note, child or person.
+- **The reply on a staff list is that note's,** and only goes to staff who may read it. It's the latest that's still new, marked as new, or else the latest of all, cut after 100 characters. It's under the name of the guardian who is saved as its writer, and the school's answers are left out. Saving the right writer is only tested.
+- A reply is only added to the thread of the adult who has the note, and is never changed, moved or deleted. The guardian's reply is accepted unless the note is withdrawn or the thread has 50 messages.
+- A guardian's reply is new until staff who may read it clear that. Fetching a list can't clear it, or acknowledge a note. That the page does neither by itself is only tested.
 
 ### Where the proofs stop
-- They trust Stet's store and accounts, and end at what a query returns. They don't cover the page, the emails, a panic, or what could be learned from timing.
-- They take "today", the dates of the next two weeks and a thread's size from the functions that work those out, which are only tested.
-- They take the latest reply to be the one with the greatest id, and trust the store to give out ids in order.
-- The rules are about changes, so they say nothing of rows that an earlier release saved. Each is also checked at run time, and no route can skip its proof.
-- That staff are never refused their list needs each note's child, and each new reply's note, to exist. Hiding a co-parent's replies needs each thread's guardian to be on the child's record. Those are proved of every change, and checked of older rows when a new release starts.
-- src/privacy.stet only covers the queries that it names.
+- They trust Stet's store and accounts, and end at what the server sends. They don't cover the page, the emails, a panic, or what could be learned from timing.
+- They know people by their accounts. If a parent on the staff has one account for work and another as a guardian, nothing hides their family's replies from the first.
+- They rely on "today", the dates of the next two weeks and a thread's size, which are only tested. They trust the store's ids to say which reply is the latest.
+- They cover the changes that this release makes, and not what an earlier one saved. So a note that left a day under an earlier release may have no line there. At a start, older rows are only checked for a missing child or note, and for a thread whose guardian isn't on the child's record.
+- That replies leave no trace is proved for the lists named above, in src/privacy.stet. A new query has to be added there.
 
 ## What's only tested
 
-- That staff's requests are accepted and save what they asked for, and that a reply, or whom the office told, is saved as it was typed.
+- That staff's requests are accepted and save what they asked for, including a new pattern or a swap of days.
+- That a reply or an answer is saved on the right note, under its writer's name and as it was typed, and that whom the office told is too.
+- That the Notes table has every note, and that a note's row on it or on the follow-up list has the right child, words, adult and phone number.
 - Who is emailed, and about what.
 - That a day which a new time zone reopens follows the latest pattern, and that the office's calendar and "Who will get it" name the right adults.
 - That a guardian's list has a row of days for each of their children who hasn't left.
