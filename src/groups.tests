@@ -3,6 +3,7 @@ import calls { Edit }
 import test_tabs { BrowserTab, css }
 import server/scenarios
 import ./cast { Cast }
+import ./child { march }
 import ./children { Profile }
 import ./main { play }
 
@@ -45,5 +46,53 @@ test "stray spaces in a group's name leave no child out of its notes" {
     expect the.board().map(it => it.child) == ["Ben", "Maya"]
     expect filter_entries(form) == ["Owls 2"]
     expect filter_entries(the.office.open_tab("/children")) == ["Big Owls 2", "Owls 2"]
+  })
+}
+
+// ## Any way of typing a group
+
+const names: List<Text> = ["Big Owls", "big Owls", "BigOwls", "Owls", ""]
+const gaps: List<Text> = [" ", "  ", "\u{a0}", " \t "]
+
+type Name = Int where 0 <= it < names.size
+type Gap = Int where 0 <= it < gaps.size
+data Typing { name: Name, before: Gap?, between: Gap, after: Gap?, is_a_change: Bool }
+type Typings = List<Typing> where it.size <= 6
+
+fn Typing.text(self) -> Text {
+  (before, after) = (@before.map(it => gaps[it]) else "", @after.map(it => gaps[it]) else "")
+  "{before}{names[@name].replace(" ", gaps[@between])}{after}"
+}
+
+test "each group has one button, for just its children, and one entry in each filter" (
+  typings: Typings,
+) {
+  set_time_limit(5m)
+  play(() => {
+    the = Cast()
+    var ids: List<Text> = [the.maya], members = Map<Text, List<Text>>()
+    members["Owls"] = ["Maya"]
+    for i, typing in typings {
+      first_group = if typing.is_a_change { "Foxes" } else { typing.text() }
+      id = the.office.send(Server.children.add("Pupil {i}", first_group))
+      if typing.is_a_change { change_group(the, id, typing.text()) }
+      members.get_or_insert(names[typing.name], []).push("Pupil {i}")
+      ids.push(id)
+    }
+
+    groups = members.keys().filter(it => it != "").sorted()
+    for group in groups {
+      form = the.teacher.open_tab("/new-note")
+      expect group_buttons(form) == groups.map(it => "All of {it}")
+      form.click("All of {group}")
+      expect members.get(group) == chosen_children(form)
+      form.close()
+    }
+
+    for id in ids { _ = Cast { ..the, maya: id }.post(march(4), "Boots") }
+    entries = groups.map(group => "{group} {members.get(group)?.size else 0}")
+    for address in ["/children", "/notes"] {
+      expect filter_entries(the.teacher.open_tab(address)).sorted() == entries
+    }
   })
 }
