@@ -6,6 +6,8 @@ An after-school message board that gives each note to whichever adult has the ch
 - **Teachers** write a note for one part of a day, to one child or a whole group, and see whom it will go to. Their lists, like the office's, show a note's latest reply.
 - **Guardians** get an email and a daily list, where they acknowledge and reply in private. If a note leaves them, the list says so under the day and part that it was for.
 
+Group names that differ only in spaces at their ends, or in how many are between words, are one group. Any other difference, even a capital, makes another group, so "Owls" and "owls" each have their own "All of" button.
+
 NOTES.md has the rules and the open questions.
 
 ## Starting it

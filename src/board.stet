@@ -44,7 +44,7 @@ pub fn summarize(db: State, user: User, id: Str, saved: Note) -> Summary {
     id,
     child_id: saved.child_id,
     child: about.name,
-    group: about.group,
+    group: about.group_name(),
     date: saved.date,
     part: saved.part,
     kind: saved.kind,

@@ -1,5 +1,6 @@
 // A child, their guardians, and the schedule that says which of those has them on each day.
 import time { Date }
+import unicode
 import ../share/day_part { DayPart }
 import ../share/fortnight
 
@@ -25,7 +26,7 @@ pub data Swap { guardian_id: Text?, reason: Reason = "" }
 
 pub data Child {
   name: ChildName,
-  group: Label = "",
+  group: Label = "",  // This is as it was typed, so group children by `group_name()`.
   has_left: Bool = false,
   guardians: Map<Text, Guardian> = Map(),  // by account id
   pattern: Pattern = List.filled(fortnight.days, none),
@@ -35,6 +36,9 @@ pub data Child {
   days_before_pattern: Map<Date, Text?> = Map(),
   revision: Int = 0,  // This goes up with each change, so that an old screen can be told apart.
 }
+
+// Names that differ only in the spaces at their ends, or between their words, are one group.
+pub fn Child.group_name(self) -> Text { unicode.words(@group).join(" ") }
 
 pub fn Child.has_guardian(self, id: Str) -> Bool {
   claim result == (@guardians.get(id)?.is_current == true)

@@ -36,7 +36,7 @@ export query list(user: User, db: State, now: Now, when: DayPart?) -> List<Liste
     ListedChild {
       id,
       name: saved.name,
-      group: saved.group,
+      group: saved.group_name(),
       has_left: saved.has_left,
       adult: adult_id.map(it => db.name_of(it)),
       is_reachable: adult_id is some(person_id) and db.can_sign_in(person_id),
