@@ -62,3 +62,66 @@ test "clearing the name, or leaving only spaces, lets the note go to those who a
     expect form.is_visible("Posted 1 note.") and the.board().map(it => it.child) == ["Maya"]
   })
 }
+
+test "Enter adds a matching child, whether or not the list is open" {
+  play(() => {
+    the = Cast()
+    form = begun_note(the)
+    form.type(name_field, "be")
+    if each(true, false) { form.click("Post") }
+    form.press("enter")
+    expect the.board().is_empty() and form.is_visible("Remove: Ben (Foxes)")
+    expect form.value(name_field) == "" and form.is_focused(name_field)
+  })
+}
+
+test "the name is pointed out even if the note has another mistake" {
+  play(() => {
+    form = Cast().teacher.open_tab("/new-note")
+    form.type(name_field, "Benn")
+    form.click("Post")
+    expect form.is_visible(refusal) and form.is_visible("This is required.")
+  })
+}
+
+// ## Anything that's done in the field
+
+const typings: List<Text> = ["Benn", "Ben", "Maya", "Foxes", " ", ""]
+const keys: List<Text> = ["enter", "shift+enter", "escape", "down", "tab"]
+
+type Typing = Int where 0 <= it < typings.size
+type Key = Int where 0 <= it < keys.size
+type Step = typed(Typing) | pressed(Key) | added_foxes | clicked_post | pressed_enter_in_day
+type Steps = List<Step> where it.size <= 6
+
+fn chosen_children(form: BrowserTab) -> List<Text> {
+  everyone: List<Text> = ["Ben (Foxes)", "Maya (Owls)"]
+  everyone.filter(it => form.is_visible("Remove: {it}"))
+}
+
+test "a note is only posted when it's sent, and then for everyone who was named" (steps: Steps) {
+  set_time_limit(5m)
+  play(() => {
+    the = Cast()
+    form = begun_note(the)
+    for step in steps + [Step.clicked_post] {
+      (typed, chosen) = (form.value(name_field), chosen_children(form))
+      match step {
+        :typed(i) => form.type(name_field, typings[i])
+        :pressed(i) => form.press_in(name_field, keys[i])
+        :added_foxes => form.press_in("All of Foxes", "enter")
+        :clicked_post => form.click("Post")
+        :pressed_enter_in_day => form.press_in("The day that it matters", "enter")
+      }
+
+      is_sent = step is :clicked_post | :pressed_enter_in_day
+      if is_sent and typed.is_blank() {
+        expect the.board().map(it => "{it.child} ({it.group})").sorted() == chosen
+        return
+      }
+
+      if is_sent { expect_refused(the, form, typed) }
+      expect the.board().is_empty() and chosen.all(it => chosen_children(form).has(it))
+    }
+  })
+}
