@@ -25,23 +25,25 @@ A note is for before school or after school. Each of those parts counts as a day
 7. Only staff post notes, in their own name. Only its author or the office changes a note, and none is ever deleted.
 8. Every change of day is told to the guardian who had the note, under the old day, even if they keep it. One who loses it learns nothing of its new words, its new adult or anyone's replies.
 9. If a guardian has had a note for a coming day that's theirs, their list either has it under that day or says there that it's off.
+10. A note is never posted without a child whom its writer chose, by name or by group.
 
 ### Replies
-10. Guardians never see each other's replies, or the school's answers to them, and can't tell that there are any. Nor does anyone on the staff, for someone with whom they share or have shared a child.
-11. A reply never moves with its note, and is never changed or deleted.
-12. A reply on a list belongs to that note, and has the name of the guardian who wrote it.
-13. Seeing a reply on a list never marks it as read, or acknowledges its note.
+11. Guardians never see each other's replies, or the school's answers to them, and can't tell that there are any. Nor does anyone on the staff, for someone with whom they share or have shared a child.
+12. A reply never moves with its note, and is never changed or deleted.
+13. A reply on a list belongs to that note, and has the name of the guardian who wrote it.
+14. Seeing a reply on a list never marks it as read, or acknowledges its note.
 
 ### Schedules
-14. Only the office changes a child, their guardians or their schedule.
-15. A child is only ever with one of their own current guardians.
-16. The adult of the pattern or the swap has the child after school and overnight, weekends included. A morning's own swap comes before that, and outlasts new patterns and swaps of days.
-17. A new pattern leaves today's morning with whoever had last night. So a new child's first morning is nobody's.
+15. Only the office changes a child, their guardians or their schedule.
+16. A child is only ever with one of their own current guardians.
+17. The adult of the pattern or the swap has the child after school and overnight, weekends included. A morning's own swap comes before that, and outlasts new patterns and swaps of days.
+18. A new pattern leaves today's morning with whoever had last night. So a new child's first morning is nobody's.
 
 ## Other rules
 - Days go by the school's time zone, or by UTC until the office sets one. If a new zone makes yesterday today again, its notes follow the schedule again, and so does the next morning. Its own morning stays with whoever had the night before it.
 - A note's day is from today to 366 days ahead. A note or a reply has up to 1,000 characters.
 - Until its writer chooses a part, a new note's form has "Before school" for "Please bring", and "After school" for other kinds. Changing a saved note's kind leaves its part alone.
+- Enter under "Who it's about" adds the first child who matches, and never posts. While that field holds anything but spaces, Post is refused with "Choose a child from the list, or clear this name.", and all that was entered stays.
 - A note for several children is a separate note for each.
 - A new pattern applies from today, and leaves swapped days alone.
 - A swap covers up to 100 days, or else one morning, from today on. It may be to nobody.

@@ -1,5 +1,6 @@
 // The form for a new note, which shows whom it will go to before it's posted.
 import icons { Icon }
+import page { Window }
 import router
 import text_search
 import time { Date }
@@ -27,6 +28,8 @@ view NewNoteScreen() at "/new-note" in Shell {
   live me = await Server.account.me()
   live everyone = await Server.children.list(none)
   var chosen: List<Option> = []
+  var typed_name = ""
+  var is_name_refused = false
   var date: Date = @me.today.plus_days(1) else @me.today
   var kind = Kind.bring
   var chosen_part: Part? = none
@@ -41,11 +44,23 @@ view NewNoteScreen() at "/new-note" in Shell {
     router.push("/notes")
   }
 
+  // A name that's typed but not picked stops the form, since the note would go without that child.
+  fn point_out_typed_name() {
+    if @typed_name.is_blank() { return }
+    @is_name_refused = true
+    Window.focus("children")
+  }
+
   <title>"Write a note"</title>
   <h1>"Write a note"</h1>
   <div class="columns">
-    <form class="card wide" on.submit={post(form)}>
-      <ChildPicker enrolled={@everyone.filter(it => not it.has_left)} chosen={edit @chosen}/>
+    <form class="card wide" on.submit={if @typed_name.is_blank() { post(form) }}>
+      <ChildPicker
+        enrolled={@everyone.filter(it => not it.has_left)}
+        chosen={edit @chosen}
+        typed={edit @typed_name}
+        is_refused={edit @is_name_refused}
+      />
       <Field label="The day that it matters" type="date" value={edit @date} required/>
       <fieldset>
         <legend>"What it's about"</legend>
@@ -88,7 +103,7 @@ view NewNoteScreen() at "/new-note" in Shell {
       <label>
         "Note" <textarea name="text" required placeholder="Please pack rain boots."></textarea>
       </label>
-      <footer><button class="primary">"Post"</button></footer>
+      <footer><button class="primary" on.click={point_out_typed_name()}>"Post"</button></footer>
     </form>
     <Recipients
       child_ids={@chosen.map(it => it.value)}
@@ -102,8 +117,13 @@ fn as_option(child: ListedChild) -> Option {
   Option { value: child.id, label }
 }
 
-view ChildPicker(enrolled: List<ListedChild>, edit chosen: List<Option>) {
-  var typed = ""
+view ChildPicker(
+  enrolled: List<ListedChild>,
+  edit chosen: List<Option>,
+  edit typed: Text,
+  edit is_refused: Bool,
+) {
+  var resets = 0  // The field keeps its own text, so a new key is what clears it.
   live matches = enrolled.map(as_option).filter(it => text_search.contains(it.label, @typed))
   live groups = Set.of(enrolled.map(it => it.group).filter(it => not it.is_blank()).sorted())
 
@@ -113,15 +133,41 @@ view ChildPicker(enrolled: List<ListedChild>, edit chosen: List<Option>) {
     }
   }
 
-  <div class="picker">
+  fn search(text: Str) {
+    @typed = text
+    @is_refused = false
+  }
+
+  // The field leaves Enter to the form when its list is closed or empty, and that would post.
+  fn press_enter(key: KeyEvent) {
+    key.prevent_default()
+    if @typed.is_blank() { return }
+    @chosen.push(@matches.first_where(it => not @chosen.has(it)) else return)
+    search("")
+    @resets += 1
+    Window.focus("children")
+  }
+
+  <div
+    class="picker"
+    on.keydown={if event.key == "Enter" and event.in_text_field { press_enter(event) }}
+  >
     <label for="children">"Who it's about"</label>
     <combobox.MultiSelect
       id="children"
       chosen={@chosen}
       options={@matches}
-      on.search={@typed = value}
+      key={@resets}
+      aria-invalid={@is_refused}
+      aria-describedby={if @is_refused { "children-error" }}
+      on.search={search(value)}
       on.change={@chosen = value}
     />
+    if @is_refused {
+      <small id="children-error" class="field-error" role="alert">
+        "Choose a child from the list, or clear this name."
+      </small>
+    }
     <div class="row">
       for group in @groups {
         <button type="button" class="small" on.click={add_group(group)}>"All of {group}"</button>
