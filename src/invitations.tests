@@ -75,3 +75,110 @@ test "the same name is invited again as it was saved, and a refused form sends n
     expect signed_in("jo").send(Server.account.me()).name == "Grandma Jo"
   })
 }
+
+// ## Any series of invitations
+
+// Each is what's typed, and a number that it shares with the other spellings of the same name.
+const names: List<(Text, Int)> = [("Zoë B", 0), (" ZOË b ", 0), ("Zoë  B", 1), ("Al", 2)]
+
+type Name = Int where 0 <= it < names.size
+type Place = under_people | for_maya | for_ben
+type Step = invite(Place, Name, is_in_capitals: Bool) | withdraw | toggle_disabled | accept | expire
+type Steps = List<Step> where it.size <= 8
+
+// Whoever has the one address that the steps use.
+data Holder {
+  id: Text,
+  name: Name,
+  places: List<Place> = [],
+  since_link: Checkpoint?,  // This is none if their latest link has ended.
+  has_accepted: Bool = false,
+  is_disabled: Bool = false,
+}
+
+fn expected_refusal(holder: Holder?, place: Place, name: Name) -> Text? {
+  known = try holder
+  saved_name = names[known.name].0.trim()
+  if not known.has_accepted and names[known.name].1 != names[name].1 {
+    "That address is already invited as {saved_name}."
+  } else if known.has_accepted or known.is_disabled {
+    "That name or email address already has an account."
+  } else if place is not :under_people and known.places.has(place) {
+    "{saved_name} is already one of {if place is :for_maya { "Maya" } else { "Ben" }}'s guardians."
+  } else {
+    none
+  }
+}
+
+// The accounts' own tables have each link and its expiry.
+fn records() -> List<List<scenarios.StoredRow>> {
+  ["people", "children", "kit_people", "kit_pending"].map(table => scenarios.stored_rows(table))
+}
+
+test "an invitation never renames anyone, and a refused one changes nothing" (steps: Steps) {
+  set_time_limit(5m)
+  play(() => {
+    the = Cast()
+    ben = the.office.send(Server.children.add("Ben", ""))
+    var holder: Holder? = none
+    for step in [Step.invite(:for_maya, 0, false)] + steps {
+      match step {
+        :invite(place, name, is_in_capitals) => {
+          (since, before) = (after_earlier_mail(), records())
+          child_id: Text? = match place {
+            :under_people => none
+            :for_maya => the.maya
+            :for_ben => ben
+          }
+
+          email = if is_in_capitals and holder is not none {
+            "JO@example.com"
+          } else {
+            "jo@example.com"
+          }
+
+          refusal = invite_by_form(the, child_id, names[name].0, email)
+          expect refusal
+            == expected_refusal(holder, place, name).map(it => it.words().list().join(" "))
+          if refusal is not none {
+            expect mail_count(since) == 0 and records() == before
+            continue
+          }
+
+          var known = holder
+            else Holder { id: people.id_of(the.office, "jo"), name, since_link: none }
+          (known.since_link, known.places) = (since, known.places + [place])
+          expect mail_count(since) == 1
+          if child_id is some(id) {
+            expect the.office.send(Server.guardians.list(id)).any(it => it.id == known.id)
+          }
+
+          holder = known
+        }
+        :withdraw => if holder is some(known) and not known.has_accepted {
+          the.office.send(Server.people.withdraw(known.id))
+          holder = none
+        }
+        :toggle_disabled => if edit holder is some(known) {
+          (known.is_disabled, known.since_link) = (not known.is_disabled, none)
+          the.office.send(Server.people.set_disabled(known.id, known.is_disabled))
+        }
+        :accept => if edit holder is some(known) and known.since_link.take() is some(since) {
+          accept("jo", since)
+          known.has_accepted = true
+        }
+        :expire => {
+          for _ in 0..8 {
+            scenarios.move_clock(24h)
+            _ = the.board()
+          }
+
+          if edit holder is some(known) { known.since_link = none }
+        }
+      }
+
+      listed = the.office.send(Server.people.list()).first_where(it => it.email == "jo@example.com")
+      expect listed?.name == holder.map(it => names[it.name].0)
+    }
+  })
+}

@@ -68,6 +68,8 @@ data Invitation { name: UserName, email: Text, role: Role }
 
 Invitation is backend.Change {
   fn save(self, staff: Staff, edit db: State, edit tx: Tx) -> Text {
+    claim renames_nobody(old db, db)
+
     if @role is not :guardian { roles.check_admin(staff.role) }
     member = password_reset.invite(edit tx, @email, members.as_staff(staff), database)
 
@@ -76,6 +78,12 @@ Invitation is backend.Change {
     members.set_role(edit tx, member.id, rank, members.as_staff(staff), database)
     db.people.put(member.id, Person { name: @name })
     member.id
+  }
+}
+
+pub spec fn renames_nobody(before: State, after: State) -> Bool {
+  every id: Text {
+    if before.people.row(id) is some(was) { after.people.row(id)?.name == was.name }
   }
 }
 
