@@ -39,6 +39,10 @@ A note is for before school or after school. Each of those parts counts as a day
 17. The adult of the pattern or the swap has the child after school and overnight, weekends included. A morning's own swap comes before that, and outlasts new patterns and swaps of days.
 18. A new pattern leaves today's morning with whoever had last night. So a new child's first morning is nobody's.
 
+### Invitations
+19. An invitation never renames anyone. "Edit name" is the only way to do that.
+20. An invitation that's refused, for whatever reason, changes nothing and sends no email.
+
 ## Other rules
 - Days go by the school's time zone, or by UTC until the office sets one. If a new zone makes yesterday today again, its notes follow the schedule again, and so does the next morning. Its own morning stays with whoever had the night before it.
 - A note's day is from today to 366 days ahead. A note or a reply has up to 1,000 characters.
@@ -77,5 +81,6 @@ A note is for before school or after school. Each of those parts counts as a day
 - A guardian is emailed when a note comes to them or is edited, when the school answers them, and when a note that they have for today or later is withdrawn, acknowledged or not. No email quotes a note or a reply, and none goes to someone who can't sign in.
 - An email about a morning has ", before school" after the date in its subject. One about after school names no part.
 - An email that's held up isn't sent to someone who has since been taken off the child. One about a change of day, or a day that returned, isn't sent if the note is back with them on that day, or has left them from that same day again.
+- On a child's page and under People, an address whose invitation is still there under another name is refused, with "That address is already invited as Grandma Jo." An invitation is there until it's accepted or withdrawn, even if it has expired or is disabled. A name that differs only in capitals or in spaces at its ends is the same name, and keeps its saved spelling.
 - Inviting someone again before they've accepted gives them the staff role that's chosen, even a lower one. Inviting them as a guardian leaves their role as it was.
 - No new note can be posted about a child who has left. Their earlier notes stay.

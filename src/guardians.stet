@@ -1,8 +1,11 @@
 // The adults who look after each child, as the office records them.
 import calls { Edit }
-import server/backend { Tx, User }
+import server/backend { After, Staff, Tx, User }
 import ./access
+import ./account { UserName }
+import ./account_mail
 import ./child { Child, Guardian, Label }
+import ./people { Invitation }
 import ./routing
 import ./state { State }
 
@@ -52,6 +55,33 @@ export mutation add(
 
   saved.guardians[person_id] = Guardian { relation: contact.relation, phone: contact.phone }
   routing.save_child(edit db, child_id, saved, tx.now)
+}
+
+// Invites someone and adds them in one change, so that if either is refused, neither happens.
+export mutation invite(
+  _: Staff,
+  child_id: Text,
+  name: UserName,
+  email: Text,
+  contact: Contact,
+) -> After<InvitedGuardian, ()> {
+  account_mail.check_can_send()
+  After(InvitedGuardian {
+    child_id,
+    invitation: Invitation { name, email, role: :guardian },
+    contact,
+  })
+}
+
+data InvitedGuardian { child_id: Text, invitation: Invitation, contact: Contact }
+
+InvitedGuardian is backend.Change {
+  fn save(self, staff: Staff, edit db: State, edit tx: Tx) {
+    claim people.renames_nobody(old db, db)
+
+    person_id = @invitation.save(staff, edit db, edit tx)
+    add(User.of_staff(staff), edit db, edit tx, @child_id, person_id, @contact)
+  }
 }
 
 export mutation update(

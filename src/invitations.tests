@@ -1,10 +1,12 @@
 // Inviting an address that's already invited, on a child's page and under People.
-import test_tabs { BrowserTab, css }
+import calls { Edit }
+import tasks
+import test_tabs { css }
 import server/scenarios { Checkpoint, anonymous, checkpoint, wait }
 import ./account { mailed_code, signed_in }
 import ./cast { Cast, after_earlier_mail }
 import ./children
-import ./guardians
+import ./guardians { Contact }
 import ./main { play }
 import ./people
 import ./reset
@@ -76,6 +78,42 @@ test "the same name is invited again as it was saved, and a refused form sends n
   })
 }
 
+test "once its name is edited, an invitation goes by the new one" {
+  play(() => {
+    the = Cast()
+    id = the.office.send(Server.people.invite("Jo", "jo@example.com", :guardian))
+    _ = the.office.send(Server.people.rename(id, Edit.of("Jo", "Grandma Jo")))
+    expect invite_by_form(the, the.maya, "Jo", "jo@example.com")
+      == "That address is already invited as Grandma Jo."
+    expect invite_by_form(the, the.maya, "Grandma Jo", "jo@example.com") is none
+  })
+}
+
+test "if two names are invited at one address at once, only one is saved and emailed" {
+  play(() => {
+    the = Cast()
+    (typed, since) = (["Jo", "Al"], after_earlier_mail())
+    racing = typed.map(name => {
+      the.office.new_call(Server.guardians.invite(the.maya, name, "jo@example.com", Contact {}))
+    })
+
+    statuses = tasks.map_index(2, i => racing[i].send().status())
+    expect statuses.sorted() == [200, 400] and mail_count(since) == 1
+    expect guardians_of(the, the.maya)
+      == ["Dana", "Sam", if statuses[0] == 200 { "Jo" } else { "Al" }]
+  })
+}
+
+test "an invitation for a child who doesn't exist adds nobody" {
+  play(() => {
+    (the, since) = (Cast(), after_earlier_mail())
+    before = records()
+    inviting = Server.guardians.invite("no-such-child", "Jo", "jo@example.com", Contact {})
+    expect the.office.send(inviting) fails e and e.kind is :not_found
+    expect mail_count(since) == 0 and records() == before
+  })
+}
+
 // ## Any series of invitations
 
 // Each is what's typed, and a number that it shares with the other spellings of the same name.
@@ -118,7 +156,7 @@ fn records() -> List<List<scenarios.StoredRow>> {
 test "an invitation never renames anyone, and a refused one changes nothing" (steps: Steps) {
   set_time_limit(5m)
   play(() => {
-    the = Cast()
+    var the = Cast()
     ben = the.office.send(Server.children.add("Ben", ""))
     var holder: Holder? = none
     for step in [Step.invite(:for_maya, 0, false)] + steps {
@@ -168,11 +206,8 @@ test "an invitation never renames anyone, and a refused one changes nothing" (st
           known.has_accepted = true
         }
         :expire => {
-          for _ in 0..8 {
-            scenarios.move_clock(24h)
-            _ = the.board()
-          }
-
+          scenarios.move_clock(24h * 8)
+          the.office = signed_in("Olive")  // A session runs out too.
           if edit holder is some(known) { known.since_link = none }
         }
       }

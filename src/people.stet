@@ -5,6 +5,7 @@
 // Nothing here sets a password or an address, since whoever can do that can sign in as anyone, and
 // read what's private to them. People choose their own passwords, by a link that's mailed to them.
 import calls { Edit }
+import unicode
 import server/backend { After, Staff, Tx }
 import server/members
 import server/password_reset
@@ -52,8 +53,8 @@ export query list(staff: Staff) -> List<Account> {
 }
 
 // Adds an account, mails its owner a link, and returns its id. Until they've used it, inviting them
-// again sends a new one. Checking the mail settings needs a port, which a transaction can't use. So
-// this returns `After`, and Invitation's `save` is the transaction.
+// again by the same name sends a new one. Checking the mail settings needs a port, which a
+// transaction can't use. So this returns `After`, and Invitation's `save` is the transaction.
 export mutation invite(
   _: Staff,
   name: UserName,
@@ -64,19 +65,26 @@ export mutation invite(
   After(Invitation { name, email, role })
 }
 
-data Invitation { name: UserName, email: Text, role: Role }
+pub data Invitation { name: UserName, email: Text, role: Role }
 
-Invitation is backend.Change {
+pub Invitation is backend.Change {
   fn save(self, staff: Staff, edit db: State, edit tx: Tx) -> Text {
     claim renames_nobody(old db, db)
 
     if @role is not :guardian { roles.check_admin(staff.role) }
+    if tx.members.by_name(@email) is some(holder) and holder.invited {
+      invited_as = db.name_of(holder.id)
+      if unicode.name_key(invited_as) != unicode.name_key(@name) {
+        fail calls.invalid("That address is already invited as {unicode.trim(invited_as)}.")
+      }
+    }
+
     member = password_reset.invite(edit tx, @email, members.as_staff(staff), database)
 
     // A teacher who hasn't accepted yet may be invited again, as a child's guardian.
     rank = if @role is :guardian { member.role } else { @role.rank }
     members.set_role(edit tx, member.id, rank, members.as_staff(staff), database)
-    db.people.put(member.id, Person { name: @name })
+    if not db.people.has(member.id) { db.people.put(member.id, Person { name: @name }) }
     member.id
   }
 }

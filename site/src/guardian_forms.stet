@@ -3,7 +3,6 @@ import editing { Draft }
 import text_search
 import widgets/combobox { Option }
 import widgets/tabs
-import ../../src/account { UserName }
 import ../../src/guardians { Contact, ListedGuardian }
 import ../../src/people
 import ./parts { Field, FormButtons, Modal }
@@ -35,15 +34,10 @@ pub view NewGuardian(child_id: Text, on.close) {
   </Modal>
 }
 
-fn invite_and_add(child_id: Text, name: UserName, email: Text, contact: Contact) {
-  person_id = await Server.people.invite(name, email, :guardian)
-  await Server.guardians.add(child_id, person_id, contact)
-}
-
 view ByInvitation(child_id: Text, on.close) {
   <form
     on.submit={
-      await invite_and_add(child_id, form)
+      await Server.guardians.invite(child_id, form)
       on.close()
     }
   >
