@@ -163,6 +163,27 @@ test "a new reply's row doesn't read \"To\" with no name" with test_tabs {
   })
 }
 
+test "a withdrawn note's row says so under \"With new replies\", on lists that are open"
+    with test_tabs {
+  play(() => {
+    the = Cast()
+    (pickup, book) = (the.post(march(4), "Pickup at 3"), the.post(march(4), "Library book"))
+    the.dana.send(Server.replies.send(pickup, "Is that still on?"))
+    the.dana.send(Server.replies.send(book, "Which one?"))
+    rows = `[aria-label="With new replies"] li`
+    (pickup_row, book_row) = (css(rows, showing: "Pickup at 3"), css(rows, showing: "Library book"))
+    tab = each(the.office, the.teacher).open_tab("/follow-up")
+    book_before = tab.texts(book_row)
+    the.withdraw(pickup)
+    wait(5s)
+    for words in ["Withdrawn", "Dana: Is that still on? New", "To Dana", "Mom · 555-0101"] {
+      expect tab.has_text(pickup_row, words)
+    }
+
+    expect tab.texts(book_row) == book_before and not tab.has_text(book_row, "Withdrawn")
+  })
+}
+
 type Ending = still_open | passed_on | withdrawn
 
 test "each row names its note's adult, or says that it has none, however it stands" with test_tabs {
