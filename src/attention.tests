@@ -211,6 +211,33 @@ test "each row names its note's adult, or says that it has none, however it stan
   })
 }
 
+type Standing = waiting | acknowledged | passed_on | with_nobody | unreachable
+
+test "wherever staff see a note's words, it says \"Withdrawn\" just if it is" with test_tabs {
+  set_time_limit(2m)
+  (standing, is_withdrawn) = (each(Standing.all), each(true, false))
+  play(() => {
+    the = Cast()
+    id = the.post(march(4), "Pack boots")
+    the.dana.send(Server.replies.send(id, "Which ones?"))
+    match standing {
+      :waiting => {}
+      :acknowledged => the.dana.send(acknowledging(the.dana))
+      :passed_on => the.office.send(Server.attention.pass_on(id, Seen.of(1), "Phoned"))
+      :with_nobody => the.swap(march(4), none)
+      :unreachable => the.office.send(Server.people.set_disabled(the.dana_id, true))
+    }
+
+    if is_withdrawn { the.withdraw(id) }
+    for staff in [copy the.office, copy the.teacher] {
+      for address in ["/follow-up", "/notes", "/notes/{id}"] {
+        shown = staff.open_tab(address).texts(css("li, tr, article", showing: "Pack boots"))
+        expect not shown.is_empty() and shown.all(it => it.contains("Withdrawn") == is_withdrawn)
+      }
+    }
+  })
+}
+
 // ## Whether a guardian can sign in
 
 type AccountStep = invite | withdraw | disable | enable | ask_for_link | use_link(which: u8)
