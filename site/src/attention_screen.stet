@@ -6,7 +6,7 @@ import ../../src/attention { CallBack }
 import ../../src/board { Summary }
 import ./layout { Shell }
 import ./new_note_screen { NewNoteLink }
-import ./note_parts { KindMark, ReplyLine, day_and_part, weekday_and_date }
+import ./note_parts { KindMark, ReplyLine, StatusBadge, day_and_part, weekday_and_date }
 import ./parts { Field, FormButtons, Modal }
 
 const call_backs_title = "Tell them it's off"
@@ -99,6 +99,7 @@ view NoteRow(note: Summary, me: Me) {
     <KindMark kind={note.kind}/>
     <div class="what">
       <a href="/notes/{note.id}">"{note.child} · {day_and_part(note.date, note.part, me.today)}"</a>
+      if note.status is :withdrawn { " "<StatusBadge status={note.status}/> }
       <p>{note.text}</p>
       if note.reply is some(reply) { <ReplyLine reply={reply}/> }
     </div>
