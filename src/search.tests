@@ -1,10 +1,14 @@
 // The search boxes of the Notes, Children and People tables.
+import calls { Edit, Seen }
 import test_tabs { BrowserTab, css }
 import server/scenarios { move_clock, wait }
-import ./cast { Cast }
+import ./attention
+import ./cast { Cast, acknowledging }
 import ./child { march, morning }
-import ./children
+import ./children { Profile }
 import ./main { play }
+import ./people
+import ./replies
 
 with scenarios, test_tabs
 
@@ -59,6 +63,47 @@ test "the Children table sorts by the number of days, and has Nobody last either
     ] {
       table.click(css("th button", text: header))
       expect children_found(table, "") == order
+    }
+  })
+}
+
+// ## Every word of every table
+
+// This has each kind of cell that the tables draw.
+fn busy_school() -> Cast {
+  the = Cast()
+  _ = (the.post(march(1), "Library book"), the.post_for(morning(2), "Boots"))
+  the.dana.send(acknowledging(the.dana))
+  the.dana.send(Server.replies.send(the.post(march(3), "Concert"), "é".repeat(101)))
+  the.withdraw(the.post(march(4), "Pickup at 3"))
+  the.office.send(Server.attention.pass_on(the.post(march(8), "Inhaler"), Seen.of(1), "Phoned"))
+  the.swap(march(5), none)
+  _ = the.post(march(5), "Skates")
+
+  jo_id = the.office.send(Server.people.invite("Grandma Jo", "jo@example.com", :guardian))
+  _ = the.with_child("Leo", [jo_id]).post(march(31), "Hat")
+  the.office.send(Server.people.set_disabled(the.sam_id, true))
+  _ = the.office.send(Server.children.add("Ben", "Big  Owls"))
+  ivy = the.office.send(Server.children.add("Ivy", "Foxes"))
+  was = the.office.send(Server.children.get(ivy))
+  _ = the.office.send(Server.children.update(ivy, Edit.of(was, Profile { ..was, has_left: true })))
+  move_clock(24h)
+  the
+}
+
+test "each table finds each row by every word that it shows" {
+  set_time_limit(2m)
+  (address, row_count) = each(("/notes?from=2027-03-01", 7), ("/children", 4), ("/people", 6))
+  play(() => {
+    table = busy_school().office.open_tab(address)
+    (rows, second_lines) = (table.texts(css("tbody tr")), table.texts(css("tbody small")))
+    expect rows.size == row_count
+    for i, row in rows {
+      // `texts` puts no space before a cell's second line.
+      shown = if second_lines.get(i) is some(line) { row.replace(line, " {line}") } else { row }
+      for words in shown.words().list() + [shown] {
+        expect search(table, words, "tbody tr").has(row)
+      }
     }
   })
 }
