@@ -43,6 +43,9 @@ A note is for before school or after school. Each of those parts counts as a day
 19. An invitation never renames anyone. "Edit name" is the only way to do that.
 20. An invitation that's refused, for whatever reason, changes nothing and sends no email.
 
+### Tables
+21. A table's search finds each row by the words that it shows.
+
 ## Other rules
 - Days go by the school's time zone, or by UTC until the office sets one. If a new zone makes yesterday today again, its notes follow the schedule again, and so does the next morning. Its own morning stays with whoever had the night before it.
 - A note's day is from today to 366 days ahead. A note or a reply has up to 1,000 characters.
@@ -77,6 +80,7 @@ A note is for before school or after school. Each of those parts counts as a day
 - The Notes table, and each group of the follow-up list but "Tell them it's off", show one reply for each note: the latest that's still new, marked "New", or else the latest of all. The school's answers don't count. It stays when the note moves, or is edited, acknowledged or withdrawn, and an open list keeps up with it.
 - Those lists only show a reply to staff who may read it on the note's page. So a teacher gets none on a colleague's note, and staff get none about their own or a co-parent's family, not even one that they wrote. Such a row looks as if nobody had replied.
 - On a list, a reply of more than 100 characters is cut to its first 100, followed by "…". The table's search goes by what's shown, so it finds the guardian's name and the word "New" too.
+- The Notes table's search also finds a note by its date, as in "Mar 4" or "2027-03-04". Its Day column sorts by date, with mornings first. In the Children table, "Nobody" sorts last.
 - A withdrawn note stays under "With new replies" while it has one, and its row says "Withdrawn".
 - An unacknowledged note stays on the staff's list until it's withdrawn or passed on, and on its guardian's until it's withdrawn. Any other leaves the guardian's list a week after its day, and is then under "Show older notes".
 - A guardian is emailed when a note comes to them or is edited, when the school answers them, and when a note that they have for today or later is withdrawn, acknowledged or not. No email quotes a note or a reply, and none goes to someone who can't sign in.

@@ -1,30 +1,38 @@
 // Every note, in a table that staff can search and filter.
+import fields
 import time { Date }
 import extra/data_table { DataTable, FilterOption, column }
 import ../../src/account
-import ../../src/board
+import ../../src/board { Summary }
 import ../../src/status { Status }
 import ./layout { Shell }
 import ./new_note_screen { NewNoteLink }
 import ./note_parts { ReplyLine, StatusBadge, day_and_part, status_label }
+
+// The search only reads a row's fields, so the day is one too, in the words that its cell shows.
+data NoteRow { note: Summary, day: Text }
+
+NoteRow is fields.Fields
 
 view BoardScreen(edit from: Date? = none) at "/notes" in Shell {
   live me = await Server.account.me()
   live listed = await Server.board.list(@from)
   live statuses = Status.all.map(it => FilterOption { value: it.name, label: status_label(it) })
   live columns = [
-    column("child", "Child"),
-    column("date", "Day"),
-    column("text", "Note", sortable: false, cell_class: "wrap"),
-    column("reply.line", "Latest reply", sortable: false, cell_class: "wrap", also_shows: [
-      "reply.mark",
+    column("note.child", "Child"),
+    column("note.date", "Day", also_shows: ["day"]),
+    column("note.text", "Note", sortable: false, cell_class: "wrap"),
+    column("note.reply.line", "Latest reply", sortable: false, cell_class: "wrap", also_shows: [
+      "note.reply.mark",
     ]),
-    column("recipient", "Goes to"),
-    column("status", "Status", options: @statuses),
-    column("author", "From", filter: true),
-    column("group", "Group", filter: true, hidden: true),
+    column("note.recipient", "Goes to"),
+    column("note.status", "Status", options: @statuses),
+    column("note.author", "From", filter: true),
+    column("note.group", "Group", filter: true, hidden: true),
   ]
-  live table = data_table.table(@listed, row => row.id, @columns, default_sort: "date")
+  live rows =
+    @listed.map(note => NoteRow { note, day: day_and_part(note.date, note.part, @me.today) })
+  live table = data_table.table(@rows, row => row.note.id, @columns, default_sort: "note.date")
 
   <title>"Notes"</title>
   <header>
@@ -40,11 +48,11 @@ view BoardScreen(edit from: Date? = none) at "/notes" in Shell {
     }
     view cell(row, field) {
       match field {
-        "child" => <a class="row-link" href="/notes/{row.id}">{row.child}</a>
-        "date" => "{day_and_part(row.date, row.part, @me.today)}"
-        "text" => <span class="excerpt">{row.text}</span>
-        "reply.line" => if row.reply is some(reply) { <ReplyLine reply={reply}/> }
-        "status" => <StatusBadge status={row.status}/>
+        "note.child" => <a class="row-link" href="/notes/{row.note.id}">{row.note.child}</a>
+        "note.date" => "{row.day}"
+        "note.text" => <span class="excerpt">{row.note.text}</span>
+        "note.reply.line" => if row.note.reply is some(reply) { <ReplyLine reply={reply}/> }
+        "note.status" => <StatusBadge status={row.note.status}/>
         else => "{@table.cell_text(row, field)}"
       }
     }
