@@ -9,6 +9,7 @@ import ./board { Summary }
 import ./note { Kind, Note, Words }
 import ./roles { Role }
 import ./state { State }
+import ./status
 
 // A note that the office passed on for `when` is off. `told` is what they recorded each time, and
 // `now_for` is none if it was withdrawn.
@@ -93,7 +94,7 @@ export query list(user: User, db: State, now: Now) -> Attention {
   }
 
   today = db.today(now)
-  summaries = access.open_notes(db, user).map(((id, saved)) => board.summarize(db, user, id, saved))
+  summaries = summarize_each(db, user, access.open_notes(db, user))
   open = summaries.sorted_by(it => it.when().order())
   flagged = open.filter(it => it.status is not :waiting)
   due = open.filter(it => it.status is :waiting and days_until_due(it.when(), today) <= 0)
@@ -105,10 +106,7 @@ export query list(user: User, db: State, now: Now) -> Attention {
   }
 
   unread = access.notes_with_unread_replies(db, user)
-  prove every (id, saved) in unread { board.summarize(db, user, id, saved) succeeds }
-  replied = unread
-    .map(((id, saved)) => board.summarize(db, user, id, saved))
-    .sorted_by(it => it.when().order())
+  replied = summarize_each(db, user, unread).sorted_by(it => it.when().order())
   prove every listed in replied {
     db.notes.row(listed.id) is some(saved)
       and is_to_follow_up(user, saved)
@@ -122,6 +120,26 @@ export query list(user: User, db: State, now: Now) -> Attention {
     coming: board.with_replies(db, user, coming),
     replied: board.with_replies(db, user, replied),
   }
+}
+
+fn summarize_each(db: State, user: User, rows: [(Text, Note)]) -> List<Summary> {
+  claim if user.role >= Role.teacher.rank
+      and every (_, saved) in rows { db.children.row(saved.child_id) is not none } {
+    succeeds
+  }
+
+  claim if succeeds {
+    every (id, saved) in rows { result.any(it => is_summary_of(db, id, saved, it)) }
+      and every listed in result {
+        any (id, saved) in rows { is_summary_of(db, id, saved, listed) }
+      }
+  }
+
+  rows.map(((id, saved)) => board.summarize(db, user, id, saved))
+}
+
+spec fn is_summary_of(db: State, id: Str, saved: Note, listed: Summary) -> Bool {
+  listed.id == id and listed.when() == saved.when() and listed.status == status.of(db, saved)
 }
 
 // A morning is too late to pack a bag, so its notes are due on the last weekday before.
