@@ -14,6 +14,21 @@ data NoteRow { note: Summary, day: Text }
 
 NoteRow is fields.Fields
 
+// Wording a date is slow, so the notes for one part of a day, which come together, share that.
+fn note_rows(notes: [Summary], today: Date) -> List<NoteRow> {
+  var rows = List<NoteRow>()
+  for note in notes {
+    day = match rows.last() {
+      some(last) if (last.note.date, last.note.part) == (note.date, note.part) => copy last.day
+      else => day_and_part(note.date, note.part, today)
+    }
+
+    rows.push(NoteRow { note, day })
+  }
+
+  rows
+}
+
 view BoardScreen(edit from: Date? = none) at "/notes" in Shell {
   live me = await Server.account.me()
   live listed = await Server.board.list(@from)
@@ -30,8 +45,7 @@ view BoardScreen(edit from: Date? = none) at "/notes" in Shell {
     column("note.author", "From", filter: true),
     column("note.group", "Group", filter: true, hidden: true),
   ]
-  live rows =
-    @listed.map(note => NoteRow { note, day: day_and_part(note.date, note.part, @me.today) })
+  live rows = note_rows(@listed, @me.today)
   live table = data_table.table(@rows, row => row.note.id, @columns, default_sort: "note.date")
 
   <title>"Notes"</title>
