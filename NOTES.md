@@ -87,5 +87,5 @@ A note is for before school or after school. Each of those parts counts as a day
 - An email about a morning has ", before school" after the date in its subject. One about after school names no part.
 - An email that's held up isn't sent to someone who has since been taken off the child. One about a change of day, or a day that returned, isn't sent if the note is back with them on that day, or has left them from that same day again.
 - On a child's page and under People, an address whose invitation is still there under another name is refused, with "That address is already invited as Grandma Jo." An invitation is there until it's accepted or withdrawn, even if it has expired or is disabled. A name that differs only in capitals or in spaces at its ends is the same name, and keeps its saved spelling.
-- Inviting someone again before they've accepted gives them the staff role that's chosen, even a lower one. Inviting them as a guardian leaves their role as it was.
+- Inviting someone again by the same name before they've accepted gives them the staff role that's chosen, even a lower one. Inviting them as a guardian leaves their role as it was.
 - No new note can be posted about a child who has left. Their earlier notes stay.

@@ -10,6 +10,19 @@ Group names that differ only in spaces at their ends, or in how many are between
 
 NOTES.md has the rules and the open questions.
 
+## Limits that a school should know of
+
+- **Staff aren't told when a guardian's email is refused,** even one about a withdrawal. Only the server's log says so.
+- **Some calls back aren't asked for.** Rewording a note that was passed on asks for none. Nor does withdrawing or moving a note after someone was phoned with its new day, unless that call was recorded as passing it on.
+- **A reply can reach nobody,** if the note's author is disabled and every office and admin account is related to that family.
+- **A second account gets round the privacy of replies.** Add a parent who is on the staff as a guardian by their work account. An admin who is a parent could still invite a second office account, so choose admins with care.
+- **A teacher who is removed as a guardian still sees that child's notes,** and whom they go to, as every teacher does.
+- **Someone who accepts an invitation isn't emailed about the notes that are waiting.** Those stop being flagged as soon as they choose a password.
+- **Withdrawing an invitation leaves that person on the child, with their days.** Remove them on the child's page too.
+- **A child who has left keeps their notes and guardians,** who are still emailed if one of those notes is edited or moves.
+- **"Every day covered" leaves out mornings,** even one that's swapped to nobody.
+- **The follow-up list has no pages,** and an unacknowledged note stays until it's withdrawn or passed on. With 10,000 it took 15 seconds to open.
+
 ## Starting it
 
     ADMIN_EMAIL=you@example.com ADMIN_PASSWORD='a long password' stet run --watch
@@ -62,6 +75,9 @@ Staff are never refused this list. Each note below is on the office's and its au
 - A reply is only added to the thread of the adult who has the note, and is never changed, moved or deleted. The guardian's reply is accepted unless the note is withdrawn or the thread has 50 messages.
 - A guardian's reply is new until staff who may read it clear that. Fetching a list can't clear it, or acknowledge a note. That the page does neither by itself is only tested.
 
+### Invitations
+- **An invitation never changes anyone's name,** whether it's sent from a child's page or under People. Refusing an address that's invited under another name is only tested.
+
 ### Where the proofs stop
 - They trust Stet's store and accounts, and end at what the server sends. They don't cover the page, the emails, a panic, or what could be learned from timing.
 - They know people by their accounts. If a parent on the staff has one account for work and another as a guardian, nothing hides their family's replies from the first.
@@ -75,6 +91,8 @@ Staff are never refused this list. Each note below is on the office's and its au
 - That a reply or an answer is saved on the right note, under its writer's name and as it was typed, and that whom the office told is too.
 - That the Notes table has every note, and that a note's row on it or on the follow-up list has the right child, words, adult and phone number.
 - Who is emailed, and about what.
+- Which children are in a group, and that a note is posted for every child whom its writer chose.
+- That a refused invitation changes nothing and sends no email.
 - That a day which a new time zone reopens follows the latest pattern, and that the office's calendar and "Who will get it" name the right adults.
 - That a guardian's list has a row of days for each of their children who hasn't left.
 - The order of each list, including that mornings come first, that nothing is on one twice, and when an acknowledged note leaves it.
@@ -83,11 +101,11 @@ Staff are never refused this list. Each note below is on the office's and its au
 - That each route refuses the roles that it isn't for, and that staff see every thread that they should.
 - Converting the notes that earlier releases saved.
 - Which day it is in the school's time zone, races, lost replies and restarts.
-- Everything on the page, including the table's search, that an open list keeps up with replies, and the layout on a phone.
+- Everything on the page, including that each table's search finds the words that its rows show, that a withdrawn note says so, that an open list keeps up with replies, and the layout on a phone.
 
 src/model.tests plays generated weeks on the server and on a plain model, and compares every guardian's list, follow-up list, Notes table, thread and email after each step. It has two children, both parts of a day, swapped mornings, replies, notes passed on and called back, guardians who are removed, disabled or on the staff, and changes of time zone.
 
-Admins give out roles, and can demote or disable each other. An admin who is also a parent could invite a second office account and read their family's replies with that. So choose admins with care.
+Admins give out roles, and can demote or disable each other.
 
 ## Parts
 
