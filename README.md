@@ -8,7 +8,7 @@ An after-school message board that gives each note to whichever adult has the ch
 
 Group names that differ only in spaces at their ends, or in how many are between words, are one group. Any other difference, even a capital, makes another group, so "Owls" and "owls" each have their own "All of" button.
 
-NOTES.md has the rules and the open questions.
+NOTES.md has the rules.
 
 ## Limits that a school should know of
 
