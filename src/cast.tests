@@ -124,14 +124,3 @@ pub fn notes_of(guardian: TestClient) -> List<MyNote> {
 pub fn acknowledging(guardian: TestClient) -> ExportCall<()> {
   Server.daily.acknowledge(Seen.of(notes_of(guardian)[0].delivery))
 }
-
-pub fn after_earlier_mail() -> Checkpoint {
-  wait(20s)
-  checkpoint()
-}
-
-// Waits for any mail that's on its way, and returns the subjects of what `name` has been sent.
-pub fn subjects_to(name: Str, since: Checkpoint) -> List<Text> {
-  wait(20s)
-  since.outgoing_calls("MAIL {name}@example.com").map(call => call.header("subject"))
-}

@@ -1,7 +1,8 @@
 // Choosing the children on "Write a note".
 import test_tabs { BrowserTab, css }
 import server/scenarios
-import ./cast { Cast, after_earlier_mail, subjects_to }
+import ./cast { Cast }
+import ./mailbox { after_earlier_mail, subjects_to }
 import ./main { play }
 import ./children
 
@@ -94,7 +95,8 @@ type Key = Int where 0 <= it < keys.size
 type Step = typed(Typing) | pressed(Key) | added_foxes | clicked_post | pressed_enter_in_day
 type Steps = List<Step> where it.size <= 6
 
-fn chosen_children(form: BrowserTab) -> List<Text> {
+// The children whom the field shows as chosen.
+fn children_with_chips(form: BrowserTab) -> List<Text> {
   everyone: List<Text> = ["Ben (Foxes)", "Maya (Owls)"]
   everyone.filter(it => form.is_visible("Remove: {it}"))
 }
@@ -105,7 +107,7 @@ test "a note is only posted when it's sent, and then for everyone who was named"
     the = Cast()
     form = begun_note(the)
     for step in steps + [Step.clicked_post] {
-      (typed, chosen) = (form.value(name_field), chosen_children(form))
+      (typed, chosen) = (form.value(name_field), children_with_chips(form))
       match step {
         :typed(i) => form.type(name_field, typings[i])
         :pressed(i) => form.press_in(name_field, keys[i])
@@ -121,7 +123,7 @@ test "a note is only posted when it's sent, and then for everyone who was named"
       }
 
       if is_sent { expect_refused(the, form, typed) }
-      expect the.board().is_empty() and chosen.all(it => chosen_children(form).has(it))
+      expect the.board().is_empty() and chosen.all(it => children_with_chips(form).has(it))
     }
   })
 }

@@ -4,11 +4,12 @@ import tasks
 import test_tabs { css }
 import server/scenarios { TestClient, checkpoint, move_clock, set_peer, wait }
 import ./attention
-import ./cast { Cast, acknowledging, after_earlier_mail, subjects_to }
+import ./cast { Cast, acknowledging }
 import ./child { afternoon, march }
 import ./children
 import ./daily
 import ./guardians { Contact }
+import ./mailbox { after_earlier_mail, subjects_to }
 import ./main { play }
 import ./people
 import ./notes

@@ -16,7 +16,8 @@ fn change_group(the: Cast, child_id: Str, group: Str) {
 
 fn group_buttons(form: BrowserTab) -> List<Text> { form.texts(css(".picker > .row button")) }
 
-fn chosen_children(form: BrowserTab) -> List<Text> {
+// The children under "Who will get it".
+fn children_in_preview(form: BrowserTab) -> List<Text> {
   form.texts(css("aside li > div")).map(line => line.cut_text("with").0.trim())
 }
 
@@ -36,7 +37,7 @@ test "stray spaces in a group's name leave no child out of its notes" {
     form = the.teacher.open_tab("/new-note")
     expect group_buttons(form) == ["All of Big Owls", "All of Owls"]
     form.click("All of Big Owls")
-    expect chosen_children(form) == ["Cy", "Di"]
+    expect children_in_preview(form) == ["Cy", "Di"]
 
     form.reload()
     form.click("All of Owls")
@@ -85,7 +86,7 @@ test "each group has one button, for just its children, and one entry in each fi
       form = the.teacher.open_tab("/new-note")
       expect group_buttons(form) == groups.map(it => "All of {it}")
       form.click("All of {group}")
-      expect members.get(group) == chosen_children(form)
+      expect members.get(group) == children_in_preview(form)
       form.close()
     }
 

@@ -4,9 +4,10 @@ import tasks
 import test_tabs { css }
 import server/scenarios { Checkpoint, anonymous, checkpoint, wait }
 import ./account { mailed_code, signed_in }
-import ./cast { Cast, after_earlier_mail }
+import ./cast { Cast }
 import ./children
 import ./guardians { Contact }
+import ./mailbox { after_earlier_mail, mail_since }
 import ./main { play }
 import ./people
 import ./reset
@@ -29,11 +30,6 @@ fn guardians_of(the: Cast, child_id: Str) -> List<Text> {
   the.office.send(Server.guardians.list(child_id)).map(it => it.name)
 }
 
-fn mail_count(since: Checkpoint) -> Int {
-  wait(20s)
-  since.outgoing_calls("MAIL").size
-}
-
 fn accept(name: Str, since: Checkpoint) {
   anonymous().send(Server.reset.set_password(mailed_code(name, since), "a-password"))
 }
@@ -49,7 +45,7 @@ test "an address that's invited under another name is refused, and its link stil
     }
 
     expect guardians_of(the, the.maya) == ["Dana", "Sam", "Grandma Jo"]
-    expect guardians_of(the, ben).is_empty() and mail_count(since) == 1
+    expect guardians_of(the, ben).is_empty() and mail_since(since).size == 1
     accept("jo", since)
     expect signed_in("jo").send(Server.account.me()).name == "Grandma Jo"
   })
@@ -60,19 +56,19 @@ test "the same name is invited again as it was saved, and a refused form sends n
     the = Cast()
     (ben, since) = (the.office.send(Server.children.add("Ben", "")), after_earlier_mail())
     expect invite_by_form(the, the.maya, "Grandma Jo", "jo@example.com") is none
-    expect mail_count(since) == 1
+    expect mail_since(since).size == 1
     expect invite_by_form(the, the.maya, "Grandma Jo", "jo@example.com")
       == "Grandma Jo is already one of Maya's guardians."
-    expect mail_count(since) == 1
+    expect mail_since(since).size == 1
 
     expect invite_by_form(the, ben, "grandma jo ", "jo@example.com") is none
     expect guardians_of(the, the.maya) == ["Dana", "Sam", "Grandma Jo"]
-    expect guardians_of(the, ben) == ["Grandma Jo"] and mail_count(since) == 2
+    expect guardians_of(the, ben) == ["Grandma Jo"] and mail_since(since).size == 2
 
     tab = the.office.open_tab("/people")
     tab.click("Change jo@example.com")
     tab.click("Send a new link")
-    expect mail_count(since) == 3
+    expect mail_since(since).size == 3
     accept("jo", since)
     expect signed_in("jo").send(Server.account.me()).name == "Grandma Jo"
   })
@@ -98,7 +94,7 @@ test "if two names are invited at one address at once, only one is saved and ema
     })
 
     statuses = tasks.map_index(2, i => racing[i].send().status())
-    expect statuses.sorted() == [200, 400] and mail_count(since) == 1
+    expect statuses.sorted() == [200, 400] and mail_since(since).size == 1
     expect guardians_of(the, the.maya)
       == ["Dana", "Sam", if statuses[0] == 200 { "Jo" } else { "Al" }]
   })
@@ -110,7 +106,7 @@ test "an invitation for a child who doesn't exist adds nobody" {
     before = records()
     inviting = Server.guardians.invite("no-such-child", "Jo", "jo@example.com", Contact {})
     expect the.office.send(inviting) fails e and e.kind is :not_found
-    expect mail_count(since) == 0 and records() == before
+    expect mail_since(since).size == 0 and records() == before
   })
 }
 
@@ -179,14 +175,14 @@ test "an invitation never renames anyone, and a refused one changes nothing" (st
           expect refusal
             == expected_refusal(holder, place, name).map(it => it.words().list().join(" "))
           if refusal is not none {
-            expect mail_count(since) == 0 and records() == before
+            expect mail_since(since).size == 0 and records() == before
             continue
           }
 
           var known = holder
             else Holder { id: people.id_of(the.office, "jo"), name, since_link: none }
           (known.since_link, known.places) = (since, known.places + [place])
-          expect mail_count(since) == 1
+          expect mail_since(since).size == 1
           if child_id is some(id) {
             expect the.office.send(Server.guardians.list(id)).any(it => it.id == known.id)
           }

@@ -9,6 +9,7 @@ import ./main { play }
 import ./notes { Content }
 import ./people { invited }
 import ./replies { SeenThread }
+import ./tables { notes_found }
 
 with scenarios
 
@@ -32,12 +33,6 @@ fn open_lists(the: Cast) -> Lists {
 }
 
 fn reply_cells(table: BrowserTab) -> List<Text> { table.texts(css("tbody td:nth-child(4)")) }
-
-fn notes_found(table: BrowserTab, words: Str) -> List<Text> {
-  table.type(css("input[type=search]"), words)
-  wait(2s)
-  table.texts(css(".excerpt"))
-}
 
 // The line is in those groups and in the table's first row, and no other reply is anywhere.
 fn expect_shown(lists: Lists, line: Str, under: [Str]) {

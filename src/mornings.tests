@@ -3,10 +3,11 @@ import calls { ExportCall, Seen }
 import server/scenarios { TestClient, checkpoint, kill, move_clock, start }
 import ../share/day_part { DayPart }
 import ./attention
-import ./cast { Cast, after_earlier_mail, notes_of, subjects_to }
+import ./cast { Cast, notes_of }
 import ./child { afternoon, march, morning }
 import ./daily
 import ./guardians { Contact }
+import ./mailbox { after_earlier_mail, subjects_to }
 import ./main { play }
 import ./replies
 import ./school { set_zone }

@@ -1,31 +1,30 @@
 import calls { Edit, Seen }
 import json
 import server/scenarios { Checkpoint, checkpoint, set_peer, wait }
-import ./board
-import ./cast { Cast, acknowledging, subjects_to }
+import ./cast { Cast, acknowledging }
 import ./child { march }
+import ./mailbox { Mail, after_earlier_mail, mail_since, subjects_to }
 import ./main { play }
 import ./notes
 import ./replies { SeenThread }
 
 with scenarios
 
-fn mail_to(name: Str, since: Checkpoint) -> List<Text> {
-  wait(20s)
-  since.outgoing_calls("MAIL {name}@example.com").map(call => Text(call.body.trim()))
+const thursdays_notice = Mail {
+  subject: "A note about Maya for Thursday, March 4",
+  body: "A note about Maya for Thursday, March 4 is waiting for you:\n\nhttps://app.example/today",
 }
-
-const thursdays_notice =
-  "A note about Maya for Thursday, March 4 is waiting for you:\n\nhttps://app.example/today"
 
 test "each guardian is mailed once when a note comes to them, without its words" {
   play(() => {
     (the, since) = (Cast(), checkpoint())
     _ = the.post(march(4), "Pack boots")
-    expect mail_to("Dana", since) == [thursdays_notice] and mail_to("Sam", since).is_empty()
+    expect mail_since(since, to: "Dana") == [thursdays_notice]
+      and mail_since(since, to: "Sam").is_empty()
     the.dana.send(acknowledging(the.dana))
     the.swap(march(4), the.sam_id)
-    expect mail_to("Dana", since).size == 1 and mail_to("Sam", since) == [thursdays_notice]
+    expect mail_since(since, to: "Dana").size == 1
+      and mail_since(since, to: "Sam") == [thursdays_notice]
   })
 }
 
@@ -39,7 +38,8 @@ test "a mail that's held up isn't sent to someone who has lost the note since" {
     since = checkpoint()
     set_peer("smtp", :ok)
     wait(15m)
-    expect mail_to("Dana", since).is_empty() and mail_to("Sam", since) == [thursdays_notice]
+    expect mail_since(since, to: "Dana").is_empty()
+      and mail_since(since, to: "Sam") == [thursdays_notice]
   })
 }
 
@@ -48,11 +48,10 @@ test "a guardian is mailed when the school answers them" {
     the = Cast()
     note_id = the.post(march(4), "Pack boots")
     the.dana.send(Server.replies.send(note_id, "Which ones?"))
-    wait(20s)
-    since = checkpoint()
+    since = after_earlier_mail()
     seen = SeenThread { note_id, guardian_id: the.dana_id, message_count: 1 }
     the.teacher.send(Server.replies.answer(seen, "Any"))
-    expect mail_to("Dana", since).map(body => Text(body.lines()[0]))
+    expect mail_since(since, to: "Dana").map(it => Text(it.body.lines()[0]))
       == ["An answer to your reply about Maya is waiting for you:"]
   })
 }
@@ -62,10 +61,9 @@ test "a guardian is mailed if a note that they acknowledged is withdrawn" {
     the = Cast()
     id = the.post(march(4), "We close at four")
     the.dana.send(acknowledging(the.dana))
-    wait(20s)
-    (since, content) = (checkpoint(), the.teacher.send(Server.board.details(id)).content)
-    the.teacher.send(Server.notes.withdraw(id, Seen.of(content)))
-    expect mail_to("Dana", since).map(body => Text(body.lines()[0]))
+    since = after_earlier_mail()
+    the.withdraw(id)
+    expect mail_since(since, to: "Dana").map(it => Text(it.body.lines()[0]))
       == ["A change of plan for Maya on Thursday, March 4 is waiting for you:"]
   })
 }
@@ -76,8 +74,7 @@ test "so is one who never acknowledged it, but not one who had already lost it" 
     id = the.post(march(4), "We close at four")
     the.dana.send(acknowledging(the.dana))
     the.swap(march(4), the.sam_id)
-    wait(20s)
-    since = checkpoint()
+    since = after_earlier_mail()
     the.withdraw(id)
     expect subjects_to("Sam", since) == ["A change of plan for Maya on Thursday, March 4"]
     expect subjects_to("Dana", since).is_empty()

@@ -3,9 +3,10 @@ import test_tabs { css }
 import server/scenarios { TestClient, anonymous, as_user, checkpoint, move_clock, wait }
 import ./account { signed_in }
 import ./attention
-import ./cast { Cast, notes_of, subjects_to }
+import ./cast { Cast, notes_of }
 import ./child { march }
 import ./guardians { Contact }
+import ./mailbox { subjects_to }
 import ./main { play }
 import ./people { invited }
 
