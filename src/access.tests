@@ -8,7 +8,7 @@ import ./children
 import ./daily
 import ./guardians { Contact }
 import ./main { play }
-import ./notes
+import ./notes { Content }
 import ./people { invited }
 import ./replies
 import ./schedule
@@ -76,7 +76,7 @@ test "a co-parent in the office can't tell that Dana has replied about a child w
   two_worlds.run(play, worlds => {
     (the, (pat, pat_id)) = (cast.Cast(), invited("Pat", :office))
     the.office.send(Server.guardians.add(the.maya, pat_id, Contact {}))
-    id = the.with_child("Leo", [the.dana_id]).post(march(4), "Pack boots")
+    id = the.add_child_living_with("Leo", [the.dana_id]).post(march(4), "Pack boots")
     _ = worlds.secretly(owner: the.dana, outsiders: [copy pat], () => {
       the.dana.post_call(Server.replies.send(id, "Pat lost them"))
     })
@@ -126,14 +126,13 @@ test "a guardian who has lost a note can't tell its new words, day or adult" wit
     the = cast.Cast()
     the.swap(march(9), none)
     id = the.post(march(4), "Pack boots")
-    was = the.content_of(id)
-    to_sam = calls.Edit.of(was, notes.Content { ..was, date: march(8), text: "Pack skates" })
-    to_nobody = calls.Edit.of(was, notes.Content { ..was, date: march(9), text: "Pack gloves" })
+    to_sam = the.editing(id, was => Content { ..was, date: march(8), text: "Pack skates" })
+    to_nobody = the.editing(id, was => Content { ..was, date: march(9), text: "Pack gloves" })
     _ = worlds.secretly_either(
       owner: the.teacher,
       outsiders: [copy the.dana],
-      () => the.teacher.post_call(Server.notes.update(id, to_sam)),
-      () => the.teacher.post_call(Server.notes.update(id, to_nobody)),
+      () => the.teacher.post_call(to_sam),
+      () => the.teacher.post_call(to_nobody),
     )
 
     expect the.dana.send(Server.daily.list(true)).moved_away.size == 1
@@ -207,12 +206,7 @@ fn set_up_users(name: Str) -> Customer {
 
   child_id = office.send(Server.children.add("little {name}", ""))
   office.send(Server.guardians.add(child_id, guardian_id, Contact {}))
-  content = notes.Content {
-    date: march(4),
-    part: :after_school,
-    kind: :bring,
-    text: "Boots for {name}",
-  }
+  content = Content { date: march(4), part: :after_school, kind: :bring, text: "Boots for {name}" }
 
   note_id = teacher.send(Server.notes.post([child_id], content))[0]
   seen = calls.Seen.of(office.send(Server.schedule.calendar(child_id, none)).revision)

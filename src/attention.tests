@@ -111,8 +111,6 @@ test "notes with new replies go by day, then mornings first, then as posted" wit
   })
 }
 
-fn flag_count(the: Cast) -> Int { the.office.send(Server.attention.list()).flagged.size }
-
 test "a note is flagged for as long as its guardian can't sign in" {
   play(() => {
     (the, since) = (Cast(), checkpoint())
@@ -121,13 +119,13 @@ test "a note is flagged for as long as its guardian can't sign in" {
     the.swap(march(4), rosa_id)
     code = mailed_code("rosa", since)
     _ = the.post(march(4), "Pack boots")
-    expect flag_count(the) == 1
+    expect the.flagged().size == 1
     anonymous().send(Server.reset.set_password(code, "a-password"))
-    expect flag_count(the) == 0
+    expect the.flagged().size == 0
     the.office.send(Server.people.set_disabled(rosa_id, true))
-    expect flag_count(the) == 1
+    expect the.flagged().size == 1
     the.office.send(Server.people.set_disabled(rosa_id, false))
-    expect flag_count(the) == 0
+    expect the.flagged().size == 0
   })
 }
 
@@ -158,7 +156,7 @@ test "a new reply's row doesn't read \"To\" with no name" with test_tabs {
     id = the.post(march(4), "Pack boots")
     the.dana.send(Server.replies.send(id, "Which ones?"))
     the.swap(march(4), none)
-    the.office.send(Server.attention.pass_on(id, Seen.of(2), "Phoned Grandpa"))
+    the.pass_on(id, "Phoned Grandpa")
     expect the.office.open_tab("/").texts(css(".who strong")) == ["With the office"]
   })
 }
@@ -196,7 +194,7 @@ test "each row names its note's adult, or says that it has none, however it stan
     the.swap(march(4), if has_adult { the.sam_id } else { none })
     match ending {
       :still_open => {}
-      :passed_on => the.office.send(Server.attention.pass_on(id, Seen.of(2), "Phoned"))
+      :passed_on => the.pass_on(id, "Phoned")
       :withdrawn => the.withdraw(id)
     }
 
@@ -223,7 +221,7 @@ test "wherever staff see a note's words, it says \"Withdrawn\" just if it is" wi
     match standing {
       :waiting => {}
       :acknowledged => the.dana.send(acknowledging(the.dana))
-      :passed_on => the.office.send(Server.attention.pass_on(id, Seen.of(1), "Phoned"))
+      :passed_on => the.pass_on(id, "Phoned")
       :with_nobody => the.swap(march(4), none)
       :unreachable => the.office.send(Server.people.set_disabled(the.dana_id, true))
     }
@@ -277,7 +275,7 @@ fn compare_flag_with_signing_in(steps: [AccountStep]) {
   for step in steps {
     take_step(the, rosa_id, since, step)
     wait(2m)
-    expect flag_count(the) == if rosa_can_read_it() { 0 } else { 1 }
+    expect the.flagged().size == if rosa_can_read_it() { 0 } else { 1 }
   }
 }
 

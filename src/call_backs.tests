@@ -7,7 +7,6 @@ import ./attention
 import ./cast { Cast, acknowledging }
 import ./child { afternoon, march, morning }
 import ./main { play }
-import ./notes { Content }
 import ./people { invited }
 import ./board
 
@@ -21,37 +20,19 @@ fn rows(staff: TestClient) -> List<Text> {
   texts
 }
 
-fn pass_on(the: Cast, id: Str, how: Str) {
-  round = the.office.send(Server.board.details(id)).summary.round
-  the.office.send(Server.attention.pass_on(id, Seen.of(round), how))
-}
-
-fn reword(the: Cast, id: Str) {
-  was = the.content_of(id)
-  _ = the.teacher.send(Server.notes.update(id, Edit.of(was, Content {
-    ..was,
-    text: was.text + "!",
-  })))
-}
-
-fn flagged(the: Cast) -> List<Text> {
-  the.office.send(Server.attention.list()).flagged.map(it => it.id)
-}
-
 // Nobody has Maya on March 5, so the office phones her note through. It's then reworded.
 fn phoned_note(the: Cast) -> Text {
   the.swap(march(5), none)
   id = the.post(march(5), "Pickup is at six")
-  pass_on(the, id, "Phoned Grandma")
-  reword(the, id)
-  expect flagged(the) == [id] and rows(the.office).is_empty()
+  the.pass_on(id, "Phoned Grandma")
+  the.reword(id, "Pickup is at six!")
+  expect the.flagged().map(it => it.id) == [id] and rows(the.office).is_empty()
   id
 }
 
 // The call that the button for March 5 would make, on the office's screen as it is now.
 fn marking(the: Cast, id: Str) -> ExportCall<()> {
-  round = the.office.send(Server.board.details(id)).summary.round
-  Server.attention.mark_told(id, Seen.of(round), afternoon(5))
+  Server.attention.mark_told(id, Seen.of(the.round_of(id)), afternoon(5))
 }
 
 const grandmas_row: List<Text> = ["Maya · Friday, Mar 5, after school", "Phoned Grandma"]
@@ -95,14 +76,14 @@ test "a row has the note's words, and what it's now for or that it was withdrawn
     the = Cast()
     id = the.post_for(morning(8), "Pack boots")
     move_clock(24h * 4)
-    pass_on(the, id, "Phoned Dana")
+    the.pass_on(id, "Phoned Dana")
     the.move_to(id, afternoon(8))
     row = css(`section[aria-label="Tell them it's off"] li > div > :not(button)`)
     heading = "Maya · Monday, Mar 8, before school"
     expect the.office.open_tab("/").texts(row)
       == [heading, "Pack boots", "Now for: Monday, Mar 8, after school", "Phoned Dana"]
 
-    reword(the, id)
+    the.reword(id, "Pack boots!")
     the.withdraw(id)
     expect the.office.open_tab("/").texts(row)
       == [heading, "Pack boots!", "Withdrawn", "Phoned Dana"]
@@ -113,9 +94,9 @@ test "each part of a day has a row of its own, with the morning's first" {
   play(() => {
     the = Cast()
     id = the.post_for(afternoon(8), "Pack boots")
-    pass_on(the, id, "Phoned Sam")
+    the.pass_on(id, "Phoned Sam")
     the.move_to(id, morning(8))
-    pass_on(the, id, "Phoned Dana")
+    the.pass_on(id, "Phoned Dana")
     the.withdraw(id)
     sams_row: List<Text> = ["Maya · Monday, Mar 8, after school", "Phoned Sam"]
     expect rows(the.office) == ["Maya · Monday, Mar 8, before school", "Phoned Dana"] + sams_row
@@ -131,7 +112,7 @@ test "the row goes if the note returns to that day, and the note is flagged" {
     the.change_day(id, march(4))
     expect rows(the.office) == grandmas_row
     the.change_day(id, march(5))
-    expect rows(the.office).is_empty() and flagged(the) == [id]
+    expect rows(the.office).is_empty() and the.flagged().map(it => it.id) == [id]
   })
 }
 
@@ -139,9 +120,9 @@ test "a note has one row for each day, earliest first, with everyone who was tol
   play(() => {
     the = Cast()
     id = phoned_note(the)
-    pass_on(the, id, "Texted Aunt Jo")
+    the.pass_on(id, "Texted Aunt Jo")
     the.change_day(id, march(4))
-    pass_on(the, id, "Phoned Dana")
+    the.pass_on(id, "Phoned Dana")
     the.swap(march(4), the.sam_id)
     the.withdraw(id)
     expect rows(the.office)
@@ -159,7 +140,7 @@ test "an old screen can't mark someone as told who was only phoned since" {
     old_screen = marking(the, id)
     the.office.send(old_screen)
     the.change_day(id, march(5))
-    pass_on(the, id, "Texted Aunt Jo")
+    the.pass_on(id, "Texted Aunt Jo")
     the.withdraw(id)
     expect the.office.send(old_screen) fails e and e.code == "changed_elsewhere"
     expect rows(the.office) == ["Maya · Friday, Mar 5, after school", "Texted Aunt Jo"]

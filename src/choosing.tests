@@ -4,7 +4,6 @@ import server/scenarios
 import ./cast { Cast }
 import ./mailbox { after_earlier_mail, subjects_to }
 import ./main { play }
-import ./children
 
 with scenarios, test_tabs
 
@@ -13,7 +12,7 @@ const refusal = "Choose a child from the list, or clear this name."
 
 // Ben is in Foxes, and Tess has chosen all of Owls and written "Boots".
 fn begun_note(the: Cast) -> BrowserTab {
-  _ = the.office.send(Server.children.add("Ben", "Foxes"))
+  _ = the.add_child("Ben", group: "Foxes")
   form = the.teacher.open_tab("/new-note")
   form.click("All of Owls")
   form.type("Note", "Boots")

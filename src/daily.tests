@@ -4,7 +4,6 @@ import server/scenarios { anonymous, kill, move_clock, start, wait }
 import ../share/fortnight
 import ./cast { Cast }
 import ./child { Pattern, afternoon, march, morning }
-import ./children
 import ./guardians
 import ./main { play }
 import ./people { invited }
@@ -29,9 +28,7 @@ table mark(has_morning: Bool, has_afternoon: Bool) -> Text {
 test "siblings with different days each have their own row" with test_tabs {
   play(() => {
     the = Cast()
-    ben = the.office.send(Server.children.add("Ben", ""))
-    the.office.send(Server.guardians.add(ben, the.dana_id, guardians.Contact {}))
-    Cast { ..the, maya: ben }.swap(march(9), the.dana_id)
+    the.add_child("Ben", guardian_ids: [the.dana_id]).swap(march(9), the.dana_id)
     _ = the.post(march(4), "Pack boots")
     tab = the.dana.open_tab("/")
     expect tab.is_visible("You have Maya after school today") and tab.texts(css(".count")) == ["1"]
@@ -99,8 +96,8 @@ test "the greeting says which parts of today are theirs, for each child" with te
     (the, greeting) = (Cast(), css("h1"))
     move_clock(24h * 6)
     expect the.dana.open_tab("/").texts(greeting) == ["You have Maya today"]
-    _ = the.with_child("Ben", [the.sam_id])
-    leo = the.with_child("Leo", [the.sam_id])
+    _ = the.add_child_living_with("Ben", [the.sam_id])
+    leo = the.add_child_living_with("Leo", [the.sam_id])
     move_clock(24h)
     dana = the.dana.open_tab("/")
     expect dana.texts(greeting) == ["You have Maya before school today"]
@@ -175,9 +172,7 @@ test "a child who has left has no row of days, but their notes stay" with test_t
   play(() => {
     the = Cast()
     _ = the.post(march(4), "Collect her coat")
-    was = the.office.send(Server.children.get(the.maya))
-    leaving = Edit.of(was, children.Profile { ..was, has_left: true })
-    _ = the.office.send(Server.children.update(the.maya, leaving))
+    the.mark_as_left()
     tab = the.dana.open_tab("/")
     expect marked_days(tab) == "" and tab.texts(css(".note-text")) == ["Collect her coat"]
   })
@@ -186,9 +181,7 @@ test "a child who has left has no row of days, but their notes stay" with test_t
 test "stepsiblings who have the same name don't share their days or their notes" with test_tabs {
   play(() => {
     the = Cast()
-    other = the.office.send(Server.children.add("Maya", "Foxes"))
-    the.office.send(Server.guardians.add(other, the.dana_id, guardians.Contact {}))
-    Cast { ..the, maya: other }.swap(march(9), the.dana_id)
+    the.add_child("Maya", group: "Foxes", guardian_ids: [the.dana_id]).swap(march(9), the.dana_id)
     _ = the.post(march(4), "Pack boots")
     tab = the.dana.open_tab("/")
     expect tab.count(css(".morning")) == 7 + 1 and tab.count(css(".afternoon")) == 7 + 1
@@ -209,8 +202,7 @@ test "each row has just its own child's days and notes" (wards: Wards) with test
     the = Cast()
     the.office.send(Server.guardians.remove(the.maya, the.dana_id))
     for ward in wards {
-      about = Cast { ..the, maya: the.office.send(Server.children.add(ward.name.name, "")) }
-      the.office.send(Server.guardians.add(about.maya, the.dana_id, guardians.Contact {}))
+      about = the.add_child(ward.name.name, guardian_ids: [the.dana_id])
       var pattern: Pattern = List.filled(14, none)
       for day in 1..=14 {
         if ward.days[day - 1] { pattern[fortnight.slot(march(day))] = the.dana_id }

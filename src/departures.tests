@@ -3,10 +3,8 @@ import calls { Seen }
 import tasks
 import test_tabs { css }
 import server/scenarios { TestClient, checkpoint, move_clock, set_peer, wait }
-import ./attention
 import ./cast { Cast, acknowledging }
 import ./child { afternoon, march }
-import ./children
 import ./daily
 import ./guardians { Contact }
 import ./mailbox { after_earlier_mail, subjects_to }
@@ -74,7 +72,7 @@ test "a guardian is told when the new day is nobody's" {
     id = the.post(march(4), "Pickup is at six")
     since = after_earlier_mail()
     the.change_day(id, march(5))
-    expect the.office.send(Server.attention.list()).flagged.map(it => it.id) == [id]
+    expect the.flagged().map(it => it.id) == [id]
     expect subjects_to("Dana", since) == [thursdays_change]
     expect listed(the.dana) == ["Thursday, Mar 4", day_changed]
   })
@@ -166,15 +164,13 @@ test "a swap's line stays under its day, while that day isn't theirs" {
 test "each kind of line shows once for each child and day" {
   play(() => {
     the = Cast()
-    ben = the.office.send(Server.children.add("Ben", ""))
-    the.office.send(Server.guardians.add(ben, the.dana_id, Contact {}))
-    for_ben = Cast { ..the, maya: ben }
-    for_ben.swap(march(4), the.dana_id)
+    ben = the.add_child("Ben", guardian_ids: [the.dana_id])
+    ben.swap(march(4), the.dana_id)
     for (from, to) in [(4, 8), (5, 8), (4, 9)] {
       the.change_day(the.post(march(from), "Pack boots"), march(to))
     }
 
-    the.change_day(for_ben.post(march(4), "Pack boots"), march(8))
+    the.change_day(ben.post(march(4), "Pack boots"), march(8))
     for text in ["Hat", "Gloves"] { _ = the.post(march(4), text) }
     the.swap(march(4), the.sam_id)
     expect listed(the.dana) == [

@@ -1,18 +1,11 @@
 // Which children are in the same group, however the office typed its name.
-import calls { Edit }
 import test_tabs { BrowserTab, css }
 import server/scenarios
 import ./cast { Cast }
 import ./child { march }
-import ./children { Profile }
 import ./main { play }
 
 with scenarios, test_tabs
-
-fn change_group(the: Cast, child_id: Str, group: Str) {
-  was = the.office.send(Server.children.get(child_id))
-  _ = the.office.send(Server.children.update(child_id, Edit.of(was, Profile { ..was, group })))
-}
 
 fn group_buttons(form: BrowserTab) -> List<Text> { form.texts(css(".picker > .row button")) }
 
@@ -30,9 +23,9 @@ fn filter_entries(table: BrowserTab) -> List<Text> {
 test "stray spaces in a group's name leave no child out of its notes" {
   play(() => {
     the = Cast()
-    _ = the.office.send(Server.children.add("Ben", "Owls "))
-    _ = the.office.send(Server.children.add("Cy", "Big  Owls"))
-    change_group(the, the.office.send(Server.children.add("Di", "Foxes")), " Big Owls")
+    _ = the.add_child("Ben", group: "Owls ")
+    _ = the.add_child("Cy", group: "Big  Owls")
+    the.add_child("Di", group: "Foxes").change_group(" Big Owls")
 
     form = the.teacher.open_tab("/new-note")
     expect group_buttons(form) == ["All of Big Owls", "All of Owls"]
@@ -75,10 +68,10 @@ test "each group has one button, for just its children, and one entry in each fi
     members["Owls"] = ["Maya"]
     for i, typing in typings {
       first_group = if typing.is_a_change { "Foxes" } else { typing.text() }
-      id = the.office.send(Server.children.add("Pupil {i}", first_group))
-      if typing.is_a_change { change_group(the, id, typing.text()) }
+      pupil = the.add_child("Pupil {i}", group: first_group)
+      if typing.is_a_change { pupil.change_group(typing.text()) }
       members.get_or_insert(names[typing.name], []).push("Pupil {i}")
-      ids.push(id)
+      ids.push(pupil.child_id)
     }
 
     groups = members.keys().filter(it => it != "").sorted()
@@ -90,7 +83,7 @@ test "each group has one button, for just its children, and one entry in each fi
       form.close()
     }
 
-    for id in ids { _ = Cast { ..the, maya: id }.post(march(4), "Boots") }
+    for id in ids { _ = the.about(id).post(march(4), "Boots") }
     entries = groups.map(group => "{group} {members.get(group)?.size else 0}")
     for address in ["/children", "/notes"] {
       expect filter_entries(the.teacher.open_tab(address)).sorted() == entries

@@ -5,7 +5,6 @@ import test_tabs { css }
 import server/scenarios { Checkpoint, anonymous, checkpoint, wait }
 import ./account { mailed_code, signed_in }
 import ./cast { Cast }
-import ./children
 import ./guardians { Contact }
 import ./mailbox { after_earlier_mail, mail_since }
 import ./main { play }
@@ -37,7 +36,7 @@ fn accept(name: Str, since: Checkpoint) {
 test "an address that's invited under another name is refused, and its link still works" {
   play(() => {
     the = Cast()
-    (ben, since) = (the.office.send(Server.children.add("Ben", "")), after_earlier_mail())
+    (ben, since) = (the.add_child("Ben").child_id, after_earlier_mail())
     expect invite_by_form(the, the.maya, "Grandma Jo", "jo@example.com") is none
     for place in [some(the.maya), some(ben), none] {
       expect invite_by_form(the, place, "Grandpa Al", "JO@example.com")
@@ -54,7 +53,7 @@ test "an address that's invited under another name is refused, and its link stil
 test "the same name is invited again as it was saved, and a refused form sends nothing" {
   play(() => {
     the = Cast()
-    (ben, since) = (the.office.send(Server.children.add("Ben", "")), after_earlier_mail())
+    (ben, since) = (the.add_child("Ben").child_id, after_earlier_mail())
     expect invite_by_form(the, the.maya, "Grandma Jo", "jo@example.com") is none
     expect mail_since(since).size == 1
     expect invite_by_form(the, the.maya, "Grandma Jo", "jo@example.com")
@@ -153,7 +152,7 @@ test "an invitation never renames anyone, and a refused one changes nothing" (st
   set_time_limit(5m)
   play(() => {
     var the = Cast()
-    ben = the.office.send(Server.children.add("Ben", ""))
+    ben = the.add_child("Ben").child_id
     var holder: Holder? = none
     for step in [Step.invite(:for_maya, 0, false)] + steps {
       match step {

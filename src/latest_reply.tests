@@ -1,12 +1,10 @@
 import calls { Edit, Seen }
 import test_tabs { BrowserTab, css }
 import server/scenarios { checkpoint, kill, start, wait }
-import ./attention
 import ./cast { Cast, acknowledging, notes_of }
 import ./child { march, morning }
 import ./guardians { Contact }
 import ./main { play }
-import ./notes { Content }
 import ./people { invited }
 import ./replies { SeenThread }
 import ./tables { notes_found }
@@ -122,8 +120,7 @@ test "a reply stays new through an edit, a withdrawal, being seen and a restart"
     id = the.post(march(3), "Concert")
     the.dana.send(Server.replies.send(id, "See you there"))
     the.dana.send(acknowledging(the.dana))
-    was = the.content_of(id)
-    _ = the.teacher.send(Server.notes.update(id, Edit.of(was, Content { ..was, text: "Recital" })))
+    the.reword(id, "Recital")
     the.withdraw(id)
     expect_shown(open_lists(the), "Dana: See you there New", [replied])
 
@@ -158,7 +155,7 @@ test "due and flagged rows show a reply too, but a call back doesn't" with test_
     the.dana.send(Server.replies.send(id, "Which boots?"))
     expect_shown(lists, "Dana: Which boots? New", [replied, "Unacknowledged and due"])
 
-    the.office.send(Server.attention.pass_on(id, Seen.of(1), "Phoned Dana"))
+    the.pass_on(id, "Phoned Dana")
     the.change_day(id, march(2))
     the.office.send(Server.guardians.remove(the.maya, the.dana_id))
     expect_shown(lists, "Dana: Which boots? New", [replied, "Flagged to the office"])

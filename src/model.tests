@@ -10,11 +10,9 @@ import ./attention
 import ./board { Summary }
 import ./cast { Cast, notes_of }
 import ./child { afternoon, alternate_weeks, march, morning }
-import ./children
 import ./daily { Delivery }
 import ./guardians { Contact }
 import ./main { play }
-import ./notes { Content }
 import ./people { invited }
 import ./replies { Message, SeenThread }
 import ./school { set_zone }
@@ -352,13 +350,9 @@ fn Stage.new() -> Stage {
   stage.join(:pat, pat, pat_id)
   the.office.send(Server.guardians.add(the.maya, pat_id, Contact {}))
 
-  ben = the.office.send(Server.children.add("Ben", ""))
-  for adult in [Kid.ben.first, Kid.ben.second] {
-    the.office.send(Server.guardians.add(ben, stage.id(adult), Contact {}))
-  }
-
+  bens_adults = [Kid.ben.first, Kid.ben.second].map(adult => stage.id(adult))
   stage.child_ids[:maya] = the.maya
-  stage.child_ids[:ben] = ben
+  stage.child_ids[:ben] = the.add_child("Ben", guardian_ids: bens_adults).child_id
   stage.set_weeks(:ben, (Kid.ben.first, Kid.ben.second))
   stage
 }
@@ -387,7 +381,8 @@ fn Stage.staff(self, member: Staff) -> TestClient {
 
 // The cast's helpers, for one child, with `author` as the one who writes.
 fn Stage.about(self, kid: Kid, author: Staff = :tess) -> Cast {
-  Cast { ..@the, maya: @child_ids.get(kid) else panic("they were added"), teacher: @staff(author) }
+  child_id = @child_ids.get(kid) else panic("they were added")
+  Cast { ..@the.about(child_id), teacher: @staff(author) }
 }
 
 fn Stage.author_of(self, written: ModelNote) -> Cast { @about(written.kid, author: written.author) }
@@ -421,10 +416,8 @@ fn Model.apply(edit self, edit stage: Stage, step: Step) {
       }
     }
     :reword(i) => if @can_change(i) {
-      was = stage.the.content_of(@notes[i].id)
-      change = Edit.of(was, Content { ..was, text: was.text + "!" })
-      _ = stage.staff(@notes[i].author).send(Server.notes.update(@notes[i].id, change))
       @notes[i].text += "!"
+      stage.author_of(@notes[i]).reword(@notes[i].id, @notes[i].text)
       @send_again(i, copy @notes[i].time)
     }
     :withdraw(i) => {
@@ -434,7 +427,7 @@ fn Model.apply(edit self, edit stage: Stage, step: Step) {
       @notes[i].is_withdrawn = true
     }
     :pass_on(i) => {
-      round = office.send(Server.board.details(@notes[i].id)).summary.round
+      round = stage.the.round_of(@notes[i].id)
       how = "Phoned in round {round}"
       passing_on = Server.attention.pass_on(@notes[i].id, Seen.of(round), how)
       if @notes[i].is_open() {
@@ -481,11 +474,11 @@ fn Model.apply(edit self, edit stage: Stage, step: Step) {
       stage.set_weeks(kid, @weeks_of(kid))
     }
     :remove_or_add_back(kid, adult) if @is_guardian(kid, adult) => {
-      office.send(Server.guardians.remove(stage.about(kid).maya, stage.id(adult)))
+      office.send(Server.guardians.remove(stage.about(kid).child_id, stage.id(adult)))
       @remove_guardian(kid, adult)
     }
     :remove_or_add_back(kid, adult) => {
-      office.send(Server.guardians.add(stage.about(kid).maya, stage.id(adult), Contact {}))
+      office.send(Server.guardians.add(stage.about(kid).child_id, stage.id(adult), Contact {}))
       @guardians[(kid, adult)] = true
     }
     :disable_or_enable(adult) if @disabled.has(adult) => {
@@ -542,7 +535,7 @@ fn Model.apply(edit self, edit stage: Stage, step: Step) {
 }
 
 fn Model.mark_told(edit self, stage: Stage, member: Staff, about: ModelNote, time: Time) {
-  round = stage.the.office.send(Server.board.details(about.id)).summary.round
+  round = stage.the.round_of(about.id)
   marking = Server.attention.mark_told(about.id, Seen.of(round), time.on_server())
   if member is :tess | :theo {
     expect stage.staff(member).send(marking) fails e and e.kind is :forbidden

@@ -2,7 +2,6 @@
 import calls { ExportCall, Seen }
 import server/scenarios { TestClient, checkpoint, kill, move_clock, start }
 import ../share/day_part { DayPart }
-import ./attention
 import ./cast { Cast, notes_of }
 import ./child { afternoon, march, morning }
 import ./daily
@@ -21,10 +20,6 @@ fn held(guardian: TestClient) -> List<Text> {
 
 fn lines(guardian: TestClient) -> List<(DayPart, Text)> {
   guardian.send(Server.daily.list(false)).moved_away.map(it => (it.when, Text(it.wording.name)))
-}
-
-fn flagged(the: Cast) -> List<Text> {
-  the.office.send(Server.attention.list()).flagged.map(it => it.text)
 }
 
 // The calls that each note's button would make, on the guardian's screen as it is now.
@@ -72,7 +67,8 @@ test "swapping a day moves its afternoon's notes and the next morning's together
       expect the.dana.send(button) fails e and e.kind is :forbidden
     }
 
-    expect (if is_to_sam { held(the.sam) } else { flagged(the) }) == ["Second", "Third"]
+    expect (if is_to_sam { held(the.sam) } else { the.flagged().map(it => it.text) })
+      == ["Second", "Third"]
   })
 }
 
@@ -80,7 +76,9 @@ test "a new child's first morning is nobody's" {
   play(() => {
     the = Cast()
     _ = the.post_for(morning(1), "Boots")
-    expect flagged(the) == ["Boots"] and held(the.dana).is_empty() and held(the.sam).is_empty()
+    expect the.flagged().map(it => it.text) == ["Boots"]
+      and held(the.dana).is_empty()
+      and held(the.sam).is_empty()
   })
 }
 
@@ -197,7 +195,7 @@ test "swapping a morning moves its notes, and no others" {
     }
 
     the.swap_morning(march(5), none)
-    expect flagged(the) == ["5 before school"]
+    expect the.flagged().map(it => it.text) == ["5 before school"]
     expect held(the.dana) == ["4 after school", "5 after school", "6 before school"]
   })
 }
@@ -209,8 +207,8 @@ test "a removed guardian's mornings go to nobody, even once they're added again"
     _ = (the.post_for(morning(8), "Boots"), the.post_for(morning(10), "Hat"))
     expect held(the.dana) == ["Boots", "Hat"]
     the.office.send(Server.guardians.remove(the.maya, the.dana_id))
-    expect flagged(the) == ["Boots", "Hat"]
+    expect the.flagged().map(it => it.text) == ["Boots", "Hat"]
     the.office.send(Server.guardians.add(the.maya, the.dana_id, Contact {}))
-    expect flagged(the) == ["Boots", "Hat"] and held(the.dana).is_empty()
+    expect the.flagged().map(it => it.text) == ["Boots", "Hat"] and held(the.dana).is_empty()
   })
 }

@@ -4,7 +4,6 @@ import server/scenarios { move_clock, wait }
 import ./board
 import ./cast { Cast, acknowledging, notes_of }
 import ./child { march, morning }
-import ./children { Profile }
 import ./main { play }
 import ./people { invited }
 
@@ -13,8 +12,8 @@ with scenarios
 test "a teacher writes to a whole group, and sees whom each note goes to" with test_tabs {
   play(() => {
     the = Cast()
-    _ = the.office.send(Server.children.add("Leo", "Owls"))
-    _ = the.office.send(Server.children.add("Ivy", "Foxes"))
+    _ = the.add_child("Leo", group: "Owls")
+    _ = the.add_child("Ivy", group: "Foxes")
     tab = the.teacher.open_tab("/notes")
     expect tab.is_visible("There are no notes for these days.")
     tab.click("Write a note")
@@ -124,12 +123,7 @@ test "a guardian can't post, and nobody can about a child who has left" {
 
     expect the.dana.send(posting) fails e and e.kind is :forbidden
 
-    was = the.office.send(Server.children.get(the.maya))
-    _ = the.office.send(Server.children.update(the.maya, Edit.of(was, Profile {
-      ..was,
-      has_left: true,
-    })))
-
+    the.mark_as_left()
     expect the.teacher.send(posting) fails e and e.message == "Maya has left the school."
   })
 }
@@ -202,8 +196,7 @@ test "a note that's given a new day goes to that day's adult" {
   play(() => {
     the = Cast()
     id = the.post(march(4), "Pack boots")
-    was = the.content_of(id)
-    _ = the.office.send(Server.notes.update(id, Edit.of(was, Content { ..was, date: march(8) })))
+    _ = the.office.send(the.changing_day(id, march(8)))
     expect notes_of(the.dana).is_empty() and notes_of(the.sam).size == 1
   })
 }
@@ -232,8 +225,7 @@ test "only its author or the office changes a note, and not once its day has pas
   play(() => {
     the = Cast()
     id = the.post(march(1), "Pack boots")
-    was = the.content_of(id)
-    editing = Server.notes.update(id, Edit.of(was, Content { ..was, date: march(8) }))
+    (was, editing) = (the.content_of(id), the.changing_day(id, march(8)))
     (colleague, _) = invited("Theo", :teacher)
     expect not colleague.send(Server.board.details(id)).may_withdraw
     for other in [colleague, copy the.dana] {

@@ -5,7 +5,6 @@ import ./cast { Cast, acknowledging }
 import ./child { march }
 import ./mailbox { Mail, after_earlier_mail, mail_since, subjects_to }
 import ./main { play }
-import ./notes
 import ./replies { SeenThread }
 
 with scenarios
@@ -88,9 +87,7 @@ test "they're still mailed if it was reworded in between, and they haven't seen 
     the.dana.send(acknowledging(the.dana))
     wait(20s)
     set_peer("smtp", :down)
-    was = the.content_of(id)
-    reworded = Edit.of(was, notes.Content { ..was, text: "We close at four, sharp" })
-    _ = the.teacher.send(Server.notes.update(id, reworded))
+    the.reword(id, "We close at four, sharp")
     the.withdraw(id)
     since = checkpoint()
     set_peer("smtp", :ok)

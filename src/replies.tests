@@ -68,9 +68,9 @@ test "a co-parent in the office can't read Dana's replies about any child, but c
     the = Cast()
     ((pat, pat_id), (chris, chris_id)) = (invited("Pat", :office), invited("Chris"))
     the.office.send(Server.guardians.add(the.maya, pat_id, Contact {}))
-    leo = the.with_child("Leo", [the.dana_id, chris_id])
-    ivy = the.with_child("Ivy", [chris_id])
-    second_maya = Cast { ..the, office: pat }.with_child("Maya", [the.dana_id])
+    leo = the.add_child_living_with("Leo", [the.dana_id, chris_id])
+    ivy = the.add_child_living_with("Ivy", [chris_id])
+    second_maya = Cast { ..the, office: pat }.add_child_living_with("Maya", [the.dana_id])
     danas = [leo.post(march(4), "Hat"), second_maya.post(march(4), "Boots")]
     about_ivy = ivy.post(march(4), "Gloves")
     for id in danas { the.dana.send(Server.replies.send(id, "Pat lost it")) }

@@ -2,10 +2,8 @@
 import calls { Edit, Seen }
 import test_tabs { BrowserTab, css }
 import server/scenarios { move_clock, wait }
-import ./attention
 import ./cast { Cast, acknowledging }
 import ./child { march, morning }
-import ./children { Profile }
 import ./main { play }
 import ./people
 import ./replies
@@ -35,7 +33,7 @@ test "the Notes table finds a note by its day as that's shown, and by its date" 
 test "the Children table finds who has nobody, and who is covered" {
   play(() => {
     the = Cast()
-    _ = the.office.send(Server.children.add("Ben", ""))
+    _ = the.add_child("Ben")
     table = the.office.open_tab("/children")
     for words in ["Nobody", "with nobody"] { expect children_found(table, words) == ["Ben"] }
     for words in ["covered", "Dana"] { expect children_found(table, words) == ["Maya"] }
@@ -45,8 +43,8 @@ test "the Children table finds who has nobody, and who is covered" {
 test "the Children table sorts by the number of days, and has Nobody last either way" {
   play(() => {
     the = Cast()
-    _ = the.office.send(Server.children.add("Ben", ""))
-    leo = the.with_child("Leo", [the.sam_id])
+    _ = the.add_child("Ben")
+    leo = the.add_child_living_with("Leo", [the.sam_id])
     for day in [3, 4] { leo.swap(march(day), none) }
     table = the.office.open_tab("/children")
     for (header, order) in [
@@ -68,17 +66,15 @@ fn busy_school() -> Cast {
   the.dana.send(acknowledging(the.dana))
   the.dana.send(Server.replies.send(the.post(march(3), "Concert"), "é".repeat(101)))
   the.withdraw(the.post(march(4), "Pickup at 3"))
-  the.office.send(Server.attention.pass_on(the.post(march(8), "Inhaler"), Seen.of(1), "Phoned"))
+  the.pass_on(the.post(march(8), "Inhaler"), "Phoned")
   the.swap(march(5), none)
   _ = the.post(march(5), "Skates")
 
   jo_id = the.office.send(Server.people.invite("Grandma Jo", "jo@example.com", :guardian))
-  _ = the.with_child("Leo", [jo_id]).post(march(31), "Hat")
+  _ = the.add_child_living_with("Leo", [jo_id]).post(march(31), "Hat")
   the.office.send(Server.people.set_disabled(the.sam_id, true))
-  _ = the.office.send(Server.children.add("Ben", "Big  Owls"))
-  ivy = the.office.send(Server.children.add("Ivy", "Foxes"))
-  was = the.office.send(Server.children.get(ivy))
-  _ = the.office.send(Server.children.update(ivy, Edit.of(was, Profile { ..was, has_left: true })))
+  _ = the.add_child("Ben", group: "Big  Owls")
+  the.add_child("Ivy", group: "Foxes").mark_as_left()
   move_clock(24h)
   the
 }
