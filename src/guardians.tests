@@ -1,5 +1,5 @@
 import test_tabs { css }
-import server/scenarios
+import server/scenarios { wait }
 import ./cast { Cast }
 import ./main { play }
 
@@ -39,6 +39,23 @@ test "the office corrects a guardian's phone number" with test_tabs {
     tab.type("Phone (optional)", "555-0199")
     tab.click("Save")
     expect tab.texts(css(".guardians small")) == ["Mom · 555-0101", "Dad · 555-0199"]
+  })
+}
+
+test "a teacher's open page has \"My family\" just while they're a guardian" with test_tabs {
+  play(() => {
+    the = Cast()
+    tab = the.teacher.open_tab("/follow-up")
+    expect not tab.is_visible("My family")
+    the.office.send(Server.guardians.add(the.maya, the.teacher_id, Contact {}))
+    wait(5s)
+    tab.click("My family")
+    expect tab.texts(css("h1")) == ["Today isn't one of your days"]
+
+    the.office.send(Server.guardians.remove(the.maya, the.teacher_id))
+    wait(5s)
+    expect not tab.is_visible("My family")
+    expect tab.texts(css("h1")) == ["The office has no child on record for you"]
   })
 }
 

@@ -4,6 +4,7 @@ import server/scenarios { move_clock, wait }
 import ./board
 import ./cast { Cast, acknowledging, notes_of }
 import ./child { march, morning }
+import ./mailbox { after_earlier_mail, subjects_to }
 import ./main { play }
 import ./people { invited }
 
@@ -111,6 +112,63 @@ test "each mistake in a note is explained, and what was typed stays" with test_t
   })
 }
 
+test "a note can be for up to 366 days ahead" with test_tabs {
+  play(() => {
+    the = Cast()
+    tab = the.teacher.open_tab("/new-note")
+    tab.click("All of Owls")
+    tab.click("Before school")
+    tab.type("Note", "Pack boots")
+    tab.type("The day that it matters", "2028-03-02")
+    tab.click("Post")
+    expect tab.is_visible("Choose a day within the next year.") and the.board().is_empty()
+
+    tab.type("The day that it matters", "2028-03-01")
+    tab.click("Post")
+    expect tab.is_visible("Posted 1 note.")
+    expect notes_of(the.dana).map(it => "{it.when.date} {it.when.part.phrase}")
+      == ["2028-03-01 before school"]
+  })
+}
+
+test "a note has to say something, in up to 1,000 characters" with test_tabs {
+  play(() => {
+    the = Cast()
+    (tab, longest) = (the.teacher.open_tab("/new-note"), "é".repeat(1_000))
+    tab.click("All of Owls")
+    tab.type("The day that it matters", "2027-03-02")
+    for text in ["   ", "{longest}é"] {
+      tab.type("Note", text)
+      tab.click("Post")
+      expect tab.is_visible("Write something, in up to 1,000 characters.")
+      expect the.board().is_empty()
+    }
+
+    tab.type("Note", longest)
+    tab.click("Post")
+    expect the.dana.open_tab("/").texts(css(".note-text")) == [longest]
+  })
+}
+
+test "if a chosen child leaves before a note is posted, no child gets it" with test_tabs {
+  play(() => {
+    the = Cast()
+    zoe = the.add_child("Zoe", group: "Owls")
+    (tab, since) = (the.teacher.open_tab("/new-note"), after_earlier_mail())
+    tab.click("All of Owls")
+    tab.type("Note", "Boots")
+    zoe.mark_as_left()
+    tab.click("Post")
+    expect tab.is_visible("Zoe has left the school.")
+    expect the.board().is_empty() and subjects_to("Dana", since).is_empty()
+
+    fresh = the.teacher.open_tab("/new-note")
+    fresh.click("All of Owls")
+    expect fresh.is_visible("Remove: Maya (Owls)") and not fresh.is_visible("Remove: Zoe (Owls)")
+    expect the.teacher.open_tab("/children").has_text(css("tbody tr", showing: "Zoe"), "Has left")
+  })
+}
+
 test "a guardian can't post, and nobody can about a child who has left" {
   play(() => {
     the = Cast()
@@ -189,6 +247,26 @@ test "a reworded note has to be acknowledged again, and its history says so" wit
     expect the.dana.open_tab("/").is_visible("Updated") and tab.is_visible("Not acknowledged")
     expect tab.texts(css(".history span"))
       == ["Sent to Dana", "Acknowledged by Dana", "Edited by Tess", "Sent to Dana"]
+  })
+}
+
+test "a note's history tells all that has happened to it, in order" with test_tabs {
+  play(() => {
+    the = Cast()
+    id = the.post(march(4), "Pack boots")
+    the.dana.send(acknowledging(the.dana))
+    the.swap(march(4), none)
+    the.pass_on(id, "Phoned Grandpa")
+    the.undo_swap(march(4))
+    the.withdraw(id)
+    expect the.teacher.open_tab("/notes/{id}").texts(css(".history span")) == [
+      "Sent to Dana",
+      "Acknowledged by Dana",
+      "Flagged, with nobody to go to",
+      "Passed on by Olive: Phoned Grandpa",
+      "Sent to Dana",
+      "Withdrawn by Tess",
+    ]
   })
 }
 

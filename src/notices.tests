@@ -1,6 +1,8 @@
 import calls { Edit, Seen }
 import json
-import server/scenarios { Checkpoint, checkpoint, set_peer, wait }
+import test_tabs { css }
+import server/scenarios { checkpoint, move_clock, set_peer, wait }
+import ./account { signed_in }
 import ./cast { Cast, acknowledging }
 import ./child { march }
 import ./mailbox { Mail, after_earlier_mail, mail_since, subjects_to }
@@ -52,6 +54,26 @@ test "a guardian is mailed when the school answers them" {
     the.teacher.send(Server.replies.answer(seen, "Any"))
     expect mail_since(since, to: "Dana").map(it => Text(it.body.lines()[0]))
       == ["An answer to your reply about Maya is waiting for you:"]
+  })
+}
+
+test "an answer's email links to its note, even one that has left the usual list" with test_tabs {
+  play(() => {
+    the = Cast()
+    note_id = the.post(march(1), "Boots")
+    the.dana.send(acknowledging(the.dana))
+    the.dana.send(Server.replies.send(note_id, "Which ones?"))
+    move_clock(24h * 8)
+    since = after_earlier_mail()
+    seen = SeenThread { note_id, guardian_id: the.dana_id, message_count: 1 }
+    signed_in("Tess").send(Server.replies.answer(seen, "The red ones"))
+
+    (tab, shown) = (the.dana.open_tab("/today"), css(".note-text, .messages p"))
+    expect tab.is_visible("Show older notes") and tab.count(shown) == 0
+    sent = mail_since(since, to: "Dana")
+    expect sent.map(it => it.subject) == ["An answer to your reply about Maya"]
+    tab.visit(sent[0].body.cut_text("https://app.example").1 else panic("it has no link"))
+    expect tab.texts(shown) == ["Boots", "Which ones?", "The red ones"]
   })
 }
 

@@ -1,8 +1,9 @@
 import tasks
 import test_tabs { BrowserTab, css }
 import server/scenarios
+import ../share/day_part { Part }
 import ./cast { Cast }
-import ./child { alternate_weeks, march }
+import ./child { alternate_weeks, march, morning }
 import ./main { play }
 
 with scenarios
@@ -74,6 +75,43 @@ test "the office swaps three days, and then gives one back" with test_tabs {
     the.swap(march(30), none)
     tab.click("Later weeks")
     expect initials(tab) == "DNDDDDDSSSSSSSDDDDDDDSSSSSSS"
+  })
+}
+
+test "the office fills in every other weekend, or 2-2-5-5" with test_tabs {
+  (arrangement, expected) =
+    each(("Every other weekend", "DDDDDDDDDDDSSS"), ("2-2-5-5", "DDSSDDDDDSSSSS"))
+  play(() => {
+    the = Cast()
+    tab = the.office.open_tab("/children/{the.maya}")
+    tab.click(arrangement)
+    tab.click("Save pattern")
+    expect initials(tab) == "{expected}{expected}"
+
+    for day in [12, 15] { _ = the.post_for(morning(day), "Pack boots") }
+    expect the.board().map(it => it.recipient)
+      == [if arrangement == "2-2-5-5" { "Sam" } else { "Dana" }, "Sam"]
+  })
+}
+
+test "a swap covers up to 100 days, and so the morning after them" with test_tabs {
+  play(() => {
+    the = Cast()
+    tab = the.office.open_tab("/children/{the.maya}")
+    tab.click(css(".day small", text: "Today"))
+    tab.type("Give it to", "Sam")
+    tab.type("Last day of the swap", "2027-06-09")
+    tab.click("Swap")
+    expect tab.is_visible("Swap up to 100 days at a time.")
+    tab.type("Last day of the swap", "2027-06-08")
+    tab.click("Swap")
+    expect initials(tab) == "S".repeat(28)
+
+    for (day, part) in [(8, Part.after_school), (9, :before_school), (9, :after_school)] {
+      _ = the.post_for(DayPart { date: Date { year: 2027, month: 6, day }, part }, "Pack boots")
+    }
+
+    expect the.board().map(it => it.recipient) == ["Sam", "Sam", "Dana"]
   })
 }
 
@@ -198,7 +236,7 @@ test "only the office swaps a morning, from today on, to a guardian, on a curren
 test "if a morning and its night are swapped from the same calendar at once, one is refused" {
   play(() => {
     the = Cast()
-    _ = the.post_for(child.morning(5), "Pack boots")
+    _ = the.post_for(morning(5), "Pack boots")
     swaps = [the.swapping(march(4), the.sam_id), the.swapping_morning(march(5), none)]
     statuses = tasks.map_index(2, i => the.office.post_call(swaps[i]).status())
     expect statuses.count(status => status == 200) == 1
