@@ -387,133 +387,29 @@ fn Stage.about(self, kid: Kid, author: Staff = :tess) -> Cast {
 
 fn Stage.author_of(self, written: ModelNote) -> Cast { @about(written.kid, author: written.author) }
 
-// Takes the step in the model and on the server.
+// ## Taking a step, in the model and on the server
+
 fn Model.apply(edit self, edit stage: Stage, step: Step) {
-  (office, already_returned) = (copy stage.the.office, @returned_without_note())
+  already_returned = @returned_without_note()
   match step {
-    :post(author, kid, day, half) if day < @today() => expect stage.about(kid, author: author)
-      .post_for(Time { day, half }.on_server(), "Boots") fails _
-    :post(author, kid, day, half) => {
-      time = Time { day, half }
-      id = stage.about(kid, author: author).post_for(time.on_server(), "Boots")
-      @notes.push(ModelNote { id, author, kid, time, holder: none })
-      @send_again(@notes.size - 1, time)
-    }
-    :change_day(i, day) if day < @today() or not @can_change(i) =>
-      expect stage.author_of(@notes[i]).change_day(@notes[i].id, march(day)) fails _
-    :change_day(i, day) => {
-      stage.author_of(@notes[i]).change_day(@notes[i].id, march(day))
-      if day != @notes[i].time.day { @send_again(i, Time { day, half: @notes[i].time.half }) }
-    }
-    :change_part(i) => {
-      was = copy @notes[i]
-      time = Time { day: was.time.day, half: if was.time.half is :am { :pm } else { :am } }
-      if @can_change(i) {
-        stage.author_of(was).move_to(was.id, time.on_server())
-        @send_again(i, time)
-      } else {
-        expect stage.author_of(was).move_to(was.id, time.on_server()) fails e and e.kind is :invalid
-      }
-    }
-    :reword(i) => if @can_change(i) {
-      @notes[i].text += "!"
-      stage.author_of(@notes[i]).reword(@notes[i].id, @notes[i].text)
-      @send_again(i, copy @notes[i].time)
-    }
-    :withdraw(i) => {
-      was = copy @notes[i]
-      stage.author_of(was).withdraw(was.id)
-      if @can_change(i) { @mail_change_of_plan(was.holder, was.kid, was.time) }
-      @notes[i].is_withdrawn = true
-    }
-    :pass_on(i) => {
-      round = stage.the.round_of(@notes[i].id)
-      how = "Phoned in round {round}"
-      passing_on = Server.attention.pass_on(@notes[i].id, Seen.of(round), how)
-      if @notes[i].is_open() {
-        office.send(passing_on)
-        @notes[i].is_passed_on = true
-        @calls.push(Call { note_id: @notes[i].id, time: @notes[i].time, how })
-      } else {
-        expect office.send(passing_on) fails e and e.kind is :invalid
-      }
-    }
+    :post(author, kid, day, half) => @post(stage, author, kid, Time { day, half })
+    :change_day(i, day) => @change_day(stage, i, day)
+    :change_part(i) => @change_part(stage, i)
+    :reword(i) => @reword(stage, i)
+    :withdraw(i) => @withdraw(stage, i)
+    :pass_on(i) => @pass_on(stage, i)
     :mark_told(member, i, day, half) =>
       @mark_told(stage, member, copy @notes[i], Time { day, half })
-    :swap(kid, day, _) | :undo_swap(kid, day) if day < @today() =>
-      expect stage.about(kid).swap(march(day), none) fails _
-    :swap(kid, day, some(adult)) if not @is_guardian(kid, adult) =>
-      expect stage.about(kid).swap(march(day), stage.id(adult)) fails e and e.kind is :invalid
-    :swap(kid, day, to) => {
-      stage.about(kid).swap(march(day), to.map(adult => stage.id(adult)))
-      @swaps[(kid, day)] = to
-    }
-    :undo_swap(kid, day) => {
-      stage.about(kid).undo_swap(march(day))
-      _ = @swaps.swap_remove((kid, day))
-    }
-    :swap_morning(kid, day, _) if day < @today() =>
-      expect stage.about(kid).swap_morning(march(day), none) fails e and e.kind is :invalid
-    :swap_morning(kid, day, some(adult)) if not @is_guardian(kid, adult) => expect stage.about(kid)
-        .swap_morning(march(day), stage.id(adult)) fails e
-      and e.kind is :invalid
-    :swap_morning(kid, day, to) => {
-      stage.about(kid).swap_morning(march(day), to.map(adult => stage.id(adult)))
-      @morning_swaps[(kid, day)] = to
-    }
-    :undo_morning_swap(kid, day) if day < @today() => expect office.send(
-      stage.about(kid).undoing_morning_swap(march(day))
-    ) fails e and e.kind is :invalid
-    :undo_morning_swap(kid, day) => {
-      office.send(stage.about(kid).undoing_morning_swap(march(day)))
-      _ = @morning_swaps.swap_remove((kid, day))
-    }
-    :trade_weeks(kid) => {
-      if @traded.has(kid) { _ = @traded.swap_remove(kid) } else { _ = @traded.add(kid) }
-      @set_weeks(kid)
-      stage.set_weeks(kid, @weeks_of(kid))
-    }
-    :remove_or_add_back(kid, adult) if @is_guardian(kid, adult) => {
-      office.send(Server.guardians.remove(stage.about(kid).child_id, stage.id(adult)))
-      @remove_guardian(kid, adult)
-    }
-    :remove_or_add_back(kid, adult) => {
-      office.send(Server.guardians.add(stage.about(kid).child_id, stage.id(adult), Contact {}))
-      @guardians[(kid, adult)] = true
-    }
-    :disable_or_enable(adult) if @disabled.has(adult) => {
-      office.send(Server.people.set_disabled(stage.id(adult), false))
-      stage.clients[adult] = signed_in(adult.title)
-      _ = @disabled.swap_remove(adult)
-    }
-    :disable_or_enable(adult) => {
-      office.send(Server.people.set_disabled(stage.id(adult), true))
-      _ = @disabled.add(adult)
-    }
-
-    // Every run is played between 09:00 and 11:00 UTC, when it's still yesterday in Pago Pago.
-    :change_zone => {
-      @is_a_day_behind = not @is_a_day_behind
-      set_zone(office, if @is_a_day_behind { "Pacific/Pago_Pago" } else { "Europe/London" })
-    }
-    :look(adult) if @disabled.has(adult) => {}
-    :look(adult) => {
-      @screens[adult] = notes_of(stage.client(adult)).map(it => it.delivery)
-      for i in 0..@notes.size {
-        if @notes[i].holder == adult { @notes[i].is_on_screen = @holds(adult, @notes[i]) }
-      }
-    }
-    :acknowledge_what_was_seen(adult) => {
-      for seen in @screens.get(adult) else [] {
-        _ = stage.client(adult).post_call(Server.daily.acknowledge(Seen.of(seen)))
-      }
-
-      for i in 0..@notes.size {
-        if @can_act_on(adult, @notes[i]) and @notes[i].is_on_screen {
-          @notes[i].is_acknowledged = true
-        }
-      }
-    }
+    :swap(kid, day, to) => @swap(stage, kid, day, to)
+    :undo_swap(kid, day) => @undo_swap(stage, kid, day)
+    :swap_morning(kid, day, to) => @swap_morning(stage, kid, day, to)
+    :undo_morning_swap(kid, day) => @undo_morning_swap(stage, kid, day)
+    :trade_weeks(kid) => @trade_weeks(stage, kid)
+    :remove_or_add_back(kid, adult) => @remove_or_add_back(stage, kid, adult)
+    :disable_or_enable(adult) => @disable_or_enable(edit stage, adult)
+    :change_zone => @change_zone(stage)
+    :look(adult) => @look(stage, adult)
+    :acknowledge_what_was_seen(adult) => @acknowledge_what_was_seen(stage, adult)
     :everyone_replies(i) => for adult in Adult.all { @reply(stage, adult, copy @notes[i]) }
     :answer_everyone(member, i) => for adult in Adult.all {
       @answer(stage, member, adult, copy @notes[i])
@@ -521,10 +417,7 @@ fn Model.apply(edit self, edit stage: Stage, step: Step) {
     :mark_all_read(member, i) => for adult in Adult.all {
       @mark_read(stage, member, adult, copy @notes[i])
     }
-    :sleep => if @day_in_utc < 9 {
-      move_clock(24h)
-      @day_in_utc += 1
-    }
+    :sleep => @sleep()
   }
 
   @turn_the_calendar()
@@ -532,6 +425,68 @@ fn Model.apply(edit self, edit stage: Stage, step: Step) {
   for loss in @returned_without_note() {
     if not already_returned.has(loss) { @mail_change_of_plan(loss.adult, loss.kid, loss.time) }
   }
+}
+
+fn Model.post(edit self, stage: Stage, author: Staff, kid: Kid, time: Time) {
+  the = stage.about(kid, author: author)
+  if time.day < @today() {
+    expect the.post_for(time.on_server(), "Boots") fails _
+    return
+  }
+
+  id = the.post_for(time.on_server(), "Boots")
+  @notes.push(ModelNote { id, author, kid, time, holder: none })
+  @send_again(@notes.size - 1, time)
+}
+
+fn Model.change_day(edit self, stage: Stage, i: Int, day: Day) {
+  was = copy @notes[i]
+  if day < @today() or not @can_change(i) {
+    expect stage.author_of(was).change_day(was.id, march(day)) fails _
+    return
+  }
+
+  stage.author_of(was).change_day(was.id, march(day))
+  if day != was.time.day { @send_again(i, Time { day, half: was.time.half }) }
+}
+
+fn Model.change_part(edit self, stage: Stage, i: Int) {
+  was = copy @notes[i]
+  time = Time { day: was.time.day, half: if was.time.half is :am { :pm } else { :am } }
+  if not @can_change(i) {
+    expect stage.author_of(was).move_to(was.id, time.on_server()) fails e and e.kind is :invalid
+    return
+  }
+
+  stage.author_of(was).move_to(was.id, time.on_server())
+  @send_again(i, time)
+}
+
+fn Model.reword(edit self, stage: Stage, i: Int) {
+  if not @can_change(i) { return }
+  @notes[i].text += "!"
+  stage.author_of(@notes[i]).reword(@notes[i].id, @notes[i].text)
+  @send_again(i, copy @notes[i].time)
+}
+
+fn Model.withdraw(edit self, stage: Stage, i: Int) {
+  was = copy @notes[i]
+  stage.author_of(was).withdraw(was.id)
+  if @can_change(i) { @mail_change_of_plan(was.holder, was.kid, was.time) }
+  @notes[i].is_withdrawn = true
+}
+
+fn Model.pass_on(edit self, stage: Stage, i: Int) {
+  was = copy @notes[i]
+  how = "Phoned in round {stage.the.round_of(was.id)}"
+  if not was.is_open() {
+    expect stage.the.pass_on(was.id, how) fails e and e.kind is :invalid
+    return
+  }
+
+  stage.the.pass_on(was.id, how)
+  @notes[i].is_passed_on = true
+  @calls.push(Call { note_id: was.id, time: was.time, how })
 }
 
 fn Model.mark_told(edit self, stage: Stage, member: Staff, about: ModelNote, time: Time) {
@@ -544,6 +499,111 @@ fn Model.mark_told(edit self, stage: Stage, member: Staff, about: ModelNote, tim
   } else {
     stage.staff(member).send(marking)
     @calls.retain(it => it.note_id != about.id or it.time != time)
+  }
+}
+
+fn Model.may_swap(self, kid: Kid, day: Day, to: Adult?) -> Bool {
+  day >= @today() and if to is some(adult) { @is_guardian(kid, adult) } else { true }
+}
+
+fn Model.swap(edit self, stage: Stage, kid: Kid, day: Day, to: Adult?) {
+  (the, to_id) = (stage.about(kid), to.map(adult => stage.id(adult)))
+  if not @may_swap(kid, day, to) {
+    expect the.swap(march(day), to_id) fails e and e.kind is :invalid
+    return
+  }
+
+  the.swap(march(day), to_id)
+  @swaps[(kid, day)] = to
+}
+
+fn Model.undo_swap(edit self, stage: Stage, kid: Kid, day: Day) {
+  if day < @today() {
+    expect stage.about(kid).undo_swap(march(day)) fails e and e.kind is :invalid
+    return
+  }
+
+  stage.about(kid).undo_swap(march(day))
+  _ = @swaps.swap_remove((kid, day))
+}
+
+fn Model.swap_morning(edit self, stage: Stage, kid: Kid, day: Day, to: Adult?) {
+  (the, to_id) = (stage.about(kid), to.map(adult => stage.id(adult)))
+  if not @may_swap(kid, day, to) {
+    expect the.swap_morning(march(day), to_id) fails e and e.kind is :invalid
+    return
+  }
+
+  the.swap_morning(march(day), to_id)
+  @morning_swaps[(kid, day)] = to
+}
+
+fn Model.undo_morning_swap(edit self, stage: Stage, kid: Kid, day: Day) {
+  undoing = stage.about(kid).undoing_morning_swap(march(day))
+  if day < @today() {
+    expect stage.the.office.send(undoing) fails e and e.kind is :invalid
+    return
+  }
+
+  stage.the.office.send(undoing)
+  _ = @morning_swaps.swap_remove((kid, day))
+}
+
+fn Model.trade_weeks(edit self, stage: Stage, kid: Kid) {
+  if @traded.has(kid) { _ = @traded.swap_remove(kid) } else { _ = @traded.add(kid) }
+  @set_weeks(kid)
+  stage.set_weeks(kid, @weeks_of(kid))
+}
+
+fn Model.remove_or_add_back(edit self, stage: Stage, kid: Kid, adult: Adult) {
+  the = stage.about(kid)
+  if @is_guardian(kid, adult) {
+    the.office.send(Server.guardians.remove(the.child_id, stage.id(adult)))
+    @remove_guardian(kid, adult)
+  } else {
+    the.office.send(Server.guardians.add(the.child_id, stage.id(adult), Contact {}))
+    @guardians[(kid, adult)] = true
+  }
+}
+
+fn Model.disable_or_enable(edit self, edit stage: Stage, adult: Adult) {
+  was_disabled = @disabled.has(adult)
+  stage.the.office.send(Server.people.set_disabled(stage.id(adult), not was_disabled))
+  if was_disabled {
+    stage.clients[adult] = signed_in(adult.title)
+    _ = @disabled.swap_remove(adult)
+  } else {
+    _ = @disabled.add(adult)
+  }
+}
+
+// Every run is played between 09:00 and 11:00 UTC, when it's still yesterday in Pago Pago.
+fn Model.change_zone(edit self, stage: Stage) {
+  @is_a_day_behind = not @is_a_day_behind
+  set_zone(stage.the.office, if @is_a_day_behind { "Pacific/Pago_Pago" } else { "Europe/London" })
+}
+
+fn Model.sleep(edit self) {
+  if @day_in_utc == 9 { return }
+  move_clock(24h)
+  @day_in_utc += 1
+}
+
+fn Model.look(edit self, stage: Stage, adult: Adult) {
+  if @disabled.has(adult) { return }
+  @screens[adult] = notes_of(stage.client(adult)).map(it => it.delivery)
+  for i in 0..@notes.size {
+    if @notes[i].holder == adult { @notes[i].is_on_screen = @holds(adult, @notes[i]) }
+  }
+}
+
+fn Model.acknowledge_what_was_seen(edit self, stage: Stage, adult: Adult) {
+  for seen in @screens.get(adult) else [] {
+    _ = stage.client(adult).post_call(Server.daily.acknowledge(Seen.of(seen)))
+  }
+
+  for i in 0..@notes.size {
+    if @can_act_on(adult, @notes[i]) and @notes[i].is_on_screen { @notes[i].is_acknowledged = true }
   }
 }
 
@@ -702,10 +762,10 @@ fn Model.status_of(self, it: ModelNote) -> Str {
 
 fn Model.check_board(self, stage: Stage, member: Staff) {
   listed = stage.staff(member).send(Server.board.list(march(1)))
-  expect listed.map(it => "{it.id} {it.recipient} {it.status.name}")
+  expect listed.map(it => "{it.id} {it.text} {it.recipient} {it.status.name}")
     == @notes
       .sorted_by(it => it.time.rank())
-      .map(it => "{it.id} {it.holder?.title else ""} {@status_of(it)}")
+      .map(it => "{it.id} {it.text} {it.holder?.title else ""} {@status_of(it)}")
   @check_replies(member, listed)
 }
 
