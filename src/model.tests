@@ -17,6 +17,8 @@ import ./people { invited }
 import ./replies { Message, SeenThread }
 import ./school { set_zone }
 
+with scenarios
+
 // These are days of March. A week ends on the 7th.
 type Day = Int where 6 <= it <= 9
 
@@ -64,14 +66,24 @@ table Staff | as_guardian: Adult? {
   pat       | :pat
 }
 
-// One of the seven notes that every run opens with, so that several steps meet on the same one.
-type Which = Int where 0 <= it <= 6
+// The notes that every run opens with, so that several steps meet on the same one.
+table Which          | author: Staff | kid: Kid | day: Day | half: Half {
+  for_the_8th        | :tess         | :maya    | 8        | :pm
+  for_the_6th        | :tess         | :maya    | 6        | :pm
+  by_theo            | :theo         | :maya    | 7        | :pm
+  about_ben          | :tess         | :ben     | 7        | :pm
+  by_olive           | :olive        | :maya    | 8        | :pm
+  morning_of_the_8th | :tess         | :maya    | 8        | :am
+  morning_of_the_6th | :tess         | :maya    | 6        | :am
+}
 
-const opening: List<Step> = [
-  :post(:tess, :maya, 8, :pm), :post(:tess, :maya, 6, :pm), :post(:theo, :maya, 7, :pm),
-  :post(:tess, :ben, 7, :pm), :post(:olive, :maya, 8, :pm), :post(:tess, :maya, 8, :am),
-  :post(:tess, :maya, 6, :am), :look(:dana), :look(:sam), :look(:tess),
-]
+// Those are posted first, so this is its place among the model's notes.
+fn Which.position(self) -> Int { Int(self) }
+
+fn opening() -> List<Step> {
+  posts = Which.all.map(it => Step.post(it.author, it.kid, it.day, it.half))
+  posts + [:look(:dana), :look(:sam), :look(:tess)]
+}
 
 type Step =
   | post(Staff, Kid, Day, Half)
@@ -169,6 +181,8 @@ fn Model.turn_the_calendar(edit self) {
     for day in 5..today { @nights_gone_by[(kid, day)] = @who_has_night(kid, day) }
   }
 }
+
+fn Model.note(self, which: Which) -> ModelNote { @notes[which.position()] }
 
 fn Model.is_guardian(self, kid: Kid, adult: Adult) -> Bool { @guardians.get((kid, adult)) == true }
 
@@ -393,13 +407,13 @@ fn Model.apply(edit self, edit stage: Stage, step: Step) {
   already_returned = @returned_without_note()
   match step {
     :post(author, kid, day, half) => @post(stage, author, kid, Time { day, half })
-    :change_day(i, day) => @change_day(stage, i, day)
-    :change_part(i) => @change_part(stage, i)
-    :reword(i) => @reword(stage, i)
-    :withdraw(i) => @withdraw(stage, i)
-    :pass_on(i) => @pass_on(stage, i)
-    :mark_told(member, i, day, half) =>
-      @mark_told(stage, member, copy @notes[i], Time { day, half })
+    :change_day(which, day) => @change_day(stage, which.position(), day)
+    :change_part(which) => @change_part(stage, which.position())
+    :reword(which) => @reword(stage, which.position())
+    :withdraw(which) => @withdraw(stage, which.position())
+    :pass_on(which) => @pass_on(stage, which.position())
+    :mark_told(member, which, day, half) =>
+      @mark_told(stage, member, @note(which), Time { day, half })
     :swap(kid, day, to) => @swap(stage, kid, day, to)
     :undo_swap(kid, day) => @undo_swap(stage, kid, day)
     :swap_morning(kid, day, to) => @swap_morning(stage, kid, day, to)
@@ -410,12 +424,12 @@ fn Model.apply(edit self, edit stage: Stage, step: Step) {
     :change_zone => @change_zone(stage)
     :look(adult) => @look(stage, adult)
     :acknowledge_what_was_seen(adult) => @acknowledge_what_was_seen(stage, adult)
-    :everyone_replies(i) => for adult in Adult.all { @reply(stage, adult, copy @notes[i]) }
-    :answer_everyone(member, i) => for adult in Adult.all {
-      @answer(stage, member, adult, copy @notes[i])
+    :everyone_replies(which) => for adult in Adult.all { @reply(stage, adult, @note(which)) }
+    :answer_everyone(member, which) => for adult in Adult.all {
+      @answer(stage, member, adult, @note(which))
     }
-    :mark_all_read(member, i) => for adult in Adult.all {
-      @mark_read(stage, member, adult, copy @notes[i])
+    :mark_all_read(member, which) => for adult in Adult.all {
+      @mark_read(stage, member, adult, @note(which))
     }
     :sleep => @sleep()
   }
@@ -777,7 +791,7 @@ fn Model.check_mail(self, adult: Adult, since: Checkpoint) {
 fn compare(steps: List<Step>) {
   var stage = Stage(), model = Model()
   move_clock(24h * 5)
-  for step in opening + steps {
+  for step in opening() + steps {
     since = checkpoint()
     model.mails.clear()
     model.apply(edit stage, step)
@@ -794,10 +808,19 @@ fn compare(steps: List<Step>) {
   }
 }
 
-test "every list and email matches the model" (steps: Steps) with scenarios {
+test "every list and email matches the model" (steps: Steps) {
   set_time_limit(5m)
   play(() => compare(steps))
 }
+
+// Compares them for each of that many shuffles of the steps, and always finishes with `ending`.
+fn compare_shuffled(steps: List<Step>, orders: Int, ending: List<Step> = []) {
+  var shuffled = steps, rng = random.new(each(1..=orders))
+  rng.shuffle(edit shuffled)
+  play(() => compare(shuffled + ending))
+}
+
+fn afternoon_notes() -> List<Which> { Which.all.filter(it => it.half is :pm) }
 
 fn every_step(kid: Kid) -> List<Step> {
   var steps: List<Step> = [:trade_weeks(kid), :sleep]
@@ -812,47 +835,45 @@ fn every_step(kid: Kid) -> List<Step> {
 }
 
 // Generated lists are mostly short, and it takes a long one for a note to move away and back.
-test "they still match when every step is taken twice, in a shuffled order" with scenarios {
+test "the server matches the model when every step is taken twice, in a shuffled order" {
   set_time_limit(5m)
-  var steps = every_step(:maya) + every_step(:maya), rng = random.new(each(1, 2, 3, 4))
-  rng.shuffle(edit steps)
-  play(() => compare(steps))
+  compare_shuffled(every_step(:maya) + every_step(:maya), orders: 4)
 }
 
 // Here no day passes until the end, so the note is still coming at each step.
-test "they still match when one note keeps changing its day among swaps" with scenarios {
+test "the server matches the model when one note keeps changing its day among swaps" {
   set_time_limit(5m)
-  var steps: List<Step> = [:trade_weeks(:maya), :reword(1)], rng = random.new(each(1, 2, 3, 4))
+  var steps: List<Step> = [:trade_weeks(:maya), :reword(:for_the_6th)]
   for day in 6..=9 {
     steps.extend([
-      :change_day(0, day),
+      :change_day(:for_the_8th, day),
       :undo_swap(:maya, day),
       :swap(:maya, day, none),
-      :change_day(1, day),
+      :change_day(:for_the_6th, day),
     ])
     for adult in [Adult.dana, :sam] {
-      steps.extend([:swap(:maya, day, adult), :change_day(1, day)])
+      steps.extend([:swap(:maya, day, adult), :change_day(:for_the_6th, day)])
     }
   }
 
-  rng.shuffle(edit steps)
-  steps.extend([:withdraw(0), :change_day(1, 6), :sleep, :sleep, :sleep])
-  play(() => compare(steps))
+  compare_shuffled(steps, orders: 4, ending: [
+    :withdraw(:for_the_8th), :change_day(:for_the_6th, 6), :sleep, :sleep, :sleep,
+  ])
 }
 
-test "they still match whichever two things happen to a note before it's withdrawn" with scenarios {
+test "the server matches the model whichever two things happen to a note before it's withdrawn" {
   set_time_limit(5m)
   steps: List<Step> = [
-    :reword(1), :change_day(1, 7), :change_day(1, 8), :swap(:maya, 6, :sam), :undo_swap(:maya, 6),
+    :reword(:for_the_6th), :change_day(:for_the_6th, 7), :change_day(:for_the_6th, 8),
+    :swap(:maya, 6, :sam), :undo_swap(:maya, 6),
   ]
 
   (first, second) = (each(steps), each(steps))
   before = each<Step>(:acknowledge_what_was_seen(:dana), :look(:dana))
-  play(() => compare([before, first, second, :withdraw(1)]))
+  play(() => compare([before, first, second, :withdraw(:for_the_6th)]))
 }
 
-test "they still match however a day leaves and returns, and whatever befalls its note between"
-    with scenarios {
+test "the server matches the model however a day leaves and returns, whatever befalls its note" {
   set_time_limit(5m)
   away_and_back = each<(List<Step>, List<Step>)>(
     ([:swap(:maya, 6, :sam)], [:undo_swap(:maya, 6)]),
@@ -864,43 +885,51 @@ test "they still match however a day leaves and returns, and whatever befalls it
     ),
     ([:trade_weeks(:maya)], [:sleep, :trade_weeks(:maya), :change_zone]),
   )
-  between = each<Step>(:withdraw(1), :change_day(1, 7), :change_day(1, 9), :reword(1))
+  between = each<Step>(
+    :withdraw(:for_the_6th),
+    :change_day(:for_the_6th, 7),
+    :change_day(:for_the_6th, 9),
+    :reword(:for_the_6th),
+  )
   play(() => compare(away_and_back.0 + [between] + away_and_back.1))
 }
 
-test "they still match when two children's schedules change, and notes are passed on"
-    with scenarios {
+test "the server matches the model when two children's schedules change, and notes are passed on" {
   set_time_limit(5m)
-  var steps = every_step(:maya) + every_step(:ben), rng = random.new(each(1, 2, 3, 4))
-  for i in 0..=4 {
-    steps.extend([:pass_on(i), :pass_on(i), :reword(i), :change_day(i, 9)])
+  var steps = every_step(:maya) + every_step(:ben)
+  for which in afternoon_notes() {
+    steps.extend([:pass_on(which), :pass_on(which), :reword(which), :change_day(which, 9)])
   }
 
-  rng.shuffle(edit steps)
-  play(() => compare(steps))
+  compare_shuffled(steps, orders: 4)
 }
 
-test "they still match when notes that were passed on keep leaving their days and returning"
-    with scenarios {
+test "the server matches the model when passed-on notes keep leaving their days and returning" {
   set_time_limit(5m)
-  var steps: List<Step> = [:withdraw(0), :sleep, :change_zone], rng = random.new(each(1, 2, 3, 4))
-  for i in [0, 2] {
+  var steps: List<Step> = [:withdraw(:for_the_8th), :sleep, :change_zone]
+  for which in [Which.for_the_8th, :by_theo] {
     for day in 7..=9 {
-      steps.extend([:change_day(i, day), :change_day(i, day), :pass_on(i), :pass_on(i)])
-      steps.extend([:swap(:maya, day, none), :reword(i)])
-      steps.extend([:mark_told(:olive, i, day, :pm), :mark_told(:theo, i, day, :pm)])
+      steps.extend([
+        :change_day(which, day),
+        :change_day(which, day),
+        :pass_on(which),
+        :pass_on(which),
+      ])
+      steps.extend([:swap(:maya, day, none), :reword(which)])
+      steps.extend([:mark_told(:olive, which, day, :pm), :mark_told(:theo, which, day, :pm)])
     }
   }
 
-  rng.shuffle(edit steps)
-  play(() => compare(steps + [:withdraw(2), :mark_told(:pat, 2, 9, :pm), :sleep, :sleep]))
+  compare_shuffled(steps, orders: 4, ending: [
+    :withdraw(:by_theo), :mark_told(:pat, :by_theo, 9, :pm), :sleep, :sleep,
+  ])
 }
 
-test "they still match when guardians come and go, and the time zone changes" with scenarios {
+test "the server matches the model when guardians come and go, and the time zone changes" {
   set_time_limit(5m)
-  var steps = every_step(:maya), rng = random.new(each(1, 2, 3, 4, 5, 6))
-  for i in 0..=4 {
-    steps.extend([:change_zone, :change_day(i, 8), :trade_weeks(Kid.all[i % 2])])
+  var steps = every_step(:maya)
+  for i, which in afternoon_notes() {
+    steps.extend([:change_zone, :change_day(which, 8), :trade_weeks(Kid.all[i % 2])])
   }
 
   for kid in Kid.all {
@@ -913,46 +942,51 @@ test "they still match when guardians come and go, and the time zone changes" wi
     steps.extend([:disable_or_enable(:dana), :disable_or_enable(:sam)])
   }
 
-  rng.shuffle(edit steps)
-  play(() => compare(steps))
+  compare_shuffled(steps, orders: 6)
 }
 
-test "they still match when replied-to notes move among guardians who are staff" with scenarios {
+test "the server matches the model when replied-to notes move among guardians who are staff" {
   set_time_limit(5m)
-  var steps: List<Step> = [:sleep, :withdraw(2)], rng = random.new(each(1, 2, 3, 4, 5, 6))
-  for i in [0, 2, 3, 4] {
+  var steps: List<Step> = [:sleep, :withdraw(:by_theo)]
+  for which in [Which.for_the_8th, :by_theo, :about_ben, :by_olive] {
     for member in Staff.all {
-      steps.extend([:everyone_replies(i), :everyone_replies(i)])
-      steps.extend([:answer_everyone(member, i), :mark_all_read(member, i)])
+      steps.extend([:everyone_replies(which), :everyone_replies(which)])
+      steps.extend([:answer_everyone(member, which), :mark_all_read(member, which)])
     }
   }
 
   for adult in Adult.all {
     steps.extend([:swap(:maya, 8, adult), :swap(:maya, 8, adult), :swap(:ben, 7, adult)])
-    steps.extend([:look(adult), :acknowledge_what_was_seen(adult), :everyone_replies(2)])
+    steps.extend([:look(adult), :acknowledge_what_was_seen(adult), :everyone_replies(:by_theo)])
   }
 
   for kid in Kid.all {
     steps.extend([:remove_or_add_back(kid, :tess), :remove_or_add_back(kid, :pat)])
   }
 
-  rng.shuffle(edit steps)
-  play(() => compare(steps))
+  compare_shuffled(steps, orders: 6)
 }
 
-test "they still match when two guardians take turns to reply to a note, and to be answered"
-    with scenarios {
+test "the server matches the model when two guardians take turns to reply and be answered" {
   set_time_limit(5m)
-  var steps = List<Step>(), rng = random.new(each(1, 2, 3, 4))
+  var steps = List<Step>()
   for _ in 0..4 {
     for adult in [Adult.dana, :sam] {
-      steps.extend([:swap(:maya, 8, adult), :everyone_replies(4), :answer_everyone(:olive, 4)])
+      steps.extend([
+        :swap(:maya, 8, adult),
+        :everyone_replies(:by_olive),
+        :answer_everyone(:olive, :by_olive),
+      ])
     }
   }
 
-  steps.extend([:mark_all_read(:olive, 4), :reword(4), :everyone_replies(4), :everyone_replies(4)])
-  rng.shuffle(edit steps)
-  play(() => compare(steps + [:withdraw(4), :mark_all_read(:olive, 4)]))
+  steps.extend([
+    :mark_all_read(:olive, :by_olive), :reword(:by_olive), :everyone_replies(:by_olive),
+    :everyone_replies(:by_olive),
+  ])
+  compare_shuffled(steps, orders: 4, ending: [
+    :withdraw(:by_olive), :mark_all_read(:olive, :by_olive),
+  ])
 }
 
 // ## Mornings
@@ -977,34 +1011,37 @@ fn every_morning_step() -> List<Step> {
   steps
 }
 
-test "they still match when mornings and days are swapped, and guardians come and go"
-    with scenarios {
+test "the server matches the model when mornings are swapped too, and guardians come and go" {
   set_time_limit(5m)
-  var steps = every_morning_step(), rng = random.new(each(1, 2, 3, 4, 5, 6))
+  var steps = every_morning_step()
   for adult in [Adult.dana, :sam] {
     steps.extend([:remove_or_add_back(:maya, adult), :remove_or_add_back(:maya, adult)])
     steps.extend([:change_zone, :trade_weeks(:maya)])
   }
 
-  rng.shuffle(edit steps)
-  play(() => compare(steps))
+  compare_shuffled(steps, orders: 6)
 }
 
-test "they still match when notes keep changing their part, and are passed on and replied to"
-    with scenarios {
+test "the server matches the model when notes change their part, are passed on and get replies" {
   set_time_limit(5m)
-  var steps = every_morning_step(), rng = random.new(each(1, 2, 3, 4))
-  for i in [0, 5, 6] {
-    steps.extend([:change_part(i), :change_part(i), :change_day(i, 8), :everyone_replies(i)])
-    steps.extend([:pass_on(i), :pass_on(i), :mark_told(:olive, i, 8, :am)])
+  var steps = every_morning_step()
+  for which in [Which.for_the_8th, :morning_of_the_8th, :morning_of_the_6th] {
+    steps.extend([
+      :change_part(which),
+      :change_part(which),
+      :change_day(which, 8),
+      :everyone_replies(which),
+    ])
+    steps.extend([:pass_on(which), :pass_on(which), :mark_told(:olive, which, 8, :am)])
   }
 
-  rng.shuffle(edit steps)
-  play(() => compare(steps + [:withdraw(5), :mark_told(:pat, 5, 8, :pm)]))
+  compare_shuffled(steps, orders: 4, ending: [
+    :withdraw(:morning_of_the_8th),
+    :mark_told(:pat, :morning_of_the_8th, 8, :pm),
+  ])
 }
 
-test "they still match however new patterns, midnights and time zones follow each other"
-    with scenarios {
+test "the server matches the model for new patterns, midnights and time zones in any order" {
   set_time_limit(5m)
   steps: List<Step> = [:trade_weeks(:maya), :sleep, :change_zone]
   chosen: List<Step> = [each(steps), each(steps), each(steps)]
