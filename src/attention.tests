@@ -184,7 +184,7 @@ test "a withdrawn note's row says so under \"With new replies\", on lists that a
 
 type Ending = still_open | passed_on | withdrawn
 
-test "each row names its note's adult, or says that it has none, however it stands" with test_tabs {
+test "a follow-up row always names its note's adult, or says that it has none" with test_tabs {
   set_time_limit(2m)
   (has_adult, ending) = (each(true, false), each(Ending.all))
   play(() => {
@@ -284,7 +284,7 @@ test "a note is flagged just when its guardian can't get to it" (steps: AccountS
   play(() => compare_flag_with_signing_in(steps))
 }
 
-test "that holds for each two things that can happen to an invitation before it's used" {
+test "a note's flag is right after any two things happen to its guardian's unused invitation" {
   set_time_limit(5m)
   steps: List<AccountStep> = [:invite, :withdraw, :disable, :enable, :ask_for_link]
   (first, second) = (each(steps), each(steps))

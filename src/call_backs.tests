@@ -58,7 +58,7 @@ test "the office and the author are asked to phone back about a withdrawn note, 
   })
 }
 
-test "a note that leaves the day has its row until that day has passed" {
+test "a note that leaves the day has a call back until that day has passed" {
   play(() => {
     the = Cast()
     the.change_day(phoned_note(the), march(4))
@@ -71,7 +71,7 @@ test "a note that leaves the day has its row until that day has passed" {
   })
 }
 
-test "a row has the note's words, and what it's now for or that it was withdrawn" {
+test "a call back has the note's words, and what it's now for or that it was withdrawn" {
   play(() => {
     the = Cast()
     id = the.post_for(morning(8), "Pack boots")
@@ -90,7 +90,7 @@ test "a row has the note's words, and what it's now for or that it was withdrawn
   })
 }
 
-test "each part of a day has a row of its own, with the morning's first" {
+test "each part of a day has a call back of its own, with the morning's first" {
   play(() => {
     the = Cast()
     id = the.post_for(afternoon(8), "Pack boots")
@@ -105,7 +105,7 @@ test "each part of a day has a row of its own, with the morning's first" {
   })
 }
 
-test "the row goes if the note returns to that day, and the note is flagged" {
+test "a call back goes if the note returns to that day, and the note is flagged" {
   play(() => {
     the = Cast()
     id = phoned_note(the)
@@ -116,7 +116,7 @@ test "the row goes if the note returns to that day, and the note is flagged" {
   })
 }
 
-test "a note has one row for each day, earliest first, with everyone who was told" {
+test "a note has one call back for each day, earliest first, with everyone who was told" {
   play(() => {
     the = Cast()
     id = phoned_note(the)
@@ -147,7 +147,7 @@ test "an old screen can't mark someone as told who was only phoned since" {
   })
 }
 
-test "if several of the office mark a row at once, its history has one of them" {
+test "if several of the office mark a call back at once, the note's history has one of them" {
   play(() => {
     the = Cast()
     id = phoned_note(the)

@@ -32,7 +32,7 @@ test "a teacher can list children but not add one, and a guardian can do neither
   })
 }
 
-test "the list says who has each child today, and counts the days with nobody"
+test "the Children table says who has each child today, and counts the days with nobody"
     with scenarios, test_tabs {
   play(() => {
     the = Cast()

@@ -50,7 +50,7 @@ test "a name that's typed but not picked stops the note until it's picked" {
   })
 }
 
-test "clearing the name, or leaving only spaces, lets the note go to those who are chosen" {
+test "clearing a typed name, or leaving only spaces, lets the note go to those who are chosen" {
   play(() => {
     the = Cast()
     form = begun_note(the)
@@ -75,7 +75,7 @@ test "Enter adds a matching child, whether or not the list is open" {
   })
 }
 
-test "the name is pointed out even if the note has another mistake" {
+test "a typed name is pointed out even if the note has another mistake" {
   play(() => {
     form = Cast().teacher.open_tab("/new-note")
     form.type(name_field, "Benn")

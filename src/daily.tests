@@ -125,7 +125,7 @@ test "an acknowledgment reaches the school through a lost reply and a restart" w
   })
 }
 
-test "nobody else can acknowledge a note, not even the office" {
+test "nobody but its guardian can acknowledge a note, not even the office" {
   play(() => {
     the = Cast()
     _ = the.post(march(4), "Pack boots")
@@ -196,7 +196,8 @@ type WardName = ann | bo
 type NoteDay = Int where 1 <= it <= 14
 type Wards = List<Ward> where it.size <= 3
 
-test "each row has just its own child's days and notes" (wards: Wards) with test_tabs {
+test "each row of a guardian's days has just its own child's days and notes" (wards: Wards)
+    with test_tabs {
   set_time_limit(5m)
   play(() => {
     the = Cast()

@@ -293,7 +293,7 @@ fn held_mail(the: Cast, meanwhile: fn(Str)) -> List<Text> {
   subjects_to("Dana", since)
 }
 
-test "it's still sent once, about the old day, whatever else has happened to the note" {
+test "a held-up change of plan is sent once, about the old day, whatever befalls the note" {
   play(() => {
     the = Cast()
     sent = held_mail(the, id => {
@@ -306,7 +306,7 @@ test "it's still sent once, about the old day, whatever else has happened to the
   })
 }
 
-test "it isn't sent once the note has come back" {
+test "a held-up change of plan isn't sent once the note has come back" {
   play(() => {
     the = Cast()
     expect held_mail(the, id => the.change_day(id, march(4)))
@@ -314,7 +314,7 @@ test "it isn't sent once the note has come back" {
   })
 }
 
-test "it's still sent if the note is back with them on another day" {
+test "a held-up change of plan is still sent if the note is back with them on another day" {
   play(() => {
     the = Cast()
     expect held_mail(the, id => the.change_day(id, march(5))).sorted()
@@ -322,7 +322,7 @@ test "it's still sent if the note is back with them on another day" {
   })
 }
 
-test "it's still sent if the note came back on another day, only to go again" {
+test "a held-up change of plan is still sent if the note came back on another day, only to go again" {
   play(() => {
     the = Cast()
     is_withdrawn = each(false, true)
@@ -336,7 +336,7 @@ test "it's still sent if the note came back on another day, only to go again" {
   })
 }
 
-test "there's just one if the note came back on that day, only to be withdrawn" {
+test "just one held-up change of plan is sent if the note came back to its day, only to be withdrawn" {
   play(() => {
     the = Cast()
     sent = held_mail(the, id => {
@@ -348,7 +348,7 @@ test "there's just one if the note came back on that day, only to be withdrawn" 
   })
 }
 
-test "it isn't sent to someone who can't sign in" {
+test "a held-up change of plan isn't sent to someone who can't sign in" {
   play(() => {
     the = Cast()
     disabling = Server.people.set_disabled(the.dana_id, true)
@@ -365,7 +365,7 @@ test "someone who is taken off the child gets neither the mail nor the line" {
   })
 }
 
-test "one about a day that returned is sent, unless the note is back or they've been taken off" {
+test "held-up mail about a returned day is sent, unless the note is back or its guardian removed" {
   play(() => {
     the = Cast()
     id = the.post(march(4), "Pickup is at six")

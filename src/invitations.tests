@@ -50,7 +50,7 @@ test "an address that's invited under another name is refused, and its link stil
   })
 }
 
-test "the same name is invited again as it was saved, and a refused form sends nothing" {
+test "an address is invited again under its saved name, and a refused form sends nothing" {
   play(() => {
     the = Cast()
     (ben, since) = (the.add_child("Ben").child_id, after_earlier_mail())

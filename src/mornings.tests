@@ -135,7 +135,7 @@ test "changing only a note's part is a change of day" {
   })
 }
 
-test "that's so even if its adult keeps it" {
+test "changing only a note's part is a change of day, even if its adult keeps it" {
   play(() => {
     the = Cast()
     id = the.post_for(morning(4), "Boots")

@@ -198,7 +198,7 @@ test "the table of notes starts at today, and can go back" with test_tabs {
   })
 }
 
-test "the table has each day's mornings first" with test_tabs {
+test "the Notes table has each day's mornings first" with test_tabs {
   play(() => {
     the = Cast()
     _ = the.post(march(2), "Second")

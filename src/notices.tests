@@ -89,7 +89,7 @@ test "a guardian is mailed if a note that they acknowledged is withdrawn" {
   })
 }
 
-test "so is one who never acknowledged it, but not one who had already lost it" {
+test "a withdrawal is mailed to a guardian who never acknowledged, and not to an earlier one" {
   play(() => {
     the = Cast()
     id = the.post(march(4), "We close at four")
@@ -102,7 +102,7 @@ test "so is one who never acknowledged it, but not one who had already lost it" 
   })
 }
 
-test "they're still mailed if it was reworded in between, and they haven't seen that" {
+test "a withdrawal is still mailed if the note was reworded first, and its guardian hasn't seen that" {
   play(() => {
     the = Cast()
     id = the.post(march(4), "We close at four")

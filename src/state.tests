@@ -204,7 +204,7 @@ test "a lost note records the day that it was for" {
   }) == "a lost note records the day that it was for"
 }
 
-test "so does one whose adult keeps it" {
+test "a change of day is recorded as a departure, even if the note's adult keeps it" {
   expect broken_by("tess", :teacher, db => {
     moved = each(Note { ..boots(), date: march(5) }, Note { ..boots(), part: :before_school })
     change_boots(edit db, it => Note { ..moved, round: it.round }.sent_to("dana", on_march(1)))
