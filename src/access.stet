@@ -4,7 +4,6 @@ import calls
 import time { Date }
 import server/backend { User }
 import server/private_rows
-import ../share/day_part { DayPart }
 import ./child { Child }
 import ./note { Note }
 import ./roles
@@ -41,6 +40,12 @@ pub fn own_children(db: State, user: User) -> List<(Text, Child)> {
   }
 
   db.children.all().to_list().filter(((_, saved)) => saved.has_guardian(user.id))
+}
+
+// Gives none if the user isn't that child's guardian, or has been taken off them.
+pub fn own_child(db: State, user: User, id: Str) -> Child? {
+  saved = try db.children.get(id)
+  if saved.has_guardian(user.id) { saved } else { none }
 }
 
 pub fn is_guardian_of(db: State, person_id: Str, child_id: Str) -> Bool {
@@ -168,134 +173,6 @@ pub fn own_note(db: State, user: User, id: Str) -> Note {
 }
 
 fn no_such_note() -> calls.CallError { calls.not_found("There's no such note.") }
-
-// What a line says. A note that went with a swap is no longer theirs, or if that part of the
-// day has since returned without it, no longer applies.
-pub type Wording = moved | no_longer_yours | no_longer_applies
-
-// All that a guardian may know of a note that has left them, since it may have been reworded or
-// given another day. `when` is a part of a day that they had it for.
-pub data MovedAway { child_id: Text, child: Text, when: DayPart, wording: Wording }
-
-pub fn moved_away(db: State, user: User, today: Date) -> List<MovedAway> {
-  // Each line is from their own record of losing a note, and has nothing of what it says now.
-  claim every line in result {
-    any id: Text {
-      db.notes.row(id) is some(saved) and is_told(db, user, today, saved, line)
-    }
-  }
-
-  // No line is missing.
-  claim every id: Text {
-    every line: MovedAway {
-      if db.notes.row(id) is some(saved) and is_told(db, user, today, saved, line) {
-        result.has(line)
-      }
-    }
-  }
-
-  // So a part of a day that's theirs says that it's off, for each note that has left it.
-  claim every id: Text {
-    every when: DayPart {
-      if db.notes.row(id) is some(saved)
-          and has_left_their_day(db, user, saved, when)
-          and when.date >= today {
-        says_it_is_off(result, saved.child_id, when)
-      }
-    }
-  }
-
-  lost = notes_lost_from(db, today)
-  lines = lost.flat_map(((_, saved)) => lines_about(db, user, today, saved))
-  prove every row in lost {
-    every when: DayPart {
-      if has_left_their_day(db, user, row.1, when) and when.date >= today {
-        says_it_is_off(lines, row.1.child_id, when)
-      }
-    }
-  }
-
-  prove every row in lost {
-    every line: MovedAway {
-      if is_told(db, user, today, row.1, line) { lines.has(line) }
-    }
-  }
-
-  coming = Set.of(lines).keys()
-  prove every line in lines { coming.has(line) }
-  prove every line in coming { lines.has(line) }
-
-  // The index's order would hint at where each note went next.
-  coming.sorted_by(it => (it.when.order(), it.child_id[..], Int(it.wording)))
-}
-
-// This is for working out lines and emails, and has every family's notes.
-pub fn notes_lost_from(db: State, today: Date) -> List<(Text, Note)> {
-  claim every (id, saved) in result { identical(db.notes.row(id), some(saved)) }
-  claim every id: Text {
-    if db.notes.row(id) is some(saved)
-        and saved.last_departure_date() is some(last)
-        and last >= today {
-      result.any(row => row.0 == id)
-    }
-  }
-
-  db.notes.all_by(it => it.last_departure).from(today.day_number()).to_list()
-}
-
-spec fn is_told(db: State, user: User, today: Date, saved: Note, line: MovedAway) -> Bool {
-  saved.departures.get((user.id, line.when)) is some(left)
-    and line.when.date >= today
-    and db.children.row(saved.child_id) is some(about)
-    and about.guardians.get(user.id)?.is_current == true
-    and line.child_id == saved.child_id
-    and line.child == about.name
-    and match line.wording {
-      :moved => left.cause is :day_changed
-      :no_longer_yours =>
-        left.cause is :schedule_changed and about.guardian_for(line.when) != user.id
-      :no_longer_applies =>
-        left.cause is :schedule_changed and about.guardian_for(line.when) == user.id
-    }
-}
-
-pub spec fn has_left_their_day(db: State, user: User, saved: Note, when: DayPart) -> Bool {
-  saved.departures.has((user.id, when))
-    and db.children.row(saved.child_id) is some(about)
-    and about.guardian_for(when) == user.id
-}
-
-pub spec fn says_it_is_off(lines: [MovedAway], child_id: Str, when: DayPart) -> Bool {
-  lines.any(
-    it => it.child_id == child_id and it.when == when and it.wording is not :no_longer_yours
-  )
-}
-
-fn lines_about(db: State, user: User, today: Date, saved: Note) -> List<MovedAway> {
-  claim every line: MovedAway { result.has(line) == is_told(db, user, today, saved, line) }
-  claim every when: DayPart {
-    if has_left_their_day(db, user, saved, when) and when.date >= today {
-      says_it_is_off(result, saved.child_id, when)
-    }
-  }
-
-  theirs = saved.departures.keys().filter(key => key.0 == user.id and key.1.date >= today)
-  theirs.filter_map(key => line_about(db, user.id, saved, key.1))
-}
-
-fn line_about(db: State, person_id: Str, saved: Note, when: DayPart) -> MovedAway? {
-  left = try saved.departures.get((person_id, when))
-  about = try db.children.get(saved.child_id)
-  if not about.has_guardian(person_id) { return none }
-
-  wording: Wording = match left.cause {
-    :day_changed => :moved
-    :schedule_changed if about.guardian_for(when) == person_id => :no_longer_applies
-    :schedule_changed => :no_longer_yours
-  }
-
-  MovedAway { child_id: saved.child_id, child: about.name, when, wording }
-}
 
 // ## Replies
 

@@ -120,7 +120,7 @@ test "a note's author who was once the child's guardian can't tell that the scho
   })
 }
 
-test "a guardian who has lost a note can't tell its new words, day or adult" with scenarios {
+test "a guardian whom a note has left can't tell its new words, day or adult" with scenarios {
   set_time_limit(5m)
   two_worlds.run(play, worlds => {
     the = cast.Cast()
@@ -135,7 +135,7 @@ test "a guardian who has lost a note can't tell its new words, day or adult" wit
       () => the.teacher.post_call(to_nobody),
     )
 
-    expect the.dana.send(Server.daily.list(true)).moved_away.size == 1
+    expect the.dana.send(Server.daily.list(true)).departures.size == 1
   })
 }
 
@@ -175,7 +175,7 @@ test "a guardian whose day returns can't tell whether its note was withdrawn or 
     )
 
     the.undo_swap(march(4))
-    expect the.dana.send(Server.daily.list(true)).moved_away.size == 1
+    expect the.dana.send(Server.daily.list(true)).departures.size == 1
   })
 }
 

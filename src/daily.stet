@@ -1,11 +1,13 @@
 // A guardian's daily list. Nothing here names another guardian, or says what one has done.
 import calls { Seen }
+import json { Json }
 import time { Date }
 import server/backend { Now, Tx, User }
 import ../share/day_part { DayPart, Part }
 import ../share/fortnight
 import ./access
 import ./child { Child }
+import ./departures { MyDeparture }
 import ./note { Kind, Note }
 import ./replies { Message }
 import ./state { State }
@@ -13,7 +15,8 @@ import ./state { State }
 // One round of a note, which is what a guardian acknowledges.
 pub data Delivery { note_id: Text, round: Int }
 
-// How a note came to its guardian, which tells them why it needs acknowledging.
+// How a note came to its guardian, which tells them why it needs acknowledging. One that has
+// `moved` came from another adult, or from nobody.
 pub type Arrival = posted | moved | updated
 
 pub data MyNote {
@@ -37,9 +40,12 @@ pub data DailyList {
   today: Date,
   children: List<MyChild>,
   notes: List<MyNote>,
-  moved_away: List<access.MovedAway>,
+  departures: List<MyDeparture>,
   has_older_notes: Bool,
 }
+
+// Pages that are already open know it by that name.
+pub DailyList is Json { departures as "moved_away" }
 
 const days_kept_in_view = 7
 
@@ -81,7 +87,7 @@ export query list(user: User, db: State, now: Now, with_older: Bool) -> DailyLis
       }
   }
 
-  claim succeeds and identical(result.moved_away, access.moved_away(db, user, db.today(now)))
+  claim succeeds and identical(result.departures, departures.list(db, user, db.today(now)))
 
   // If they've had a note for a coming part that's theirs, that part has it or says it's off.
   // The rules see to it that such a note is still with them for that part, or has a departure.
@@ -96,9 +102,9 @@ export query list(user: User, db: State, now: Now, with_older: Bool) -> DailyLis
   claim succeeds and every id: Text {
     every when: DayPart {
       if db.notes.row(id) is some(saved)
-          and access.has_left_their_day(db, user, saved, when)
+          and departures.has_left_their_day(db, user, saved, when)
           and when.date >= db.today(now) {
-        access.says_it_is_off(result.moved_away, saved.child_id, when)
+        departures.says_it_is_off(result.departures, saved.child_id, when)
       }
     }
   }
@@ -118,7 +124,7 @@ export query list(user: User, db: State, now: Now, with_older: Bool) -> DailyLis
     notes: shown
       .map(((id, saved)) => describe(db, user, id, saved))
       .sorted_by(it => it.when.order()),
-    moved_away: access.moved_away(db, user, today),
+    departures: departures.list(db, user, today),
     has_older_notes: shown.size < own.size,
   }
 }

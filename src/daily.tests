@@ -71,20 +71,20 @@ test "on a phone, a day's count is under its two halves, and covers neither" wit
   })
 }
 
-test "each day's notes and lines are under their part, and an empty part is left out"
+test "each day's notes and departures are under their part, and an empty part is left out"
     with test_tabs {
   play(() => {
     the = Cast()
     _ = (the.post_for(afternoon(4), "Pickup"), the.post_for(morning(4), "Boots"))
     the.move_to(the.post_for(morning(2), "Hat"), afternoon(2))
     _ = (the.post_for(morning(8), "Book"), the.post_for(afternoon(8), "Club"))
-    shown = css("h2, h3, .note-text, .moved")
+    shown = css("h2, h3, .note-text, .departure")
     expect the.sam.open_tab("/").texts(shown) == ["Monday, Mar 8", "After school", "Club"]
     tab = the.dana.open_tab("/")
-    moved =
+    departure =
       "The school has moved a note about Maya to another time, so it no longer applies to this one."
     expect tab.texts(shown).join(" | ")
-      == "Tomorrow | Before school | {moved} | After school | Hat | "
+      == "Tomorrow | Before school | {departure} | After school | Hat | "
         + "Thursday, Mar 4 | Before school | Boots | After school | Pickup | "
         + "Monday, Mar 8 | Before school | Book"
     expect tab.texts(css(".count")) == ["1", "2", "1"]

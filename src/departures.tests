@@ -22,10 +22,10 @@ const gone = "A note that you had about Maya no longer applies to this part of t
 const thursdays_change = "A change of plan for Maya on Thursday, March 4"
 const fridays_change = "A change of plan for Maya on Friday, March 5"
 
-// The days on a guardian's list, each followed by its notes and its lines.
+// The days on a guardian's list, each followed by its notes and its departures.
 fn listed(guardian: TestClient) -> List<Text> {
   tab = guardian.open_tab("/")
-  texts = tab.texts(css("h2, .note-text, .moved"))
+  texts = tab.texts(css("h2, .note-text, .departure"))
   tab.close()
   texts
 }
@@ -48,7 +48,7 @@ test "a guardian whose note is put off is told about the day that they knew" {
   })
 }
 
-test "the line stays until the old day has passed, though the new one passes first" {
+test "a departure stays until the old day has passed, though the new one passes first" {
   play(() => {
     the = Cast()
     id = the.post(march(8), "Pickup is at six")
@@ -78,7 +78,7 @@ test "a guardian is told when the new day is nobody's" {
   })
 }
 
-test "the line goes when the note comes back, and the other guardian is told in turn" {
+test "a departure goes when the note comes back, and the other guardian is told in turn" {
   play(() => {
     the = Cast()
     id = the.post(march(4), "Pickup is at six")
@@ -115,7 +115,7 @@ test "a guardian is told about each day that a note leaves, even if they keep it
   })
 }
 
-test "a line only goes when the note is back with them on that same day" {
+test "a departure only goes when the note is back with them on that same day" {
   play(() => {
     (the, since) = (Cast(), checkpoint())
     id = the.post(march(4), "Pickup is at six")
@@ -146,7 +146,7 @@ test "a line only goes when the note is back with them on that same day" {
   })
 }
 
-test "a swap's line stays under its day, while that day isn't theirs" {
+test "a swap's departure stays under its day, while that day isn't theirs" {
   play(() => {
     the = Cast()
     id = the.post(march(4), "Pickup is at six")
@@ -161,7 +161,7 @@ test "a swap's line stays under its day, while that day isn't theirs" {
   })
 }
 
-test "each kind of line shows once for each child and day" {
+test "each kind of departure shows once for each child and day" {
   play(() => {
     the = Cast()
     ben = the.add_child("Ben", guardian_ids: [the.dana_id])
@@ -184,7 +184,7 @@ test "each kind of line shows once for each child and day" {
   })
 }
 
-test "if a change of day races a swap, the email and the line agree on which took the note" {
+test "if a change of day races a swap, the email and the list agree on which took the note" {
   play(() => {
     the = Cast()
     id = the.post(march(4), "Pickup is at six")
@@ -196,9 +196,9 @@ test "if a change of day races a swap, the email and the line agree on which too
     ]
     simulate(only: [], () => {
       _ = tasks.map_index(3, i => racing[i].send())
-      lines = the.dana.send(Server.daily.list(false)).moved_away
-      expect lines.map(it => it.when) == [afternoon(4)] and the.board()[0].status is :waiting
-      expected: List<Text> = if lines[0].wording is :moved { [thursdays_change] } else { [] }
+      shown = the.dana.send(Server.daily.list(false)).departures
+      expect shown.map(it => it.when) == [afternoon(4)] and the.board()[0].status is :waiting
+      expected: List<Text> = if shown[0].wording is :day_changed { [thursdays_change] } else { [] }
       expect subjects_to("Dana", since) == expected
     })
   })
@@ -206,7 +206,7 @@ test "if a change of day races a swap, the email and the line agree on which too
 
 // ## A day that returns
 
-test "a guardian is told when their day returns without the note that they lost with it" {
+test "a guardian is told when their day returns without the note that left with it" {
   play(() => {
     the = Cast()
     id = the.post(march(4), "Pickup is at six")
@@ -223,7 +223,7 @@ test "a guardian is told when their day returns without the note that they lost 
   })
 }
 
-test "there's no line and no change of plan if the note returns with its day" {
+test "there's no departure and no change of plan if the note returns with its day" {
   play(() => {
     (the, since) = (Cast(), checkpoint())
     _ = the.post(march(4), "Pickup is at six")
@@ -238,7 +238,7 @@ test "there's no line and no change of plan if the note returns with its day" {
   })
 }
 
-test "each return of the day has an email for each note, and one line while the day is theirs" {
+test "each return of the day has an email for each note, and one departure while the day is theirs" {
   play(() => {
     the = Cast()
     ids = ["Hat", "Gloves"].map(text => the.post(march(4), text))
@@ -271,7 +271,7 @@ test "if the day's return races a withdrawal, there's one change of plan either 
       expect subjects_to("Dana", since).count(it => it == thursdays_change) == 1
       shown = the.dana.send(Server.daily.list(false))
       expect shown.notes.count(it => it.is_withdrawn)
-          + shown.moved_away.count(it => it.wording is :no_longer_applies)
+          + shown.departures.count(it => it.wording is :no_longer_applies)
         == 1
     })
   })
@@ -356,12 +356,12 @@ test "a held-up change of plan isn't sent to someone who can't sign in" {
   })
 }
 
-test "someone who is taken off the child gets neither the mail nor the line" {
+test "someone who is taken off the child gets neither the mail nor the departure" {
   play(() => {
     the = Cast()
     removing = Server.guardians.remove(the.maya, the.dana_id)
     expect held_mail(the, _ => the.office.send(removing)).is_empty()
-    expect the.dana.send(Server.daily.list(true)).moved_away.is_empty()
+    expect the.dana.send(Server.daily.list(true)).departures.is_empty()
   })
 }
 

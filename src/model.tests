@@ -4,13 +4,13 @@ import calls { Edit, Seen }
 import random
 import server/scenarios { Checkpoint, TestClient, checkpoint, move_clock, wait }
 import ../share/day_part { DayPart }
-import ./access { Wording }
 import ./account { signed_in }
 import ./attention
 import ./board { Summary }
 import ./cast { Cast, notes_of }
 import ./child { afternoon, alternate_weeks, march, morning }
 import ./daily { Delivery }
+import ./departures { Wording }
 import ./guardians { Contact }
 import ./main { play }
 import ./people { invited }
@@ -129,7 +129,7 @@ data ModelNote {
 fn ModelNote.is_open(self) -> Bool { not (@is_acknowledged or @is_passed_on or @is_withdrawn) }
 
 // An adult had a note for `time`, and it hasn't come back to them for that time.
-data Loss { adult: Adult, note_id: Text, kid: Kid, time: Time, is_by_change_of_day: Bool }
+data ModelDeparture { adult: Adult, note_id: Text, kid: Kid, time: Time, is_by_change_of_day: Bool }
 
 // The office told someone about a note for `time`, and hasn't told them that it's off.
 data Call { note_id: Text, time: Time, how: Text }
@@ -149,7 +149,7 @@ data Model {
   notes: List<ModelNote> = [],
   screens: Map<Adult, List<Delivery>> = Map(),
   ever_had: Set<(Adult, Text, Kid, Time)> = Set(),
-  losses: List<Loss> = [],
+  departures: List<ModelDeparture> = [],
   calls: List<Call> = [],
   messages: List<ModelMessage> = [],
   unread: Set<(Text, Adult)> = Set(),
@@ -255,10 +255,17 @@ fn Model.send_again(edit self, i: Int, time: Time) {
   @notes[i] = ModelNote { id: was.id, author: was.author, kid, time, holder, text: was.text }
   @mail(holder, "A note about {kid.title} for {time.in_subject()}")
   if holder is some(adult) { _ = @ever_had.add((adult, was.id, kid, time)) }
-  @losses.retain(it => it.note_id != was.id or it.adult != holder or it.time != time)
+  @departures.retain(it => it.note_id != was.id or it.adult != holder or it.time != time)
   if was.holder is some(adult) and (adult != holder or time != was.time) {
     is_by_change_of_day = time != was.time
-    @losses.push(Loss { adult, note_id: was.id, kid, time: was.time, is_by_change_of_day })
+    @departures.push(ModelDeparture {
+      adult,
+      note_id: was.id,
+      kid,
+      time: was.time,
+      is_by_change_of_day,
+    })
+
     if is_by_change_of_day { @mail_change_of_plan(adult, kid, was.time) }
   }
 }
@@ -289,21 +296,22 @@ table day_name(day: Day) -> Str {
   9 => "Tuesday, March 9"
 }
 
-// The times under which an adult's list has a line with that wording about the child.
-fn Model.times_with_line(self, adult: Adult, kid: Kid, wording: Wording) -> List<Time> {
+// The times under which an adult's list has a departure with that wording about the child.
+fn Model.times_with_departure(self, adult: Adult, kid: Kid, wording: Wording) -> List<Time> {
   if not @is_guardian(kid, adult) { return [] }
-  theirs = @losses.filter(it => it.adult == adult and it.kid == kid and @wording_of(it) == wording)
+  theirs =
+    @departures.filter(it => it.adult == adult and it.kid == kid and @wording_of(it) == wording)
   every_time().filter(time => time.day >= @today() and theirs.any(it => it.time == time))
 }
 
-fn Model.wording_of(self, loss: Loss) -> Wording {
-  if loss.is_by_change_of_day { return :moved }
-  if @who_has(loss.kid, loss.time) == loss.adult { :no_longer_applies } else { :no_longer_yours }
+fn Model.wording_of(self, left: ModelDeparture) -> Wording {
+  if left.is_by_change_of_day { return :day_changed }
+  if @who_has(left.kid, left.time) == left.adult { :no_longer_applies } else { :no_longer_yours }
 }
 
-// The notes that were lost with a coming day which is that adult's again.
-fn Model.returned_without_note(self) -> List<Loss> {
-  @losses.filter(it => it.time.day >= @today() and @wording_of(it) is :no_longer_applies)
+// The notes that left with a coming day which is that adult's again.
+fn Model.returned_without_note(self) -> List<ModelDeparture> {
+  @departures.filter(it => it.time.day >= @today() and @wording_of(it) is :no_longer_applies)
 }
 
 // What the office recorded about those who still expect the note on a coming day that it isn't for.
@@ -436,8 +444,8 @@ fn Model.apply(edit self, edit stage: Stage, step: Step) {
 
   @turn_the_calendar()
   @move_notes()
-  for loss in @returned_without_note() {
-    if not already_returned.has(loss) { @mail_change_of_plan(loss.adult, loss.kid, loss.time) }
+  for left in @returned_without_note() {
+    if not already_returned.has(left) { @mail_change_of_plan(left.adult, left.kid, left.time) }
   }
 }
 
@@ -690,19 +698,19 @@ fn Model.check_list(self, stage: Stage, adult: Adult) {
     }
   }
 
-  // Whatever the rules for lines are, a note never just vanishes from a day that's theirs.
+  // Whatever the rules for departures are, a note never just vanishes from a day that's theirs.
   for (had_by, id, kid, time) in @ever_had {
     if had_by != adult or time.day < @today() or @who_has(kid, time) != adult { continue }
     expect listed.notes.any(it => it.delivery.note_id == id and it.when == time.on_server())
-      or listed.moved_away.any(it => it.child == kid.title and it.when == time.on_server())
+      or listed.departures.any(it => it.child == kid.title and it.when == time.on_server())
   }
 
-  // An adult who has lost a note is told about each day that they had it for, and about no other.
+  // An adult whom a note has left is told about each day that they had it for, and about no other.
   for kid in Kid.all {
     for wording in Wording.all {
-      shown = listed.moved_away.filter(it => it.child == kid.title and it.wording == wording)
+      shown = listed.departures.filter(it => it.child == kid.title and it.wording == wording)
       expect shown.map(it => it.when)
-        == @times_with_line(adult, kid, wording).map(time => time.on_server())
+        == @times_with_departure(adult, kid, wording).map(time => time.on_server())
     }
   }
 }

@@ -5,6 +5,7 @@ import ../share/day_part { DayPart }
 import ./cast { Cast, notes_of }
 import ./child { afternoon, march, morning }
 import ./daily
+import ./departures { Wording }
 import ./guardians { Contact }
 import ./mailbox { after_earlier_mail, subjects_to }
 import ./main { play }
@@ -18,8 +19,8 @@ fn held(guardian: TestClient) -> List<Text> {
   notes_of(guardian).map(it => if it.is_acknowledged { "{it.text} ✓" } else { it.text })
 }
 
-fn lines(guardian: TestClient) -> List<(DayPart, Text)> {
-  guardian.send(Server.daily.list(false)).moved_away.map(it => (it.when, Text(it.wording.name)))
+fn departures_of(guardian: TestClient) -> List<(DayPart, Wording)> {
+  guardian.send(Server.daily.list(false)).departures.map(it => (it.when, it.wording))
 }
 
 // The calls that each note's button would make, on the guardian's screen as it is now.
@@ -62,7 +63,8 @@ test "swapping a day moves its afternoon's notes and the next morning's together
     the.swap(march(4), if is_to_sam { the.sam_id } else { none })
 
     expect held(the.dana) == ["First ✓"] and subjects_to("Dana", since).is_empty()
-    expect lines(the.dana) == [(afternoon(4), "no_longer_yours"), (morning(5), "no_longer_yours")]
+    expect departures_of(the.dana)
+      == [(afternoon(4), :no_longer_yours), (morning(5), :no_longer_yours)]
     for button in old_screen[1..] {
       expect the.dana.send(button) fails e and e.kind is :forbidden
     }
@@ -123,14 +125,14 @@ test "changing only a note's part is a change of day" {
     since = after_earlier_mail()
     the.move_to(id, afternoon(8))
     expect held(the.sam) == ["Boots"] and held(the.dana).is_empty()
-    expect lines(the.dana) == [(morning(8), "moved")]
+    expect departures_of(the.dana) == [(morning(8), :day_changed)]
     expect subjects_to("Dana", since)
       == ["A change of plan for Maya on Monday, March 8, before school"]
 
     since_moved = checkpoint()
     the.move_to(id, morning(8))
-    expect held(the.dana) == ["Boots"] and lines(the.dana).is_empty()
-    expect lines(the.sam) == [(afternoon(8), "moved")]
+    expect held(the.dana) == ["Boots"] and departures_of(the.dana).is_empty()
+    expect departures_of(the.sam) == [(afternoon(8), :day_changed)]
     expect subjects_to("Sam", since_moved) == ["A change of plan for Maya on Monday, March 8"]
   })
 }
@@ -143,7 +145,7 @@ test "changing only a note's part is a change of day, even if its adult keeps it
     since = after_earlier_mail()
     the.move_to(id, afternoon(4))
     expect held(the.dana) == ["Boots"] and notes_of(the.dana)[0].arrival is :updated
-    expect lines(the.dana) == [(morning(4), "moved")]
+    expect departures_of(the.dana) == [(morning(4), :day_changed)]
     expect subjects_to("Dana", since).sorted() == [
       "A change of plan for Maya on Thursday, March 4, before school",
       "A note about Maya for Thursday, March 4",
@@ -161,11 +163,11 @@ test "a guardian is told when their morning returns without its note" {
     the.withdraw(id)
     subject = "A change of plan for Maya on Friday, March 5, before school"
     expect subjects_to("Sam", since) == [subject] and subjects_to("Dana", since).is_empty()
-    expect lines(the.dana) == [(morning(5), "no_longer_yours")]
+    expect departures_of(the.dana) == [(morning(5), :no_longer_yours)]
 
     the.undo_swap(march(4))
     expect subjects_to("Dana", since) == [subject]
-    expect lines(the.dana) == [(morning(5), "no_longer_applies")]
+    expect departures_of(the.dana) == [(morning(5), :no_longer_applies)]
   })
 }
 

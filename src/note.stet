@@ -97,7 +97,7 @@ pub fn departures_after(was: Note, sent: Note) -> Map<(Text, DayPart), Departure
   departures
 }
 
-// After this day, nobody who has lost the note needs to be told.
+// After this day, none of its departures is shown.
 pub fn Note.last_departure_date(self) -> Date? {
   claim every key, _ in @departures { result is some(last) and key.1.date <= last }
 
@@ -318,8 +318,8 @@ pub NoteV2 is store.Row {
   }
 }
 
-// Such a note only knows its latest day. That's the best guess for an adult who lost it to the
-// schedule, but it's the wrong day for one who lost it to an edit, so they're left out.
+// Such a note only knows its latest day. That's the best guess for a departure by a swap or a new
+// pattern, but it's the wrong day for one by an edit, so those are left out.
 fn NoteV1.departures(self) -> Map<Text, DepartureV2> {
   var found = Map<Text, DepartureV2>(), holder: Text? = none, round = 0
   for i, entry in @history {

@@ -21,7 +21,7 @@ fn swapped_in(round: Int) -> DepartureV2 {
   DepartureV2 { date: march(4), cause: :schedule_changed, round }
 }
 
-test "an old note keeps the line of an adult who lost it to a swap, unless it came back" {
+test "an old note keeps a departure by a swap, unless it came back" {
   expect upgraded([:sent("dana")]).is_empty()
   expect upgraded([
     :sent("dana"), :acknowledged("dana"), :sent("sam"), :edited("tess"), :sent("sam"),
@@ -30,7 +30,7 @@ test "an old note keeps the line of an adult who lost it to a swap, unless it ca
     == [("sam", swapped_in(3))]
 }
 
-test "an old note has no line under its new day for an adult who lost it to an edit" {
+test "an old note has no departure by an edit, which would be under its new day" {
   expect upgraded([:sent("dana"), :edited("tess"), :sent("sam")]).is_empty()
 }
 
@@ -59,7 +59,7 @@ test "an old note remembers the calls since its last edit, unless it was already
   expect told_after([:sent(none), grandma, :withdrawn("tess")]).is_empty()
 }
 
-test "a note from before days had parts is for after school, as are its lines and its rows" {
+test "a note from before days had parts is for after school, as are its departures and calls" {
   at = march(1).start_of_day()
   events: List<EventV3> = [:sent("sam"), :acknowledged("sam"), :called_back("olive", march(3))]
   var saved = NoteV3 {

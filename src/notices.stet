@@ -69,13 +69,13 @@ fn new_rounds(before: State, after: State) -> List<Notice> {
   found
 }
 
-// A coming part of a day may be a guardian's again, without a note that they lost with it.
+// A coming part of a day may be a guardian's again, without a note that left them with it.
 fn returned_days(before: State, after: State, now: Moment) -> List<Notice> {
   if rules.has_same_schedules(before, after) { return [] }
 
   (today_before, today) = (before.today(now), after.today(now))
   var found = List<Notice>()
-  for (note_id, saved) in access.notes_lost_from(after, today) {
+  for (note_id, saved) in after.notes_with_departures_from(today) {
     for (guardian_id, when), left in saved.departures {
       if left.cause is :day_changed or when.date < today { continue }
       was_theirs =

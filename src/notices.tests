@@ -29,7 +29,7 @@ test "each guardian is mailed once when a note comes to them, without its words"
   })
 }
 
-test "a mail that's held up isn't sent to someone who has lost the note since" {
+test "a mail that's held up isn't sent to someone whom the note has since left" {
   play(() => {
     the = Cast()
     set_peer("smtp", :down)

@@ -102,7 +102,7 @@ test "a removed guardian loses every note, and each is flagged" {
     move_clock(24h)
     the.office.send(Server.guardians.remove(the.maya, the.dana_id))
     expect notes_of(the.dana).is_empty()
-    expect the.dana.send(Server.daily.list(true)).moved_away.is_empty()
+    expect the.dana.send(Server.daily.list(true)).departures.is_empty()
     expect the.dana.send(old_screen) fails e and e.message.contains("no longer yours")
     expect standings(the) == ["Dana unreachable", " nobody"]
   })

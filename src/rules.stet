@@ -85,7 +85,7 @@ pub fn departures_are_recorded(before: State, after: State) -> Bool {
   })
 }
 
-// Nothing but the note's coming back to that adult and day changes that record, and then it goes.
+// Nothing but the note's coming back to that adult and day changes a departure, and then it goes.
 pub fn departures_last(before: State, after: State) -> Bool {
   after.notes.all_changes(before.notes, (_, old_note, new_note) => {
     (some(was), some(now)) = (old_note, new_note) else return true
@@ -97,7 +97,7 @@ pub fn departures_last(before: State, after: State) -> Bool {
   })
 }
 
-// A record tells its adult that there was a note, so nobody gets one but by losing that note.
+// A departure tells its adult that there was a note, so nobody has one unless that note left them.
 pub fn departures_are_real(before: State, after: State) -> Bool {
   after.notes.all_changes(before.notes, (_, old_note, new_note) => {
     now = new_note else return true

@@ -100,6 +100,20 @@ pub fn State.thread_size(self, note_id: Str, guardian_id: Str) -> Int {
   @replies.count_by(it => it.thread, (note_id, guardian_id))
 }
 
+// These are every family's notes, so no export may send them as they are.
+pub fn State.notes_with_departures_from(self, from: Date) -> List<(Text, Note)> {
+  claim every (id, saved) in result { identical(@notes.row(id), some(saved)) }
+  claim every id: Text {
+    if @notes.row(id) is some(saved)
+        and saved.last_departure_date() is some(last)
+        and last >= from {
+      result.any(row => row.0 == id)
+    }
+  }
+
+  @notes.all_by(it => it.last_departure).from(from.day_number()).to_list()
+}
+
 pub fn State.can_sign_in(self, person_id: Str) -> Bool {
   @people.get(person_id) is some(person) and person.has_joined and not person.is_disabled
 }
@@ -248,15 +262,15 @@ pub State is saved_state.Stored {
     proved require kept_standing
 
     recorded = rules.departures_are_recorded(before, after)
-    kept_recorded = tx.keeps_rule("a lost note records the day that it was for", recorded)
+    kept_recorded = tx.keeps_rule("a departure is recorded, with its adult and its day", recorded)
     proved require kept_recorded
 
     lasting = rules.departures_last(before, after)
-    kept_lasting = tx.keeps_rule("a lost note's record lasts until it comes back", lasting)
+    kept_lasting = tx.keeps_rule("a departure lasts until the note comes back", lasting)
     proved require kept_lasting
 
     real = rules.departures_are_real(before, after)
-    kept_real = tx.keeps_rule("only an adult who had a note is recorded as losing it", real)
+    kept_real = tx.keeps_rule("only an adult whom a note has left has a departure", real)
     proved require kept_real
 
     by_recipient = rules.only_the_recipient_acknowledges(before, after, tx.user_id)

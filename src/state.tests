@@ -188,7 +188,7 @@ fn put_off_boots(edit db: State) {
   routing.send_again(edit db, "boots", Note { ..boots(), date: march(8), round: 1 }, on_march(1))
 }
 
-test "a lost note records the day that it was for" {
+test "a departure is recorded, with its adult and its day" {
   expect broken_by("tess", :teacher, db => put_off_boots(edit db)) is none
   (id, day, cause, round) = each(
     ("sam", 4, Cause.day_changed, 2),
@@ -201,18 +201,18 @@ test "a lost note records the day that it was for" {
   expect broken_by("tess", :teacher, db => {
     put_off_boots(edit db)
     change_boots(edit db, it => Note { ..it, departures })
-  }) == "a lost note records the day that it was for"
+  }) == "a departure is recorded, with its adult and its day"
 }
 
 test "a change of day is recorded as a departure, even if the note's adult keeps it" {
   expect broken_by("tess", :teacher, db => {
     moved = each(Note { ..boots(), date: march(5) }, Note { ..boots(), part: :before_school })
     change_boots(edit db, it => Note { ..moved, round: it.round }.sent_to("dana", on_march(1)))
-  }) == "a lost note records the day that it was for"
+  }) == "a departure is recorded, with its adult and its day"
 }
 
-test "a lost note's record lasts until it comes back" {
-  rule = "a lost note's record lasts until it comes back"
+test "a departure lasts until the note comes back" {
+  rule = "a departure lasts until the note comes back"
   var before = sample_state()
   put_off_boots(edit before)
   expect broken_from(before, "tess", :teacher, 1, db => {
@@ -244,8 +244,8 @@ fn with_departure(saved: Note, id: Str) -> Note {
   marked
 }
 
-test "only an adult who had a note is recorded as losing it" {
-  rule = "only an adult who had a note is recorded as losing it"
+test "only an adult whom a note has left has a departure" {
+  rule = "only an adult whom a note has left has a departure"
   id = each("dana", "sam", "rosa")
   expect broken_by("tess", :teacher, db => change_boots(edit db, it => with_departure(it, id)))
     == rule
@@ -253,7 +253,7 @@ test "only an adult who had a note is recorded as losing it" {
     routing.send(edit db, "new", with_departure(boots(), id), on_march(1))
   }) == rule
 
-  // Dana does lose this one, to Sam.
+  // This one does leave Dana, for Sam.
   expect broken_by("tess", :teacher, db => {
     put_off_boots(edit db)
     change_boots(edit db, it => with_departure(it, id))

@@ -3,8 +3,8 @@ import icons { Icon }
 import locale
 import time { Date }
 import /share/day_part { Part }
-import ../../src/access { MovedAway }
 import ../../src/daily { DailyList }
+import ../../src/departures { MyDeparture }
 import ./layout { Shell }
 import ./my_days { MyDays, parts_with }
 import ./my_note { NoteCard, needs_acknowledging }
@@ -13,7 +13,7 @@ import ./note_parts { day_name, weekday_and_date }
 view DailyScreen(edit older: Bool = false) at "/today" in Shell {
   live list = await Server.daily.list(@older)
   live dates = Set.of(
-    @list.notes.map(it => it.when.date) + @list.moved_away.map(it => it.when.date)
+    @list.notes.map(it => it.when.date) + @list.departures.map(it => it.when.date)
   )
     .keys()
     .sorted()
@@ -97,27 +97,27 @@ view NotesOn(date: Date, list: DailyList) {
     <h2>{day_name(date, list.today)}</h2>
     for when in day_part.parts_of(date) key when.part {
       notes = list.notes.filter(it => it.when == when)
-      lines = list.moved_away.filter(it => it.when == when)
-      if notes.is_empty() and lines.is_empty() { continue }
+      departed = list.departures.filter(it => it.when == when)
+      if notes.is_empty() and departed.is_empty() { continue }
       <h3 class="part">{when.part.title}</h3>
       for note in notes key note.delivery.note_id { <NoteCard note={note}/> }
-      for moved in lines key (moved.child_id, moved.wording) { <Line moved={moved}/> }
+      for it in departed key (it.child_id, it.wording) { <Departure departure={it}/> }
     }
   </div>
 }
 
-view Line(moved: MovedAway) {
-  <p class="moved">
+view Departure(departure: MyDeparture) {
+  <p class="departure">
     <Icon name={icons.arrow_left_right}/>
-    match moved.wording {
-      :moved => {
-        "The school has moved a note about {moved.child} to another time, so it no longer applies to this one."
+    match departure.wording {
+      :day_changed => {
+        "The school has moved a note about {departure.child} to another time, so it no longer applies to this one."
       }
       :no_longer_yours => {
-        "A note about {moved.child} is no longer yours, since they aren't with you then."
+        "A note about {departure.child} is no longer yours, since they aren't with you then."
       }
       :no_longer_applies => {
-        "A note that you had about {moved.child} no longer applies to this part of the day."
+        "A note that you had about {departure.child} no longer applies to this part of the day."
       }
     }
   </p>
