@@ -1,6 +1,6 @@
 // Who may see and do what. Queries and mutations get their rows from these functions, and don't
 // test the user themselves.
-import calls
+import calls { Seen }
 import time { Date }
 import server/backend { User }
 import server/private_rows
@@ -130,6 +130,14 @@ pub fn note_to_manage(db: State, user: User, id: Str) -> Note {
     fail calls.forbidden("Only the office or whoever wrote this note can do that.")
   }
 
+  saved
+}
+
+// For recording a phone call. `seen` is the round of the note that was on the office's screen.
+pub fn note_as_the_office_saw_it(db: State, user: User, id: Str, seen: Seen<Int>) -> Note {
+  check_office(user)
+  saved = note_for_staff(db, user, id)
+  seen.check_unchanged(saved.round, message: "This note has just changed or moved. Check it again.")
   saved
 }
 

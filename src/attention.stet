@@ -6,23 +6,11 @@ import server/backend { Now, Tx, User }
 import ../share/day_part { DayPart }
 import ./access
 import ./board { Summary }
-import ./note { Kind, Note, Words }
+import ./call_backs { CallBack }
+import ./note { Note, Words }
 import ./roles { Role }
 import ./state { State }
 import ./status
-
-// A note that the office passed on for `when` is off. `told` is what they recorded each time, and
-// `now_for` is none if it was withdrawn.
-pub data CallBack {
-  note_id: Text,
-  round: Int,
-  child: Text,
-  kind: Kind,
-  when: DayPart,
-  told: List<Words>,
-  text: Text,
-  now_for: DayPart?,
-}
 
 // An unacknowledged note is in `coming` until it's `due`.
 pub data Attention {
@@ -83,7 +71,7 @@ export query list(user: User, db: State, now: Now) -> Attention {
   }
 
   claim if succeeds {
-    are_the_call_backs(db, user, db.today(now), result.call_backs)
+    call_backs.are_right(db, user, db.today(now), result.call_backs)
   }
 
   claim if succeeds {
@@ -114,7 +102,7 @@ export query list(user: User, db: State, now: Now) -> Attention {
   }
 
   Attention {
-    call_backs: call_backs(db, user, today),
+    call_backs: call_backs.list(db, user, today),
     flagged: board.with_replies(db, user, flagged),
     due: board.with_replies(db, user, due),
     coming: board.with_replies(db, user, coming),
@@ -162,34 +150,6 @@ fn days_until_due(when: DayPart, today: Date) -> Int {
   time.days_between(today, when.date) - days_early
 }
 
-fn call_backs(db: State, user: User, today: Date) -> List<CallBack> {
-  claim succeeds == (user.role >= Role.teacher.rank)
-  claim if succeeds { are_the_call_backs(db, user, today, result) }
-
-  passed_on = access.passed_on_notes(db, user, today)
-  rows = passed_on.flat_map(((id, saved)) => call_backs_about(db, id, saved, today))
-  rows.sorted_by(it => (it.when.order(), it.note_id[..]))
-}
-
-fn call_backs_about(db: State, id: Str, saved: Note, today: Date) -> List<CallBack> {
-  claim every when: DayPart {
-    if is_off(saved, when, today) { result.any(it => it.note_id == id and it.when == when) }
-  }
-
-  claim every row in result { row.note_id == id and is_about(db, saved, today, row) }
-
-  saved.told.keys().filter(when => saved.needs_call_back(when, today)).map(when => CallBack {
-    note_id: id,
-    round: saved.round,
-    child: db.child_name(saved.child_id),
-    kind: saved.kind,
-    when,
-    told: saved.told.get(when) else [],
-    text: saved.text,
-    now_for: if saved.is_withdrawn { none } else { saved.when() },
-  })
-}
-
 // These say what the list is for. They share nothing with the code that builds it.
 spec fn is_outstanding(saved: Note) -> Bool {
   saved.acknowledged_by is none and not saved.is_withdrawn and not saved.is_passed_on
@@ -204,42 +164,8 @@ spec fn is_due(when: DayPart, today: Date) -> Bool {
 // Day 2, which is January 3, 1970, was a Saturday.
 spec fn is_weekend(day_number: Int) -> Bool { (day_number - 2).floor_mod(7) < 2 }
 
-spec fn is_to_follow_up(user: User, saved: Note) -> Bool {
+pub spec fn is_to_follow_up(user: User, saved: Note) -> Bool {
   user.role >= Role.office.rank or saved.author_id == user.id
-}
-
-// The office and the author have a row for each coming part of a day that a note was passed on for
-// and is off for, with what the office recorded, its words and what became of it. There are no
-// other rows.
-spec fn are_the_call_backs(db: State, user: User, today: Date, rows: [CallBack]) -> Bool {
-  every id: Text {
-    every when: DayPart {
-      if db.notes.row(id) is some(saved)
-          and is_to_follow_up(user, saved)
-          and is_off(saved, when, today) {
-        rows.any(it => it.note_id == id and it.when == when)
-      }
-    }
-  }
-    and every row in rows {
-      db.notes.row(row.note_id) is some(saved)
-        and is_to_follow_up(user, saved)
-        and is_about(db, saved, today, row)
-    }
-}
-
-spec fn is_off(saved: Note, when: DayPart, today: Date) -> Bool {
-  saved.told.has(when)
-    and when.date >= today
-    and not (saved.when() == when and not saved.is_withdrawn)
-}
-
-spec fn is_about(db: State, saved: Note, today: Date, row: CallBack) -> Bool {
-  is_off(saved, row.when, today)
-    and saved.told.get(row.when) == row.told
-    and row.child == db.child_name(saved.child_id)
-    and row.text == saved.text
-    and if saved.is_withdrawn { row.now_for is none } else { row.now_for == saved.when() }
 }
 
 spec fn is_another_familys(db: State, user: User, saved: Note) -> Bool {
@@ -257,8 +183,6 @@ spec fn can_be_opened(db: State, saved: Note) -> Bool {
     and about.guardians.get(id)?.is_current == true
 }
 
-const changed_meanwhile = "This note has just changed or moved. Check it again."
-
 // Records that the office got the message through some other way. `seen` is the note's round.
 export mutation pass_on(
   user: User,
@@ -268,16 +192,13 @@ export mutation pass_on(
   seen: Seen<Int>,
   how: Words,
 ) {
-  access.check_office(user)
-  saved = access.note_for_staff(db, user, id)
-  seen.check_unchanged(saved.round, message: changed_meanwhile)
+  saved = access.note_as_the_office_saw_it(db, user, id, seen)
   if not saved.is_open() { fail calls.invalid("This note has already been dealt with.") }
 
   db.notes.put(id, saved.passed_on(user.id, how, tx.now))
 }
 
-// Records that those who were told about the note for `when` know that it's off. `seen` is the
-// note's round, since it may have been passed on to someone else in a later one.
+// An export's address comes from its file, so this one stays here for pages that already call it.
 export mutation mark_told(
   user: User,
   edit db: State,
@@ -286,12 +207,5 @@ export mutation mark_told(
   seen: Seen<Int>,
   when: DayPart,
 ) {
-  access.check_office(user)
-  saved = access.note_for_staff(db, user, id)
-  seen.check_unchanged(saved.round, message: changed_meanwhile)
-  if not saved.needs_call_back(when, db.today(tx.now)) {
-    fail calls.invalid("This has already been dealt with.")
-  }
-
-  db.notes.put(id, saved.called_back(user.id, when, tx.now))
+  call_backs.mark_told(edit db, user, id, seen, when, tx.now)
 }

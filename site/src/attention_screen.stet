@@ -2,8 +2,9 @@
 import calls
 import icons { Icon }
 import ../../src/account { Me }
-import ../../src/attention { CallBack }
+import ../../src/attention
 import ../../src/board { Summary }
+import ../../src/call_backs { CallBack }
 import ./layout { Shell }
 import ./new_note_screen { NewNoteLink }
 import ./note_parts { KindMark, ReplyLine, StatusBadge, day_and_part, weekday_and_date }
