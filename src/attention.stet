@@ -5,71 +5,27 @@ import time { Date }
 import server/backend { Now, Tx, User }
 import ../share/day_part { DayPart }
 import ./access
-import ./board { Summary }
+import ./board { Row, Summary }
 import ./call_backs { CallBack }
 import ./note { Note, Words }
 import ./roles { Role }
 import ./state { State }
-import ./status
 
 // An unacknowledged note is in `coming` until it's `due`.
 pub data Attention {
   call_backs: List<CallBack>,
-  flagged: List<Summary>,
-  due: List<Summary>,
-  coming: List<Summary>,
-  replied: List<Summary>,
+  flagged: List<Row>,
+  due: List<Row>,
+  coming: List<Row>,
+  replied: List<Row>,
 }
 
 export query list(user: User, db: State, now: Now) -> Attention {
   claim if user.role >= Role.teacher.rank and db.is_valid() { succeeds }
-
-  // Each note that hasn't been dealt with is on the office's list and its author's. It's flagged
-  // unless its adult can open it.
-  claim if succeeds {
-    every id: Text {
-      if db.notes.row(id) is some(saved)
-          and is_outstanding(saved)
-          and is_to_follow_up(user, saved) {
-        if not can_be_opened(db, saved) {
-          result.flagged.any(it => it.id == id)
-        } else if is_due(saved.when(), db.today(now)) {
-          result.due.any(it => it.id == id)
-        } else {
-          result.coming.any(it => it.id == id)
-        }
-      }
-    }
-  }
-
-  // No other note is flagged.
-  claim if succeeds {
-    every listed in result.flagged {
-      db.notes.row(listed.id) is some(saved)
-        and is_outstanding(saved)
-        and not can_be_opened(db, saved)
-    }
-  }
-
-  // A new reply is pointed out to the office and the note's author, unless it's from their family.
-  claim if succeeds {
-    every key: (Text, Text) {
-      if db.unread.row(key) is not none and db.notes.row(key.0) is some(saved) {
-        if is_to_follow_up(user, saved) and is_another_familys(db, user, saved) {
-          result.replied.any(it => it.id == key.0)
-        }
-      }
-    }
-  }
-
-  claim if succeeds {
-    every listed in result.replied {
-      db.notes.row(listed.id) is some(saved)
-        and is_to_follow_up(user, saved)
-        and is_another_familys(db, user, saved)
-    }
-  }
-
+  claim if succeeds { has_each_outstanding_note(db, user, db.today(now), result) }
+  claim if succeeds { are_all_out_of_reach(db, result.flagged) }
+  claim if succeeds { has_each_new_reply(db, user, result.replied) }
+  claim if succeeds { are_all_theirs_to_answer(db, user, result.replied) }
   claim if succeeds {
     call_backs.are_right(db, user, db.today(now), result.call_backs)
   }
@@ -82,52 +38,21 @@ export query list(user: User, db: State, now: Now) -> Attention {
   }
 
   today = db.today(now)
-  summaries = summarize_each(db, user, access.open_notes(db, user))
-  open = summaries.sorted_by(it => it.when().order())
-  flagged = open.filter(it => it.status is not :waiting)
-  due = open.filter(it => it.status is :waiting and days_until_due(it.when(), today) <= 0)
-  coming = open.filter(it => it.status is :waiting and days_until_due(it.when(), today) > 0)
-  prove every listed in flagged {
-    db.notes.row(listed.id) is some(saved)
-      and is_outstanding(saved)
-      and not can_be_opened(db, saved)
-  }
-
-  unread = access.notes_with_unread_replies(db, user)
-  replied = summarize_each(db, user, unread).sorted_by(it => it.when().order())
-  prove every listed in replied {
-    db.notes.row(listed.id) is some(saved)
-      and is_to_follow_up(user, saved)
-      and is_another_familys(db, user, saved)
-  }
-
+  open = board.rows_for(db, user, access.open_notes(db, user))
   Attention {
     call_backs: call_backs.list(db, user, today),
-    flagged: board.with_replies(db, user, flagged),
-    due: board.with_replies(db, user, due),
-    coming: board.with_replies(db, user, coming),
-    replied: board.with_replies(db, user, replied),
+    flagged: open.filter(it => group_of(it.summary.value, today) is :flagged),
+    due: open.filter(it => group_of(it.summary.value, today) is :due),
+    coming: open.filter(it => group_of(it.summary.value, today) is :coming),
+    replied: board.rows_for(db, user, access.notes_with_unread_replies(db, user)),
   }
 }
 
-fn summarize_each(db: State, user: User, rows: [(Text, Note)]) -> List<Summary> {
-  claim if user.role >= Role.teacher.rank
-      and every (_, saved) in rows { db.children.row(saved.child_id) is not none } {
-    succeeds
-  }
+type Group = flagged | due | coming
 
-  claim if succeeds {
-    every (id, saved) in rows { result.any(it => is_summary_of(db, id, saved, it)) }
-      and every listed in result {
-        any (id, saved) in rows { is_summary_of(db, id, saved, listed) }
-      }
-  }
-
-  rows.map(((id, saved)) => board.summarize(db, user, id, saved))
-}
-
-spec fn is_summary_of(db: State, id: Str, saved: Note, listed: Summary) -> Bool {
-  listed.id == id and listed.when() == saved.when() and listed.status == status.of(db, saved)
+fn group_of(open: Summary, today: Date) -> Group {
+  if open.status is not :waiting { return :flagged }
+  if days_until_due(open.when(), today) <= 0 { :due } else { :coming }
 }
 
 // A morning is too late to pack a bag, so its notes are due on the last weekday before.
@@ -150,7 +75,83 @@ fn days_until_due(when: DayPart, today: Date) -> Int {
   time.days_between(today, when.date) - days_early
 }
 
-// These say what the list is for. They share nothing with the code that builds it.
+// Records that the office got the message through some other way. `seen` is the note's round.
+export mutation pass_on(
+  user: User,
+  edit db: State,
+  edit tx: Tx,
+  id: Text,
+  seen: Seen<Int>,
+  how: Words,
+) {
+  saved = access.note_as_the_office_saw_it(db, user, id, seen)
+  if not saved.is_open() { fail calls.invalid("This note has already been dealt with.") }
+
+  db.notes.put(id, saved.passed_on(user.id, how, tx.now))
+}
+
+// An export's address comes from its file, so this one stays here for pages that already call it.
+export mutation mark_told(
+  user: User,
+  edit db: State,
+  edit tx: Tx,
+  id: Text,
+  seen: Seen<Int>,
+  when: DayPart,
+) {
+  call_backs.mark_told(edit db, user, id, seen, when, tx.now)
+}
+
+// ## What the claims mean
+// These share nothing with the code that builds the list, so that one slip can't change both.
+
+// Each note that hasn't been dealt with is on the office's list and its author's. It's flagged
+// unless its adult can open it.
+spec fn has_each_outstanding_note(db: State, user: User, today: Date, listed: Attention) -> Bool {
+  every id: Text {
+    if db.notes.row(id) is some(saved) and is_outstanding(saved) and is_to_follow_up(user, saved) {
+      if not can_be_opened(db, saved) {
+        has_note(listed.flagged, id)
+      } else if is_due(saved.when(), today) {
+        has_note(listed.due, id)
+      } else {
+        has_note(listed.coming, id)
+      }
+    }
+  }
+}
+
+// No other note is flagged.
+spec fn are_all_out_of_reach(db: State, flagged: [Row]) -> Bool {
+  every row in flagged {
+    db.notes.row(row.summary.value.id) is some(saved)
+      and is_outstanding(saved)
+      and not can_be_opened(db, saved)
+  }
+}
+
+// A new reply is pointed out to the office and the note's author, unless it's from their family.
+spec fn has_each_new_reply(db: State, user: User, replied: [Row]) -> Bool {
+  every key: (Text, Text) {
+    if db.unread.row(key) is not none and db.notes.row(key.0) is some(saved) {
+      if is_to_follow_up(user, saved) and is_another_familys(db, user, saved) {
+        has_note(replied, key.0)
+      }
+    }
+  }
+}
+
+// It's pointed out to nobody else.
+spec fn are_all_theirs_to_answer(db: State, user: User, replied: [Row]) -> Bool {
+  every row in replied {
+    db.notes.row(row.summary.value.id) is some(saved)
+      and is_to_follow_up(user, saved)
+      and is_another_familys(db, user, saved)
+  }
+}
+
+spec fn has_note(rows: [Row], id: Str) -> Bool { rows.any(it => it.summary.value.id == id) }
+
 spec fn is_outstanding(saved: Note) -> Bool {
   saved.acknowledged_by is none and not saved.is_withdrawn and not saved.is_passed_on
 }
@@ -181,31 +182,4 @@ spec fn can_be_opened(db: State, saved: Note) -> Bool {
     and not person.is_disabled
     and db.children.row(saved.child_id) is some(about)
     and about.guardians.get(id)?.is_current == true
-}
-
-// Records that the office got the message through some other way. `seen` is the note's round.
-export mutation pass_on(
-  user: User,
-  edit db: State,
-  edit tx: Tx,
-  id: Text,
-  seen: Seen<Int>,
-  how: Words,
-) {
-  saved = access.note_as_the_office_saw_it(db, user, id, seen)
-  if not saved.is_open() { fail calls.invalid("This note has already been dealt with.") }
-
-  db.notes.put(id, saved.passed_on(user.id, how, tx.now))
-}
-
-// An export's address comes from its file, so this one stays here for pages that already call it.
-export mutation mark_told(
-  user: User,
-  edit db: State,
-  edit tx: Tx,
-  id: Text,
-  seen: Seen<Int>,
-  when: DayPart,
-) {
-  call_backs.mark_told(edit db, user, id, seen, when, tx.now)
 }

@@ -1,5 +1,7 @@
 // The staff's lists of notes.
 import fields
+import format { Flat }
+import json { Json }
 import time { Date }
 import server/backend { Now, User }
 import ../share/day_part { DayPart, Part }
@@ -7,10 +9,11 @@ import ./access
 import ./latest_reply { LatestReply }
 import ./note { Event, Kind, Note }
 import ./notes { Content }
-import ./roles
+import ./roles { Role }
 import ./state { State }
 import ./status { Status }
 
+// A note as any of the staff may see it. Nothing here depends on its replies.
 pub data Summary {
   key id: Text,
   child_id: Text,
@@ -25,18 +28,15 @@ pub data Summary {
   contact: Text,
   round: Int,
   status: Status,
-  reply: LatestReply? = none,  // Only a list's rows have this.
 }
 
 pub Summary is fields.Fields
 
 pub fn Summary.when(self) -> DayPart { DayPart { date: @date, part: @part } }
 
-pub fn summarize(db: State, user: User, id: Str, saved: Note) -> Summary {
+fn summarize(db: State, user: User, id: Str, saved: Note) -> Summary {
   claim succeeds == (roles.is_staff(user.role) and db.children.row(saved.child_id) is not none)
-  claim if succeeds {
-    result.id == id and result.when() == saved.when() and result.status == status.of(db, saved)
-  }
+  claim if succeeds { is_summary_of(db, id, saved, result) }
 
   about = access.child_for_staff(db, user, saved.child_id)
   recipient_id = saved.recipient_id else ""
@@ -57,48 +57,70 @@ pub fn summarize(db: State, user: User, id: Str, saved: Note) -> Summary {
   }
 }
 
-pub fn with_replies(db: State, user: User, rows: [Summary]) -> List<Summary> {
-  claim have_their_own_replies(db, user, result)
-  claim identical(without_replies(result), without_replies(rows))
-  claim every row in rows { result.any(it => it.id == row.id) }
-  claim every row in result { rows.any(it => it.id == row.id) }
-
-  rows.map(row => Summary { ..row, reply: latest_reply.of(db, user, row.id) })
+spec fn is_summary_of(db: State, id: Str, saved: Note, summary: Summary) -> Bool {
+  summary.id == id and summary.when() == saved.when() and summary.status == status.of(db, saved)
 }
 
-pub spec fn have_their_own_replies(db: State, user: User, rows: [Summary]) -> Bool {
-  every row in rows { latest_reply.is_right(db, user, row.id, row.reply) }
+// A note and the reply that's shown with it, if any. In JSON, the summary's fields are the row's
+// own.
+pub data Row { summary: Flat<Summary>, reply: LatestReply? }
+
+// Every list of notes gets its rows here, so each goes by day and has its replies.
+pub fn rows_for(db: State, user: User, found: [(Text, Note)]) -> List<Row> {
+  claim if user.role >= Role.teacher.rank
+      and every (_, saved) in found { db.children.row(saved.child_id) is not none } {
+    succeeds
+  }
+
+  // Each note has a row, and there are no others.
+  claim if succeeds {
+    every (id, saved) in found {
+      result.any(it => is_summary_of(db, id, saved, it.summary.value))
+    }
+      and every row in result {
+        any (id, saved) in found { is_summary_of(db, id, saved, row.summary.value) }
+      }
+  }
+
+  claim if succeeds { have_their_own_replies(db, user, result) }
+
+  summaries = found.map(((id, saved)) => summarize(db, user, id, saved))
+  summaries
+    .sorted_by(it => it.when().order())
+    .map(summary => Row { summary: Flat(summary), reply: latest_reply.of(db, user, summary.id) })
 }
 
-// This is for privacy.stet, which proves that no other part of a row depends on replies.
-pub fn without_replies(rows: [Summary]) -> List<Summary> {
-  rows.map(row => Summary { ..row, reply: none })
+pub spec fn have_their_own_replies(db: State, user: User, rows: [Row]) -> Bool {
+  every row in rows {
+    latest_reply.is_right(db, user, row.summary.value.id, row.reply)
+  }
 }
 
 // Lists the notes for `from` or later, which is today unless it's given.
-export query list(user: User, db: State, now: Now, from: Date?) -> List<Summary> {
+export query list(user: User, db: State, now: Now, from: Date?) -> List<Row> {
   claim if succeeds { have_their_own_replies(db, user, result) }
 
-  found = access.notes_for_staff(db, user, from else db.today(now))
-  summaries = found.map(((id, saved)) => summarize(db, user, id, saved))
-  with_replies(db, user, summaries.sorted_by(it => it.when().order()))
+  rows_for(db, user, access.notes_for_staff(db, user, from else db.today(now)))
 }
 
 pub data HistoryLine { at: Moment, text: Text }
 
+// The note's page shows whole threads, so this row has no reply to show.
 pub data Details {
-  summary: Summary,
+  row: Row,
   content: Content,
   history: List<HistoryLine>,
   may_edit: Bool,
   may_withdraw: Bool,
 }
 
+pub Details is Json { row as "summary" }  // Pages that are already open know it by that name.
+
 export query details(user: User, db: State, now: Now, id: Text) -> Details {
   saved = access.note_for_staff(db, user, id)
   may_withdraw = access.manages(user.id, user.role, saved) and not saved.is_withdrawn
   Details {
-    summary: summarize(db, user, id, saved),
+    row: Row { summary: Flat(summarize(db, user, id, saved)), reply: none },
     content: Content(saved),
     history: saved.history.map(entry => HistoryLine { at: entry.at, text: tell(db, entry.event) }),
     may_edit: may_withdraw and saved.date >= db.today(now),

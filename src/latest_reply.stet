@@ -106,7 +106,10 @@ fn shortened(text: Str) -> Text {
   if text.char_count() <= max_shown_chars { text } else { "{text.first_chars(max_shown_chars)}…" }
 }
 
-// These say which reply is shown, in the ticket's words.
+// ## What the claims mean
+
+// Staff who may read a note's threads are shown its latest reply that's still new, or else its
+// latest of all. Anyone else is shown none.
 pub spec fn is_right(db: State, user: User, note_id: Str, shown: LatestReply?) -> Bool {
   opaque
 

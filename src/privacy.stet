@@ -78,7 +78,7 @@ pub fn staff_screens_hide_replies(
 
   me = ask_both(one, other, db => account.me(user, db, now))
   listed = ask_both(one, other, db => children.list(user, db, now, when))
-  posted = ask_both(one, other, db => board.without_replies(board.list(user, db, now, day)))
+  posted = ask_both(one, other, db => board.list(user, db, now, day).map(it => it.summary))
   details = ask_both(one, other, db => board.details(user, db, now, id))
   proof_only(
     identical(me.0, me.1)

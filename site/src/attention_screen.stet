@@ -5,6 +5,7 @@ import ../../src/account { Me }
 import ../../src/attention
 import ../../src/board { Summary }
 import ../../src/call_backs { CallBack }
+import ../../src/latest_reply { LatestReply }
 import ./layout { Shell }
 import ./new_note_screen { NewNoteLink }
 import ./note_parts { KindMark, ReplyLine, StatusBadge, day_and_part, weekday_and_date }
@@ -54,7 +55,9 @@ view AttentionScreen() at "/follow-up" in Shell {
     <section aria-label={title}>
       <h2>{title}</h2>
       <ul class="list">
-        for note in notes { <NoteRow note={note} me={@me}/> }
+        for row in notes key row.summary.value.id {
+          <NoteRow note={row.summary.value} reply={row.reply} me={@me}/>
+        }
       </ul>
     </section>
   }
@@ -95,14 +98,14 @@ view CallBackRow(call: CallBack, me: Me) {
   </li>
 }
 
-view NoteRow(note: Summary, me: Me) {
+view NoteRow(note: Summary, reply: LatestReply?, me: Me) {
   <li tabindex="-1">
     <KindMark kind={note.kind}/>
     <div class="what">
       <a href="/notes/{note.id}">"{note.child} · {day_and_part(note.date, note.part, me.today)}"</a>
       if note.status is :withdrawn { " "<StatusBadge status={note.status}/> }
       <p>{note.text}</p>
-      if note.reply is some(reply) { <ReplyLine reply={reply}/> }
+      if reply is some(latest) { <ReplyLine reply={latest}/> }
     </div>
     <div class="who">
       match note.status {

@@ -17,7 +17,7 @@ import ./thread { StaffThread }
 view NoteScreen(id: Text) at "/notes/{id}" in Shell {
   live details = await Server.board.details(id)
   live threads = await Server.replies.threads(id)
-  live summary = @details.summary
+  live summary = @details.row.summary.value
 
   <title>"A note about {@summary.child}"</title>
   <header>
