@@ -52,7 +52,7 @@ type Group = flagged | due | coming
 
 fn group_of(open: Summary, today: Date) -> Group {
   if open.status is not :waiting { return :flagged }
-  if days_until_due(open.when(), today) <= 0 { :due } else { :coming }
+  if days_until_due(open.when.value, today) <= 0 { :due } else { :coming }
 }
 
 // A morning is too late to pack a bag, so its notes are due on the last weekday before.

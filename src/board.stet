@@ -4,8 +4,9 @@ import format { Flat }
 import json { Json }
 import time { Date }
 import server/backend { Now, User }
-import ../share/day_part { DayPart, Part }
+import ../share/day_part { DayPart }
 import ./access
+import ./day_words { long_date_and_part }
 import ./latest_reply { LatestReply }
 import ./note { Event, Kind, Note }
 import ./notes { Content }
@@ -19,8 +20,7 @@ pub data Summary {
   child_id: Text,
   child: Text,
   group: Text,
-  date: Date,
-  part: Part,
+  when: Flat<DayPart>,  // To JSON and to a table, `date` and `part` are the summary's own fields.
   kind: Kind,
   text: Text,
   author: Text,
@@ -31,8 +31,6 @@ pub data Summary {
 }
 
 pub Summary is fields.Fields
-
-pub fn Summary.when(self) -> DayPart { DayPart { date: @date, part: @part } }
 
 fn summarize(db: State, user: User, id: Str, saved: Note) -> Summary {
   claim succeeds == (roles.is_staff(user.role) and db.children.row(saved.child_id) is not none)
@@ -45,8 +43,7 @@ fn summarize(db: State, user: User, id: Str, saved: Note) -> Summary {
     child_id: saved.child_id,
     child: about.name,
     group: about.group_name(),
-    date: saved.date,
-    part: saved.part,
+    when: Flat(saved.when()),
     kind: saved.kind,
     text: saved.text,
     author: db.name_of(saved.author_id),
@@ -58,7 +55,7 @@ fn summarize(db: State, user: User, id: Str, saved: Note) -> Summary {
 }
 
 spec fn is_summary_of(db: State, id: Str, saved: Note, summary: Summary) -> Bool {
-  summary.id == id and summary.when() == saved.when() and summary.status == status.of(db, saved)
+  summary.id == id and summary.when.value == saved.when() and summary.status == status.of(db, saved)
 }
 
 // A note and the reply that's shown with it, if any. In JSON, the summary's fields are the row's
@@ -86,7 +83,7 @@ pub fn rows_for(db: State, user: User, found: [(Text, Note)]) -> List<Row> {
 
   summaries = found.map(((id, saved)) => summarize(db, user, id, saved))
   summaries
-    .sorted_by(it => it.when().order())
+    .sorted_by(it => it.when.value.order())
     .map(summary => Row { summary: Flat(summary), reply: latest_reply.of(db, user, summary.id) })
 }
 
@@ -135,7 +132,8 @@ fn tell(db: State, event: Event) -> Text {
     :acknowledged(id) => "Acknowledged by {db.name_of(id)}"
     :edited(id) => "Edited by {db.name_of(id)}"
     :passed_on(id, how) => "Passed on by {db.name_of(id)}: {how}"
-    :called_back(id, when) => "Marked as told by {db.name_of(id)}: it's off for {note.day_name(when.date)}, {when.part.phrase}"
+    :called_back(id, when) =>
+      "Marked as told by {db.name_of(id)}: it's off for {long_date_and_part(when)}"
     :withdrawn(id) => "Withdrawn by {db.name_of(id)}"
   }
 }

@@ -1,6 +1,5 @@
 // A note about one child for one part of a day, and what has happened to it.
 import time { Date }
-import zone
 import server/store
 import ../share/day_part { DayPart, Part }
 
@@ -50,8 +49,6 @@ pub data Note {
 }
   // A note never counts as acknowledged on the word of someone who no longer has it.
   where acknowledged_by is none or acknowledged_by == recipient_id
-
-pub fn day_name(date: Date) -> Text { zone.format("%A, %B %-d", date.start_of_day()) }
 
 pub fn Note.when(self) -> DayPart {
   // The rules and the routing both call this, so only this claim would notice a mistake in it.

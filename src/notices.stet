@@ -9,8 +9,9 @@ import server/mail
 import server/saved_state { Tx }
 import ../share/day_part { DayPart, Part }
 import ./access
+import ./day_words { long_date, long_date_and_part }
 import ./mail_settings { Mailer }
-import ./note { Note, day_name }
+import ./note { Note }
 import ./rules
 import ./state { database, State }
 
@@ -119,8 +120,8 @@ fn subject_of(db: State, notice: Notice) -> Text? {
 
 fn name_in_subject(when: DayPart) -> Text {
   match when.part {
-    :before_school => "{day_name(when.date)}, before school"
-    :after_school => day_name(when.date)
+    :before_school => long_date_and_part(when)
+    :after_school => long_date(when.date)
   }
 }
 

@@ -8,7 +8,7 @@ import ../../src/call_backs { CallBack }
 import ../../src/latest_reply { LatestReply }
 import ./layout { Shell }
 import ./new_note_screen { NewNoteLink }
-import ./note_parts { KindMark, ReplyLine, StatusBadge, day_and_part, weekday_and_date }
+import ./note_parts { KindMark, ReplyLine, StatusBadge, relative_day_and_part, weekday_and_date }
 import ./parts { Field, FormButtons, Modal }
 
 const call_backs_title = "Tell them it's off"
@@ -65,7 +65,7 @@ view AttentionScreen() at "/follow-up" in Shell {
 
 view CallBackRow(call: CallBack, me: Me) {
   live decision = calls.deciding_on(call.round)
-  live day = day_and_part(call.when.date, call.when.part, me.today)
+  live day = relative_day_and_part(call.when, me.today)
 
   <li tabindex="-1">
     <KindMark kind={call.kind}/>
@@ -76,7 +76,7 @@ view CallBackRow(call: CallBack, me: Me) {
     <div class="who">
       <strong>
         if call.now_for is some(when) {
-          "Now for: {day_and_part(when.date, when.part, me.today)}"
+          "Now for: {relative_day_and_part(when, me.today)}"
         } else {
           "Withdrawn"
         }
@@ -99,17 +99,19 @@ view CallBackRow(call: CallBack, me: Me) {
 }
 
 view NoteRow(note: Summary, reply: LatestReply?, me: Me) {
+  live when = note.when.value
+
   <li tabindex="-1">
     <KindMark kind={note.kind}/>
     <div class="what">
-      <a href="/notes/{note.id}">"{note.child} · {day_and_part(note.date, note.part, me.today)}"</a>
+      <a href="/notes/{note.id}">"{note.child} · {relative_day_and_part(@when, me.today)}"</a>
       if note.status is :withdrawn { " "<StatusBadge status={note.status}/> }
       <p>{note.text}</p>
       if reply is some(latest) { <ReplyLine reply={latest}/> }
     </div>
     <div class="who">
       match note.status {
-        :nobody if note.part is :before_school => <strong class="danger">
+        :nobody if @when.part is :before_school => <strong class="danger">
           "Nobody has them that morning"
         </strong>
         :nobody => <strong class="danger">"Nobody has them that day"</strong>
@@ -121,8 +123,8 @@ view NoteRow(note: Summary, reply: LatestReply?, me: Me) {
     </div>
     if me.is_office {
       <div class="row actions">
-        if note.status is :nobody | :unreachable and note.date >= me.today {
-          <a class="button small" href="/children/{note.child_id}?from={note.date}">"Schedule"</a>
+        if note.status is :nobody | :unreachable and @when.date >= me.today {
+          <a class="button small" href="/children/{note.child_id}?from={@when.date}">"Schedule"</a>
         }
         if note.status is :nobody | :unreachable | :waiting { <PassOn note={note}/> }
       </div>

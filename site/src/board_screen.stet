@@ -8,7 +8,7 @@ import ../../src/latest_reply { LatestReply }
 import ../../src/status { Status }
 import ./layout { Shell }
 import ./new_note_screen { NewNoteLink }
-import ./note_parts { ReplyLine, StatusBadge, day_and_part, status_label }
+import ./note_parts { ReplyLine, StatusBadge, relative_day_and_part, status_label }
 
 // The search only reads a row's fields, so the day is one too, in the words that its cell shows.
 data NoteRow { note: Summary, reply: LatestReply?, day: Text }
@@ -21,8 +21,8 @@ fn note_rows(listed: [Row], today: Date) -> List<NoteRow> {
   for it in listed {
     note = it.summary.value
     day = match rows.last() {
-      some(last) if (last.note.date, last.note.part) == (note.date, note.part) => copy last.day
-      else => day_and_part(note.date, note.part, today)
+      some(last) if last.note.when == note.when => copy last.day
+      else => relative_day_and_part(note.when.value, today)
     }
 
     rows.push(NoteRow { note, reply: it.reply, day })

@@ -8,7 +8,7 @@ import ../../src/departures { MyDeparture }
 import ./layout { Shell }
 import ./my_days { MyDays, parts_with }
 import ./my_note { NoteCard, needs_acknowledging }
-import ./note_parts { day_name, weekday_and_date }
+import ./note_parts { relative_day, weekday_and_date }
 
 view DailyScreen(edit older: Bool = false) at "/today" in Shell {
   live list = await Server.daily.list(@older)
@@ -94,7 +94,7 @@ view Greeting(list: DailyList) {
 
 view NotesOn(date: Date, list: DailyList) {
   <div class="stack">
-    <h2>{day_name(date, list.today)}</h2>
+    <h2>{relative_day(date, list.today)}</h2>
     for when in day_part.parts_of(date) key when.part {
       notes = list.notes.filter(it => it.when == when)
       departed = list.departures.filter(it => it.when == when)

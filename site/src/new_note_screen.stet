@@ -12,7 +12,7 @@ import ../../src/children { ListedChild }
 import ../../src/note { Kind, Words }
 import ../../src/notes { Content }
 import ./layout { Shell }
-import ./note_parts { KindMark, kind_label, weekday_and_date }
+import ./note_parts { KindMark, date_and_part, kind_label }
 import ./parts { Field }
 
 pub view NewNoteLink() {
@@ -182,7 +182,7 @@ view Recipients(child_ids: List<Text>, when: DayPart) {
   <aside class="stack">
     <hgroup>
       <h2>"Who will get it"</h2>
-      <p>"{weekday_and_date(when.date)}, {when.part.phrase}"</p>
+      <p>{date_and_part(when)}</p>
     </hgroup>
     if child_ids.is_empty() {
       <p class="empty">"Choose a child to see who has them then."</p>

@@ -2,7 +2,7 @@
 import icons { Icon }
 import locale
 import time { Date }
-import /share/day_part { Part }
+import /share/day_part { DayPart }
 import ../../src/latest_reply { LatestReply }
 import ../../src/note { Kind }
 import ../../src/status { Status }
@@ -54,11 +54,15 @@ pub view ReplyLine(reply: LatestReply) {
   </div>
 }
 
+// As in "Thursday, Mar 4".
 pub fn weekday_and_date(date: Date) -> Text {
   "{locale.date(date, :weekday)}, {locale.date(date, :month_and_day)}"
 }
 
-pub fn day_name(date: Date, today: Date) -> Text {
+// As in "Thursday, Mar 4, before school".
+pub fn date_and_part(when: DayPart) -> Text { "{weekday_and_date(when.date)}, {when.part.phrase}" }
+
+pub fn relative_day(date: Date, today: Date) -> Text {
   match time.days_between(today, date) {
     -1 => "Yesterday"
     0 => "Today"
@@ -67,6 +71,7 @@ pub fn day_name(date: Date, today: Date) -> Text {
   }
 }
 
-pub fn day_and_part(date: Date, part: Part, today: Date) -> Text {
-  "{day_name(date, today)}, {part.phrase}"
+// As in "Tomorrow, before school".
+pub fn relative_day_and_part(when: DayPart, today: Date) -> Text {
+  "{relative_day(when.date, today)}, {when.part.phrase}"
 }

@@ -10,7 +10,7 @@ import ../../src/note { Kind }
 import ../../src/notes { Content }
 import ../../src/replies
 import ./layout { Shell }
-import ./note_parts { KindMark, StatusBadge, kind_label, weekday_and_date }
+import ./note_parts { KindMark, StatusBadge, date_and_part, kind_label }
 import ./parts { Field, FormButtons, Modal }
 import ./thread { StaffThread }
 
@@ -23,7 +23,7 @@ view NoteScreen(id: Text) at "/notes/{id}" in Shell {
   <header>
     <hgroup>
       <h1>{@summary.child}</h1>
-      <p>"For {weekday_and_date(@summary.date)}, {@summary.part.phrase}"</p>
+      <p>"For {date_and_part(@summary.when.value)}"</p>
     </hgroup>
     <NoteButtons id={id} details={@details}/>
   </header>
