@@ -5,7 +5,7 @@ import server/backend { Tx, User }
 import ../share/day_part { Part }
 import ./access
 import ./note { Kind, Note, Words }
-import ./notices
+import ./notices { Notice }
 import ./routing
 import ./state { State }
 
@@ -96,6 +96,6 @@ export mutation withdraw(user: User, edit db: State, edit tx: Tx, id: Text, seen
 
   // Whoever has a note may be counting on it, whether or not they've acknowledged it.
   if saved.recipient_id is some(guardian_id) and saved.date >= db.today(tx.now) {
-    notices.queue(edit tx, id, guardian_id, :withdrawn)
+    notices.queue(edit tx, Notice { note_id: id, guardian_id, occasion: :withdrawn })
   }
 }

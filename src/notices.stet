@@ -1,50 +1,43 @@
 // The emails that tell a guardian to look at their list. They never quote a note or a reply, since
 // a swap can't take an email back.
 import error
-import json { Json }
 import smtp
-import time { Date }
 import server/jobs
 import server/mail
 import server/saved_state { Tx }
-import ../share/day_part { DayPart, Part }
+import ../share/day_part { DayPart }
 import ./access
 import ./day_words { long_date, long_date_and_part }
 import ./mail_settings { Mailer }
 import ./note { Note }
 import ./rules
+import ./saved_notice { SavedNotice }
 import ./state { database, State }
 
 pub type Occasion =
   | note_sent(round: Int)
   | answered
   | withdrawn
-  | day_changed(from: Date, round: Int)
-  | day_returned(from: Date, round: Int)
+  | day_changed(from: DayPart, round: Int)
+  | day_returned(from: DayPart, round: Int)
 
-Occasion is Json { is_saved = true }
-
-// `from_part` goes with an occasion's `from`. A notice from before days had parts gets the default.
-data Notice {
-  note_id: Text,
-  guardian_id: Text,
-  occasion: Occasion,
-  from_part: Part = :after_school,
-}
-
-Notice is Json { is_saved = true }
+pub data Notice { note_id: Text, guardian_id: Text, occasion: Occasion }
 
 data Notices {}
 
 Notices is jobs.Queue {
   name = "notices"
-  Value = Notice
+  Value = SavedNotice
+}
+
+pub fn queue(edit tx: Tx, notice: Notice) {
+  Notices {}.add(edit tx, notice.guardian_id, SavedNotice(notice))
 }
 
 // This runs after every change, so no way of sending or moving a note can forget its email.
 pub fn queue_for_change(before: State, after: State, edit tx: Tx) {
   for notice in new_rounds(before, after) + returned_days(before, after, tx.now) {
-    Notices {}.add(edit tx, notice.guardian_id, notice)
+    queue(edit tx, notice)
   }
 }
 
@@ -59,8 +52,7 @@ fn new_rounds(before: State, after: State) -> List<Notice> {
 
     for (guardian_id, when), left in sent.departures {
       if left.round == sent.round and left.cause is :day_changed {
-        occasion: Occasion = :day_changed(when.date, left.round)
-        found.push(Notice { note_id, guardian_id, occasion, from_part: when.part })
+        found.push(Notice { note_id, guardian_id, occasion: :day_changed(when, left.round) })
       }
     }
 
@@ -82,17 +74,12 @@ fn returned_days(before: State, after: State, now: Moment) -> List<Notice> {
       was_theirs =
         when.date >= today_before and before.guardian_for(saved.child_id, when) == guardian_id
       if not was_theirs and after.guardian_for(saved.child_id, when) == guardian_id {
-        occasion: Occasion = :day_returned(when.date, left.round)
-        found.push(Notice { note_id, guardian_id, occasion, from_part: when.part })
+        found.push(Notice { note_id, guardian_id, occasion: :day_returned(when, left.round) })
       }
     }
   }
 
   found
-}
-
-pub fn queue(edit tx: Tx, note_id: Str, guardian_id: Str, occasion: Occasion) {
-  Notices {}.add(edit tx, guardian_id, Notice { note_id, guardian_id, occasion })
 }
 
 // Returns none if the notice has been overtaken while it waited, as by a swap.
@@ -103,8 +90,7 @@ fn subject_of(db: State, notice: Notice) -> Text? {
 
   child = db.child_name(saved.child_id)
   match notice.occasion {
-    :day_changed(date, round) | :day_returned(date, round) => {
-      from = DayPart { date, part: notice.from_part }
+    :day_changed(from, round) | :day_returned(from, round) => {
       if is_old_news(saved, notice.guardian_id, from, round) { return none }
       "A change of plan for {child} on {name_in_subject(from)}"
     }
@@ -137,7 +123,7 @@ fn is_old_news(saved: Note, guardian_id: Str, from: DayPart, round: Int) -> Bool
 // Sends the notices until the server stops. account_mail logs what's wrong with the settings.
 pub fn send_queued() {
   (mailer, site_url) = (mail_settings.mailer(), mail_settings.site_url()) catch _ { return }
-  Notices {}.run_calls(database, :one_peer, job => send(mailer, site_url, job.value))
+  Notices {}.run_calls(database, :one_peer, job => send(mailer, site_url, job.value.opened()))
 }
 
 fn send(mailer: Mailer, site_url: Href, notice: Notice) {

@@ -1,5 +1,4 @@
 import calls { Edit, Seen }
-import json
 import test_tabs { css }
 import server/scenarios { checkpoint, move_clock, set_peer, wait }
 import ./account { signed_in }
@@ -116,27 +115,4 @@ test "a withdrawal is still mailed if the note was reworded first, and its guard
     wait(15m)
     expect subjects_to("Dana", since) == ["A change of plan for Maya on Thursday, March 4"]
   })
-}
-
-test "each kind of waiting email keeps the JSON that it's saved as" {
-  (occasion, from_part, saved) = each<(Occasion, Part, Text)>(
-    (:note_sent(2), :after_school, `{"note_sent":2}`),
-    (:answered, :after_school, `"answered"`),
-    (:withdrawn, :after_school, `"withdrawn"`),
-    (:day_changed(march(4), 2), :before_school, `{"day_changed":["2027-03-04",2]}`),
-    (:day_returned(march(4), 2), :before_school, `{"day_returned":["2027-03-04",2]}`),
-  )
-  expect json.encode(Notice { note_id: "boots", guardian_id: "dana", occasion, from_part })
-    == `{"note_id":"boots","guardian_id":"dana","occasion":`
-      + saved
-      + `,"from_part":"`
-      + from_part.name
-      + `"}`
-}
-
-test "a change of plan that was queued before days had parts is about after school" {
-  queued = Notice { note_id: "boots", guardian_id: "dana", occasion: :day_changed(march(4), 2) }
-  expect json.decode_saved<Notice>(
-    `{"note_id":"boots","guardian_id":"dana","occasion":{"day_changed":["2027-03-04",2]}}`
-  ) == Notice { ..queued, from_part: :after_school }
 }

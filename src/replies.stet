@@ -5,7 +5,7 @@ import server/backend { Tx, User }
 import server/private_rows { Private }
 import ./access
 import ./note { Words }
-import ./notices
+import ./notices { Notice }
 import ./state { Reply, State }
 
 pub data Message { author: Text, is_from_guardian: Bool, at: Moment, text: Text }
@@ -110,7 +110,7 @@ export mutation answer(user: User, edit db: State, edit tx: Tx, seen: SeenThread
   clear_unread(edit db, user, seen)
   reply = Reply { author_id: user.id, at: tx.now, text }
   db.replies.insert((note_id, tx.new_id()), Private(guardian_id, reply))
-  notices.queue(edit tx, note_id, guardian_id, :answered)
+  notices.queue(edit tx, Notice { note_id, guardian_id, occasion: :answered })
 }
 
 export mutation mark_read(user: User, edit db: State, seen: SeenThread) {
