@@ -1,16 +1,14 @@
 // The form for a new note, which shows whom it will go to before it's posted.
 import icons { Icon }
-import page { Window }
 import router
-import text_search
 import time { Date }
-import widgets/combobox { Option }
 import widgets/toasts
 import /share/day_part { DayPart, Part }
 import ../../src/account
-import ../../src/children { ListedChild }
+import ../../src/children
 import ../../src/note { Kind, Words }
 import ../../src/notes { Content }
+import ./child_picker { ChildPicker, child_choice }
 import ./layout { Shell }
 import ./note_parts { KindMark, date_and_part, kind_label }
 import ./parts { Field }
@@ -27,9 +25,7 @@ fn usual_part(kind: Kind) -> Part {
 view NewNoteScreen() at "/new-note" in Shell {
   live me = await Server.account.me()
   live everyone = await Server.children.list(none)
-  var chosen: List<Option> = []
-  var typed_name = ""
-  var is_name_refused = false
+  live whom = child_choice(@everyone.filter(it => not it.has_left))
   var date: Date = @me.today.plus_days(1) else @me.today
   var kind = Kind.bring
   var chosen_part: Part? = none
@@ -39,28 +35,16 @@ view NewNoteScreen() at "/new-note" in Shell {
     skip if running
 
     content = Content { date: @date, part: @part, kind: @kind, text }
-    ids = await Server.notes.post(@chosen.map(it => it.value), content)
+    ids = await Server.notes.post(@whom.ids, content)
     toasts.show("Posted {ids.size.with_noun("note", "notes")}.", kind: :success)
     router.push("/notes")
-  }
-
-  // A name that's typed but not picked stops the form, since the note would go without that child.
-  fn point_out_typed_name() {
-    if @typed_name.is_blank() { return }
-    @is_name_refused = true
-    Window.focus("children")
   }
 
   <title>"Write a note"</title>
   <h1>"Write a note"</h1>
   <div class="columns">
-    <form class="card wide" on.submit={if @typed_name.is_blank() { post(form) }}>
-      <ChildPicker
-        enrolled={@everyone.filter(it => not it.has_left)}
-        chosen={edit @chosen}
-        typed={edit @typed_name}
-        is_refused={edit @is_name_refused}
-      />
+    <form class="card wide" on.submit={if @whom.check() { post(form) }}>
+      <ChildPicker choice={@whom}/>
       <Field label="The day that it matters" type="date" value={edit @date} required/>
       <fieldset>
         <legend>"What it's about"</legend>
@@ -103,76 +87,12 @@ view NewNoteScreen() at "/new-note" in Shell {
       <label>
         "Note" <textarea name="text" required placeholder="Please pack rain boots."></textarea>
       </label>
-      <footer><button class="primary" on.click={point_out_typed_name()}>"Post"</button></footer>
+      // The submit's check is what stops the note. But there's no submit while a required field is
+      // empty, so the click checks too, and a typed name is pointed out with any other mistakes.
+      // Enter in another field clicks this button.
+      <footer><button class="primary" on.click={_ = @whom.check()}>"Post"</button></footer>
     </form>
-    <Recipients
-      child_ids={@chosen.map(it => it.value)}
-      when={DayPart { date: @date, part: @part }}
-    />
-  </div>
-}
-
-fn as_option(child: ListedChild) -> Option {
-  label = if child.group.is_blank() { child.name } else { "{child.name} ({child.group})" }
-  Option { value: child.id, label }
-}
-
-view ChildPicker(
-  enrolled: List<ListedChild>,
-  edit chosen: List<Option>,
-  edit typed: Text,
-  edit is_refused: Bool,
-) {
-  var resets = 0  // The field keeps its own text, so a new key is what clears it.
-  live matches = enrolled.map(as_option).filter(it => text_search.contains(it.label, @typed))
-  live groups = Set.of(enrolled.map(it => it.group).filter(it => not it.is_blank()).sorted())
-
-  fn add_group(group: Str) {
-    for option in enrolled.filter(it => it.group == group).map(as_option) {
-      if not @chosen.has(option) { @chosen.push(option) }
-    }
-  }
-
-  fn search(text: Str) {
-    @typed = text
-    @is_refused = false
-  }
-
-  // The field leaves Enter to the form when its list is closed or empty, and that would post.
-  fn press_enter(key: KeyEvent) {
-    key.prevent_default()
-    if @typed.is_blank() { return }
-    @chosen.push(@matches.first_where(it => not @chosen.has(it)) else return)
-    search("")
-    @resets += 1
-    Window.focus("children")
-  }
-
-  <div
-    class="picker"
-    on.keydown={if event.key == "Enter" and event.in_text_field { press_enter(event) }}
-  >
-    <label for="children">"Who it's about"</label>
-    <combobox.MultiSelect
-      id="children"
-      chosen={@chosen}
-      options={@matches}
-      key={@resets}
-      aria-invalid={@is_refused}
-      aria-describedby={if @is_refused { "children-error" }}
-      on.search={search(value)}
-      on.change={@chosen = value}
-    />
-    if @is_refused {
-      <small id="children-error" class="field-error" role="alert">
-        "Choose a child from the list, or clear this name."
-      </small>
-    }
-    <div class="row">
-      for group in @groups {
-        <button type="button" class="small" on.click={add_group(group)}>"All of {group}"</button>
-      }
-    </div>
+    <Recipients child_ids={@whom.ids} when={DayPart { date: @date, part: @part }}/>
   </div>
 }
 
