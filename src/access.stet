@@ -26,8 +26,10 @@ pub fn children(db: State, user: User) -> List<(Text, Child)> {
 
 pub fn child_for_staff(db: State, user: User, id: Str) -> Child {
   check_staff(user)
-  db.children.get(id) else fail calls.not_found("There's no such child.")
+  db.children.get(id) else fail no_such_child()
 }
+
+pub fn no_such_child() -> calls.CallError { calls.not_found("There's no such child.") }
 
 pub fn child_for_office(db: State, user: User, id: Str) -> Child {
   check_office(user)

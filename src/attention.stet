@@ -5,7 +5,7 @@ import time { Date }
 import server/backend { Now, Tx, User }
 import ../share/day_part { DayPart }
 import ./access
-import ./board { Row, Summary }
+import ./board { Summary }
 import ./call_backs { CallBack }
 import ./note { Note, Words }
 import ./roles { Role }
@@ -14,10 +14,10 @@ import ./state { State }
 // An unacknowledged note is in `coming` until it's `due`.
 pub data Attention {
   call_backs: List<CallBack>,
-  flagged: List<Row>,
-  due: List<Row>,
-  coming: List<Row>,
-  replied: List<Row>,
+  flagged: List<Summary>,
+  due: List<Summary>,
+  coming: List<Summary>,
+  replied: List<Summary>,
 }
 
 export query list(user: User, db: State, now: Now) -> Attention {
@@ -41,9 +41,9 @@ export query list(user: User, db: State, now: Now) -> Attention {
   open = board.rows_for(db, user, access.open_notes(db, user))
   Attention {
     call_backs: call_backs.list(db, user, today),
-    flagged: open.filter(it => group_of(it.summary.value, today) is :flagged),
-    due: open.filter(it => group_of(it.summary.value, today) is :due),
-    coming: open.filter(it => group_of(it.summary.value, today) is :coming),
+    flagged: open.filter(it => group_of(it, today) is :flagged),
+    due: open.filter(it => group_of(it, today) is :due),
+    coming: open.filter(it => group_of(it, today) is :coming),
     replied: board.rows_for(db, user, access.notes_with_unread_replies(db, user)),
   }
 }
@@ -52,7 +52,7 @@ type Group = flagged | due | coming
 
 fn group_of(open: Summary, today: Date) -> Group {
   if open.status is not :waiting { return :flagged }
-  if days_until_due(open.when.value, today) <= 0 { :due } else { :coming }
+  if days_until_due(open.when(), today) <= 0 { :due } else { :coming }
 }
 
 // A morning is too late to pack a bag, so its notes are due on the last weekday before.
@@ -122,16 +122,14 @@ spec fn has_each_outstanding_note(db: State, user: User, today: Date, listed: At
 }
 
 // No other note is flagged.
-spec fn are_all_out_of_reach(db: State, flagged: [Row]) -> Bool {
+spec fn are_all_out_of_reach(db: State, flagged: [Summary]) -> Bool {
   every row in flagged {
-    db.notes.row(row.summary.value.id) is some(saved)
-      and is_outstanding(saved)
-      and not can_be_opened(db, saved)
+    db.notes.row(row.id) is some(saved) and is_outstanding(saved) and not can_be_opened(db, saved)
   }
 }
 
 // A new reply is pointed out to the office and the note's author, unless it's from their family.
-spec fn has_each_new_reply(db: State, user: User, replied: [Row]) -> Bool {
+spec fn has_each_new_reply(db: State, user: User, replied: [Summary]) -> Bool {
   every key: (Text, Text) {
     if db.unread.row(key) is not none and db.notes.row(key.0) is some(saved) {
       if is_to_follow_up(user, saved) and is_another_familys(db, user, saved) {
@@ -142,15 +140,15 @@ spec fn has_each_new_reply(db: State, user: User, replied: [Row]) -> Bool {
 }
 
 // It's pointed out to nobody else.
-spec fn are_all_theirs_to_answer(db: State, user: User, replied: [Row]) -> Bool {
+spec fn are_all_theirs_to_answer(db: State, user: User, replied: [Summary]) -> Bool {
   every row in replied {
-    db.notes.row(row.summary.value.id) is some(saved)
+    db.notes.row(row.id) is some(saved)
       and is_to_follow_up(user, saved)
       and is_another_familys(db, user, saved)
   }
 }
 
-spec fn has_note(rows: [Row], id: Str) -> Bool { rows.any(it => it.summary.value.id == id) }
+spec fn has_note(rows: [Summary], id: Str) -> Bool { rows.any(it => it.id == id) }
 
 spec fn is_outstanding(saved: Note) -> Bool {
   saved.acknowledged_by is none and not saved.is_withdrawn and not saved.is_passed_on

@@ -1,7 +1,7 @@
 import test_tabs { BrowserTab, css }
 import server/scenarios { Checkpoint, anonymous, as_user, checkpoint, move_clock, wait }
 import ./account { mailed_code }
-import ./cast { Cast, acknowledging, notes_of, summaries }
+import ./cast { Cast, acknowledging, notes_of }
 import ./child { afternoon, march, morning }
 import ./guardians { Contact }
 import ./main { play }
@@ -13,8 +13,6 @@ with scenarios
 
 // In order, these count the calls back, and the notes that are flagged, due, replied to and coming.
 fn figures(tab: BrowserTab) -> Text { tab.texts(css(".stats dd")).join(" ") }
-
-fn words_of(rows: [Row]) -> List<Text> { summaries(rows).map(it => it.text) }
 
 test "the office sees what hasn't got through, and a teacher sees their own" with test_tabs {
   play(() => {
@@ -70,7 +68,7 @@ test "a morning's note is due from the last weekday before its day" {
     for _ in 1..=8 {
       listed = the.office.send(Server.attention.list())
       expect listed.due.size + listed.coming.size == 6
-      due_each_day.push(words_of(listed.due).join(" "))
+      due_each_day.push(listed.due.map(it => it.text).join(" "))
       move_clock(24h)
     }
 
@@ -88,10 +86,10 @@ test "within a day, mornings come first on each list" with test_tabs {
 
     by_day: List<Text> = ["3 before school", "3 after school", "4 before school", "4 after school"]
     listed = the.office.send(Server.attention.list())
-    expect words_of(listed.coming) == by_day
-    expect words_of(listed.replied) == by_day
+    expect listed.coming.map(it => it.text) == by_day
+    expect listed.replied.map(it => it.text) == by_day
     move_clock(24h * 3)
-    expect words_of(the.office.send(Server.attention.list()).due) == by_day
+    expect the.office.send(Server.attention.list()).due.map(it => it.text) == by_day
 
     the.office.send(Server.guardians.remove(the.maya, the.dana_id))
     tab = the.office.open_tab("/")

@@ -1,10 +1,8 @@
 // The staff's lists of notes.
 import fields
-import format { Flat }
-import json { Json }
 import time { Date }
 import server/backend { Now, User }
-import ../share/day_part { DayPart }
+import ../share/day_part { DayPart, Part }
 import ./access
 import ./day_words { long_date_and_part }
 import ./latest_reply { LatestReply }
@@ -14,13 +12,14 @@ import ./roles { Role }
 import ./state { State }
 import ./status { Status }
 
-// A note as any of the staff may see it. Nothing here depends on its replies.
+// A note as staff see it. Its JSON has the date and the part side by side, so read them by `when`.
 pub data Summary {
   key id: Text,
   child_id: Text,
   child: Text,
   group: Text,
-  when: Flat<DayPart>,  // To JSON and to a table, `date` and `part` are the summary's own fields.
+  date: Date,
+  part: Part,
   kind: Kind,
   text: Text,
   author: Text,
@@ -28,11 +27,14 @@ pub data Summary {
   contact: Text,
   round: Int,
   status: Status,
+  reply: LatestReply?,  // This is none if there's no reply to show with it.
 }
 
 pub Summary is fields.Fields
 
-fn summarize(db: State, user: User, id: Str, saved: Note) -> Summary {
+pub fn Summary.when(self) -> DayPart { DayPart { date: @date, part: @part } }
+
+fn summarize(db: State, user: User, id: Str, saved: Note, take reply: LatestReply?) -> Summary {
   claim succeeds == (roles.is_staff(user.role) and db.children.row(saved.child_id) is not none)
   claim if succeeds { is_summary_of(db, id, saved, result) }
 
@@ -43,7 +45,8 @@ fn summarize(db: State, user: User, id: Str, saved: Note) -> Summary {
     child_id: saved.child_id,
     child: about.name,
     group: about.group_name(),
-    when: Flat(saved.when()),
+    date: saved.date,
+    part: saved.part,
     kind: saved.kind,
     text: saved.text,
     author: db.name_of(saved.author_id),
@@ -51,50 +54,57 @@ fn summarize(db: State, user: User, id: Str, saved: Note) -> Summary {
     contact: about.guardians.get(recipient_id)?.contact_line() else "",
     round: saved.round,
     status: status.of(db, saved),
+    reply,
   }
 }
 
 spec fn is_summary_of(db: State, id: Str, saved: Note, summary: Summary) -> Bool {
-  summary.id == id and summary.when.value == saved.when() and summary.status == status.of(db, saved)
+  summary.id == id and summary.when() == saved.when() and summary.status == status.of(db, saved)
 }
 
-// A note and the reply that's shown with it, if any. In JSON, the summary's fields are the row's
-// own.
-pub data Row { summary: Flat<Summary>, reply: LatestReply? }
-
 // Every list of notes gets its rows here, so each goes by day and has its replies.
-pub fn rows_for(db: State, user: User, found: [(Text, Note)]) -> List<Row> {
-  claim if user.role >= Role.teacher.rank
-      and every (_, saved) in found { db.children.row(saved.child_id) is not none } {
-    succeeds
+pub fn rows_for(db: State, user: User, take found: List<(Text, Note)>) -> List<Summary> {
+  claim if user.role >= Role.teacher.rank {
+    succeeds == every (_, saved) in old found { db.children.row(saved.child_id) is not none }
   }
 
   // Each note has a row, and there are no others.
   claim if succeeds {
-    every (id, saved) in found {
-      result.any(it => is_summary_of(db, id, saved, it.summary.value))
-    }
+    every (id, saved) in old found { result.any(it => is_summary_of(db, id, saved, it)) }
       and every row in result {
-        any (id, saved) in found { is_summary_of(db, id, saved, row.summary.value) }
+        any (id, saved) in old found { is_summary_of(db, id, saved, row) }
       }
   }
 
   claim if succeeds { have_their_own_replies(db, user, result) }
 
-  summaries = found.map(((id, saved)) => summarize(db, user, id, saved))
-  summaries
-    .sorted_by(it => it.when.value.order())
-    .map(summary => Row { summary: Flat(summary), reply: latest_reply.of(db, user, summary.id) })
+  // Replies make no difference to a refusal, or to the rest of a row. privacy.stet builds on these.
+  claim if user.role >= Role.teacher.rank and fails refusal {
+    identical(refusal, access.no_such_child())
+  }
+
+  spec ordered = in_order(old found)
+  claim if succeeds {
+    result.size == ordered.size and every i, (id, saved) in ordered {
+      identical(Summary { ..result[i], reply: none }, summarize(db, user, id, saved, none))
+    }
+  }
+
+  in_order(found)
+    .map(((id, saved)) => summarize(db, user, id, saved, latest_reply.of(db, user, id)))
 }
 
-pub spec fn have_their_own_replies(db: State, user: User, rows: [Row]) -> Bool {
-  every row in rows {
-    latest_reply.is_right(db, user, row.summary.value.id, row.reply)
-  }
+fn in_order(take found: List<(Text, Note)>) -> List<(Text, Note)> {
+  found.sort_by(((_, saved)) => saved.when().order())
+  found
+}
+
+pub spec fn have_their_own_replies(db: State, user: User, rows: [Summary]) -> Bool {
+  every row in rows { latest_reply.is_right(db, user, row.id, row.reply) }
 }
 
 // Lists the notes for `from` or later, which is today unless it's given.
-export query list(user: User, db: State, now: Now, from: Date?) -> List<Row> {
+export query list(user: User, db: State, now: Now, from: Date?) -> List<Summary> {
   claim if succeeds { have_their_own_replies(db, user, result) }
 
   rows_for(db, user, access.notes_for_staff(db, user, from else db.today(now)))
@@ -102,22 +112,19 @@ export query list(user: User, db: State, now: Now, from: Date?) -> List<Row> {
 
 pub data HistoryLine { at: Moment, text: Text }
 
-// The note's page shows whole threads, so this row has no reply to show.
 pub data Details {
-  row: Row,
+  summary: Summary,
   content: Content,
   history: List<HistoryLine>,
   may_edit: Bool,
   may_withdraw: Bool,
 }
 
-pub Details is Json { row as "summary" }  // Pages that are already open know it by that name.
-
 export query details(user: User, db: State, now: Now, id: Text) -> Details {
   saved = access.note_for_staff(db, user, id)
   may_withdraw = access.manages(user.id, user.role, saved) and not saved.is_withdrawn
   Details {
-    row: Row { summary: Flat(summarize(db, user, id, saved)), reply: none },
+    summary: summarize(db, user, id, saved, none),  // The note's page shows whole threads instead.
     content: Content(saved),
     history: saved.history.map(entry => HistoryLine { at: entry.at, text: tell(db, entry.event) }),
     may_edit: may_withdraw and saved.date >= db.today(now),

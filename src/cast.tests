@@ -4,7 +4,7 @@ import time { Date }
 import server/scenarios { Checkpoint, TestClient, checkpoint, wait }
 import ../share/day_part { DayPart }
 import ./attention
-import ./board { Row, Summary }
+import ./board { Summary }
 import ./child { Pattern, alternate_weeks }
 import ./children { Profile }
 import ./daily { MyNote }
@@ -146,9 +146,7 @@ pub fn Cast.withdraw(self, id: Str) {
   @teacher.send(Server.notes.withdraw(id, Seen.of(@content_of(id))))
 }
 
-pub fn Cast.round_of(self, id: Str) -> Int {
-  @office.send(Server.board.details(id)).row.summary.value.round
-}
+pub fn Cast.round_of(self, id: Str) -> Int { @office.send(Server.board.details(id)).summary.round }
 
 pub fn Cast.pass_on(self, id: Str, how: Str) {
   @office.send(Server.attention.pass_on(id, Seen.of(@round_of(id)), how))
@@ -156,13 +154,9 @@ pub fn Cast.pass_on(self, id: Str, how: Str) {
 
 // ## Lists
 
-pub fn summaries(rows: [Row]) -> List<Summary> { rows.map(it => it.summary.value) }
+pub fn Cast.board(self) -> List<Summary> { @office.send(Server.board.list(none)) }
 
-pub fn Cast.board(self) -> List<Summary> { summaries(@office.send(Server.board.list(none))) }
-
-pub fn Cast.flagged(self) -> List<Summary> {
-  summaries(@office.send(Server.attention.list()).flagged)
-}
+pub fn Cast.flagged(self) -> List<Summary> { @office.send(Server.attention.list()).flagged }
 
 pub fn notes_of(guardian: TestClient) -> List<MyNote> {
   guardian.send(Server.daily.list(true)).notes

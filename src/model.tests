@@ -6,8 +6,8 @@ import server/scenarios { Checkpoint, TestClient, checkpoint, move_clock, wait }
 import ../share/day_part { DayPart }
 import ./account { signed_in }
 import ./attention
-import ./board { Row }
-import ./cast { Cast, notes_of, summaries }
+import ./board { Summary }
+import ./cast { Cast, notes_of }
 import ./child { afternoon, alternate_weeks, march, morning }
 import ./daily { Delivery }
 import ./departures { Wording }
@@ -715,7 +715,7 @@ fn Model.check_list(self, stage: Stage, adult: Adult) {
   }
 }
 
-fn ids_in(listed: [Row]) -> List<Text> { summaries(listed).map(it => it.id) }
+fn ids_in(listed: [Summary]) -> List<Text> { listed.map(it => it.id) }
 
 fn Model.check_follow_up(self, stage: Stage, member: Staff) {
   open =
@@ -752,10 +752,9 @@ fn Model.check_follow_up(self, stage: Stage, member: Staff) {
   @check_replies(member, listed.flagged + listed.due + listed.coming + listed.replied)
 }
 
-fn Model.check_replies(self, member: Staff, rows: [Row]) {
+fn Model.check_replies(self, member: Staff, rows: [Summary]) {
   for row in rows {
-    about =
-      @notes.first_where(it => it.id == row.summary.value.id) else panic("there are no others")
+    about = @notes.first_where(it => it.id == row.id) else panic("there are no others")
     expect row.reply.map(it => (it.line, it.mark is some(:new))) == @reply_on_lists(member, about)
   }
 }
@@ -785,7 +784,7 @@ fn Model.status_of(self, it: ModelNote) -> Str {
 
 fn Model.check_board(self, stage: Stage, member: Staff) {
   listed = stage.staff(member).send(Server.board.list(march(1)))
-  expect summaries(listed).map(it => "{it.id} {it.text} {it.recipient} {it.status.name}")
+  expect listed.map(it => "{it.id} {it.text} {it.recipient} {it.status.name}")
     == @notes
       .sorted_by(it => it.time.rank())
       .map(it => "{it.id} {it.text} {it.holder?.title else ""} {@status_of(it)}")

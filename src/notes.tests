@@ -61,7 +61,7 @@ test "a note's part follows its kind until the writer chooses, and says who will
 
     tab.type("Note", "Inhaler")
     tab.click("Post")
-    expect the.board().map(it => "{it.when.value.part.title} {it.kind.name} {it.recipient}")
+    expect the.board().map(it => "{it.part.title} {it.kind.name} {it.recipient}")
       == ["{choice} health {name}"]
   })
 }
@@ -78,7 +78,7 @@ test "an unsent note keeps its kind and its part through a reload" with test_tab
     expect tab.value("Note") == "Inhaler"
     tab.click("All of Owls")
     tab.click("Post")
-    expect the.board().map(it => (it.kind, it.when.value.part)) == [(:health, :before_school)]
+    expect the.board().map(it => (it.kind, it.part)) == [(:health, :before_school)]
   })
 }
 

@@ -5,7 +5,7 @@ import server/backend { Now, User }
 import ../share/day_part { DayPart }
 import ./access
 import ./account
-import ./board
+import ./board { Summary }
 import ./children
 import ./daily
 import ./replies
@@ -61,16 +61,13 @@ pub proof fn one_part_never_opens_another(
   claim access.own_note(db, user, id) fails
 }
 
-// A guardian who works at the school has these screens too. This leaves out each row's reply, since
-// `latest_reply.is_right` says exactly what that is, and that it's none for anyone who may not see
-// it.
+// A guardian who works at the school has these screens too.
 pub fn staff_screens_hide_replies(
   one: State,
   other: State,
   user: User,
   now: Now,
   id: Text,
-  day: Date?,
   when: DayPart?,
 ) -> ProofOnly<Bool> fails nothing {
   proved require differ_only_in_others_replies(one, other, user)
@@ -78,14 +75,35 @@ pub fn staff_screens_hide_replies(
 
   me = ask_both(one, other, db => account.me(user, db, now))
   listed = ask_both(one, other, db => children.list(user, db, now, when))
-  posted = ask_both(one, other, db => board.list(user, db, now, day).map(it => it.summary))
   details = ask_both(one, other, db => board.details(user, db, now, id))
   proof_only(
-    identical(me.0, me.1)
-      and identical(listed.0, listed.1)
-      and identical(posted.0, posted.1)
-      and identical(details.0, details.1),
+    identical(me.0, me.1) and identical(listed.0, listed.1) and identical(details.0, details.1),
   )
+}
+
+// This leaves out each row's reply, since `latest_reply.is_right` says exactly what that is, and
+// that it's none for anyone who may not see it.
+pub fn notes_table_hides_replies(
+  one: State,
+  other: State,
+  user: User,
+  now: Now,
+  day: Date?,
+) -> ProofOnly<Bool> fails nothing {
+  proved require differ_only_in_others_replies(one, other, user)
+  claim result
+
+  rows = ask_both(one, other, db => board.list(user, db, now, day)
+    .map(it => Summary { ..it, reply: none }))
+  prove (rows.0 is :answered(_)) == (rows.1 is :answered(_))
+  prove if rows.0 is :answered(a) and rows.1 is :answered(b) { a.size == b.size }
+  prove if rows.0 is :answered(a) and rows.1 is :answered(b) {
+    every i in 0..a.size { identical(a[i], b[i]) }
+  }
+
+  prove if rows.0 is :answered(a) and rows.1 is :answered(b) { identical(a, b) }
+  prove if rows.0 is :refused(a) and rows.1 is :refused(b) { identical(a, b) }
+  proof_only(identical(rows.0, rows.1))
 }
 
 // A refusal can give a secret away too, so those are compared as well.

@@ -3,7 +3,7 @@ import test_tabs { css }
 import server/scenarios { TestClient, anonymous, as_user, checkpoint, move_clock, wait }
 import ./account { signed_in }
 import ./attention
-import ./cast { Cast, notes_of, summaries }
+import ./cast { Cast, notes_of }
 import ./child { march }
 import ./guardians { Contact }
 import ./mailbox { subjects_to }
@@ -87,7 +87,7 @@ test "a co-parent in the office can't read Dana's replies about any child, but c
     }
 
     expect (texts_read_by(pat, about_ivy) else []) == ["Will do"]
-    expect summaries(pat.send(Server.attention.list()).replied).map(it => it.id) == [about_ivy]
+    expect pat.send(Server.attention.list()).replied.map(it => it.id) == [about_ivy]
     for staff in [copy the.teacher, copy the.office] {
       expect [danas[0], danas[1], about_ivy].flat_map(id => texts_read_by(staff, id) else [])
         == ["Pat lost it", "Pat lost it", "Will do"]

@@ -3,7 +3,7 @@ import tasks
 import test_tabs { css }
 import server/scenarios { move_clock, wait }
 import ./board
-import ./cast { Cast, acknowledging, notes_of, summaries }
+import ./cast { Cast, acknowledging, notes_of }
 import ./child { alternate_weeks, march }
 import ./daily
 import ./guardians
@@ -14,7 +14,7 @@ import ./school { set_zone }
 with scenarios
 
 fn standings(the: Cast) -> List<Text> {
-  listed = summaries(the.office.send(Server.board.list(march(1))))
+  listed = the.office.send(Server.board.list(march(1)))
   listed.map(it => "{it.recipient} {it.status.name}")
 }
 

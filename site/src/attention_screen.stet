@@ -5,10 +5,11 @@ import ../../src/account { Me }
 import ../../src/attention
 import ../../src/board { Summary }
 import ../../src/call_backs { CallBack }
-import ../../src/latest_reply { LatestReply }
 import ./layout { Shell }
 import ./new_note_screen { NewNoteLink }
-import ./note_parts { KindMark, ReplyLine, StatusBadge, relative_day_and_part, weekday_and_date }
+import ./note_parts {
+  KindMark, ReplyLine, StatusBadge, relative_day_and_part, weekday_and_date, when_of,
+}
 import ./parts { Field, FormButtons, Modal }
 
 const call_backs_title = "Tell them it's off"
@@ -55,9 +56,7 @@ view AttentionScreen() at "/follow-up" in Shell {
     <section aria-label={title}>
       <h2>{title}</h2>
       <ul class="list">
-        for row in notes key row.summary.value.id {
-          <NoteRow note={row.summary.value} reply={row.reply} me={@me}/>
-        }
+        for note in notes { <NoteRow note={note} me={@me}/> }
       </ul>
     </section>
   }
@@ -98,20 +97,20 @@ view CallBackRow(call: CallBack, me: Me) {
   </li>
 }
 
-view NoteRow(note: Summary, reply: LatestReply?, me: Me) {
-  live when = note.when.value
+view NoteRow(note: Summary, me: Me) {
+  when = when_of(note)
 
   <li tabindex="-1">
     <KindMark kind={note.kind}/>
     <div class="what">
-      <a href="/notes/{note.id}">"{note.child} · {relative_day_and_part(@when, me.today)}"</a>
+      <a href="/notes/{note.id}">"{note.child} · {relative_day_and_part(when, me.today)}"</a>
       if note.status is :withdrawn { " "<StatusBadge status={note.status}/> }
       <p>{note.text}</p>
-      if reply is some(latest) { <ReplyLine reply={latest}/> }
+      if note.reply is some(reply) { <ReplyLine reply={reply}/> }
     </div>
     <div class="who">
       match note.status {
-        :nobody if @when.part is :before_school => <strong class="danger">
+        :nobody if when.part is :before_school => <strong class="danger">
           "Nobody has them that morning"
         </strong>
         :nobody => <strong class="danger">"Nobody has them that day"</strong>
@@ -123,8 +122,8 @@ view NoteRow(note: Summary, reply: LatestReply?, me: Me) {
     </div>
     if me.is_office {
       <div class="row actions">
-        if note.status is :nobody | :unreachable and @when.date >= me.today {
-          <a class="button small" href="/children/{note.child_id}?from={@when.date}">"Schedule"</a>
+        if note.status is :nobody | :unreachable and when.date >= me.today {
+          <a class="button small" href="/children/{note.child_id}?from={when.date}">"Schedule"</a>
         }
         if note.status is :nobody | :unreachable | :waiting { <PassOn note={note}/> }
       </div>

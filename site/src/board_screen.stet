@@ -3,29 +3,27 @@ import fields
 import time { Date }
 import extra/data_table { DataTable, FilterOption, column }
 import ../../src/account
-import ../../src/board { Row, Summary }
-import ../../src/latest_reply { LatestReply }
+import ../../src/board { Summary }
 import ../../src/status { Status }
 import ./layout { Shell }
 import ./new_note_screen { NewNoteLink }
-import ./note_parts { ReplyLine, StatusBadge, relative_day_and_part, status_label }
+import ./note_parts { ReplyLine, StatusBadge, relative_day_and_part, status_label, when_of }
 
 // The search only reads a row's fields, so the day is one too, in the words that its cell shows.
-data NoteRow { note: Summary, reply: LatestReply?, day: Text }
+data NoteRow { note: Summary, day: Text }
 
 NoteRow is fields.Fields
 
 // Wording a date is slow, so the notes for one part of a day, which come together, share that.
-fn note_rows(listed: [Row], today: Date) -> List<NoteRow> {
+fn note_rows(notes: [Summary], today: Date) -> List<NoteRow> {
   var rows = List<NoteRow>()
-  for it in listed {
-    note = it.summary.value
+  for note in notes {
     day = match rows.last() {
-      some(last) if last.note.when == note.when => copy last.day
-      else => relative_day_and_part(note.when.value, today)
+      some(last) if when_of(last.note) == when_of(note) => copy last.day
+      else => relative_day_and_part(when_of(note), today)
     }
 
-    rows.push(NoteRow { note, reply: it.reply, day })
+    rows.push(NoteRow { note, day })
   }
 
   rows
@@ -39,8 +37,8 @@ view BoardScreen(edit from: Date? = none) at "/notes" in Shell {
     column("note.child", "Child"),
     column("note.date", "Day", also_shows: ["day"]),
     column("note.text", "Note", sortable: false, cell_class: "wrap"),
-    column("reply.line", "Latest reply", sortable: false, cell_class: "wrap", also_shows: [
-      "reply.mark",
+    column("note.reply.line", "Latest reply", sortable: false, cell_class: "wrap", also_shows: [
+      "note.reply.mark",
     ]),
     column("note.recipient", "Goes to"),
     column("note.status", "Status", options: @statuses),
@@ -67,7 +65,7 @@ view BoardScreen(edit from: Date? = none) at "/notes" in Shell {
         "note.child" => <a class="row-link" href="/notes/{row.note.id}">{row.note.child}</a>
         "note.date" => "{row.day}"
         "note.text" => <span class="excerpt">{row.note.text}</span>
-        "reply.line" => if row.reply is some(reply) { <ReplyLine reply={reply}/> }
+        "note.reply.line" => if row.note.reply is some(reply) { <ReplyLine reply={reply}/> }
         "note.status" => <StatusBadge status={row.note.status}/>
         else => "{@table.cell_text(row, field)}"
       }

@@ -3,6 +3,7 @@ import icons { Icon }
 import locale
 import time { Date }
 import /share/day_part { DayPart }
+import ../../src/board { Summary }
 import ../../src/latest_reply { LatestReply }
 import ../../src/note { Kind }
 import ../../src/status { Status }
@@ -53,6 +54,9 @@ pub view ReplyLine(reply: LatestReply) {
     if reply.mark is some(:new) { " "<span class="badge primary">"New"</span> }
   </div>
 }
+
+// The page gets the server's types without their methods, so this stands in for `Summary.when`.
+pub fn when_of(note: Summary) -> DayPart { DayPart { date: note.date, part: note.part } }
 
 // As in "Thursday, Mar 4".
 pub fn weekday_and_date(date: Date) -> Text {

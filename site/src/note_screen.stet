@@ -10,20 +10,20 @@ import ../../src/note { Kind }
 import ../../src/notes { Content }
 import ../../src/replies
 import ./layout { Shell }
-import ./note_parts { KindMark, StatusBadge, date_and_part, kind_label }
+import ./note_parts { KindMark, StatusBadge, date_and_part, kind_label, when_of }
 import ./parts { Field, FormButtons, Modal }
 import ./thread { StaffThread }
 
 view NoteScreen(id: Text) at "/notes/{id}" in Shell {
   live details = await Server.board.details(id)
   live threads = await Server.replies.threads(id)
-  live summary = @details.row.summary.value
+  live summary = @details.summary
 
   <title>"A note about {@summary.child}"</title>
   <header>
     <hgroup>
       <h1>{@summary.child}</h1>
-      <p>"For {date_and_part(@summary.when.value)}"</p>
+      <p>"For {date_and_part(when_of(@summary))}"</p>
     </hgroup>
     <NoteButtons id={id} details={@details}/>
   </header>
