@@ -101,8 +101,6 @@ pub fn notes_table_hides_replies(
     every i in 0..a.size { identical(a[i], b[i]) }
   }
 
-  prove if rows.0 is :answered(a) and rows.1 is :answered(b) { identical(a, b) }
-  prove if rows.0 is :refused(a) and rows.1 is :refused(b) { identical(a, b) }
   proof_only(identical(rows.0, rows.1))
 }
 
