@@ -51,11 +51,11 @@ A note is for one part of a day, before school or after school. Each part counts
 - On a new note's form, the part follows the kind until the writer chooses one. It's "Before school" for "Please bring", and "After school" for other kinds.
 - Enter under "Who it's about" never posts. It adds the first child who matches, or if the field has been emptied and its list is still open, the child who is highlighted.
 - While that field holds anything but spaces, Post is refused with "Choose a child from the list, or clear this name.", and all that was entered stays.
-- A withdrawn note can't be brought back, and its words are hidden from its guardian.
+- A note can't be edited once its day has passed or it's withdrawn. A withdrawn note can't be brought back, and its words are hidden from its guardian.
 
 ### Lists of notes
 - Every list goes by day. Within a day, mornings come first, and then notes are in the order posted.
-- A guardian's list has each day's notes and departures under "Before school" and "After school", and leaves out an empty part. The greeting names the part if only one is theirs.
+- A guardian's list has each day's notes and departures under "Before school" and "After school", and leaves out an empty part. The greeting names the part if only one is theirs, and there's a row of their next two weeks for each child who hasn't left.
 - An unacknowledged note stays on its guardian's list until it's withdrawn, and they can acknowledge it after its day. Any other leaves their list a week after its day, and is then under "Show older notes".
 - The follow-up list flags a note whose adult hasn't accepted their invitation, is disabled, or has been taken off the child.
 - It lists any other unacknowledged note as due from its day, or for a morning, from the last weekday before. That's Friday for a Saturday, a Sunday or a Monday.

@@ -1,14 +1,62 @@
 # Messages for Today's Grown-Up
 
-An after-school message board that gives each note to whichever adult has the child when it matters. Each note is for before school or after school, and a morning is with whoever had the night before.
+This is a message board for schools whose children live in more than one home. A note that says to pack boots on Thursday is no use to the parent who has the child on Friday, so each note goes to whichever adult has the child when it matters.
 
-- **The office** records each child's guardians, two-week pattern, and swapped days and mornings. It follows up the notes that haven't got through, and phones back if one that it passed on is off.
-- **Teachers** write a note for one part of a day, to one child or a whole group, and see whom it will go to. Their lists, like the office's, show a note's latest reply.
-- **Guardians** get an email and a daily list, where they acknowledge and reply in private. If a note leaves them, the list says so under the day and part that it was for.
+- **The office** records each child's guardians, their two-week pattern and any swaps. It follows up the notes that haven't got through.
+- **Teachers** write a note for one child or a whole group. It's for before school or after school on one day, and a morning belongs to whoever had the night before.
+- **Guardians** get an email and a daily list, where they acknowledge notes and reply in private.
 
-Group names that differ only in spaces at their ends, or in how many are between words, are one group. Any other difference, even a capital, makes another group, so "Owls" and "owls" each have their own "All of" button.
+## From an empty start to a first note
 
-NOTES.md has the rules.
+You need Stet, and Node 22.15 or later. Run this in the project's folder. It saves what you enter in data/.
+
+    ADMIN_EMAIL=you@example.com ADMIN_PASSWORD='a long password' stet run
+
+1. Open http://127.0.0.1:8080, and sign in with that address and password. Press "Set the time zone", pick yours, and save it.
+2. Under People, press "Invite someone". Invite Tess, at tess@example.com, as a teacher.
+3. Under Children, press "Add a child", and add Maya to the group Owls. On her page, use "Add a guardian" to invite Dana, at dana@example.com, and then Sam, at sam@example.com.
+4. Under "Two-week pattern", press "Every day" and then "Save pattern". Dana now has Maya every day. A real family might use "Alternate weeks".
+5. Nobody can join without an invitation. `stet run` prints each email in its terminal instead of sending it, so look there for three like this one, with a different code in each.
+
+       mail: not sent, to "tess@example.com": "You're invited"
+       mail:   "http://127.0.0.1:8080/reset#2c43b9e08f4f1ed85da9c22e722dc2dn"
+
+   Open each link, and set a password. After the last, press "Sign in with it".
+6. Sign in as Tess, and press "Write a note". Press "All of Owls", leave the day as tomorrow, and choose "After school". The form shows that Maya will be with Dana. Write "Please pack rain boots." and press "Post".
+7. Sign out, from the menu at the top right, and sign in as Dana. The note is under "Tomorrow". Press "Got it" to acknowledge it.
+8. Sign in as yourself, and open Maya's page. Under "Who has them", press tomorrow, give it to Sam, and press "Swap". Under Notes, the note now goes to Sam, and is "Not acknowledged".
+9. Sign in as Sam. He has the note, marked "Moved to you", with a "Got it" of his own. Dana's list now says that a note about Maya is no longer hers.
+
+Group names that differ only in spaces at their ends, or in how many are between words, are one group. Tabs and no-break spaces count as spaces. Any other difference, even a capital, makes another group, so "Owls" and "owls" each have their own "All of" button.
+
+## What's proved, and what's only tested
+
+Stet proves a claim for every input, while a test tries some. Here a "day" is one part of a day, before school or after.
+
+### The three promises are proved
+1. **Every note goes to the adult who has the child on its day, or is flagged to the office.** If nobody has the child then, it goes to no adult. Until it's acknowledged, withdrawn or passed on by the office, it's on the office's follow-up list and its author's. It's flagged there if it has no adult, or if that adult has been taken off the child or is recorded as unable to sign in.
+2. **A swap moves the note, and it needs a fresh acknowledgment.** That holds for any change of schedule, unless the note is withdrawn or its day has passed. Only the adult who has a note can acknowledge it, and an old screen is refused, even if the note has since come back to them.
+3. **Guardians never see each other's replies.** A guardian's list is exactly the same whatever is in anyone else's threads. Among staff, only the office and the note's author can read someone else's replies to it, and not if they have ever shared a child with one of that child's guardians.
+
+### These are proved too
+- A pattern repeats every 14 days, a swap overrides it, and a child is only ever with a current guardian.
+- Only the office changes a child or a schedule. Only staff post notes, and only the author or the office edits or withdraws one. No note or reply is deleted.
+- A guardian's list has every note that they have yet to acknowledge, and none that isn't theirs. If a note leaves them, the list says so until that day has passed, the note is back or they're taken off the child.
+- If a note that the office passed on is withdrawn or given another day, the office is asked to call back, until it has or the old day has passed.
+- The reply on a staff list is that note's latest new one, or else its latest, and only goes to staff who may read it.
+- An invitation never changes anyone's name.
+
+### These are only tested
+- Everything on the page is only tested, and so is who is emailed about what.
+- So is saving what staff and guardians typed, under the right name, and giving a note to every child who was chosen.
+- So are the order of the lists, and the names and words in the staff's rows of notes.
+- So is that no other answer from the server, such as a refusal, gives away a reply or what became of a note, and that each route refuses the wrong roles.
+- So are refused invitations, races, restarts, and the conversion of what earlier releases saved.
+- The proofs rely on which day is today, on the dates of the next two weeks and on the record of who can sign in, which are only tested too.
+
+src/model.tests plays generated weeks on the server and on a plain model, and compares the lists, threads and emails after each step.
+
+The proofs trust Stet's store and accounts, and know people only by their accounts. They cover the changes that this release makes, and not what an earlier one saved. They say nothing of a panic, or of what timing could give away.
 
 ## Limits that a school should know of
 
@@ -23,91 +71,11 @@ NOTES.md has the rules.
 - **"Every day covered" leaves out mornings,** even one that's swapped to nobody.
 - **The follow-up list has no pages,** and an unacknowledged note stays until it's withdrawn or passed on. With 10,000 it took 15 seconds to open.
 
-## Starting it
+## Working on it
 
-    ADMIN_EMAIL=you@example.com ADMIN_PASSWORD='a long password' stet run --watch
+NOTES.md has the rules, and AGENTS.md says where each kind of change goes. Start reading at src/child.stet, which says who has the child, and src/routing.stet, which moves the notes. src/state.stet and src/rules.stet hold every change to the rules, and src/access.stet says who may see what. The page starts in site/src/app.stet.
 
-Sign in at http://127.0.0.1:8081. Set the time zone, invite staff under People, and then add children and their guardians. Nobody can join without an invitation, and `stet run` prints each email instead of sending it. It needs Node 22.15 or later.
-
-To check a change, run `stet prove --thorough` and `stet test --thorough --scripts`. Run `stet accept` after changing a saved type.
-
-Start reading at src/child.stet (who has the child), src/routing.stet (moving notes), src/state.stet with src/rules.stet (the rules), and src/access.stet with src/privacy.stet (who may see what). The page starts in site/src/app.stet.
-
-## What's proved
-
-Here "day" means one part of a day, before school or after, and "coming" means today or later. "The author" is whoever wrote the note.
-
-### Who has the child
-- A pattern repeats every 14 days, and a swap overrides it. A child is only ever with one of their current guardians.
-- A morning is with whoever it's swapped to, or else with whoever had the night before, even if that's nobody. Swapping a morning gives it to that adult, and only works for today or later. New patterns and swaps of days don't undo it.
-- A new pattern applies from today, and leaves the last three nights as they were. No change takes last night from a guardian who stays, or gives it to one. A new child had nobody last night.
-- Removing a guardian takes them out of the pattern and the swaps, and changes nobody else's days. They stay on the child's record as a past guardian.
-- Only the office changes children, guardians, schedules and the school's settings. No child is deleted.
-
-### Notes
-- **A note goes to the adult who has the child on its day,** or to nobody if nobody has. When a schedule or the time zone changes, every coming note follows, unless it's withdrawn.
-- A past day's notes keep their adult and their words. A withdrawn note never changes, except to record that the office called someone back.
-- **A note loses its acknowledgment when its adult, words, kind or day change,** and at no other time.
-- **An acknowledgment from an old screen is refused,** even if the note has since come back to that guardian. Only the adult who has a note can acknowledge it, and not once they're taken off the child. From their up-to-date screen it's always saved, unless the note is withdrawn.
-- A note remembers each adult and day that it has left, and why, until it's back with them on that day. It never names an adult who didn't have it.
-- A note remembers each day for which the office passed it on. That's only cleared when the note is off for that day, and its history says who in the office called back.
-- Only staff post notes, in their own name. Only the author or the office edits or withdraws one, and only the office marks one as passed on. None is deleted, or given another child or author.
-
-### A guardian's list
-- It has every note that they have yet to acknowledge, however old, and no note that isn't theirs. Each has its saved child, words, day and acknowledgment, and the whole of their own thread. A withdrawn note has no words.
-- It names only their own children, and marks just the days of the next two weeks that are theirs.
-- **Having one part of a day never opens the other.** A coming note for a part that isn't theirs can't be read on their list, acknowledged or replied to. A guardian who is on the staff still sees every note in the Notes table.
-- **No note vanishes.** If they've had a note for a coming day that's theirs, that day has the note, or a line that says it's off.
-- There's a line under each day that a note of theirs has left, until the day has passed or the note is back, and no other lines. After a swap it says "no longer yours", or "no longer applies" if the day is theirs again. A removed guardian gets none.
-
-### The follow-up list
-Staff are never refused this list. Each note below is on the office's and its author's.
-- **It has every note that isn't acknowledged, withdrawn or passed on.** A note is flagged just when it has no adult, or its adult has been taken off the child or is recorded as unable to sign in.
-- Any other is due from its day, or from the last weekday before if it's for a morning. Until then it's listed for later.
-- "With new replies" has just the notes with a new reply that this member of staff may read.
-- "Tell them it's off" has a row for each coming day that a note was passed on for, if the note is withdrawn or is now for another day. The row has what the office recorded, the note's words and what became of it. There are no other rows, and nobody else gets them.
-
-### Replies
-- **Guardians never see each other's replies.** A guardian's list is exactly the same whatever is in anyone else's threads.
-- **Among staff, only the office and the author can read a note's replies.** They can't either if they share, or have shared, a child with any of that child's guardians, past or present. That includes their own child.
-- Replies leave no trace in the list of children, a note's details and history, or the Notes table outside its "Latest reply" column. Replying, answering and marking as read change no note, child or person.
-- **The reply on a staff list is that note's,** and only goes to staff who may read it. It's the latest that's still new, marked as new, or else the latest of all, cut after 100 characters. It's under the name of the guardian who is saved as its writer, and the school's answers are left out. Saving the right writer is only tested.
-- A reply is only added to the thread of the adult who has the note, and is never changed, moved or deleted. The guardian's reply is accepted unless the note is withdrawn or the thread has 50 messages.
-- A guardian's reply is new until staff who may read it clear that. Fetching a list can't clear it, or acknowledge a note. That the page does neither by itself is only tested.
-
-### Invitations
-- **An invitation never changes anyone's name,** whether it's sent from a child's page or under People. Refusing an address that's invited under another name is only tested.
-
-### Where the proofs stop
-- They trust Stet's store and accounts, and end at what the server sends. They don't cover the page, the emails, a panic, or what could be learned from timing.
-- They know people by their accounts. If a parent on the staff has one account for work and another as a guardian, nothing hides their family's replies from the first.
-- They rely on "today", the dates of the next two weeks and a thread's size, which are only tested. They trust the store's ids to say which reply is the latest.
-- They cover the changes that this release makes, and not what an earlier one saved. So a note that left a day under an earlier release may have no line there. At a start, older rows are only checked for a missing child or note, and for a thread whose guardian isn't on the child's record.
-- That replies leave no trace is proved for the lists named above, in src/privacy.stet. A new query has to be added there.
-
-## What's only tested
-
-- That staff's requests are accepted and save what they asked for, including a new pattern or a swap of days.
-- That a reply or an answer is saved on the right note, under its writer's name and as it was typed, and that whom the office told is too.
-- That the Notes table has every note, and that a note's row on it or on the follow-up list has the right child, words, adult and phone number.
-- Who is emailed, and about what.
-- Which children are in a group, and that a note is posted for every child whom its writer chose.
-- That a refused invitation changes nothing and sends no email.
-- That a day which a new time zone reopens follows the latest pattern, and that the office's calendar and "Who will get it" name the right adults.
-- That a guardian's list has a row of days for each of their children who hasn't left.
-- The order of each list, including that mornings come first, that nothing is on one twice, and when an acknowledged note leaves it.
-- That the record of who can sign in follows their account. src/attention.tests compares the flag with really signing in.
-- That no other answer from the server, such as a refused change, lets one guardian tell that another has replied or been answered. The same goes for a lost note's new words, day and adult, whether it was withdrawn, and who has the other part of a day. src/access.tests plays those scenes with and without the secret.
-- That each route refuses the roles that it isn't for, and that staff see every thread that they should.
-- Converting the notes that earlier releases saved.
-- Which day it is in the school's time zone, races, lost replies and restarts.
-- Everything on the page, including that each table's search finds the words that its rows show, that a withdrawn note says so, that an open list keeps up with replies, and the layout on a phone.
-
-src/model.tests plays generated weeks on the server and on a plain model, and compares every guardian's list, follow-up list, Notes table, thread and email after each step. It has two children, both parts of a day, swapped mornings, replies, notes passed on and called back, guardians who are removed, disabled or on the staff, and changes of time zone.
-
-Admins give out roles, and can demote or disable each other.
-
-## Parts
+`stet run --watch` serves the page at http://127.0.0.1:8081, and updates it as you edit. To check a change, run `stet prove --thorough` and `stet test --thorough --scripts`. Run `stet accept` after changing a saved type.
 
 The page uses Stet's look, data tables, dialogs, menus, tabs, toasts, tooltips, comboboxes, avatars and icons. The calendars are grids of its own, since data_table is for rows to sort and filter. It leaves out shortcuts, since no screen has enough commands to need them.
 
